@@ -1,0 +1,61 @@
+// Frame numbers, and ranges of them.
+
+// Renderers keep a frame's number in a signed 32-bit integer.
+pub type FrameNumber = Int where 0 <= it <= 2_147_483_647
+
+// Both ends are included.
+pub data Span { first: FrameNumber, last: FrameNumber } where first <= last
+
+pub fn Span.has(self, number: Int) -> Bool {
+  claim result == (@first <= number and number <= @last)
+
+  @first <= number <= @last
+}
+
+pub fn Span.size(self) -> Int { @last - @first + 1 }
+
+pub fn Span.label(self) -> Text {
+  if @first == @last { "{@first}" } else { "{@first}-{@last}" }
+}
+
+// The spans rise, and no two of them overlap or could be joined into one.
+pub spec fn are_apart(spans: [Span]) -> Bool {
+  every j in 0..spans.size {
+    every i in 0..j { spans[i].last + 1 < spans[j].first }
+  }
+}
+
+pub spec fn times_covered(spans: [Span], number: Int) -> Int {
+  spans.count(span => span.first <= number <= span.last)
+}
+
+// Returns what's left of `whole` without `numbers`, which may be in any order. The work doesn't
+// depend on the size of `whole`.
+pub fn all_except(whole: Span, numbers: [FrameNumber]) -> List<Span> {
+  claim every n: Int {
+    times_covered(result, n) == if whole.has(n) and not numbers.any(it => it == n) { 1 } else { 0 }
+  }
+
+  claim are_apart(result)
+
+  sorted = numbers.sorted()
+  var spans = List<Span>(), next: Int = whole.first
+  for at, number in sorted {
+    invariant whole.first <= next <= whole.last + 1
+    invariant every done in sorted[..at] { done < next or done > whole.last }
+    invariant next == whole.first or (at > 0 and next <= sorted[at - 1] + 1)
+    invariant every span in spans { span.last + 1 < next }
+    invariant are_apart(spans)
+    invariant every n: Int {
+      times_covered(spans, n)
+        == if whole.first <= n < next and not sorted[..at].any(it => it == n) { 1 } else { 0 }
+    }
+
+    if number < next or number > whole.last { continue }
+    if number > next { spans.push(Span { first: next, last: number - 1 }) }
+    next = number + 1
+  }
+
+  if next <= whole.last { spans.push(Span { first: next, last: whole.last }) }
+  spans
+}
