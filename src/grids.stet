@@ -1,0 +1,25 @@
+// A frame's picture, reduced to the brightness of a few tiles.
+
+// The tiles go row by row from the top left, and 0 is black.
+pub data Grid { width: Size, tiles: List<u8> } where width > 0, tiles.size > 0
+
+pub fn Grid.height(self) -> Int { @tiles.size / @width }
+
+pub fn Grid.shape(self) -> (Int, Int) { (@width, @height()) }
+
+// Reads rows such as "10,20/30,40". They must all be as long as the first.
+pub fn parse(text: Str) -> Grid? {
+  var tiles = List<u8>(), width = 0
+  for row in text.split('/') {
+    start = tiles.size
+    for digits in row.split(',') { tiles.push(try u8.of(try digits.parse_digits(10))) }
+    if start == 0 { width = tiles.size }
+    if tiles.size - start != width { return none }
+  }
+
+  Grid { width, tiles }
+}
+
+expect parse("0,1,2/3,4,255") == Grid { width: 3, tiles: [0, 1, 2, 3, 4, 255] }
+expect parse("7") == Grid { width: 1, tiles: [7] }
+expect parse(each("", "1,", "1/", "1,2/3", "1/2,3", "256", "-1", "0.5")) is none

@@ -1,0 +1,128 @@
+// Reads the night's listing. README.md describes its format.
+import time
+import ./grids { Grid }
+import ./spans { FrameNumber, Span }
+
+// One frame, as one machine made it. A frame that was made twice has two of these.
+pub data Render { number: FrameNumber, machine: Text, version: u64, finished: Moment, grid: Grid }
+
+pub data Shot {
+  name: Text,
+  span: Span,
+  version: u64? = none,
+  since: Moment? = none,
+  cuts: List<FrameNumber> = [],  // Each is the first frame after a cut.
+  holds: List<Span> = [],
+  renders: List<Render> = [],
+}
+
+pub type Listing { pub readonly shots: Map<Text, Shot> }
+
+pub table Problem | message: Str {
+  not_text        | "the line isn't plain UTF-8 text"
+  unknown_line    | "a line must begin with shot, cut, hold or frame"
+  bad_shot        | "expected: shot NAME FIRST-LAST [version N] [since TIME]"
+  bad_cut         | "expected: cut SHOT FRAME"
+  bad_hold        | "expected: hold SHOT FIRST-LAST"
+  bad_frame       | "expected: frame SHOT FRAME MACHINE VERSION TIME GRID"
+  bad_number      | "a frame number must be from 0 to 2147483647"
+  backward_span   | "the range ends before it begins"
+  bad_version     | "a version must be a whole number, such as 7 or v007"
+  bad_time        | "a time must be written like 2027-01-08T03:15:00Z or 2027-01-08T04:15:00+01:00"
+  bad_grid        | "a grid must be equal rows of numbers from 0 to 255, such as 10,20/30,40"
+  repeated_shot   | "this shot was already declared"
+  unknown_shot    | "no earlier shot line declares this shot"
+  outside_shot    | "the frame is outside its shot's range"
+  other_shape     | "the grid has a different shape from the shot's earlier ones"
+}
+
+pub fn Listing.new() -> Listing { Listing { shots: Map() } }
+
+pub fn Listing.add_line(edit self, line: [u8]) {
+  text = line.utf8() else fail Problem.not_text
+  var words = List<Str>()
+  for word in text.words() {
+    if word.starts_with("#") { break }
+    if word.has_controls() { fail Problem.not_text }
+    words.push(word)
+  }
+
+  kind = words.first() else return
+  match kind {
+    "shot" => @add_shot(words[1..])
+    "cut" => @add_cut(words[1..])
+    "hold" => @add_hold(words[1..])
+    "frame" => @add_render(words[1..])
+    else => fail Problem.unknown_line
+  }
+}
+
+fn Listing.add_shot(edit self, words: [Str]) {
+  [name, frames, ..] = words else fail Problem.bad_shot
+  if @shots.has(name) { fail Problem.repeated_shot }
+
+  var shot = Shot { name, span: parse_span(frames) }
+  for setting in words[2..].chunks(2) {
+    match setting {
+      ["version", version] if shot.version is none => shot.version = parse_version(version)
+      ["since", since] if shot.since is none => shot.since = parse_time(since)
+      else => fail Problem.bad_shot
+    }
+  }
+
+  @shots[name] = shot
+}
+
+fn Listing.add_cut(edit self, words: [Str]) {
+  [name, number] = words else fail Problem.bad_cut
+  edit shot = @shots.get(name) else fail Problem.unknown_shot
+  shot.cuts.push(parse_number_in(shot.span, number))
+}
+
+fn Listing.add_hold(edit self, words: [Str]) {
+  [name, frames] = words else fail Problem.bad_hold
+  edit shot = @shots.get(name) else fail Problem.unknown_shot
+  hold = parse_span(frames)
+  if not (shot.span.has(hold.first) and shot.span.has(hold.last)) { fail Problem.outside_shot }
+  shot.holds.push(hold)
+}
+
+fn Listing.add_render(edit self, words: [Str]) {
+  [name, number, machine, version, finished, tiles] = words else fail Problem.bad_frame
+  edit shot = @shots.get(name) else fail Problem.unknown_shot
+  grid = grids.parse(tiles) else fail Problem.bad_grid
+  if shot.renders.first() is some(first) and first.grid.shape() != grid.shape() {
+    fail Problem.other_shape
+  }
+
+  shot.renders.push(Render {
+    number: parse_number_in(shot.span, number),
+    machine,
+    version: parse_version(version),
+    finished: parse_time(finished),
+    grid,
+  })
+}
+
+fn parse_number(text: Str) -> FrameNumber {
+  number = text.parse_digits(10) else fail Problem.bad_number
+  FrameNumber.of(number) else fail Problem.bad_number
+}
+
+fn parse_number_in(span: Span, text: Str) -> FrameNumber {
+  number = parse_number(text)
+  if not span.has(number) { fail Problem.outside_shot }
+  number
+}
+
+fn parse_span(text: Str) -> Span {
+  (start, end) = text.cut('-')
+  first = parse_number(start)
+  last = parse_number(end else start)
+  if first > last { fail Problem.backward_span }
+  Span { first, last }
+}
+
+fn parse_version(text: Str) -> u64 { text.trim_prefix("v").to_u64() else fail Problem.bad_version }
+
+fn parse_time(text: Str) -> Moment { time.parse(text) else fail Problem.bad_time }
