@@ -1,0 +1,37 @@
+// Words the reviews for the crew.
+import unicode
+import ./review { Fault, Review }
+import ./spans { Span }
+
+fn name_of(fault: Fault) -> Str {
+  match fault {
+    :clash => "clashing"
+    :leftover | :stale(_) => "stale"
+  }
+}
+
+// Such as "black" or "2 missing, 1 stale".
+fn reasons(review: Review, span: Span) -> Text {
+  verdicts = review.verdicts_in(span)
+  var counts = Map<Text, Int>()
+  if verdicts.size < span.size() { counts["missing"] = span.size() - verdicts.size }
+  for verdict in verdicts {
+    if verdict.fault is some(fault) { counts.increment(name_of(fault)) }
+  }
+
+  counts.map((name, count) => if counts.size == 1 { name } else { "{count} {name}" }).join(", ")
+}
+
+pub fn summary(reviews: [Review]) -> Text {
+  var rows = List<List<Text>>(), redo_count = 0
+  for review in reviews {
+    for span in review.redo() {
+      rows.push(["  {review.name}", span.label(), reasons(review, span)])
+      redo_count += span.size()
+    }
+  }
+
+  total = reviews.sum(review => review.span.size()).with_noun("frame")
+  if rows.is_empty() { return "Checked {total}. Nothing to redo.\n" }
+  "Redo {redo_count.with_commas()} of {total}:\n" + unicode.format_table(rows, [])
+}
