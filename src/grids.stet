@@ -20,6 +20,33 @@ pub fn parse(text: Str) -> Grid? {
   Grid { width, tiles }
 }
 
+// Returns the column and the row.
+pub fn Grid.position(self, tile: Int) -> (Int, Int) { (tile % @width, tile / @width) }
+
+// Whether `test` holds for a tile that's at most `reach` rows and columns from `tile`.
+pub fn Grid.any_near(self, tile: Int, reach: Int, test: fn(Int) -> Bool) -> Bool {
+  (column, row) = @position(tile)
+  for y in max(row - reach, 0)..min(row + reach + 1, @height()) {
+    for x in max(column - reach, 0)..min(column + reach + 1, @width) {
+      if test(y * @width + x) { return true }
+    }
+  }
+
+  false
+}
+
+// The largest difference in any one tile.
+pub fn Grid.distance(self, other: Grid) -> Int {
+  require other.tiles.size == @tiles.size
+
+  var largest = 0
+  for tile, value in @tiles {
+    largest = max(largest, (Int(value) - Int(other.tiles[tile])).abs())
+  }
+
+  largest
+}
+
 expect parse("0,1,2/3,4,255") == Grid { width: 3, tiles: [0, 1, 2, 3, 4, 255] }
 expect parse("7") == Grid { width: 1, tiles: [7] }
 expect parse(each("", "1,", "1/", "1,2/3", "1/2,3", "256", "-1", "0.5")) is none

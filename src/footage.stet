@@ -1,0 +1,151 @@
+// The frames between two cuts, and which of their changes steady motion explains.
+//
+// Motion carries on: a fade keeps changing the same tile, and a moving object hands its change to
+// the next tile. A fault doesn't, since it appears and then is undone. So a change is taken for
+// motion if a similar one runs through three steps in a row, close by in space and time.
+import ./grids { Grid }
+import ./spans { FrameNumber }
+
+const steady_steps = 3   // One wrong frame disturbs two steps, so it can't pass for motion.
+const nearby_frames = 3  // Motion also excuses changes this long before and after it's seen.
+const speed_up = 2       // A change may be this many times as fast as the motion that explains it.
+
+pub type Speed = Int where 1 <= it <= 255
+
+pub data Thresholds {
+  tolerance: u8 = 12,  // A change up to this size is never sudden.
+  black: u8 = 4,       // A tile is black up to this brightness.
+  speed: Speed = 1,    // Things cross at most this many tiles in a frame.
+}
+
+pub data Frame { number: FrameNumber, grid: Grid }
+
+// Neighboring frames that are identical. `place` is how many of the footage's frames come earlier.
+pub data Picture { grid: Grid, numbers: List<FrameNumber>, place: Int } where numbers.size > 0
+
+pub fn Picture.first(self) -> Int { @numbers[0] }
+
+pub fn Picture.last(self) -> Int { @numbers[@numbers.size - 1] }
+
+// From one picture to another, by their indexes.
+data Step { from: Int, to: Int }
+
+// Brightening if `sign` is 1, or darkening if it's -1, by at least `rate` in each frame.
+pub data Trend { sign: Int, rate: Int }
+
+pub type Footage {
+  pub readonly pictures: List<Picture>,
+  pub readonly thresholds: Thresholds,
+  steps: List<Step> = [],  // Motion is measured on these. They pass over the blips.
+}
+
+// The frames must be in order, and their grids must have one shape.
+pub fn Footage.new(frames: [Frame], thresholds: Thresholds) -> Footage {
+  var pictures = List<Picture>()
+  for place, frame in frames {
+    if edit pictures.last() is some(last) and last.grid == frame.grid {
+      last.numbers.push(frame.number)
+    } else {
+      pictures.push(Picture { grid: frame.grid, numbers: [frame.number], place })
+    }
+  }
+
+  var steps = List<Step>(), from = 0
+  for to in 1..pictures.size {
+    if to + 1 < pictures.size and is_blip(pictures[to - 1], pictures[to], pictures[to + 1]) {
+      continue
+    }
+
+    steps.push(Step { from, to })
+    from = to
+  }
+
+  Footage { pictures, thresholds, steps }
+}
+
+// Whether a picture's neighbors are much more like each other than either is like it.
+fn is_blip(before: Picture, picture: Picture, after: Picture) -> Bool {
+  2 * before.grid.distance(after.grid)
+    < min(picture.grid.distance(before.grid), picture.grid.distance(after.grid))
+}
+
+pub fn Footage.change(self, from: Int, to: Int, tile: Int) -> Int {
+  Int(@pictures[to].grid.tiles[tile]) - Int(@pictures[from].grid.tiles[tile])
+}
+
+// The frames from the end of the earlier picture to the start of the later, which is 1 if none
+// is left out between them.
+pub fn Footage.gap(self, one: Int, other: Int) -> Int {
+  @pictures[max(one, other)].first() - @pictures[min(one, other)].last()
+}
+
+// How many tiles something could cross between two pictures.
+pub fn Footage.reach(self, one: Int, other: Int) -> Int { @thresholds.speed * @gap(one, other) }
+
+// The change that needs no explanation. A drift that's too slow to be seen adds up over a gap.
+pub fn Footage.leeway(self, one: Int, other: Int) -> Int {
+  Int(@thresholds.tolerance) + @gap(one, other) - 1
+}
+
+// Whether a tile changes between two pictures by more than steady motion explains.
+pub fn Footage.is_sudden(self, one: Int, other: Int, tile: Int) -> Bool {
+  from = min(one, other)
+  to = max(one, other)
+  change = @change(from, to, tile)
+  excess = change.abs() - @leeway(from, to)
+  if excess <= 0 { return false }
+  trend = Trend { sign: change.sign(), rate: excess.ceil_div(speed_up * @gap(from, to)) }
+  not @has_motion(from, to, tile, trend)
+}
+
+// Whether there's steady motion with this trend near a tile, around the time of two pictures.
+pub fn Footage.has_motion(self, from: Int, to: Int, tile: Int, trend: Trend) -> Bool {
+  earliest = @pictures[from + 1].place - nearby_frames
+  latest = @pictures[to].place + nearby_frames
+  start = @steps.partition_point(step => @pictures[step.to].place < earliest)
+  end = @steps.partition_point(step => @pictures[step.from + 1].place <= latest)
+  for step in start..end {
+    if @pictures[from].grid.any_near(
+      tile,
+      @reach(from, to),
+      near => @is_steady(step, near, trend),
+    ) {
+      return true
+    }
+  }
+
+  false
+}
+
+fn Footage.is_steady(self, step: Int, tile: Int, trend: Trend) -> Bool {
+  // Very short footage has to make do with two steps.
+  others = min(steady_steps, @steps.size) - 1
+  if others == 0 or not @follows(step, tile, trend) { return false }
+  for earlier in 0..=others {
+    if @carries_on(step, tile, trend, -1, earlier)
+        and @carries_on(step, tile, trend, 1, others - earlier) {
+      return true
+    }
+  }
+
+  false
+}
+
+// Whether the trend goes on for `count` more steps: later ones if `way` is 1, or earlier if
+// it's -1.
+fn Footage.carries_on(self, step: Int, tile: Int, trend: Trend, way: Int, count: Int) -> Bool {
+  if count == 0 { return true }
+  next = @steps.get(step + way) else return false
+  reach = max(@reach(next.from, next.to), @reach(@steps[step].from, @steps[step].to))
+  @pictures[next.from].grid.any_near(
+    tile,
+    reach,
+    near => @follows(step + way, near, trend)
+      and @carries_on(step + way, near, trend, way, count - 1),
+  )
+}
+
+fn Footage.follows(self, step: Int, tile: Int, trend: Trend) -> Bool {
+  Step { from, to } = @steps[step]
+  @change(from, to, tile) * trend.sign >= trend.rate * @gap(from, to)
+}
