@@ -63,6 +63,17 @@ pub fn Footage.new(frames: [Frame], thresholds: Thresholds) -> Footage {
   Footage { pictures, thresholds, steps }
 }
 
+// How many frames show these pictures. `end` isn't included.
+pub fn Footage.frame_count(self, start: Int, end: Int) -> Int {
+  if start == end { return 0 }
+  last = @pictures[end - 1]
+  last.place + last.numbers.size - @pictures[start].place
+}
+
+pub fn Footage.is_black(self, index: Int) -> Bool {
+  @pictures[index].grid.tiles.all(value => value <= @thresholds.black)
+}
+
 // Whether a picture's neighbors are much more like each other than either is like it.
 fn is_blip(before: Picture, picture: Picture, after: Picture) -> Bool {
   2 * before.grid.distance(after.grid)

@@ -23,6 +23,15 @@ pub fn parse(text: Str) -> Grid? {
 // Returns the column and the row.
 pub fn Grid.position(self, tile: Int) -> (Int, Int) { (tile % @width, tile / @width) }
 
+// Whether a tile is where things come into the picture and leave it. A direction that's only one or
+// two tiles across has no edges, or there would be nothing else.
+pub fn Grid.is_on_edge(self, tile: Int) -> Bool {
+  (column, row) = @position(tile)
+  is_end(column, @width) or is_end(row, @height())
+}
+
+fn is_end(index: Int, count: Int) -> Bool { count > 2 and (index == 0 or index == count - 1) }
+
 // Whether `test` holds for a tile that's at most `reach` rows and columns from `tile`.
 pub fn Grid.any_near(self, tile: Int, reach: Int, test: fn(Int) -> Bool) -> Bool {
   (column, row) = @position(tile)

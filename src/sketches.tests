@@ -14,3 +14,8 @@ pub fn frames_of(sketch: Str) -> List<Frame> {
 }
 
 pub fn footage_of(sketch: Str) -> Footage { Footage(frames_of(sketch), Thresholds {}) }
+
+// The frames that show these pictures, in order.
+pub fn numbers_of(footage: Footage, indexes: [Int]) -> List<Int> {
+  indexes.flat_map(index => footage.pictures[index].numbers.map(number => Int(number))).sorted()
+}

@@ -1,0 +1,120 @@
+// Finds black frames and black tiles. A machine often renders many frames in a row, so this looks
+// at each whole run of black, however long, and asks how the picture got into it and out of it.
+import ./footage { Footage }
+
+const rarely = 4  // Light that's there for no more than one frame in this many may be only a flash.
+
+// Pictures in a row that are all black or all lit. `end` isn't included.
+data Run { start: Int, end: Int, is_black: Bool }
+
+// One side of a black run: its outermost picture, and the lit one next to that.
+data Side { black: Int, lit: Int }
+
+fn runs_of(count: Int, is_black: fn(Int) -> Bool) -> List<Run> {
+  var runs = List<Run>()
+  for index in 0..count {
+    black = is_black(index)
+    if edit runs.last() is some(last) and last.is_black == black {
+      last.end += 1
+    } else {
+      runs.push(Run { start: index, end: index + 1, is_black: black })
+    }
+  }
+
+  runs
+}
+
+fn Run.sides(self, count: Int) -> List<Side> {
+  var sides = List<Side>()
+  if @start > 0 { sides.push(Side { black: @start, lit: @start - 1 }) }
+  if @end < count { sides.push(Side { black: @end - 1, lit: @end }) }
+  sides
+}
+
+// Returns the indexes of the pictures that are black all over, and that no fade or exit explains.
+// Footage that's black from end to end has neither.
+pub fn find_frames(footage: Footage) -> List<Int> {
+  count = footage.pictures.size
+  var found = List<Int>()
+  for run in runs_of(count, index => footage.is_black(index)) {
+    if run.is_black and run.sides(count).all(side => picture_drops_out(footage, side)) {
+      for index in run.start..run.end { found.push(index) }
+    }
+  }
+
+  found
+}
+
+// Returns the first tile that's wrongly black in each picture that has one, by the picture's index.
+pub fn find_tiles(footage: Footage) -> Map<Int, Int> {
+  count = footage.pictures.size
+  var found = Map<Int, Int>()
+  first = footage.pictures.first() else return found
+  for tile in 0..first.grid.tiles.size {
+    runs =
+      runs_of(count, index => footage.pictures[index].grid.tiles[tile] <= footage.thresholds.black)
+    lit_frames = runs.sum(run => if run.is_black { 0 } else { length(footage, run) })
+    if lit_frames * rarely <= footage.frame_count(0, count) { continue }
+
+    for at, run in runs {
+      if run.is_black
+          and has_lasting_light_beside(footage, runs, at)
+          and run.sides(count).all(side => tile_drops_out(footage, side, tile)) {
+        for index in run.start..run.end { _ = found.get_or_insert(index, tile) }
+      }
+    }
+  }
+
+  found
+}
+
+fn length(footage: Footage, run: Run) -> Int { footage.frame_count(run.start, run.end) }
+
+// A flash in a black sky is the fault, and not the sky before and after it.
+fn has_lasting_light_beside(footage: Footage, runs: [Run], at: Int) -> Bool {
+  [at - 1, at + 1].any(
+    beside => runs.get(beside) is some(lit)
+      and length(footage, lit) * rarely >= length(footage, lit) + length(footage, runs[at])
+  )
+}
+
+fn picture_drops_out(footage: Footage, side: Side) -> Bool {
+  grid = footage.pictures[side.lit].grid
+  for tile in 0..grid.tiles.size {
+    if drops_out(footage, side, tile, grid.is_on_edge(tile)) { return true }
+  }
+
+  false
+}
+
+fn tile_drops_out(footage: Footage, side: Side, tile: Int) -> Bool {
+  grid = footage.pictures[side.lit].grid
+  has_dark_neighbor = grid.any_near(
+    tile,
+    footage.reach(side.lit, side.black),
+    near => 3 * Int(grid.tiles[near]) <= Int(grid.tiles[tile]),
+  )
+  drops_out(footage, side, tile, has_dark_neighbor)
+}
+
+// Motion alone doesn't excuse black, or it would be missed in every busy picture. The tile also has
+// to be fading already, or have somewhere for the dark to come from.
+fn drops_out(footage: Footage, side: Side, tile: Int, dark_can_move_in: Bool) -> Bool {
+  drop = footage.change(side.black, side.lit, tile)
+  if drop <= footage.leeway(side.lit, side.black) { return false }
+
+  not (dark_can_move_in or is_fading(footage, side, tile))
+    or footage.is_sudden(side.lit, side.black, tile)
+}
+
+// Whether a tile keeps getting brighter on the way out from the black. One step could be chance, so
+// this looks at two if the footage has them.
+fn is_fading(footage: Footage, side: Side, tile: Int) -> Bool {
+  count = footage.pictures.size
+  next = side.lit + (side.lit - side.black)
+  beyond = next + (side.lit - side.black)
+  rate = footage.change(side.black, side.lit, tile) / footage.gap(side.lit, side.black)
+  0 <= next < count
+    and 2 * footage.change(side.lit, next, tile) >= rate
+    and (not (0 <= beyond < count) or 4 * footage.change(next, beyond, tile) >= rate)
+}
