@@ -1,12 +1,14 @@
 // Words the reviews for the crew.
 import unicode
-import ./review { Fault, Review }
+import ./faults { Fault }
+import ./review { Review }
 import ./spans { Span }
 
 fn name_of(fault: Fault) -> Str {
   match fault {
     :clash => "clashing"
     :leftover | :stale(_) => "stale"
+    :black_frame | :black_tile(_) => "black"
   }
 }
 

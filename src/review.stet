@@ -1,13 +1,15 @@
 // Decides which of a shot's frames are good, and which have to be made again.
+import ./clips
+import ./faults { Fault }
+import ./footage { Frame, Thresholds }
 import ./listing { Render, Shot }
 import ./spans { FrameNumber, Span, are_apart, times_covered }
 
-pub type Fault =
-  | clash       // Two different renders finished last, so either could be the one on disk.
-  | leftover    // It finished before the shot's `since` time.
-  | stale(u64)  // It wasn't made from this version of the scene.
-
 pub data Verdict { render: Render, fault: Fault? }
+
+fn Verdict.frame_if_good(self) -> Frame? {
+  if @fault is none { Frame { number: @render.number, grid: @render.grid } } else { none }
+}
 
 // There's one verdict for each frame that's listed, in order.
 pub data Review { name: Text, span: Span, verdicts: List<Verdict> }
@@ -43,7 +45,7 @@ pub fn Review.verdicts_in(self, span: Span) -> [Verdict] {
   @verdicts[start..end]
 }
 
-pub fn review(take shot: Shot) -> Review {
+pub fn review(take shot: Shot, thresholds: Thresholds = Thresholds {}) -> Review {
   var verdicts = latest_renders(take shot.renders)
   highest = verdicts.map(verdict => verdict.render.version).max()
   if (shot.version else highest) is some(wanted) {
@@ -52,6 +54,13 @@ pub fn review(take shot: Shot) -> Review {
         verdict.fault = staleness(verdict.render, wanted, shot.since)
       }
     }
+  }
+
+  // A stale picture says nothing about the current scene, so it's nobody's neighbor.
+  current = verdicts.filter_map(verdict => verdict.frame_if_good())
+  findings = clips.inspect_shot(current, shot.cuts, shot.holds, thresholds)
+  for edit verdict in verdicts {
+    if findings.faults.get(verdict.render.number) is some(fault) { verdict.fault = fault }
   }
 
   Review { name: shot.name, span: shot.span, verdicts }

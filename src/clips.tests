@@ -1,0 +1,56 @@
+import ./grids { Grid }
+import ./sketches { frames_of }
+
+fn faults_in(sketch: Str, cuts: [FrameNumber] = [], holds: [Span] = []) -> List<(Int, Fault)> {
+  findings = inspect_shot(frames_of(sketch), cuts, holds, Thresholds {})
+  findings.faults.map((number, fault) => (number, fault)).sorted_by(pair => pair.0)
+}
+
+test "a cut to a dark picture is a fault only until it's declared" {
+  expect faults_in("80,90 80,90 80,0 80,0") == [(3, :black_tile(1)), (4, :black_tile(1))]
+  expect faults_in("80,90 80,90 80,0 80,0", cuts: [3]) == []
+  expect faults_in("80,90 80,90 _ 80,0 80,0", cuts: [5, 1, 3, 3]) == []
+  expect faults_in("80,90 80,90 80,0 80,0", cuts: [4]) == [(3, :black_tile(1))]
+}
+
+test "a clip that's all black has to be declared as a hold" {
+  holds = [Span { first: 1, last: 3 }]
+  expect faults_in("90 0 0", cuts: [2]) == [(2, :black_frame), (3, :black_frame)]
+  expect faults_in("90 0 0", cuts: [2], holds: holds) == []
+  expect faults_in("90 0 90", holds: holds) == [(2, :black_frame)]
+}
+
+table Shade | value: u8 {
+  black     | 0
+  dim       | 40
+  middle    | 80
+  bright    | 120
+}
+
+// A frame of two tiles, or one that's missing.
+type Drawn = (Shade, Shade)?
+
+fn frames_from(first: Int, drawn: [Drawn]) -> List<Frame> {
+  var frames = List<Frame>()
+  for index, shades in drawn {
+    some((left, right)) = shades else continue
+    grid = Grid { width: 2, tiles: [left.value, right.value] }
+    frames.push(Frame { number: first + index, grid })
+  }
+
+  frames
+}
+
+test "each side of a cut is judged as if the other weren't there" (
+  before: List<Drawn>,
+  after: List<Drawn>,
+) {
+  early = frames_from(0, before)
+  late = frames_from(before.size, after)
+  var apart = Findings {}
+  for clip in [early, late] {
+    if not clip.is_empty() { inspect_clip(clip, [], Thresholds {}, edit apart) }
+  }
+
+  expect inspect_shot(early + late, [before.size], [], Thresholds {}) == apart
+}

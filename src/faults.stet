@@ -1,0 +1,8 @@
+// What can be wrong with a frame that's listed.
+
+pub type Fault =
+  | clash               // Two different renders finished last, so either could be the one on disk.
+  | leftover            // It finished before the shot's `since` time.
+  | stale(wanted: u64)  // It was made from another version of the scene.
+  | black_frame
+  | black_tile(tile: Int)
