@@ -1,7 +1,9 @@
 // Splits a shot at its cuts, and compares the frames within each clip.
 import ./black
 import ./faults { Fault }
+import ./flicker
 import ./footage { Footage, Frame, Thresholds }
+import ./frozen
 import ./spans { FrameNumber, Span }
 
 // The faults are by frame number.
@@ -46,6 +48,18 @@ fn inspect_clip(clip: [Frame], holds: [Span], thresholds: Thresholds, edit findi
 
   footage = findings.passed(clip, thresholds)
   for index, tile in black.find_tiles(footage) { findings.add(footage, index, :black_tile(tile)) }
+
+  footage = findings.passed(clip, thresholds)
+  for index in frozen.find(footage) {
+    picture = footage.pictures[index]
+    for number in picture.numbers[1..] {
+      if not is_held(holds, number) { findings.faults[number] = :frozen(picture.first()) }
+    }
+  }
+
+  footage = findings.passed(clip, thresholds)
+  unsteady = flicker.find(footage)
+  for index, tile in unsteady.tiles { findings.add(footage, index, :flicker(tile)) }
 }
 
 fn is_held(holds: [Span], number: Int) -> Bool { holds.any(hold => hold.has(number)) }

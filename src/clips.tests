@@ -20,6 +20,17 @@ test "a clip that's all black has to be declared as a hold" {
   expect faults_in("90 0 90", holds: holds) == [(2, :black_frame)]
 }
 
+test "only the repeats of a frozen picture are faults, and not those in a hold" {
+  expect faults_in("10 20 30 30 30 60 70") == [(4, :frozen(3)), (5, :frozen(3))]
+  expect faults_in("10 20 30 30 30 60 70", holds: [Span { first: 3, last: 4 }]) == [(5, :frozen(3))]
+  expect faults_in("10 20 30 40 40 50 60 70", cuts: [5]) == []
+}
+
+test "faults of different kinds, side by side, are each found" {
+  expect faults_in("10 20 30 40 0 160 70 70 90 100 110")
+    == [(5, :black_frame), (6, :flicker(0)), (8, :frozen(7))]
+}
+
 table Shade | value: u8 {
   black     | 0
   dim       | 40

@@ -6,3 +6,5 @@ pub type Fault =
   | stale(wanted: u64)  // It was made from another version of the scene.
   | black_frame
   | black_tile(tile: Int)
+  | frozen(original: Int)  // It repeats the frame with this number.
+  | flicker(tile: Int)

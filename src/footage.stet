@@ -80,6 +80,13 @@ fn is_blip(before: Picture, picture: Picture, after: Picture) -> Bool {
     < min(picture.grid.distance(before.grid), picture.grid.distance(after.grid))
 }
 
+// The nearest pictures before and after this one that aren't blips.
+pub fn Footage.neighbors(self, index: Int) -> (Int?, Int?) {
+  before = @steps.get(@steps.partition_point(step => step.from < index) - 1)
+  after = @steps.get(@steps.partition_point(step => step.to <= index))
+  (before?.from, after?.to)
+}
+
 pub fn Footage.change(self, from: Int, to: Int, tile: Int) -> Int {
   Int(@pictures[to].grid.tiles[tile]) - Int(@pictures[from].grid.tiles[tile])
 }
@@ -147,13 +154,18 @@ fn Footage.is_steady(self, step: Int, tile: Int, trend: Trend) -> Bool {
 fn Footage.carries_on(self, step: Int, tile: Int, trend: Trend, way: Int, count: Int) -> Bool {
   if count == 0 { return true }
   next = @steps.get(step + way) else return false
-  reach = max(@reach(next.from, next.to), @reach(@steps[step].from, @steps[step].to))
+  reach = @thresholds.speed * max(@duration(next), @duration(@steps[step]))
   @pictures[next.from].grid.any_near(
     tile,
     reach,
     near => @follows(step + way, near, trend)
       and @carries_on(step + way, near, trend, way, count - 1),
   )
+}
+
+// This counts the earlier picture's repeats, since things move on unseen while a picture is frozen.
+fn Footage.duration(self, step: Step) -> Int {
+  @pictures[step.to].first() - @pictures[step.from].first()
 }
 
 fn Footage.follows(self, step: Int, tile: Int, trend: Trend) -> Bool {

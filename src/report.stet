@@ -9,6 +9,8 @@ fn name_of(fault: Fault) -> Str {
     :clash => "clashing"
     :leftover | :stale(_) => "stale"
     :black_frame | :black_tile(_) => "black"
+    :frozen(_) => "frozen"
+    :flicker(_) => "flicker"
   }
 }
 

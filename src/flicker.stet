@@ -1,0 +1,140 @@
+// Finds the frames that stand out from their neighbors.
+//
+// A sudden change shows that one of two frames is wrong, but not which. So this finds the fewest
+// frames whose removal leaves steady footage. That spares a good frame between two bad ones, and
+// catches a run of bad frames that agree with each other. A change that would take too many frames
+// to remove is left in, and reported as a jump.
+import ./footage { Footage }
+
+// Leaving a jump in costs as much as removing this many frames. So a run can be flicker if it's
+// shorter than this at an end of the footage, or shorter than twice this in the middle.
+const jump_cost = 25
+
+pub data Flicker {
+  tiles: Map<Int, Int> = Map(),  // A tile that changed suddenly, by the faulty picture's index.
+  jumps: List<(Int, Int)> = [],  // The indexes of the pictures on both sides of each.
+}
+
+// The cheapest way to reach a picture and keep it.
+data Route { cost: Int, previous: Int?, is_jump: Bool = false }
+
+pub fn find(footage: Footage) -> Flicker {
+  count = footage.pictures.size
+  if count < 2 { return Flicker {} }
+  sudden = List.filled_by(count - 1, step => sudden_tile(footage, step, step + 1))
+  seams = find_seams(footage, sudden)
+  var tile = seams.filter_map(seam => seam).first() else return Flicker {}
+
+  routes = cheapest_routes(footage, sudden, seams)
+  var flicker = Flicker {}, is_kept = List.filled(count, false)
+  var kept: Int? = last_kept(footage, routes, seams)
+  while kept is some(index) {
+    is_kept[index] = true
+    route = routes[index]
+    if route.is_jump and route.previous is some(from) { flicker.jumps.push((from, index)) }
+    kept = route.previous
+  }
+
+  flicker.jumps.reverse()
+  if not has_clear_majority(footage, is_kept) {
+    is_kept = List.filled(count, false)
+    flicker.jumps.clear()
+  }
+
+  for index in 0..count {
+    if index > 0 and seams[index - 1] is some(changed) { tile = changed }
+    if not is_kept[index] { flicker.tiles[index] = tile }
+  }
+
+  flicker
+}
+
+fn sudden_tile(footage: Footage, from: Int, to: Int) -> Int? {
+  for tile in 0..footage.pictures[from].grid.tiles.size {
+    if footage.is_sudden(from, to, tile) { return tile }
+  }
+
+  none
+}
+
+// A seam is a step where a faulty run may begin or end, and holds the tile that shows it. It's a
+// sudden step, or else the nearest one that undoes half of it, since noise or motion can hide one
+// edge of a fault.
+fn find_seams(footage: Footage, sudden: [Int?]) -> List<Int?> {
+  var seams = copy sudden
+  for step, found in sudden {
+    some(tile) = found else continue
+    change = footage.change(step, step + 1, tile)
+    for way in [-1, 1] {
+      for distance in 1..2 * jump_cost {
+        other = step + way * distance
+        if not (0 <= other < seams.size) { break }
+        if -2 * change.sign() * footage.change(other, other + 1, tile) >= change.abs() {
+          if seams[other] is none { seams[other] = tile }
+          break
+        }
+      }
+    }
+  }
+
+  seams
+}
+
+fn cheapest_routes(footage: Footage, sudden: [Int?], seams: [Int?]) -> List<Route> {
+  count = footage.pictures.size
+
+  // In short footage, a jump costs more than any minority of the frames, and no more than half.
+  jump = min(jump_cost, footage.frame_count(0, count).ceil_div(2))
+  var routes: List<Route> = [Route { cost: 0, previous: none }]
+  for to in 1..count {
+    is_jump = sudden[to - 1] is not none
+    var best = Route {
+      cost: routes[to - 1].cost + if is_jump { jump } else { 0 },
+      previous: to - 1,
+      is_jump,
+    }
+
+    if seams[to - 1] is not none {
+      for from in reverse 0..to - 1 {
+        removed = footage.frame_count(from + 1, to)
+        if removed >= 2 * jump { break }
+        var cost = routes[from].cost + removed
+        if seams[from] is none or cost >= best.cost { continue }
+        still_jumps = sudden_tile(footage, from, to) is not none
+        if still_jumps { cost += jump }
+        if cost < best.cost { best = Route { cost, previous: from, is_jump: still_jumps } }
+      }
+
+      earlier = footage.frame_count(0, to)
+      if earlier < best.cost { best = Route { cost: earlier, previous: none } }
+    }
+
+    routes.push(best)
+  }
+
+  routes
+}
+
+fn last_kept(footage: Footage, routes: [Route], seams: [Int?]) -> Int {
+  count = routes.size
+  var best = count - 1, best_cost = routes[best].cost
+  for index in reverse 0..count - 1 {
+    cost = routes[index].cost + footage.frame_count(index + 1, count)
+    if seams[index] is not none and cost < best_cost {
+      best = index
+      best_cost = cost
+    }
+  }
+
+  best
+}
+
+// If two looks share the footage about evenly, either could be the wrong one.
+fn has_clear_majority(footage: Footage, is_kept: [Bool]) -> Bool {
+  var kept_frames = 0
+  for index, picture in footage.pictures {
+    if is_kept[index] { kept_frames += picture.numbers.size }
+  }
+
+  100 * kept_frames >= 55 * footage.frame_count(0, is_kept.size)
+}

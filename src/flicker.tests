@@ -1,0 +1,49 @@
+import ./sketches { footage_of, numbers_of }
+
+fn flickering(sketch: Str) -> List<Int> {
+  footage = footage_of(sketch)
+  numbers_of(footage, find(footage).tiles.keys())
+}
+
+fn jumps(sketch: Str) -> List<(Int, Int)> {
+  footage = footage_of(sketch)
+  find(footage).jumps
+    .map(((from, to)) => (footage.pictures[from].last(), footage.pictures[to].first()))
+}
+
+test "a frame that stands out is found, at either end too" {
+  expect find(footage_of("50,50 50,90 50,50")).tiles == Map.of_pairs([(1, 1)])
+  expect flickering("90 50 51 50 20") == [1, 5]
+  expect flickering("50 51 _ 90 _ 50 52") == [4]
+  expect flickering("10 30 50 20 90 110 130") == [4]
+  expect flickering("0 0 200 0 0") == [3]
+}
+
+test "a run of bad frames is found, and good frames between bad ones are spared" {
+  expect flickering("50 51 50 90 91 90 51 50") == [4, 5, 6]
+  expect flickering("50 50 90 50 90 50 50") == [3, 5]
+  expect flickering("50 50 50 50 90 90 90 50 90 90 90 50 50 50 50") == [5, 6, 7, 9, 10, 11]
+  expect flickering("90 50 50 90 50 50 90 50 50") == [1, 4, 7]
+  expect flickering("50 50 80 110 50 50") == [3, 4]
+}
+
+test "faults with one faint edge don't condemn the frames between them" {
+  expect flickering("51 52 63 50 51 50 63 52 51") == [3, 7]
+}
+
+test "with no clear majority, every frame is redone" {
+  expect flickering("50 90 50 90 50 90") == [1, 2, 3, 4, 5, 6]
+}
+
+test "a change that lasts is a jump" {
+  expect (flickering("50 50 90 90"), jumps("50 50 90 90")) == ([], [(2, 3)])
+
+  dark = "50 ".repeat(60)
+  expect flickering(dark + "90 ".repeat(24)).size == 24
+  expect flickering(dark + "90 ".repeat(25)) == []
+  expect flickering(dark + "90 ".repeat(49) + dark).size == 49
+  expect jumps(dark + "90 ".repeat(50) + dark) == [(60, 61), (110, 111)]
+
+  beside = dark + "200 " + "90 ".repeat(60)
+  expect (flickering(beside), jumps(beside)) == ([61], [(60, 62)])
+}

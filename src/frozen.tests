@@ -1,0 +1,33 @@
+import ./sketches { footage_of, numbers_of }
+
+// The frames that show a frozen picture, with its first.
+fn frozen(sketch: Str) -> List<Int> {
+  footage = footage_of(sketch)
+  numbers_of(footage, find(footage))
+}
+
+test "a picture that stops dead is frozen, at either end too" {
+  expect frozen("10 20 30 30 30 60 70") == [3, 4, 5]
+  expect frozen("10 20 30 30 30 40 50") == [3, 4, 5]
+  expect frozen("10 20 20 40") == [2, 3]
+  expect frozen("10 10 30 40 50 50") == [1, 2, 5, 6]
+  expect frozen("10 20 30 _ 30 60 70") == [3, 5]
+  expect frozen("99,9,9,9,9 9,99,9,9,9 9,99,9,9,9 9,9,9,99,9 9,9,9,9,99") == [2, 3]
+}
+
+test "slow motion is frozen if it then catches up" {
+  expect frozen("10 11 12 12 12 12 12 17 18") == [3, 4, 5, 6, 7]
+  expect frozen("10 10 11 11 11 12 13 13 14") == []
+}
+
+test "a still scene isn't frozen, even around a flicker" {
+  expect frozen("50 50 50 50") == []
+  expect frozen("50 50 90 50 50 90 90 50 50") == []
+  expect frozen("50 51 52 53 53 53 99 54 54") == []
+}
+
+test "motion may end by easing, by fading to black or by leaving the picture" {
+  expect frozen("10 30 42 48 50 50 50 50 52 58 70") == []
+  expect frozen("120 80 40 0 0 0") == []
+  expect frozen("9,99,9,9,9 9,9,99,9,9 9,9,9,99,9 9,9,9,9,99 9,9,9,9,9 9,9,9,9,9") == []
+}
