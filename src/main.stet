@@ -5,6 +5,7 @@ import cli
 import io
 import system
 import ./listing { Listing }
+import ./machines
 import ./report
 import ./review
 
@@ -43,7 +44,8 @@ fn main() -> u8 {
   }
 
   reviews = night.shots.map((_, shot) => review.review(shot))
-  io.with_stdout(add => add(report.summary(reviews))) catch e {
+  output = report.summary(reviews) + report.suspects(machines.find_suspects(reviews))
+  io.with_stdout(add => add(output)) catch e {
     return io.report(3, "badframes: the output is incomplete: {e}")
   }
 

@@ -35,6 +35,28 @@ test "prints the ranges to redo, from a file or standard input" with scenarios {
   })
 }
 
+test "names the machine that the faults follow" with scenarios {
+  var input = "shot a 1-9\n"
+  for number in 1..=9 {
+    (machine, tile) = if number % 3 == 2 { ("elm", 0) } else { ("ash", 70) }
+    input.add("frame a {number} {machine} 1 2027-01-08T01:00:00Z {50 + number},{tile}\n")
+  }
+
+  stdout = """
+    Redo 3 of 9 frames:
+      a  2  black
+      a  5  black
+      a  8  black
+
+    Suspect machines:
+      elm  3 of 3 faulty, against 0 of 6 by the others on 1 shared shot
+
+    """
+  with_tool(() => {
+    expect run_command("", input: input) == CommandResult { exit_code: 1, stdout }
+  })
+}
+
 test "a good night exits with 0" with scenarios {
   with_tool(() => {
     expect run_command("", input: "shot a 1\r\nframe a 1 m 1 2027-01-08T01:00:00Z 90\r\n")

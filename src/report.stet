@@ -1,6 +1,7 @@
 // Words the reviews for the crew.
 import unicode
 import ./faults { Fault }
+import ./machines { Suspect }
 import ./review { Review }
 import ./spans { Span }
 
@@ -38,4 +39,21 @@ pub fn summary(reviews: [Review]) -> Text {
   total = reviews.sum(review => review.span.size()).with_noun("frame")
   if rows.is_empty() { return "Checked {total}. Nothing to redo.\n" }
   "Redo {redo_count.with_commas()} of {total}:\n" + unicode.format_table(rows, [])
+}
+
+fn evidence(suspect: Suspect) -> Text {
+  shots = suspect.comparisons
+  own = share(shots.sum(shot => shot.own.faults), shots.sum(shot => shot.own.frames))
+  others = share(shots.sum(shot => shot.others.faults), shots.sum(shot => shot.others.frames))
+  "{own} faulty, against {others} by the others on {shots.size.with_noun("shared shot")}"
+}
+
+fn share(part: Int, whole: Int) -> Text { "{part.with_commas()} of {whole.with_commas()}" }
+
+pub fn suspects(found: [Suspect]) -> Text {
+  section("Suspect machines", found.map(suspect => ["  {suspect.machine}", evidence(suspect)]))
+}
+
+fn section(title: Str, rows: [List<Text>]) -> Text {
+  if rows.is_empty() { "" } else { "\n{title}:\n" + unicode.format_table(rows, []) }
 }
