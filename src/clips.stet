@@ -1,13 +1,13 @@
 // Splits a shot at its cuts, and compares the frames within each clip.
 import ./black
-import ./faults { Fault }
+import ./faults { Doubt, Fault }
 import ./flicker
 import ./footage { Footage, Frame, Thresholds }
 import ./frozen
 import ./spans { FrameNumber, Span }
 
 // The faults are by frame number.
-pub data Findings { faults: Map<Int, Fault> = Map() }
+pub data Findings { faults: Map<Int, Fault> = Map(), doubts: List<Doubt> = [] }
 
 // A cut's number is that of the first frame after it.
 pub spec fn has_no_cut(frames: [Frame], cuts: [FrameNumber]) -> Bool {
@@ -60,6 +60,15 @@ fn inspect_clip(clip: [Frame], holds: [Span], thresholds: Thresholds, edit findi
   footage = findings.passed(clip, thresholds)
   unsteady = flicker.find(footage)
   for index, tile in unsteady.tiles { findings.add(footage, index, :flicker(tile)) }
+  for (before, after) in unsteady.jumps {
+    findings.doubts.push(:jump(footage.pictures[before].last(), footage.pictures[after].first()))
+  }
+
+  if footage.pictures is [only]
+      and only.numbers.size == clip.size
+      and only.numbers[1..].any(number => not is_held(holds, number)) {
+    findings.doubts.push(:still(Span { first: only.first(), last: only.last() }))
+  }
 }
 
 fn is_held(holds: [Span], number: Int) -> Bool { holds.any(hold => hold.has(number)) }

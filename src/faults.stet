@@ -1,4 +1,5 @@
 // What can be wrong with a frame that's listed.
+import ./spans { Span }
 
 pub type Fault =
   | clash               // Two different renders finished last, so either could be the one on disk.
@@ -8,3 +9,8 @@ pub type Fault =
   | black_tile(tile: Int)
   | frozen(original: Int)  // It repeats the frame with this number.
   | flicker(tile: Int)
+
+// Something odd, where the pictures don't show that any one frame is wrong.
+pub type Doubt =
+  | jump(before: Int, after: Int)  // The picture changes between these frames, and stays changed.
+  | still(Span)                    // A whole clip shows one picture.

@@ -44,7 +44,9 @@ fn main() -> u8 {
   }
 
   reviews = night.shots.map((_, shot) => review.review(shot))
-  output = report.summary(reviews) + report.suspects(machines.find_suspects(reviews))
+  output = report.summary(reviews)
+    + report.suspects(machines.find_suspects(reviews))
+    + report.doubts(reviews)
   io.with_stdout(add => add(output)) catch e {
     return io.report(3, "badframes: the output is incomplete: {e}")
   }

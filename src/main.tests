@@ -57,6 +57,27 @@ test "names the machine that the faults follow" with scenarios {
   })
 }
 
+test "asks about a jump or a still clip, until it's declared" with scenarios {
+  var input = "shot a 1-7\ncut a 5\n"
+  for index, tile in [50, 51, 90, 91, 30, 30, 30] {
+    input.add("frame a {index + 1} ash 1 2027-01-08T01:00:00Z {tile}\n")
+  }
+
+  stdout = """
+    Checked 7 frames. Nothing to redo.
+
+    Worth a look:
+      a  a lasting change between frames 2 and 3: is it a cut?
+      a  one picture from frame 5 to 7: is it a hold?
+
+    """
+  with_tool(() => {
+    expect run_command("", input: input) == CommandResult { stdout }
+    expect run_command("", input: input + "cut a 3\nhold a 5-7\n")
+      == CommandResult { stdout: "Checked 7 frames. Nothing to redo.\n" }
+  })
+}
+
 test "a good night exits with 0" with scenarios {
   with_tool(() => {
     expect run_command("", input: "shot a 1\r\nframe a 1 m 1 2027-01-08T01:00:00Z 90\r\n")

@@ -1,6 +1,6 @@
 // Words the reviews for the crew.
 import unicode
-import ./faults { Fault }
+import ./faults { Doubt, Fault }
 import ./machines { Suspect }
 import ./review { Review }
 import ./spans { Span }
@@ -52,6 +52,22 @@ fn share(part: Int, whole: Int) -> Text { "{part.with_commas()} of {whole.with_c
 
 pub fn suspects(found: [Suspect]) -> Text {
   section("Suspect machines", found.map(suspect => ["  {suspect.machine}", evidence(suspect)]))
+}
+
+fn question(doubt: Doubt) -> Text {
+  match doubt {
+    :jump(before, after) => "a lasting change between frames {before} and {after}: is it a cut?"
+    :still(span) => "one picture from frame {span.first} to {span.last}: is it a hold?"
+  }
+}
+
+pub fn doubts(reviews: [Review]) -> Text {
+  var rows = List<List<Text>>()
+  for review in reviews {
+    for doubt in review.doubts { rows.push(["  {review.name}", question(doubt)]) }
+  }
+
+  section("Worth a look", rows)
 }
 
 fn section(title: Str, rows: [List<Text>]) -> Text {

@@ -1,6 +1,6 @@
 // Decides which of a shot's frames are good, and which have to be made again.
 import ./clips
-import ./faults { Fault }
+import ./faults { Doubt, Fault }
 import ./footage { Frame, Thresholds }
 import ./listing { Render, Shot }
 import ./spans { FrameNumber, Span, are_apart, times_covered }
@@ -12,7 +12,7 @@ fn Verdict.frame_if_good(self) -> Frame? {
 }
 
 // There's one verdict for each frame that's listed, in order.
-pub data Review { name: Text, span: Span, verdicts: List<Verdict> }
+pub data Review { name: Text, span: Span, verdicts: List<Verdict>, doubts: List<Doubt> = [] }
 
 pub spec fn Review.is_good(self, number: Int) -> Bool {
   any verdict in @verdicts { verdict.render.number == number and verdict.fault is none }
@@ -63,7 +63,7 @@ pub fn review(take shot: Shot, thresholds: Thresholds = Thresholds {}) -> Review
     if findings.faults.get(verdict.render.number) is some(fault) { verdict.fault = fault }
   }
 
-  Review { name: shot.name, span: shot.span, verdicts }
+  Review { name: shot.name, span: shot.span, verdicts, doubts: findings.doubts }
 }
 
 // A later render overwrites an earlier one, so only the last of each frame is judged.
