@@ -78,6 +78,84 @@ test "asks about a jump or a still clip, until it's declared" with scenarios {
   })
 }
 
+// A shot named a, with a frame for each grid.
+fn listing_of(grids: Str) -> Text {
+  words = grids.words().list()
+  var text = "shot a 1-{words.size}\n"
+  for index, grid in words {
+    text.add("frame a {index + 1} ash 1 2027-01-08T01:00:00Z {grid}\n")
+  }
+
+  text
+}
+
+test "--ranges prints a line for each shot that has any" with scenarios {
+  with_tool(() => {
+    expect run_command("--ranges night")
+      == CommandResult { exit_code: 1, stdout: "dock 2-4,6,8\ntitle 100-120\n" }
+    expect run_command("--ranges", input: listing_of("50 51")) == CommandResult {}
+    expect run_command("--ranges --explain night").exit_code == 2
+  })
+}
+
+test "--explain says what's wrong with each frame" with scenarios {
+  input = """
+    shot a 1-12 since 2027-01-08T00:00:00Z
+    frame a 1 ash 2 2027-01-08T01:00:00Z 10,70
+    frame a 2 ash 2 2027-01-08T01:00:00Z 20,70
+    frame a 3 elm 2 2027-01-08T01:00:00Z 20,70
+    frame a 4 ash 2 2027-01-08T01:00:00Z 40,70
+    frame a 5 elm 2 2027-01-08T01:00:00Z 50,0
+    frame a 6 ash 2 2027-01-08T01:00:00Z 60,70
+    frame a 7 elm 2 2027-01-08T01:00:00Z 0,0
+    frame a 8 elm 2 2027-01-08T01:00:00Z 200,70
+    frame a 9 ash 2 2027-01-08T01:00:00Z 90,70
+    frame a 10 elm 1 2027-01-08T03:00:00+01:00 100,70
+    frame a 11 ash 2 2027-01-07T01:00:00Z 110,70
+    frame a 12 ash 2 2027-01-08T01:00:00Z 120,70
+    frame a 12 elm 2 2027-01-08T01:00:00Z 120,70
+    """
+  stdout = """
+    Redo 7 of 12 frames:
+      a  3      frozen
+      a  5      black
+      a  7-8    1 black, 1 flicker
+      a  10-12  2 stale, 1 clashing
+
+    Faulty frames:
+      a  3   elm  2027-01-08T01:00:00Z  repeats frame 2
+      a  5   elm  2027-01-08T01:00:00Z  black at column 2, row 1
+      a  7   elm  2027-01-08T01:00:00Z  black all over
+      a  8   elm  2027-01-08T01:00:00Z  flickers at column 1, row 1
+      a  10  elm  2027-01-08T02:00:00Z  made from version 1, not 2
+      a  11  ash  2027-01-07T01:00:00Z  finished before the shot's since time
+      a  12  elm  2027-01-08T01:00:00Z  a different render finished at the same time
+
+    Suspect machines:
+      elm  5 of 5 faulty, against 0 of 5 by the others on 1 shared shot
+             a: 5 of 5 faulty, against 0 of 5 by the others
+
+    """
+  with_tool(() => {
+    expect run_command("--explain", input: input) == CommandResult { exit_code: 1, stdout }
+  })
+}
+
+test "each threshold can be set" with scenarios {
+  faint = listing_of("50 58 50")
+  gray = listing_of("16 16")
+  fast = listing_of("99,9,9,9,9,9,9 9,9,99,9,9,9,9 9,9,9,9,99,9,9 9,9,9,9,9,9,99")
+  with_tool(() => {
+    expect run_command("--ranges", input: faint).stdout == ""
+    expect run_command("--ranges --tolerance 7", input: faint).stdout == "a 2\n"
+    expect run_command("--ranges", input: gray).stdout == ""
+    expect run_command("--ranges --black 16", input: gray).stdout == "a 1-2\n"
+    expect run_command("--ranges", input: fast).stdout == "a 1-4\n"
+    expect run_command("--ranges --speed 2", input: fast).stdout == ""
+    expect run_command("--speed 0", input: fast).exit_code == 2
+  })
+}
+
 test "a good night exits with 0" with scenarios {
   with_tool(() => {
     expect run_command("", input: "shot a 1\r\nframe a 1 m 1 2027-01-08T01:00:00Z 90\r\n")

@@ -1,7 +1,10 @@
 // Words the reviews for the crew.
+import time
 import unicode
 import ./faults { Doubt, Fault }
-import ./machines { Suspect }
+import ./grids { Grid }
+import ./listing { Render }
+import ./machines { Comparison, Suspect }
 import ./review { Review }
 import ./spans { Span }
 
@@ -41,17 +44,71 @@ pub fn summary(reviews: [Review]) -> Text {
   "Redo {redo_count.with_commas()} of {total}:\n" + unicode.format_table(rows, [])
 }
 
-fn evidence(suspect: Suspect) -> Text {
-  shots = suspect.comparisons
+// One line for each shot with work to do, in the form that a render queue takes.
+pub fn ranges(reviews: [Review]) -> Text {
+  var text = ""
+  for review in reviews {
+    labels = review.redo().map(span => span.label())
+    if not labels.is_empty() { text.add("{review.name} {labels.join(",")}\n") }
+  }
+
+  text
+}
+
+fn place_of(grid: Grid, tile: Int) -> Text {
+  (column, row) = grid.position(tile)
+  "column {column + 1}, row {row + 1}"
+}
+
+fn explain(render: Render, fault: Fault) -> Text {
+  match fault {
+    :clash => "a different render finished at the same time"
+    :leftover => "finished before the shot's since time"
+    :stale(wanted) => "made from version {render.version}, not {wanted}"
+    :black_frame => "black all over"
+    :black_tile(tile) => "black at {place_of(render.grid, tile)}"
+    :frozen(original) => "repeats frame {original}"
+    :flicker(tile) => "flickers at {place_of(render.grid, tile)}"
+  }
+}
+
+pub fn faulty_frames(reviews: [Review]) -> Text {
+  var rows = List<List<Text>>()
+  for review in reviews {
+    for verdict in review.verdicts {
+      some(fault) = verdict.fault else continue
+      render = verdict.render
+      rows.push([
+        "  {review.name}",
+        "{render.number}",
+        render.machine,
+        "{time.Timestamp.of(render.finished)}",
+        explain(render, fault),
+      ])
+    }
+  }
+
+  section("Faulty frames", rows)
+}
+
+fn evidence(shots: [Comparison]) -> Text {
   own = share(shots.sum(shot => shot.own.faults), shots.sum(shot => shot.own.frames))
   others = share(shots.sum(shot => shot.others.faults), shots.sum(shot => shot.others.frames))
-  "{own} faulty, against {others} by the others on {shots.size.with_noun("shared shot")}"
+  "{own} faulty, against {others} by the others"
 }
 
 fn share(part: Int, whole: Int) -> Text { "{part.with_commas()} of {whole.with_commas()}" }
 
-pub fn suspects(found: [Suspect]) -> Text {
-  section("Suspect machines", found.map(suspect => ["  {suspect.machine}", evidence(suspect)]))
+pub fn suspects(found: [Suspect], shows_each_shot: Bool) -> Text {
+  var rows = List<List<Text>>()
+  for suspect in found {
+    shots = suspect.comparisons
+    rows.push(["  {suspect.machine}", "{evidence(shots)} on {shots.size.with_noun("shared shot")}"])
+    if not shows_each_shot { continue }
+    for shot in shots { rows.push(["", "  {shot.shot}: {evidence([shot])}"]) }
+  }
+
+  section("Suspect machines", rows)
 }
 
 fn question(doubt: Doubt) -> Text {
