@@ -81,7 +81,14 @@ fn has_lasting_light_beside(footage: Footage, runs: [Run], at: Int) -> Bool {
 fn picture_drops_out(footage: Footage, side: Side) -> Bool {
   grid = footage.pictures[side.lit].grid
   for tile in 0..grid.tiles.size {
-    if drops_out(footage, side, tile, grid.is_on_edge(tile)) { return true }
+    if drops_out(
+      footage,
+      side,
+      tile,
+      grid.is_near_edge(tile, footage.reach(side.lit, side.black)),
+    ) {
+      return true
+    }
   }
 
   false

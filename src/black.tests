@@ -26,6 +26,7 @@ test "a fade through black is no fault, but a black frame in a fade is" {
 
 test "a light may leave a black picture by its edge, but not vanish from the middle" {
   expect black_frames("99,0,0,0 0,99,0,0 0,0,99,0 0,0,0,99 0,0,0,0") == []
+  expect black_frames("99,0,0,0,0 0,99,0,0,0 0,0,99,0,0 0,0,0,99,0 _ 0,0,0,0,0") == []
   expect black_frames("99,0,0,0,0 0,99,0,0,0 0,0,0,0,0 0,0,0,99,0 0,0,0,0,99") == [3]
 }
 

@@ -58,7 +58,7 @@ fn sudden_tile(footage: Footage, from: Int, to: Int) -> Int? {
 }
 
 // A seam is a step where a faulty run may begin or end, and holds the tile that shows it. It's a
-// sudden step, or else the nearest one that undoes half of it, since noise or motion can hide one
+// sudden step, or else the nearest one that undoes much of it, since noise or motion can hide one
 // edge of a fault.
 fn find_seams(footage: Footage, sudden: [Int?]) -> List<Int?> {
   var seams = copy sudden
@@ -69,7 +69,8 @@ fn find_seams(footage: Footage, sudden: [Int?]) -> List<Int?> {
       for distance in 1..2 * jump_cost {
         other = step + way * distance
         if not (0 <= other < seams.size) { break }
-        if -2 * change.sign() * footage.change(other, other + 1, tile) >= change.abs() {
+        undone = -change.sign() * footage.change(other, other + 1, tile)
+        if 2 * undone >= change.abs() or undone > footage.thresholds.tolerance {
           if seams[other] is none { seams[other] = tile }
           break
         }

@@ -29,6 +29,7 @@ test "a run of bad frames is found, and good frames between bad ones are spared"
 
 test "faults with one faint edge don't condemn the frames between them" {
   expect flickering("51 52 63 50 51 50 63 52 51") == [3, 7]
+  expect flickering("240 220 200 180 215 140 120 100 80") == [5]
 }
 
 test "with no clear majority, every frame is redone" {

@@ -136,8 +136,9 @@ pub fn Footage.has_motion(self, from: Int, to: Int, tile: Int, trend: Trend) -> 
 }
 
 fn Footage.is_steady(self, step: Int, tile: Int, trend: Trend) -> Bool {
-  // Very short footage has to make do with two steps.
-  others = min(steady_steps, @steps.size) - 1
+  // One of the steps may be out of sight, past the edge of the picture or of very short footage.
+  is_at_edge = @pictures[0].grid.is_near_edge(tile, @thresholds.speed)
+  others = min(if is_at_edge { steady_steps - 1 } else { steady_steps }, @steps.size) - 1
   if others == 0 or not @follows(step, tile, trend) { return false }
   for earlier in 0..=others {
     if @carries_on(step, tile, trend, -1, earlier)

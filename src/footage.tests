@@ -36,6 +36,10 @@ test "a moving object is steady, up to the speed that's allowed" {
   expect jumps_in(Footage(fast, Thresholds { speed: 2 })) == []
 }
 
+test "an object that clips a corner is seen for only two steps" {
+  expect jumps("9,9,9/9,9,9/9,9,9 9,99,9/9,9,9/9,9,9 9,9,9/9,9,99/9,9,9 9,9,9/9,9,9/9,9,9") == []
+}
+
 test "motion doesn't excuse a change that's against it, much larger or far away" {
   expect jumps("10 30 50 20 90 110 130") == [4, 5]
   expect jumps("10 15 20 25 130 135 140") == [5]

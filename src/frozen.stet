@@ -36,7 +36,7 @@ fn is_moving(footage: Footage, from: Int, to: Int) -> Bool {
     change = footage.change(from, to, tile)
     if change.abs() >= clear_change * footage.gap(from, to)
         and footage.has_motion(from, to, tile, Trend { sign: change.sign(), rate: clear_change }) {
-      if not grid.is_on_edge(tile) { return true }
+      if not grid.is_near_edge(tile, footage.reach(from, to)) { return true }
       edge_tiles += 1
     }
   }

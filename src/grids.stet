@@ -23,14 +23,16 @@ pub fn parse(text: Str) -> Grid? {
 // Returns the column and the row.
 pub fn Grid.position(self, tile: Int) -> (Int, Int) { (tile % @width, tile / @width) }
 
-// Whether a tile is where things come into the picture and leave it. A direction that's only one or
-// two tiles across has no edges, or there would be nothing else.
-pub fn Grid.is_on_edge(self, tile: Int) -> Bool {
+// Whether something that moves `reach` tiles could get between a tile and the outside. A direction
+// that's only one or two tiles across has no edges, or there would be nothing else.
+pub fn Grid.is_near_edge(self, tile: Int, reach: Int) -> Bool {
   (column, row) = @position(tile)
-  is_end(column, @width) or is_end(row, @height())
+  is_near_end(column, @width, reach) or is_near_end(row, @height(), reach)
 }
 
-fn is_end(index: Int, count: Int) -> Bool { count > 2 and (index == 0 or index == count - 1) }
+fn is_near_end(index: Int, count: Int, reach: Int) -> Bool {
+  count > 2 and (index < reach or index >= count - reach)
+}
 
 // Whether `test` holds for a tile that's at most `reach` rows and columns from `tile`.
 pub fn Grid.any_near(self, tile: Int, reach: Int, test: fn(Int) -> Bool) -> Bool {
