@@ -50,10 +50,14 @@ fn inspect_clip(clip: [Frame], holds: [Span], thresholds: Thresholds, edit findi
   for index, tile in black.find_tiles(footage) { findings.add(footage, index, :black_tile(tile)) }
 
   footage = findings.passed(clip, thresholds)
-  for index in frozen.find(footage) {
-    picture = footage.pictures[index]
-    for number in picture.numbers[1..] {
-      if not is_held(holds, number) { findings.faults[number] = :frozen(picture.first()) }
+  for index, picture in footage.pictures {
+    repeats = picture.numbers[1..].filter(number => not is_held(holds, number))
+    if repeats.is_empty() { continue }
+    match frozen.judge(footage, index) {
+      :natural => {}
+      :doubtful =>
+        findings.doubts.push(:still(Span { first: picture.first(), last: picture.last() }))
+      :frozen => for number in repeats { findings.faults[number] = :frozen(picture.first()) }
     }
   }
 
@@ -62,12 +66,6 @@ fn inspect_clip(clip: [Frame], holds: [Span], thresholds: Thresholds, edit findi
   for index, tile in unsteady.tiles { findings.add(footage, index, :flicker(tile)) }
   for (before, after) in unsteady.jumps {
     findings.doubts.push(:jump(footage.pictures[before].last(), footage.pictures[after].first()))
-  }
-
-  if footage.pictures is [only]
-      and only.numbers.size == clip.size
-      and only.numbers[1..].any(number => not is_held(holds, number)) {
-    findings.doubts.push(:still(Span { first: only.first(), last: only.last() }))
   }
 }
 

@@ -13,4 +13,4 @@ pub type Fault =
 // Something odd, where the pictures don't show that any one frame is wrong.
 pub type Doubt =
   | jump(before: Int, after: Int)  // The picture changes between these frames, and stays changed.
-  | still(Span)                    // A whole clip shows one picture.
+  | still(Span)                    // One picture stands for a whole clip, or for long after a fade.

@@ -2,46 +2,51 @@
 // scene, or after its motion has eased to a stop, is no fault.
 import ./footage { Footage, Trend }
 
-const clear_change = 3  // Less than this could be rounding, or the end of an easing.
+const clear_change = 3   // Less than this could be rounding, or the end of an easing.
+const shortest_rest = 6  // A fade may end in a picture that stands for this many frames or more.
 
-// Returns the indexes of the frozen pictures. The first frame of each is sound.
-pub fn find(footage: Footage) -> List<Int> {
-  var found = List<Int>()
-  for index, picture in footage.pictures {
-    // A fade can't go on past black.
-    if picture.numbers.size == 1 or footage.is_black(index) { continue }
-    if stops_dead(footage, index) or catches_up(footage, index) { found.push(index) }
-  }
+// What a repeated picture is. In a frozen one, the first frame is sound.
+pub type Repeat = natural | doubtful | frozen
 
-  found
-}
+// What the picture is doing next to a repeat, from the least reason to go on to the most.
+type Activity = still | fading | moving
 
-// Whether the picture is clearly moving on each side that the footage has.
-fn stops_dead(footage: Footage, index: Int) -> Bool {
-  match footage.neighbors(index) {
-    (some(before), some(after)) =>
-      is_moving(footage, before, index) and is_moving(footage, index, after)
-    (some(before), none) => is_moving(footage, before, index)
-    (none, some(after)) => is_moving(footage, index, after)
-    (none, none) => false
+pub fn judge(footage: Footage, index: Int) -> Repeat {
+  length = footage.pictures[index].numbers.size
+
+  // A fade can't go on past black.
+  if length == 1 or footage.is_black(index) { return :natural }
+  if catches_up(footage, index) { return :frozen }
+
+  (before, after) = footage.neighbors(index)
+  var sides = List<Activity>()
+  if before is some(from) { sides.push(activity(footage, from, index)) }
+  if after is some(to) { sides.push(activity(footage, index, to)) }
+  match sides.min_by(side => Int(side)) {
+    none => :doubtful
+    some(:still) => :natural
+    some(:fading) => if length < shortest_rest { :frozen } else { :doubtful }
+    some(:moving) => :frozen
   }
 }
 
 // Motion in a few tiles at the edge doesn't count, since the scene may well be still before
 // something comes in there, or after it leaves.
-fn is_moving(footage: Footage, from: Int, to: Int) -> Bool {
+fn activity(footage: Footage, from: Int, to: Int) -> Activity {
   grid = footage.pictures[from].grid
-  var edge_tiles = 0
+  var changing = 0, brightening = 0, is_inside = false
   for tile in 0..grid.tiles.size {
     change = footage.change(from, to, tile)
     if change.abs() >= clear_change * footage.gap(from, to)
         and footage.has_motion(from, to, tile, Trend { sign: change.sign(), rate: clear_change }) {
-      if not grid.is_near_edge(tile, footage.reach(from, to)) { return true }
-      edge_tiles += 1
+      changing += 1
+      if change > 0 { brightening += 1 }
+      if not grid.is_near_edge(tile, footage.reach(from, to)) { is_inside = true }
     }
   }
 
-  2 * edge_tiles >= grid.tiles.size
+  if not is_inside and 2 * changing < grid.tiles.size { return :still }
+  if 0 < brightening < changing { :moving } else { :fading }
 }
 
 // Whether a tile that was changing, however slowly, then jumps to about where it would have been.

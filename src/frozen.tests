@@ -1,10 +1,13 @@
 import ./sketches { footage_of, numbers_of }
 
-// The frames that show a frozen picture, with its first.
-fn frozen(sketch: Str) -> List<Int> {
+// The frames that show a repeated picture of this kind, with its first.
+fn repeats(sketch: Str, kind: Repeat) -> List<Int> {
   footage = footage_of(sketch)
-  numbers_of(footage, find(footage))
+  indexes = List.filled_by(footage.pictures.size, index => index)
+  numbers_of(footage, indexes.filter(index => judge(footage, index) == kind))
 }
+
+fn frozen(sketch: Str) -> List<Int> { repeats(sketch, :frozen) }
 
 test "a picture that stops dead is frozen, at either end too" {
   expect frozen("10 20 30 30 30 60 70") == [3, 4, 5]
@@ -30,4 +33,11 @@ test "motion may end by easing, by fading to black or by leaving the picture" {
   expect frozen("10 30 42 48 50 50 50 50 52 58 70") == []
   expect frozen("120 80 40 0 0 0") == []
   expect frozen("9,99,9,9,9 9,9,99,9,9 9,9,9,99,9 9,9,9,9,99 9,9,9,9,9 9,9,9,9,9") == []
+}
+
+test "a long rest after a fade is only doubtful, unless the fade was to go on" {
+  expect repeats("10 20 30 40 40 40 40 40 40", :doubtful) == [4, 5, 6, 7, 8, 9]
+  expect frozen("10 20 30 40 40 40 40 40") == [4, 5, 6, 7, 8]
+  expect frozen("10 20 30 30 30 30 30 30 90 100") == [3, 4, 5, 6, 7, 8]
+  expect frozen("10,90 20,80 30,70" + " 40,60".repeat(6)) == [4, 5, 6, 7, 8, 9]
 }
