@@ -2,8 +2,6 @@
 // at each whole run of black, however long, and asks how the picture got into it and out of it.
 import ./footage { Footage }
 
-const rarely = 4  // Light that's there for no more than one frame in this many may be only a flash.
-
 // Pictures in a row that are all black or all lit. `end` isn't included.
 data Run { start: Int, end: Int, is_black: Bool }
 
@@ -54,11 +52,17 @@ pub fn find_tiles(footage: Footage) -> Map<Int, Int> {
     runs =
       runs_of(count, index => footage.pictures[index].grid.tiles[tile] <= footage.thresholds.black)
     lit_frames = runs.sum(run => if run.is_black { 0 } else { length(footage, run) })
-    if lit_frames * rarely <= footage.frame_count(0, count) { continue }
-
+    black_frames = footage.frame_count(0, count) - lit_frames
     for at, run in runs {
-      if run.is_black
-          and has_lasting_light_beside(footage, runs, at)
+      if not run.is_black { continue }
+
+      // A flash in a black sky is the fault, and not the sky before and after it. So the black
+      // mustn't outnumber the light by much, in the footage or right here.
+      odds = if borders_lasting_black(footage, run, tile) { 1 } else { 3 }
+      lit_beside =
+        [at - 1, at + 1].filter_map(beside => runs.get(beside).map(lit => length(footage, lit)))
+      if black_frames <= odds * lit_frames
+          and lit_beside.any(lit => length(footage, run) <= odds * lit)
           and run.sides(count).all(side => tile_drops_out(footage, side, tile)) {
         for index in run.start..run.end { _ = found.get_or_insert(index, tile) }
       }
@@ -70,12 +74,12 @@ pub fn find_tiles(footage: Footage) -> Map<Int, Int> {
 
 fn length(footage: Footage, run: Run) -> Int { footage.frame_count(run.start, run.end) }
 
-// A flash in a black sky is the fault, and not the sky before and after it.
-fn has_lasting_light_beside(footage: Footage, runs: [Run], at: Int) -> Bool {
-  [at - 1, at + 1].any(
-    beside => runs.get(beside) is some(lit)
-      and length(footage, lit) * rarely >= length(footage, lit) + length(footage, runs[at])
-  )
+// Whether a tile next to this one stays black on the far side of the run's edge.
+fn borders_lasting_black(footage: Footage, run: Run, tile: Int) -> Bool {
+  run.sides(footage.pictures.size).any(side => {
+    grid = footage.pictures[side.lit].grid
+    grid.any_near(tile, 1, near => grid.tiles[near] <= footage.thresholds.black)
+  })
 }
 
 fn picture_drops_out(footage: Footage, side: Side) -> Bool {

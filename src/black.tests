@@ -48,5 +48,6 @@ test "a black object may move, but a pan doesn't hide a black tile" {
 
 test "a flash doesn't make a black sky a fault" {
   expect black_tiles("80,0 80,200 80,0 80,0 80,0") == []
+  expect black_tiles("0,0,80 0,0,80 0,90,80 ".repeat(3)) == []
   expect black_tiles("0 0 0 0 200 0 0 0 0 10 20 30 40 50 60") == []
 }

@@ -27,6 +27,13 @@ test "a run of bad frames is found, and good frames between bad ones are spared"
   expect flickering("50 50 80 110 50 50") == [3, 4]
 }
 
+test "a burst of garbled frames isn't taken for motion, but a quick dip is" {
+  expect flickering("90,90 91,90 90,91 150,20 20,150 140,10 10,160 90,90 91,91 90,90")
+    == [4, 5, 6, 7]
+  expect flickering("90,90 90,90 90,90 150,20 20,150 ".repeat(2) + "90,90 90,90") == [4, 5, 9, 10]
+  expect flickering("120,120 121,120 80,80 40,40 5,5 40,40 80,80 120,120") == []
+}
+
 test "faults with one faint edge don't condemn the frames between them" {
   expect flickering("51 52 63 50 51 50 63 52 51") == [3, 7]
   expect flickering("240 220 200 180 215 140 120 100 80") == [5]

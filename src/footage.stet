@@ -10,6 +10,8 @@ const steady_steps = 3   // One wrong frame disturbs two steps, so it can't pass
 const nearby_frames = 3  // Motion also excuses changes this long before and after it's seen.
 const speed_up = 2       // A change may be this many times as fast as the motion that explains it.
 
+const longest_burst = 49
+
 pub type Speed = Int where 1 <= it <= 255
 
 pub data Thresholds {
@@ -36,7 +38,7 @@ pub data Trend { sign: Int, rate: Int }
 pub type Footage {
   pub readonly pictures: List<Picture>,
   pub readonly thresholds: Thresholds,
-  steps: List<Step> = [],  // Motion is measured on these. They pass over the blips.
+  steps: List<Step> = [],  // Motion is measured on these. They pass over blips and bursts.
 }
 
 // The frames must be in order, and their grids must have one shape.
@@ -51,10 +53,9 @@ pub fn Footage.new(frames: [Frame], thresholds: Thresholds) -> Footage {
   }
 
   var steps = List<Step>(), from = 0
-  for to in 1..pictures.size {
-    if to + 1 < pictures.size and is_blip(pictures[to - 1], pictures[to], pictures[to + 1]) {
-      continue
-    }
+  while from + 1 < pictures.size {
+    var to = end_of_burst(pictures, from, thresholds) else from + 1
+    while to + 1 < pictures.size and is_blip(pictures, to) { to += 1 }
 
     steps.push(Step { from, to })
     from = to
@@ -74,13 +75,48 @@ pub fn Footage.is_black(self, index: Int) -> Bool {
   @pictures[index].grid.tiles.all(value => value <= @thresholds.black)
 }
 
-// Whether a picture's neighbors are much more like each other than either is like it.
-fn is_blip(before: Picture, picture: Picture, after: Picture) -> Bool {
-  2 * before.grid.distance(after.grid)
-    < min(picture.grid.distance(before.grid), picture.grid.distance(after.grid))
+// Whether a picture's neighbors are much more like each other than either is like it, and it isn't
+// just the far end of a swing that builds up over several frames.
+fn is_blip(pictures: [Picture], index: Int) -> Bool {
+  grid = pictures[index].grid
+  before = pictures[index - 1].grid
+  after = pictures[index + 1].grid
+  2 * before.distance(after) < min(grid.distance(before), grid.distance(after))
+    and not [-1, 1].all(
+      way => pictures.get(index + 2 * way) is some(outer)
+        and 2 * grid.distance(outer.grid) > 3 * grid.distance(pictures[index + way].grid)
+    )
 }
 
-// The nearest pictures before and after this one that aren't blips.
+// A burst is a run of garbled pictures, which would otherwise pass for fast motion. Most of a calm
+// picture changes at once, gets little further away, and then comes back at once. Returns the
+// picture that comes back, if a burst begins right after `from`.
+fn end_of_burst(pictures: [Picture], from: Int, thresholds: Thresholds) -> Int? {
+  start = pictures[from].grid
+  onset = start.typical_distance(pictures[from + 1].grid)
+  if onset <= thresholds.tolerance { return none }
+  if not is_calm(pictures, from, -1, thresholds) { return none }
+
+  for to in from + 2..min(from + longest_burst + 2, pictures.size) {
+    grid = pictures[to].grid
+    distance = start.typical_distance(grid)
+    if distance >= 2 * onset { return none }
+    if 2 * distance < min(onset, grid.typical_distance(pictures[to - 1].grid)) {
+      return if is_calm(pictures, to, 1, thresholds) { to } else { none }
+    }
+  }
+
+  none
+}
+
+// Whether most tiles change little next to this picture: after it if `way` is 1, or else before.
+fn is_calm(pictures: [Picture], index: Int, way: Int, thresholds: Thresholds) -> Bool {
+  next = pictures.get(index + way) else return true
+  pictures[index].numbers.size > 1
+    or pictures[index].grid.typical_distance(next.grid) <= thresholds.tolerance
+}
+
+// The nearest pictures before and after this one that aren't in a blip or a burst.
 pub fn Footage.neighbors(self, index: Int) -> (Int?, Int?) {
   before = @steps.get(@steps.partition_point(step => step.from < index) - 1)
   after = @steps.get(@steps.partition_point(step => step.to <= index))

@@ -58,6 +58,16 @@ pub fn Grid.distance(self, other: Grid) -> Int {
   largest
 }
 
+// The difference that more than half of the tiles reach.
+pub fn Grid.typical_distance(self, other: Grid) -> Int {
+  require other.tiles.size == @tiles.size
+
+  var differences =
+    List.filled_by(@tiles.size, tile => (Int(@tiles[tile]) - Int(other.tiles[tile])).abs())
+  differences.sort_by_int(difference => difference)
+  differences[(differences.size - 1) / 2]
+}
+
 expect parse("0,1,2/3,4,255") == Grid { width: 3, tiles: [0, 1, 2, 3, 4, 255] }
 expect parse("7") == Grid { width: 1, tiles: [7] }
 expect parse(each("", "1,", "1/", "1,2/3", "1/2,3", "256", "-1", "0.5")) is none
