@@ -29,10 +29,10 @@ pub fn Picture.first(self) -> Int { @numbers[0] }
 
 pub fn Picture.last(self) -> Int { @numbers[@numbers.size - 1] }
 
-// From one picture to another, by their indexes.
-data Step { from: Int, to: Int }
+// From one picture to another, by their indexes. `shift` is how much the typical tile brightens.
+data Step { from: Int, to: Int, shift: Int }
 
-// Brightening if `sign` is 1, or darkening if it's -1, by at least `rate` in each frame.
+// Brightening if `sign` is 1, or darkening if it's -1, by at least `rate` in each step.
 pub data Trend { sign: Int, rate: Int }
 
 pub type Footage {
@@ -57,7 +57,7 @@ pub fn Footage.new(frames: [Frame], thresholds: Thresholds) -> Footage {
     var to = end_of_burst(pictures, from, thresholds) else from + 1
     while to + 1 < pictures.size and is_blip(pictures, to) { to += 1 }
 
-    steps.push(Step { from, to })
+    steps.push(Step { from, to, shift: pictures[from].grid.typical_change(pictures[to].grid) })
     from = to
   }
 
@@ -89,8 +89,8 @@ fn is_blip(pictures: [Picture], index: Int) -> Bool {
 }
 
 // A burst is a run of garbled pictures, which would otherwise pass for fast motion. Most of a calm
-// picture changes at once, gets little further away, and then comes back at once. Returns the
-// picture that comes back, if a burst begins right after `from`.
+// picture changes at once, keeps changing without getting much further away, and then comes back at
+// once. Returns the picture that comes back, if a burst begins right after `from`.
 fn end_of_burst(pictures: [Picture], from: Int, thresholds: Thresholds) -> Int? {
   start = pictures[from].grid
   onset = start.typical_distance(pictures[from + 1].grid)
@@ -100,8 +100,9 @@ fn end_of_burst(pictures: [Picture], from: Int, thresholds: Thresholds) -> Int? 
   for to in from + 2..min(from + longest_burst + 2, pictures.size) {
     grid = pictures[to].grid
     distance = start.typical_distance(grid)
-    if distance >= 2 * onset { return none }
-    if 2 * distance < min(onset, grid.typical_distance(pictures[to - 1].grid)) {
+    step = grid.typical_distance(pictures[to - 1].grid)
+    if distance >= 2 * onset or step <= thresholds.tolerance { return none }
+    if 2 * distance < min(onset, step) {
       return if is_calm(pictures, to, 1, thresholds) { to } else { none }
     }
   }
@@ -158,11 +159,21 @@ pub fn Footage.has_motion(self, from: Int, to: Int, tile: Int, trend: Trend) -> 
   latest = @pictures[to].place + nearby_frames
   start = @steps.partition_point(step => @pictures[step.to].place < earliest)
   end = @steps.partition_point(step => @pictures[step.from + 1].place <= latest)
+  grid = @pictures[from].grid
+
+  // What's at the edge in the first or the last step has no room to show its own motion.
+  is_cut_off =
+    (from == 0 or to == @pictures.size - 1) and grid.is_near_edge(tile, @thresholds.speed)
+  reach = @reach(from, to) + if is_cut_off { @thresholds.speed } else { 0 }
   for step in start..end {
-    if @pictures[from].grid.any_near(
+    // An object's change is often split between two tiles, so one strong step besides the change
+    // in question is enough, with weaker ones around it.
+    is_other = @steps[step].from != from or @steps[step].to != to
+    echo = if is_other { Trend { ..trend, rate: (2 * trend.rate).ceil_div(3) } } else { trend }
+    if grid.any_near(
       tile,
-      @reach(from, to),
-      near => @is_steady(step, near, trend),
+      reach,
+      near => @follows(step, near, trend) and @is_steady(step, near, echo),
     ) {
       return true
     }
@@ -171,11 +182,12 @@ pub fn Footage.has_motion(self, from: Int, to: Int, tile: Int, trend: Trend) -> 
   false
 }
 
+// Whether a step at this tile is part of a run of steps with this trend.
 fn Footage.is_steady(self, step: Int, tile: Int, trend: Trend) -> Bool {
   // One of the steps may be out of sight, past the edge of the picture or of very short footage.
   is_at_edge = @pictures[0].grid.is_near_edge(tile, @thresholds.speed)
   others = min(if is_at_edge { steady_steps - 1 } else { steady_steps }, @steps.size) - 1
-  if others == 0 or not @follows(step, tile, trend) { return false }
+  if others == 0 { return false }
   for earlier in 0..=others {
     if @carries_on(step, tile, trend, -1, earlier)
         and @carries_on(step, tile, trend, 1, others - earlier) {
@@ -205,7 +217,11 @@ fn Footage.duration(self, step: Step) -> Int {
   @pictures[step.to].first() - @pictures[step.from].first()
 }
 
+// The step's gap is left out, since a passing object changes a tile no more for taking longer.
 fn Footage.follows(self, step: Int, tile: Int, trend: Trend) -> Bool {
-  Step { from, to } = @steps[step]
-  @change(from, to, tile) * trend.sign >= trend.rate * @gap(from, to)
+  Step { from, to, shift } = @steps[step]
+  change = @change(from, to, tile)
+
+  // An object still moves while the whole picture flickers.
+  change * trend.sign >= trend.rate or (change - shift) * trend.sign >= trend.rate
 }
