@@ -29,8 +29,27 @@ pub fn Picture.first(self) -> Int { @numbers[0] }
 
 pub fn Picture.last(self) -> Int { @numbers[@numbers.size - 1] }
 
-// From one picture to another, by their indexes. `shift` is how much the typical tile brightens.
-data Step { from: Int, to: Int, shift: Int }
+// From one picture to another, by their indexes.
+data Step {
+  from: Int,
+  to: Int,
+  shift: Int,   // How much the typical tile brightens.
+  lowest: Int,  // These are the extremes of the tiles' changes.
+  highest: Int,
+}
+
+fn Step.new(pictures: [Picture], from: Int, to: Int) -> Step {
+  var changes = pictures[from].grid.changes_to(pictures[to].grid)
+  changes.sort_by_int(change => change)
+  last = changes.size - 1
+  Step { from, to, shift: changes[last / 2], lowest: changes[0], highest: changes[last] }
+}
+
+// The gap is left out, since a passing object changes a tile no more for taking longer. The shift
+// may be too, since an object still moves while the whole picture flickers.
+fn Step.fits(self, change: Int, trend: Trend) -> Bool {
+  change * trend.sign >= trend.rate or (change - @shift) * trend.sign >= trend.rate
+}
 
 // Brightening if `sign` is 1, or darkening if it's -1, by at least `rate` in each step.
 pub data Trend { sign: Int, rate: Int }
@@ -57,7 +76,7 @@ pub fn Footage.new(frames: [Frame], thresholds: Thresholds) -> Footage {
     var to = end_of_burst(pictures, from, thresholds) else from + 1
     while to + 1 < pictures.size and is_blip(pictures, to) { to += 1 }
 
-    steps.push(Step { from, to, shift: pictures[from].grid.typical_change(pictures[to].grid) })
+    steps.push(Step(pictures, from, to))
     from = to
   }
 
@@ -202,7 +221,12 @@ fn Footage.is_steady(self, step: Int, tile: Int, trend: Trend) -> Bool {
 // it's -1.
 fn Footage.carries_on(self, step: Int, tile: Int, trend: Trend, way: Int, count: Int) -> Bool {
   if count == 0 { return true }
-  next = @steps.get(step + way) else return false
+
+  // Without this, a search that's bound to fail would first try every path through the grid.
+  last = @steps.get(step + way * count) else return false
+  if not (last.fits(last.lowest, trend) or last.fits(last.highest, trend)) { return false }
+
+  next = @steps[step + way]
   reach = @thresholds.speed * max(@duration(next), @duration(@steps[step]))
   @pictures[next.from].grid.any_near(
     tile,
@@ -217,11 +241,7 @@ fn Footage.duration(self, step: Step) -> Int {
   @pictures[step.to].first() - @pictures[step.from].first()
 }
 
-// The step's gap is left out, since a passing object changes a tile no more for taking longer.
-fn Footage.follows(self, step: Int, tile: Int, trend: Trend) -> Bool {
-  Step { from, to, shift } = @steps[step]
-  change = @change(from, to, tile)
-
-  // An object still moves while the whole picture flickers.
-  change * trend.sign >= trend.rate or (change - shift) * trend.sign >= trend.rate
+fn Footage.follows(self, index: Int, tile: Int, trend: Trend) -> Bool {
+  step = @steps[index]
+  step.fits(@change(step.from, step.to, tile), trend)
 }

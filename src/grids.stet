@@ -60,20 +60,16 @@ pub fn Grid.distance(self, other: Grid) -> Int {
 
 // The difference that more than half of the tiles reach.
 pub fn Grid.typical_distance(self, other: Grid) -> Int {
-  median(@changes_to(other).map(change => change.abs()))
+  var distances = @changes_to(other).map(change => change.abs())
+  distances.sort_by_int(distance => distance)
+  distances[(distances.size - 1) / 2]
 }
 
-pub fn Grid.typical_change(self, other: Grid) -> Int { median(@changes_to(other)) }
-
-fn Grid.changes_to(self, other: Grid) -> List<Int> {
+// How much each tile brightens.
+pub fn Grid.changes_to(self, other: Grid) -> List<Int> {
   require other.tiles.size == @tiles.size
 
   List.filled_by(@tiles.size, tile => Int(other.tiles[tile]) - Int(@tiles[tile]))
-}
-
-fn median(take values: List<Int>) -> Int {
-  values.sort_by_int(value => value)
-  values[(values.size - 1) / 2]
 }
 
 expect parse("0,1,2/3,4,255") == Grid { width: 3, tiles: [0, 1, 2, 3, 4, 255] }

@@ -117,6 +117,17 @@ fn shared_shots(shots: [Review]) -> Map<Text, List<Int>> {
   indexes
 }
 
+fn faults_by_machine(shots: [Review]) -> Map<Text, Int> {
+  var counts = Map<Text, Int>()
+  for shot in shots {
+    for verdict in shot.verdicts {
+      if verdict.fault is not none { counts.increment(verdict.render.machine) }
+    }
+  }
+
+  counts
+}
+
 // The suspects are in order of name.
 pub fn find_suspects(shots: [Review]) -> List<Suspect> {
   claim every suspect in result {
@@ -124,8 +135,12 @@ pub fn find_suspects(shots: [Review]) -> List<Suspect> {
   }
 
   shared = shared_shots(shots)
+  faults = faults_by_machine(shots)
   var suspects = List<Suspect>()
   for machine, indexes in shared {
+    // A cloud farm may use a new machine for every frame, and comparing them all would be slow.
+    if (faults.get(machine) else 0) < min_faults { continue }
+
     comparisons = indexes.filter_map(index => compare(shots[index], machine))
     if is_unusual(comparisons, shared.size) { suspects.push(Suspect { machine, comparisons }) }
   }
