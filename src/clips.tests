@@ -65,3 +65,26 @@ test "each side of a cut is judged as if the other weren't there" (
 
   expect inspect_shot(early + late, [before.size], [], Thresholds {}) == apart
 }
+
+test "with any pictures and thresholds, a frozen frame repeats an earlier one exactly" (
+  drawn: List<([Shade; 9], u8, Bool)>,
+  thresholds: Thresholds,
+) {
+  var frames = List<Frame>(), number = 0
+  for (shades, skipped, is_repeated) in drawn {
+    grid = Grid { width: 3, tiles: shades.map(shade => shade.value) }
+    number += Int(skipped)
+    for _ in 0..if is_repeated { 2 } else { 1 } {
+      number += 1
+      frames.push(Frame { number, grid })
+    }
+  }
+
+  grids = Map.of(frames, frame => (Int(frame.number), frame.grid))
+  for faulty, fault in inspect_shot(frames, [], [], thresholds).faults {
+    expect grids.has(faulty)
+    if fault is :frozen(original) {
+      expect original < faulty and grids[original] == grids[faulty]
+    }
+  }
+}
