@@ -1,5 +1,6 @@
 // Finds the machines with an unusual share of faults. Some shots break on any machine, so a machine
 // is only ever set against the others that worked on the same shot.
+import ./faults { Fault }
 import ./luck
 import ./review { Review, Verdict }
 
@@ -15,7 +16,11 @@ pub data Comparison { shot: Text, own: Tally, others: Tally } where others.frame
 pub data Suspect { machine: Text, comparisons: List<Comparison> }
 
 // A leftover isn't the night's work, and a clash is the fault of whatever handed out the frame.
-fn is_counted(verdict: Verdict) -> Bool { verdict.fault is not some(:leftover | :clash) }
+fn is_counted(verdict: Verdict) -> Bool {
+  claim result == (verdict.fault != Fault.leftover and verdict.fault != Fault.clash)
+
+  verdict.fault is not some(:leftover | :clash)
+}
 
 spec fn is_tally_of(tally: Tally, verdicts: [Verdict], machine: Text, is_own: Bool) -> Bool {
   tally.frames == frames_by(verdicts, machine, is_own)

@@ -1,4 +1,3 @@
-import ./faults { Fault }
 import ./grids { Grid }
 import ./listing { Render }
 import ./spans { Span }
