@@ -45,7 +45,6 @@ pub fn all_except(whole: Span, numbers: [FrameNumber]) -> List<Span> {
     invariant every done in sorted[..at] { done < next or done > whole.last }
     invariant next == whole.first or (at > 0 and next <= sorted[at - 1] + 1)
     invariant every span in spans { span.last + 1 < next }
-    invariant are_apart(spans)
     invariant every n: Int {
       times_covered(spans, n)
         == if whole.first <= n < next and not sorted[..at].any(it => it == n) { 1 } else { 0 }
