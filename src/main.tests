@@ -156,6 +156,100 @@ test "each threshold can be set" with scenarios {
   })
 }
 
+// A shot named car, rendered by ash, elm and oak in turn. Each line of `rows` gives a frame
+// `height` rows alike, between two rows of any ground. The holes are by frame, column and row,
+// from 1.
+fn car_shot(rows: Str, height: Int, ground: Int?, holes: [(Int, Int, Int)] = []) -> Text {
+  lines = rows.lines()
+  var text = "shot car 1-{lines.size}\n"
+  for index, line in lines {
+    tiles = line.words().map(word => "{word}")
+    var grid = List.filled(height, tiles)
+    if ground is some(value) {
+      grid.insert(0, List.filled(tiles.size, "{value}"))
+      grid.push(grid[0])
+    }
+
+    for (frame, column, row) in holes {
+      if frame == index + 1 { grid[row - 1][column - 1] = "0" }
+    }
+
+    machine = ["ash", "elm", "oak"][index % 3]
+    picture = grid.map(row => row.join(",")).join("/")
+    text.add("frame car {index + 1} {machine} 1 2027-01-08T01:00:00Z {picture}\n")
+  }
+
+  text
+}
+
+// A row for each frame, in which `shape` moves right by this many half tiles a frame.
+fn sliding(shape: [Int], halves: Int, ground: Int, width: Int, frames: Int) -> Text {
+  List
+    .filled_by(frames, frame => {
+      List
+          .filled_by(width, column => {
+            start = 2 * column - halves * frame
+            "{[start, start + 1].sum(half => shape.get(half.floor_div(2)) else ground) / 2}"
+          })
+          .join(" ")
+        + "\n"
+    })
+    .join("")
+}
+
+test "a black tile in a moving object is redone, and its neighbors aren't" with scenarios {
+  box = [0, 200, 200, 200, 200]
+  thin = car_shot(sliding([200, 200, 200], 1, 0, width: 8, frames: 8), 1, 0, [(4, 4, 2)])
+  tall = car_shot(sliding(box, 1, 0, width: 10, frames: 10), 3, 0, [(4, 6, 2)])
+  elms =
+    car_shot(sliding(box, 1, 0, width: 12, frames: 12), 3, 0, [(2, 4, 2), (5, 6, 4), (8, 7, 2)])
+  on_gray = car_shot(sliding([30, 200, 200, 200], 2, 30, width: 12, frames: 8), 3, 30, [(4, 6, 3)])
+  explained = """
+    Redo 1 of 10 frames:
+      car  4  black
+
+    Faulty frames:
+      car  4  ash  2027-01-08T01:00:00Z  black at column 6, row 2
+
+    """
+  naming_elm = """
+    Redo 3 of 12 frames:
+      car  2  black
+      car  5  black
+      car  8  black
+
+    Suspect machines:
+      elm  3 of 4 faulty, against 0 of 8 by the others on 1 shared shot
+
+    """
+  with_tool(() => {
+    expect run_command("", input: thin)
+      == CommandResult { exit_code: 1, stdout: "Redo 1 of 8 frames:\n  car  4  black\n" }
+    expect run_command("--explain", input: tall)
+      == CommandResult { exit_code: 1, stdout: explained }
+    expect run_command("", input: elms) == CommandResult { exit_code: 1, stdout: naming_elm }
+    expect run_command("--ranges", input: on_gray)
+      == CommandResult { exit_code: 1, stdout: "car 4\n" }
+  })
+}
+
+test "a whole object, a gap between two and a passing bar are no faults" with scenarios {
+  box = [200, 200, 200]
+  whole = car_shot(sliding(box, 1, 0, width: 8, frames: 8), 1, 0)
+  gap = car_shot(sliding([200, 200, 0, 200, 200], 2, 0, width: 14, frames: 8), 1, 0)
+  bar = car_shot(sliding([200, 0], 2, 200, width: 10, frames: 8), 3, none)
+  restarted = sliding(box, 1, 0, width: 8, frames: 5) + sliding(box, 1, 0, width: 8, frames: 4)
+  with_tool(() => {
+    for input in [whole, gap, bar] {
+      expect run_command("", input: input)
+        == CommandResult { stdout: "Checked 8 frames. Nothing to redo.\n" }
+    }
+
+    expect run_command("", input: car_shot(restarted, 1, 0) + "cut car 6\n")
+      == CommandResult { stdout: "Checked 9 frames. Nothing to redo.\n" }
+  })
+}
+
 test "a good night exits with 0" with scenarios {
   with_tool(() => {
     expect run_command("", input: "shot a 1\r\nframe a 1 m 1 2027-01-08T01:00:00Z 90\r\n")
