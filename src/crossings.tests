@@ -1,0 +1,87 @@
+// Draws things that cross a picture, with and without holes, and expects just the holes to be
+// found.
+import ./clips
+import ./faults { Fault }
+import ./footage { Frame, Thresholds }
+import ./grids { Grid }
+
+const frame_count = 8
+
+type Lit = Int where 50 <= it <= 255
+type Length = Int where 2 <= it <= 5
+type Breadth = Int where 1 <= it <= 3
+type Quarters = Int where 1 <= it <= 4
+
+type Ground = black | nearly_black | gray | textured
+
+table shade(ground: Ground, tile: Int) -> Int {
+  :black        | _ => 0
+  :nearly_black | _ => tile * 7 % 5
+  :gray         | _ => 30
+  :textured     | _ => 10 + tile * 7 % 23
+}
+
+// Something moves right or down, or else back, by this many quarter tiles in each frame.
+data Crossing { ground: Ground, breadth: Breadth, speed: Quarters, is_down: Bool, is_back: Bool }
+
+// `shape` has the thing's tiles from back to front, and none where the ground shows through.
+fn Crossing.frames(self, shape: [Int?]) -> List<Frame> {
+  extent = shape.size + (frame_count * @speed).ceil_div(4) + 2
+  width = if @is_down { @breadth + 2 } else { extent }
+  List.filled_by(frame_count, number => {
+    start = 4 + @speed * if @is_back { frame_count - 1 - number } else { number }
+    tiles = List.filled_by(extent * (@breadth + 2), tile => {
+      (along, lane) = if @is_down {
+        (tile / width, tile % width)
+      } else {
+        (tile % width, tile / width)
+      }
+
+      var total = 0
+      for quarter in 4 * along..4 * along + 4 {
+        part = (quarter - start).floor_div(4)
+        paint = if 1 <= lane <= @breadth and 0 <= part < shape.size { shape[part] } else { none }
+        total += paint else shade(@ground, tile)
+      }
+
+      u8(total / 4)
+    })
+
+    Frame { number, grid: Grid { width, tiles } }
+  })
+}
+
+fn box(length: Int, paint: Int?) -> List<Int?> { List.filled(length, paint) }
+
+fn faults_in(frames: [Frame]) -> Map<Int, Fault> {
+  clips.inspect_shot(frames, [], [], Thresholds {}).faults
+}
+
+// The tiles that are at 50 or more in all these frames.
+fn lit_tiles(frames: [Frame]) -> List<Int> {
+  List
+    .filled_by(frames[0].grid.tiles.size, tile => tile)
+    .filter(tile => frames.all(frame => frame.grid.tiles[tile] >= 50))
+}
+
+// Holes in frames that touch could line up as something dark that travels, so these are apart.
+test "each one-frame hole in a lit object is redone as black, and no other frame is" (
+  crossing: Crossing,
+  length: Length,
+  paint: Lit,
+  is_late: Bool,
+  choices: [u16?; 3],
+) {
+  var frames = crossing.frames(box(length, paint)), expected = Map<Int, Fault>()
+  for turn, choice in choices {
+    number = 2 * turn + if is_late { 2 } else { 1 }
+    tiles = lit_tiles(frames[number - 1..number + 2])
+    if choice is some(chosen) and not tiles.is_empty() {
+      tile = tiles[Int(chosen) % tiles.size]
+      frames[number].grid.tiles[tile] = 0
+      expected[number] = :black_tile(tile)
+    }
+  }
+
+  expect faults_in(frames) == expected
+}
