@@ -114,18 +114,6 @@ fn drops_out(footage: Footage, side: Side, tile: Int, dark_can_move_in: Bool) ->
   drop = footage.change(side.black, side.lit, tile)
   if drop <= footage.leeway(side.lit, side.black) { return false }
 
-  not (dark_can_move_in or is_fading(footage, side, tile))
+  not (dark_can_move_in or footage.is_fading(side.black, side.lit, tile))
     or footage.is_sudden(side.lit, side.black, tile)
-}
-
-// Whether a tile keeps getting brighter on the way out from the black. One step could be chance, so
-// this looks at two if the footage has them.
-fn is_fading(footage: Footage, side: Side, tile: Int) -> Bool {
-  count = footage.pictures.size
-  next = side.lit + (side.lit - side.black)
-  beyond = next + (side.lit - side.black)
-  rate = footage.change(side.black, side.lit, tile) / footage.gap(side.lit, side.black)
-  0 <= next < count
-    and 2 * footage.change(side.lit, next, tile) >= rate
-    and (not (0 <= beyond < count) or 4 * footage.change(next, beyond, tile) >= rate)
 }

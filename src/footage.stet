@@ -29,6 +29,9 @@ pub fn Picture.first(self) -> Int { @numbers[0] }
 
 pub fn Picture.last(self) -> Int { @numbers[@numbers.size - 1] }
 
+// One tile of the picture with this index.
+pub data Spot { index: Int, tile: Int }
+
 // From one picture to another, by their indexes.
 data Step {
   from: Int,
@@ -94,6 +97,10 @@ pub fn Footage.is_black(self, index: Int) -> Bool {
   @pictures[index].grid.tiles.all(value => value <= @thresholds.black)
 }
 
+pub fn Footage.is_black_at(self, index: Int, tile: Int) -> Bool {
+  @value(index, tile) <= @thresholds.black
+}
+
 // Whether a picture's neighbors are much more like each other than either is like it, and it isn't
 // just the far end of a swing that builds up over several frames.
 fn is_blip(pictures: [Picture], index: Int) -> Bool {
@@ -143,8 +150,23 @@ pub fn Footage.neighbors(self, index: Int) -> (Int?, Int?) {
   (before?.from, after?.to)
 }
 
+pub fn Footage.has(self, index: Int) -> Bool { 0 <= index < @pictures.size }
+
+pub fn Footage.value(self, index: Int, tile: Int) -> Int { @pictures[index].grid.tiles[tile] }
+
 pub fn Footage.change(self, from: Int, to: Int, tile: Int) -> Int {
-  Int(@pictures[to].grid.tiles[tile]) - Int(@pictures[from].grid.tiles[tile])
+  @value(to, tile) - @value(from, tile)
+}
+
+// Whether a tile keeps getting brighter on the way out from a picture where it's black, by the lit
+// one next to that. One step could be chance, so this looks at two if the footage has them.
+pub fn Footage.is_fading(self, black: Int, lit: Int, tile: Int) -> Bool {
+  next = lit + (lit - black)
+  beyond = next + (lit - black)
+  rate = @change(black, lit, tile) / @gap(lit, black)
+  @has(next)
+    and 2 * @change(lit, next, tile) >= rate
+    and (not @has(beyond) or 4 * @change(next, beyond, tile) >= rate)
 }
 
 // The frames from the end of the earlier picture to the start of the later, which is 1 if none

@@ -23,6 +23,19 @@ pub fn parse(text: Str) -> Grid? {
 // Returns the column and the row.
 pub fn Grid.position(self, tile: Int) -> (Int, Int) { (tile % @width, tile / @width) }
 
+// The tile next to `from`, on the way to another.
+pub fn Grid.toward(self, from: Int, to: Int) -> Int {
+  ((column, row), (to_column, to_row)) = (@position(from), @position(to))
+  from + (to_row - row).sign() * @width + (to_column - column).sign()
+}
+
+// The tile at an offset from this one, unless that's outside the picture.
+pub fn Grid.moved(self, tile: Int, offset: (Int, Int)) -> Int? {
+  (column, row) = @position(tile)
+  (x, y) = (column + offset.0, row + offset.1)
+  if 0 <= x < @width and 0 <= y < @height() { y * @width + x } else { none }
+}
+
 // Whether something that moves `reach` tiles could get between a tile and the outside. A direction
 // that's only one or two tiles across has no edges, or there would be nothing else.
 pub fn Grid.is_near_edge(self, tile: Int, reach: Int) -> Bool {
