@@ -1,11 +1,9 @@
 # Notes
 
 ## Open questions about the spec
-- **What does a listing look like?** The spec gives no format, so README.md defines one.
-- **What makes a frame stale?** Here it has another scene version than its shot's, or it finished
-  before the shot's `since` time.
-- **What's faulty, when a small grid can't tell a fault from an effect?** Here the majority of the
-  frames around it are taken to be right, and the crew declares what's meant, with `cut` and `hold`.
+- **Is a tile a hole if its one black frame is part of steady motion, though nothing travels through
+  it?** Here it isn't, since steady motion is no fault. So a fade through black passes, and so does
+  the ground that an object uncovers for one frame as it turns back.
 
 ## Rules that must always hold
 1. Every missing or faulty frame is in the printed ranges, exactly once.
@@ -14,6 +12,8 @@
 4. Steady motion isn't a fault, and a good frame isn't blamed for its bad neighbor.
 5. A machine is suspected only by comparison with other machines on the same shots.
 6. A listing that can't be understood is refused, and never reported as a good night.
+7. A one-frame black hole in a lit object is redone, whatever is behind the object.
+8. A good frame isn't blamed for its neighbor's black hole.
 
 ## Other rules
 - A listing is refused, with the line's number, for any line that's wrong, such as a frame outside
@@ -24,7 +24,12 @@
   and missing frames leave, with more change allowed for a longer gap.
 - A clip, which is the frames between two cuts, is faulty if it's all black, unless it's all held.
 - A tile that's black in over three quarters of a clip, or half if it borders other black, is taken
-  to be meant so.
+  to be meant so, unless it's a hole.
+- A hole has to drop by more than `--tolerance`, from tiles that `--black` doesn't make black.
+- If the frame on one side of a hole is missing, stale, clashing or all black, the next one stands
+  in for it. If that's so on both sides, the rule for holes doesn't apply.
+- The black beside a faulty flash is no hole, unless the frame on its other side shows that it is.
+- A frame with a hole is reported as black, at its first hole, whatever else is wrong in its picture.
 - The first frame of a frozen picture is good. A picture that stands for 6 frames or more next to a
   fade is only worth a look, unless the fade then catches up.
 - Flicker lasts at most 24 frames at a clip's end, and 49 inside it. A longer change is worth a look.

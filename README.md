@@ -69,6 +69,12 @@ with `,` between tiles and `/` between rows, and has one shape throughout a shot
 - **Frozen:** it repeats the frame before exactly, while the scene is moving.
 - **Flicker:** it changes suddenly in any tile, and is in the minority among the frames around it.
 
+A *hole* is a tile that's black in one frame, and at 50 or more in the frames just before and after
+it in the same clip. Its frame is redone as black, whatever is behind the object, and the frames
+beside it aren't redone on its account. It's no hole if something dark is seen to travel through the
+tile, such as a passing bar or the gap between two lit things. Nor is it if the tile fades through
+black, or if an object's edge is seen to uncover it and cover it again.
+
 A change counts as steady motion if a similar one carries on nearby, for three frames in a row. A
 sudden change that lasts, or a picture that may be meant to stand still, is listed under "Worth a
 look", and isn't redone.

@@ -2,8 +2,9 @@
 import ./black
 import ./faults { Doubt, Fault }
 import ./flicker
-import ./footage { Footage, Frame, Thresholds }
+import ./footage { Footage, Frame, Spot, Thresholds }
 import ./frozen
+import ./holes
 import ./spans { FrameNumber, Span }
 
 // The faults are by frame number.
@@ -37,8 +38,6 @@ pub fn inspect_shot(
   findings
 }
 
-// Each stage sees only the frames that have passed so far, so a fault isn't held against the frames
-// next to it.
 fn inspect_clip(clip: [Frame], holds: [Span], thresholds: Thresholds, edit findings: Findings) {
   var footage = Footage(clip, thresholds)
   black_frames = black.find_frames(footage)
@@ -46,10 +45,31 @@ fn inspect_clip(clip: [Frame], holds: [Span], thresholds: Thresholds, edit findi
   if is_all_black and clip.all(frame => is_held(holds, frame.number)) { return }
   for index in black_frames { findings.add(footage, index, :black_frame) }
 
-  footage = findings.passed(clip, thresholds)
-  for index, tile in black.find_tiles(footage) { findings.add(footage, index, :black_tile(tile)) }
+  footage = findings.passed(footage)
+  var others = compare(footage, holds)
+  found = holes.find(footage, others.blames(footage))
+  for hole in found {
+    number = footage.pictures[hole.index].first()
+    _ = others.faults.swap_remove(number)
+    _ = findings.faults.get_or_insert(number, :black_tile(hole.tile))
+  }
 
-  footage = findings.passed(clip, thresholds)
+  // A hole breaks up the motion around it, and so would leaving its frame out. So the other frames
+  // are only blamed for what's still wrong with the holes filled in.
+  if others.is_empty() { return }
+  others.confirm(edit footage, found, holds)
+
+  for number, fault in others.faults { findings.faults[number] = fault }
+  findings.doubts.append(others.doubts)
+}
+
+// Each stage sees only the frames that have passed so far, so a fault isn't held against the frames
+// next to it.
+fn compare(whole: Footage, holds: [Span]) -> Findings {
+  var findings = Findings {}
+  for index, tile in black.find_tiles(whole) { findings.add(whole, index, :black_tile(tile)) }
+
+  var footage = findings.passed(whole)
   for index, picture in footage.pictures {
     repeats = picture.numbers[1..].filter(number => not is_held(holds, number))
     if repeats.is_empty() { continue }
@@ -61,12 +81,14 @@ fn inspect_clip(clip: [Frame], holds: [Span], thresholds: Thresholds, edit findi
     }
   }
 
-  footage = findings.passed(clip, thresholds)
+  footage = findings.passed(footage)
   unsteady = flicker.find(footage)
   for index, tile in unsteady.tiles { findings.add(footage, index, :flicker(tile)) }
   for (before, after) in unsteady.jumps {
     findings.doubts.push(:jump(footage.pictures[before].last(), footage.pictures[after].first()))
   }
+
+  findings
 }
 
 fn is_held(holds: [Span], number: Int) -> Bool { holds.any(hold => hold.has(number)) }
@@ -75,6 +97,34 @@ fn Findings.add(edit self, footage: Footage, index: Int, fault: Fault) {
   for number in footage.pictures[index].numbers { @faults[number] = fault }
 }
 
-fn Findings.passed(self, clip: [Frame], thresholds: Thresholds) -> Footage {
-  Footage(clip.filter(frame => not @faults.has(frame.number)), thresholds)
+fn Findings.passed(self, footage: Footage) -> Footage {
+  var frames = footage.pictures.flat_map(picture => picture.frames())
+  frames.retain(frame => not @faults.has(frame.number))
+  Footage(frames, footage.thresholds)
+}
+
+fn Findings.is_empty(self) -> Bool { @faults.is_empty() and @doubts.is_empty() }
+
+// Says of each picture whether its first frame is faulty.
+fn Findings.blames(self, footage: Footage) -> List<Bool> {
+  footage.pictures.map(picture => @faults.has(picture.first()))
+}
+
+// Fills in these holes, and keeps what's found again. The holes' own frames stay as they were
+// judged, and so does a frame that repeats the one just before it, since no hole can cause that.
+fn Findings.confirm(edit self, edit footage: Footage, found: [Spot], holds: [Span]) {
+  if found.is_empty() { return }
+  holed = Set.of(found.map(hole => hole.index))
+  filled = holes.filled(footage, found)
+  again = compare(filled, holds)
+  for index, picture in footage.pictures {
+    if holed.has(index) { continue }
+    for place, number in picture.numbers {
+      is_repeat = place > 0 and @faults.get(number) is some(:frozen(_))
+      if not (is_repeat or again.faults.has(number)) { _ = @faults.swap_remove(number) }
+    }
+  }
+
+  @doubts.retain(doubt => again.doubts.has(doubt))
+  footage = filled
 }

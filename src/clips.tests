@@ -31,6 +31,39 @@ test "faults of different kinds, side by side, are each found" {
     == [(5, :black_frame), (6, :flicker(0)), (8, :frozen(7))]
 }
 
+test "a hole isn't looked for across a cut" {
+  sketch = "0,99,99,99,0,0,0 0,0,99,0,99,0,0 0,0,0,99,99,99,0"
+  expect faults_in(sketch) == [(2, :black_tile(3))]
+  expect faults_in(sketch, cuts: [2, 3]) == []
+}
+
+test "an object that turns back isn't frozen for a hole in the frame where it turns" {
+  out = List.filled_by(
+    5,
+    at => ("0,".repeat(at) + "99,".repeat(4) + "0,".repeat(6 - at)).trim_suffix(",") + " ",
+  )
+  (before, after) = (out.join(""), out.reversed().join(""))
+  expect faults_in("{before}0,0,0,0,0,99,99,99,99,0 {after}") == []
+  expect faults_in("{before}0,0,0,0,0,99,0,99,99,0 {after}") == [(6, :black_tile(6))]
+}
+
+test "the black beside a flash is no hole" {
+  (dark, flash) = ("0,0,0,0,80 ", "90,0,0,0,80 ")
+  expect faults_in(dark.repeat(2) + flash + dark + flash + dark.repeat(2))
+    == [(3, :flicker(0)), (5, :flicker(0))]
+  expect faults_in("0,80,80 0,81,80 60,80,80 0,80,80 0,81,80") == [(3, :flicker(0))]
+}
+
+test "other faults are still found in a clip that has a hole" {
+  expect faults_in("10,80 20,80 30,0 40,80 40,80 60,80 170,80 80,80 90,0 100,0 110,80") == [
+    (3, :black_tile(1)),
+    (5, :frozen(4)),
+    (7, :flicker(0)),
+    (9, :black_tile(1)),
+    (10, :black_tile(1)),
+  ]
+}
+
 table Shade | value: u8 {
   black     | 0
   dim       | 40

@@ -29,6 +29,8 @@ pub fn Picture.first(self) -> Int { @numbers[0] }
 
 pub fn Picture.last(self) -> Int { @numbers[@numbers.size - 1] }
 
+pub fn Picture.frames(self) -> List<Frame> { @numbers.map(number => Frame { number, grid: @grid }) }
+
 // One tile of the picture with this index.
 pub data Spot { index: Int, tile: Int }
 
@@ -151,6 +153,11 @@ pub fn Footage.neighbors(self, index: Int) -> (Int?, Int?) {
 }
 
 pub fn Footage.has(self, index: Int) -> Bool { 0 <= index < @pictures.size }
+
+// The indexes of the pictures just before and after this one.
+pub fn Footage.beside(self, index: Int) -> List<Int> {
+  [index - 1, index + 1].filter(other => @has(other))
+}
 
 pub fn Footage.value(self, index: Int, tile: Int) -> Int { @pictures[index].grid.tiles[tile] }
 
