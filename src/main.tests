@@ -233,6 +233,15 @@ test "a black tile in a moving object is redone, and its neighbors aren't" with 
   })
 }
 
+test "a black tile at an object's leading edge doesn't get the frames before it redone"
+    with scenarios {
+  input = car_shot(sliding([0, 200, 200, 200, 200], 2, 0, width: 14, frames: 8), 3, 0, [(3, 7, 3)])
+  with_tool(() => {
+    expect run_command("--ranges", input: input)
+      == CommandResult { exit_code: 1, stdout: "car 3\n" }
+  })
+}
+
 test "a whole object, a gap between two and a passing bar are no faults" with scenarios {
   box = [200, 200, 200]
   whole = car_shot(sliding(box, 1, 0, width: 8, frames: 8), 1, 0)
