@@ -85,3 +85,20 @@ test "each one-frame hole in a lit object is redone as black, and no other frame
 
   expect faults_in(frames) == expected
 }
+
+fn rightward(ground: Ground, breadth: Breadth, speed: Quarters) -> Crossing {
+  Crossing { ground, breadth, speed, is_down: false, is_back: false }
+}
+
+// At an object's edge or a clip's end, the frame with the hole may pass.
+test "wherever a hole is in an object, no other frame is blamed" {
+  whole =
+    rightward(each(Ground.black, Ground.gray), each(1, 3), each(1, 2, 3, 4)).frames(box(3, 200))
+  for number, frame in whole {
+    for tile in lit_tiles([frame]) {
+      var frames = copy whole
+      frames[number].grid.tiles[tile] = 0
+      expect faults_in(frames).keys().filter(faulty => faulty != number) == []
+    }
+  }
+}
