@@ -58,6 +58,7 @@ fn inspect_clip(clip: [Frame], holds: [Span], thresholds: Thresholds, edit findi
   // are only blamed for what's still wrong with the holes filled in.
   if others.is_empty() { return }
   others.confirm(edit footage, found, holds)
+  others.confirm(edit footage, holes.find_possible(footage), holds)
 
   for number, fault in others.faults { findings.faults[number] = fault }
   findings.doubts.append(others.doubts)

@@ -50,6 +50,31 @@ fn with_light_lost(footage: Footage, spots: [Spot], is_faulty: [Bool]) -> List<S
   })
 }
 
+// Returns the tiles that may be holes, though the grid can't tell, as at an object's edge or at an
+// end of the footage.
+pub fn find_possible(footage: Footage) -> List<Spot> {
+  totals = total_light(footage)
+  var found = List<Spot>()
+  for index, total in totals {
+    // A hole leaves its picture darker than those around it, by more than they differ. That isn't
+    // so beside a flash or in a run of black tiles, which filling a tile in would hide.
+    others = nearby.filter_map(offset => totals.get(index + offset))
+    (some(least), some(most)) = (others.min(), others.max()) else continue
+    if least - total <= max(most - least, footage.thresholds.tolerance) { continue }
+
+    // If every edge could have moved as it did, the hole may be at any of them.
+    edges = black_spots(footage, index, black => [-1, 1].any(way => drops(footage, black, way)))
+    abrupt = edges.filter(
+      black => [-1, 1].any(
+        way => drops(footage, black, way) and not darkness.lifts(footage, black, way)
+      )
+    )
+    found.append(if abrupt.is_empty() { edges } else { abrupt })
+  }
+
+  found
+}
+
 // Fills each hole from the pictures next to it. Inside an object that's the brighter of the two,
 // and at its edge, where one is black, it's halfway between them.
 pub fn filled(footage: Footage, holes: [Spot]) -> Footage {
