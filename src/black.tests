@@ -46,6 +46,13 @@ test "a black object may move, but a pan doesn't hide a black tile" {
     == [4]
 }
 
+test "a black bar may move by half a tile a frame" {
+  expect black_tiles("""
+    0,99,99,99 50,50,99,99 99,0,99,99 99,50,50,99 99,99,0,99 99,99,50,50 99,99,99,0
+    """)
+    == []
+}
+
 test "a flash doesn't make a black sky a fault" {
   expect black_tiles("80,0 80,200 80,0 80,0 80,0") == []
   expect black_tiles("0,0,80 0,0,80 0,90,80 ".repeat(3)) == []
