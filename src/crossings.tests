@@ -86,8 +86,38 @@ test "each one-frame hole in a lit object is redone as black, and no other frame
   expect faults_in(frames) == expected
 }
 
+fn Crossing.two_boxes(self, length: Int, paint: Int) -> List<Frame> {
+  @frames(box(length, paint) + box(1, none) + box(length, paint))
+}
+
+// A black bar, one tile thick, on a ground of this brightness.
+fn Crossing.bar(self, paint: Lit) -> List<Frame> {
+  var frames = Crossing { ..self, ground: :black }.frames(box(1, paint))
+  for edit frame in frames {
+    for edit value in frame.grid.tiles { value = u8(paint) - value }
+  }
+
+  frames
+}
+
+test "a black bar, or the gap between two lit things, is no fault" (
+  crossing: Crossing,
+  length: Length,
+  paint: Lit,
+) {
+  expect faults_in(crossing.bar(paint)) == Map()
+  expect faults_in(crossing.two_boxes(length, paint)) == Map()
+}
+
 fn rightward(ground: Ground, breadth: Breadth, speed: Quarters) -> Crossing {
   Crossing { ground, breadth, speed, is_down: false, is_back: false }
+}
+
+test "a missing frame doesn't make a hole of a bar or a gap" {
+  crossing = rightward(:black, each(1, 3), each(1, 2, 3, 4))
+  var frames = if each(true, false) { crossing.bar(200) } else { crossing.two_boxes(3, 200) }
+  _ = frames.remove(each(0..frame_count))
+  expect faults_in(frames) == Map()
 }
 
 // At an object's edge or a clip's end, the frame with the hole may pass.
