@@ -1,6 +1,7 @@
 // Finds black frames and black tiles. A machine often renders many frames in a row, so this looks
 // at each whole run of black, however long, and asks how the picture got into it and out of it.
-import ./footage { Footage }
+import ./darkness
+import ./footage { Footage, Spot }
 
 // Pictures in a row that are all black or all lit. `end` isn't included.
 data Run { start: Int, end: Int, is_black: Bool }
@@ -63,7 +64,8 @@ pub fn find_tiles(footage: Footage) -> Map<Int, Int> {
         [at - 1, at + 1].filter_map(beside => runs.get(beside).map(lit => length(footage, lit)))
       if black_frames <= odds * lit_frames
           and lit_beside.any(lit => length(footage, run) <= odds * lit)
-          and run.sides(count).all(side => tile_drops_out(footage, side, tile)) {
+          and run.sides(count).all(side => tile_drops_out(footage, side, tile))
+          and not is_slow_bar(footage, run, tile) {
         for index in run.start..run.end { _ = found.get_or_insert(index, tile) }
       }
     }
@@ -80,6 +82,22 @@ fn borders_lasting_black(footage: Footage, run: Run, tile: Int) -> Bool {
     grid = footage.pictures[side.lit].grid
     grid.any_near(tile, 1, near => grid.tiles[near] <= footage.thresholds.black)
   })
+}
+
+// Whether the run is something thin and dark that passes slowly. That leaves no tile dark in the
+// picture next to the run, where it straddles two.
+fn is_slow_bar(footage: Footage, run: Run, tile: Int) -> Bool {
+  if length(footage, run) > 1 { return false }
+  var is_slow = false
+  for side in run.sides(footage.pictures.size) {
+    next = side.lit + (side.lit - side.black)
+    if not footage.has(next) { continue }
+    is_slow = footage.gap(side.lit, side.black) > 1
+      or footage.change(side.lit, next, tile) > footage.thresholds.black
+    if not is_slow { return false }
+  }
+
+  is_slow and darkness.travels_through(footage, Spot { index: run.start, tile })
 }
 
 fn picture_drops_out(footage: Footage, side: Side) -> Bool {
