@@ -87,6 +87,25 @@ goes unseen, which is most flicker in a fast pan. A run of garbled frames at a c
 for motion. A fast object that's smaller than a tile, or in view for only a frame or two, can pass
 for a fault.
 
+These limits remain for holes:
+- At an object's leading or trailing edge, where the tile is black or under 50 just before or after
+  anyway, the grid may not tell, and the frame may pass. So may a black tile in a moving object in a
+  clip's first or last frame, or one that stays black for two frames or more.
+- Such a black tile can still get a good frame redone. That's mostly prevented if it lasts one frame
+  and the picture's total light is otherwise steady, as it is while an object is wholly in view over
+  a plain ground.
+- A hole can pass for something dark that travels, if it lines up with holes in the next frames, or
+  if a gap, a bar or a very dim patch passes within a tile or two. That's common among spokes, or in
+  a pan over a set with much black in it.
+- A good frame can be redone as black if the dark isn't seen to travel: a gap that opens for one
+  frame between two legs or two things that cross, a bar over a small object, or a small dark spot
+  on a slanting or curved path. Missing frames make that likelier.
+- A one-tile flash just ahead of a moving object, or just behind it, can be taken for a hole in the
+  frame between the two.
+
+Over black, the other checks can also redo good frames: where an object enters, leaves, turns back
+or moves slowly on a slant, and on either side of a flash or a missing frame.
+
 ## What's proved, and what's tested
 
 Proved, for every input:
@@ -99,7 +118,7 @@ Proved, for every input:
   machine had to itself. Clashes and frames from before `since` aren't counted. That a bad
   machine does get named is only tested.
 
-Only tested: reading the listing, choosing each frame's last render, finding stale, black, frozen
-and flickering frames, the odds of bad luck, and the report. The tests include made-up nights with
-planted faults, and a night of 150,000 frames with 16 by 9 tiles, which takes about two seconds. No
-footage from a real farm was used.
+Only tested: reading the listing, choosing each frame's last render, finding holes and stale, black,
+frozen and flickering frames, the odds of bad luck, and the report. The tests include made-up nights
+with planted faults, boxes with holes that cross several grounds, and a night of 150,000 frames with
+16 by 9 tiles, which takes about two seconds. No footage from a real farm was used.
