@@ -4,6 +4,8 @@
 - **Is a tile a hole if its one black frame is part of steady motion, though nothing travels through
   it?** Here it isn't, since steady motion is no fault. So a fade through black passes, and so does
   the ground that an object uncovers for one frame as it turns back.
+- **Should a gap that opens for just one frame, as between two legs, be redone?** It looks the same
+  as a hole, so here it's redone, unless the picture has lost no light.
 
 ## Rules that must always hold
 1. Every missing or faulty frame is in the printed ranges, exactly once.
