@@ -1,5 +1,6 @@
 // These tests run the real main on a simulated machine.
 import server/scenarios { CommandResult, run_command, start_command }
+import ./shots { grids_of }
 
 const night = """
   shot dock 1-8 version 2 since 2027-01-07T20:00:00Z
@@ -256,6 +257,32 @@ test "a whole object, a gap between two and a passing bar are no faults" with sc
 
     expect run_command("", input: car_shot(restarted, 1, 0) + "cut car 6\n")
       == CommandResult { stdout: "Checked 9 frames. Nothing to redo.\n" }
+  })
+}
+
+fn run_on(grids: [Text]) -> CommandResult { run_command("", input: listing_of(grids.join(" "))) }
+
+fn passing(count: Int) -> CommandResult {
+  CommandResult { stdout: "Checked {count} frames. Nothing to redo.\n" }
+}
+
+fn redoing(count: Int, total: Int, range: Str) -> CommandResult {
+  CommandResult { exit_code: 1, stdout: "Redo {count} of {total} frames:\n  a  {range}\n" }
+}
+
+test "a walk over black passes, even from mid-stride" with scenarios {
+  with_tool(() => {
+    expect run_on(grids_of(shots.walk)) == passing(26)
+    expect run_on(grids_of(shots.mid_stride)) == passing(20)
+  })
+}
+
+test "a dropped tile is found in a walking figure, and in a dim set" with scenarios {
+  var holed = grids_of(shots.walk)
+  holed[14] = holed[14].replace("85,203,51,0,0,0,0/0,0,0,0,0,83", "85,0,51,0,0,0,0/0,0,0,0,0,83")
+  with_tool(() => {
+    expect run_on(holed) == redoing(1, 26, "15  black")
+    expect run_on(grids_of(shots.dim_set)) == redoing(4, 20, "8-11  black")
   })
 }
 

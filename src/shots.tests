@@ -1,0 +1,175 @@
+// Shots that the crew sent in, as sketches. A line that begins with `/` continues a grid.
+
+pub fn grids_of(shot: Str) -> List<Text> {
+  shot.replace("\n  /", "/").words().map(grid => "{grid}")
+}
+
+// A figure walks over black. Every frame is good.
+pub const walk = """
+  0,0,0,4,0,0,0,0,0,0,0,0/0,0,0,166,128,0,0,0,0,0,0,0/0,0,0,186,152,0,0,0,0,0,0,0
+    /0,0,0,186,152,0,0,0,0,0,0,0/0,0,0,185,149,0,0,0,0,0,0,0/0,0,0,154,116,0,0,0,0,0,0,0
+    /0,0,10,166,161,0,0,0,0,0,0,0/0,0,62,107,147,24,0,0,0,0,0,0/0,0,55,30,55,30,0,0,0,0,0,0
+  0,0,0,0,3,0,0,0,0,0,0,0/0,0,0,130,164,0,0,0,0,0,0,0/0,0,0,152,186,0,0,0,0,0,0,0
+    /0,0,0,152,186,0,0,0,0,0,0,0/0,0,0,151,185,0,0,0,0,0,0,0/0,0,0,106,137,0,0,0,0,0,0,0
+    /0,0,0,137,171,0,0,0,0,0,0,0/0,0,0,165,155,10,0,0,0,0,0,0/0,0,0,85,69,16,0,0,0,0,0,0
+  0,0,0,0,4,0,0,0,0,0,0,0/0,0,0,94,189,8,0,0,0,0,0,0/0,0,0,118,203,17,0,0,0,0,0,0
+    /0,0,0,118,203,17,0,0,0,0,0,0/0,0,0,117,203,16,0,0,0,0,0,0/0,0,0,56,161,0,0,0,0,0,0,0
+    /0,0,0,61,166,0,0,0,0,0,0,0/0,0,0,80,187,0,0,0,0,0,0,0/0,0,0,47,109,0,0,0,0,0,0,0
+  0,0,0,0,4,0,0,0,0,0,0,0/0,0,0,61,199,39,0,0,0,0,0,0/0,0,0,85,203,68,0,0,0,0,0,0
+    /0,0,0,85,203,68,0,0,0,0,0,0/0,0,0,82,203,62,0,0,0,0,0,0/0,0,0,13,179,4,0,0,0,0,0,0
+    /0,0,0,0,179,0,0,0,0,0,0,0/0,0,0,0,186,0,0,0,0,0,0,0/0,0,0,0,99,0,0,0,0,0,0,0
+  0,0,0,0,4,0,0,0,0,0,0,0/0,0,0,30,197,73,0,0,0,0,0,0/0,0,0,51,203,102,0,0,0,0,0,0
+    /0,0,0,51,203,102,0,0,0,0,0,0/0,0,0,47,203,97,0,0,0,0,0,0/0,0,0,3,186,35,0,0,0,0,0,0
+    /0,0,0,4,202,52,0,0,0,0,0,0/0,0,0,28,200,78,0,0,0,0,0,0/0,0,0,24,96,52,0,0,0,0,0,0
+  0,0,0,0,4,0,0,0,0,0,0,0/0,0,0,6,186,109,0,0,0,0,0,0/0,0,0,17,203,135,0,0,0,0,0,0
+    /0,0,0,17,203,135,0,0,0,0,0,0/0,0,0,11,203,133,0,0,0,0,0,0/0,0,0,0,165,86,0,0,0,0,0,0
+    /0,0,0,6,187,125,0,0,0,0,0,0/0,0,0,51,120,164,0,0,0,0,0,0/0,0,0,44,42,85,0,0,0,0,0,0
+  0,0,0,0,3,1,0,0,0,0,0,0/0,0,0,0,149,145,0,0,0,0,0,0/0,0,0,0,169,169,0,0,0,0,0,0
+    /0,0,0,0,169,169,0,0,0,0,0,0/0,0,0,0,168,166,0,0,0,0,0,0/0,0,0,0,140,135,0,0,0,0,0,0
+    /0,0,0,7,164,168,4,0,0,0,0,0/0,0,0,62,110,116,54,0,0,0,0,0/0,0,0,55,30,35,51,0,0,0,0,0
+  0,0,0,0,0,3,0,0,0,0,0,0/0,0,0,0,113,180,0,0,0,0,0,0/0,0,0,0,135,203,0,0,0,0,0,0
+    /0,0,0,0,135,203,0,0,0,0,0,0/0,0,0,0,134,202,0,0,0,0,0,0/0,0,0,0,113,179,0,0,0,0,0,0
+    /0,0,0,3,168,130,49,0,0,0,0,0/0,0,0,59,114,49,125,0,0,0,0,0/0,0,0,55,30,0,85,0,0,0,0,0
+  0,0,0,0,0,4,0,0,0,0,0,0/0,0,0,0,78,195,20,0,0,0,0,0/0,0,0,0,102,203,34,0,0,0,0,0
+    /0,0,0,0,102,203,34,0,0,0,0,0/0,0,0,0,100,203,32,0,0,0,0,0/0,0,0,0,82,200,20,0,0,0,0,0
+    /0,0,0,0,156,100,96,0,0,0,0,0/0,0,0,39,135,8,166,1,0,0,0,0/0,0,0,45,39,0,75,10,0,0,0,0
+  0,0,0,0,0,4,0,0,0,0,0,0/0,0,0,0,45,199,49,0,0,0,0,0/0,0,0,0,68,203,68,0,0,0,0,0
+    /0,0,0,0,68,203,68,0,0,0,0,0/0,0,0,0,65,203,68,0,0,0,0,0/0,0,0,0,45,202,52,0,0,0,0,0
+    /0,0,0,0,121,97,133,0,0,0,0,0/0,0,0,10,164,1,161,16,0,0,0,0/0,0,0,25,61,0,56,31,0,0,0,0
+  0,0,0,0,0,4,0,0,0,0,0,0/0,0,0,0,17,193,90,0,0,0,0,0/0,0,0,0,34,203,118,0,0,0,0,0
+    /0,0,0,0,34,203,118,0,0,0,0,0/0,0,0,0,30,203,114,0,0,0,0,0/0,0,0,0,7,199,85,0,0,0,0,0
+    /0,0,0,0,72,123,151,0,0,0,0,0/0,0,0,0,147,28,147,27,0,0,0,0/0,0,0,0,83,0,49,35,0,0,0,0
+  0,0,0,0,0,4,0,0,0,0,0,0/0,0,0,0,0,175,125,0,0,0,0,0/0,0,0,0,0,203,152,0,0,0,0,0
+    /0,0,0,0,0,203,152,0,0,0,0,0/0,0,0,0,0,199,149,0,0,0,0,0/0,0,0,0,0,159,113,0,0,0,0,0
+    /0,0,0,0,13,164,161,0,0,0,0,0/0,0,0,0,73,97,144,25,0,0,0,0/0,0,0,0,59,25,54,32,0,0,0,0
+  0,0,0,0,0,1,3,0,0,0,0,0/0,0,0,0,0,133,161,0,0,0,0,0/0,0,0,0,0,152,186,0,0,0,0,0
+    /0,0,0,0,0,152,186,0,0,0,0,0/0,0,0,0,0,151,183,0,0,0,0,0/0,0,0,0,0,109,135,0,0,0,0,0
+    /0,0,0,0,0,145,168,0,0,0,0,0/0,0,0,0,0,166,152,13,0,0,0,0/0,0,0,0,6,80,68,16,0,0,0,0
+  0,0,0,0,0,0,3,0,0,0,0,0/0,0,0,0,0,96,189,8,0,0,0,0/0,0,0,0,0,118,203,17,0,0,0,0
+    /0,0,0,0,0,118,203,17,0,0,0,0/0,0,0,0,0,117,203,16,0,0,0,0/0,0,0,0,0,59,161,0,0,0,0,0
+    /0,0,0,0,0,72,171,0,0,0,0,0/0,0,0,0,0,92,192,0,0,0,0,0/0,0,0,0,0,55,106,0,0,0,0,0
+  0,0,0,0,0,0,4,0,0,0,0,0/0,0,0,0,0,62,199,32,0,0,0,0/0,0,0,0,0,85,203,51,0,0,0,0
+    /0,0,0,0,0,85,203,51,0,0,0,0/0,0,0,0,0,83,203,49,0,0,0,0/0,0,0,0,0,14,179,4,0,0,0,0
+    /0,0,0,0,0,0,169,0,0,0,0,0/0,0,0,0,0,0,169,0,0,0,0,0/0,0,0,0,0,0,89,0,0,0,0,0
+  0,0,0,0,0,0,4,0,0,0,0,0/0,0,0,0,0,31,197,65,0,0,0,0/0,0,0,0,0,51,203,85,0,0,0,0
+    /0,0,0,0,0,51,203,85,0,0,0,0/0,0,0,0,0,48,203,85,0,0,0,0/0,0,0,0,0,3,189,30,0,0,0,0
+    /0,0,0,0,0,3,200,42,0,0,0,0/0,0,0,0,0,24,203,68,0,0,0,0/0,0,0,0,0,16,107,44,0,0,0,0
+  0,0,0,0,0,0,4,0,0,0,0,0/0,0,0,0,0,7,186,107,0,0,0,0/0,0,0,0,0,17,203,135,0,0,0,0
+    /0,0,0,0,0,17,203,135,0,0,0,0/0,0,0,0,0,14,203,131,0,0,0,0/0,0,0,0,0,0,168,80,0,0,0,0
+    /0,0,0,0,0,6,193,117,0,0,0,0/0,0,0,0,0,48,127,159,0,0,0,0/0,0,0,0,0,37,47,83,0,0,0,0
+  0,0,0,0,0,0,3,1,0,0,0,0/0,0,0,0,0,0,158,142,0,0,0,0/0,0,0,0,0,0,186,169,0,0,0,0
+    /0,0,0,0,0,0,186,169,0,0,0,0/0,0,0,0,0,0,182,166,0,0,0,0/0,0,0,0,0,0,144,130,0,0,0,0
+    /0,0,0,0,0,7,164,168,1,0,0,0/0,0,0,0,0,59,110,124,47,0,0,0/0,0,0,0,0,54,32,39,45,0,0,0
+  0,0,0,0,0,0,0,4,0,0,0,0/0,0,0,0,0,0,116,178,0,0,0,0/0,0,0,0,0,0,135,203,0,0,0,0
+    /0,0,0,0,0,0,135,203,0,0,0,0/0,0,0,0,0,0,134,200,0,0,0,0/0,0,0,0,0,0,116,175,0,0,0,0
+    /0,0,0,0,0,3,166,135,42,0,0,0/0,0,0,0,0,59,114,55,118,0,0,0/0,0,0,0,0,55,30,1,85,0,0,0
+  0,0,0,0,0,0,0,4,0,0,0,0/0,0,0,0,0,0,79,195,20,0,0,0/0,0,0,0,0,0,102,203,34,0,0,0
+    /0,0,0,0,0,0,102,203,34,0,0,0/0,0,0,0,0,0,100,203,32,0,0,0/0,0,0,0,0,0,85,200,17,0,0,0
+    /0,0,0,0,0,0,158,103,92,0,0,0/0,0,0,0,0,41,134,10,164,1,0,0/0,0,0,0,0,45,38,0,78,7,0,0
+  0,0,0,0,0,0,0,4,0,0,0,0/0,0,0,0,0,0,47,200,47,0,0,0/0,0,0,0,0,0,68,203,68,0,0,0
+    /0,0,0,0,0,0,68,203,68,0,0,0/0,0,0,0,0,0,66,203,66,0,0,0/0,0,0,0,0,0,49,202,51,0,0,0
+    /0,0,0,0,0,0,125,99,128,0,0,0/0,0,0,0,0,14,161,0,159,16,0,0/0,0,0,0,0,25,59,0,58,27,0,0
+  0,0,0,0,0,0,0,4,0,0,0,0/0,0,0,0,0,0,18,193,82,0,0,0/0,0,0,0,0,0,34,203,102,0,0,0
+    /0,0,0,0,0,0,34,203,102,0,0,0/0,0,0,0,0,0,31,203,100,0,0,0/0,0,0,0,0,0,10,199,82,0,0,0
+    /0,0,0,0,0,0,78,120,151,0,0,0/0,0,0,0,0,0,151,21,147,28,0,0/0,0,0,0,0,0,87,0,48,35,0,0
+  0,0,0,0,0,0,0,4,0,0,0,0/0,0,0,0,0,0,0,176,124,0,0,0/0,0,0,0,0,0,0,203,152,0,0,0
+    /0,0,0,0,0,0,0,203,152,0,0,0/0,0,0,0,0,0,0,200,148,0,0,0/0,0,0,0,0,0,0,164,111,0,0,0
+    /0,0,0,0,0,0,20,159,159,0,0,0/0,0,0,0,0,0,82,89,144,27,0,0/0,0,0,0,0,0,65,20,49,35,0,0
+  0,0,0,0,0,0,0,1,3,0,0,0/0,0,0,0,0,0,0,141,159,0,0,0/0,0,0,0,0,0,0,169,186,0,0,0
+    /0,0,0,0,0,0,0,169,186,0,0,0/0,0,0,0,0,0,0,165,183,0,0,0/0,0,0,0,0,0,0,116,135,0,0,0
+    /0,0,0,0,0,0,0,152,164,0,0,0/0,0,0,0,0,0,4,164,152,16,0,0/0,0,0,0,0,0,8,75,63,21,0,0
+  0,0,0,0,0,0,0,0,4,0,0,0/0,0,0,0,0,0,0,99,187,7,0,0/0,0,0,0,0,0,0,118,203,17,0,0
+    /0,0,0,0,0,0,0,118,203,17,0,0/0,0,0,0,0,0,0,118,203,14,0,0/0,0,0,0,0,0,0,63,158,0,0,0
+    /0,0,0,0,0,0,0,78,172,0,0,0/0,0,0,0,0,0,0,104,196,0,0,0/0,0,0,0,0,0,0,65,97,3,0,0
+  0,0,0,0,0,0,0,0,4,0,0,0/0,0,0,0,0,0,0,62,199,32,0,0/0,0,0,0,0,0,0,85,203,51,0,0
+    /0,0,0,0,0,0,0,85,203,51,0,0/0,0,0,0,0,0,0,83,203,49,0,0/0,0,0,0,0,0,0,14,179,4,0,0
+    /0,0,0,0,0,0,0,0,169,0,0,0/0,0,0,0,0,0,0,0,169,0,0,0/0,0,0,0,0,0,0,0,90,0,0,0
+  """
+
+// A walk that begins in mid-stride. Every frame is good.
+pub const mid_stride = """
+  0,0,1,1,0,0,0,0,0,0/0,0,129,129,0,0,0,0,0,0/0,0,149,149,0,0,0,0,0,0
+    /0,0,149,149,0,0,0,0,0,0/0,0,148,148,0,0,0,0,0,0/0,0,133,133,0,0,0,0,0,0
+    /0,25,131,131,25,0,0,0,0,0/0,97,57,57,97,0,0,0,0,0/0,73,2,2,73,0,0,0,0,0
+  0,0,0,4,0,0,0,0,0,0/0,0,99,159,0,0,0,0,0,0/0,0,119,179,0,0,0,0,0,0
+    /0,0,119,179,0,0,0,0,0,0/0,0,118,178,0,0,0,0,0,0/0,0,101,162,1,0,0,0,0,0
+    /0,5,148,104,51,0,0,0,0,0/0,62,92,30,123,0,0,0,0,0/0,57,19,0,75,0,0,0,0,0
+  0,0,0,4,0,0,0,0,0,0/0,0,68,172,17,0,0,0,0,0/0,0,90,179,30,0,0,0,0,0
+    /0,0,90,179,30,0,0,0,0,0/0,0,88,179,29,0,0,0,0,0/0,0,67,177,12,0,0,0,0,0
+    /0,0,127,106,73,0,0,0,0,0/0,17,135,17,135,0,0,0,0,0/0,27,48,0,76,0,0,0,0,0
+  0,0,0,4,0,0,0,0,0,0/0,0,40,175,44,0,0,0,0,0/0,0,60,179,60,0,0,0,0,0
+    /0,0,60,179,60,0,0,0,0,0/0,0,57,179,58,0,0,0,0,0/0,0,29,179,34,0,0,0,0,0
+    /0,0,80,135,87,0,0,0,0,0/0,0,135,26,138,0,0,0,0,0/0,0,75,0,75,0,0,0,0,0
+  0,0,0,4,0,0,0,0,0,0/0,0,16,170,77,0,0,0,0,0/0,0,30,179,104,0,0,0,0,0
+    /0,0,30,179,104,0,0,0,0,0/0,0,27,179,98,0,0,0,0,0/0,0,0,168,56,0,0,0,0,0
+    /0,0,26,165,93,0,0,0,0,0/0,0,71,91,137,0,0,0,0,0/0,0,50,24,75,0,0,0,0,0
+  0,0,0,4,0,0,0,0,0,0/0,0,0,155,109,0,0,0,0,0/0,0,0,179,134,0,0,0,0,0
+    /0,0,0,179,134,0,0,0,0,0/0,0,0,177,129,0,0,0,0,0/0,0,0,128,77,0,0,0,0,0
+    /0,0,0,147,97,0,0,0,0,0/0,0,1,158,127,0,0,0,0,0/0,0,6,68,76,0,0,0,0,0
+  0,0,0,1,2,0,0,0,0,0/0,0,0,126,139,0,0,0,0,0/0,0,0,149,164,0,0,0,0,0
+    /0,0,0,149,164,0,0,0,0,0/0,0,0,145,160,0,0,0,0,0/0,0,0,85,98,0,0,0,0,0
+    /0,0,0,87,99,0,0,0,0,0/0,0,0,98,111,0,0,0,0,0/0,0,0,57,65,0,0,0,0,0
+  0,0,0,0,4,0,0,0,0,0/0,0,0,94,164,6,0,0,0,0/0,0,0,119,179,15,0,0,0,0
+    /0,0,0,119,179,15,0,0,0,0/0,0,0,116,179,11,0,0,0,0/0,0,0,52,129,0,0,0,0,0
+    /0,0,0,45,119,0,0,0,0,0/0,0,0,45,119,0,0,0,0,0/0,0,0,24,70,0,0,0,0,0
+  0,0,0,0,4,0,0,0,0,0/0,0,0,65,174,26,0,0,0,0/0,0,0,90,179,45,0,0,0,0
+    /0,0,0,90,179,45,0,0,0,0/0,0,0,86,179,42,0,0,0,0/0,0,0,29,165,2,0,0,0,0
+    /0,0,0,42,177,2,0,0,0,0/0,0,0,66,179,22,0,0,0,0/0,0,0,40,90,15,0,0,0,0
+  0,0,0,0,4,0,0,0,0,0/0,0,0,35,175,53,0,0,0,0/0,0,0,60,179,75,0,0,0,0
+    /0,0,0,60,179,75,0,0,0,0/0,0,0,55,179,72,0,0,0,0/0,0,0,9,179,30,0,0,0,0
+    /0,0,0,40,175,60,0,0,0,0/0,0,0,77,116,98,0,0,0,0/0,0,0,56,29,65,0,0,0,0
+  0,0,0,0,4,0,0,0,0,0/0,0,0,9,168,82,0,0,0,0/0,0,0,15,179,104,0,0,0,0
+    /0,0,0,15,179,104,0,0,0,0/0,0,0,14,179,102,0,0,0,0/0,0,0,0,165,70,0,0,0,0
+    /0,0,0,34,148,114,0,0,0,0/0,0,0,85,65,147,2,0,0,0/0,0,0,65,10,67,6,0,0,0
+  0,0,0,0,4,0,0,0,0,0/0,0,0,0,145,113,0,0,0,0/0,0,0,0,164,134,0,0,0,0
+    /0,0,0,0,164,134,0,0,0,0/0,0,0,0,163,132,0,0,0,0/0,0,0,0,142,108,0,0,0,0
+    /0,0,0,22,133,148,2,0,0,0/0,0,0,86,67,102,50,0,0,0/0,0,0,65,9,27,48,0,0,0
+  0,0,0,0,1,2,0,0,0,0/0,0,0,0,114,144,0,0,0,0/0,0,0,0,134,164,0,0,0,0
+    /0,0,0,0,134,164,0,0,0,0/0,0,0,0,133,163,0,0,0,0/0,0,0,0,118,145,0,0,0,0
+    /0,0,0,10,143,122,30,0,0,0/0,0,0,75,80,52,102,0,0,0/0,0,0,63,14,2,75,0,0,0
+  0,0,0,0,0,2,0,0,0,0/0,0,0,0,85,167,7,0,0,0/0,0,0,0,104,179,15,0,0,0
+    /0,0,0,0,104,179,15,0,0,0/0,0,0,0,103,179,14,0,0,0/0,0,0,0,90,169,6,0,0,0
+    /0,0,0,1,147,94,68,0,0,0/0,0,0,52,102,17,138,0,0,0/0,0,0,51,25,0,73,1,0,0
+  0,0,0,0,0,2,0,0,0,0/0,0,0,0,55,175,29,0,0,0/0,0,0,0,75,179,45,0,0,0
+    /0,0,0,0,75,179,45,0,0,0/0,0,0,0,73,179,44,0,0,0/0,0,0,0,58,178,29,0,0,0
+    /0,0,0,0,126,87,97,0,0,0/0,0,0,20,133,2,148,5,0,0/0,0,0,31,44,0,61,14,0,0
+  0,0,0,0,0,4,0,0,0,0/0,0,0,0,29,174,55,0,0,0/0,0,0,0,45,179,75,0,0,0
+    /0,0,0,0,45,179,75,0,0,0/0,0,0,0,44,179,73,0,0,0/0,0,0,0,22,179,55,0,0,0
+    /0,0,0,0,85,104,119,0,0,0/0,0,0,0,144,9,140,12,0,0/0,0,0,6,70,0,52,22,0,0
+  0,0,0,0,0,4,0,0,0,0/0,0,0,0,7,165,87,0,0,0/0,0,0,0,15,179,104,0,0,0
+    /0,0,0,0,15,179,104,0,0,0/0,0,0,0,12,179,103,0,0,0/0,0,0,0,0,164,80,0,0,0
+    /0,0,0,0,37,131,131,0,0,0/0,0,0,0,97,55,134,15,0,0/0,0,0,0,71,6,51,22,0,0
+  0,0,0,0,0,2,1,0,0,0/0,0,0,0,0,142,117,0,0,0/0,0,0,0,0,164,134,0,0,0
+    /0,0,0,0,0,164,134,0,0,0/0,0,0,0,0,162,134,0,0,0/0,0,0,0,0,123,103,0,0,0
+    /0,0,0,0,0,152,139,0,0,0/0,0,0,0,30,117,135,10,0,0/0,0,0,0,31,44,58,16,0,0
+  0,0,0,0,0,0,4,0,0,0/0,0,0,0,0,111,153,0,0,0/0,0,0,0,0,134,179,0,0,0
+    /0,0,0,0,0,134,179,0,0,0/0,0,0,0,0,132,174,0,0,0/0,0,0,0,0,85,122,0,0,0
+    /0,0,0,0,0,106,147,0,0,0/0,0,0,0,0,137,149,2,0,0/0,0,0,0,0,72,67,6,0,0
+  0,0,0,0,0,0,4,0,0,0/0,0,0,0,0,81,170,14,0,0/0,0,0,0,0,104,179,30,0,0
+    /0,0,0,0,0,104,179,30,0,0/0,0,0,0,0,102,179,26,0,0/0,0,0,0,0,41,143,0,0,0
+    /0,0,0,0,0,45,148,0,0,0/0,0,0,0,0,60,163,0,0,0/0,0,0,0,0,37,92,0,0,0
+  """
+
+// A dim set that stands still. One tile is dropped in frames 8 to 11.
+pub const dim_set = """
+  25,28,31,27,30/30,26,29,25,28/28,31,27,30,26/26,29,25,28,31
+  26,28,32,27,31/30,27,29,26,28/29,31,28,30,27/26,30,25,29,31
+  25,28,31,27,30/30,26,29,25,28/28,31,27,30,26/26,29,25,28,31
+  26,28,32,27,31/30,27,29,26,28/29,31,28,30,27/26,30,25,29,31
+  25,28,31,27,30/30,26,29,25,28/28,31,27,30,26/26,29,25,28,31
+  26,28,32,27,31/30,27,29,26,28/29,31,28,30,27/26,30,25,29,31
+  25,28,31,27,30/30,26,29,25,28/28,31,27,30,26/26,29,25,28,31
+  26,28,32,27,31/30,27,29,26,28/29,31,0,30,27/26,30,25,29,31
+  25,28,31,27,30/30,26,29,25,28/28,31,0,30,26/26,29,25,28,31
+  26,28,32,27,31/30,27,29,26,28/29,31,0,30,27/26,30,25,29,31
+  25,28,31,27,30/30,26,29,25,28/28,31,0,30,26/26,29,25,28,31
+  26,28,32,27,31/30,27,29,26,28/29,31,28,30,27/26,30,25,29,31
+  25,28,31,27,30/30,26,29,25,28/28,31,27,30,26/26,29,25,28,31
+  26,28,32,27,31/30,27,29,26,28/29,31,28,30,27/26,30,25,29,31
+  25,28,31,27,30/30,26,29,25,28/28,31,27,30,26/26,29,25,28,31
+  26,28,32,27,31/30,27,29,26,28/29,31,28,30,27/26,30,25,29,31
+  25,28,31,27,30/30,26,29,25,28/28,31,27,30,26/26,29,25,28,31
+  26,28,32,27,31/30,27,29,26,28/29,31,28,30,27/26,30,25,29,31
+  25,28,31,27,30/30,26,29,25,28/28,31,27,30,26/26,29,25,28,31
+  26,28,32,27,31/30,27,29,26,28/29,31,28,30,27/26,30,25,29,31
+  """
