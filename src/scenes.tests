@@ -1,0 +1,152 @@
+// Draws lit things that move over a plain ground, and expects their good frames to pass.
+import math { tau }
+import ./clips
+import ./faults { Fault }
+import ./footage { Frame, Thresholds }
+import ./grids { Grid }
+
+const columns = 12
+const slices = 2  // Each row of tiles is drawn as this many slices.
+
+type Paint = Int where 90 <= it <= 225
+type Percent = Int where 0 <= it <= 100
+
+// A number that's this far from `low` to `high`.
+fn between(low: F64, high: F64, share: Percent) -> F64 { low + (high - low) * F64(share) / 100.0 }
+
+// A lit stretch of a slice. Distances are in tiles.
+data Stroke { left: F64 = 0.0, right: F64 = 0.0 }
+
+fn stroke(middle: F64, width: F64) -> Stroke {
+  Stroke { left: middle - width / 2.0, right: middle + width / 2.0 }
+}
+
+fn Stroke.overlap(self, other: Stroke) -> Stroke {
+  Stroke { left: max(@left, other.left), right: min(@right, other.right) }
+}
+
+fn Stroke.cover(self, column: Int) -> F64 {
+  inside = @overlap(stroke(F64(column) + 0.5, 1.0))
+  max(inside.right - inside.left, 0.0)
+}
+
+data Stage { paint: Paint, is_mirrored: Bool }
+
+// `strokes` says what's lit in a frame, at a depth from the top.
+fn Stage.film(
+  self,
+  ground: Int,
+  rows: Int,
+  count: Int,
+  strokes: fn(Int, F64) -> (Stroke, Stroke),
+) -> List<Frame> {
+  List.filled_by(count, number => {
+    tiles = List.filled_by(rows * columns, tile => {
+      column = if @is_mirrored { columns - 1 - tile % columns } else { tile % columns }
+      var cover = 0.0
+      for slice in 0..slices {
+        (one, other) = strokes(number, F64(tile / columns) + (F64(slice) + 0.5) / F64(slices))
+        cover += one.cover(column) + other.cover(column) - one.overlap(other).cover(column)
+      }
+
+      shade = F64(ground) + F64(@paint - ground) * cover / F64(slices)
+      u8((shade + 0.5).to_int_clamped(0, 255))
+    })
+
+    Frame { number, grid: Grid { width: columns, tiles } }
+  })
+}
+
+fn faults_in(frames: [Frame]) -> Map<Int, Fault> {
+  clips.inspect_shot(frames, [], [], Thresholds {}).faults
+}
+
+// A figure that's in view throughout, and begins anywhere in its stride.
+data Walk { stage: Stage, speed: Percent, stride: Percent, phase: Percent, leg: Percent }
+
+fn Walk.frames(self) -> List<Frame> {
+  @stage.film(0, rows: 9, count: 24, (number, depth) => {
+    hip = 3.0 + between(0.1, 0.25, @speed) * F64(number)
+    if depth < 5.0 {
+      return (stroke(hip, if depth < 1.0 { 0.0 } else { 1.6 }), Stroke {})
+    }
+
+    angle = between(0.0, tau, @phase) + tau * F64(number) / 24.0
+    reach = between(0.3, 0.5, @stride) * angle.sin() * (depth - 5.0)
+    width = if depth < 8.5 { between(0.6, 1.0, @leg) } else { 0.0 }
+    (stroke(hip - reach, width), stroke(hip + reach, width))
+  })
+}
+
+// A car that drives in, across and out, with a few frames of bare ground at each end.
+data Drive { stage: Stage, speed: Percent, length: Percent, phase: Percent }
+
+fn Drive.frames(self, ground: Int) -> List<Frame> {
+  (speed, length) = (between(0.25, 1.0, @speed), between(2.0, 5.0, @length))
+  count = ((F64(columns) + length) / speed).to_int_clamped(0, 100) + 8
+  @stage.film(ground, rows: 5, count: count, (number, depth) => {
+    front = speed * (F64(number) - between(3.0, 4.0, @phase))
+    (stroke(front - length / 2.0, if 1.0 < depth < 3.5 { length } else { 0.0 }), Stroke {})
+  })
+}
+
+// Two doors that fill the picture, and then slide apart from the first frame.
+data Opening { stage: Stage, speed: Percent, seam: Percent }
+
+fn Opening.frames(self) -> List<Frame> {
+  @stage.film(0, rows: 3, count: 8, (number, _) => {
+    (seam, shift) = (between(5.0, 7.0, @seam), between(0.15, 0.5, @speed) * F64(number))
+    (Stroke { right: seam - shift }, Stroke { left: seam + shift, right: F64(columns) })
+  })
+}
+
+// The same pictures, with nothing black in them.
+fn lifted(take frames: List<Frame>) -> List<Frame> {
+  for edit frame in frames {
+    for edit value in frame.grid.tiles { value += 30 }
+  }
+
+  frames
+}
+
+// Whether a frame is redone for a gap that opens for just that frame, which looks like a hole.
+fn is_one_frame_gap(frames: [Frame], number: Int, fault: Fault) -> Bool {
+  fault is :black_tile(tile)
+    and [number - 1, number + 1].all(
+      beside => not (frames.get(beside) is some(frame) and frame.grid.tiles[tile] <= 4)
+    )
+}
+
+// A leg that turns back at an end of the clip can pass for flicker, whatever the ground.
+test "a walk has no more faults over black than over gray" (walk: Walk) {
+  frames = walk.frames()
+  over_gray = faults_in(lifted(frames))
+  for number, fault in faults_in(frames) {
+    expect over_gray.has(number) or is_one_frame_gap(frames, number, fault)
+  }
+}
+
+test "the ground that a car uncovers is no fault, right up to the picture's edges" (drive: Drive) {
+  expect faults_in(drive.frames(ground: 0)) == Map()
+}
+
+test "the ground behind doors that open or close is no fault" (opening: Opening, is_closing: Bool) {
+  var frames = opening.frames()
+  if is_closing {
+    frames.reverse()
+    for number, edit frame in frames { frame.number = number }
+  }
+
+  expect faults_in(frames) == Map()
+}
+
+test "a hole in a walker's chest is still redone as black" (walk: Walk, start: Percent) {
+  var frames = walk.frames()
+  number = 1 + start % (frames.size - 2)
+  chest = List.filled_by(columns, column => 2 * columns + column)
+  (before, after) = (frames[number - 1].grid, frames[number + 1].grid)
+  tile = chest.max_by(tile => min(before.tiles[tile], after.tiles[tile])) else panic("no columns")
+  if min(before.tiles[tile], after.tiles[tile]) < 50 { return }
+  frames[number].grid.tiles[tile] = 0
+  expect faults_in(frames).get(number) is some(:black_tile(_))
+}
