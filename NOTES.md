@@ -1,11 +1,7 @@
 # Notes
 
 ## Open questions about the spec
-- **Is a tile a hole if its one black frame is part of steady motion, though nothing travels through
-  it?** Here it isn't, since steady motion is no fault. So a fade through black passes, and so does
-  the ground that an object uncovers for one frame as it turns back.
-- **Should a gap that opens for just one frame, as between two legs, be redone?** It looks the same
-  as a hole, so here it's redone, unless the picture has lost no light.
+None.
 
 ## Rules that must always hold
 1. Every missing or faulty frame is in the printed ranges, exactly once.
@@ -16,6 +12,7 @@
 6. A listing that can't be understood is refused, and never reported as a good night.
 7. A one-frame black hole in a lit object is redone, whatever is behind the object.
 8. A good frame isn't blamed for its neighbor's black hole.
+9. Black ground that steady motion uncovers for two frames or more is never a fault.
 
 ## Other rules
 - A listing is refused, with the line's number, for any line that's wrong, such as a frame outside
@@ -27,6 +24,8 @@
 - A clip, which is the frames between two cuts, is faulty if it's all black, unless it's all held.
 - A tile that's black in over three quarters of a clip, or half if it borders other black, is taken
   to be meant so, unless it's a hole.
+- A tile that goes black is taken for ground if motion explains the drop, and it has a dark neighbor,
+  the black spreads from it, or it's dimming or at the picture's edge with black within three tiles.
 - A hole has to drop by more than `--tolerance`, from tiles that `--black` doesn't make black.
 - If the frame on one side of a hole is missing, stale, clashing or all black, the next one stands
   in for it. If that's so on both sides, the rule for holes doesn't apply.

@@ -3,6 +3,8 @@
 import ./darkness
 import ./footage { Footage, Spot }
 
+const limb_width = 3  // A gap that opens between two limbs is within this many tiles of the ground.
+
 // Pictures in a row that are all black or all lit. `end` isn't included.
 data Run { start: Int, end: Int, is_black: Bool }
 
@@ -64,7 +66,7 @@ pub fn find_tiles(footage: Footage) -> Map<Int, Int> {
         [at - 1, at + 1].filter_map(beside => runs.get(beside).map(lit => length(footage, lit)))
       if black_frames <= odds * lit_frames
           and lit_beside.any(lit => length(footage, run) <= odds * lit)
-          and run.sides(count).all(side => tile_drops_out(footage, side, tile))
+          and run.sides(count).all(side => tile_drops_out(footage, run, side, tile))
           and not is_slow_bar(footage, run, tile) {
         for index in run.start..run.end { _ = found.get_or_insert(index, tile) }
       }
@@ -116,14 +118,51 @@ fn picture_drops_out(footage: Footage, side: Side) -> Bool {
   false
 }
 
-fn tile_drops_out(footage: Footage, side: Side, tile: Int) -> Bool {
+fn tile_drops_out(footage: Footage, run: Run, side: Side, tile: Int) -> Bool {
   grid = footage.pictures[side.lit].grid
   has_dark_neighbor = grid.any_near(
     tile,
     footage.reach(side.lit, side.black),
     near => 3 * Int(grid.tiles[near]) <= Int(grid.tiles[tile]),
   )
-  drops_out(footage, side, tile, has_dark_neighbor)
+  drops_out(footage, side, tile, has_dark_neighbor or uncovers_ground(footage, run, side, tile))
+}
+
+// Ground can come into view with no dark tile next to it: in a gap that opens inside the tile, or
+// from outside the picture. It shows as ground by other black close by, or by spreading.
+fn uncovers_ground(footage: Footage, run: Run, side: Side, tile: Int) -> Bool {
+  grid = footage.pictures[side.lit].grid
+  next = side.lit + (side.lit - side.black)
+  gap = footage.gap(side.lit, side.black)
+  may_be_opening = not footage.has(next)
+    or grid.is_near_edge(tile, footage.thresholds.speed)
+    or 4 * gap * footage.change(side.lit, next, tile) >= footage.change(side.black, side.lit, tile)
+  if may_be_opening
+      and grid.any_near(tile, limb_width, near => footage.is_black_at(side.lit, near)) {
+    return true
+  }
+
+  // A tile that's dropped just ahead of an edge seems to spread too, but nothing leads up to it.
+  has_lead_up = may_be_opening
+    or gap > 1
+    or grid.any_near(tile, 1, near => footage.change(side.lit, next, near) > 0)
+  has_lead_up
+    and grid.any_near(
+      tile,
+      footage.reach(side.lit, side.black),
+      near => follows_into_black(footage, run, side, near),
+    )
+}
+
+// Whether a tile that's still lit at this side of a run darkens all the way to black during it.
+fn follows_into_black(footage: Footage, run: Run, side: Side, tile: Int) -> Bool {
+  way = side.black - side.lit
+  var index = side.black
+  while run.start <= index + way < run.end and footage.change(index, index + way, tile) < 0 {
+    index += way
+  }
+
+  footage.is_black_at(index, tile) and not footage.is_black_at(side.black, tile)
 }
 
 // Motion alone doesn't excuse black, or it would be missed in every busy picture. The tile also has

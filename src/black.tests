@@ -53,6 +53,26 @@ test "a black bar may move by half a tile a frame" {
     == []
 }
 
+test "ground may open up inside a tile, or come in over the picture's edge" {
+  expect black_tiles("""
+    98,99,99,99,98 99,99,99,99,99 99,99,30,99,99 99,65,0,65,99 99,30,0,30,99 95,0,0,0,95 60,0,0,0,60
+    """)
+    == []
+  expect black_tiles("""
+    99,99,0,0,0,0 99,99,60,0,0,0 99,99,99,20,0,0 99,99,99,80,0,0 99,99,99,99,40,0 99,99,99,99,99,0
+    40,99,99,99,99,60 0,80,99,99,99,99 0,20,99,99,99,99 0,0,60,99,99,99
+    """)
+    == []
+}
+
+test "a tile that stays black is still found inside something that moves" {
+  expect black_tiles("""
+    99,99,99,99,99,0,0,0,0 50,99,99,99,99,50,0,0,0 0,99,99,0,99,99,0,0,0 0,50,99,0,99,99,50,0,0
+    0,0,99,99,99,99,99,0,0 0,0,50,99,99,99,99,50,0
+    """)
+    == [3, 4]
+}
+
 test "a flash doesn't make a black sky a fault" {
   expect black_tiles("80,0 80,200 80,0 80,0 80,0") == []
   expect black_tiles("0,0,80 0,0,80 0,90,80 ".repeat(3)) == []
