@@ -286,6 +286,16 @@ test "a dropped tile is found in a walking figure, and in a dim set" with scenar
   })
 }
 
+test "the frozen frames of a car's entrance are redone alone" with scenarios {
+  once = grids_of(shots.entrance)
+  var thrice = copy once
+  for index in 11..13 { thrice[index] = once[10] }
+  with_tool(() => {
+    expect run_on(once) == redoing(1, 24, "11  frozen")
+    expect run_on(thrice) == redoing(3, 24, "11-13  frozen")
+  })
+}
+
 test "a good night exits with 0" with scenarios {
   with_tool(() => {
     expect run_command("", input: "shot a 1\r\nframe a 1 m 1 2027-01-08T01:00:00Z 90\r\n")

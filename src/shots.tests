@@ -173,3 +173,79 @@ pub const dim_set = """
   25,28,31,27,30/30,26,29,25,28/28,31,27,30,26/26,29,25,28,31
   26,28,32,27,31/30,27,29,26,28/29,31,28,30,27/26,30,25,29,31
   """
+
+// A car drives in from the left. Frame 11 repeats frame 10.
+pub const entrance = """
+  0,0,0,0,0,0,0,0,0,0,0,0,0,0,0,0/141,42,0,0,0,0,0,0,0,0,0,0,0,0,0,0
+    /191,56,0,0,0,0,0,0,0,0,0,0,0,0,0,0/82,24,0,0,0,0,0,0,0,0,0,0,0,0,0,0
+    /0,0,0,0,0,0,0,0,0,0,0,0,0,0,0,0
+  0,0,0,0,0,0,0,0,0,0,0,0,0,0,0,0/141,103,0,0,0,0,0,0,0,0,0,0,0,0,0,0
+    /191,139,0,0,0,0,0,0,0,0,0,0,0,0,0,0/82,60,0,0,0,0,0,0,0,0,0,0,0,0,0,0
+    /0,0,0,0,0,0,0,0,0,0,0,0,0,0,0,0
+  0,0,0,0,0,0,0,0,0,0,0,0,0,0,0,0/141,141,22,0,0,0,0,0,0,0,0,0,0,0,0,0
+    /191,191,30,0,0,0,0,0,0,0,0,0,0,0,0,0/82,82,13,0,0,0,0,0,0,0,0,0,0,0,0,0
+    /0,0,0,0,0,0,0,0,0,0,0,0,0,0,0,0
+  0,0,0,0,0,0,0,0,0,0,0,0,0,0,0,0/141,141,83,0,0,0,0,0,0,0,0,0,0,0,0,0
+    /191,191,112,0,0,0,0,0,0,0,0,0,0,0,0,0/82,82,48,0,0,0,0,0,0,0,0,0,0,0,0,0
+    /0,0,0,0,0,0,0,0,0,0,0,0,0,0,0,0
+  0,0,0,0,0,0,0,0,0,0,0,0,0,0,0,0/141,141,141,3,0,0,0,0,0,0,0,0,0,0,0,0
+    /191,191,191,4,0,0,0,0,0,0,0,0,0,0,0,0/82,82,82,2,0,0,0,0,0,0,0,0,0,0,0,0
+    /0,0,0,0,0,0,0,0,0,0,0,0,0,0,0,0
+  0,0,0,0,0,0,0,0,0,0,0,0,0,0,0,0/141,141,141,64,0,0,0,0,0,0,0,0,0,0,0,0
+    /191,191,191,86,0,0,0,0,0,0,0,0,0,0,0,0/82,82,82,37,0,0,0,0,0,0,0,0,0,0,0,0
+    /0,0,0,0,0,0,0,0,0,0,0,0,0,0,0,0
+  0,0,0,0,0,0,0,0,0,0,0,0,0,0,0,0/141,141,141,125,0,0,0,0,0,0,0,0,0,0,0,0
+    /191,191,191,169,0,0,0,0,0,0,0,0,0,0,0,0/82,82,82,73,0,0,0,0,0,0,0,0,0,0,0,0
+    /0,0,0,0,0,0,0,0,0,0,0,0,0,0,0,0
+  0,0,0,0,0,0,0,0,0,0,0,0,0,0,0,0/141,141,141,141,44,0,0,0,0,0,0,0,0,0,0,0
+    /191,191,191,191,60,0,0,0,0,0,0,0,0,0,0,0/82,82,82,82,26,0,0,0,0,0,0,0,0,0,0,0
+    /0,0,0,0,0,0,0,0,0,0,0,0,0,0,0,0
+  0,0,0,0,0,0,0,0,0,0,0,0,0,0,0,0/129,141,141,141,105,0,0,0,0,0,0,0,0,0,0,0
+    /175,191,191,191,142,0,0,0,0,0,0,0,0,0,0,0/75,82,82,82,61,0,0,0,0,0,0,0,0,0,0,0
+    /0,0,0,0,0,0,0,0,0,0,0,0,0,0,0,0
+  0,0,0,0,0,0,0,0,0,0,0,0,0,0,0,0/68,141,141,141,141,25,0,0,0,0,0,0,0,0,0,0
+    /92,191,191,191,191,34,0,0,0,0,0,0,0,0,0,0/40,82,82,82,82,15,0,0,0,0,0,0,0,0,0,0
+    /0,0,0,0,0,0,0,0,0,0,0,0,0,0,0,0
+  0,0,0,0,0,0,0,0,0,0,0,0,0,0,0,0/68,141,141,141,141,25,0,0,0,0,0,0,0,0,0,0
+    /92,191,191,191,191,34,0,0,0,0,0,0,0,0,0,0/40,82,82,82,82,15,0,0,0,0,0,0,0,0,0,0
+    /0,0,0,0,0,0,0,0,0,0,0,0,0,0,0,0
+  0,0,0,0,0,0,0,0,0,0,0,0,0,0,0,0/0,88,141,141,141,141,6,0,0,0,0,0,0,0,0,0
+    /0,119,191,191,191,191,8,0,0,0,0,0,0,0,0,0/0,51,82,82,82,82,3,0,0,0,0,0,0,0,0,0
+    /0,0,0,0,0,0,0,0,0,0,0,0,0,0,0,0
+  0,0,0,0,0,0,0,0,0,0,0,0,0,0,0,0/0,27,141,141,141,141,67,0,0,0,0,0,0,0,0,0
+    /0,36,191,191,191,191,90,0,0,0,0,0,0,0,0,0/0,16,82,82,82,82,39,0,0,0,0,0,0,0,0,0
+    /0,0,0,0,0,0,0,0,0,0,0,0,0,0,0,0
+  0,0,0,0,0,0,0,0,0,0,0,0,0,0,0,0/0,0,107,141,141,141,128,0,0,0,0,0,0,0,0,0
+    /0,0,145,191,191,191,173,0,0,0,0,0,0,0,0,0/0,0,62,82,82,82,74,0,0,0,0,0,0,0,0,0
+    /0,0,0,0,0,0,0,0,0,0,0,0,0,0,0,0
+  0,0,0,0,0,0,0,0,0,0,0,0,0,0,0,0/0,0,46,141,141,141,141,47,0,0,0,0,0,0,0,0
+    /0,0,62,191,191,191,191,64,0,0,0,0,0,0,0,0/0,0,27,82,82,82,82,28,0,0,0,0,0,0,0,0
+    /0,0,0,0,0,0,0,0,0,0,0,0,0,0,0,0
+  0,0,0,0,0,0,0,0,0,0,0,0,0,0,0,0/0,0,0,126,141,141,141,108,0,0,0,0,0,0,0,0
+    /0,0,0,171,191,191,191,146,0,0,0,0,0,0,0,0/0,0,0,74,82,82,82,63,0,0,0,0,0,0,0,0
+    /0,0,0,0,0,0,0,0,0,0,0,0,0,0,0,0
+  0,0,0,0,0,0,0,0,0,0,0,0,0,0,0,0/0,0,0,66,141,141,141,141,28,0,0,0,0,0,0,0
+    /0,0,0,89,191,191,191,191,38,0,0,0,0,0,0,0/0,0,0,38,82,82,82,82,16,0,0,0,0,0,0,0
+    /0,0,0,0,0,0,0,0,0,0,0,0,0,0,0,0
+  0,0,0,0,0,0,0,0,0,0,0,0,0,0,0,0/0,0,0,5,141,141,141,141,89,0,0,0,0,0,0,0
+    /0,0,0,6,191,191,191,191,120,0,0,0,0,0,0,0/0,0,0,3,82,82,82,82,52,0,0,0,0,0,0,0
+    /0,0,0,0,0,0,0,0,0,0,0,0,0,0,0,0
+  0,0,0,0,0,0,0,0,0,0,0,0,0,0,0,0/0,0,0,0,85,141,141,141,141,9,0,0,0,0,0,0
+    /0,0,0,0,115,191,191,191,191,12,0,0,0,0,0,0/0,0,0,0,49,82,82,82,82,5,0,0,0,0,0,0
+    /0,0,0,0,0,0,0,0,0,0,0,0,0,0,0,0
+  0,0,0,0,0,0,0,0,0,0,0,0,0,0,0,0/0,0,0,0,24,141,141,141,141,70,0,0,0,0,0,0
+    /0,0,0,0,32,191,191,191,191,94,0,0,0,0,0,0/0,0,0,0,14,82,82,82,82,40,0,0,0,0,0,0
+    /0,0,0,0,0,0,0,0,0,0,0,0,0,0,0,0
+  0,0,0,0,0,0,0,0,0,0,0,0,0,0,0,0/0,0,0,0,0,104,141,141,141,130,0,0,0,0,0,0
+    /0,0,0,0,0,141,191,191,191,176,0,0,0,0,0,0/0,0,0,0,0,61,82,82,82,76,0,0,0,0,0,0
+    /0,0,0,0,0,0,0,0,0,0,0,0,0,0,0,0
+  0,0,0,0,0,0,0,0,0,0,0,0,0,0,0,0/0,0,0,0,0,43,141,141,141,141,50,0,0,0,0,0
+    /0,0,0,0,0,59,191,191,191,191,68,0,0,0,0,0/0,0,0,0,0,25,82,82,82,82,29,0,0,0,0,0
+    /0,0,0,0,0,0,0,0,0,0,0,0,0,0,0,0
+  0,0,0,0,0,0,0,0,0,0,0,0,0,0,0,0/0,0,0,0,0,0,124,141,141,141,111,0,0,0,0,0
+    /0,0,0,0,0,0,167,191,191,191,150,0,0,0,0,0/0,0,0,0,0,0,72,82,82,82,65,0,0,0,0,0
+    /0,0,0,0,0,0,0,0,0,0,0,0,0,0,0,0
+  0,0,0,0,0,0,0,0,0,0,0,0,0,0,0,0/0,0,0,0,0,0,63,141,141,141,141,31,0,0,0,0
+    /0,0,0,0,0,0,85,191,191,191,191,42,0,0,0,0/0,0,0,0,0,0,36,82,82,82,82,18,0,0,0,0
+    /0,0,0,0,0,0,0,0,0,0,0,0,0,0,0,0
+  """
