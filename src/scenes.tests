@@ -4,6 +4,8 @@ import ./clips
 import ./faults { Fault }
 import ./footage { Frame, Thresholds }
 import ./grids { Grid }
+import ./shots
+import ./sketches { frames_of }
 
 const columns = 12
 const slices = 2  // Each row of tiles is drawn as this many slices.
@@ -149,4 +151,51 @@ test "a hole in a walker's chest is still redone as black" (walk: Walk, start: P
   if min(before.tiles[tile], after.tiles[tile]) < 50 { return }
   frames[number].grid.tiles[tile] = 0
   expect faults_in(frames).get(number) is some(:black_tile(_))
+}
+
+// Shows the frame before `first` in place of the next few.
+fn frozen(take frames: List<Frame>, first: Int, length: Int) -> List<Frame> {
+  for number in first..first + length { frames[number].grid = frames[first - 1].grid }
+  frames
+}
+
+type Freeze = Int where 1 <= it <= 8  // A longer one could hide a fast car's whole visit.
+
+// If a freeze runs on from a rest, there's no telling which of the repeats are good.
+test "wherever a car freezes, on any ground, only repeats of that picture are redone" (
+  drive: Drive,
+  is_gray: Bool,
+  start: Percent,
+  length: Freeze,
+) {
+  clean = drive.frames(ground: if is_gray { 30 } else { 0 })
+  first = 1 + start % (clean.size - length)
+  frames = frozen(clean, first, length)
+  for number, fault in faults_in(frames) {
+    expect fault is :frozen(_) and frames[number].grid == frames[first].grid
+  }
+}
+
+// A leg that turns back next to the freeze can still pass for flicker.
+test "a frozen frame of a walk is redone, and no other is called black or frozen" (
+  walk: Walk,
+  start: Percent,
+) {
+  clean = walk.frames()
+  first = 1 + start % (clean.size - 1)
+  frames = frozen(clean, first, 1)
+  faults = faults_in(frames)
+  expect faults.has(first)
+  for number, fault in faults {
+    expect number == first or fault is :flicker(_) or is_one_frame_gap(frames, number, fault)
+  }
+}
+
+test "whichever frame of the crew's walks is frozen, it's redone alone" {
+  var grids = shots.grids_of(each(shots.walk, shots.mid_stride))
+  if each(false, true) { grids.reverse() }
+  clean = frames_of(grids.join(" "))
+  for index in 1..clean.size {
+    expect faults_in(frozen(clean, index, 1)) == Map.of_pairs([(index + 1, Fault.frozen(index))])
+  }
 }
