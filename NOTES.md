@@ -1,7 +1,9 @@
 # Notes
 
 ## Open questions about the spec
-None.
+- **Should all the repeats be redone if a frozen frame runs on from frames that are rightly equal,
+  as at a rest?** They have the same grid, so there's no telling which is the frozen one. Here, if
+  the picture is found frozen, every frame of it but the first is redone.
 
 ## Rules that must always hold
 1. Every missing or faulty frame is in the printed ranges, exactly once.
@@ -13,6 +15,7 @@ None.
 7. A one-frame black hole in a lit object is redone, whatever is behind the object.
 8. A good frame isn't blamed for its neighbor's black hole.
 9. Black ground that steady motion uncovers for two frames or more is never a fault.
+10. A frozen frame gets no other frame redone. Where this clashes with rule 7, rule 7 holds.
 
 ## Other rules
 - A listing is refused, with the line's number, for any line that's wrong, such as a frame outside
@@ -33,6 +36,8 @@ None.
 - A frame with a hole is reported as black, at its first hole, whatever else is wrong in its picture.
 - The first frame of a frozen picture is good. A picture that stands for 6 frames or more next to a
   fade is only worth a look, unless the fade then catches up.
+- Frames are compared across a freeze as across missing frames. A rest that ends in steady motion
+  is allowed up to five such frames, in case it ends in a freeze.
 - Flicker lasts at most 24 frames at a clip's end, and 49 inside it. A longer change is worth a look.
 - If removing the flicker would leave under 55% of a clip, there's no telling which frames are right,
   so they're all redone.

@@ -89,7 +89,7 @@ fn borders_lasting_black(footage: Footage, run: Run, tile: Int) -> Bool {
 // Whether the run is something thin and dark that passes slowly. That leaves no tile dark in the
 // picture next to the run, where it straddles two.
 fn is_slow_bar(footage: Footage, run: Run, tile: Int) -> Bool {
-  if length(footage, run) > 1 { return false }
+  if length(footage, run) - footage.pictures[run.start].hidden > 1 { return false }
   var is_slow = false
   for side in run.sides(footage.pictures.size) {
     next = side.lit + (side.lit - side.black)

@@ -2,7 +2,7 @@
 import ./black
 import ./faults { Doubt, Fault }
 import ./flicker
-import ./footage { Footage, Frame, Spot, Thresholds }
+import ./footage { Footage, Frame, Picture, Spot, Thresholds }
 import ./frozen
 import ./holes
 import ./spans { FrameNumber, Span }
@@ -40,7 +40,7 @@ pub fn inspect_shot(
 
 fn inspect_clip(clip: [Frame], holds: [Span], thresholds: Thresholds, edit findings: Findings) {
   var footage = Footage(clip, thresholds)
-  black_frames = black.find_frames(footage)
+  black_frames = black.find_frames(allowing_for_freezes(footage, holds))
   is_all_black = black_frames.size == footage.pictures.size
   if is_all_black and clip.all(frame => is_held(holds, frame.number)) { return }
   for index in black_frames { findings.add(footage, index, :black_frame) }
@@ -68,21 +68,31 @@ fn inspect_clip(clip: [Frame], holds: [Span], thresholds: Thresholds, edit findi
 // next to it.
 fn compare(whole: Footage, holds: [Span]) -> Findings {
   var findings = Findings {}
-  for index, tile in black.find_tiles(whole) { findings.add(whole, index, :black_tile(tile)) }
+  for index, tile in black.find_tiles(allowing_for_freezes(whole, holds)) {
+    findings.add(whole, index, :black_tile(tile))
+  }
 
   var footage = findings.passed(whole)
-  for index, picture in footage.pictures {
-    repeats = picture.numbers[1..].filter(number => not is_held(holds, number))
+  for index in 0..footage.pictures.size {
+    picture = footage.pictures[index]
+    repeats = unheld_repeats(picture, holds)
     if repeats.is_empty() { continue }
-    match frozen.judge(footage, index) {
+    verdict = frozen.judge(footage, index)
+    match verdict {
       :natural => {}
       :doubtful =>
         findings.doubts.push(:still(Span { first: picture.first(), last: picture.last() }))
       :frozen => for number in repeats { findings.faults[number] = :frozen(picture.first()) }
     }
+
+    // The jump after a freeze mustn't make the next picture look frozen too. The last one has
+    // nothing else to be judged by, so for that a possible freeze is enough.
+    if verdict == :frozen or index + 2 == footage.pictures.size {
+      footage.hide(index, frozen.hidden_frames(footage, index, repeats.size))
+    }
   }
 
-  footage = findings.passed(footage)
+  footage = allowing_for_freezes(findings.passed(footage), holds)
   unsteady = flicker.find(footage)
   for index, tile in unsteady.tiles { findings.add(footage, index, :flicker(tile)) }
   for (before, after) in unsteady.jumps {
@@ -90,6 +100,23 @@ fn compare(whole: Footage, holds: [Span]) -> Findings {
   }
 
   findings
+}
+
+// A picture jumps after a freeze, as it does after missing frames, and that's no other frame's
+// fault.
+fn allowing_for_freezes(take footage: Footage, holds: [Span]) -> Footage {
+  for index in 0..footage.pictures.size {
+    repeats = unheld_repeats(footage.pictures[index], holds).size
+    if repeats > 0 {
+      footage.hide(index, frozen.hidden_frames(footage, index, repeats))
+    }
+  }
+
+  footage
+}
+
+fn unheld_repeats(picture: Picture, holds: [Span]) -> List<FrameNumber> {
+  picture.numbers[1..].filter(number => not is_held(holds, number))
 }
 
 fn is_held(holds: [Span], number: Int) -> Bool { holds.any(hold => hold.has(number)) }

@@ -31,6 +31,23 @@ test "faults of different kinds, side by side, are each found" {
     == [(5, :black_frame), (6, :flicker(0)), (8, :frozen(7))]
 }
 
+test "a fault right after a freeze is still found" {
+  expect faults_in("10,80 20,80 30,80 30,80 150,180 60,80 70,80")
+    == [(4, :frozen(3)), (5, :flicker(0))]
+  expect faults_in("10,80 20,80 30,80 30,80 50,0 60,0 70,80 80,80")
+    == [(4, :frozen(3)), (5, :black_tile(1)), (6, :black_tile(1))]
+  expect faults_in("""
+    99,99,99,99,0,0,0,0,0 0,99,99,99,99,0,0,0,0 0,99,99,99,99,0,0,0,0 0,0,0,99,0,99,99,0,0
+    0,0,0,0,99,99,99,99,0
+    """)
+    == [(3, :frozen(2)), (4, :black_tile(4))]
+}
+
+test "a long rest doesn't excuse a dropped tile" {
+  expect faults_in("25,30 ".repeat(40) + "25,0 25,0")
+    == [(41, :black_tile(1)), (42, :black_tile(1))]
+}
+
 test "a hole isn't looked for across a cut" {
   sketch = "0,99,99,99,0,0,0 0,0,99,0,99,0,0 0,0,0,99,99,99,0"
   expect faults_in(sketch) == [(2, :black_tile(3))]

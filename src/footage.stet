@@ -23,7 +23,12 @@ pub data Thresholds {
 pub data Frame { number: FrameNumber, grid: Grid }
 
 // Neighboring frames that are identical. `place` is how many of the footage's frames come earlier.
-pub data Picture { grid: Grid, numbers: List<FrameNumber>, place: Int } where numbers.size > 0
+pub data Picture {
+  grid: Grid,
+  numbers: List<FrameNumber>,
+  place: Int,
+  hidden: Int = 0,  // Things move on unseen during this many of its repeats.
+} where numbers.size > 0
 
 pub fn Picture.first(self) -> Int { @numbers[0] }
 
@@ -177,10 +182,13 @@ pub fn Footage.is_fading(self, black: Int, lit: Int, tile: Int) -> Bool {
 }
 
 // The frames from the end of the earlier picture to the start of the later, which is 1 if none
-// is left out between them.
+// is left out between them. Repeats that hide motion count as left out.
 pub fn Footage.gap(self, one: Int, other: Int) -> Int {
-  @pictures[max(one, other)].first() - @pictures[min(one, other)].last()
+  earlier = @pictures[min(one, other)]
+  @pictures[max(one, other)].first() - earlier.last() + earlier.hidden
 }
+
+pub fn Footage.hide(edit self, index: Int, frames: Int) { @pictures[index].hidden = frames }
 
 // How many tiles something could cross between two pictures.
 pub fn Footage.reach(self, one: Int, other: Int) -> Int { @thresholds.speed * @gap(one, other) }

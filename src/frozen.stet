@@ -9,7 +9,7 @@ const shortest_rest = 6  // A fade may end in a picture that stands for this man
 pub type Repeat = natural | doubtful | frozen
 
 // What the picture is doing next to a repeat, from the least reason to go on to the most.
-type Activity = still | fading | moving
+type Activity = still | at_edge | fading | moving
 
 pub fn judge(footage: Footage, index: Int) -> Repeat {
   length = footage.pictures[index].numbers.size
@@ -24,13 +24,21 @@ pub fn judge(footage: Footage, index: Int) -> Repeat {
   if after is some(to) { sides.push(activity(footage, index, to)) }
   match sides.min_by(side => Int(side)) {
     none => :doubtful
-    some(:still) => :natural
+    some(:still) | some(:at_edge) => :natural
     some(:fading) => if length < shortest_rest { :frozen } else { :doubtful }
     some(:moving) => :frozen
   }
 }
 
-// Motion in a few tiles at the edge doesn't count, since the scene may well be still before
+// How many of a picture's repeats may hide motion. Even a natural picture may end in a few frozen
+// frames if motion follows it, as when they hide something's way in or out.
+pub fn hidden_frames(footage: Footage, index: Int, repeats: Int) -> Int {
+  if judge(footage, index) != :natural { return repeats }
+  (_, some(after)) = footage.neighbors(index) else return 0
+  if activity(footage, index, after) == :still { 0 } else { min(repeats, shortest_rest - 1) }
+}
+
+// Motion in a few tiles at the edge is set apart, since the scene may well be still before
 // something comes in there, or after it leaves.
 fn activity(footage: Footage, from: Int, to: Int) -> Activity {
   grid = footage.pictures[from].grid
@@ -45,7 +53,8 @@ fn activity(footage: Footage, from: Int, to: Int) -> Activity {
     }
   }
 
-  if not is_inside and 2 * changing < grid.tiles.size { return :still }
+  if changing == 0 { return :still }
+  if not is_inside and 2 * changing < grid.tiles.size { return :at_edge }
   if 0 < brightening < changing { :moving } else { :fading }
 }
 

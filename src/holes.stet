@@ -26,6 +26,7 @@ pub fn find(footage: Footage, is_faulty: [Bool]) -> List<Spot> {
       way => footage.gap(black.index, black.index + way) == 1
         and not is_flash[black.index + way]
         and not darkness.lifts(footage, black, way)
+        and not (way == -1 and leaves_unseen(footage, black))
     )
   )
 
@@ -33,6 +34,15 @@ pub fn find(footage: Footage, is_faulty: [Bool]) -> List<Spot> {
     black => not (is_in_fade(footage, black) or darkness.travels_through(footage, black))
   )
   with_light_lost(footage, found, is_faulty)
+}
+
+// Whether an edge was leaving this tile, next to black ground, when the picture before it froze.
+fn leaves_unseen(footage: Footage, black: Spot) -> Bool {
+  before = footage.pictures[black.index - 1]
+  before.numbers.size > 1
+    and footage.has(black.index - 2)
+    and footage.change(black.index - 1, black.index - 2, black.tile) > footage.thresholds.black
+    and before.grid.any_near(black.tile, 1, near => footage.is_black_at(black.index - 1, near))
 }
 
 // Leaves out the tiles whose light has only moved, since the picture is as bright as the sound ones
