@@ -296,6 +296,15 @@ test "the frozen frames of a car's entrance are redone alone" with scenarios {
   })
 }
 
+test "two equal frames pass at a swing's turn, but not if they're frozen or too bright"
+    with scenarios {
+  with_tool(() => {
+    expect run_on(grids_of(shots.swing)) == passing(12)
+    expect run_on(grids_of(shots.frozen_swing)) == redoing(1, 12, "7  frozen")
+    expect run_on(grids_of(shots.bright_pair)) == redoing(2, 12, "6-7  flicker")
+  })
+}
+
 test "a good night exits with 0" with scenarios {
   with_tool(() => {
     expect run_command("", input: "shot a 1\r\nframe a 1 m 1 2027-01-08T01:00:00Z 90\r\n")

@@ -249,3 +249,51 @@ pub const entrance = """
     /0,0,0,0,0,0,85,191,191,191,191,42,0,0,0,0/0,0,0,0,0,0,36,82,82,82,82,18,0,0,0,0
     /0,0,0,0,0,0,0,0,0,0,0,0,0,0,0,0
   """
+
+// A sign swings right, and turns between frames 6 and 7. Every frame is good.
+pub const swing = """
+  0,0,0,0,0,0,0,0/0,0,149,200,200,51,0,0/0,0,149,200,200,51,0,0/0,0,0,0,0,0,0,0
+  0,0,0,0,0,0,0,0/0,0,97,200,200,103,0,0/0,0,97,200,200,103,0,0/0,0,0,0,0,0,0,0
+  0,0,0,0,0,0,0,0/0,0,53,200,200,147,0,0/0,0,53,200,200,147,0,0/0,0,0,0,0,0,0,0
+  0,0,0,0,0,0,0,0/0,0,18,200,200,182,0,0/0,0,18,200,200,182,0,0/0,0,0,0,0,0,0,0
+  0,0,0,0,0,0,0,0/0,0,0,194,200,200,6,0/0,0,0,194,200,200,6,0/0,0,0,0,0,0,0,0
+  0,0,0,0,0,0,0,0/0,0,0,182,200,200,18,0/0,0,0,182,200,200,18,0/0,0,0,0,0,0,0,0
+  0,0,0,0,0,0,0,0/0,0,0,182,200,200,18,0/0,0,0,182,200,200,18,0/0,0,0,0,0,0,0,0
+  0,0,0,0,0,0,0,0/0,0,0,194,200,200,6,0/0,0,0,194,200,200,6,0/0,0,0,0,0,0,0,0
+  0,0,0,0,0,0,0,0/0,0,18,200,200,182,0,0/0,0,18,200,200,182,0,0/0,0,0,0,0,0,0,0
+  0,0,0,0,0,0,0,0/0,0,53,200,200,147,0,0/0,0,53,200,200,147,0,0/0,0,0,0,0,0,0,0
+  0,0,0,0,0,0,0,0/0,0,97,200,200,103,0,0/0,0,97,200,200,103,0,0/0,0,0,0,0,0,0,0
+  0,0,0,0,0,0,0,0/0,0,149,200,200,51,0,0/0,0,149,200,200,51,0,0/0,0,0,0,0,0,0,0
+  """
+
+// The sign turns at frame 6. Frame 7 repeats it, and then the sign catches up.
+pub const frozen_swing = """
+  0,0,0,0,0,0,0,0/0,0,122,200,200,78,0,0/0,0,122,200,200,78,0,0/0,0,0,0,0,0,0,0
+  0,0,0,0,0,0,0,0/0,0,74,200,200,126,0,0/0,0,74,200,200,126,0,0/0,0,0,0,0,0,0,0
+  0,0,0,0,0,0,0,0/0,0,34,200,200,166,0,0/0,0,34,200,200,166,0,0/0,0,0,0,0,0,0,0
+  0,0,0,0,0,0,0,0/0,0,4,200,200,196,0,0/0,0,4,200,200,196,0,0/0,0,0,0,0,0,0,0
+  0,0,0,0,0,0,0,0/0,0,0,186,200,200,14,0/0,0,0,186,200,200,14,0/0,0,0,0,0,0,0,0
+  0,0,0,0,0,0,0,0/0,0,0,180,200,200,20,0/0,0,0,180,200,200,20,0/0,0,0,0,0,0,0,0
+  0,0,0,0,0,0,0,0/0,0,0,180,200,200,20,0/0,0,0,180,200,200,20,0/0,0,0,0,0,0,0,0
+  0,0,0,0,0,0,0,0/0,0,4,200,200,196,0,0/0,0,4,200,200,196,0,0/0,0,0,0,0,0,0,0
+  0,0,0,0,0,0,0,0/0,0,34,200,200,166,0,0/0,0,34,200,200,166,0,0/0,0,0,0,0,0,0,0
+  0,0,0,0,0,0,0,0/0,0,74,200,200,126,0,0/0,0,74,200,200,126,0,0/0,0,0,0,0,0,0,0
+  0,0,0,0,0,0,0,0/0,0,122,200,200,78,0,0/0,0,122,200,200,78,0,0/0,0,0,0,0,0,0,0
+  0,0,0,0,0,0,0,0/0,0,178,200,200,22,0,0/0,0,178,200,200,22,0,0/0,0,0,0,0,0,0,0
+  """
+
+// Frames 6 and 7 are equal, and both too bright.
+pub const bright_pair = """
+  25,28,31,27,30/30,26,29,25,28/28,31,27,30,26/26,29,25,28,31
+  26,28,32,27,31/30,27,29,26,28/29,31,28,30,27/26,30,25,29,31
+  25,28,31,27,30/30,26,29,25,28/28,31,27,30,26/26,29,25,28,31
+  26,28,32,27,31/30,27,29,26,28/29,31,28,30,27/26,30,25,29,31
+  25,28,31,27,30/30,26,29,25,28/28,31,27,30,26/26,29,25,28,31
+  86,88,92,87,91/90,87,89,86,88/89,91,88,90,87/86,90,85,89,91
+  86,88,92,87,91/90,87,89,86,88/89,91,88,90,87/86,90,85,89,91
+  26,28,32,27,31/30,27,29,26,28/29,31,28,30,27/26,30,25,29,31
+  25,28,31,27,30/30,26,29,25,28/28,31,27,30,26/26,29,25,28,31
+  26,28,32,27,31/30,27,29,26,28/29,31,28,30,27/26,30,25,29,31
+  25,28,31,27,30/30,26,29,25,28/28,31,27,30,26/26,29,25,28,31
+  26,28,32,27,31/30,27,29,26,28/29,31,28,30,27/26,30,25,29,31
+  """
