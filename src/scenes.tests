@@ -199,3 +199,38 @@ test "whichever frame of the crew's walks is frozen, it's redone alone" {
     expect faults_in(frozen(clean, index, 1)) == Map.of_pairs([(index + 1, Fault.frozen(index))])
   }
 }
+
+// A sign that swings out and back, and turns between frames `turn` and `turn + 1`.
+data Swing { stage: Stage, reach: Percent, width: Percent, middle: Percent, is_gray: Bool }
+
+fn Swing.frames(self, turn: Int, count: Int) -> List<Frame> {
+  @stage.film(if @is_gray { 30 } else { 0 }, rows: 4, count: count, (number, depth) => {
+    angle = tau * (F64(number - turn) - 0.5).abs() / 30.0
+    middle = between(5.0, 7.0, @middle) + between(1.0, 3.0, @reach) * angle.cos()
+    (stroke(middle, if 1.0 < depth < 3.0 { between(2.0, 4.0, @width) } else { 0.0 }), Stroke {})
+  })
+}
+
+type Margin = Int where 1 <= it <= 10
+
+test "something that slows, turns and goes back the way it came isn't frozen" (
+  swing: Swing,
+  before: Margin,
+  after: Margin,
+) {
+  // With one step on each side, nothing is seen to slow.
+  if before + after == 2 { return }
+  frames = swing.frames(turn: before, count: before + 2 + after)
+  expect frames[before].grid == frames[before + 1].grid
+  for _, fault in faults_in(frames) { expect fault is not :frozen(_) }
+}
+
+test "a frame that's lost or frozen next to a turn doesn't get the turn redone" (
+  swing: Swing,
+  is_missing: Bool,
+) {
+  var frames = swing.frames(turn: 8, count: 18)
+  lost = each(4, 5, 6, 7, 11, 12)
+  if is_missing { _ = frames.remove(lost) } else { frames = frozen(frames, lost, 1) }
+  expect faults_in(frames).keys().filter(number => number != lost) == []
+}
