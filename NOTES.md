@@ -2,8 +2,8 @@
 
 ## Open questions about the spec
 - **Should all the repeats be redone if a frozen frame runs on from frames that are rightly equal,
-  as at a rest?** They have the same grid, so there's no telling which is the frozen one. Here, if
-  the picture is found frozen, every frame of it but the first is redone.
+  as at a rest or a turn?** They have the same grid, so there's no telling which is the frozen one.
+  Here, if the picture is found frozen, every frame of it but the first is redone.
 
 ## Rules that must always hold
 1. Every missing or faulty frame is in the printed ranges, exactly once.
@@ -16,6 +16,7 @@
 8. A good frame isn't blamed for its neighbor's black hole.
 9. Black ground that steady motion uncovers for two frames or more is never a fault.
 10. A frozen frame gets no other frame redone. Where this clashes with rule 7, rule 7 holds.
+11. Something that slows, turns and goes back the way it came isn't frozen.
 
 ## Other rules
 - A listing is refused, with the line's number, for any line that's wrong, such as a frame outside
@@ -38,6 +39,8 @@
   fade is only worth a look, unless the fade then catches up.
 - Frames are compared across a freeze as across missing frames. A rest that ends in steady motion
   is allowed up to five such frames, in case it ends in a freeze.
+- If a clip begins too late to show the picture slowing into a turn, it has to speed up on the way
+  back. If frames are lost on one side of a turn, the frames that are equally far off are compared.
 - Flicker lasts at most 24 frames at a clip's end, and 49 inside it. A longer change is worth a look.
 - If removing the flicker would leave under 55% of a clip, there's no telling which frames are right,
   so they're all redone.

@@ -1,6 +1,7 @@
 // Finds pictures that repeat while the scene should be moving. A picture that repeats in a still
-// scene, or after its motion has eased to a stop, is no fault.
+// scene, after its motion has eased to a stop, or as it turns back, is no fault.
 import ./footage { Footage, Trend }
+import ./turns
 
 const clear_change = 3   // Less than this could be rounding, or the end of an easing.
 const shortest_rest = 6  // A fade may end in a picture that stands for this many frames or more.
@@ -16,6 +17,7 @@ pub fn judge(footage: Footage, index: Int) -> Repeat {
 
   // A fade can't go on past black.
   if length == 1 or footage.is_black(index) { return :natural }
+  if turns_back(footage, index) { return :natural }
   if catches_up(footage, index) { return :frozen }
 
   (before, after) = footage.neighbors(index)
@@ -28,6 +30,15 @@ pub fn judge(footage: Footage, index: Int) -> Repeat {
     some(:fading) => if length < shortest_rest { :frozen } else { :doubtful }
     some(:moving) => :frozen
   }
+}
+
+// If frames are lost on one side of a turn, the picture that's as far off on the other side is the
+// one that matches.
+fn turns_back(footage: Footage, index: Int) -> Bool {
+  (some(before), some(after)) = footage.neighbors(index) else return false
+  lag = footage.gap(before, index) - footage.gap(index, after)
+  turns.is_turn(footage.pictures, before, index, after)
+    or turns.is_turn(footage.pictures, before + min(lag, 0), index, after + max(lag, 0))
 }
 
 // How many of a picture's repeats may hide motion. Even a natural picture may end in a few frozen

@@ -35,6 +35,19 @@ test "motion may end by easing, by fading to black or by leaving the picture" {
   expect frozen("9,99,9,9,9 9,9,99,9,9 9,9,9,99,9 9,9,9,9,99 9,9,9,9,9 9,9,9,9,9") == []
 }
 
+test "two equal frames are a turn if the picture slows into them, and goes back" {
+  expect frozen("10 40 60 70 70 60 40 10") == []
+  expect frozen("10 40 60 70 70 56 30 10") == []
+  expect frozen("10 40 60 70 _ 70 60 40 10") == []
+}
+
+test "a repeat is no turn at full speed, for three frames, or if the picture goes on or jumps" {
+  expect frozen("10 30 50 70 70 50 30 10") == [4, 5]
+  expect frozen("10 40 60 70 70 70 60 40 10") == [4, 5, 6]
+  expect frozen("10 40 60 70 70 80 100 130") == [4, 5]
+  expect frozen("0 40 60 70 70 40 20 0") == [4, 5]
+}
+
 test "a long rest after a fade is only doubtful, unless the fade was to go on" {
   expect repeats("10 20 30 40 40 40 40 40 40", :doubtful) == [4, 5, 6, 7, 8, 9]
   expect frozen("10 20 30 40 40 40 40 40") == [4, 5, 6, 7, 8]

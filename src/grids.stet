@@ -71,6 +71,11 @@ pub fn Grid.distance(self, other: Grid) -> Int {
   largest
 }
 
+// The differences in all the tiles, added up.
+pub fn Grid.total_distance(self, other: Grid) -> Int {
+  @changes_to(other).sum(change => change.abs())
+}
+
 // The difference that more than half of the tiles reach.
 pub fn Grid.typical_distance(self, other: Grid) -> Int {
   var distances = @changes_to(other).map(change => change.abs())
