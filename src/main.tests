@@ -305,6 +305,15 @@ test "two equal frames pass at a swing's turn, but not if they're frozen or too 
   })
 }
 
+test "a swing passes if its shot begins or ends soon after the turn" with scenarios {
+  swing = grids_of(shots.swing)
+  with_tool(() => {
+    expect run_on(swing[2..]) == passing(10)
+    expect run_on(swing[4..]) == passing(8)
+    expect run_on(swing[..9]) == passing(9)
+  })
+}
+
 test "a good night exits with 0" with scenarios {
   with_tool(() => {
     expect run_command("", input: "shot a 1\r\nframe a 1 m 1 2027-01-08T01:00:00Z 90\r\n")
