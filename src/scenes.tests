@@ -234,3 +234,11 @@ test "a frame that's lost or frozen next to a turn doesn't get the turn redone" 
   if is_missing { _ = frames.remove(lost) } else { frames = frozen(frames, lost, 1) }
   expect faults_in(frames).keys().filter(number => number != lost) == []
 }
+
+test "a swing out and back passes, however near the clip's ends it turns" (
+  swing: Swing,
+  margin: Margin,
+) {
+  steps = 1 + margin
+  expect faults_in(swing.frames(turn: steps, count: 2 * steps + 2)) == Map()
+}
