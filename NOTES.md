@@ -41,6 +41,7 @@
   is allowed up to five such frames, in case it ends in a freeze.
 - If a clip begins too late to show the picture slowing into a turn, it has to speed up on the way
   back. If frames are lost on one side of a turn, the frames that are equally far off are compared.
+- A change within six steps of a turn isn't sudden if it's made in reverse on the turn's other side.
 - Flicker lasts at most 24 frames at a clip's end, and 49 inside it. A longer change is worth a look.
 - If removing the flicker would leave under 55% of a clip, there's no telling which frames are right,
   so they're all redone.

@@ -5,12 +5,14 @@
 // motion if a similar one runs through three steps in a row, close by in space and time.
 import ./grids { Grid }
 import ./spans { FrameNumber }
+import ./turns
 
 const steady_steps = 3   // One wrong frame disturbs two steps, so it can't pass for motion.
 const nearby_frames = 3  // Motion also excuses changes this long before and after it's seen.
 const speed_up = 2       // A change may be this many times as fast as the motion that explains it.
 
 const longest_burst = 49
+const longest_retrace = 6  // The two sides of a turn are matched for this many steps.
 
 pub type Speed = Int where 1 <= it <= 255
 
@@ -115,6 +117,7 @@ fn is_blip(pictures: [Picture], index: Int) -> Bool {
   before = pictures[index - 1].grid
   after = pictures[index + 1].grid
   2 * before.distance(after) < min(grid.distance(before), grid.distance(after))
+    and not turns.is_turn(pictures, index - 1, index, index + 1)
     and not [-1, 1].all(
       way => pictures.get(index + 2 * way) is some(outer)
         and 2 * grid.distance(outer.grid) > 3 * grid.distance(pictures[index + way].grid)
@@ -206,7 +209,24 @@ pub fn Footage.is_sudden(self, one: Int, other: Int, tile: Int) -> Bool {
   excess = change.abs() - @leeway(from, to)
   if excess <= 0 { return false }
   trend = Trend { sign: change.sign(), rate: excess.ceil_div(speed_up * @gap(from, to)) }
-  not @has_motion(from, to, tile, trend)
+  not (@has_motion(from, to, tile, trend) or @is_retraced(from, to, tile, trend))
+}
+
+// Next to a turn, there may be too few steps to show steady motion. It's enough that the change is
+// made in reverse on the turn's other side.
+fn Footage.is_retraced(self, from: Int, to: Int, tile: Int, trend: Trend) -> Bool {
+  for turn in to - longest_retrace..=from + longest_retrace {
+    (start, end) = (2 * turn - from, 2 * turn - to)
+    if not (from < turn < to)
+        and @has(start)
+        and @has(end)
+        and turns.is_turn(@pictures, turn - 1, turn, turn + 1)
+        and @change(start, end, tile) * trend.sign >= trend.rate {
+      return true
+    }
+  }
+
+  false
 }
 
 // Whether there's steady motion with this trend near a tile, around the time of two pictures.
