@@ -1,5 +1,6 @@
 // Draws lit things that move over a plain ground, and expects their good frames to pass.
 import math { tau }
+import random
 import ./clips
 import ./faults { Fault }
 import ./footage { Frame, Thresholds }
@@ -241,4 +242,19 @@ test "a swing out and back passes, however near the clip's ends it turns" (
 ) {
   steps = 1 + margin
   expect faults_in(swing.frames(turn: steps, count: 2 * steps + 2)) == Map()
+}
+
+// Every step of a fast pan is about as large as any other, however many frames it spans.
+test "a freeze in a fast pan doesn't pass for a turn" (seed: u64, is_on_twos: Bool) {
+  var rng = random.new(seed)
+  scenery = List.filled_by(9 * 40, _ => u8(40 + rng.below(160)))
+  var frames = List.filled_by(16, number => {
+    tiles = List.filled_by(9 * 16, tile => scenery[tile / 16 * 40 + tile % 16 + number])
+    Frame { number, grid: Grid { width: 16, tiles } }
+  })
+
+  repeats: List<Int> = if is_on_twos { [5, 7, 9, 11] } else { [8] }
+  for number in repeats { frames = frozen(frames, number, 1) }
+  faults = faults_in(frames)
+  for number in repeats { expect faults.get(number) == :frozen(number - 1) }
 }
