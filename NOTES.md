@@ -39,6 +39,8 @@
   fade is only worth a look, unless the fade then catches up.
 - Frames are compared across a freeze as across missing frames. A rest that ends in steady motion
   is allowed up to five such frames, in case it ends in a freeze.
+- A picture slows into a turn if its last step, over all tiles, is under five sixths of the one
+  before.
 - If a clip begins too late to show the picture slowing into a turn, it has to speed up on the way
   back. If frames are lost on one side of a turn, the frames that are equally far off are compared.
 - A change within six steps of a turn isn't sudden if it's made in reverse on the turn's other side.

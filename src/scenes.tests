@@ -244,6 +244,12 @@ test "a swing out and back passes, however near the clip's ends it turns" (
   expect faults_in(swing.frames(turn: steps, count: 2 * steps + 2)) == Map()
 }
 
+test "a faint swing still slows, though rounding hides some of that" {
+  stage = Stage { paint: 99, is_mirrored: false }
+  swing = Swing { stage, reach: 1, width: 0, middle: 12, is_gray: true }
+  expect faults_in(swing.frames(turn: 2, count: 6)) == Map()
+}
+
 // Every step of a fast pan is about as large as any other, however many frames it spans.
 test "a freeze in a fast pan doesn't pass for a turn" (seed: u64, is_on_twos: Bool) {
   var rng = random.new(seed)

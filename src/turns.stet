@@ -13,18 +13,21 @@ pub fn is_turn(pictures: [Picture], before: Int, index: Int, after: Int) -> Bool
   later = pictures.get(after) else return false
   (step_in, step_out) = (distance(earlier, pair), distance(pair, later))
 
-  // In a busy picture, frames that are further apart can be a little more alike by chance.
-  margin = if later.first() - earlier.last() == 3 { 1 } else { 2 }
+  // Frames that are further from the pair have to be much more alike.
+  margin = if later.first() - earlier.first() == 3 { 1 } else { 2 }
   if margin * distance(earlier, later) >= min(step_in, step_out) { return false }
 
   // What was at rest can't slow down.
   if earlier.numbers.size > 1 + earlier.hidden { return false }
   if pictures.get(before - 1) is some(outer) {
-    distance(outer, earlier) * (pair.first() - earlier.first()) > step_in
+    is_slower(step_in, distance(outer, earlier) * (pair.first() - earlier.first()))
   } else {
     // The footage begins too late to show it slowing, so it has to gather speed on the way back.
-    pictures.get(after + 1) is some(outer) and distance(later, outer) > step_out
+    pictures.get(after + 1) is some(outer) and is_slower(step_out, distance(later, outer))
   }
 }
+
+// In a busy picture, steps differ by a little even at one speed.
+fn is_slower(step: Int, other: Int) -> Bool { 6 * step < 5 * other }
 
 fn distance(one: Picture, other: Picture) -> Int { one.grid.total_distance(other.grid) }
