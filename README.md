@@ -65,8 +65,9 @@ with `,` between tiles and `/` between rows, and has one shape throughout a shot
 - **Missing:** the frame isn't listed.
 - **Stale:** it has another version than its shot's, or finished before `since`.
 - **Clashing:** two different renders of it finished last, at the same time.
-- **Black:** the picture or a tile drops to black, with no fade or dark object to explain it.
-- **Frozen:** it repeats the frame before exactly, while the scene is moving.
+- **Black:** the picture or a tile drops to black, with no fade, dark object or uncovered ground to
+  explain it.
+- **Frozen:** it repeats the frame before exactly, while the scene is moving, and it isn't a turn.
 - **Flicker:** it changes suddenly in any tile, and is in the minority among the frames around it.
 
 A *hole* is a tile that's black in one frame, and at 50 or more in the frames just before and after
@@ -74,6 +75,11 @@ it in the same clip. Its frame is redone as black, whatever is behind the object
 beside it aren't redone on its account. It's no hole if something dark is seen to travel through the
 tile, such as a passing bar or the gap between two lit things. Nor is it if the tile fades through
 black, or if an object's edge is seen to uncover it and cover it again.
+
+The black ground that a steadily moving thing uncovers, or is about to cover, is no fault, however
+long it stays black. A frozen frame is redone alone: the jump after it isn't held against other
+frames. Exactly two equal frames are a *turn*, and pass, if the picture slows into them, and the
+frames just before and after them are more like each other than either is like the pair.
 
 A change counts as steady motion if a similar one carries on nearby, for three frames in a row. A
 sudden change that lasts, or a picture that may be meant to stand still, is listed under "Worth a
@@ -97,14 +103,32 @@ These limits remain for holes:
 - A hole can pass for something dark that travels, if it lines up with holes in the next frames, or
   if a gap, a bar or a very dim patch passes within a tile or two. That's common among spokes, or in
   a pan over a set with much black in it.
-- A good frame can be redone as black if the dark isn't seen to travel: a gap that opens for one
-  frame between two legs or two things that cross, a bar over a small object, or a small dark spot
-  on a slanting or curved path. Missing frames make that likelier.
+- A good frame can be redone as black if the dark isn't seen to travel: a gap that opens for just
+  one frame between two legs or two things that cross, a bar over a small object, or a small dark
+  spot on a slanting or curved path. Missing or frozen frames make that likelier, since they can
+  leave one frame of a longer gap.
 - A one-tile flash just ahead of a moving object, or just behind it, can be taken for a hole in the
   frame between the two.
 
-Over black, the other checks can also redo good frames: where an object enters, leaves, turns back
-or moves slowly on a slant, and on either side of a flash or a missing frame.
+These remain for black ground:
+- A tile that's dropped for two frames or more can pass for ground, if things move fast around it
+  and there's black within three tiles. That's likelier at the picture's edge, or just after a
+  freeze.
+- Ground can still be redone if a limb outruns `--speed`, or if a gap opens with no other black
+  nearby, and the clip ends before it has spread.
+- Over black, a flash can get the frames on either side of it redone. So, rarely, can a missing
+  frame.
+
+These remain for frozen frames and turns:
+- A real freeze that happens to look like a turn may pass.
+- A turn is called frozen if its two equal frames are a clip's first two or last two, since it isn't
+  seen to go back.
+- If a frozen frame runs on from a turn or a rest, the good repeats of that picture can be redone
+  with it. They have the same grid.
+- A freeze while something enters or leaves the picture may pass, or be only worth a look.
+- On any ground, a good frame can be redone as flicker if there's too little room to see steady
+  motion: where a swing or a limb turns back, or an edge comes into view, within a few frames of a
+  clip's end or of a freeze. A turn on two equal frames is mostly spared.
 
 ## What's proved, and what's tested
 
@@ -119,6 +143,7 @@ Proved, for every input:
   machine does get named is only tested.
 
 Only tested: reading the listing, choosing each frame's last render, finding holes and stale, black,
-frozen and flickering frames, the odds of bad luck, and the report. The tests include made-up nights
-with planted faults, boxes with holes that cross several grounds, and a night of 150,000 frames with
-16 by 9 tiles, which takes about two seconds. No footage from a real farm was used.
+frozen and flickering frames, telling ground and turns from faults, the odds of bad luck, and the
+report. The tests include made-up nights with planted faults, boxes with holes that cross several
+grounds, drawn walks, drives and swings with and without freezes, a few shots from the crew, and a
+night of 150,000 frames with 16 by 9 tiles, which takes about a second.
