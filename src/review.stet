@@ -45,7 +45,77 @@ pub fn Review.verdicts_in(self, span: Span) -> [Verdict] {
   @verdicts[start..end]
 }
 
+// Whether this is one of the renders, and none of the same frame finished later.
+spec fn is_last(render: Render, renders: [Render]) -> Bool {
+  renders.has(render) and every other in renders {
+    other.number != render.number or other.finished <= render.finished
+  }
+}
+
+// Whether a different render of the same frame finished at the same time.
+spec fn has_rival(render: Render, renders: [Render]) -> Bool {
+  any other in renders {
+    other.number == render.number and other.finished == render.finished and other != render
+  }
+}
+
+spec fn is_left_over(render: Render, shot: Shot) -> Bool {
+  shot.since is some(start) and render.finished < start
+}
+
+// A shot that declares no version wants the highest that hasn't been overwritten.
+spec fn has_other_version(render: Render, shot: Shot) -> Bool {
+  if shot.version is some(wanted) { return render.version != wanted }
+  any other in shot.renders {
+    is_last(other, shot.renders) and other.version > render.version
+  }
+}
+
+// Whether nothing but its picture could be wrong with a render.
+spec fn is_current(render: Render, shot: Shot) -> Bool {
+  is_last(render, shot.renders)
+    and not has_rival(render, shot.renders)
+    and not is_left_over(render, shot)
+    and not has_other_version(render, shot)
+}
+
+spec fn are_rising(verdicts: [Verdict]) -> Bool {
+  every j in 0..verdicts.size {
+    every i in 0..j { verdicts[i].render.number < verdicts[j].render.number }
+  }
+}
+
+// Whether each listed frame has one verdict, in order, and that's on its last render.
+spec fn are_on_last_renders(verdicts: [Verdict], renders: [Render]) -> Bool {
+  are_rising(verdicts)
+    and every verdict in verdicts { is_last(verdict.render, renders) }
+    and every render in renders {
+      any verdict in verdicts { verdict.render.number == render.number }
+    }
+}
+
 pub fn review(take shot: Shot, thresholds: Thresholds = Thresholds {}) -> Review {
+  claim result.name == old shot.name and result.span == old shot.span
+  claim are_on_last_renders(result.verdicts, old shot.renders)
+
+  // A missing, stale or clashing frame is never judged good.
+  claim every n: Int {
+    if result.is_good(n) {
+      any render in old shot.renders { render.number == n and is_current(render, old shot) }
+    }
+  }
+
+  // It's given the right fault too, which decides whether it counts against its machine.
+  claim every verdict in result.verdicts {
+    if has_rival(verdict.render, old shot.renders) {
+      verdict.fault == Fault.clash
+    } else if is_left_over(verdict.render, old shot) {
+      verdict.fault == Fault.leftover
+    } else if has_other_version(verdict.render, old shot) {
+      verdict.fault is some(:stale(_))
+    }
+  }
+
   var verdicts = latest_renders(take shot.renders)
   highest = verdicts.map(verdict => verdict.render.version).max()
   if (shot.version else highest) is some(wanted) {
@@ -60,18 +130,59 @@ pub fn review(take shot: Shot, thresholds: Thresholds = Thresholds {}) -> Review
   current = verdicts.filter_map(verdict => verdict.frame_if_good())
   findings = clips.inspect_shot(current, shot.cuts, shot.holds, thresholds)
   for edit verdict in verdicts {
-    if findings.faults.get(verdict.render.number) is some(fault) { verdict.fault = fault }
+    if verdict.fault is none { verdict.fault = findings.faults.get(verdict.render.number) }
   }
 
   Review { name: shot.name, span: shot.span, verdicts, doubts: findings.doubts }
 }
 
+// Whether no render of the same frame and time has a higher version.
+spec fn wins_ties(render: Render, renders: [Render]) -> Bool {
+  every other in renders {
+    if other.number == render.number and other.finished == render.finished {
+      other.version <= render.version
+    }
+  }
+}
+
 // A later render overwrites an earlier one, so only the last of each frame is judged.
 fn latest_renders(take renders: List<Render>) -> List<Verdict> {
+  claim are_on_last_renders(result, old renders)
+  claim every verdict in result { wins_ties(verdict.render, old renders) }
+  claim every verdict in result {
+    if has_rival(verdict.render, old renders) {
+      verdict.fault == Fault.clash
+    } else {
+      verdict.fault is none
+    }
+  }
+
   // The version and the machine break ties, so that the order of the lines doesn't matter.
   renders.sort_by(render => (render.number, render.finished, render.version, render.machine[..]))
+  spec sorted = renders
   var verdicts = List<Verdict>()
-  for render in take renders {
+  for at, render in take renders {
+    invariant are_rising(verdicts)
+    invariant every verdict in verdicts { wins_ties(verdict.render, sorted[..at]) }
+    invariant if at == 0 {
+      verdicts.is_empty()
+    } else {
+      verdicts.size > 0 and verdicts[verdicts.size - 1].render == sorted[at - 1]
+    }
+
+    invariant every done in sorted[..at] {
+      any verdict in verdicts { verdict.render.number == done.number }
+    }
+
+    invariant every verdict in verdicts { is_last(verdict.render, sorted[..at]) }
+    invariant every verdict in verdicts {
+      if has_rival(verdict.render, sorted[..at]) {
+        verdict.fault == Fault.clash
+      } else {
+        verdict.fault is none
+      }
+    }
+
     var clashes = false
     if verdicts.last() is some(last) and last.render.number == render.number {
       clashes = last.render.finished == render.finished
