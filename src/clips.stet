@@ -1,4 +1,4 @@
-// Splits a shot at its cuts, and compares the frames within each clip.
+// Compares the frames within each of a shot's clips.
 import ./black
 import ./faults { Doubt, Fault }
 import ./flicker
@@ -6,43 +6,85 @@ import ./footage { Footage, Frame, Picture, Spot, Thresholds }
 import ./frozen
 import ./holes
 import ./spans { FrameNumber, Span }
+import ./splitting { are_in_order, has_no_cut, is_same_clip }
 
 // The faults are by frame number.
 pub data Findings { faults: Map<Int, Fault> = Map(), doubts: List<Doubt> = [] }
 
-// A cut's number is that of the first frame after it.
-pub spec fn has_no_cut(frames: [Frame], cuts: [FrameNumber]) -> Bool {
-  every cut in cuts {
-    every a in frames {
-      every b in frames { (a.number < cut) == (b.number < cut) }
-    }
-  }
-}
-
-// The frames must be in order, and the cuts needn't be.
 pub fn inspect_shot(
   frames: [Frame],
   cuts: [FrameNumber],
   holds: [Span],
   thresholds: Thresholds,
 ) -> Findings {
-  // Pictures are only compared within a Footage, and none is made of frames on both sides of a cut.
-  claim before inspect_clip(clip, _, _, _) { has_no_cut(clip, cuts) }
+  proved require are_in_order(frames)
 
-  sorted_cuts = cuts.sorted()
+  // Pictures are only compared within a Footage, and none is made of frames on both sides of a cut.
+  claim before inspect_clip(clip, _, _) { has_no_cut(clip, cuts) }
+
+  // No frame is left out. Its fault is what's found in all the frames that no cut parts from it.
+  claim every frame in frames {
+    any inspect_clip(clip, held, limits) returned found {
+      clip == frames.filter(other => is_same_clip(frame.number, other.number, cuts))
+        and held == holds
+        and limits == thresholds
+        and result.faults.get(frame.number) == found.faults.get(frame.number)
+    }
+  }
+
+  clips = splitting.split(frames, cuts)
   var findings = Findings {}
-  for clip in frames.chunks_by(frame => sorted_cuts.partition_point(cut => cut <= frame.number)) {
-    inspect_clip(clip, holds, thresholds, edit findings)
+  for at, clip in clips {
+    invariant every done in clips[..at] {
+      any inspect_clip(given, held, limits) returned found {
+        given == done and held == holds and limits == thresholds and every frame in done {
+          findings.faults.get(frame.number) == found.faults.get(frame.number)
+        }
+      }
+    }
+
+    invariant every later in clips[at..] {
+      every frame in later { not findings.faults.has(frame.number) }
+    }
+
+    findings.include(clip, inspect_clip(clip, holds, thresholds))
   }
 
   findings
 }
 
-fn inspect_clip(clip: [Frame], holds: [Span], thresholds: Thresholds, edit findings: Findings) {
-  var footage = Footage(clip, thresholds)
+// Adds what was found in a clip, which can only be about its own frames.
+fn Findings.include(edit self, clip: [Frame], take found: Findings) {
+  claim every n: Int {
+    @faults.get(n)
+      == if clip.any(frame => frame.number == n) and old found.faults.has(n) {
+        old found.faults.get(n)
+      } else {
+        (old @faults).get(n)
+      }
+  }
+
+  for at, frame in clip {
+    invariant every n: Int {
+      @faults.get(n)
+        == if clip[..at].any(done => done.number == n) and found.faults.has(n) {
+          found.faults.get(n)
+        } else {
+          (old @faults).get(n)
+        }
+    }
+
+    if found.faults.get(frame.number) is some(fault) { @faults[frame.number] = fault }
+  }
+
+  @doubts.append(found.doubts)
+}
+
+fn inspect_clip(clip: [Frame], holds: [Span], thresholds: Thresholds) -> Findings {
+  var footage = Footage(clip, thresholds), findings = Findings {}
   black_frames = black.find_frames(allowing_for_freezes(footage, holds))
   is_all_black = black_frames.size == footage.pictures.size
-  if is_all_black and clip.all(frame => is_held(holds, frame.number)) { return }
+  if is_all_black and clip.all(frame => is_held(holds, frame.number)) { return findings }
   for index in black_frames { findings.add(footage, index, :black_frame) }
 
   footage = findings.passed(footage)
@@ -56,12 +98,13 @@ fn inspect_clip(clip: [Frame], holds: [Span], thresholds: Thresholds, edit findi
 
   // A hole breaks up the motion around it, and so would leaving its frame out. So the other frames
   // are only blamed for what's still wrong with the holes filled in.
-  if others.is_empty() { return }
+  if others.is_empty() { return findings }
   others.confirm(edit footage, found, holds)
   others.confirm(edit footage, holes.find_possible(footage), holds)
 
   for number, fault in others.faults { findings.faults[number] = fault }
-  findings.doubts.append(others.doubts)
+  findings.doubts = others.doubts
+  findings
 }
 
 // Each stage sees only the frames that have passed so far, so a fault isn't held against the frames

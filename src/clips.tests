@@ -110,7 +110,10 @@ test "each side of a cut is judged as if the other weren't there" (
   late = frames_from(before.size, after)
   var apart = Findings {}
   for clip in [early, late] {
-    if not clip.is_empty() { inspect_clip(clip, [], Thresholds {}, edit apart) }
+    if clip.is_empty() { continue }
+    found = inspect_clip(clip, [], Thresholds {})
+    for number, fault in found.faults { apart.faults[number] = fault }
+    apart.doubts.append(found.doubts)
   }
 
   expect inspect_shot(early + late, [before.size], [], Thresholds {}) == apart

@@ -79,6 +79,21 @@ spec fn is_current(render: Render, shot: Shot) -> Bool {
     and not has_other_version(render, shot)
 }
 
+spec fn shows(frame: Frame, render: Render) -> Bool {
+  frame.number == render.number and frame.grid == render.grid
+}
+
+spec fn are_current_frames(frames: [Frame], shot: Shot) -> Bool {
+  every frame in frames {
+    any render in shot.renders { is_current(render, shot) and shows(frame, render) }
+  }
+    and every render in shot.renders {
+      if is_current(render, shot) {
+        any frame in frames { shows(frame, render) }
+      }
+    }
+}
+
 spec fn are_rising(verdicts: [Verdict]) -> Bool {
   every j in 0..verdicts.size {
     every i in 0..j { verdicts[i].render.number < verdicts[j].render.number }
@@ -116,6 +131,23 @@ pub fn review(take shot: Shot, thresholds: Thresholds = Thresholds {}) -> Review
     }
   }
 
+  // The picture checks get the shot's own cuts and holds, and all of its current frames alone.
+  claim before clips.inspect_shot(frames, cuts, holds, limits) {
+    cuts == old shot.cuts
+      and holds == old shot.holds
+      and limits == thresholds
+      and are_current_frames(frames, old shot)
+  }
+
+  // A current frame is good unless they find a fault in it.
+  claim any clips.inspect_shot(_, _, _, _) returned findings {
+    every verdict in result.verdicts {
+      if is_current(verdict.render, old shot) {
+        verdict.fault == findings.faults.get(verdict.render.number)
+      }
+    }
+  }
+
   var verdicts = latest_renders(take shot.renders)
   highest = verdicts.map(verdict => verdict.render.version).max()
   if (shot.version else highest) is some(wanted) {
@@ -126,11 +158,41 @@ pub fn review(take shot: Shot, thresholds: Thresholds = Thresholds {}) -> Review
     }
   }
 
+  prove are_on_last_renders(verdicts, old shot.renders)
+  prove every verdict in verdicts {
+    (verdict.fault is none) == is_current(verdict.render, old shot)
+  }
+
+  spec judged = verdicts
+
   // A stale picture says nothing about the current scene, so it's nobody's neighbor.
   current = verdicts.filter_map(verdict => verdict.frame_if_good())
   findings = clips.inspect_shot(current, shot.cuts, shot.holds, thresholds)
   for edit verdict in verdicts {
     if verdict.fault is none { verdict.fault = findings.faults.get(verdict.render.number) }
+  }
+
+  prove every at, verdict in verdicts {
+    verdict.render == judged[at].render
+      and if judged[at].fault is none {
+        verdict.fault == findings.faults.get(verdict.render.number)
+      }
+  }
+
+  prove every verdict in verdicts {
+    if is_current(verdict.render, old shot) {
+      verdict.fault == findings.faults.get(verdict.render.number)
+    }
+  }
+
+  prove every at, verdict in verdicts {
+    verdict.render == judged[at].render and (verdict.fault is not none or judged[at].fault is none)
+  }
+
+  prove every verdict in verdicts {
+    if verdict.fault is none {
+      (old shot.renders).has(verdict.render) and is_current(verdict.render, old shot)
+    }
   }
 
   Review { name: shot.name, span: shot.span, verdicts, doubts: findings.doubts }
