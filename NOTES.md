@@ -50,3 +50,5 @@
 - Missing frames, clashes, overwritten renders and frames from before `since` count neither for nor
   against a machine. Other stale frames count against it.
 - Luck alone brings up a suspect on at most one night in ten, if faults fall on frames at random.
+  Odds that are exactly at that limit make a suspect.
+- The faults that the others' rate would give a machine are rounded down to a thousandth on each shot.

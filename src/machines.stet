@@ -7,6 +7,7 @@ import ./review { Review, Verdict }
 const min_faults = 3
 const min_ratio = 2  // A suspect has at least this many times the faults that the others would.
 const false_alarm_rate = 0.1  // The most nights on which luck alone may bring up a suspect.
+const rounding = 1e-12  // Small shots often give just that rate, and rounding mustn't decide those.
 
 pub data Tally { frames: Size = 0, faults: Size = 0 } where faults <= frames
 
@@ -138,7 +139,7 @@ fn is_beyond_luck(comparisons: [Comparison], machine_count: Int) -> Bool {
     dealt: it.own.frames,
   })
 
-  luck.chance_of_at_least(faults, deals) * F64(machine_count) <= false_alarm_rate
+  luck.chance_of_at_least(faults, deals) * F64(machine_count) <= false_alarm_rate + rounding
 }
 
 // The shots that each machine shared with another, by their indexes.
