@@ -30,10 +30,45 @@ fn reasons(review: Review, span: Span) -> Text {
   counts.map((name, count) => if counts.size == 1 { name } else { "{count} {name}" }).join(", ")
 }
 
+spec fn frames_in(spans: [Span]) -> Int { spans.sum(span => span.last - span.first + 1) }
+
+// Each span with its shot's name, as the first two cells of a row.
+spec fn cells_of(name: Text, spans: [Span]) -> [[[u8]]] {
+  spans.map(span => ["  " + name.bytes, span.spelling()])
+}
+
+spec fn first_cells(rows: [List<Text>]) -> [[[u8]]] {
+  rows.map(row => row.first_items(2).map(cell => cell.bytes))
+}
+
 pub fn summary(reviews: [Review]) -> Text {
+  spec listed = reviews.flat_map(review => cells_of(review.name, review.redo()))
+  spec count = reviews.sum(review => frames_in(review.redo()))
+  spec all = frames_in(reviews.map(review => review.span))
+  spec checked = decimal_with_commas(all) + if all == 1 { " frame" } else { " frames" }
+  claim if listed.is_empty() { result == "Checked " + checked + ". Nothing to redo.\n" }
+
+  // There's a row for each range to redo, and the heading counts their frames. The reasons and the
+  // table's layout are only tested.
+  claim if not listed.is_empty() {
+    any unicode.format_table(rows, _) returned lines {
+      first_cells(rows) == listed
+        and result == "Redo " + decimal_with_commas(count) + " of " + checked + ":\n" + lines.bytes
+    }
+  }
+
   var rows = List<List<Text>>(), redo_count = 0
-  for review in reviews {
-    for span in review.redo() {
+  for at, review in reviews {
+    invariant first_cells(rows) == reviews[..at].flat_map(done => cells_of(done.name, done.redo()))
+    invariant redo_count == reviews[..at].sum(done => frames_in(done.redo()))
+
+    spans = review.redo()
+    spec earlier = first_cells(rows)
+    spec counted = redo_count
+    for place, span in spans {
+      invariant first_cells(rows) == earlier + cells_of(review.name, spans[..place])
+      invariant redo_count == counted + frames_in(spans[..place])
+
       rows.push(["  {review.name}", span.label(), reasons(review, span)])
       redo_count += span.size()
     }
@@ -44,10 +79,19 @@ pub fn summary(reviews: [Review]) -> Text {
   "Redo {redo_count.with_commas()} of {total}:\n" + unicode.format_table(rows, [])
 }
 
+spec fn queue_line(name: Text, spans: [Span]) -> [u8] {
+  if spans.is_empty() { return "" }
+  name.bytes + " " + spans.map(span => span.spelling()).join(",") + "\n"
+}
+
 // One line for each shot with work to do, in the form that a render queue takes.
 pub fn ranges(reviews: [Review]) -> Text {
+  claim result == reviews.flat_map(review => queue_line(review.name, review.redo()))
+
   var text = ""
-  for review in reviews {
+  for at, review in reviews {
+    invariant text == reviews[..at].flat_map(done => queue_line(done.name, done.redo()))
+
     labels = review.redo().map(span => span.label())
     if not labels.is_empty() { text.add("{review.name} {labels.join(",")}\n") }
   }

@@ -14,7 +14,13 @@ pub fn Span.has(self, number: Int) -> Bool {
 
 pub fn Span.size(self) -> Int { @last - @first + 1 }
 
+pub spec fn Span.spelling(self) -> [u8] {
+  signed_decimal(@first) + if @first < @last { "-" + signed_decimal(@last) } else { "" }
+}
+
 pub fn Span.label(self) -> Text {
+  claim result == @spelling()
+
   if @first == @last { "{@first}" } else { "{@first}-{@last}" }
 }
 
