@@ -38,10 +38,27 @@ pub table Problem | message: Str {
 
 pub fn Listing.new() -> Listing { Listing { shots: Map() } }
 
+// How many shots, cuts, holds and renders the listing has.
+spec fn Listing.entries(self) -> Int {
+  @shots.values().sum(shot => 1 + shot.cuts.size + shot.holds.size + shot.renders.size)
+}
+
+spec fn is_blank_or_comment(line: [u8]) -> Bool {
+  line.word_list().is_empty() or line.word_list()[0].starts_with("#")
+}
+
 pub fn Listing.add_line(edit self, line: [u8]) {
+  // No line is skipped. Unless it's blank or a comment, it's refused or it adds an entry.
+  claim if succeeds {
+    @entries() == (old self).entries() + if is_blank_or_comment(line) { 0 } else { 1 }
+  }
+
   text = line.utf8() else fail Problem.not_text
   var words = List<Str>()
   for word in text.words() {
+    invariant words + _rest.remaining() == line.word_list()
+    invariant every done in words { not done.starts_with("#") }
+
     if word.starts_with("#") { break }
     if word.has_controls() { fail Problem.not_text }
     words.push(word)
@@ -58,6 +75,8 @@ pub fn Listing.add_line(edit self, line: [u8]) {
 }
 
 fn Listing.add_shot(edit self, words: [Str]) {
+  claim if succeeds { @entries() == (old self).entries() + 1 }
+
   [name, frames, ..] = words else fail Problem.bad_shot
   if @shots.has(name) { fail Problem.repeated_shot }
 
@@ -74,12 +93,16 @@ fn Listing.add_shot(edit self, words: [Str]) {
 }
 
 fn Listing.add_cut(edit self, words: [Str]) {
+  claim if succeeds { @entries() == (old self).entries() + 1 }
+
   [name, number] = words else fail Problem.bad_cut
   edit shot = @shots.get(name) else fail Problem.unknown_shot
   shot.cuts.push(parse_number_in(shot.span, number))
 }
 
 fn Listing.add_hold(edit self, words: [Str]) {
+  claim if succeeds { @entries() == (old self).entries() + 1 }
+
   [name, frames] = words else fail Problem.bad_hold
   edit shot = @shots.get(name) else fail Problem.unknown_shot
   hold = parse_span(frames)
@@ -88,6 +111,8 @@ fn Listing.add_hold(edit self, words: [Str]) {
 }
 
 fn Listing.add_render(edit self, words: [Str]) {
+  claim if succeeds { @entries() == (old self).entries() + 1 }
+
   [name, number, machine, version, finished, tiles] = words else fail Problem.bad_frame
   edit shot = @shots.get(name) else fail Problem.unknown_shot
   grid = grids.parse(tiles) else fail Problem.bad_grid

@@ -9,6 +9,7 @@ import ./listing { Listing }
 import ./machines
 import ./report
 import ./review { Review }
+import ./clips
 
 const usual = Thresholds {}
 
@@ -27,6 +28,11 @@ Options is cli.Cli { file as "LISTING" }
 type BadListing { message: Text }
 
 fn read_listing(file: cli.FileOrDash?) -> Listing {
+  claim if succeeds { Listing.add_line never failed }
+  claim if succeeds {
+    io.Reader.each_line never failed and not result.shots.is_empty()
+  }
+
   var night = Listing.new(), line_number = 0
   io.reader_or_stdin(file?.path()).each_line(line => {
     line_number += 1
@@ -46,6 +52,12 @@ fn read_listing(file: cli.FileOrDash?) -> Listing {
 }
 
 fn output_for(reviews: [Review], options: Options) -> Text {
+  claim if options.ranges {
+    result == report.ranges(reviews)
+  } else {
+    result.starts_with(report.summary(reviews))
+  }
+
   if options.ranges { return report.ranges(reviews) }
 
   var text = report.summary(reviews)
@@ -55,11 +67,12 @@ fn output_for(reviews: [Review], options: Options) -> Text {
   text
 }
 
-fn main() -> u8 {
-  options = cli.read<Options>("badframes") catch e { return cli.report(e) }
-  night = read_listing(options.file) catch e {
-    return io.report(2, "badframes: {system.unquoted_line(e.message)}")
-  }
+fn review_night(night: Listing, options: Options) -> List<Review> {
+  claim result == night.shots.values().map(shot => review.review(shot, Thresholds {
+    tolerance: options.tolerance,
+    black: options.black,
+    speed: options.speed,
+  }))
 
   thresholds = Thresholds {
     tolerance: options.tolerance,
@@ -67,10 +80,41 @@ fn main() -> u8 {
     speed: options.speed,
   }
 
-  reviews = night.shots.map((_, shot) => review.review(shot, thresholds))
+  night.shots.map((_, shot) => review.review(shot, thresholds))
+}
+
+// Nothing compares pictures except by way of the cuts.
+claim never uses footage.Footage.new except [clips.inspect_shot]
+
+fn run(options: Options) -> u8 {
+  // A listing that's refused gets no report.
+  claim if read_listing failed _ { result == 2 and io.printed() == "" }
+
+  // Otherwise every shot is reported, and 0 means that there's nothing to redo.
+  claim read_listing failed _ or any read_listing(_) returned listed {
+    result == 3
+      or (io.printed() == output_for(review_night(listed, options), options).bytes
+        and result
+          == if review_night(listed, options).all(shot => shot.redo().is_empty()) { 0 } else { 1 })
+  }
+
+  claim (result == 3) == (io.with_stdout failed _)
+
+  night = read_listing(options.file) catch e {
+    return io.report(2, "badframes: {system.unquoted_line(e.message)}")
+  }
+
+  reviews = review_night(night, options)
   io.with_stdout(add => add(output_for(reviews, options))) catch e {
     return io.report(3, "badframes: the output is incomplete: {e}")
   }
 
   if reviews.all(shot => shot.redo().is_empty()) { 0 } else { 1 }
+}
+
+fn main() -> u8 {
+  claim every run(_) returned code { result == code }
+
+  options = cli.read<Options>("badframes") catch e { return cli.report(e) }
+  run(options)
 }
