@@ -28,3 +28,10 @@ expect_text err 'no such file or folder'
 
 expect_exit 0 "$PROGRAM" --help
 expect_text out usage
+
+# A report that's lost mustn't pass for one that was delivered, even on a good night.
+if [ -w /dev/full ]; then
+  printf 'shot a 1\nframe a 1 m 1 2027-01-08T01:00:00Z 90\n' > good
+  expect_exit 3 sh -c '"$PROGRAM" good > /dev/full'
+  expect_text err 'the output is incomplete'
+fi

@@ -1,0 +1,174 @@
+// Damages the listing of a good night, and asks a plain model which line is the first that's wrong.
+import time
+import server/scenarios { CommandResult, run_command }
+import ./main as tool
+
+// It would still be a good night without its cuts, its holds, its overwritten render or its last
+// shot, so a bad line that was skipped would show as an exit code of 0.
+const good_night = """
+  # All is well.
+  shot a 1-3 version 2 since 2027-01-07T20:00:00Z
+  cut a 3
+  hold a 1-2
+  frame a 2 elm 1 2027-01-08T00:00:00Z 0,0/0,0
+  frame a 1 ash v2 2027-01-08T01:00:00Z 50,60/70,80
+  frame a 2 ash 2 2027-01-08T02:00:00+01:00 51,60/70,80
+  frame a 3 oak 2 2027-01-08T01:00:00Z 52,60/70,80  # Again.
+
+  shot b 7
+  frame b 7 ash 1 2027-01-08T01:00:00Z 90
+  hold b 7
+
+  """
+
+fn is_number(word: Str, highest: Int) -> Bool {
+  word.bytes.all(byte => byte.is_digit()) and word.to_int() is some(number) and number <= highest
+}
+
+fn range_of(word: Str) -> (Int, Int)? {
+  ends = word.split('-').list()
+  if ends.size > 2 or not ends.all(end => is_number(end, 2_147_483_647)) { return none }
+  (first, last) = (try ends[0].to_int(), try ends[ends.size - 1].to_int())
+  if first <= last { (first, last) } else { none }
+}
+
+fn is_version(word: Str) -> Bool { is_number(word.trim_prefix("v"), Int.max_value()) }
+
+fn is_time(word: Str) -> Bool { time.parse(word) is not none }
+
+fn are_settings(words: [Str]) -> Bool {
+  match words {
+    [] => true
+    ["version", version] => is_version(version)
+    ["since", since] => is_time(since)
+    ["version", version, "since", since] => is_version(version) and is_time(since)
+    ["since", since, "version", version] => is_version(version) and is_time(since)
+    else => false
+  }
+}
+
+// The length of each row.
+fn shape_of(grid: Str) -> List<Int>? {
+  rows = grid.split('/').map(row => row.split(',').list())
+  is_grid = rows.all(row => row.size == rows[0].size and row.all(tile => is_number(tile, 255)))
+  if is_grid { rows.map(row => row.size) } else { none }
+}
+
+data Model { ranges: Map<Text, (Int, Int)> = Map(), shapes: Map<Text, List<Int>> = Map() }
+
+fn Model.has(self, shot: Str, frames: Str) -> Bool {
+  (some(whole), some(part)) = (@ranges.get(shot), range_of(frames)) else return false
+  whole.0 <= part.0 and part.1 <= whole.1
+}
+
+fn Model.accepts(edit self, line: [u8]) -> Bool {
+  all = (line.utf8() else return false).words().list()
+  words = all[..all.find_where(word => word.starts_with("#")) else all.size]
+  if words.any(word => word.has_controls()) { return false }
+  match words {
+    [] => true
+    ["shot", shot, frames, ..] => range_of(frames) is some(range)
+      and @ranges.put(shot, range) is none
+      and are_settings(words[3..])
+    ["cut", shot, frame] => @has(shot, frame) and not frame.has('-')
+    ["hold", shot, frames] => @has(shot, frames)
+    ["frame", shot, frame, _, version, finished, grid] => {
+      shape = shape_of(grid) else return false
+      is_alike = @shapes.get_or_insert(shot, shape) == shape
+      is_alike
+        and @has(shot, frame)
+        and not frame.has('-')
+        and is_version(version)
+        and is_time(finished)
+    }
+    else => false
+  }
+}
+
+// How the message has to begin, or none if the listing has to be accepted.
+fn refusal_of(input: [u8]) -> Text? {
+  var model = Model {}
+  for index, line in input.split('\n').list() {
+    if not model.accepts(line) { return "badframes: line {index + 1}: " }
+  }
+
+  if model.ranges.is_empty() { "badframes: the listing declares no shots" } else { none }
+}
+
+fn expect_model_answer(input: [u8]) {
+  result = run_command("", input: input)
+  if refusal_of(input) is some(message) {
+    expect (result.exit_code, result.stdout) == (2, "")
+    expect result.stderr.starts_with(message)
+  } else {
+    expect result.stderr == ""
+    expect result.stdout.starts_with(if result.exit_code == 0 { "Checked " } else { "Redo " })
+  }
+}
+
+fn with_tool(scene: fn()) { scenarios.run(tool.main, autostart: false, scene) }
+
+test "the night is good until it's damaged" with scenarios {
+  expect refusal_of(good_night) is none
+  with_tool(() => {
+    expect run_command("", input: good_night)
+      == CommandResult { stdout: "Checked 4 frames. Nothing to redo.\n" }
+  })
+}
+
+type Damage = replace(u8) | insert(u8) | remove | truncate
+
+test "a damaged byte is refused just if it makes a line wrong" (position: u16, damage: Damage)
+    with scenarios {
+  var input = copy good_night.bytes
+  at = Int(position) % input.size
+  match damage {
+    :replace(byte) => input[at] = byte
+    :insert(byte) => input.insert(at, byte)
+    :remove => _ = input.remove(at)
+    :truncate => input.truncate(at)
+  }
+
+  with_tool(() => expect_model_answer(input))
+}
+
+// Each of these is right somewhere in a listing, or very nearly.
+const other_words = [
+  "",
+  "x y",
+  "a",
+  "b",
+  "shot",
+  "cut",
+  "hold",
+  "0",
+  "4",
+  "1-2",
+  "2-1",
+  "1-4",
+  "+1",
+  "v1",
+  "256",
+  "2147483648",
+  "version",
+  "since",
+  "2027-01-08T01:00:00",
+  "2027-02-30T01:00:00Z",
+  "1,2,3,4",
+  "1,2/3",
+  "\u{1b}",
+]
+
+test "a wrong word, anywhere, is refused just if it makes a line wrong" with scenarios {
+  lines = good_night.lines()
+  index = each(0..lines.size)
+  words = lines[index].words().list()
+  with_tool(() => {
+    for at in 0..=words.size {
+      for other in other_words {
+        line = (words[..at] + [other] + words[min(at + 1, words.size)..]).join(" ")
+        expect_model_answer((lines[..index] + [line[..]] + lines[index + 1..]).join("\n"))
+      }
+    }
+  })
+}
