@@ -1,0 +1,177 @@
+// Plants faults in made-up nights, and expects the reports to hold just those frames.
+import random
+import server/scenarios { CommandResult, run_command }
+import ./main as tool
+
+const height = 7
+const clip_length = 30
+const first_frame = 1001
+const ring: [Int] = [9, 10, 11, 12, 13, 14, 22, 21, 20, 19, 18, 17]
+
+table Planted  | reason: Str {
+  missing      | "missing"
+  stale        | "stale"
+  black_frame  | "black"
+  black_tile   | "black"
+  bright_frame | "flicker"
+  bright_tile  | "flicker"
+  frozen       | "frozen"
+}
+
+// What a clip shows. The speed is in quarter tiles a frame.
+data Take { is_letterboxed: Bool, speed: Int, width: Int, set: List<Int> }
+
+fn Take.new(is_letterboxed: Bool, edit rng: random.Rng) -> Take {
+  set = List.filled_by(8 * height, _ => rng.between(40, 100))
+  Take { is_letterboxed, speed: rng.between(1, 4), width: 8, set }
+}
+
+// A textured set that slowly brightens, with a light that goes round a ring of tiles near its top.
+// `stop` is how many whole tiles it has moved.
+fn Take.shade(self, frame: Int, stop: Int, tile: Int) -> Int {
+  frame / 2 + @set[tile] + if tile == ring[stop % ring.size] { 100 } else { 0 }
+}
+
+fn Take.tiles_at(self, frame: Int) -> List<Int> {
+  (stop, part) = (frame * @speed / 4, frame * @speed % 4)
+  List.filled_by(
+    @width * height,
+    tile => ((4 - part) * @shade(frame, stop, tile) + part * @shade(frame, stop + 1, tile)) / 4,
+  )
+}
+
+fn Take.spoiled(self, frame: Int, fault: Planted?, previous: [Int], tile: Int) -> List<Int> {
+  var tiles = @tiles_at(frame)
+  match fault {
+    some(:black_frame) => tiles = tiles.map(_ => 0)
+    some(:black_tile) => tiles[tile] = 0
+    some(:bright_frame) => tiles = tiles.map(value => value + 30)
+    some(:bright_tile) => tiles[tile] += 30
+    some(:frozen) => tiles = copy previous
+    some(:missing | :stale) | none => {}
+  }
+
+  tiles
+}
+
+fn Take.grid_of(self, tiles: [Int]) -> Text {
+  grid = tiles.chunks(@width).map(row => row.map(value => "{value}").join(",")).join("/")
+  bar = "0" + ",0".repeat(@width - 1)
+  if @is_letterboxed { "{bar}/{grid}/{bar}" } else { grid }
+}
+
+// Runs of one to three faults, with at least four good frames between them.
+fn plan_faults(edit rng: random.Rng) -> List<Planted?> {
+  var plan = List<Planted?>()
+  plan.grow_by(rng.below(8), none)
+  while plan.size < clip_length {
+    fault = Planted.all[rng.below(Planted.all.size)]
+    if plan.is_empty() and fault == :frozen { plan.push(none) }  // It needs a picture to repeat.
+    plan.grow_by(rng.between(1, 3), fault)
+    plan.grow_by(rng.between(4, 12), none)
+  }
+
+  plan.truncate(clip_length)
+  plan
+}
+
+data Made { fault: Planted?, machine: Text, grid: Text }
+data Shot { name: Text, frames: List<Made> }
+
+// The good frames go to any of the crew, and the faulty ones to its first machine.
+fn Take.film(self, crew: [Str], edit rng: random.Rng) -> List<Made> {
+  tile = rng.between(5 * @width, height * @width - 1)  // The light would hide a fault beside it.
+  var frames = List<Made>(), tiles = List<Int>()
+  for frame, fault in plan_faults(edit rng) {
+    tiles = @spoiled(frame, fault, tiles, tile)
+    machine = crew[if fault is none { rng.below(crew.size) } else { 0 }]
+    frames.push(Made { fault, machine, grid: @grid_of(tiles) })
+  }
+
+  frames
+}
+
+fn shoot(name: Str, clips: Int, is_letterboxed: Bool, crew: [Str], edit rng: random.Rng) -> Shot {
+  var frames = List<Made>()
+  for _ in 0..clips {
+    frames.append(Take(is_letterboxed, edit rng).film(crew, edit rng))
+  }
+
+  Shot { name, frames }
+}
+
+// After the shots' own lines, the rest are in any order.
+fn listing_of(shots: [Shot], edit rng: random.Rng) -> Text {
+  var lines = List<Text>()
+  for shot in shots {
+    for index, made in shot.frames {
+      number = first_frame + index
+      if index % clip_length == 0 { lines.push("cut {shot.name} {number}\n") }
+      if made.fault == :missing { continue }
+      version = if made.fault == :stale { 1 } else { 2 }
+      lines.push(
+        "frame {shot.name} {number} {made.machine} {version} 2027-01-08T01:00:00Z {made.grid}\n"
+      )
+    }
+  }
+
+  rng.shuffle(edit lines)
+  heads = shots.map(shot => "shot {shot.name} {first_frame}-{first_frame + shot.frames.size - 1}\n")
+  (heads + lines).join("")
+}
+
+// Each run of faulty frames, as its range and its reasons.
+fn Shot.runs(self) -> List<(Text, Text)> {
+  var runs = List<(Text, Text)>(), first = first_frame
+  for run in @frames.chunks_by(made => made.fault is none) {
+    range = if run.size == 1 { "{first}" } else { "{first}-{first + run.size - 1}" }
+    first += run.size
+    reasons = run.filter_map(made => made.fault?.reason).sorted_by(reason => reason != "missing")
+    counts = reasons.group_by(reason => reason).map((reason, all) => "{all.size} {reason}")
+    if counts.size == 1 { runs.push((range, reasons[0])) }
+    if counts.size > 1 { runs.push((range, counts.join(", "))) }
+  }
+
+  runs
+}
+
+fn Shot.ranges(self) -> Text { "{@name} {@runs().map(run => run.0).join(",")}\n" }
+
+// The lines of the report on some shots, of which elm shared the first few.
+fn report_on(shots: [Shot], shared: Int) -> List<Text> {
+  frames = shots.flat_map(shot => shot.frames)
+  var lines: List<Text> = [
+    "Redo {frames.count(made => made.fault is not none)} of {frames.size} frames:",
+  ]
+  for shot in shots {
+    for (range, reasons) in shot.runs() { lines.push("{shot.name} {range} {reasons}") }
+  }
+
+  listed = shots[..shared].flat_map(shot => shot.frames).filter(made => made.fault != :missing)
+  own = listed.count(made => made.machine == "elm")
+  faulty = listed.count(made => made.fault is not none)
+  evidence = "{faulty} of {own} faulty, against 0 of {listed.size - own} by the others"
+  lines + ["", "Suspect machines:", "elm {evidence} on {shared} shared shots"]
+}
+
+fn without_padding(printed: Str) -> List<Text> {
+  printed.lines().map(line => line.words().list().join(" "))
+}
+
+test "both reports hold each planted fault once, and no other frame" (seed: u64) with scenarios {
+  var rng = random.new(seed)
+  crew = ["elm", "ash", "oak"]
+  shots = [
+    shoot("dock", clips: 3, is_letterboxed: false, crew, edit rng),
+    shoot("road", clips: 1, is_letterboxed: false, crew, edit rng),
+    shoot("wide", clips: 2, is_letterboxed: true, crew, edit rng),
+    shoot("solo", clips: 1, is_letterboxed: false, ["yew"], edit rng),
+  ]
+
+  input = listing_of(shots, edit rng)
+  scenarios.run(tool.main, autostart: false, () => {
+    stdout = shots.map(shot => shot.ranges()).join("")
+    expect run_command("--ranges", input: input) == CommandResult { exit_code: 1, stdout }
+    expect without_padding(run_command("", input: input).stdout) == report_on(shots, shared: 3)
+  })
+}
