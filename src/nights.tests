@@ -1,7 +1,9 @@
 // Plants faults in made-up nights, and expects the reports to hold just those frames.
 import random
 import server/scenarios { CommandResult, run_command }
+import ./listing { Listing }
 import ./main as tool
+import ./review
 
 const height = 7
 const clip_length = 30
@@ -18,18 +20,43 @@ table Planted  | reason: Str {
   frozen       | "frozen"
 }
 
-// What a clip shows. The speed is in quarter tiles a frame.
-data Take { is_letterboxed: Bool, speed: Int, width: Int, set: List<Int> }
-
-fn Take.new(is_letterboxed: Bool, edit rng: random.Rng) -> Take {
-  set = List.filled_by(8 * height, _ => rng.between(40, 100))
-  Take { is_letterboxed, speed: rng.between(1, 4), width: 8, set }
+// A pan changes a tile by up to `motion` in each frame. Flicker brightens by `flash`, which has to
+// be well above that.
+table Scene   | motion: Int? | flash: Int {
+  light       | none         | 30
+  dark_object | none         | 30
+  slow_pan    | 6            | 80
+  fast_pan    | 15           | 80
 }
 
-// A textured set that slowly brightens, with a light that goes round a ring of tiles near its top.
-// `stop` is how many whole tiles it has moved.
+// What a clip shows. The speed is in quarter tiles a frame.
+data Take { scene: Scene, is_letterboxed: Bool, speed: Int, width: Int, set: List<Int> }
+
+fn Take.new(scene: Scene, is_letterboxed: Bool, edit rng: random.Rng) -> Take {
+  speed = rng.between(1, 4)
+  contrast = if scene.motion is some(motion) { 4 * motion / speed } else { 60 }
+  set_width = 9 + clip_length * speed / 4
+  set = List.filled_by(set_width * height, _ => 40 + rng.between(0, contrast))
+  Take {
+    scene,
+    is_letterboxed,
+    speed,
+    width: if scene == :dark_object { set_width } else { 8 },
+    set,
+  }
+}
+
+// A textured set that slowly brightens. A light goes round a ring of tiles near its top, or a black
+// box crosses there, or the camera pans. `stop` is how many whole tiles any of those has moved.
 fn Take.shade(self, frame: Int, stop: Int, tile: Int) -> Int {
-  frame / 2 + @set[tile] + if tile == ring[stop % ring.size] { 100 } else { 0 }
+  (column, row) = (tile % @width, tile / @width)
+  pan = if @scene.motion is none { 0 } else { stop }
+  shade = frame / 2 + @set[row * (@set.size / height) + column + pan]
+  match @scene {
+    :light if tile == ring[stop % ring.size] => shade + 100
+    :dark_object if 1 <= row <= 2 and 2 <= column - stop <= 4 => 0
+    else => shade
+  }
 }
 
 fn Take.tiles_at(self, frame: Int) -> List<Int> {
@@ -45,8 +72,8 @@ fn Take.spoiled(self, frame: Int, fault: Planted?, previous: [Int], tile: Int) -
   match fault {
     some(:black_frame) => tiles = tiles.map(_ => 0)
     some(:black_tile) => tiles[tile] = 0
-    some(:bright_frame) => tiles = tiles.map(value => value + 30)
-    some(:bright_tile) => tiles[tile] += 30
+    some(:bright_frame) => tiles = tiles.map(value => value + @scene.flash)
+    some(:bright_tile) => tiles[tile] += @scene.flash
     some(:frozen) => tiles = copy previous
     some(:missing | :stale) | none => {}
   }
@@ -91,10 +118,17 @@ fn Take.film(self, crew: [Str], edit rng: random.Rng) -> List<Made> {
   frames
 }
 
-fn shoot(name: Str, clips: Int, is_letterboxed: Bool, crew: [Str], edit rng: random.Rng) -> Shot {
+fn shoot(
+  name: Str,
+  scene: Scene,
+  clips: Int,
+  is_letterboxed: Bool,
+  crew: [Str],
+  edit rng: random.Rng,
+) -> Shot {
   var frames = List<Made>()
   for _ in 0..clips {
-    frames.append(Take(is_letterboxed, edit rng).film(crew, edit rng))
+    frames.append(Take(scene, is_letterboxed, edit rng).film(crew, edit rng))
   }
 
   Shot { name, frames }
@@ -162,10 +196,10 @@ test "both reports hold each planted fault once, and no other frame" (seed: u64)
   var rng = random.new(seed)
   crew = ["elm", "ash", "oak"]
   shots = [
-    shoot("dock", clips: 3, is_letterboxed: false, crew, edit rng),
-    shoot("road", clips: 1, is_letterboxed: false, crew, edit rng),
-    shoot("wide", clips: 2, is_letterboxed: true, crew, edit rng),
-    shoot("solo", clips: 1, is_letterboxed: false, ["yew"], edit rng),
+    shoot("dock", :light, clips: 3, is_letterboxed: false, crew, edit rng),
+    shoot("road", :light, clips: 1, is_letterboxed: false, crew, edit rng),
+    shoot("wide", :light, clips: 2, is_letterboxed: true, crew, edit rng),
+    shoot("solo", :light, clips: 1, is_letterboxed: false, ["yew"], edit rng),
   ]
 
   input = listing_of(shots, edit rng)
@@ -174,4 +208,41 @@ test "both reports hold each planted fault once, and no other frame" (seed: u64)
     expect run_command("--ranges", input: input) == CommandResult { exit_code: 1, stdout }
     expect without_padding(run_command("", input: input).stdout) == report_on(shots, shared: 3)
   })
+}
+
+// The picture checks are estimates, and they misjudge a few frames in the harder scenes.
+data Errors { missed: Int = 0, blamed: Int = 0 }
+
+fn Errors.count(edit self, shot: Shot, edit rng: random.Rng) {
+  var night = Listing.new()
+  for line in listing_of([shot], edit rng).lines() { night.add_line(line) }
+  redo = review.review(night.shots[shot.name]).redo()
+  for index, made in shot.frames {
+    is_redone = redo.any(span => span.has(first_frame + index))
+    if made.fault is not none and not is_redone { @missed += 1 }
+    if made.fault is none and is_redone { @blamed += 1 }
+  }
+}
+
+// Counts over 12,000 frames, of which about 2,500 are faulty.
+fn errors_in(scene: Scene, is_letterboxed: Bool) -> Errors {
+  var rng = random.new(1), errors = Errors {}
+  for _ in 0..400 {
+    errors.count(shoot("a", scene, clips: 1, is_letterboxed, ["ash"], edit rng), edit rng)
+  }
+
+  errors
+}
+
+// These are today's counts of faulty frames that are missed, and good ones that are redone. Lower
+// one when it improves. If one rises, the checks have got worse.
+test errors_in {
+  :light, false       => Errors { missed: 0, blamed: 0 }
+  :light, true        => Errors { missed: 0, blamed: 0 }
+  :dark_object, false => Errors { missed: 0, blamed: 90 }
+  :dark_object, true  => Errors { missed: 0, blamed: 84 }
+  :slow_pan, false    => Errors { missed: 0, blamed: 0 }
+  :slow_pan, true     => Errors { missed: 0, blamed: 0 }
+  :fast_pan, false    => Errors { missed: 10, blamed: 5 }
+  :fast_pan, true     => Errors { missed: 11, blamed: 5 }
 }
