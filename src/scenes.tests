@@ -11,8 +11,8 @@ import ./sketches { frames_of }
 const columns = 12
 const slices = 2  // Each row of tiles is drawn as this many slices.
 
-type Paint = Int where 90 <= it <= 225
-type Percent = Int where 0 <= it <= 100
+pub type Paint = Int where 90 <= it <= 225
+pub type Percent = Int where 0 <= it <= 100
 
 // A number that's this far from `low` to `high`.
 fn between(low: F64, high: F64, share: Percent) -> F64 { low + (high - low) * F64(share) / 100.0 }
@@ -33,7 +33,7 @@ fn Stroke.cover(self, column: Int) -> F64 {
   max(inside.right - inside.left, 0.0)
 }
 
-data Stage { paint: Paint, is_mirrored: Bool }
+pub data Stage { paint: Paint, is_mirrored: Bool }
 
 // `strokes` says what's lit in a frame, at a depth from the top.
 fn Stage.film(
@@ -60,14 +60,14 @@ fn Stage.film(
   })
 }
 
-fn faults_in(frames: [Frame]) -> Map<Int, Fault> {
+pub fn faults_in(frames: [Frame]) -> Map<Int, Fault> {
   clips.inspect_shot(frames, [], [], Thresholds {}).faults
 }
 
 // A figure that's in view throughout, and begins anywhere in its stride.
-data Walk { stage: Stage, speed: Percent, stride: Percent, phase: Percent, leg: Percent }
+pub data Walk { stage: Stage, speed: Percent, stride: Percent, phase: Percent, leg: Percent }
 
-fn Walk.frames(self) -> List<Frame> {
+pub fn Walk.frames(self) -> List<Frame> {
   @stage.film(0, rows: 9, count: 24, (number, depth) => {
     hip = 3.0 + between(0.1, 0.25, @speed) * F64(number)
     if depth < 5.0 {
@@ -82,9 +82,9 @@ fn Walk.frames(self) -> List<Frame> {
 }
 
 // A car that drives in, across and out, with a few frames of bare ground at each end.
-data Drive { stage: Stage, speed: Percent, length: Percent, phase: Percent }
+pub data Drive { stage: Stage, speed: Percent, length: Percent, phase: Percent }
 
-fn Drive.frames(self, ground: Int) -> List<Frame> {
+pub fn Drive.frames(self, ground: Int) -> List<Frame> {
   (speed, length) = (between(0.25, 1.0, @speed), between(2.0, 5.0, @length))
   count = ((F64(columns) + length) / speed).to_int_clamped(0, 100) + 8
   @stage.film(ground, rows: 5, count: count, (number, depth) => {
@@ -155,7 +155,7 @@ test "a hole in a walker's chest is still redone as black" (walk: Walk, start: P
 }
 
 // Shows the frame before `first` in place of the next few.
-fn frozen(take frames: List<Frame>, first: Int, length: Int) -> List<Frame> {
+pub fn frozen(take frames: List<Frame>, first: Int, length: Int) -> List<Frame> {
   for number in first..first + length { frames[number].grid = frames[first - 1].grid }
   frames
 }
@@ -202,9 +202,9 @@ test "whichever frame of the crew's walks is frozen, it's redone alone" {
 }
 
 // A sign that swings out and back, and turns between frames `turn` and `turn + 1`.
-data Swing { stage: Stage, reach: Percent, width: Percent, middle: Percent, is_gray: Bool }
+pub data Swing { stage: Stage, reach: Percent, width: Percent, middle: Percent, is_gray: Bool }
 
-fn Swing.frames(self, turn: Int, count: Int) -> List<Frame> {
+pub fn Swing.frames(self, turn: Int, count: Int) -> List<Frame> {
   @stage.film(if @is_gray { 30 } else { 0 }, rows: 4, count: count, (number, depth) => {
     angle = tau * (F64(number - turn) - 0.5).abs() / 30.0
     middle = between(5.0, 7.0, @middle) + between(1.0, 3.0, @reach) * angle.cos()

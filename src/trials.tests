@@ -1,0 +1,119 @@
+// Damages drawn walks, drives and swings, and counts the frames that are misjudged. That bounds
+// what the allowances for ground, freezes and turns let through, and what they fail to spare.
+import random
+import ./footage { Frame }
+import ./scenes { Drive, Stage, Swing, Walk, faults_in, frozen }
+
+const clip_count = 100
+
+type Subject = walk | drive | gray_drive | swing
+
+fn film(subject: Subject, edit rng: random.Rng) -> List<Frame> {
+  stage = Stage { paint: rng.between(90, 225), is_mirrored: rng.below(2) == 0 }
+  [a, b, c, d] = List.filled_by(4, _ => rng.between(0, 100)) else panic("there are four")
+  match subject {
+    :walk => Walk { stage, speed: a, stride: b, phase: c, leg: d }.frames()
+    :drive => Drive { stage, speed: a, length: b, phase: c }.frames(ground: 0)
+    :gray_drive => Drive { stage, speed: a, length: b, phase: c }.frames(ground: 30)
+    :swing => Swing { stage, reach: a, width: b, middle: c, is_gray: false }.frames(
+      turn: 4 + d % 12,
+      count: 22,
+    )
+  }
+}
+
+// A dropout is a tile that stays black for two to five frames. A flash brightens the whole picture.
+type Damage =
+  | nothing
+  | hole
+  | dropout
+  | flash
+  | freeze
+  | long_freeze
+  | hole_after_freeze
+  | dropout_after_freeze
+
+// Blackens a tile that's lit throughout these frames and the two beside them, if there's one.
+fn drop_tile(edit frames: List<Frame>, first: Int, length: Int, edit rng: random.Rng) {
+  around = frames[first - 1..=first + length]
+  lit = List
+    .filled_by(frames[0].grid.tiles.size, tile => tile)
+    .filter(tile => around.all(frame => frame.grid.tiles[tile] >= 50))
+  tile = rng.choice(lit) else return
+  for edit frame in frames[first..first + length] { frame.grid.tiles[tile] = 0 }
+}
+
+fn damaged(take frames: List<Frame>, damage: Damage, edit rng: random.Rng) -> List<Frame> {
+  length = if damage is :dropout | :long_freeze | :dropout_after_freeze {
+    rng.between(2, 5)
+  } else {
+    1
+  }
+
+  first = rng.between(2, frames.size - 1 - length)
+  if damage is :hole_after_freeze | :dropout_after_freeze { frames = frozen(frames, first - 1, 1) }
+  match damage {
+    :nothing => {}
+    :freeze | :long_freeze => frames = frozen(frames, first, length)
+    :flash => for edit value in frames[first].grid.tiles { value = u8(min(Int(value) + 60, 255)) }
+    :hole | :dropout | :hole_after_freeze | :dropout_after_freeze =>
+      drop_tile(edit frames, first, length, edit rng)
+  }
+
+  frames
+}
+
+// How many frames are faulty, how many of those are missed, and how many good ones are redone.
+fn score(subject: Subject, damage: Damage) -> (Int, Int, Int) {
+  var rng = random.new(1), faulty = 0, missed = 0, blamed = 0
+  for _ in 0..clip_count {
+    clean = film(subject, edit rng)
+    frames = damaged(clean, damage, edit rng)
+    faults = faults_in(frames)
+    for number, frame in frames {
+      is_faulty = frame != clean[number]
+      if is_faulty { faulty += 1 }
+      if is_faulty and not faults.has(number) { missed += 1 }
+      if not is_faulty and faults.has(number) { blamed += 1 }
+    }
+  }
+
+  (faulty, missed, blamed)
+}
+
+// These are today's counts: (faulty, missed, blamed). Lower one when it improves. If one rises, the
+// checks have got worse.
+test score {
+  :walk, :nothing                    => (0, 0, 2)
+  :walk, :hole                       => (100, 1, 1)
+  :walk, :dropout                    => (335, 204, 49)
+  :walk, :flash                      => (100, 34, 1144)
+  :walk, :freeze                     => (100, 0, 1)
+  :walk, :long_freeze                => (349, 0, 1)
+  :walk, :hole_after_freeze          => (200, 3, 1)
+  :walk, :dropout_after_freeze       => (425, 243, 52)
+  :drive, :nothing                   => (0, 0, 0)
+  :drive, :hole                      => (78, 0, 0)
+  :drive, :dropout                   => (121, 97, 16)
+  :drive, :flash                     => (100, 3, 374)
+  :drive, :freeze                    => (85, 15, 0)
+  :drive, :long_freeze               => (334, 83, 0)
+  :drive, :hole_after_freeze         => (154, 10, 0)
+  :drive, :dropout_after_freeze      => (209, 104, 15)
+  :gray_drive, :nothing              => (0, 0, 0)
+  :gray_drive, :hole                 => (78, 0, 0)
+  :gray_drive, :dropout              => (173, 50, 7)
+  :gray_drive, :flash                => (100, 0, 0)
+  :gray_drive, :freeze               => (85, 14, 3)
+  :gray_drive, :long_freeze          => (334, 75, 9)
+  :gray_drive, :hole_after_freeze    => (164, 7, 0)
+  :gray_drive, :dropout_after_freeze => (209, 76, 18)
+  :swing, :nothing                   => (0, 0, 11)
+  :swing, :hole                      => (100, 1, 14)
+  :swing, :dropout                   => (322, 95, 46)
+  :swing, :flash                     => (100, 1, 234)
+  :swing, :freeze                    => (95, 0, 12)
+  :swing, :long_freeze               => (336, 0, 42)
+  :swing, :hole_after_freeze         => (196, 18, 17)
+  :swing, :dropout_after_freeze      => (396, 216, 101)
+}
