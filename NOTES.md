@@ -33,6 +33,7 @@
 - A hole has to drop by more than `--tolerance`, from tiles that `--black` doesn't make black.
 - If the frame on one side of a hole is missing, stale, clashing or all black, the next one stands
   in for it. If that's so on both sides, the rule for holes doesn't apply.
+- Black tiles are judged as if a flash that brightens most of the picture weren't there.
 - The black beside a faulty flash is no hole, unless the frame on its other side shows that it is.
 - A frame with a hole is reported as black, at its first hole, whatever else is wrong in its picture.
 - The first frame of a frozen picture is good. A picture that stands for 6 frames or more next to a

@@ -116,8 +116,8 @@ These remain for black ground:
   freeze.
 - Ground can still be redone if a limb outruns `--speed`, or if a gap opens with no other black
   nearby, and the clip ends before it has spread.
-- Over black, a flash can get the frames on either side of it redone. So, rarely, can a missing
-  frame.
+- Over black, a flash can get the frames on either side of it redone if it lights only some tiles,
+  or if those frames are all black, or nearly. So, rarely, can a missing frame.
 
 These remain for frozen frames and turns:
 - A real freeze that happens to look like a turn may pass.

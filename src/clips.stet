@@ -110,11 +110,7 @@ fn inspect_clip(clip: [Frame], holds: [Span], thresholds: Thresholds) -> Finding
 // Each stage sees only the frames that have passed so far, so a fault isn't held against the frames
 // next to it.
 fn compare(whole: Footage, holds: [Span]) -> Findings {
-  var findings = Findings {}
-  for index, tile in black.find_tiles(allowing_for_freezes(whole, holds)) {
-    findings.add(whole, index, :black_tile(tile))
-  }
-
+  var findings = dropped_tiles(allowing_for_freezes(whole, holds), holds)
   var footage = findings.passed(whole)
   for index in 0..footage.pictures.size {
     picture = footage.pictures[index]
@@ -142,6 +138,21 @@ fn compare(whole: Footage, holds: [Span]) -> Findings {
     findings.doubts.push(:jump(footage.pictures[before].last(), footage.pictures[after].first()))
   }
 
+  findings
+}
+
+// A flash lights up whatever is black, which would then seem to drop out on both sides of it. So
+// the tiles are judged with the flashes dimmed. Leaving those out would make gaps, which excuse
+// real faults.
+fn dropped_tiles(take footage: Footage, holds: [Span]) -> Findings {
+  var tiles = black.find_tiles(footage)
+  if not tiles.is_empty() and flicker.with_flashes_dimmed(footage) is some(dimmed) {
+    footage = allowing_for_freezes(dimmed, holds)
+    tiles = black.find_tiles(footage)
+  }
+
+  var findings = Findings {}
+  for index, tile in tiles { findings.add(footage, index, :black_tile(tile)) }
   findings
 }
 

@@ -71,6 +71,21 @@ test "the black beside a flash is no hole" {
   expect faults_in("0,80,80 0,81,80 60,80,80 0,80,80 0,81,80") == [(3, :flicker(0))]
 }
 
+test "a flash over black is redone alone, and a tile that's dropped next to it is still found" {
+  sketch = """
+    0,0,80,80,80,80 0,0,80,80,80,81 40,40,120,120,120,122 0,0,80,80,80,83 40,0,80,80,80,84
+    80,0,40,80,80,85 80,0,0,80,80,86 80,40,0,40,80,87 80,80,0,0,80,88 80,80,40,0,40,89
+    """
+  expect faults_in(sketch) == [(3, :flicker(2))]
+  expect faults_in(sketch.replace("0,0,80,80,80,83", "0,0,80,80,80,0"))
+    == [(3, :flicker(2)), (4, :black_tile(5))]
+}
+
+test "a good frame between two that have lost most of their tiles is no flash" {
+  expect faults_in("80,80,80 0,0,80 0,0,81 80,80,82 0,0,83 0,0,84 80,80,85").map(fault => fault.0)
+    == [2, 3, 5, 6]
+}
+
 test "other faults are still found in a clip that has a hole" {
   expect faults_in("10,80 20,80 30,0 40,80 40,80 60,80 170,80 80,80 90,0 100,0 110,80") == [
     (3, :black_tile(1)),

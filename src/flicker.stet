@@ -49,6 +49,47 @@ pub fn find(footage: Footage) -> Flicker {
   flicker
 }
 
+// A flash is a flickering picture that's brighter all over than the steady ones around it. This
+// takes that extra light away, or returns none if no picture outshines the next one either way.
+pub fn with_flashes_dimmed(footage: Footage) -> Footage? {
+  indexes = List.filled_by(footage.pictures.size, index => index)
+  if not indexes.any(
+    index => footage.beside(index).any(other => outshines(footage, index, other))
+  ) {
+    return none
+  }
+
+  unsteady = find(footage).tiles
+  steady = indexes.filter(index => not unsteady.has(index))
+  var pictures = copy footage.pictures
+  for index, _ in unsteady {
+    next = steady.partition_point(other => other < index)
+    around = [next - 1, next].filter_map(at => steady.get(at))
+    if not around.all(other => outshines(footage, index, other)) { continue }
+
+    edit grid = pictures[index].grid
+    glare =
+      around.map(other => grid.typical_distance(footage.pictures[other].grid)).min() else continue
+    darkest = grid.tiles.filter(value => value > footage.thresholds.black).min() else continue
+    for edit value in grid.tiles { value = u8(max(Int(value) - min(glare, darkest), 0)) }
+  }
+
+  Footage(pictures.flat_map(picture => picture.frames()), footage.thresholds)
+}
+
+// Whether most of what's lit in the other picture is brighter in this one. Black doesn't count,
+// or a good picture would outshine one that has lost most of its tiles.
+fn outshines(footage: Footage, index: Int, other: Int) -> Bool {
+  var lit = 0, brighter = 0
+  for tile in 0..footage.pictures[other].grid.tiles.size {
+    if footage.is_black_at(other, tile) { continue }
+    lit += 1
+    if footage.change(other, index, tile) > footage.thresholds.tolerance { brighter += 1 }
+  }
+
+  2 * brighter > lit
+}
+
 fn sudden_tile(footage: Footage, from: Int, to: Int) -> Int? {
   for tile in 0..footage.pictures[from].grid.tiles.size {
     if footage.is_sudden(from, to, tile) { return tile }

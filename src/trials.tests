@@ -87,7 +87,7 @@ test score {
   :walk, :nothing                    => (0, 0, 2)
   :walk, :hole                       => (100, 1, 1)
   :walk, :dropout                    => (335, 204, 49)
-  :walk, :flash                      => (100, 34, 1144)
+  :walk, :flash                      => (100, 0, 4)
   :walk, :freeze                     => (100, 0, 1)
   :walk, :long_freeze                => (349, 0, 1)
   :walk, :hole_after_freeze          => (200, 3, 1)
@@ -95,7 +95,7 @@ test score {
   :drive, :nothing                   => (0, 0, 0)
   :drive, :hole                      => (78, 0, 0)
   :drive, :dropout                   => (121, 97, 16)
-  :drive, :flash                     => (100, 3, 374)
+  :drive, :flash                     => (100, 0, 76)
   :drive, :freeze                    => (85, 15, 0)
   :drive, :long_freeze               => (334, 83, 0)
   :drive, :hole_after_freeze         => (154, 10, 0)
@@ -111,7 +111,7 @@ test score {
   :swing, :nothing                   => (0, 0, 11)
   :swing, :hole                      => (100, 1, 14)
   :swing, :dropout                   => (322, 95, 46)
-  :swing, :flash                     => (100, 1, 234)
+  :swing, :flash                     => (100, 0, 13)
   :swing, :freeze                    => (95, 0, 12)
   :swing, :long_freeze               => (336, 0, 42)
   :swing, :hole_after_freeze         => (196, 18, 17)
