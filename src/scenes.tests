@@ -177,8 +177,9 @@ test "wherever a car freezes, on any ground, only repeats of that picture are re
   }
 }
 
-// A leg that turns back next to the freeze can still pass for flicker.
-test "a frozen frame of a walk is redone, and no other is called black or frozen" (
+// A leg that turns back next to the freeze can still pass for flicker. trials.tests counts how
+// often.
+test "a frozen frame of a walk is redone, with at most three others close to it as flicker" (
   walk: Walk,
   start: Percent,
 ) {
@@ -190,6 +191,18 @@ test "a frozen frame of a walk is redone, and no other is called black or frozen
   for number, fault in faults {
     expect number == first or fault is :flicker(_) or is_one_frame_gap(frames, number, fault)
   }
+
+  anyway = faults_in(clean)
+  others = faults.keys()
+    .filter(number => number != first and not anyway.has(number) and faults[number] is :flicker(_))
+  expect others.size <= 3 and others.all(number => (number - first).abs() <= 4)
+}
+
+// A search of 575,000 frozen walks found none worse than this.
+test "a freeze at the start of a walk, as a leg turns back, costs no more than three good frames" {
+  stage = Stage { paint: 98, is_mirrored: false }
+  walk = Walk { stage, speed: 0, stride: 82, phase: 39, leg: 0 }
+  expect faults_in(frozen(walk.frames(), 1, 1)).keys() == [1, 2, 3, 4]
 }
 
 test "whichever frame of the crew's walks is frozen, it's redone alone" {
