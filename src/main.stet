@@ -28,6 +28,7 @@ Options is cli.Cli { file as "LISTING" }
 type BadListing { message: Text }
 
 fn read_listing(file: cli.FileOrDash?) -> Listing {
+  // A wrong line, or input that breaks off with an error, is never passed over.
   claim if succeeds { Listing.add_line never failed }
   claim if succeeds {
     io.Reader.each_line never failed and not result.shots.is_empty()
@@ -113,7 +114,7 @@ fn run(options: Options) -> u8 {
 }
 
 fn main() -> u8 {
-  claim every run(_) returned code { result == code }
+  claim cli.read<Options> failed _ or any run(_) returned code { result == code }
 
   options = cli.read<Options>("badframes") catch e { return cli.report(e) }
   run(options)
