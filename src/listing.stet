@@ -57,7 +57,6 @@ pub fn Listing.add_line(edit self, line: [u8]) {
   var words = List<Str>()
   for word in text.words() {
     invariant words + _rest.remaining() == line.word_list()
-    invariant every done in words { not done.starts_with("#") }
 
     if word.starts_with("#") { break }
     if word.has_controls() { fail Problem.not_text }

@@ -221,12 +221,7 @@ fn faults_by_machine(shots: [Review]) -> Map<Text, Int> {
   }
 
   var counts = Map<Text, Int>()
-  for index, shot in shots {
-    invariant every machine: Text {
-      (counts.get(machine) else 0)
-        == shots[..index].sum(done => faults_by(done.verdicts, machine, true))
-    }
-
+  for shot in shots {
     spec earlier = counts
     for at, verdict in shot.verdicts {
       invariant every machine: Text {

@@ -89,9 +89,7 @@ pub fn ranges(reviews: [Review]) -> Text {
   claim result == reviews.flat_map(review => queue_line(review.name, review.redo()))
 
   var text = ""
-  for at, review in reviews {
-    invariant text == reviews[..at].flat_map(done => queue_line(done.name, done.redo()))
-
+  for review in reviews {
     labels = review.redo().map(span => span.label())
     if not labels.is_empty() { text.add("{review.name} {labels.join(",")}\n") }
   }

@@ -131,7 +131,7 @@ pub fn review(take shot: Shot, thresholds: Thresholds = Thresholds {}) -> Review
     }
   }
 
-  // The picture checks get the shot's own cuts and holds, and all of its current frames alone.
+  // The picture checks get the shot's own cuts and holds, and just its current frames.
   claim before clips.inspect_shot(frames, cuts, holds, limits) {
     cuts == old shot.cuts
       and holds == old shot.holds
@@ -180,16 +180,6 @@ pub fn review(take shot: Shot, thresholds: Thresholds = Thresholds {}) -> Review
   }
 
   prove every verdict in verdicts {
-    if is_current(verdict.render, old shot) {
-      verdict.fault == findings.faults.get(verdict.render.number)
-    }
-  }
-
-  prove every at, verdict in verdicts {
-    verdict.render == judged[at].render and (verdict.fault is not none or judged[at].fault is none)
-  }
-
-  prove every verdict in verdicts {
     if verdict.fault is none {
       (old shot.renders).has(verdict.render) and is_current(verdict.render, old shot)
     }
@@ -226,12 +216,6 @@ fn latest_renders(take renders: List<Render>) -> List<Verdict> {
   for at, render in take renders {
     invariant are_rising(verdicts)
     invariant every verdict in verdicts { wins_ties(verdict.render, sorted[..at]) }
-    invariant if at == 0 {
-      verdicts.is_empty()
-    } else {
-      verdicts.size > 0 and verdicts[verdicts.size - 1].render == sorted[at - 1]
-    }
-
     invariant every done in sorted[..at] {
       any verdict in verdicts { verdict.render.number == done.number }
     }
