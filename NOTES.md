@@ -4,6 +4,8 @@
 - **Should all the repeats be redone if a frozen frame runs on from frames that are rightly equal,
   as at a rest or a turn?** They have the same grid, so there's no telling which is the frozen one.
   Here, if the picture is found frozen, every frame of it but the first is redone.
+- **When a tile of a moving thing stays black for a few frames, and could be ground, which matters
+  more: rule 1 or rule 9?** Here it's mostly taken for ground, so many such faults pass.
 
 ## Rules that must always hold
 1. Every missing or faulty frame is in the printed ranges, exactly once.
@@ -52,4 +54,4 @@
   against a machine. Other stale frames count against it.
 - Luck alone brings up a suspect on at most one night in ten, if faults fall on frames at random.
   Odds that are exactly at that limit make a suspect.
-- The faults that the others' rate would give a machine are rounded down to a thousandth on each shot.
+- The faults that the others' rate would give a machine are rounded down to a thousandth per shot.

@@ -89,9 +89,10 @@ A machine is a suspect if, on the shots that it shared, it has at least 3 faults
 as the others' rate would give it, and luck is unlikely to explain that, given the farm's size.
 
 The picture checks are estimates. Flicker that's less than about three times the motion around it
-goes unseen, which is most flicker in a fast pan. A run of garbled frames at a clip's end can pass
-for motion. A fast object that's smaller than a tile, or in view for only a frame or two, can pass
-for a fault.
+goes unseen, which is most flicker in a fast pan. Even at five times, part of a run of it can pass,
+with the good frames next to it redone instead. A run of garbled frames at a clip's end can pass for
+motion. A fast object that's smaller than a tile, or in view for only a frame or two, can pass for a
+fault.
 
 These limits remain for holes:
 - At an object's leading or trailing edge, where the tile is black or under 50 just before or after
@@ -132,18 +133,69 @@ These remain for frozen frames and turns:
 
 ## What's proved, and what's tested
 
-Proved, for every input:
-- A shot's ranges contain each of its frames that wasn't judged good, missing ones included, exactly
-  once, and no other frame. They rise, and never touch. Judging the frames is only tested, and so is
-  printing the ranges.
-- No group of frames that's given to the picture checks has a declared cut inside it.
-- Every suspect shared a shot with other machines, and had a larger share of faults on that shot
-  than they had. Each comparison counts the frames of one shot, and there's none for a shot that the
-  machine had to itself. Clashes and frames from before `since` aren't counted. That a bad
-  machine does get named is only tested.
+### Proved, for every run that ends without a panic
 
-Only tested: reading the listing, choosing each frame's last render, finding holes and stale, black,
-frozen and flickering frames, telling ground and turns from faults, the odds of bad luck, and the
-report. The tests include made-up nights with planted faults, boxes with holes that cross several
-grounds, drawn walks, drives and swings with and without freezes, a few shots from the crew, and a
-night of 150,000 frames with 16 by 9 tiles, which takes about a second.
+**The listing.** Each line that's read, unless it's blank or a comment, either adds one shot, cut,
+hold or render, or is refused. If a line is refused, the input can't be read or it has no shots, the
+tool prints no report and exits with 2. Which lines are refused, and what's read from the others, is
+only tested. So is splitting the input into lines.
+
+**The verdicts.** Each listed frame has one verdict, on the render that finished last. A missing,
+stale or clashing frame is never judged good. Any other is good unless the picture checks find a
+fault in it. Whether they're right about that is only tested.
+
+**The cuts.** The picture checks get every frame that isn't stale or clashing, and no other, with
+its shot's own cuts and holds and the options' thresholds. A frame's fault is what they find in its
+whole clip, which is all those frames that no declared cut parts from it. No group of frames that
+they're given has a cut inside it.
+
+**The ranges.** A shot's ranges contain each of its frames that wasn't judged good, missing ones
+included, exactly once, and no other frame. They rise, and never touch. `--ranges` prints exactly
+those, for every shot. The main report begins with a table that has a row for each, and a heading
+that counts their frames. The rows' reasons, and laying the table out, are only tested. Unless its
+output was lost, the tool then exits with 0 if there are no ranges, and with 1 if there are.
+
+**The suspects.** A suspect has one comparison for each shot that it shared and no other, with the
+right counts of frames and faults on both sides. Clashes and frames from before `since` aren't
+counted. On those shots it has at least 3 faults, and twice as many as the others' rates would give
+it, and it did worse than they did on at least one. A machine that meets those two limits is named
+just if the odds on those comparisons rule out luck. Working out the odds, and printing the
+suspects, are only tested.
+
+### Checked at run time
+
+Indexes and arithmetic that aren't proved safe, such as comparing grids of one shape, stop the tool
+with exit code 101 if they go wrong.
+
+### Only tested
+
+- Which lines are refused, against a model of the format, on damaged listings of a good night.
+- The suspects and their odds, against a model in exact arithmetic, and how often luck brings one up.
+- Both reports, with their reasons and their suspects' counts, on drawn nights of several shots and
+  machines. `--explain` and "Worth a look" have only examples.
+- Finding holes and black, frozen and flickering frames, and telling ground and turns from faults:
+  on boxes that cross several grounds, drawn walks, drives and swings, and a few shots from the crew.
+- A night of 150,000 frames with 16 by 9 tiles, which takes about a second.
+
+The picture checks don't always keep the rule that just the faulty frames are redone. Tests pin how
+often they fail on fixed sets of drawn clips, so that a change for the worse shows. With every kind
+of fault planted in 12,000 frames, of which about 2,500 are faulty (src/nights.tests):
+
+| Scene, with or without a letterbox | Faulty frames missed | Good frames redone |
+|-|-|-|
+| A moving light, or a slow pan | 0 | 0 |
+| A black box that crosses a lit set | 0 | 6 |
+| A fast pan | 10 or 11 | 5 |
+
+In 400 clips of walks, drives and swings, mostly over black (src/trials.tests):
+
+| Damage to each clip | Faulty frames missed | Good frames redone |
+|-|-|-|
+| None | | 13 |
+| A hole | 2 of 356 | 15 |
+| A tile that's black for 2 to 5 frames | 446 of 951 | 118 |
+| A flash | 0 of 400 | 93 |
+| One frozen frame | 29 of 365 | 16 |
+| A freeze of 2 to 5 frames | 158 of 1,353 | 52 |
+| A frozen frame, and then a hole | 38 of 714 | 18 |
+| A frozen frame, and then a tile that's black for 2 to 5 | 639 of 1,239 | 186 |
