@@ -12,6 +12,7 @@ const nearby_frames = 3  // Motion also excuses changes this long before and aft
 const speed_up = 2       // A change may be this many times as fast as the motion that explains it.
 
 const longest_burst = 49
+const short_step = 3       // Over up to this many frames, it's quick to follow motion tile by tile.
 const longest_retrace = 6  // The two sides of a turn are matched for this many steps.
 
 pub type Speed = Int where 1 <= it <= 255
@@ -59,9 +60,13 @@ fn Step.new(pictures: [Picture], from: Int, to: Int) -> Step {
 
 // The gap is left out, since a passing object changes a tile no more for taking longer. The shift
 // may be too, since an object still moves while the whole picture flickers.
-fn Step.fits(self, change: Int, trend: Trend) -> Bool {
-  change * trend.sign >= trend.rate or (change - @shift) * trend.sign >= trend.rate
-}
+fn Step.rate(self, change: Int, sign: Int) -> Int { max(change * sign, (change - @shift) * sign) }
+
+fn Step.fits(self, change: Int, trend: Trend) -> Bool { @rate(change, trend.sign) >= trend.rate }
+
+// The `count` steps that are next to one: later ones if `way` is 1, or earlier if it's -1. They
+// brighten if `sign` is 1, or darken if it's -1.
+data Course { step: Int, way: Int, count: Int, sign: Int }
 
 // Brightening if `sign` is 1, or darkening if it's -1, by at least `rate` in each step.
 pub data Trend { sign: Int, rate: Int }
@@ -70,6 +75,7 @@ pub type Footage {
   pub readonly pictures: List<Picture>,
   pub readonly thresholds: Thresholds,
   steps: List<Step> = [],  // Motion is measured on these. They pass over blips and bursts.
+  far_rates: Map<Course, List<Int>> = Map(),  // `rates_along` the courses next to a long step.
 }
 
 // The frames must be in order, and their grids must have one shape.
@@ -92,7 +98,40 @@ pub fn Footage.new(frames: [Frame], thresholds: Thresholds) -> Footage {
     from = to
   }
 
-  Footage { pictures, thresholds, steps }
+  var footage = Footage { pictures, thresholds, steps }
+  footage.chart_far_courses()
+  footage
+}
+
+// After a gap or a rest, things could be anywhere, and there are too many paths to try one by one.
+fn Footage.chart_far_courses(edit self) {
+  for later in 1..@steps.size {
+    if not @is_far(later - 1, later) { continue }
+    for (step, way) in [(later - 1, 1), (later, -1)] {
+      for count in 1..steady_steps {
+        for sign in [-1, 1] {
+          course = Course { step, way, count, sign }
+          if @steps.get(step + way * count) is not none {
+            @far_rates[course] = @rates_along(course)
+          }
+        }
+      }
+    }
+  }
+}
+
+// For each tile, the fastest trend that carries on from there.
+fn Footage.rates_along(self, course: Course) -> List<Int> {
+  index = course.step + course.way
+  next = @steps[index]
+  grid = @pictures[next.from].grid
+  var rates = grid.changes_to(@pictures[next.to].grid).map(change => next.rate(change, course.sign))
+  if course.count > 1 {
+    further = @rates_along(Course { ..course, step: index, count: course.count - 1 })
+    for tile, edit rate in rates { rate = min(rate, further[tile]) }
+  }
+
+  grid.highest_near(rates, @reach_between(course.step, index))
 }
 
 // How many frames show these pictures. `end` isn't included.
@@ -283,14 +322,25 @@ fn Footage.carries_on(self, step: Int, tile: Int, trend: Trend, way: Int, count:
   last = @steps.get(step + way * count) else return false
   if not (last.fits(last.lowest, trend) or last.fits(last.highest, trend)) { return false }
 
-  next = @steps[step + way]
-  reach = @thresholds.speed * max(@duration(next), @duration(@steps[step]))
-  @pictures[next.from].grid.any_near(
+  if @is_far(step, step + way) {
+    return @far_rates[Course { step, way, count, sign: trend.sign }][tile] >= trend.rate
+  }
+
+  @pictures[0].grid.any_near(
     tile,
-    reach,
+    @reach_between(step, step + way),
     near => @follows(step + way, near, trend)
       and @carries_on(step + way, near, trend, way, count - 1),
   )
+}
+
+// How many tiles something could cross from one step to the next.
+fn Footage.reach_between(self, step: Int, other: Int) -> Int {
+  @thresholds.speed * max(@duration(@steps[step]), @duration(@steps[other]))
+}
+
+fn Footage.is_far(self, step: Int, other: Int) -> Bool {
+  @reach_between(step, other) > short_step * @thresholds.speed
 }
 
 // This counts the earlier picture's repeats, since things move on unseen while a picture is frozen.

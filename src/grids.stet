@@ -59,6 +59,24 @@ pub fn Grid.any_near(self, tile: Int, reach: Int, test: fn(Int) -> Bool) -> Bool
   false
 }
 
+// `values` has a number for each tile. This gives each tile the highest that's within its reach.
+pub fn Grid.highest_near(self, values: [Int], reach: Int) -> List<Int> {
+  var highest = copy values
+  for (stride, count) in [(1, @width), (@width, @height())] {
+    highest = List.filled_by(values.size, tile => {
+      place = tile / stride % count
+      var best = highest[tile]
+      for other in max(place - reach, 0)..min(place + reach + 1, count) {
+        best = max(best, highest[tile + (other - place) * stride])
+      }
+
+      best
+    })
+  }
+
+  highest
+}
+
 // The largest difference in any one tile.
 pub fn Grid.distance(self, other: Grid) -> Int {
   require other.tiles.size == @tiles.size

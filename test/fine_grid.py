@@ -30,7 +30,7 @@ for _ in range(40):
     frames, number, is_repeated = [], 0, rng.random() < 0.3
     for _ in range(8):
         look = rng.choice([0, 1, 30, 60, 100, 101]), rng.choice([0, 0, 40])
-        length = rng.choice([1, 5, 20, 40])
+        length = rng.choice([1, 3, 5, 20, 40])
         frames += [(number + at, *look) for at in range(length if is_repeated else 1)]
         number += length
     check(frames)
