@@ -330,6 +330,13 @@ test "a listing that can't be understood is refused" with scenarios {
   })
 }
 
+test "a comment that ends in a lone CR doesn't hide the shot after it" with scenarios {
+  with_tool(() => {
+    result = run_command("", input: listing_of("50 51") + "# Next.\rshot b 1-100\r")
+    expect (result.exit_code, result.stdout) == (2, "")
+  })
+}
+
 // Changes one byte of a valid listing, or truncates it there.
 test "a damaged listing gets a report or a refusal" (position: u16, new_byte: u8?) with scenarios {
   var input = copy night.bytes
