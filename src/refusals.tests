@@ -172,3 +172,19 @@ test "a wrong word, anywhere, is refused just if it makes a line wrong" with sce
     }
   })
 }
+
+test "whatever ends each line, a listing is refused or else read in full" (choices: [u8; 6])
+    with scenarios {
+  lines = ["shot a 1-2  # One.", "# Two.", "shot b 1-3", "", "shot c 4 # Three.", "shot d 5"]
+  ends = choices.map(choice => ["\n", "\r\n", "\r", "\n\r", "\r\r\n"][Int(choice) % 5])
+  input = List.filled_by(lines.size, at => lines[at] + ends[at]).join("")
+  stdout = "a 1-2\nb 1-3\nc 4\nd 5\n"
+  with_tool(() => {
+    result = run_command("--ranges", input: input)
+    if result.exit_code == 2 {
+      expect result.stdout == "" and ends.has("\r")
+    } else {
+      expect result == CommandResult { exit_code: 1, stdout }
+    }
+  })
+}
