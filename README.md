@@ -47,8 +47,8 @@ if it can't use the listing or the options, and 3 if its output was lost.
 
 ## The listing
 
-A word that begins with `#` starts a comment. A shot's own line comes before its other lines, which
-may be in any order.
+Lines end with LF or CR LF, and a word that begins with `#` starts a comment. A shot's own line comes
+before its other lines, which may be in any order.
 
 | Line | |
 |-|-|

@@ -20,6 +20,7 @@ pub type Listing { pub readonly shots: Map<Text, Shot> }
 
 pub table Problem | message: Str {
   not_text        | "the line isn't plain UTF-8 text"
+  lone_return     | "a line must end with LF or CR LF, and not with CR alone"
   unknown_line    | "a line must begin with shot, cut, hold or frame"
   bad_shot        | "expected: shot NAME FIRST-LAST [version N] [since TIME]"
   bad_cut         | "expected: cut SHOT FRAME"
@@ -54,6 +55,8 @@ pub fn Listing.add_line(edit self, line: [u8]) {
   }
 
   text = line.utf8() else fail Problem.not_text
+  if text.trim().has('\r') { fail Problem.lone_return }  // A comment would hide what follows.
+
   var words = List<Str>()
   for word in text.words() {
     invariant words + _rest.remaining() == line.word_list()

@@ -62,6 +62,7 @@ fn Model.has(self, shot: Str, frames: Str) -> Bool {
 }
 
 fn Model.accepts(edit self, line: [u8]) -> Bool {
+  if line.trim().has('\r') { return false }
   all = (line.utf8() else return false).words().list()
   words = all[..all.find_where(word => word.starts_with("#")) else all.size]
   if words.any(word => word.has_controls()) { return false }
