@@ -20,6 +20,10 @@ test "a clip that's all black has to be declared as a hold" {
   expect faults_in("90 0 90", holds: holds) == [(2, :black_frame)]
 }
 
+test "a fade of the scene's light may end in black, though its last step is the largest" {
+  expect faults_in("140 129 116 102 85 62 0 0 0 0 0 0 0 0") == []
+}
+
 test "only the repeats of a frozen picture are faults, and not those in a hold" {
   expect faults_in("10 20 30 30 30 60 70") == [(4, :frozen(3)), (5, :frozen(3))]
   expect faults_in("10 20 30 30 30 60 70", holds: [Span { first: 3, last: 4 }]) == [(5, :frozen(3))]
