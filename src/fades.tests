@@ -38,3 +38,10 @@ fn Fade.place(self, number: Int) -> Int {
 test "a fade is no fault, whatever its curve" (fade: Fade) {
   expect faults_in(fade.frames()) == Map()
 }
+
+test "a fade may come straight back up from one black frame" (fade: Fade) {
+  down = Fade { ..fade, is_up: false }.frames()
+  var frames = down[..fade.lit + 1] + down[..fade.lit].reversed()
+  for number, edit frame in frames { frame.number = number }
+  expect faults_in(frames) == Map()
+}

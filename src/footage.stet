@@ -73,6 +73,7 @@ pub data Trend { sign: Int, rate: Int }
 
 pub type Footage {
   pub readonly pictures: List<Picture>,
+  pub readonly totals: List<Int>,  // Each picture's tiles, added up.
   pub readonly thresholds: Thresholds,
   steps: List<Step> = [],  // Motion is measured on these. They pass over blips and bursts.
   far_rates: Map<Course, List<Int>> = Map(),  // `rates_along` the courses next to a long step.
@@ -98,7 +99,8 @@ pub fn Footage.new(frames: [Frame], thresholds: Thresholds) -> Footage {
     from = to
   }
 
-  var footage = Footage { pictures, thresholds, steps }
+  totals = pictures.map(picture => picture.grid.tiles.sum(value => Int(value)))
+  var footage = Footage { pictures, totals, thresholds, steps }
   footage.chart_far_courses()
   footage
 }
@@ -215,12 +217,41 @@ pub fn Footage.change(self, from: Int, to: Int, tile: Int) -> Int {
 // Whether a tile keeps getting brighter on the way out from a picture where it's black, by the lit
 // one next to that. One step could be chance, so this looks at two if the footage has them.
 pub fn Footage.is_fading(self, black: Int, lit: Int, tile: Int) -> Bool {
+  if @ends_fade(black, lit) { return true }
+
   next = lit + (lit - black)
   beyond = next + (lit - black)
   rate = @change(black, lit, tile) / @gap(lit, black)
   @has(next)
     and 2 * @change(lit, next, tile) >= rate
     and (not @has(beyond) or 4 * @change(next, beyond, tile) >= rate)
+}
+
+// Whether the step to a much darker picture, from the one next to it, ends an even fade of the
+// scene's light. Brightness goes with about the light's square root, so that step is the largest.
+fn Footage.ends_fade(self, dark: Int, lit: Int) -> Bool {
+  next = lit + (lit - dark)
+  beyond = next + (lit - dark)
+  if not @has(beyond) or 2 * @totals[dark] >= @totals[lit] { return false }
+
+  rate = @light_rate(lit, next)
+  @light_rate(dark, lit) <= 1.25 * rate
+    and @light_rate(next, beyond) >= 0.5 * rate
+    and @is_dimmer_all_over(dark, lit, times: 2)
+    and @is_dimmer_all_over(lit, next, times: 1)
+}
+
+fn Footage.light_rate(self, from: Int, to: Int) -> F64 {
+  (F64(@totals[to]).powi(2) - F64(@totals[from]).powi(2)) / F64(@gap(from, to))
+}
+
+// This allows for as much noise as black does.
+fn Footage.is_dimmer_all_over(self, index: Int, other: Int, times: Int) -> Bool {
+  for tile, value in @pictures[index].grid.tiles {
+    if times * (Int(value) - Int(@thresholds.black)) > @value(other, tile) { return false }
+  }
+
+  true
 }
 
 // The frames from the end of the earlier picture to the start of the later, which is 1 if none
@@ -248,7 +279,9 @@ pub fn Footage.is_sudden(self, one: Int, other: Int, tile: Int) -> Bool {
   excess = change.abs() - @leeway(from, to)
   if excess <= 0 { return false }
   trend = Trend { sign: change.sign(), rate: excess.ceil_div(speed_up * @gap(from, to)) }
-  not (@has_motion(from, to, tile, trend) or @is_retraced(from, to, tile, trend))
+  not (@has_motion(from, to, tile, trend)
+    or @is_retraced(from, to, tile, trend)
+    or (to == from + 1 and (@ends_fade(from, to) or @ends_fade(to, from))))
 }
 
 // Next to a turn, there may be too few steps to show steady motion. It's enough that the change is

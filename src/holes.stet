@@ -48,7 +48,7 @@ fn leaves_unseen(footage: Footage, black: Spot) -> Bool {
 // Leaves out the tiles whose light has only moved, since the picture is as bright as the sound ones
 // around it. Those may all have holes too, so it's also compared with the brightest.
 fn with_light_lost(footage: Footage, spots: [Spot], is_faulty: [Bool]) -> List<Spot> {
-  totals = total_light(footage)
+  totals = footage.totals
   sound =
     List.filled_by(totals.size, index => if is_faulty[index] { none } else { some(totals[index]) })
   highest = sound.filter_map(total => total).max() else return copy spots
@@ -63,7 +63,7 @@ fn with_light_lost(footage: Footage, spots: [Spot], is_faulty: [Bool]) -> List<S
 // Returns the tiles that may be holes, though the grid can't tell, as at an object's edge or at an
 // end of the footage.
 pub fn find_possible(footage: Footage) -> List<Spot> {
-  totals = total_light(footage)
+  totals = footage.totals
   var found = List<Spot>()
   for index, total in totals {
     // A hole leaves its picture darker than those around it, by more than they differ. That isn't
@@ -111,10 +111,6 @@ fn black_spots(footage: Footage, index: Int, test: fn(Spot) -> Bool) -> List<Spo
   }
 
   found
-}
-
-fn total_light(footage: Footage) -> List<Int> {
-  footage.pictures.map(picture => picture.grid.tiles.sum(value => Int(value)))
 }
 
 // Whether a black tile is clearly brighter in the next picture if `way` is 1, or else the one
