@@ -85,6 +85,10 @@ test "a flash over black is redone alone, and a tile that's dropped next to it i
     == [(3, :flicker(2)), (4, :black_tile(5))]
 }
 
+test "a flash in the black after a fade is redone alone" {
+  expect faults_in("120 90 60 30 0 0 0 70 0 0 0 0 0 0") == [(8, :flicker(0))]
+}
+
 test "a good frame between two that have lost most of their tiles is no flash" {
   expect faults_in("80,80,80 0,0,80 0,0,81 80,80,82 0,0,83 0,0,84 80,80,85").map(fault => fault.0)
     == [2, 3, 5, 6]
