@@ -45,3 +45,25 @@ test "a fade may come straight back up from one black frame" (fade: Fade) {
   for number, edit frame in frames { frame.number = number }
   expect faults_in(frames) == Map()
 }
+
+type Glare = Int where 20 <= it <= 255
+
+test "a flash among black frames that are meant is redone alone" (
+  fade: Fade,
+  start: Percent,
+  glare: Glare,
+  only_tile: Percent?,
+) {
+  var frames = fade.frames()
+  wait = 2 + start % (fade.black - 2)  // A single black frame before it could be the fault instead.
+  number = fade.place(fade.lit + wait)
+  for tile, edit value in frames[number].grid.tiles {
+    if tile == (only_tile else tile) % 20 { value = u8(glare) }
+  }
+
+  faults = faults_in(frames)
+  expect faults.keys().filter(other => other != number) == []
+
+  // A faint flash can pass for motion near the fade, or for the end of a freeze in the last frame.
+  if 3 < wait < fade.black - 1 { expect faults.get(number) is some(:flicker(_)) }
+}
