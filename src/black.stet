@@ -5,6 +5,9 @@ import ./footage { Footage, Spot }
 
 const limb_width = 3  // A gap that opens between two limbs is within this many tiles of the ground.
 
+// A lit picture that stands for more frames is trusted over the black beside it.
+const longest_flash = 3
+
 // Pictures in a row that are all black or all lit. `end` isn't included.
 data Run { start: Int, end: Int, is_black: Bool }
 
@@ -40,6 +43,25 @@ pub fn find_frames(footage: Footage) -> List<Int> {
   for run in runs_of(count, index => footage.is_black(index)) {
     if run.is_black and run.sides(count).all(side => picture_drops_out(footage, side)) {
       for index in run.start..run.end { found.push(index) }
+    }
+  }
+
+  found
+}
+
+// Finds the brief pictures that stand out from a black one, and from any other that's next to them.
+// Returns the brightest tile of each, by the picture's index.
+pub fn find_flashes(footage: Footage) -> Map<Int, Int> {
+  var found = Map<Int, Int>()
+  for index, picture in footage.pictures {
+    if footage.is_black(index) or picture.numbers.size > longest_flash { continue }
+    beside = footage.beside(index)
+    if not beside.any(other => footage.is_black(other)) { continue }
+
+    grids = beside.map(other => footage.pictures[other].grid)
+    apart = grids[0].distance(grids[grids.size - 1])
+    if grids.all(grid => picture.grid.distance(grid) > 2 * apart) {
+      found[index] = picture.grid.tiles.find_max_by(value => value) else panic("a grid has tiles")
     }
   }
 

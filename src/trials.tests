@@ -95,7 +95,7 @@ test score {
   :drive, :nothing                   => (0, 0, 0)
   :drive, :hole                      => (78, 0, 0)
   :drive, :dropout                   => (121, 97, 16)
-  :drive, :flash                     => (100, 0, 76)
+  :drive, :flash                     => (100, 0, 47)
   :drive, :freeze                    => (85, 15, 0)
   :drive, :long_freeze               => (334, 83, 0)
   :drive, :hole_after_freeze         => (154, 10, 0)
