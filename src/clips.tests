@@ -13,6 +13,14 @@ test "a cut to a dark picture is a fault only until it's declared" {
   expect faults_in("80,90 80,90 80,0 80,0", cuts: [4]) == [(3, :black_tile(1))]
 }
 
+test "black frames are redone if one of their edges is abrupt, whatever is on the other" {
+  crossing = "0,0,99,99,0,0,0,0,0,0 0,0,50,99,50,0,0,0,0,0 0,0,0,99,99,0,0,0,0,0 "
+  onward = "0,0,0,0,0,0,99,99,0,0 0,0,0,0,0,0,50,99,50,0 0,0,0,0,0,0,0,99,99,0"
+  expect faults_in(crossing + "0,0,0,0,0,0,0,0,0,0 ".repeat(5) + onward).map(fault => fault.0)
+    == [4, 5, 6, 7, 8]
+  expect faults_in("25 26 0 0 0 " + "_ ".repeat(30) + "25 26").map(fault => fault.0) == [3, 4, 5]
+}
+
 test "a clip that's all black has to be declared as a hold" {
   holds = [Span { first: 1, last: 3 }]
   expect faults_in("90 0 0", cuts: [2]) == [(2, :black_frame), (3, :black_frame)]
