@@ -1,0 +1,54 @@
+// Blacks out whole frames of things that move over black, and of a dim set.
+import random
+import ./faults { Fault }
+import ./footage { Frame }
+import ./grids { Grid }
+import ./scenes { Percent, Swing, Walk, faults_in }
+
+type Subject = walk(Walk) | swing(Swing) | dim_set(seed: u64)
+
+fn Subject.frames(self) -> List<Frame> {
+  match self {
+    :walk(walk) => walk.frames()
+    :swing(swing) => swing.frames(turn: 11, count: 24)
+    :dim_set(seed) => {
+      var rng = random.new(seed)
+      List.filled_by(24, number => {
+        tiles = List.filled_by(20, _ => u8(rng.between(25, 27)))
+        Frame { number, grid: Grid { width: 5, tiles } }
+      })
+    }
+  }
+}
+
+type Length = Int where 1 <= it <= 12
+type Gap = Int where 0 <= it <= 200
+
+// Some frames in a row are spoiled, and there may be missing ones just before or after them.
+data Outage { start: Percent, length: Length, missing: Gap, is_missing_first: Bool }
+
+// Returns the frames, and the numbers of those that are spoiled.
+fn Outage.spoil(self, take frames: List<Frame>, spoil: fn(edit Grid)) -> (List<Frame>, List<Int>) {
+  first = 1 + @start % (frames.size - 1 - @length)
+  for edit frame in frames[first + if @is_missing_first { 0 } else { @length }..] {
+    frame.number += @missing
+  }
+
+  for edit frame in frames[first..first + @length] { spoil(edit frame.grid) }
+  numbers = frames[first..first + @length].map(frame => Int(frame.number))
+  (frames, numbers)
+}
+
+fn black_out(edit grid: Grid) { grid.tiles = grid.tiles.map(_ => u8(0)) }
+
+// The other frames are judged just as if the black ones were missing.
+fn expect_blackout(frames: [Frame], black: [Int]) {
+  var expected = faults_in(frames.filter(frame => not black.has(frame.number)))
+  for number in black { expected[number] = Fault.black_frame }
+  expect faults_in(frames) == expected
+}
+
+test "black frames are redone, however the clip goes on" (subject: Subject, outage: Outage) {
+  (frames, black) = outage.spoil(subject.frames(), black_out)
+  expect_blackout(frames, black)
+}
