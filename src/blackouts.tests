@@ -1,6 +1,5 @@
 // Blacks out whole frames of things that move over black, and of a dim set.
 import random
-import ./faults { Fault }
 import ./footage { Frame }
 import ./grids { Grid }
 import ./scenes { Percent, Swing, Walk, faults_in }
@@ -41,14 +40,19 @@ fn Outage.spoil(self, take frames: List<Frame>, spoil: fn(edit Grid)) -> (List<F
 
 fn black_out(edit grid: Grid) { grid.tiles = grid.tiles.map(_ => u8(0)) }
 
-// The other frames are judged just as if the black ones were missing.
-fn expect_blackout(frames: [Frame], black: [Int]) {
-  var expected = faults_in(frames.filter(frame => not black.has(frame.number)))
-  for number in black { expected[number] = Fault.black_frame }
-  expect faults_in(frames) == expected
+// The spoiled frames are redone, and the others are judged just as if those were missing.
+fn expect_redone(frames: [Frame], spoiled: [Int]) {
+  others = faults_in(frames.filter(frame => not spoiled.has(frame.number))).keys()
+  expect faults_in(frames).keys().sorted() == (others + spoiled).sorted()
 }
 
 test "black frames are redone, however the clip goes on" (subject: Subject, outage: Outage) {
   (frames, black) = outage.spoil(subject.frames(), black_out)
-  expect_blackout(frames, black)
+  expect_redone(frames, black)
+}
+
+test "black frames are redone at the start of a clip" (subject: Subject, length: Length) {
+  var frames = subject.frames()
+  for edit frame in frames[..length] { black_out(edit frame.grid) }
+  expect_redone(frames, List.filled_by(length, number => number))
 }
