@@ -14,6 +14,11 @@ data Run { start: Int, end: Int, is_black: Bool }
 // One side of a black run: its outermost picture, and the lit one next to that.
 data Side { black: Int, lit: Int }
 
+// How many frames are missing between the two.
+fn Side.missing(self, footage: Footage) -> Int {
+  footage.pictures[max(@black, @lit)].first() - footage.pictures[min(@black, @lit)].last() - 1
+}
+
 fn runs_of(count: Int, is_black: fn(Int) -> Bool) -> List<Run> {
   var runs = List<Run>()
   for index in 0..count {
@@ -35,13 +40,23 @@ fn Run.sides(self, count: Int) -> List<Side> {
   sides
 }
 
-// Returns the indexes of the pictures that are black all over, and that no fade or exit explains.
-// Footage that's black from end to end has neither.
-pub fn find_frames(footage: Footage) -> List<Int> {
-  count = footage.pictures.size
+// What a run of black pictures is. It's unclear if only missing frames excuse it.
+type Blackout = meant | unclear | faulty
+
+// One abrupt edge is enough if it's seen. Missing frames could hide a fade, so one next to them
+// isn't. Footage that's black from end to end has no fade or exit to explain it.
+fn judge(footage: Footage, run: Run) -> Blackout {
+  sides = run.sides(footage.pictures.size)
+  abrupt = sides.filter(side => picture_drops_out(footage, side))
+  if abrupt.size == sides.size or abrupt.any(side => side.missing(footage) == 0) { return :faulty }
+  if sides.any(side => side.missing(footage) == 0) { :meant } else { :unclear }
+}
+
+// The indexes of the pictures that are black all over, in runs of this kind.
+fn blackouts(footage: Footage, kind: Blackout) -> List<Int> {
   var found = List<Int>()
-  for run in runs_of(count, index => footage.is_black(index)) {
-    if run.is_black and run.sides(count).all(side => picture_drops_out(footage, side)) {
+  for run in runs_of(footage.pictures.size, index => footage.is_black(index)) {
+    if run.is_black and judge(footage, run) == kind {
       for index in run.start..run.end { found.push(index) }
     }
   }
@@ -49,23 +64,45 @@ pub fn find_frames(footage: Footage) -> List<Int> {
   found
 }
 
-// Finds the brief pictures that stand out from a black one, and from any other that's next to them.
-// Returns the brightest tile of each, by the picture's index.
+// Returns the indexes of the pictures that are black all over, and that no fade or exit explains.
+pub fn find_frames(footage: Footage) -> List<Int> { blackouts(footage, :faulty) }
+
+// Black that's meant seems to drop out on both sides of a flash. This finds the flashes that are
+// all that's wrong with it, and returns the brightest tile of each, by the picture's index.
 pub fn find_flashes(footage: Footage) -> Map<Int, Int> {
   var found = Map<Int, Int>()
-  for index, picture in footage.pictures {
-    if footage.is_black(index) or picture.numbers.size > longest_flash { continue }
-    beside = footage.beside(index)
-    if not beside.any(other => footage.is_black(other)) { continue }
+  indexes = List.filled_by(footage.pictures.size, index => index)
+  flashes = indexes.filter(index => stands_out(footage, index))
+  if flashes.is_empty() { return found }
 
-    grids = beside.map(other => footage.pictures[other].grid)
-    apart = grids[0].distance(grids[grids.size - 1])
-    if grids.all(grid => picture.grid.distance(grid) > 2 * apart) {
+  var pictures = copy footage.pictures
+  for index in flashes {
+    for edit value in pictures[index].grid.tiles { value = 0 }
+  }
+
+  dark = Footage(pictures.flat_map(picture => picture.frames()), footage.thresholds)
+  meant = Set.of(blackouts(dark, :meant).flat_map(index => dark.pictures[index].numbers))
+  blamed = Set.of(find_frames(footage))
+  for index in flashes {
+    picture = footage.pictures[index]
+    if meant.has(picture.numbers[0]) and footage.beside(index).any(other => blamed.has(other)) {
       found[index] = picture.grid.tiles.find_max_by(value => value) else panic("a grid has tiles")
     }
   }
 
   found
+}
+
+// Whether a picture is brief, and stands out from a black one and any other that's next to it.
+fn stands_out(footage: Footage, index: Int) -> Bool {
+  picture = footage.pictures[index]
+  if footage.is_black(index) or picture.numbers.size > longest_flash { return false }
+  beside = footage.beside(index)
+  if not beside.any(other => footage.is_black(other)) { return false }
+
+  grids = beside.map(other => footage.pictures[other].grid)
+  apart = grids[0].distance(grids[grids.size - 1])
+  grids.all(grid => picture.grid.distance(grid) > 2 * apart)
 }
 
 // Returns the first tile that's wrongly black in each picture that has one, by the picture's index.

@@ -81,11 +81,14 @@ fn Findings.include(edit self, clip: [Frame], take found: Findings) {
 }
 
 fn inspect_clip(clip: [Frame], holds: [Span], thresholds: Thresholds) -> Findings {
-  var footage = Footage(clip, thresholds)
-  var findings = black_frames(allowing_for_freezes(footage, holds))
-  is_all_black = findings.faults.size == clip.size
-  if is_all_black and clip.all(frame => is_held(holds, frame.number)) { return Findings {} }
-  findings.blame_flashes(footage)
+  var footage = Footage(clip, thresholds), findings = Findings {}
+  for index, tile in black.find_flashes(footage) { findings.add(footage, index, :flicker(tile)) }
+  if not findings.is_empty() { footage = findings.passed(footage) }
+
+  black_frames = black.find_frames(allowing_for_freezes(footage, holds))
+  is_all_black = black_frames.size == footage.pictures.size
+  if is_all_black and clip.all(frame => is_held(holds, frame.number)) { return findings }
+  for index in black_frames { findings.add(footage, index, :black_frame) }
 
   footage = findings.passed(footage)
   var others = compare(footage, holds)
@@ -105,30 +108,6 @@ fn inspect_clip(clip: [Frame], holds: [Span], thresholds: Thresholds) -> Finding
   for number, fault in others.faults { findings.faults[number] = fault }
   findings.doubts = others.doubts
   findings
-}
-
-fn black_frames(footage: Footage) -> Findings {
-  var findings = Findings {}
-  for index in black.find_frames(footage) { findings.add(footage, index, :black_frame) }
-  findings
-}
-
-// Black that's meant seems to drop out on both sides of a flash. If it passes with the flash left
-// out, the flash is the fault instead.
-fn Findings.blame_flashes(edit self, footage: Footage) {
-  tiles = black.find_flashes(footage)
-  if tiles.is_empty() { return }
-
-  var flashes = Findings {}
-  for index, tile in tiles { flashes.add(footage, index, :flicker(tile)) }
-  again = black_frames(flashes.passed(footage))
-  (was_blamed, is_blamed) = (black_frames(footage).blames(footage), again.blames(footage))
-  @faults.retain((number, _) => again.faults.has(number))
-  for index, tile in tiles {
-    if footage.beside(index).any(other => was_blamed[other] and not is_blamed[other]) {
-      @add(footage, index, :flicker(tile))
-    }
-  }
 }
 
 // Each stage sees only the frames that have passed so far, so a fault isn't held against the frames

@@ -246,7 +246,7 @@ fn Footage.light_rate(self, from: Int, to: Int) -> F64 {
 }
 
 // This allows for as much noise as black does.
-fn Footage.is_dimmer_all_over(self, index: Int, other: Int, times: Int) -> Bool {
+pub fn Footage.is_dimmer_all_over(self, index: Int, other: Int, times: Int) -> Bool {
   for tile, value in @pictures[index].grid.tiles {
     if times * (Int(value) - Int(@thresholds.black)) > @value(other, tile) { return false }
   }

@@ -44,9 +44,43 @@ fn turns_back(footage: Footage, index: Int) -> Bool {
 // How many of a picture's repeats may hide motion. Even a natural picture may end in a few frozen
 // frames if motion follows it, as when they hide something's way in or out.
 pub fn hidden_frames(footage: Footage, index: Int, repeats: Int) -> Int {
+  // Black frames mustn't pass for the end of a freeze that hid a whole exit.
+  if footage.has(index + 1)
+      and footage.is_black(index + 1)
+      and not (is_gaining(footage, index, -1) or is_by_one_edge(footage, index, repeats + 1)) {
+    return 0
+  }
+
   if judge(footage, index) != :natural { return repeats }
   (_, some(after)) = footage.neighbors(index) else return 0
-  if activity(footage, index, after) == :still { 0 } else { min(repeats, shortest_rest - 1) }
+  if activity(footage, index, after) == :still { return 0 }
+
+  // Nor for a freeze that hid a whole entrance.
+  if footage.is_black(index) and not is_gaining(footage, after, 1) {
+    return if is_by_one_edge(footage, after, 2) { 1 } else { 0 }
+  }
+
+  min(repeats, shortest_rest - 1)
+}
+
+// Whether a step only adds light, and fast enough to have begun from black during a freeze. It's
+// the step to the next picture if `way` is 1, or back to the one before if it's -1.
+fn is_gaining(footage: Footage, index: Int, way: Int) -> Bool {
+  brighter = footage.totals.get(index + way) else return false
+  2 * shortest_rest * (brighter - footage.totals[index]) >= footage.totals[index]
+    and footage.is_dimmer_all_over(index, index + way, times: 1)
+}
+
+// Whether all that's lit could cross the same edge in this many frames.
+fn is_by_one_edge(footage: Footage, index: Int, frames: Int) -> Bool {
+  grid = footage.pictures[index].grid
+  lit = List
+    .filled_by(grid.tiles.size, tile => tile)
+    .filter(tile => not footage.is_black_at(index, tile))
+  reach = footage.thresholds.speed * frames
+  [(-reach, 0), (reach, 0), (0, -reach), (0, reach)].any(
+    offset => lit.all(tile => grid.moved(tile, offset) is none)
+  )
 }
 
 // Motion in a few tiles at the edge is set apart, since the scene may well be still before

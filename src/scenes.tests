@@ -162,7 +162,16 @@ pub fn frozen(take frames: List<Frame>, first: Int, length: Int) -> List<Frame> 
 
 type Freeze = Int where 1 <= it <= 8  // A longer one could hide a fast car's whole visit.
 
-// If a freeze runs on from a rest, there's no telling which of the repeats are good.
+fn has_whole_car(frame: Frame, drive: Drive) -> Bool {
+  row = frame.grid.tiles[columns..2 * columns]
+  row.max() == u8(drive.stage.paint)
+    and [row[0], row[columns - 1]].all(value => value < drive.stage.paint)
+}
+
+fn is_all_black(frame: Frame) -> Bool { frame.grid.tiles.all(value => value <= 4) }
+
+// If a freeze runs on from a rest, there's no telling which of the repeats are good. One that keeps
+// the picture black until the whole car is in view can't be told from black frames.
 test "wherever a car freezes, on any ground, only repeats of that picture are redone" (
   drive: Drive,
   is_gray: Bool,
@@ -172,7 +181,11 @@ test "wherever a car freezes, on any ground, only repeats of that picture are re
   clean = drive.frames(ground: if is_gray { 30 } else { 0 })
   first = 1 + start % (clean.size - length)
   frames = frozen(clean, first, length)
+  hides_entrance = length > 1
+    and is_all_black(frames[first])
+    and clean[..min(first + length + 2, clean.size)].any(frame => has_whole_car(frame, drive))
   for number, fault in faults_in(frames) {
+    if hides_entrance and fault == :black_frame and is_all_black(frames[number]) { continue }
     expect fault is :frozen(_) and frames[number].grid == frames[first].grid
   }
 }

@@ -97,7 +97,7 @@ test score {
   :drive, :dropout                   => (121, 97, 16)
   :drive, :flash                     => (100, 0, 47)
   :drive, :freeze                    => (85, 15, 0)
-  :drive, :long_freeze               => (334, 83, 0)
+  :drive, :long_freeze               => (334, 60, 29)
   :drive, :hole_after_freeze         => (154, 10, 0)
   :drive, :dropout_after_freeze      => (209, 104, 15)
   :gray_drive, :nothing              => (0, 0, 0)
