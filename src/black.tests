@@ -37,6 +37,10 @@ test "black tiles are found in runs, and beside a tile that's always black" {
   expect black_tiles("80,12 80,0 80,12") == []
 }
 
+test "a black tile is found though a long gap follows it" {
+  expect black_tiles("80,25 81,25 80,0 81,0 " + "_ ".repeat(20) + "80,25 81,25") == [3, 4]
+}
+
 test "a black object may move, but a pan doesn't hide a black tile" {
   expect black_tiles("0,99,99,99 99,0,99,99 99,99,0,99 99,99,99,0 99,99,99,99") == []
   expect black_tiles("""
