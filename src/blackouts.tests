@@ -56,3 +56,13 @@ test "black frames are redone at the start of a clip" (subject: Subject, length:
   for edit frame in frames[..length] { black_out(edit frame.grid) }
   expect_redone(frames, List.filled_by(length, number => number))
 }
+
+test "a dropped tile in a dim set is redone, however many frames are missing next to it" (
+  seed: u64,
+  outage: Outage,
+  tile: Percent,
+) {
+  (frames, spoiled) =
+    outage.spoil(Subject.dim_set(seed).frames(), (edit grid) => grid.tiles[tile % 20] = 0)
+  expect_redone(frames, spoiled)
+}
