@@ -8,6 +8,8 @@ const limb_width = 3  // A gap that opens between two limbs is within this many 
 // A lit picture that stands for more frames is trusted over the black beside it.
 const longest_flash = 3
 
+const long_gap = 3  // Across this many missing frames, even noise can pass for a fade to black.
+
 // Pictures in a row that are all black or all lit. `end` isn't included.
 data Run { start: Int, end: Int, is_black: Bool }
 
@@ -125,7 +127,7 @@ pub fn find_tiles(footage: Footage) -> Map<Int, Int> {
         [at - 1, at + 1].filter_map(beside => runs.get(beside).map(lit => length(footage, lit)))
       if black_frames <= odds * lit_frames
           and lit_beside.any(lit => length(footage, run) <= odds * lit)
-          and run.sides(count).all(side => tile_drops_out(footage, run, side, tile))
+          and telling_sides(footage, run).all(side => tile_drops_out(footage, run, side, tile))
           and not is_slow_bar(footage, run, tile) {
         for index in run.start..run.end { _ = found.get_or_insert(index, tile) }
       }
@@ -133,6 +135,13 @@ pub fn find_tiles(footage: Footage) -> Map<Int, Int> {
   }
 
   found
+}
+
+// A side that's across a long gap doesn't show how the black began or ended, so the other decides.
+fn telling_sides(footage: Footage, run: Run) -> List<Side> {
+  sides = run.sides(footage.pictures.size)
+  seen = sides.filter(side => side.missing(footage) < long_gap)
+  if seen.is_empty() { sides } else { seen }
 }
 
 fn length(footage: Footage, run: Run) -> Int { footage.frame_count(run.start, run.end) }

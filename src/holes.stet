@@ -74,6 +74,7 @@ pub fn find_possible(footage: Footage) -> List<Spot> {
 
     // If every edge could have moved as it did, the hole may be at any of them.
     edges = black_spots(footage, index, black => [-1, 1].any(way => drops(footage, black, way)))
+    if not edges.any(black => is_beside_light(footage, black)) { continue }
     abrupt = edges.filter(
       black => [-1, 1].any(
         way => drops(footage, black, way) and not darkness.lifts(footage, black, way)
@@ -83,6 +84,11 @@ pub fn find_possible(footage: Footage) -> List<Spot> {
   }
 
   found
+}
+
+// In a dim set, noise alone can make one frame of a run of black tiles much darker than the next.
+fn is_beside_light(footage: Footage, black: Spot) -> Bool {
+  footage.beside(black.index).any(index => footage.value(index, black.tile) >= lit)
 }
 
 // Fills each hole from the pictures next to it. Inside an object that's the brighter of the two,
