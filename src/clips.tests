@@ -55,6 +55,14 @@ test "a fault right after a freeze is still found" {
     == [(3, :frozen(2)), (4, :black_tile(4))]
 }
 
+test "a tile that stays black is found close to a moving thing's edge" {
+  sketch = """
+    100,100,100,100,0,0,0,0 50,100,100,100,50,0,0,0 0,100,100,100,100,0,0,0 0,50,100,100,100,50,0,0
+    0,0,100,100,0,100,0,0 0,0,50,100,0,100,50,0 0,0,0,100,0,100,100,0 0,0,0,50,100,100,100,50
+    """
+  expect faults_in(sketch) == [(5, :black_tile(4)), (6, :black_tile(4)), (7, :black_tile(4))]
+}
+
 test "a long rest doesn't excuse a dropped tile" {
   expect faults_in("25,30 ".repeat(40) + "25,0 25,0")
     == [(41, :black_tile(1)), (42, :black_tile(1))]
