@@ -25,11 +25,11 @@ table shade(ground: Ground, tile: Int) -> Int {
 data Crossing { ground: Ground, breadth: Breadth, speed: Quarters, is_down: Bool, is_back: Bool }
 
 // `shape` has the thing's tiles from back to front, and none where the ground shows through.
-fn Crossing.frames(self, shape: [Int?]) -> List<Frame> {
-  extent = shape.size + (frame_count * @speed).ceil_div(4) + 2
+fn Crossing.frames(self, shape: [Int?], count: Int = frame_count) -> List<Frame> {
+  extent = shape.size + (count * @speed).ceil_div(4) + 2
   width = if @is_down { @breadth + 2 } else { extent }
-  List.filled_by(frame_count, number => {
-    start = 4 + @speed * if @is_back { frame_count - 1 - number } else { number }
+  List.filled_by(count, number => {
+    start = 4 + @speed * if @is_back { count - 1 - number } else { number }
     tiles = List.filled_by(extent * (@breadth + 2), tile => {
       (along, lane) = if @is_down {
         (tile / width, tile % width)
@@ -131,4 +131,30 @@ test "wherever a hole is in an object, no other frame is blamed" {
       expect faults_in(frames).keys().filter(faulty => faulty != number) == []
     }
   }
+}
+
+type Dropout = Int where 2 <= it <= 5
+
+// The ground is plain. Over a textured one the picture's total light wavers, and some of these
+// pass.
+test "a tile of a moving object that stays black is redone, as if its frames were missing" (
+  crossing: Crossing,
+  is_gray: Bool,
+  length: Length,
+  paint: Lit,
+  dropout: Dropout,
+  choices: (u8, u16),
+) {
+  ground = if is_gray { Ground.gray } else { Ground.black }
+  var frames = Crossing { ..crossing, ground }.frames(box(length, paint), count: 14)
+  first = 1 + Int(choices.0) % (frames.size - 1 - dropout)
+  tiles = lit_tiles(frames[first - 1..=first + dropout])
+  if tiles.is_empty() { return }
+  for edit frame in frames[first..first + dropout] {
+    frame.grid.tiles[tiles[Int(choices.1) % tiles.size]] = 0
+  }
+
+  others = faults_in(frames[..first] + frames[first + dropout..]).keys()
+  expect faults_in(frames).keys().sorted()
+    == (others + List.filled_by(dropout, at => first + at)).sorted()
 }
