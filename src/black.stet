@@ -2,6 +2,7 @@
 // at each whole run of black, however long, and asks how the picture got into it and out of it.
 import ./darkness
 import ./footage { Footage, Spot }
+import ./meters { Area, Meter }
 
 const limb_width = 3  // A gap that opens between two limbs is within this many tiles of the ground.
 
@@ -107,8 +108,32 @@ fn stands_out(footage: Footage, index: Int) -> Bool {
   grids.all(grid => picture.grid.distance(grid) > 2 * apart)
 }
 
-// Returns the first tile that's wrongly black in each picture that has one, by the picture's index.
+// A run of black in one tile, and the runs that are around it.
+data Patch {
+  tile: Int,
+  runs: [Run],
+  at: Int,
+  is_rare: Bool,  // The black doesn't outnumber the tile's light by much.
+}
+
+// Finds the tiles that go black and come back too abruptly for motion.
 pub fn find_tiles(footage: Footage) -> Map<Int, Int> {
+  find_patches(footage, patch => {
+    (run, tile) = (patch.runs[patch.at], patch.tile)
+    patch.is_rare
+      and telling_sides(footage, run).all(side => tile_drops_out(footage, run, side, tile))
+      and not is_slow_bar(footage, run, tile)
+  })
+}
+
+// Finds the tiles that stay black and take their light out of the picture. Motion nearby doesn't
+// excuse that.
+pub fn find_lost_tiles(footage: Footage) -> Map<Int, Int> {
+  find_patches(footage, patch => loses_light(footage, patch))
+}
+
+// Returns the first tile that's wrongly black in each picture that has one, by the picture's index.
+fn find_patches(footage: Footage, is_faulty: fn(Patch) -> Bool) -> Map<Int, Int> {
   count = footage.pictures.size
   var found = Map<Int, Int>()
   first = footage.pictures.first() else return found
@@ -125,16 +150,38 @@ pub fn find_tiles(footage: Footage) -> Map<Int, Int> {
       odds = if borders_lasting_black(footage, run, tile) { 1 } else { 3 }
       lit_beside =
         [at - 1, at + 1].filter_map(beside => runs.get(beside).map(lit => length(footage, lit)))
-      if black_frames <= odds * lit_frames
-          and lit_beside.any(lit => length(footage, run) <= odds * lit)
-          and telling_sides(footage, run).all(side => tile_drops_out(footage, run, side, tile))
-          and not is_slow_bar(footage, run, tile) {
+      is_rare = black_frames <= odds * lit_frames
+        and lit_beside.any(lit => length(footage, run) <= odds * lit)
+      if is_faulty(Patch { tile, runs, at, is_rare }) {
         for index in run.start..run.end { _ = found.get_or_insert(index, tile) }
       }
     }
   }
 
   found
+}
+
+// The run has to last two frames or more, between two where the tile is lit.
+fn loses_light(footage: Footage, patch: Patch) -> Bool {
+  Patch { tile, runs, at, is_rare } = patch
+  run = runs[at]
+  (before, after) = (run.start - 1, run.end)
+  if not (footage.has(before) and footage.has(after)) or length(footage, run) < 2 { return false }
+  light = min(footage.value(before, tile), footage.value(after, tile))
+  if light < darkness.lit { return false }
+
+  far_ends = [(runs[at - 1].start, -1), (runs[at + 1].end - 1, 1)]
+  Area.all.any(area => {
+    meter = Meter { area, tile }
+    lost = meter.dip(footage, before, after) else return false
+
+    // If the tile is mostly black, the light on both sides may be flashes, which end as abruptly.
+    is_moving_in = far_ends.any(
+      ((lit, way)) => footage.has(lit + way)
+        and 2 * (meter.read(footage, lit) - meter.read(footage, lit + way)) < lost
+    )
+    2 * lost >= light and (is_rare or is_moving_in)
+  })
 }
 
 // A side that's across a long gap doesn't show how the black began or ended, so the other decides.

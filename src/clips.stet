@@ -113,8 +113,14 @@ fn inspect_clip(clip: [Frame], holds: [Span], thresholds: Thresholds) -> Finding
 // Each stage sees only the frames that have passed so far, so a fault isn't held against the frames
 // next to it.
 fn compare(whole: Footage, holds: [Span]) -> Findings {
-  var findings = dropped_tiles(allowing_for_freezes(whole, holds), holds)
-  var footage = findings.passed(whole)
+  var findings = Findings {}
+  for index, tile in black.find_lost_tiles(whole) { findings.add(whole, index, :black_tile(tile)) }
+  var footage = if findings.is_empty() { whole } else { findings.passed(whole) }
+  for number, fault in dropped_tiles(allowing_for_freezes(footage, holds), holds).faults {
+    findings.faults[number] = fault
+  }
+
+  footage = findings.passed(whole)
   for index in 0..footage.pictures.size {
     picture = footage.pictures[index]
     repeats = unheld_repeats(picture, holds)

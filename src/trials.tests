@@ -86,34 +86,34 @@ fn score(subject: Subject, damage: Damage) -> (Int, Int, Int) {
 test score {
   :walk, :nothing                    => (0, 0, 2)
   :walk, :hole                       => (100, 1, 1)
-  :walk, :dropout                    => (335, 204, 49)
+  :walk, :dropout                    => (335, 138, 21)
   :walk, :flash                      => (100, 0, 4)
   :walk, :freeze                     => (100, 0, 1)
   :walk, :long_freeze                => (349, 0, 1)
   :walk, :hole_after_freeze          => (200, 3, 1)
-  :walk, :dropout_after_freeze       => (425, 243, 52)
+  :walk, :dropout_after_freeze       => (425, 139, 17)
   :drive, :nothing                   => (0, 0, 0)
   :drive, :hole                      => (78, 0, 0)
-  :drive, :dropout                   => (121, 97, 16)
+  :drive, :dropout                   => (121, 68, 7)
   :drive, :flash                     => (100, 0, 47)
   :drive, :freeze                    => (85, 15, 0)
   :drive, :long_freeze               => (334, 60, 29)
   :drive, :hole_after_freeze         => (154, 10, 0)
-  :drive, :dropout_after_freeze      => (209, 104, 15)
+  :drive, :dropout_after_freeze      => (209, 82, 8)
   :gray_drive, :nothing              => (0, 0, 0)
   :gray_drive, :hole                 => (78, 0, 0)
-  :gray_drive, :dropout              => (173, 50, 7)
+  :gray_drive, :dropout              => (173, 41, 5)
   :gray_drive, :flash                => (100, 0, 0)
   :gray_drive, :freeze               => (85, 14, 3)
   :gray_drive, :long_freeze          => (334, 75, 9)
   :gray_drive, :hole_after_freeze    => (164, 7, 0)
-  :gray_drive, :dropout_after_freeze => (209, 76, 18)
+  :gray_drive, :dropout_after_freeze => (209, 68, 15)
   :swing, :nothing                   => (0, 0, 11)
   :swing, :hole                      => (100, 1, 14)
-  :swing, :dropout                   => (322, 95, 46)
+  :swing, :dropout                   => (322, 0, 11)
   :swing, :flash                     => (100, 0, 13)
   :swing, :freeze                    => (95, 0, 12)
   :swing, :long_freeze               => (336, 0, 42)
   :swing, :hole_after_freeze         => (196, 18, 17)
-  :swing, :dropout_after_freeze      => (396, 216, 101)
+  :swing, :dropout_after_freeze      => (396, 47, 21)
 }
