@@ -35,6 +35,11 @@ test "motion may end by easing, by fading to black or by leaving the picture" {
   expect frozen("9,99,9,9,9 9,9,99,9,9 9,9,9,99,9 9,9,9,9,99 9,9,9,9,9 9,9,9,9,9") == []
 }
 
+test "a quick move may ease to a stop, or out of one" {
+  expect frozen("10 73 118 145 154 154 154 154") == []
+  expect frozen("154 154 154 154 145 118 73 10") == []
+}
+
 test "two equal frames are a turn if the picture slows into them, and goes back" {
   expect frozen("10 40 60 70 70 60 40 10") == []
   expect frozen("10 40 60 70 70 56 30 10") == []
