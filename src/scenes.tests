@@ -290,3 +290,35 @@ test "a freeze in a fast pan doesn't pass for a turn" (seed: u64, is_on_twos: Bo
   faults = faults_in(frames)
   for number in repeats { expect faults.get(number) == :frozen(number - 1) }
 }
+
+type Frames = Int where 8 <= it <= 30
+type Rest = Int where 4 <= it <= 20  // A shorter one is only spared if the easing is clear.
+
+// A box that rests, eases across, rests, eases on or back, and rests again. It may start and stop
+// between two frames.
+data Moves {
+  stage: Stage,
+  reach: Percent,
+  length: Frames,
+  rests: [Rest; 3],
+  phase: Percent,
+  goes_back: Bool,
+  is_gray: Bool,
+}
+
+fn Moves.frames(self) -> List<Frame> {
+  first = F64(@rests[0]) + between(0.0, 1.0, @phase)
+  second = first + F64(@length + @rests[1])
+  count = @rests[0] + @rests[1] + @rests[2] + 2 * @length + 2
+  @stage.film(if @is_gray { 30 } else { 0 }, rows: 4, count: count, (number, depth) => {
+    onward = eased((F64(number) - second) / F64(@length)) * if @goes_back { -1.0 } else { 1.0 }
+    shift = between(1.0, 3.5, @reach) * (eased((F64(number) - first) / F64(@length)) + onward)
+    (stroke(2.5 + shift, if 1.0 < depth < 3.0 { 2.5 } else { 0.0 }), Stroke {})
+  })
+}
+
+fn eased(share: F64) -> F64 { (1.0 - (tau / 2.0 * share.clamp(0.0, 1.0)).cos()) / 2.0 }
+
+test "the rests between moves that ease in and out are no fault" (moves: Moves) {
+  expect faults_in(moves.frames()) == Map()
+}
