@@ -4,6 +4,8 @@ import ./footage { Footage, Trend }
 import ./turns
 
 const clear_change = 3   // Less than this could be rounding, or the end of an easing.
+const faint_change = 20  // The step before one that rounds to nothing is at most this large.
+const longest_pause = 3
 const shortest_rest = 6  // A fade may end in a picture that stands for this many frames or more.
 
 // What a repeated picture is. In a frozen one, the first frame is sound.
@@ -17,7 +19,7 @@ pub fn judge(footage: Footage, index: Int) -> Repeat {
 
   // A fade can't go on past black.
   if length == 1 or footage.is_black(index) { return :natural }
-  if turns_back(footage, index) { return :natural }
+  if turns_back(footage, index) or is_eased_rest(footage, index) { return :natural }
   if catches_up(footage, index) { return :frozen }
 
   (before, after) = footage.neighbors(index)
@@ -30,6 +32,37 @@ pub fn judge(footage: Footage, index: Int) -> Repeat {
     some(:fading) => if length < shortest_rest { :frozen } else { :doubtful }
     some(:moving) => :frozen
   }
+}
+
+// Whether the motion eases to a stop in this picture, and out of it again, as far as the footage
+// goes. A freeze has a side that's at full speed, or jumps.
+fn is_eased_rest(footage: Footage, index: Int) -> Bool {
+  ways = [-1, 1].filter(way => footage.has(index + way))
+  not ways.is_empty() and ways.all(way => eases(footage, index, way))
+}
+
+// Under an even braking, the last step is at most a third of the one before, and that's shorter
+// than the one before it.
+fn eases(footage: Footage, index: Int, way: Int) -> Bool {
+  (some(last), some(middle)) =
+    (pace(footage, index, way), pace(footage, index + way, way)) else return false
+  first = pace(footage, index + 2 * way, way) else return false
+
+  if 2 * last < middle < first { return true }
+
+  // Rounding can swallow the last step, or blur a faint one. A brief pause gets no such allowance,
+  // since it may be a freeze at a turn.
+  picture = footage.pictures[index]
+  picture.numbers.size > longest_pause
+    and picture.grid.distance(footage.pictures[index + way].grid) <= faint_change
+    and last < first
+    and 4 * (last + middle) <= 3 * (first + (pace(footage, index + 3 * way, way) else first))
+}
+
+// How much the picture changes in each frame, on the way to the next one or the one before.
+fn pace(footage: Footage, index: Int, way: Int) -> Int? {
+  other = try footage.pictures.get(index + way)
+  footage.pictures[index].grid.total_distance(other.grid) / footage.gap(index, index + way)
 }
 
 // If frames are lost on one side of a turn, the picture that's as far off on the other side is the

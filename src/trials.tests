@@ -108,12 +108,12 @@ test score {
   :gray_drive, :long_freeze          => (334, 75, 9)
   :gray_drive, :hole_after_freeze    => (164, 7, 0)
   :gray_drive, :dropout_after_freeze => (209, 68, 15)
-  :swing, :nothing                   => (0, 0, 11)
-  :swing, :hole                      => (100, 1, 14)
-  :swing, :dropout                   => (322, 0, 11)
-  :swing, :flash                     => (100, 0, 13)
-  :swing, :freeze                    => (95, 0, 12)
-  :swing, :long_freeze               => (336, 0, 42)
-  :swing, :hole_after_freeze         => (196, 18, 17)
-  :swing, :dropout_after_freeze      => (396, 47, 21)
+  :swing, :nothing                   => (0, 0, 10)
+  :swing, :hole                      => (100, 1, 10)
+  :swing, :dropout                   => (322, 0, 6)
+  :swing, :flash                     => (100, 0, 12)
+  :swing, :freeze                    => (95, 0, 11)
+  :swing, :long_freeze               => (336, 2, 39)
+  :swing, :hole_after_freeze         => (196, 17, 14)
+  :swing, :dropout_after_freeze      => (396, 47, 16)
 }
