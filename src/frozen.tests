@@ -18,6 +18,11 @@ test "a picture that stops dead is frozen, at either end too" {
   expect frozen("99,9,9,9,9 9,99,9,9,9 9,99,9,9,9 9,9,9,99,9 9,9,9,9,99") == [2, 3]
 }
 
+test "something that moves along the picture's edge can freeze too" {
+  rows = "99,9,9,9,9,9 9,99,9,9,9,9 9,9,99,9,9,9 9,9,99,9,9,9 9,9,9,9,99,9 9,9,9,9,9,99"
+  expect frozen(rows.words().map(row => "9,9,9,9,9,9/9,9,9,9,9,9/{row}").join(" ")) == [3, 4]
+}
+
 test "slow motion is frozen if it then catches up" {
   expect frozen("10 11 12 12 12 12 12 17 18") == [3, 4, 5, 6, 7]
   expect frozen("10 10 11 11 11 12 13 13 14") == []
