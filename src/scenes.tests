@@ -322,3 +322,39 @@ fn eased(share: F64) -> F64 { (1.0 - (tau / 2.0 * share.clamp(0.0, 1.0)).cos()) 
 test "the rests between moves that ease in and out are no fault" (moves: Moves) {
   expect faults_in(moves.frames()) == Map()
 }
+
+type Lane = Int where 0 <= it <= 4
+type Hitch = Int where 1 <= it <= 7
+
+// A car that's one tile high, and in view throughout.
+fn Drive.in_lane(self, lane: Lane, ground: Int) -> List<Frame> {
+  @stage.film(ground, rows: 5, count: 12, (number, depth) => {
+    middle = 2.0 + between(0.0, 1.0, @phase) + between(0.25, 0.7, @speed) * F64(number)
+    is_in_lane = F64(lane) < depth < F64(lane + 1)
+    (stroke(middle, if is_in_lane { between(1.5, 2.5, @length) } else { 0.0 }), Stroke {})
+  })
+}
+
+test "a freeze is redone alone, in whichever row something moves" (
+  drive: Drive,
+  lane: Lane,
+  is_gray: Bool,
+  start: Percent,
+  length: Hitch,
+) {
+  clean = drive.in_lane(lane, ground: if is_gray { 30 } else { 0 })
+  first = 2 + start % (clean.size - 2 - length)
+  expect faults_in(frozen(clean, first, length))
+    == Map.of_pairs(List.filled_by(length, at => (first + at, Fault.frozen(first - 1))))
+}
+
+test "the still scene between an exit and an entrance is no fault" (
+  leaving: Drive,
+  entering: Drive,
+  is_gray: Bool,
+) {
+  ground = if is_gray { 30 } else { 0 }
+  var frames = leaving.frames(ground) + entering.frames(ground)[each(0, 3)..]
+  for number, edit frame in frames { frame.number = number }
+  expect faults_in(frames) == Map()
+}
