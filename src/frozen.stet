@@ -28,8 +28,10 @@ pub fn judge(footage: Footage, index: Int) -> Repeat {
   if after is some(to) { sides.push(activity(footage, index, to)) }
   match sides.min_by(side => Int(side)) {
     none => :doubtful
-    some(:still) | some(:at_edge) => :natural
-    some(:fading) => if length < shortest_rest { :frozen } else { :doubtful }
+    some(:still) => :natural
+    some(:at_edge) if not goes_on(footage, index) => :natural
+    some(:at_edge) if keeps_its_light(footage, index) => :frozen
+    some(:at_edge) | some(:fading) => if length < shortest_rest { :frozen } else { :doubtful }
     some(:moving) => :frozen
   }
 }
@@ -134,6 +136,43 @@ fn activity(footage: Footage, from: Int, to: Int) -> Activity {
   if changing == 0 { return :still }
   if not is_inside and 2 * changing < grid.tiles.size { return :at_edge }
   if 0 < brightening < changing { :moving } else { :fading }
+}
+
+// Whether a change on the way into a picture goes on nearby on the way out. That's so of motion
+// along an edge, but not of one thing that leaves and another that comes in.
+fn goes_on(footage: Footage, index: Int) -> Bool {
+  (some(previous), some(next)) = footage.neighbors(index) else return false
+  picture = footage.pictures[index]
+
+  // Something that only grazes a corner may slow to nothing there.
+  if picture.grid.total_distance(footage.pictures[previous].grid) <= footage.thresholds.tolerance {
+    return false
+  }
+
+  reach =
+    footage.thresholds.speed * min(footage.pictures[next].first() - picture.first(), shortest_rest)
+  for tile in 0..picture.grid.tiles.size {
+    before = footage.change(previous, index, tile)
+    if before.abs() >= clear_change
+        and picture.grid.any_near(
+          tile,
+          reach,
+          near => footage.change(index, next, near) * before.sign() >= clear_change
+            and footage.change(previous, index, near) * before.sign() >= 0,
+        ) {
+      return true
+    }
+  }
+
+  false
+}
+
+// Whether the steps on both sides only move light about, so that nothing leaves or comes in.
+fn keeps_its_light(footage: Footage, index: Int) -> Bool {
+  footage.beside(index).all(
+    other => 4 * (footage.totals[other] - footage.totals[index]).abs()
+      <= footage.pictures[index].grid.total_distance(footage.pictures[other].grid)
+  )
 }
 
 // Whether a tile that was changing, however slowly, then jumps to about where it would have been.

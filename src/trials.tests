@@ -91,29 +91,29 @@ test score {
   :walk, :freeze                     => (100, 0, 1)
   :walk, :long_freeze                => (349, 0, 1)
   :walk, :hole_after_freeze          => (200, 3, 1)
-  :walk, :dropout_after_freeze       => (425, 139, 17)
+  :walk, :dropout_after_freeze       => (425, 137, 17)
   :drive, :nothing                   => (0, 0, 0)
   :drive, :hole                      => (78, 0, 0)
   :drive, :dropout                   => (121, 68, 7)
   :drive, :flash                     => (100, 0, 47)
-  :drive, :freeze                    => (85, 15, 0)
-  :drive, :long_freeze               => (334, 60, 29)
-  :drive, :hole_after_freeze         => (154, 10, 0)
-  :drive, :dropout_after_freeze      => (209, 82, 8)
+  :drive, :freeze                    => (85, 3, 0)
+  :drive, :long_freeze               => (334, 58, 29)
+  :drive, :hole_after_freeze         => (154, 4, 0)
+  :drive, :dropout_after_freeze      => (209, 71, 8)
   :gray_drive, :nothing              => (0, 0, 0)
   :gray_drive, :hole                 => (78, 0, 0)
   :gray_drive, :dropout              => (173, 41, 5)
   :gray_drive, :flash                => (100, 0, 0)
-  :gray_drive, :freeze               => (85, 14, 3)
-  :gray_drive, :long_freeze          => (334, 75, 9)
-  :gray_drive, :hole_after_freeze    => (164, 7, 0)
-  :gray_drive, :dropout_after_freeze => (209, 68, 15)
+  :gray_drive, :freeze               => (85, 2, 3)
+  :gray_drive, :long_freeze          => (334, 73, 9)
+  :gray_drive, :hole_after_freeze    => (164, 1, 0)
+  :gray_drive, :dropout_after_freeze => (209, 48, 15)
   :swing, :nothing                   => (0, 0, 10)
   :swing, :hole                      => (100, 1, 10)
   :swing, :dropout                   => (322, 0, 6)
   :swing, :flash                     => (100, 0, 12)
   :swing, :freeze                    => (95, 0, 11)
   :swing, :long_freeze               => (336, 2, 39)
-  :swing, :hole_after_freeze         => (196, 17, 14)
-  :swing, :dropout_after_freeze      => (396, 47, 16)
+  :swing, :hole_after_freeze         => (196, 6, 15)
+  :swing, :dropout_after_freeze      => (396, 8, 21)
 }
