@@ -36,6 +36,8 @@ fn read_listing(file: cli.FileOrDash?) -> Listing {
 
   var night = Listing.new(), line_number = 0
   io.reader_or_stdin(file?.path()).each_line(line => {
+    claim any Listing.add_line(_, added) returned _ { added == line } or fails
+
     line_number += 1
     night.add_line(line)
   }) catch e {
@@ -88,6 +90,8 @@ fn review_night(night: Listing, options: Options) -> List<Review> {
 claim never uses footage.Footage.new except [clips.inspect_shot]
 
 fn run(options: Options) -> u8 {
+  claim before read_listing(file) { file == options.file }
+
   // A listing that's refused gets no report.
   claim if read_listing failed _ { result == 2 and io.printed() == "" }
 
@@ -115,6 +119,9 @@ fn run(options: Options) -> u8 {
 
 fn main() -> u8 {
   claim cli.read<Options> failed _ or any run(_) returned code { result == code }
+  claim before run(given) {
+    any cli.read<Options>(_) returned asked { given == asked }
+  }
 
   options = cli.read<Options>("badframes") catch e { return cli.report(e) }
   run(options)
