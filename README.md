@@ -35,7 +35,8 @@ Build it with `stet release -o out/badframes`. Then, with this in night.txt:
       elm  4 of 4 faulty, against 0 of 10 by the others on 1 shared shot
 
 With no file, it reads standard input. It exits with 0 if there's nothing to redo, 1 if there is, 2
-if it can't use the listing or the options, and 3 if its output was lost.
+if it can't use the listing or the options, and 3 if its output was lost, or 141 if that's because
+its reader went away.
 
 | Option | |
 |-|-|
@@ -81,6 +82,11 @@ long it stays black. A frozen frame is redone alone: the jump after it isn't hel
 frames. Exactly two equal frames are a *turn*, and pass, if the picture slows into them, and the
 frames just before and after them are more like each other than either is like the pair.
 
+A tile that stays black for two frames or more, between two where it's at 50 or more, is redone
+whatever moves around it, if the picture loses that light and its total is otherwise steady. A run
+of frames that are black all over is redone if it's seen to begin or end abruptly. A rest is no
+fault if the motion eases into it and out of it.
+
 A change counts as steady motion if a similar one carries on nearby, for three frames in a row. A
 sudden change that lasts, or a picture that may be meant to stand still, is listed under "Worth a
 look", and isn't redone.
@@ -97,7 +103,7 @@ fault.
 These limits remain for holes:
 - At an object's leading or trailing edge, where the tile is black or under 50 just before or after
   anyway, the grid may not tell, and the frame may pass. So may a black tile in a moving object in a
-  clip's first or last frame, or one that stays black for two frames or more.
+  clip's first or last frame.
 - Such a black tile can still get a good frame redone. That's mostly prevented if it lasts one frame
   and the picture's total light is otherwise steady, as it is while an object is wholly in view over
   a plain ground.
@@ -113,12 +119,21 @@ These limits remain for holes:
 
 These remain for black ground:
 - A tile that's dropped for two frames or more can pass for ground, if things move fast around it
-  and there's black within three tiles. That's likelier at the picture's edge, or just after a
-  freeze.
+  and there's black within three tiles. That takes a total light that wavers, as when legs cross,
+  something comes or goes, or the ground is textured.
 - Ground can still be redone if a limb outruns `--speed`, or if a gap opens with no other black
-  nearby, and the clip ends before it has spread.
-- Over black, a flash can get the frames on either side of it redone if it lights only some tiles,
-  or if those frames are all black, or nearly. So, rarely, can a missing frame.
+  nearby, and the clip ends before it has spread. In a pan over a set with much black in it, that
+  can be one frame in twenty.
+- Over black, a flash can get the frames on either side of it redone if it lights only some tiles
+  of a lit picture, or falls where a fade or an exit meets all-black frames. So, rarely, can a
+  missing frame.
+
+These remain for frames that are black all over:
+- Black frames that run on from black that's meant get the whole run redone. So does a freeze of two
+  frames or more that keeps the picture black until something is wholly in view.
+- A few black frames just before a fade up or an entrance can pass.
+- If missing frames hide a fade or an exit, the black after it can be redone. If enough are missing
+  on every side of some black frames, those pass until the missing ones are there.
 
 These remain for frozen frames and turns:
 - A real freeze that happens to look like a turn may pass.
@@ -126,7 +141,12 @@ These remain for frozen frames and turns:
   seen to go back.
 - If a frozen frame runs on from a turn or a rest, the good repeats of that picture can be redone
   with it. They have the same grid.
-- A freeze while something enters or leaves the picture may pass, or be only worth a look.
+- A freeze while something enters or leaves the picture may pass, or be only worth a look. So may
+  one at a clip's start or end, if all the motion is along the picture's edge.
+- A freeze passes if no tile would have changed by 3 or more in a frame, and it isn't seen to catch
+  up. So does one that begins as the motion eases to a stop, and lasts to the clip's end.
+- Something that stops dead is called frozen unless the rest is declared as a hold. So may a rest
+  be, if a fault or a gap hides the easing, or it's only two or three frames long.
 - On any ground, a good frame can be redone as flicker if there's too little room to see steady
   motion: where a swing or a limb turns back, or an edge comes into view, within a few frames of a
   clip's end or of a freeze. A turn on two equal frames is mostly spared.
@@ -174,8 +194,10 @@ with exit code 101 if they go wrong.
 - Both reports, with their reasons and their suspects' counts, on drawn nights of several shots and
   machines. `--explain` and "Worth a look" have only examples.
 - Finding holes and black, frozen and flickering frames, and telling ground and turns from faults:
-  on boxes that cross several grounds, drawn walks, drives and swings, and a few shots from the crew.
-- A night of 150,000 frames with 16 by 9 tiles, which takes about a second.
+  on boxes that cross several grounds, drawn walks, drives, swings, fades and eased moves, and a few
+  shots from the crew.
+- A night of 150,000 frames with 16 by 9 tiles, which takes about a second, and short shots with long
+  gaps and 64 by 36 tiles.
 
 The picture checks don't always keep the rule that just the faulty frames are redone. Tests pin how
 often they fail on fixed sets of drawn clips, so that a change for the worse shows. With every kind
@@ -191,11 +213,11 @@ In 400 clips of walks, drives and swings, mostly over black (src/trials.tests):
 
 | Damage to each clip | Faulty frames missed | Good frames redone |
 |-|-|-|
-| None | | 13 |
-| A hole | 2 of 356 | 15 |
-| A tile that's black for 2 to 5 frames | 446 of 951 | 118 |
-| A flash | 0 of 400 | 93 |
-| One frozen frame | 29 of 365 | 16 |
-| A freeze of 2 to 5 frames | 158 of 1,353 | 52 |
-| A frozen frame, and then a hole | 38 of 714 | 18 |
-| A frozen frame, and then a tile that's black for 2 to 5 | 639 of 1,239 | 186 |
+| None | | 12 |
+| A hole | 2 of 356 | 11 |
+| A tile that's black for 2 to 5 frames | 247 of 951 | 39 |
+| A flash | 0 of 400 | 63 |
+| One frozen frame | 5 of 365 | 15 |
+| A freeze of 2 to 5 frames | 133 of 1,353 | 78 |
+| A frozen frame, and then a hole | 14 of 714 | 16 |
+| A frozen frame, and then a tile that's black for 2 to 5 | 264 of 1,239 | 61 |

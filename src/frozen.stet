@@ -5,7 +5,7 @@ import ./turns
 
 const clear_change = 3   // Less than this could be rounding, or the end of an easing.
 const faint_change = 20  // The step before one that rounds to nothing is at most this large.
-const longest_pause = 3
+const longest_pause = 3  // A picture that stands for longer is a rest.
 const shortest_rest = 6  // A fade may end in a picture that stands for this many frames or more.
 
 // What a repeated picture is. In a frozen one, the first frame is sound.
@@ -49,7 +49,6 @@ fn eases(footage: Footage, index: Int, way: Int) -> Bool {
   (some(last), some(middle)) =
     (pace(footage, index, way), pace(footage, index + way, way)) else return false
   first = pace(footage, index + 2 * way, way) else return false
-
   if 2 * last < middle < first { return true }
 
   // Rounding can swallow the last step, or blur a faint one. A brief pause gets no such allowance,
