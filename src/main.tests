@@ -314,6 +314,39 @@ test "a swing passes if its shot begins or ends soon after the turn" with scenar
   })
 }
 
+test "a black patch in a lit wall is redone, though most frames have it" with scenarios {
+  var input = "shot wall 1-20 version 7\n"
+  for number in 1..=20 {
+    (machine, patch) = if number <= 4 { ("ash", "90,90") } else { ("elm", "0,0") }
+    grid = "{100 + number % 2},90,90,90/90,{patch},90/90,90,90,{90 + number % 3}"
+    input.add("frame wall {number} {machine} 7 2027-01-08T01:00:00Z {grid}\n")
+  }
+
+  stdout = """
+    Redo 16 of 20 frames:
+      wall  5-20  black
+
+    Suspect machines:
+      elm  16 of 16 faulty, against 0 of 4 by the others on 1 shared shot
+
+    """
+  with_tool(() => {
+    expect run_command("", input: input) == CommandResult { exit_code: 1, stdout }
+  })
+}
+
+test "a black sky is trusted over four flashes in it" with scenarios {
+  grids = List.filled_by(20, index => {
+    flash = if index % 5 == 2 { 90 } else { 0 }
+    "0,0,0,0/0,{flash},0,0/0,0,0,0/{101 - index % 2},90,90,{90 + (index + 1) % 3}"
+  })
+
+  with_tool(() => {
+    expect run_command("--ranges", input: listing_of(grids.join(" ")))
+      == CommandResult { exit_code: 1, stdout: "a 3,8,13,18\n" }
+  })
+}
+
 test "a good night exits with 0" with scenarios {
   with_tool(() => {
     expect run_command("", input: "shot a 1\r\nframe a 1 m 1 2027-01-08T01:00:00Z 90\r\n")
