@@ -3,6 +3,7 @@
 import ./darkness
 import ./footage { Footage, Spot }
 import ./meters { Area, Meter }
+import ./patches
 
 const limb_width = 3  // A gap that opens between two limbs is within this many tiles of the ground.
 
@@ -109,7 +110,7 @@ fn stands_out(footage: Footage, index: Int) -> Bool {
 }
 
 // A run of black in one tile, and the runs that are around it.
-data Patch {
+data Streak {
   tile: Int,
   runs: [Run],
   at: Int,
@@ -118,24 +119,46 @@ data Patch {
 
 // Finds the tiles that go black and come back too abruptly for motion.
 pub fn find_tiles(footage: Footage) -> Map<Int, Int> {
-  find_patches(footage, patch => {
-    (run, tile) = (patch.runs[patch.at], patch.tile)
-    patch.is_rare
-      and telling_sides(footage, run).all(side => tile_drops_out(footage, run, side, tile))
-      and not is_slow_bar(footage, run, tile)
-  })
+  first_tiles(find_streaks(footage, streak => streak.is_rare and is_abrupt(footage, streak)))
 }
 
 // Finds the tiles that stay black and take their light out of the picture. Motion nearby doesn't
 // excuse that.
 pub fn find_lost_tiles(footage: Footage) -> Map<Int, Int> {
-  find_patches(footage, patch => loses_light(footage, patch))
+  first_tiles(find_streaks(footage, streak => loses_light(footage, streak)))
 }
 
-// Returns the first tile that's wrongly black in each picture that has one, by the picture's index.
-fn find_patches(footage: Footage, is_faulty: fn(Patch) -> Bool) -> Map<Int, Int> {
-  count = footage.pictures.size
+// Finds what those two would, but for its being in the majority, if it's a patch inside a lit
+// picture. It may also be a window, so whatever lit it up for a while gets a closer look.
+pub fn find_lasting_patches(footage: Footage) -> List<Spot> {
+  spots = find_streaks(footage, streak => {
+    (run, tile) = (streak.runs[streak.at], streak.tile)
+    not streak.is_rare
+      and footage.pictures[0].grid.is_surrounded(tile)
+      and (is_abrupt(footage, streak) or loses_light(footage, Streak { ..streak, is_rare: true }))
+      and not run.sides(footage.pictures.size).all(
+        side => darkness.is_lit_over(
+          footage,
+          Spot { index: side.black, tile },
+          side.lit - side.black,
+        )
+      )
+  })
+
+  patches.seen_lit(footage, spots)
+}
+
+// The first of these tiles in each picture that has one, by the picture's index.
+pub fn first_tiles(spots: [Spot]) -> Map<Int, Int> {
   var found = Map<Int, Int>()
+  for spot in spots { _ = found.get_or_insert(spot.index, spot.tile) }
+  found
+}
+
+// Returns each picture's part in the faulty streaks, tile by tile.
+fn find_streaks(footage: Footage, is_faulty: fn(Streak) -> Bool) -> List<Spot> {
+  count = footage.pictures.size
+  var found = List<Spot>()
   first = footage.pictures.first() else return found
   for tile in 0..first.grid.tiles.size {
     runs =
@@ -152,8 +175,8 @@ fn find_patches(footage: Footage, is_faulty: fn(Patch) -> Bool) -> Map<Int, Int>
         [at - 1, at + 1].filter_map(beside => runs.get(beside).map(lit => length(footage, lit)))
       is_rare = black_frames <= odds * lit_frames
         and lit_beside.any(lit => length(footage, run) <= odds * lit)
-      if is_faulty(Patch { tile, runs, at, is_rare }) {
-        for index in run.start..run.end { _ = found.get_or_insert(index, tile) }
+      if is_faulty(Streak { tile, runs, at, is_rare }) {
+        for index in run.start..run.end { found.push(Spot { index, tile }) }
       }
     }
   }
@@ -161,9 +184,15 @@ fn find_patches(footage: Footage, is_faulty: fn(Patch) -> Bool) -> Map<Int, Int>
   found
 }
 
+fn is_abrupt(footage: Footage, streak: Streak) -> Bool {
+  (run, tile) = (streak.runs[streak.at], streak.tile)
+  telling_sides(footage, run).all(side => tile_drops_out(footage, run, side, tile))
+    and not is_slow_bar(footage, run, tile)
+}
+
 // The run has to last two frames or more, between two where the tile is lit.
-fn loses_light(footage: Footage, patch: Patch) -> Bool {
-  Patch { tile, runs, at, is_rare } = patch
+fn loses_light(footage: Footage, streak: Streak) -> Bool {
+  Streak { tile, runs, at, is_rare } = streak
   run = runs[at]
   (before, after) = (run.start - 1, run.end)
   if not (footage.has(before) and footage.has(after)) or length(footage, run) < 2 { return false }

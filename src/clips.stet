@@ -5,6 +5,7 @@ import ./flicker
 import ./footage { Footage, Frame, Picture, Spot, Thresholds }
 import ./frozen
 import ./holes
+import ./patches
 import ./spans { FrameNumber, Span }
 import ./splitting { are_in_order, has_no_cut, is_same_clip }
 
@@ -91,7 +92,13 @@ fn inspect_clip(clip: [Frame], holds: [Span], thresholds: Thresholds) -> Finding
   for index in black_frames { findings.add(footage, index, :black_frame) }
 
   footage = findings.passed(footage)
-  var others = compare(footage, holds)
+  patched = lasting_patches(footage, holds)
+  var others = if patched.is_empty() {
+    compare(footage, holds)
+  } else {
+    findings.add_patches(edit footage, patched, holds)
+  }
+
   found = holes.find(footage, others.blames(footage))
   for hole in found {
     number = footage.pictures[hole.index].first()
@@ -163,6 +170,38 @@ fn dropped_tiles(take footage: Footage, holds: [Span]) -> Findings {
   var findings = Findings {}
   for index, tile in tiles { findings.add(footage, index, :black_tile(tile)) }
   findings
+}
+
+// Flashes don't show that a patch should be lit, so it has to be found with them dimmed too.
+fn lasting_patches(footage: Footage, holds: [Span]) -> List<Spot> {
+  allowed = allowing_for_freezes(footage, holds)
+  spots = black.find_lasting_patches(allowed)
+  if spots.is_empty() { return spots }
+  dimmed = flicker.with_flashes_dimmed(allowed) else return spots
+  again = black.first_tiles(black.find_lasting_patches(allowing_for_freezes(dimmed, holds)))
+  numbers = Set.of(again.keys().flat_map(index => dimmed.pictures[index].numbers))
+  spots.filter(spot => numbers.has(footage.pictures[spot.index].numbers[0]))
+}
+
+// Adds these patches' frames, fills the patches in, and returns what else is wrong. The filling is
+// a guess, and the lit frames may be too few to show motion by themselves. So a frame is only
+// blamed if it looks wrong both ways.
+fn Findings.add_patches(
+  edit self,
+  edit footage: Footage,
+  spots: [Spot],
+  holds: [Span],
+) -> Findings {
+  for tiles in [black.first_tiles(spots), black.find_lost_tiles(footage)] {
+    for index, tile in tiles { @add(footage, index, :black_tile(tile)) }
+  }
+
+  var others = compare(@passed(footage), holds)
+  footage = patches.filled(footage, spots)
+  again = compare(footage, holds)
+  others.faults.retain((number, _) => again.faults.has(number))
+  others.doubts.retain(doubt => again.doubts.has(doubt))
+  others
 }
 
 // A picture jumps after a freeze, as it does after missing frames, and that's no other frame's

@@ -2,7 +2,9 @@
 //
 // Throughout, `way` is 1 to look at later pictures, or -1 to look at earlier ones. The comments are
 // worded for later ones, and the same holds with the footage run backward.
+import arrays
 import ./footage { Footage, Spot }
+import ./grids { headings }
 
 pub const lit = 50  // A tile is lit from this brightness up.
 
@@ -14,6 +16,51 @@ pub fn lifts(footage: Footage, black: Spot, way: Int) -> Bool {
   footage.is_fading(black.index, black.index + way, black.tile)
     or draws_back(footage, black, way)
     or wanders_off(footage, black, way, steps: 2)
+}
+
+// Whether a black tile with no other black to show the way is lit up by a fade of its own, or by
+// something that passes in front of it. If most of the picture moves, either could be chance.
+pub fn is_lit_over(footage: Footage, black: Spot, way: Int) -> Bool {
+  grid = footage.pictures[black.index].grid
+  3 * grid.typical_distance(footage.pictures[black.index + way].grid)
+      <= footage.thresholds.tolerance
+    and (gains_light_evenly(footage, black, way)
+      or headings.any(heading => is_crossed(footage, black, way, heading)))
+}
+
+// Brightness goes with about the light's square root, so the step out of black is the largest.
+fn gains_light_evenly(footage: Footage, black: Spot, way: Int) -> Bool {
+  if not footage.has(black.index + 3 * way) { return false }
+  [first, second, third] =
+    arrays.map([1, 2, 3], step => footage.value(black.index + step * way, black.tile).pow(2))
+  2 * first <= 3 * (second - first) and 2 * (third - second) >= second - first
+}
+
+// Whether an edge passes the tile behind, then this one, and then one ahead that was still until
+// then.
+fn is_crossed(footage: Footage, black: Spot, way: Int, heading: (Int, Int)) -> Bool {
+  grid = footage.pictures[black.index].grid
+  speed = footage.thresholds.speed
+  behind = grid.moved(black.tile, (-heading.0, -heading.1)) else return false
+  ahead = grid.moved(black.tile, (speed * heading.0, speed * heading.1)) else return false
+  next = black.index + way
+  steps = (end_of_rise(footage, black, way) - black.index).abs()
+  (not footage.has(black.index - way)
+      or changes_within(footage, Spot { index: next, tile: behind }, -way, steps + 1))
+    and changes_within(footage, Spot { index: next, tile: ahead }, way, (speed + 1) * steps)
+    and not changes_within(footage, Spot { index: next, tile: ahead }, -way, 3)
+}
+
+fn changes_within(footage: Footage, start: Spot, way: Int, steps: Int) -> Bool {
+  for step in 1..=steps {
+    other = start.index + way * step
+    if footage.has(other)
+        and footage.change(start.index, other, start.tile).abs() > footage.thresholds.tolerance {
+      return true
+    }
+  }
+
+  false
 }
 
 // Whether something lit moves in over a black area, and goes on to cover another of its tiles.

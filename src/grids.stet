@@ -36,6 +36,27 @@ pub fn Grid.moved(self, tile: Int, offset: (Int, Int)) -> Int? {
   if 0 <= x < @width and 0 <= y < @height() { y * @width + x } else { none }
 }
 
+// The offsets of the tiles that touch one, by a side or a corner.
+pub const headings: [(Int, Int)] = [
+  (-1, -1),
+  (0, -1),
+  (1, -1),
+  (-1, 0),
+  (1, 0),
+  (-1, 1),
+  (0, 1),
+  (1, 1),
+]
+
+pub fn Grid.around(self, tile: Int) -> List<Int> {
+  headings.filter_map(heading => @moved(tile, heading))
+}
+
+pub fn Grid.is_surrounded(self, tile: Int) -> Bool {
+  (column, row) = @position(tile)
+  0 < column < @width - 1 and 0 < row < @height() - 1
+}
+
 // Whether something that moves `reach` tiles could get between a tile and the outside. A direction
 // that's only one or two tiles across has no edges, or there would be nothing else.
 pub fn Grid.is_near_edge(self, tile: Int, reach: Int) -> Bool {

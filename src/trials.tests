@@ -86,7 +86,7 @@ fn score(subject: Subject, damage: Damage) -> (Int, Int, Int) {
 test score {
   :walk, :nothing                    => (0, 0, 2)
   :walk, :hole                       => (100, 1, 1)
-  :walk, :dropout                    => (335, 138, 21)
+  :walk, :dropout                    => (335, 134, 17)
   :walk, :flash                      => (100, 0, 4)
   :walk, :freeze                     => (100, 0, 1)
   :walk, :long_freeze                => (349, 0, 1)
@@ -94,7 +94,7 @@ test score {
   :walk, :dropout_after_freeze       => (425, 137, 17)
   :drive, :nothing                   => (0, 0, 0)
   :drive, :hole                      => (78, 0, 0)
-  :drive, :dropout                   => (121, 68, 7)
+  :drive, :dropout                   => (121, 62, 5)
   :drive, :flash                     => (100, 0, 47)
   :drive, :freeze                    => (85, 3, 0)
   :drive, :long_freeze               => (334, 58, 29)

@@ -72,7 +72,10 @@ test "black in the majority is trusted if it reaches the edge, or few frames sho
 ) {
   // The black at (1, 1) touches the picture's corner by its own, or else it's on its own.
   (is_open, lit_frames, light) = each((true, 4, 90), (false, 3, 90), (false, 4, 49))
-  lit = pick(lit_frames, 40, is_in_a_row, seed)
+
+  // One black frame between two lit ones would be a hole, which is redone wherever it is.
+  spacing = if is_in_a_row { 1 } else { 3 }
+  lit = pick(lit_frames, 40 / spacing, is_in_a_row, seed).map(place => spacing * place)
   frames = film(seed, 40, (number, place, value) => match place {
     (0, 0) if is_open => 0
     (1, 1) => if lit.has(number) { light } else { 0 }
