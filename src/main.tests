@@ -347,6 +347,20 @@ test "a black sky is trusted over four flashes in it" with scenarios {
   })
 }
 
+test "after a rollback, a leftover of the newer version is redone alone" with scenarios {
+  var input = "shot back 1-12 since 2027-01-08T01:00:00Z\n"
+  for number in 1..=11 {
+    grid = "{100 + number % 2},90/90,{90 + number % 3}"
+    input.add("frame back {number} elm 7 2027-01-08T01:{(number - 1).zero_pad(2)}:00Z {grid}\n")
+  }
+
+  input.add("frame back 12 ash 8 2027-01-08T00:05:00Z 100,90/90,90\n")
+  with_tool(() => {
+    expect run_command("", input: input)
+      == CommandResult { exit_code: 1, stdout: "Redo 1 of 12 frames:\n  back  12  stale\n" }
+  })
+}
+
 test "a good night exits with 0" with scenarios {
   with_tool(() => {
     expect run_command("", input: "shot a 1\r\nframe a 1 m 1 2027-01-08T01:00:00Z 90\r\n")
