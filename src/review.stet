@@ -63,11 +63,13 @@ spec fn is_left_over(render: Render, shot: Shot) -> Bool {
   shot.since is some(start) and render.finished < start
 }
 
-// A shot that declares no version wants the highest that hasn't been overwritten.
+// A shot that declares no version wants the highest that isn't overwritten or left over.
 spec fn has_other_version(render: Render, shot: Shot) -> Bool {
   if shot.version is some(wanted) { return render.version != wanted }
   any other in shot.renders {
-    is_last(other, shot.renders) and other.version > render.version
+    is_last(other, shot.renders)
+      and not is_left_over(other, shot)
+      and other.version > render.version
   }
 }
 
@@ -128,6 +130,15 @@ pub fn review(take shot: Shot, thresholds: Thresholds = Thresholds {}) -> Review
       verdict.fault == Fault.leftover
     } else if has_other_version(verdict.render, old shot) {
       verdict.fault is some(:stale(_))
+    }
+  }
+
+  // A frame is never asked for a version that only leftovers have.
+  claim every verdict in result.verdicts {
+    if verdict.fault is some(:stale(wanted)) and not is_current(verdict.render, old shot) {
+      old shot.version == wanted or any render in old shot.renders {
+        render.version == wanted and not is_left_over(render, old shot)
+      }
     }
   }
 

@@ -23,21 +23,25 @@ fn last_of(entries: [Entry], number: Int) -> List<Entry> {
   )
 }
 
-test "missing, stale and clashing frames match a simple model" (
-  entries: List<Entry>,
-  version: Small?,
-  since: Small?,
-) {
-  redo = review(Shot {
+fn review_of(entries: [Entry], version: Small?, since: Small?) -> Review {
+  review(Shot {
     name: "a",
     span: Span { first: 0, last: 3 },
     version: version.map(number => u64(number)),
     since: since.map(hour => at_hour(hour)),
     renders: entries.map(entry => entry.render()),
-  }).redo()
+  })
+}
 
+test "missing, stale and clashing frames match a simple model" (
+  entries: List<Entry>,
+  version: Small?,
+  since: Small?,
+) {
+  redo = review_of(entries, version, since).redo()
   on_disk = entries.filter(entry => last_of(entries, entry.number).has(entry))
-  wanted = version else on_disk.map(entry => entry.version).max()
+  tonight = on_disk.filter(entry => entry.hour >= (since else 0))
+  wanted = version else tonight.map(entry => entry.version).max()
   for number in 0..=3 {
     last = last_of(entries, number)
     is_good = not last.is_empty()
@@ -45,5 +49,22 @@ test "missing, stale and clashing frames match a simple model" (
         entry => entry == last[0] and entry.version == wanted and entry.hour >= (since else 0)
       )
     expect redo.count(span => span.has(number)) == if is_good { 0 } else { 1 }
+  }
+}
+
+test "the version of a render from before `since` never changes another frame's verdict" (
+  entries: List<Entry>,
+  version: Small?,
+  since: Small,
+  other_version: Small,
+) {
+  before = review_of(entries, version, since).verdicts
+  for at, entry in entries {
+    if entry.hour >= since { continue }
+    var changed = copy entries
+    changed[at].version = other_version
+    for place, verdict in review_of(changed, version, since).verdicts {
+      expect verdict.render.number == entry.number or verdict == before[place]
+    }
   }
 }
