@@ -160,12 +160,10 @@ pub fn review(take shot: Shot, thresholds: Thresholds = Thresholds {}) -> Review
   }
 
   var verdicts = latest_renders(take shot.renders)
-  highest = verdicts.map(verdict => verdict.render.version).max()
-  if (shot.version else highest) is some(wanted) {
-    for edit verdict in verdicts {
-      if verdict.fault is none {
-        verdict.fault = staleness(verdict.render, wanted, shot.since)
-      }
+  highest = verdicts.filter_map(verdict => version_if_new(verdict.render, shot.since)).max()
+  for edit verdict in verdicts {
+    if verdict.fault is none {
+      verdict.fault = staleness(verdict.render, shot.version else highest, shot.since)
     }
   }
 
@@ -253,10 +251,17 @@ fn latest_renders(take renders: List<Render>) -> List<Verdict> {
   verdicts
 }
 
-fn staleness(render: Render, wanted: u64, since: Moment?) -> Fault? {
-  claim (result is none)
-    == (render.version == wanted and if since is some(start) { render.finished >= start })
+// A leftover may be from a version that was rolled back, so its own doesn't count.
+fn version_if_new(render: Render, since: Moment?) -> u64? {
+  if since is some(start) and render.finished < start { none } else { render.version }
+}
 
-  if since is some(start) and render.finished < start { return :leftover }
-  if render.version != wanted { :stale(wanted) } else { none }
+// No version is wanted if none is declared, and every render is left over.
+fn staleness(render: Render, wanted: u64?, since: Moment?) -> Fault? {
+  claim (result is none)
+    == (render.version == (wanted else render.version)
+      and if since is some(start) { render.finished >= start })
+
+  version = version_if_new(render, since) else return :leftover
+  if wanted is some(other) and other != version { :stale(other) } else { none }
 }
