@@ -361,6 +361,27 @@ test "after a rollback, a leftover of the newer version is redone alone" with sc
   })
 }
 
+test "a black frame in an entrance is redone, and the frame before it isn't" with scenarios {
+  rows = """
+    0,0,0 0,0,0 0,0,0 0,0,0 37,0,0 0,0,0 114,0,0 154,0,0 156,39,0 158,79,0 160,120,0 162,162,0
+    164,164,41 166,166,83 168,168,126 170,170,170
+    """
+  bare = "0,0,0,0,0,0,0,0"
+  grids = rows.words().map(row => "{bare}/{row},0,0,0,0,0/{row},0,0,0,0,0/{bare}")
+  with_tool(() => { expect run_on(grids) == redoing(1, 16, "6  black") })
+}
+
+test "a black frame in a fade is redone, and the black after the fade isn't" with scenarios {
+  fade = """
+    120,160,200/80,160,120 121,160,200/80,160,121 120,160,200/80,160,122 121,160,200/80,160,120
+    120,160,200/80,160,121 106,140,175/70,140,107 90,120,150/60,120,90 76,100,125/50,100,76
+    60,80,100/40,80,61 45,60,75/30,60,45 0,0,0/0,0,0 15,20,25/10,20,15
+    """
+  with_tool(() => {
+    expect run_on(grids_of(fade + " 0,0,0/0,0,0".repeat(8))) == redoing(1, 20, "11  black")
+  })
+}
+
 test "a good night exits with 0" with scenarios {
   with_tool(() => {
     expect run_command("", input: "shot a 1\r\nframe a 1 m 1 2027-01-08T01:00:00Z 90\r\n")
