@@ -1,8 +1,9 @@
 // Blacks out whole frames of things that move over black, and of a dim set.
 import random
+import ./faults { Fault }
 import ./footage { Frame }
 import ./grids { Grid }
-import ./scenes { Percent, Swing, Walk, faults_in }
+import ./scenes { Drive, Percent, Swing, Walk, faults_in }
 
 type Subject = walk(Walk) | swing(Swing) | dim_set(seed: u64)
 
@@ -65,4 +66,22 @@ test "a dropped tile in a dim set is redone, however many frames are missing nex
   (frames, spoiled) =
     outage.spoil(Subject.dim_set(seed).frames(), (edit grid) => grid.tiles[tile % 20] = 0)
   expect_redone(frames, spoiled)
+}
+
+// Blacks out each frame in turn that has lit ones on both sides, and expects it to be redone alone.
+// It may pass if it loses no more than the tolerance.
+pub fn expect_each_redone_alone(clean: [Frame]) {
+  brightest = clean.map(frame => frame.grid.tiles.max() else panic("a grid has tiles"))
+  for number in 1..clean.size - 1 {
+    if brightest[number - 1] <= 4 or brightest[number + 1] <= 4 { continue }
+    var frames = copy clean
+    black_out(edit frames[number].grid)
+    faults = faults_in(frames)
+    expect faults == Map.of_pairs([(number, Fault.black_frame)])
+      or (faults.is_empty() and brightest[number] <= 12)
+  }
+}
+
+test "one black frame is redone alone, wherever a car is on its way in or out" (drive: Drive) {
+  expect_each_redone_alone(drive.frames(ground: 0))
 }

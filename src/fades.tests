@@ -1,5 +1,6 @@
 // Draws a set that fades to black, or up from it.
 import random
+import ./blackouts { expect_each_redone_alone }
 import ./footage { Frame }
 import ./grids { Grid }
 import ./scenes { Percent, faults_in }
@@ -42,6 +43,17 @@ test "a fade is no fault, whatever its curve" (fade: Fade) {
 test "a fade may come straight back up from one black frame" (fade: Fade) {
   down = Fade { ..fade, is_up: false }.frames()
   var frames = down[..fade.lit + 1] + down[..fade.lit].reversed()
+  for number, edit frame in frames { frame.number = number }
+  expect faults_in(frames) == Map()
+}
+
+test "one black frame is redone alone, wherever it is in a fade" (fade: Fade) {
+  expect_each_redone_alone(fade.frames())
+}
+
+test "a fade may come back up from one black frame at another pace" (down: Fade, up: Fade) {
+  rise = Fade { ..up, is_up: true, seed: down.seed }.frames()[up.black..]
+  var frames = Fade { ..down, is_up: false }.frames()[..down.lit + 1] + rise
   for number, edit frame in frames { frame.number = number }
   expect faults_in(frames) == Map()
 }
