@@ -6,6 +6,7 @@ import ./footage { Footage, Frame, Picture, Spot, Thresholds }
 import ./frozen
 import ./holes
 import ./patches
+import ./ramps
 import ./spans { FrameNumber, Span }
 import ./splitting { are_in_order, has_no_cut, is_same_clip }
 
@@ -82,13 +83,33 @@ fn Findings.include(edit self, clip: [Frame], take found: Findings) {
 }
 
 fn inspect_clip(clip: [Frame], holds: [Span], thresholds: Thresholds) -> Findings {
-  var footage = Footage(clip, thresholds), findings = Findings {}
+  footage = Footage(clip, thresholds)
+  breaks = ramps.find_breaks(footage)
+  if breaks.is_empty() { return inspect(footage, holds) }
+
+  var findings = Findings {}
+  for index in breaks { findings.add(footage, index, :black_frame) }
+
+  // The gap that a break leaves may hide a quick fade, so the others have to look wrong both ways.
+  var others = inspect(findings.passed(footage), holds)
+  if not others.is_empty() {
+    others.keep_common(inspect(ramps.filled(footage, breaks), holds))
+  }
+
+  for number, fault in findings.faults { others.faults[number] = fault }
+  others
+}
+
+fn inspect(take footage: Footage, holds: [Span]) -> Findings {
+  is_all_held =
+    footage.pictures.all(picture => picture.numbers.all(number => is_held(holds, number)))
+  var findings = Findings {}
   for index, tile in black.find_flashes(footage) { findings.add(footage, index, :flicker(tile)) }
   if not findings.is_empty() { footage = findings.passed(footage) }
 
   black_frames = black.find_frames(allowing_for_freezes(footage, holds))
   is_all_black = black_frames.size == footage.pictures.size
-  if is_all_black and clip.all(frame => is_held(holds, frame.number)) { return findings }
+  if is_all_black and is_all_held { return findings }
   for index in black_frames { findings.add(footage, index, :black_frame) }
 
   footage = findings.passed(footage)
@@ -198,9 +219,7 @@ fn Findings.add_patches(
 
   var others = compare(@passed(footage), holds)
   footage = patches.filled(footage, spots)
-  again = compare(footage, holds)
-  others.faults.retain((number, _) => again.faults.has(number))
-  others.doubts.retain(doubt => again.doubts.has(doubt))
+  others.keep_common(compare(footage, holds))
   others
 }
 
@@ -234,6 +253,11 @@ fn Findings.passed(self, footage: Footage) -> Footage {
 }
 
 fn Findings.is_empty(self) -> Bool { @faults.is_empty() and @doubts.is_empty() }
+
+fn Findings.keep_common(edit self, other: Findings) {
+  @faults.retain((number, _) => other.faults.has(number))
+  @doubts.retain(doubt => other.doubts.has(doubt))
+}
 
 // Says of each picture whether its first frame is faulty.
 fn Findings.blames(self, footage: Footage) -> List<Bool> {

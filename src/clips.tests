@@ -105,6 +105,22 @@ test "a flash in the black after a fade is redone alone" {
   expect faults_in("120 90 60 30 0 0 0 70 0 0 0 0 0 0") == [(8, :flicker(0))]
 }
 
+test "a black frame is redone alone just after something small has come into view" {
+  empty = "0,0,0,0,0,0,0,0 "
+  expect faults_in(
+    empty.repeat(4) + "99,0,0,0,0,0,0,0 " + empty + """
+      0,0,99,0,0,0,0,0 0,0,0,99,0,0,0,0 0,0,0,0,99,0,0,0 0,0,0,0,0,99,0,0 0,0,0,0,0,0,99,0
+      """
+  ) == [(6, :black_frame)]
+}
+
+test "a flash just after a fade has ended isn't taken for the rest of the fade" {
+  expect faults_in("160 120 80 40 0 20 0 0 0 0 0") == [(6, :flicker(0))]
+
+  set = ["129", "116", "102", "85", "62", "0"].map(value => "{value},".repeat(7) + "{value} ")
+  expect faults_in(set.join("") + "0,0,0,30,0,0,0,0 " + set[5].repeat(6)) == [(7, :flicker(3))]
+}
+
 test "a good frame between two that have lost most of their tiles is no flash" {
   expect faults_in("80,80,80 0,0,80 0,0,81 80,80,82 0,0,83 0,0,84 80,80,85").map(fault => fault.0)
     == [2, 3, 5, 6]
