@@ -382,6 +382,26 @@ test "a black frame in a fade is redone, and the black after the fade isn't" wit
   })
 }
 
+test "a swing that turns just after its shot begins passes, but a flash there doesn't"
+    with scenarios {
+  rows = """
+    30,30,30,30,175,200,200,55 30,30,30,30,135,200,200,95 30,30,30,30,116,200,200,114
+    30,30,30,30,121,200,200,109 30,30,30,30,148,200,200,82 30,30,30,30,196,200,200,34
+    30,30,30,92,200,200,138,30 30,30,30,172,200,200,58,30 30,30,88,200,200,142,30,30
+    30,30,177,200,200,53,30,30 30,91,200,200,139,30,30,30 30,166,200,200,64,30,30,30
+    55,200,200,175,30,30,30,30 95,200,200,135,30,30,30,30 114,200,200,116,30,30,30,30
+    109,200,200,121,30,30,30,30
+    """
+  ground = "30,30,30,30,30,30,30,30"
+  swing = rows.words().map(row => "{ground}/{row}/{row}/{ground}")
+  var flashed = copy swing
+  flashed[0] = swing[0].replace("30", "80").replace("175,200,200,55", "225,250,250,105")
+  with_tool(() => {
+    expect run_on(swing) == passing(16)
+    expect run_on(flashed) == redoing(1, 16, "1  flicker")
+  })
+}
+
 test "a good night exits with 0" with scenarios {
   with_tool(() => {
     expect run_command("", input: "shot a 1\r\nframe a 1 m 1 2027-01-08T01:00:00Z 90\r\n")
