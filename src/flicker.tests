@@ -17,6 +17,8 @@ test "a frame that stands out is found, at either end too" {
   expect flickering("50 51 _ 90 _ 50 52") == [4]
   expect flickering("10 30 50 20 90 110 130") == [4]
   expect flickering("0 0 200 0 0") == [3]
+  expect flickering("80 60 80 100 120 140") == [1]
+  expect flickering("200 130 95 90 91 90 91 90") == [1, 2]
 }
 
 test "a run of bad frames is found, and good frames between bad ones are spared" {

@@ -231,8 +231,13 @@ test "whichever frame of the crew's walks is frozen, it's redone alone" {
 pub data Swing { stage: Stage, reach: Percent, width: Percent, middle: Percent, is_gray: Bool }
 
 pub fn Swing.frames(self, turn: Int, count: Int) -> List<Frame> {
+  @turning_at(F64(turn) + 0.5, period: 30, count: count)
+}
+
+// It may also turn at any other time, which is in frames.
+pub fn Swing.turning_at(self, time: F64, period: Int, count: Int) -> List<Frame> {
   @stage.film(if @is_gray { 30 } else { 0 }, rows: 4, count: count, (number, depth) => {
-    angle = tau * (F64(number - turn) - 0.5).abs() / 30.0
+    angle = tau * (F64(number) - time).abs() / F64(period)
     middle = between(5.0, 7.0, @middle) + between(1.0, 3.0, @reach) * angle.cos()
     (stroke(middle, if 1.0 < depth < 3.0 { between(2.0, 4.0, @width) } else { 0.0 }), Stroke {})
   })

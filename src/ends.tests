@@ -1,0 +1,76 @@
+// Draws swings that turn within five frames of a clip's end, with and without a fault there.
+import ./footage { Frame }
+import ./grids { Grid }
+import ./scenes { Percent, Swing, faults_in }
+
+type Period = Int where 20 <= it <= 40  // A quicker swing would outrun the usual speed.
+type Count = Int where 12 <= it <= 24
+
+data Turn { swing: Swing, time: Percent, period: Period, count: Count, is_at_start: Bool }
+
+fn Turn.frames(self) -> List<Frame> {
+  time = F64(@time) / 20.0
+  @swing.turning_at(if @is_at_start { time } else { F64(@count - 1) - time }, @period, @count)
+}
+
+// The number of the frame that's this far from the end with the turn.
+fn Turn.number(self, depth: Int) -> Int {
+  if @is_at_start { depth } else { @count - 1 - depth }
+}
+
+test "a smooth turn passes, at any time near either end of a clip" (turn: Turn) {
+  expect faults_in(turn.frames()) == Map()
+}
+
+type Depth = Int where 0 <= it <= 6
+type Glare = Int where 60 <= it <= 200  // A fainter flash can pass for motion, turn or no turn.
+
+fn brighten(edit value: u8, glare: Int) { value = u8(min(Int(value) + glare, 255)) }
+
+test "a flash near such a turn is redone" (turn: Turn, depth: Depth, glare: Glare, is_whole: Bool) {
+  var frames = turn.frames()
+  number = turn.number(depth)
+
+  // This corner is far from the motion, which would hide a faint flash.
+  corner = if turn.swing.stage.is_mirrored { frames[0].grid.width - 1 } else { 0 }
+  for tile, edit value in frames[number].grid.tiles {
+    if is_whole or tile == corner { brighten(edit value, glare) }
+  }
+
+  expect faults_in(frames).has(number)
+}
+
+test "a hole inside the swing is redone" (turn: Turn, depth: Depth, choice: Percent) {
+  var frames = turn.frames()
+  number = turn.number(1 + depth)
+  lit = List
+    .filled_by(frames[0].grid.tiles.size, tile => tile)
+    .filter(
+      tile => frames[number - 1..=number + 1].all(
+        frame => frame.grid.tiles[tile] == turn.swing.stage.paint
+      )
+    )
+  if lit.is_empty() { return }
+  frames[number].grid.tiles[lit[choice % lit.size]] = 0
+  expect faults_in(frames).get(number) is some(:black_tile(_))
+}
+
+type Rate = Int where 2 <= it <= 20
+type Excess = Int where 15 <= it <= 150
+
+// The fade comes back to the flash's brightness, as a swing would, but it doesn't slow down first.
+test "a flash at the dark end of a steady fade is no turn" (
+  rate: Rate,
+  excess: Excess,
+  is_up: Bool,
+) {
+  var values = List.filled_by(10, step => u8(30 + rate * step))
+  brighten(edit values[0], 2 * rate + excess)
+  if not is_up { values.reverse() }
+  frames = List.filled_by(10, number => Frame {
+    number,
+    grid: Grid { width: 2, tiles: List.filled(4, values[number]) },
+  })
+
+  expect faults_in(frames).has(if is_up { 0 } else { 9 })
+}
