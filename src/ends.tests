@@ -1,7 +1,7 @@
 // Draws swings that turn within five frames of a clip's end, with and without a fault there.
 import ./footage { Frame }
 import ./grids { Grid }
-import ./scenes { Percent, Swing, faults_in }
+import ./scenes { Percent, Stage, Swing, faults_in }
 
 type Period = Int where 20 <= it <= 40  // A quicker swing would outrun the usual speed.
 type Count = Int where 12 <= it <= 24
@@ -38,6 +38,31 @@ test "a flash near such a turn is redone" (turn: Turn, depth: Depth, glare: Glar
   }
 
   expect faults_in(frames).has(number)
+}
+
+test "a frame that's missing or flashes near such a turn gets no other redone" {
+  stage = Stage { paint: 200, is_mirrored: false }
+  swing = Swing { stage, reach: 50, width: 50, middle: 25, is_gray: each(true, false) }
+  turn = Turn { swing, time: 46, period: 24, count: 16, is_at_start: each(true, false) }
+  var frames = turn.frames()
+  number = turn.number(each(0..7))
+  expect faults_in(frames[..number] + frames[number + 1..]) == Map()
+
+  for edit value in frames[number].grid.tiles { brighten(edit value, 50) }
+  expect faults_in(frames).keys() == [number]
+}
+
+test "a faint flash on the edge that's about to turn is redone" {
+  stage = Stage { paint: 200, is_mirrored: false }
+  swing = Swing { stage, reach: 50, width: 50, middle: 25, is_gray: true }
+  frames = swing.turning_at(2.3, period: 24, count: 16)
+  edges = frames[0].grid.changes_to(frames[1].grid)
+  for tile, change in edges {
+    if change == 0 { continue }
+    var flashed = copy frames
+    brighten(edit flashed[0].grid.tiles[tile], 20)
+    expect faults_in(flashed).has(0)
+  }
 }
 
 test "a hole inside the swing is redone" (turn: Turn, depth: Depth, choice: Percent) {

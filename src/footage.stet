@@ -5,6 +5,7 @@
 // motion if a similar one runs through three steps in a row, close by in space and time.
 import ./grids { Grid }
 import ./spans { FrameNumber }
+import ./swings
 import ./turns
 
 const steady_steps = 3   // One wrong frame disturbs two steps, so it can't pass for motion.
@@ -273,6 +274,12 @@ pub fn Footage.leeway(self, one: Int, other: Int) -> Int {
 
 // Whether a tile changes between two pictures by more than steady motion explains.
 pub fn Footage.is_sudden(self, one: Int, other: Int, tile: Int) -> Bool {
+  @outruns_motion(one, other, tile)
+    and not swings.is_in_turn(self, min(one, other), max(one, other), tile)
+}
+
+// The same, but with no allowance for a turn near an end of the footage.
+pub fn Footage.outruns_motion(self, one: Int, other: Int, tile: Int) -> Bool {
   from = min(one, other)
   to = max(one, other)
   change = @change(from, to, tile)

@@ -69,6 +69,7 @@ fn pace(footage: Footage, index: Int, way: Int) -> Int? {
 // If frames are lost on one side of a turn, the picture that's as far off on the other side is the
 // one that matches.
 fn turns_back(footage: Footage, index: Int) -> Bool {
+  if turns.is_turn_at_end(footage.pictures, index) { return true }
   (some(before), some(after)) = footage.neighbors(index) else return false
   lag = footage.gap(before, index) - footage.gap(index, after)
   turns.is_turn(footage.pictures, before, index, after)

@@ -58,6 +58,12 @@ test "a repeat is no turn at full speed, for three frames, or if the picture goe
   expect frozen("0 40 60 70 70 40 20 0") == [4, 5]
 }
 
+test "a clip may begin or end on a turn's two equal frames, but not on a freeze that catches up" {
+  expect frozen("10,200 10,200 20,190 40,170 70,140 110,100") == []
+  expect frozen("110,100 70,140 40,170 20,190 10,200 10,200") == []
+  expect frozen("10,200 10,200 30,180 55,155 90,120 135,75") == [1, 2]
+}
+
 test "a long rest after a fade is only doubtful, unless the fade was to go on" {
   expect repeats("10 20 30 40 40 40 40 40 40", :doubtful) == [4, 5, 6, 7, 8, 9]
   expect frozen("10 20 30 40 40 40 40 40") == [4, 5, 6, 7, 8]

@@ -48,8 +48,15 @@ pub const headings: [(Int, Int)] = [
   (1, 1),
 ]
 
-pub fn Grid.around(self, tile: Int) -> List<Int> {
-  headings.filter_map(heading => @moved(tile, heading))
+// The tiles that are at most `reach` rows and columns from this one, which is among them.
+pub fn Grid.within(self, tile: Int, reach: Int) -> List<Int> {
+  (column, row) = @position(tile)
+  var tiles = List<Int>()
+  for y in max(row - reach, 0)..min(row + reach + 1, @height()) {
+    for x in max(column - reach, 0)..min(column + reach + 1, @width) { tiles.push(y * @width + x) }
+  }
+
+  tiles
 }
 
 pub fn Grid.is_surrounded(self, tile: Int) -> Bool {

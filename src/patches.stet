@@ -54,7 +54,7 @@ fn patches_in(footage: Footage, index: Int) -> List<List<Int>> {
     if not replace(edit is_left[start], false) { continue }
     var patch: List<Int> = [start], done = 0
     while done < patch.size {
-      for near in grid.around(patch[done]) {
+      for near in grid.within(patch[done], 1) {
         if replace(edit is_left[near], false) { patch.push(near) }
       }
 

@@ -108,12 +108,12 @@ test score {
   :gray_drive, :long_freeze          => (334, 73, 9)
   :gray_drive, :hole_after_freeze    => (164, 1, 0)
   :gray_drive, :dropout_after_freeze => (209, 48, 15)
-  :swing, :nothing                   => (0, 0, 10)
-  :swing, :hole                      => (100, 1, 10)
-  :swing, :dropout                   => (322, 0, 6)
-  :swing, :flash                     => (100, 0, 12)
-  :swing, :freeze                    => (95, 0, 11)
-  :swing, :long_freeze               => (336, 2, 39)
-  :swing, :hole_after_freeze         => (196, 6, 15)
-  :swing, :dropout_after_freeze      => (396, 8, 21)
+  :swing, :nothing                   => (0, 0, 0)
+  :swing, :hole                      => (100, 1, 2)
+  :swing, :dropout                   => (322, 0, 0)
+  :swing, :flash                     => (100, 0, 3)
+  :swing, :freeze                    => (95, 0, 4)
+  :swing, :long_freeze               => (336, 2, 32)
+  :swing, :hole_after_freeze         => (196, 6, 8)
+  :swing, :dropout_after_freeze      => (396, 8, 10)
 }

@@ -2,6 +2,7 @@
 //
 // Pictures are compared by all their tiles together, since the largest change in any one halves
 // whenever an edge crosses from tile to tile.
+import arrays
 import ./footage { Picture }
 
 // Whether a picture is shown exactly twice, the footage slows into it, and the pictures `before`
@@ -25,6 +26,23 @@ pub fn is_turn(pictures: [Picture], before: Int, index: Int, after: Int) -> Bool
     // The footage begins too late to show it slowing, so it has to gather speed on the way back.
     pictures.get(after + 1) is some(outer) and is_slower(step_out, distance(later, outer))
   }
+}
+
+// Whether the footage begins or ends with a pair, and gathers speed from it as from a turn. Those
+// steps go as 1, 2 and 3. If the pair is a freeze, the first step has to catch up.
+pub fn is_turn_at_end(pictures: [Picture], index: Int) -> Bool {
+  if pictures[index].numbers.size != 2 or pictures.size < 4 or 0 < index < pictures.size - 1 {
+    return false
+  }
+
+  [pair, first, second, third] = arrays.map([0, 1, 2, 3], at => pictures[(index - at).abs()])
+  if max(third.last() - pair.first(), pair.last() - third.first()) != 4 { return false }
+
+  // Each tile that moves may be off by one.
+  rounding = pair.grid.changes_to(first.grid).count(change => change.abs() > 1)
+  (step, middle) = (distance(pair, first), distance(first, second))
+  5 * (step - rounding) <= 3 * (middle + rounding)
+    and distance(second, third) > max(step, middle - rounding)
 }
 
 // In a busy picture, steps differ by a little even at one speed.
