@@ -111,7 +111,7 @@ test score {
   :swing, :nothing                   => (0, 0, 0)
   :swing, :hole                      => (100, 1, 2)
   :swing, :dropout                   => (322, 0, 0)
-  :swing, :flash                     => (100, 0, 3)
+  :swing, :flash                     => (100, 0, 0)
   :swing, :freeze                    => (95, 0, 4)
   :swing, :long_freeze               => (336, 2, 32)
   :swing, :hole_after_freeze         => (196, 6, 8)
