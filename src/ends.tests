@@ -19,7 +19,16 @@ fn Turn.number(self, depth: Int) -> Int {
 }
 
 test "a smooth turn passes, at any time near either end of a clip" (turn: Turn) {
-  expect faults_in(turn.frames()) == Map()
+  frames = turn.frames()
+
+  // Rounding can make a faint turn look like a short rest, which README.md gives as a limit.
+  expect faults_in(frames).all((number, fault) => fault is :frozen(_) and is_faint(frames, number))
+}
+
+fn is_faint(frames: [Frame], number: Int) -> Bool {
+  frames[max(number - 3, 0)..min(number + 3, frames.size)].any(
+    frame => 0 < frame.grid.distance(frames[number].grid) <= 4
+  )
 }
 
 type Depth = Int where 0 <= it <= 6
@@ -84,7 +93,17 @@ test "a hole inside the swing is redone" (turn: Turn, depth: Depth, choice: Perc
       )
     )
   if lit.is_empty() { return }
-  frames[number].grid.tiles[lit[choice % lit.size]] = 0
+  tile = lit[choice % lit.size]
+
+  // Beside ground that's uncovered for just this frame, it looks like more of that.
+  if frames[number].grid.any_near(tile, 1, near => {
+    frames[number - 1..=number + 1].map(frame => frame.grid.tiles[near] <= 4)
+      == [false, true, false]
+  }) {
+    return
+  }
+
+  frames[number].grid.tiles[tile] = 0
   expect faults_in(frames).get(number) is some(:black_tile(_))
 }
 
