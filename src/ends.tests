@@ -49,12 +49,13 @@ test "a flash near such a turn is redone" (turn: Turn, depth: Depth, glare: Glar
   expect faults_in(frames).has(number)
 }
 
-test "a flash over black is redone alone, though the swing is leaving half of its tiles" {
-  stage = Stage { paint: 93, is_mirrored: false }
-  swing = Swing { stage, reach: 66, width: 0, middle: 4, is_gray: false }
-  var frames = swing.turning_at(11.0, period: 20, count: 12)
-  for edit value in frames[8].grid.tiles { brighten(edit value, 60) }
-  expect faults_in(frames).keys() == [8]
+test "a flash over black is redone alone, though the swing is leaving most of its tiles" {
+  (paint, reach, middle, period, number) = each((93, 66, 4, 20, 8), (178, 71, 1, 22, 6))
+  stage = Stage { paint, is_mirrored: false }
+  swing = Swing { stage, reach, width: 0, middle, is_gray: false }
+  var frames = swing.turning_at(11.0, period: period, count: 12)
+  for edit value in frames[number].grid.tiles { brighten(edit value, 60) }
+  expect faults_in(frames).keys() == [number]
 }
 
 test "a frame that's missing or flashes near such a turn gets no other redone" {

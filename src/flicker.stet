@@ -79,17 +79,21 @@ pub fn with_flashes_dimmed(footage: Footage) -> Footage? {
 
 // Whether most of what's lit in the other picture is brighter in this one. Black doesn't count,
 // or a good picture would outshine one that has lost most of its tiles. Something small may leave
-// half of its tiles in one step, so that's enough if they're brighter on average.
+// most of its tiles in one step, so a third will do if the black is all lit up too.
 fn outshines(footage: Footage, index: Int, other: Int) -> Bool {
-  var lit = 0, brighter = 0, gain = 0
+  var lit = 0, brighter = 0, black = 0, lit_up = 0
   for tile in 0..footage.pictures[other].grid.tiles.size {
-    if footage.is_black_at(other, tile) { continue }
-    lit += 1
-    gain += footage.change(other, index, tile)
-    if footage.change(other, index, tile) > footage.thresholds.tolerance { brighter += 1 }
+    is_brighter = footage.change(other, index, tile) > footage.thresholds.tolerance
+    if footage.is_black_at(other, tile) {
+      black += 1
+      if is_brighter { lit_up += 1 }
+    } else {
+      lit += 1
+      if is_brighter { brighter += 1 }
+    }
   }
 
-  2 * brighter > lit or (2 * brighter == lit and gain > lit * footage.thresholds.tolerance)
+  2 * brighter > lit or (3 * brighter >= lit and 0 < lit < black and lit_up == black)
 }
 
 fn sudden_tile(footage: Footage, from: Int, to: Int) -> Int? {
