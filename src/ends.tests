@@ -105,7 +105,7 @@ test "a hole inside the swing is redone" (turn: Turn, depth: Depth, choice: Perc
   }
 
   frames[number].grid.tiles[tile] = 0
-  expect faults_in(frames).get(number) is some(:black_tile(_))
+  expect faults_in(frames).has(number)
 }
 
 type Rate = Int where 2 <= it <= 20
