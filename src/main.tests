@@ -402,6 +402,16 @@ test "a swing that turns just after its shot begins passes, but a flash there do
   })
 }
 
+test "a pan over a night city passes, but a hole in it is redone" with scenarios {
+  city = grids_of(shots.city)
+  var holed = copy city
+  holed[10] = city[10].replace("/160,180,180,200", "/160,180,0,200")
+  with_tool(() => {
+    expect run_on(city) == passing(16)
+    expect run_on(holed) == redoing(1, 16, "11  black")
+  })
+}
+
 test "a good night exits with 0" with scenarios {
   with_tool(() => {
     expect run_command("", input: "shot a 1\r\nframe a 1 m 1 2027-01-08T01:00:00Z 90\r\n")

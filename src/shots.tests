@@ -297,3 +297,39 @@ pub const bright_pair = """
   25,28,31,27,30/30,26,29,25,28/28,31,27,30,26/26,29,25,28,31
   26,28,32,27,31/30,27,29,26,28/29,31,28,30,27/26,30,25,29,31
   """
+
+// A pan over a night city, at three quarters of a tile a frame. Every frame is good.
+pub const city = """
+  60,0,0,0,140,0,0,0/200,160,160,0,200,0,200,120
+    /80,160,120,80,0,140,80,100/0,0,100,60,0,80,0,140
+  15,0,0,105,35,0,0,135/170,160,40,150,50,150,140,180
+    /140,130,90,20,105,95,95,115/0,75,70,15,60,20,105,80
+  0,0,70,70,0,0,90,170/160,80,100,100,100,160,160,180
+    /140,100,40,70,110,90,110,90/50,80,30,40,40,70,100,120
+  0,35,105,0,0,45,175,170/120,50,150,50,180,140,190,170
+    /110,60,35,125,85,105,105,60/90,45,20,60,35,120,90,160
+  0,140,0,0,0,180,160,200/0,200,0,200,120,200,160,200
+    /80,0,140,80,100,120,60,60/60,0,80,0,140,60,180,100
+  105,35,0,0,135,165,190,95/150,50,150,140,180,170,190,200
+    /20,105,95,95,115,75,60,15/15,60,20,105,80,150,120,115
+  70,0,0,90,170,180,130,110/100,100,160,160,180,180,200,100
+    /70,110,90,110,90,60,30,0/40,40,70,100,120,140,110,60
+  0,0,45,175,170,165,85,160/50,180,140,190,170,200,150,50
+    /125,85,105,105,60,45,0,0/60,35,120,90,160,105,90,20
+  0,0,180,160,200,60,160,160/200,120,200,160,200,200,0,200
+    /80,100,120,60,60,0,0,0/0,140,60,180,100,120,0,80
+  0,135,165,190,95,135,160,175/140,180,170,190,200,50,150,140
+    /95,115,75,60,15,0,0,0/105,80,150,120,115,30,60,20
+  90,170,180,130,110,160,170,140/160,180,180,200,100,100,160,110
+    /110,90,60,30,0,0,0,0/100,120,140,110,60,40,40,50
+  175,170,165,85,160,165,160,105/190,170,200,150,50,180,115,110
+    /105,60,45,0,0,0,0,0/90,160,105,90,20,60,25,120
+  160,200,60,160,160,180,100,120/160,200,200,0,200,120,100,140
+    /60,60,0,0,0,0,0,0/180,100,120,0,80,0,100,180
+  190,95,135,160,175,120,115,30/190,200,50,150,140,105,130,185
+    /60,15,0,0,0,0,0,0/120,115,30,60,20,75,160,165
+  130,110,160,170,140,110,60,0/200,100,100,160,110,120,170,100
+    /30,0,0,0,0,0,0,80/110,60,40,40,50,140,170,80
+  85,160,165,160,105,90,0,0/150,50,180,115,110,155,150,45
+    /0,0,0,0,0,0,40,120/90,20,60,25,120,175,120,35
+  """
