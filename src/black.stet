@@ -1,5 +1,6 @@
 // Finds black frames and black tiles. A machine often renders many frames in a row, so this looks
 // at each whole run of black, however long, and asks how the picture got into it and out of it.
+import ./camera { Camera }
 import ./darkness
 import ./footage { Footage, Spot }
 import ./meters { Area, Meter }
@@ -155,10 +156,11 @@ pub fn first_tiles(spots: [Spot]) -> Map<Int, Int> {
   found
 }
 
-// Returns each picture's part in the faulty streaks, tile by tile.
+// Returns each picture's part in the faulty streaks, tile by tile. One that a pan brings in and
+// takes away again is never faulty.
 fn find_streaks(footage: Footage, is_faulty: fn(Streak) -> Bool) -> List<Spot> {
   count = footage.pictures.size
-  var found = List<Spot>()
+  var found = List<Spot>(), camera = Camera()
   first = footage.pictures.first() else return found
   for tile in 0..first.grid.tiles.size {
     runs =
@@ -175,7 +177,11 @@ fn find_streaks(footage: Footage, is_faulty: fn(Streak) -> Bool) -> List<Spot> {
         [at - 1, at + 1].filter_map(beside => runs.get(beside).map(lit => length(footage, lit)))
       is_rare = black_frames <= odds * lit_frames
         and lit_beside.any(lit => length(footage, run) <= odds * lit)
-      if is_faulty(Streak { tile, runs, at, is_rare }) {
+      if is_faulty(Streak { tile, runs, at, is_rare })
+          and not [run.start, run.end - 1].all(index => camera.carries(footage, Spot {
+            index,
+            tile,
+          })) {
         for index in run.start..run.end { found.push(Spot { index, tile }) }
       }
     }

@@ -1,5 +1,6 @@
 // Compares the frames within each of a shot's clips.
 import ./black
+import ./camera { Camera }
 import ./faults { Doubt, Fault }
 import ./flicker
 import ./footage { Footage, Frame, Picture, Spot, Thresholds }
@@ -170,12 +171,32 @@ fn compare(whole: Footage, holds: [Span]) -> Findings {
 
   footage = allowing_for_freezes(findings.passed(footage), holds)
   unsteady = flicker.find(footage)
-  for index, tile in unsteady.tiles { findings.add(footage, index, :flicker(tile)) }
+  for index, tile in in_any_pan(footage, unsteady.tiles) {
+    findings.add(footage, index, :flicker(tile))
+  }
+
   for (before, after) in unsteady.jumps {
     findings.doubts.push(:jump(footage.pictures[before].last(), footage.pictures[after].first()))
   }
 
   findings
+}
+
+// Corrects the flickering pictures, by their indexes, for what a pan over black shows.
+fn in_any_pan(footage: Footage, unsteady: Map<Int, Int>) -> Map<Int, Int> {
+  var camera = Camera(), found = Map<Int, Int>()
+  has_majority = unsteady.size < footage.pictures.size
+  for index, picture in footage.pictures {
+    if unsteady.get(index) is some(tile) {
+      if not camera.predicts(footage, index, other => not (has_majority and unsteady.has(other))) {
+        found[index] = tile
+      }
+    } else if camera.shows_flash(footage, index) {
+      found[index] = picture.grid.tiles.find_max_by(value => value) else panic("a grid has tiles")
+    }
+  }
+
+  found
 }
 
 // A flash lights up whatever is black, which would then seem to drop out on both sides of it. So

@@ -2,6 +2,7 @@
 //
 // Motion nearby doesn't excuse a hole, since a moving object has that at its edges whether or not
 // it has lost a tile.
+import ./camera { Camera }
 import ./darkness { lit }
 import ./footage { Footage, Spot }
 
@@ -10,13 +11,20 @@ const nearby = [-3, -2, -1, 1, 2, 3]  // A picture's total light is compared wit
 // Returns the holes that last for one frame, between two where the tile is lit. `is_faulty` says
 // which pictures the other checks have blamed.
 pub fn find(footage: Footage, is_faulty: [Bool]) -> List<Spot> {
-  var found = List<Spot>()
+  var blinks = List<Spot>(), camera = Camera()
   for index in 0..footage.pictures.size {
-    found.append(black_spots(footage, index, black => is_blink(footage, black)))
+    blinks.append(black_spots(footage, index, black => is_blink(footage, black)))
   }
 
-  if found.is_empty() { return found }
+  // A pan says more than the tiles close by, since its black lines up in every direction by chance.
+  blinks.retain(black => not camera.carries(footage, black))
+  if blinks.is_empty() { return blinks }
+  plain = Set.of(unexplained(footage, blinks, is_faulty))
+  blinks.filter(black => plain.has(black) or camera.shows_hole(footage, black))
+}
 
+// Leaves out the black tiles that are seen to come from somewhere.
+fn unexplained(footage: Footage, take found: List<Spot>, is_faulty: [Bool]) -> List<Spot> {
   // One of the two pictures has to show that the tile should be lit. A flash can't, and nor can a
   // picture across a gap.
   is_flash =

@@ -244,5 +244,5 @@ test errors_in {
   :slow_pan, false    => Errors { missed: 0, blamed: 0 }
   :slow_pan, true     => Errors { missed: 0, blamed: 0 }
   :fast_pan, false    => Errors { missed: 10, blamed: 5 }
-  :fast_pan, true     => Errors { missed: 11, blamed: 5 }
+  :fast_pan, true     => Errors { missed: 11, blamed: 4 }
 }
