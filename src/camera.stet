@@ -52,12 +52,12 @@ pub fn Camera.shows_hole(edit self, footage: Footage, black: Spot) -> Bool {
       )
 }
 
-// Whether a picture is brighter all over than those beside it, and the pan shows that it's wrong
-// and they aren't. In a fast pan, the only other sign of that is the black that it seems to
-// interrupt.
+// Whether a picture lights up all the black of those beside it, and the pan shows that it's wrong
+// and they aren't. In a fast pan, the only other sign of that is the black that it interrupts.
 pub fn Camera.shows_flash(edit self, footage: Footage, index: Int) -> Bool {
   beside = footage.beside(index)
   if beside.is_empty()
+      or has_black(footage, index)
       or not beside.all(other => outshines(footage, index, other) and has_black(footage, other)) {
     return false
   }

@@ -121,6 +121,15 @@ test "a flash just after a fade has ended isn't taken for the rest of the fade" 
   expect faults_in(set.join("") + "0,0,0,30,0,0,0,0 " + set[5].repeat(6)) == [(7, :flicker(3))]
 }
 
+test "a wipe that gathers speed to the clip's end is no flash in a pan" {
+  rows = """
+    0,0,0,0 0,0,0,0 11,0,0,0 45,0,0,0 102,0,0,0 183,0,0,0 238,51,0,0 240,180,0,0 242,242,92,0
+    244,244,244,27 246,246,246,230
+    """
+  grids = rows.words().map(row => List.filled(4, "{row},0,0,0,0,0,0").join("/"))
+  expect faults_in(grids.join(" ")) == []
+}
+
 test "a good frame between two that have lost most of their tiles is no flash" {
   expect faults_in("80,80,80 0,0,80 0,0,81 80,80,82 0,0,83 0,0,84 80,80,85").map(fault => fault.0)
     == [2, 3, 5, 6]
