@@ -1,23 +1,8 @@
 # Notes
 
 ## Open questions about the spec
-- **Should all the repeats be redone if a frozen frame runs on from frames that are rightly equal,
-  as at a rest or a turn?** They have the same grid, so there's no telling which is the frozen one.
-  Here, if the picture is found frozen, every frame of it but the first is redone.
-- **When a tile of a moving thing stays black for a few frames, and could be ground, which matters
-  more: rule 1 or rule 9?** Here it's redone if the picture's total light shows the loss. If that
-  total wavers anyway, it's mostly taken for ground, so about a quarter of such faults pass.
-- **If a clip is black until something is suddenly in full view, which matters more: rule 1 or rule
-  10?** Black frames and a long freeze of the empty picture have the same grids. Here the whole run
-  of black is redone, with any good frames at its start. The alternative is to pass it all.
-- **Should a frame from before `since` set a shot's default version?** Here it does, so after a
-  rollback, one leftover makes the night's frames stale, and they count against their machines. The
-  alternative is to take the highest version among the night's own frames.
-- **Should the majority still be trusted if a tile is black for over three quarters of a clip?** Here
-  it is, so the few good frames are redone as flicker, and the others pass. The alternative is to
-  redo the black ones, which would misjudge a flash in a black sky.
-- **Should something that stops dead, and stays so to the clip's end, be redone as frozen?** Here it
-  is, unless there's a hold. The alternative is to list it as worth a look.
+- **Do flashes of the whole picture count toward the four frames that show a patch lit?** Here they
+  don't, by rule 4: four flashes would get every good frame of a wall with a dark window redone.
 
 ## Rules that must always hold
 1. Every missing or faulty frame is in the printed ranges, exactly once.
@@ -28,9 +13,22 @@
 6. A listing that can't be understood is refused, and never reported as a good night.
 7. A one-frame black hole in a lit object is redone, whatever is behind the object.
 8. A good frame isn't blamed for its neighbor's black hole.
-9. Black ground that steady motion uncovers for two frames or more is never a fault.
-10. A frozen frame gets no other frame redone. Where this clashes with rule 7, rule 7 holds.
-11. Something that slows, turns and goes back the way it came isn't frozen.
+9. Black ground that steady motion uncovers for two frames or more is never a fault. The accepted
+   exception is black that follows a fade or an exit which missing frames hide. The other way
+   around, a tile that stays black in a moving thing may pass for ground if the total light wavers
+   anyway.
+10. A frozen frame gets no other frame redone. Where this clashes with rule 7, rule 7 holds. There
+    are two accepted exceptions. If a freeze runs on from a rest or a turn, all the repeats but the
+    first may be redone. If a clip is black until something is suddenly in full view, the whole run
+    of black is redone.
+11. Something that slows, turns and goes back the way it came isn't frozen. The accepted exception
+    is a turn that a freeze runs on from. Something that stops dead is frozen, unless there's a
+    hold.
+12. The version of a render from before `since` never changes another frame's verdict.
+13. A black patch inside a lit picture, whose tiles four frames show lit, never passes just because
+    most frames have it.
+14. Sparing a swing or a pan doesn't ship a hole or a flash. README.md gives the few that the grids
+    can't tell from the motion.
 
 ## Other rules
 - A listing is refused, with the line's number, for any line that's wrong, such as a frame outside
@@ -45,19 +43,29 @@
   the square of the brightness, falls evenly.
 - A black tile with 3 or more frames missing on one side is judged by its other side.
 - A tile that's black in over three quarters of a clip, or half if it borders other black, is taken
-  to be meant so, unless it's a hole or takes its light out of the picture.
-- A tile that goes black is taken for ground if motion explains the drop, and it has a dark neighbor,
-  the black spreads from it, or it's dimming or at the picture's edge with black within three tiles.
+  to be meant so, unless it's a hole, is in a patch as in rule 13, or takes its light out of the
+  picture.
+- A patch's tiles have to be lit together, in the same four frames. Each frame's patch is judged by
+  itself, and a grid that's under three tiles wide or high has none that's inside it.
+- Where most of the picture stands still, a lasting patch is taken for a window if an edge is seen
+  to cover it, and for a lamp if its light fades evenly.
+- In a clip with a lasting patch, or a black frame in an entrance, an exit or a fade, another frame
+  is only redone if it looks wrong both with those frames left out and with them filled in.
+- A tile that goes black is taken for ground if motion explains the drop, and it has a dark
+  neighbor, the black spreads from it, or it's dimming or at the picture's edge with black within
+  three tiles.
 - A hole has to drop by more than `--tolerance`, from tiles that `--black` doesn't make black.
 - If the frame on one side of a hole is missing, stale, clashing or all black, the next one stands
   in for it. If that's so on both sides, the rule for holes doesn't apply.
-- Black tiles are judged as if a flash that brightens most of the picture weren't there.
+- Black tiles are judged as if a flash that brightens most of the picture weren't there. In a
+  picture that's mostly black, it's enough that it lights up all the black, and a third of the rest.
 - The black beside a faulty flash is no hole, unless the frame on its other side shows that it is.
-- A frame with a hole is reported as black, at its first hole, whatever else is wrong in its picture.
+- A frame with a hole is reported as black, at its first hole, whatever else is wrong in its
+  picture.
 - The first frame of a frozen picture is good. A picture that stands for 6 frames or more next to a
   fade is only worth a look, unless the fade then catches up.
-- Frames are compared across a freeze as across missing frames. A rest that ends in steady motion
-  is allowed up to five such frames, in case it ends in a freeze. Next to an all-black picture, that's
+- Frames are compared across a freeze as across missing frames. A rest that ends in steady motion is
+  allowed up to five such frames, in case it ends in a freeze. Next to an all-black picture, that's
   only so if what's lit could have come or gone in that time.
 - Motion eases into a rest if it slows for three steps, and the last is under half the one before.
   Less will do for a faint step, if the rest lasts 4 frames or more.
@@ -67,10 +75,17 @@
   before.
 - If a clip begins too late to show the picture slowing into a turn, it has to speed up on the way
   back. If frames are lost on one side of a turn, the frames that are equally far off are compared.
+- Two equal frames at a clip's start or end are a turn if the step next to them is at most three
+  fifths of the one beyond it, and the picture goes on gathering speed.
 - A change within six steps of a turn isn't sudden if it's made in reverse on the turn's other side.
-- Flicker lasts at most 24 frames at a clip's end, and 49 inside it. A longer change is worth a look.
-- If removing the flicker would leave under 55% of a clip, there's no telling which frames are right,
-  so they're all redone.
+- A turn near a clip's end is looked for within 6 frames of it, in the tiles within 8 of the change.
+  One other frame there may be faulty, if it plainly stands out.
+- A pan is measured over 12 frames at a time, and has to change the picture across three quarters of
+  its width, or of its height if it moves up or down. A tile is compared with 5 frames each way.
+- Flicker lasts at most 24 frames at a clip's end, and 49 inside it. A longer change is worth a
+  look.
+- If removing the flicker would leave under 55% of a clip, there's no telling which frames are
+  right, so they're all redone.
 - Missing frames, clashes, overwritten renders and frames from before `since` count neither for nor
   against a machine. Other stale frames count against it.
 - Luck alone brings up a suspect on at most one night in ten, if faults fall on frames at random.

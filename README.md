@@ -1,7 +1,7 @@
 # Bad Frames Overnight
 
-`badframes` reads a listing of the night's rendered frames. It prints the ranges that have to be made
-again, and any machine that the faults follow.
+`badframes` reads a listing of the night's rendered frames. It prints the ranges that have to be
+made again, and any machine that the faults follow.
 
 Build it with `stet release -o out/badframes`. Then, with this in night.txt:
 
@@ -48,18 +48,18 @@ its reader went away.
 
 ## The listing
 
-Lines end with LF or CR LF, and a word that begins with `#` starts a comment. A shot's own line comes
-before its other lines, which may be in any order.
+Lines end with LF or CR LF, and a word that begins with `#` starts a comment. A shot's own line
+comes before its other lines, which may be in any order.
 
 | Line | |
 |-|-|
-| `shot NAME FIRST-LAST [version N] [since TIME]` | The frames that should exist. The version defaults to the highest among the shot's frames. `since` is when the job was sent. |
+| `shot NAME FIRST-LAST [version N] [since TIME]` | The frames that should exist. `since` is when the job was sent. The version defaults to the highest among the shot's frames that didn't finish before then. |
 | `cut SHOT FRAME` | This frame is the first after a cut. Use it for any sudden change that's meant. |
 | `hold SHOT FIRST-LAST` | These frames are meant to stand still, or are animated on twos. |
 | `frame SHOT FRAME MACHINE VERSION TIME GRID` | A finished frame. If it's listed again, the one that finished last counts. |
 
-A version is written `7` or `v007`, and a time as in RFC 3339. A grid is rows of tiles from 0 to 255,
-with `,` between tiles and `/` between rows, and has one shape throughout a shot.
+A version is written `7` or `v007`, and a time as in RFC 3339. A grid is rows of tiles from 0 to
+255, with `,` between tiles and `/` between rows, and has one shape throughout a shot.
 
 ## What it finds
 
@@ -87,6 +87,25 @@ whatever moves around it, if the picture loses that light and its total is other
 of frames that are black all over is redone if it's seen to begin or end abruptly. A rest is no
 fault if the motion eases into it and out of it.
 
+A *patch* is a frame's black tiles that touch, by sides or corners. If it doesn't reach the
+picture's edge, and its tiles are all at 50 or more in at least four frames of the clip, it's redone
+as black however long it lasts, unless a fade or motion explains it. The lit frames aren't redone on
+its account. Any other black that most of a clip has may be sky, and is trusted. So if a fault like
+that reaches the edge, or under four frames are free of it, it passes, and those few are redone as
+flicker.
+
+One all-black frame is redone alone if an entrance, an exit or a fade runs across it. That's so if
+the light grows from one side of it to the other, was already growing before, and doesn't fall back
+after. If a clip is black until something is suddenly in full view, the whole run of black is
+redone. A cut and a hold together declare it as meant: a `cut` at the first lit frame, and a `hold`
+on the black.
+
+A smooth turn near either end of a clip passes, if the frames before it lie on the path that the
+picture takes on its way back, and it gathers speed as it goes. A flash is off that path.
+
+Black that travels with the whole picture, steadily and within `--speed`, is no fault, as long as
+the frames around agree with all of that frame. A hole or a flash that they show up is redone.
+
 A change counts as steady motion if a similar one carries on nearby, for three frames in a row. A
 sudden change that lasts, or a picture that may be meant to stand still, is listed under "Worth a
 look", and isn't redone.
@@ -95,10 +114,10 @@ A machine is a suspect if, on the shots that it shared, it has at least 3 faults
 as the others' rate would give it, and luck is unlikely to explain that, given the farm's size.
 
 The picture checks are estimates. Flicker that's less than about three times the motion around it
-goes unseen, which is most flicker in a fast pan. Even at five times, part of a run of it can pass,
-with the good frames next to it redone instead. A run of garbled frames at a clip's end can pass for
-motion. A fast object that's smaller than a tile, or in view for only a frame or two, can pass for a
-fault.
+goes unseen, which is most flicker in a fast pan, unless it lights up all of the set's black. Even
+at five times, part of a run of it can pass, with the good frames next to it redone instead. A run
+of garbled frames at a clip's end can pass for motion. A fast object that's smaller than a tile, or
+in view for only a frame or two, can pass for a fault.
 
 These limits remain for holes:
 - At an object's leading or trailing edge, where the tile is black or under 50 just before or after
@@ -108,8 +127,7 @@ These limits remain for holes:
   and the picture's total light is otherwise steady, as it is while an object is wholly in view over
   a plain ground.
 - A hole can pass for something dark that travels, if it lines up with holes in the next frames, or
-  if a gap, a bar or a very dim patch passes within a tile or two. That's common among spokes, or in
-  a pan over a set with much black in it.
+  if a gap, a bar or a very dim patch passes within a tile or two. That's common among spokes.
 - A good frame can be redone as black if the dark isn't seen to travel: a gap that opens for just
   one frame between two legs or two things that cross, a bar over a small object, or a small dark
   spot on a slanting or curved path. Missing or frozen frames make that likelier, since they can
@@ -122,23 +140,40 @@ These remain for black ground:
   and there's black within three tiles. That takes a total light that wavers, as when legs cross,
   something comes or goes, or the ground is textured.
 - Ground can still be redone if a limb outruns `--speed`, or if a gap opens with no other black
-  nearby, and the clip ends before it has spread. In a pan over a set with much black in it, that
-  can be one frame in twenty.
+  nearby, and the clip ends before it has spread.
 - Over black, a flash can get the frames on either side of it redone if it lights only some tiles
   of a lit picture, or falls where a fade or an exit meets all-black frames. So, rarely, can a
   missing frame.
 
+These remain for lasting patches:
+- One that begins just as something passes by, or in a pan with strong contrast, can be taken for
+  motion. That was 1 or 2 in 100 drawn clips with a passing car, and about 4 in 100 such pans.
+- Frames that a flash brightens all over don't count toward the four.
+
+These remain for pans over black:
+- A pan gets no allowance if it changes speed, or if something else moves in front of it.
+- What comes into view in a clip's last frame, or leaves after its first, is never seen again. It
+  passes if it's like the rest of the set, so a black tile or a one-tile flash there can pass. So
+  can a one-tile flash that's faint beside the set's contrast, where no other frame lines up with
+  it.
+- In a slanting pan, black can cross a corner without being seen again. If it looks like a hole,
+  it's redone, which can be a frame in every other shot. A few real holes pass there too.
+
 These remain for frames that are black all over:
 - Black frames that run on from black that's meant get the whole run redone. So does a freeze of two
   frames or more that keeps the picture black until something is wholly in view.
-- A few black frames just before a fade up or an entrance can pass.
+- A few black frames just before a fade up or an entrance can pass. So can one inside it that drops
+  by no more than `--tolerance`, or that comes next to the faintest frame of a very quick fade.
+- A dim flash, one black frame after a fade that ends in a large step, has the same grids as an even
+  fade with a black frame in it. The black frame is redone, and the flash passes.
+- One black frame can still get others redone if there are only a few lit ones at the clip's end, or
+  if a gamma curve's last step is so large that the fade only just passes anyway.
 - If missing frames hide a fade or an exit, the black after it can be redone. If enough are missing
   on every side of some black frames, those pass until the missing ones are there.
 
 These remain for frozen frames and turns:
 - A real freeze that happens to look like a turn may pass.
-- A turn is called frozen if its two equal frames are a clip's first two or last two, since it isn't
-  seen to go back.
+- A turn so faint that rounding makes its frames equal can be called frozen.
 - If a frozen frame runs on from a turn or a rest, the good repeats of that picture can be redone
   with it. They have the same grid.
 - A freeze while something enters or leaves the picture may pass, or be only worth a look. So may
@@ -148,8 +183,12 @@ These remain for frozen frames and turns:
 - Something that stops dead is called frozen unless the rest is declared as a hold. So may a rest
   be, if a fault or a gap hides the easing, or it's only two or three frames long.
 - On any ground, a good frame can be redone as flicker if there's too little room to see steady
-  motion: where a swing or a limb turns back, or an edge comes into view, within a few frames of a
-  clip's end or of a freeze. A turn on two equal frames is mostly spared.
+  motion: where a limb turns back, or an edge comes into view, within a few frames of a clip's end
+  or of a freeze. So can a swing that turns near a freeze, or near a clip's end if it comes back
+  another way, if something else moves within eight tiles, or if under three frames follow the turn.
+- At a turn near a clip's end, a frozen frame can pass, and so can flicker in one moving tile that's
+  no more than about twice `--tolerance`. So can a flash at the dark end of an eased fade, if it
+  looks like the end of a fade the other way.
 
 ## What's proved, and what's tested
 
@@ -162,7 +201,8 @@ only tested. So is splitting the input into lines.
 
 **The verdicts.** Each listed frame has one verdict, on the render that finished last. A missing,
 stale or clashing frame is never judged good. Any other is good unless the picture checks find a
-fault in it. Whether they're right about that is only tested.
+fault in it. Whether they're right about that is only tested. A shot that declares no version wants
+the highest among those last renders that didn't finish before `since`.
 
 **The cuts.** The picture checks get every frame that isn't stale or clashing, and no other, with
 its shot's own cuts and holds and the options' thresholds. A frame's fault is what they find in its
@@ -190,14 +230,16 @@ with exit code 101 if they go wrong.
 ### Only tested
 
 - Which lines are refused, against a model of the format, on damaged listings of a good night.
-- The suspects and their odds, against a model in exact arithmetic, and how often luck brings one up.
+- The suspects and their odds, against a model in exact arithmetic, and how often luck brings one
+  up.
 - Both reports, with their reasons and their suspects' counts, on drawn nights of several shots and
   machines. `--explain` and "Worth a look" have only examples.
 - Finding holes and black, frozen and flickering frames, and telling ground and turns from faults:
-  on boxes that cross several grounds, drawn walks, drives, swings, fades and eased moves, and a few
-  shots from the crew.
-- A night of 150,000 frames with 16 by 9 tiles, which takes about a second, and short shots with long
-  gaps and 64 by 36 tiles.
+  on boxes that cross several grounds, drawn walks, drives, swings, fades and eased moves, walls
+  with lasting patches, pans over black, and a few shots from the crew.
+- That changing the version of a render from before `since` changes no other frame's verdict.
+- A night of 150,000 frames with 16 by 9 tiles, which takes about a second, and short shots with
+  long gaps and 64 by 36 tiles.
 
 The picture checks don't always keep the rule that just the faulty frames are redone. Tests pin how
 often they fail on fixed sets of drawn clips, so that a change for the worse shows. With every kind
@@ -207,17 +249,29 @@ of fault planted in 12,000 frames, of which about 2,500 are faulty (src/nights.t
 |-|-|-|
 | A moving light, or a slow pan | 0 | 0 |
 | A black box that crosses a lit set | 0 | 6 |
-| A fast pan | 10 or 11 | 5 |
+| A fast pan | 10 or 11 | 4 or 5 |
 
 In 400 clips of walks, drives and swings, mostly over black (src/trials.tests):
 
 | Damage to each clip | Faulty frames missed | Good frames redone |
 |-|-|-|
-| None | | 12 |
-| A hole | 2 of 356 | 11 |
-| A tile that's black for 2 to 5 frames | 247 of 951 | 39 |
-| A flash | 0 of 400 | 63 |
-| One frozen frame | 5 of 365 | 15 |
-| A freeze of 2 to 5 frames | 133 of 1,353 | 78 |
-| A frozen frame, and then a hole | 14 of 714 | 16 |
-| A frozen frame, and then a tile that's black for 2 to 5 | 264 of 1,239 | 61 |
+| None | | 2 |
+| A hole | 2 of 356 | 3 |
+| A tile that's black for 2 to 5 frames | 237 of 951 | 27 |
+| A flash | 0 of 400 | 51 |
+| One frozen frame | 5 of 365 | 8 |
+| A freeze of 2 to 5 frames | 133 of 1,353 | 71 |
+| A frozen frame, and then a hole | 14 of 714 | 9 |
+| A frozen frame, and then a tile that's black for 2 to 5 | 264 of 1,239 | 50 |
+
+In 100 pans of 16 frames over a set that's 40% black, at three quarters of a tile a frame
+(src/cities.tests):
+
+| Pan | Damage to each clip | Faulty frames missed | Good frames redone |
+|-|-|-|-|
+| Level | None | | 0 |
+| Level | A hole | 1 | 1 |
+| Level | A flash | 4 | 1 |
+| Slanting | None | | 57 |
+| Slanting | A hole | 6 | 52 |
+| Slanting | A flash | 35 | 80 |
