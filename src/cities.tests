@@ -1,5 +1,4 @@
 // Draws steady pans over a set that's 40% black, with and without a fault.
-import arrays
 import random
 import ./footage { Frame }
 import ./grids { Grid }
@@ -31,7 +30,8 @@ fn Pan.frames(self) -> List<Frame> {
     (left, top) = (parts * count + @heading.right * shift, parts * count + @heading.down * shift)
     tiles = List.filled_by(width * height, tile => {
       corner = (top / parts + tile / width) * side + left / parts + tile % width
-      [upper, lower] = arrays.map([corner, corner + side], at => mix(set[at], set[at + 1], left))
+      upper = mix(set[corner], set[corner + 1], left)
+      lower = mix(set[corner + side], set[corner + side + 1], left)
       u8(mix(upper, lower, top) / (parts * parts))
     })
 

@@ -2,7 +2,6 @@
 //
 // Throughout, `way` is 1 to look at later pictures, or -1 to look at earlier ones. The comments are
 // worded for later ones, and the same holds with the footage run backward.
-import arrays
 import ./footage { Footage, Spot }
 import ./grids { headings }
 
@@ -31,8 +30,9 @@ pub fn is_lit_over(footage: Footage, black: Spot, way: Int) -> Bool {
 // Brightness goes with about the light's square root, so the step out of black is the largest.
 fn gains_light_evenly(footage: Footage, black: Spot, way: Int) -> Bool {
   if not footage.has(black.index + 3 * way) { return false }
-  [first, second, third] =
-    arrays.map([1, 2, 3], step => footage.value(black.index + step * way, black.tile).pow(2))
+  first = footage.value(black.index + way, black.tile).pow(2)
+  second = footage.value(black.index + 2 * way, black.tile).pow(2)
+  third = footage.value(black.index + 3 * way, black.tile).pow(2)
   2 * first <= 3 * (second - first) and 2 * (third - second) >= second - first
 }
 

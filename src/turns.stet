@@ -2,7 +2,6 @@
 //
 // Pictures are compared by all their tiles together, since the largest change in any one halves
 // whenever an edge crosses from tile to tile.
-import arrays
 import ./footage { Picture }
 
 // Whether a picture is shown exactly twice, the footage slows into it, and the pictures `before`
@@ -35,7 +34,9 @@ pub fn is_turn_at_end(pictures: [Picture], index: Int) -> Bool {
     return false
   }
 
-  [pair, first, second, third] = arrays.map([0, 1, 2, 3], at => pictures[(index - at).abs()])
+  way = if index == 0 { 1 } else { -1 }
+  (pair, first) = (pictures[index], pictures[index + way])
+  (second, third) = (pictures[index + 2 * way], pictures[index + 3 * way])
   if max(third.last() - pair.first(), pair.last() - third.first()) != 4 { return false }
 
   // Each tile that moves may be off by one.
