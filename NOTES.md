@@ -1,11 +1,14 @@
 # Notes
 
 ## Open questions about the spec
-- **Do flashes of the whole picture count toward the four frames that show a patch lit?** Here they
-  don't, by rule 4: four flashes would get every good frame of a wall with a dark window redone.
+- **May a mark stand before its shot's own line?** Here it's refused, as a cut or a hold is, since
+  only `distrust` is said to stand anywhere. The order of the marks among themselves never matters.
+- **Does a stale frame count against a machine that was distrusted when it made it?** Here it does,
+  since it stays stale whatever the new lines say.
 
 ## Rules that must always hold
-1. Every missing or faulty frame is in the printed ranges, exactly once.
+1. Every missing or faulty frame is in the printed ranges, exactly once. A rejected or distrusted
+   frame is faulty, and an approved one is good, whatever the rules below say of its picture.
 2. No other frame is in them.
 3. Frames are never compared across a declared cut, or between shots.
 4. Steady motion isn't a fault, and a good frame isn't blamed for its bad neighbor.
@@ -29,14 +32,23 @@
     most frames have it.
 14. Sparing a swing or a pan doesn't ship a hole or a flash. README.md gives the few that the grids
     can't tell from the motion.
+15. A mark never decides a render that finished after it.
+16. No approval ships a missing, stale or clashing frame.
+17. What a rejected or distrusted frame shows never changes another frame's verdict.
+18. The order of the `approve`, `reject` and `distrust` lines never matters.
+19. All the frames of a clip's odd machine are redone, unless they're approved, and no others on
+    their account. A brief fault neither hides an odd machine nor makes a good one odd. README.md
+    gives the cases that the grids can't settle.
 
 ## Other rules
 - A listing is refused, with the line's number, for any line that's wrong, such as a frame outside
   its shot's range. One with no shots is refused too.
 - Frame numbers run from 0 to 2,147,483,647. Negative ones are refused.
 - A version that's newer than the shot's declared one is stale too.
-- Stale and clashing frames aren't used as neighbors. Frames are compared across the gaps that they
-  and missing frames leave, with more change allowed for a longer gap.
+- Stale, clashing, rejected and distrusted frames aren't used as neighbors. Frames are compared
+  across the gaps that they and missing frames leave, with more change allowed for a longer gap.
+- A frame inside a still picture's range needs no approval to take that line off "Worth a look" if
+  it's stale, clashing, rejected or distrusted, or is a fault that shows another picture.
 - A clip, which is the frames between two cuts, is faulty if it's all black, unless it's all held.
 - A lit picture of up to 3 frames among all-black ones is flicker, if the black is meant without it.
 - A fade may end with a step that's about three times the one before, if the light itself, which is
@@ -46,7 +58,8 @@
   to be meant so, unless it's a hole, is in a patch as in rule 13, or takes its light out of the
   picture.
 - A patch's tiles have to be lit together, in the same four frames. Each frame's patch is judged by
-  itself, and a grid that's under three tiles wide or high has none that's inside it.
+  itself, and a grid that's under three tiles wide or high has none that's inside it. Flashes of the
+  whole picture don't count toward the four.
 - Where most of the picture stands still, a lasting patch is taken for a window if an edge is seen
   to cover it, and for a lamp if its light fades evenly.
 - In a clip with a lasting patch, or a black frame in an entrance, an exit or a fade, another frame
@@ -55,7 +68,7 @@
   neighbor, the black spreads from it, or it's dimming or at the picture's edge with black within
   three tiles.
 - A hole has to drop by more than `--tolerance`, from tiles that `--black` doesn't make black.
-- If the frame on one side of a hole is missing, stale, clashing or all black, the next one stands
+- If the frame on one side of a hole is missing, nobody's neighbor or all black, the next one stands
   in for it. If that's so on both sides, the rule for holes doesn't apply.
 - Black tiles are judged as if a flash that brightens most of the picture weren't there. In a
   picture that's mostly black, it's enough that it lights up all the black, and a third of the rest.
@@ -82,12 +95,13 @@
   One other frame there may be faulty, if it plainly stands out.
 - A pan is measured over 12 frames at a time, and has to change the picture across three quarters of
   its width, or of its height if it moves up or down. A tile is compared with 5 frames each way.
-- Flicker lasts at most 24 frames at a clip's end, and 49 inside it. A longer change is worth a
-  look.
-- If removing the flicker would leave under 55% of a clip, there's no telling which frames are
-  right, so they're all redone.
-- Missing frames, clashes, overwritten renders and frames from before `since` count neither for nor
-  against a machine. Other stale frames count against it.
+- Unless it's an odd machine's, flicker lasts at most 24 frames at a clip's end, and 49 inside it. A
+  longer change is worth a look.
+- If a clip has no odd machine, and removing the flicker would leave under 55% of it, there's no
+  telling which frames are right, so they're all redone.
+- Missing frames, clashes, overwritten renders, distrusted frames and frames from before `since`
+  count neither for nor against a machine. Other stale frames count against it, and so do rejected
+  ones. An approved frame counts as good.
 - Luck alone brings up a suspect on at most one night in ten, if faults fall on frames at random.
   Odds that are exactly at that limit make a suspect.
 - The faults that the others' rate would give a machine are rounded down to a thousandth per shot.
