@@ -2,9 +2,10 @@
 import ./spans { Span }
 
 pub type Fault =
-  | clash               // Two different renders finished last, so either could be the one on disk.
-  | leftover            // It finished before the shot's `since` time.
+  | clash  // Two different renders finished last, so either could be the one on disk.
+  | leftover  // It finished before the shot's `since` time.
   | stale(wanted: u64)  // It was made from another version of the scene.
+  | rejected(time: Moment)  // The crew said so, in a mark with this time.
   | black_frame
   | black_tile(tile: Int)
   | frozen(original: Int)  // It repeats the frame with this number.

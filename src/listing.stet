@@ -6,6 +6,11 @@ import ./spans { FrameNumber, Span }
 // One frame, as one machine made it. A frame that was made twice has two of these.
 pub data Render { number: FrameNumber, machine: Text, version: u64, finished: Moment, grid: Grid }
 
+pub type Ruling = approve | reject
+
+// What the crew made of some frames, when they looked at them.
+pub data Mark { ruling: Ruling, span: Span, time: Moment }
+
 pub data Shot {
   name: Text,
   span: Span,
@@ -13,6 +18,7 @@ pub data Shot {
   since: Moment? = none,
   cuts: List<FrameNumber> = [],  // Each is the first frame after a cut.
   holds: List<Span> = [],
+  marks: List<Mark> = [],
   renders: List<Render> = [],
 }
 
@@ -21,11 +27,12 @@ pub type Listing { pub readonly shots: Map<Text, Shot> }
 pub table Problem | message: Str {
   not_text        | "the line isn't plain UTF-8 text"
   lone_return     | "a line must end with LF or CR LF, and not with CR alone"
-  unknown_line    | "a line must begin with shot, cut, hold or frame"
+  unknown_line    | "a line must begin with shot, cut, hold, frame, approve or reject"
   bad_shot        | "expected: shot NAME FIRST-LAST [version N] [since TIME]"
   bad_cut         | "expected: cut SHOT FRAME"
   bad_hold        | "expected: hold SHOT FIRST-LAST"
   bad_frame       | "expected: frame SHOT FRAME MACHINE VERSION TIME GRID"
+  bad_mark        | "expected: approve or reject, and then SHOT FIRST-LAST TIME"
   bad_number      | "a frame number must be from 0 to 2147483647"
   backward_span   | "the range ends before it begins"
   bad_version     | "a version must be a whole number, such as 7 or v007"
@@ -39,9 +46,10 @@ pub table Problem | message: Str {
 
 pub fn Listing.new() -> Listing { Listing { shots: Map() } }
 
-// How many shots, cuts, holds and renders the listing has.
+// How many shots, cuts, holds, marks and renders the listing has.
 spec fn Listing.entries(self) -> Int {
-  @shots.values().sum(shot => 1 + shot.cuts.size + shot.holds.size + shot.renders.size)
+  @shots.values()
+    .sum(shot => 1 + shot.cuts.size + shot.holds.size + shot.marks.size + shot.renders.size)
 }
 
 spec fn is_blank_or_comment(line: [u8]) -> Bool {
@@ -72,6 +80,8 @@ pub fn Listing.add_line(edit self, line: [u8]) {
     "cut" => @add_cut(words[1..])
     "hold" => @add_hold(words[1..])
     "frame" => @add_render(words[1..])
+    "approve" => @add_mark(:approve, words[1..])
+    "reject" => @add_mark(:reject, words[1..])
     else => fail Problem.unknown_line
   }
 }
@@ -107,9 +117,15 @@ fn Listing.add_hold(edit self, words: [Str]) {
 
   [name, frames] = words else fail Problem.bad_hold
   edit shot = @shots.get(name) else fail Problem.unknown_shot
-  hold = parse_span(frames)
-  if not (shot.span.has(hold.first) and shot.span.has(hold.last)) { fail Problem.outside_shot }
-  shot.holds.push(hold)
+  shot.holds.push(parse_span_in(shot.span, frames))
+}
+
+fn Listing.add_mark(edit self, ruling: Ruling, words: [Str]) {
+  claim if succeeds { @entries() == (old self).entries() + 1 }
+
+  [name, frames, looked] = words else fail Problem.bad_mark
+  edit shot = @shots.get(name) else fail Problem.unknown_shot
+  shot.marks.push(Mark { ruling, span: parse_span_in(shot.span, frames), time: parse_time(looked) })
 }
 
 fn Listing.add_render(edit self, words: [Str]) {
@@ -148,6 +164,12 @@ fn parse_span(text: Str) -> Span {
   last = parse_number(end else start)
   if first > last { fail Problem.backward_span }
   Span { first, last }
+}
+
+fn parse_span_in(whole: Span, text: Str) -> Span {
+  span = parse_span(text)
+  if not (whole.has(span.first) and whole.has(span.last)) { fail Problem.outside_shot }
+  span
 }
 
 fn parse_version(text: Str) -> u64 { text.trim_prefix("v").to_u64() else fail Problem.bad_version }

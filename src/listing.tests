@@ -14,6 +14,8 @@ test "reads every kind of line" {
     cut\tdock  105  # The reverse angle.
     hold dock 102-104
     frame dock 101 node#1 6 1970-01-01T01:00:09+01:00 1,2/3,4
+    approve dock 101-103 1970-01-01T00:00:20Z
+    reject dock 102 1970-01-01T00:00:10Z
     shot title 5
     """)
   grid = Grid { width: 2, tiles: [1, 2, 3, 4] }
@@ -25,6 +27,14 @@ test "reads every kind of line" {
     since: Moment.from_seconds(5),
     cuts: [105],
     holds: [Span { first: 102, last: 104 }],
+    marks: [
+      Mark {
+        ruling: :approve,
+        span: Span { first: 101, last: 103 },
+        time: Moment.from_seconds(20),
+      },
+      Mark { ruling: :reject, span: Span { first: 102, last: 102 }, time: Moment.from_seconds(10) },
+    ],
     renders: [Render { number: 101, machine: "node#1", version: 6, finished, grid }],
   }
 
@@ -61,3 +71,12 @@ expect read(
 ) fails :outside_shot
 
 expect read(start + "frame a 2 m 1 2027-01-08T01:00:00Z 1/2") fails :other_shape
+
+test "a wrong mark is refused" {
+  mark = start + each("approve", "reject")
+  expect read(mark + each(" a 2", " a 2 2027-01-08T09:00:00Z x")) fails :bad_mark
+  expect read(mark + " b 2 2027-01-08T09:00:00Z") fails :unknown_shot
+  expect read(mark + " a 9-10 2027-01-08T09:00:00Z") fails :outside_shot
+  expect read(mark + " a 3-2 2027-01-08T09:00:00Z") fails :backward_span
+  expect read(mark + " a 2 09:00") fails :bad_time
+}

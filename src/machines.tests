@@ -74,7 +74,14 @@ const names = ["oak", "elm", "ash", "yew"]
 data Work { good: Size, faulty: Size, uncounted: Size }
 type Night = List<List<Work>>
 
-const counted: List<Fault> = [:stale(2), :black_frame, :black_tile(0), :frozen(0), :flicker(0)]
+const counted: List<Fault> = [
+  :stale(2),
+  :rejected(Moment.epoch()),
+  :black_frame,
+  :black_tile(0),
+  :frozen(0),
+  :flicker(0),
+]
 
 // Each machine has a rate of faults of its own, and the shots are dealt out unevenly.
 fn draw_night(edit rng: random.Rng) -> Night {

@@ -3,13 +3,14 @@ import time
 import server/scenarios { CommandResult, run_command }
 import ./main as tool
 
-// It would still be a good night without its cuts, its holds, its overwritten render or its last
-// shot, so a bad line that was skipped would show as an exit code of 0.
+// It would still be a good night without its cuts, its holds, its marks, its overwritten render or
+// its last shot, so a bad line that was skipped would show as an exit code of 0.
 const good_night = """
   # All is well.
   shot a 1-3 version 2 since 2027-01-07T20:00:00Z
   cut a 3
   hold a 1-2
+  reject a 2-3 2027-01-08T00:30:00Z
   frame a 2 elm 1 2027-01-08T00:00:00Z 0,0/0,0
   frame a 1 ash v2 2027-01-08T01:00:00Z 50,60/70,80
   frame a 2 ash 2 2027-01-08T02:00:00+01:00 51,60/70,80
@@ -18,6 +19,7 @@ const good_night = """
   shot b 7
   frame b 7 ash 1 2027-01-08T01:00:00Z 90
   hold b 7
+  approve b 7 2027-01-08T09:00:00Z
 
   """
 
@@ -73,6 +75,7 @@ fn Model.accepts(edit self, line: [u8]) -> Bool {
       and are_settings(words[3..])
     ["cut", shot, frame] => @has(shot, frame) and not frame.has('-')
     ["hold", shot, frames] => @has(shot, frames)
+    ["approve" | "reject", shot, frames, looked] => @has(shot, frames) and is_time(looked)
     ["frame", shot, frame, _, version, finished, grid] => {
       shape = shape_of(grid) else return false
       is_alike = @shapes.get_or_insert(shot, shape) == shape
@@ -142,6 +145,7 @@ const other_words = [
   "shot",
   "cut",
   "hold",
+  "approve",
   "0",
   "4",
   "1-2",

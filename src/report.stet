@@ -12,6 +12,7 @@ fn name_of(fault: Fault) -> Str {
   match fault {
     :clash => "clashing"
     :leftover | :stale(_) => "stale"
+    :rejected(_) => "rejected"
     :black_frame | :black_tile(_) => "black"
     :frozen(_) => "frozen"
     :flicker(_) => "flicker"
@@ -107,6 +108,7 @@ fn explain(render: Render, fault: Fault) -> Text {
     :clash => "a different render finished at the same time"
     :leftover => "finished before the shot's since time"
     :stale(wanted) => "made from version {render.version}, not {wanted}"
+    :rejected(looked) => "rejected at {time.Timestamp.of(looked)}"
     :black_frame => "black all over"
     :black_tile(tile) => "black at {place_of(render.grid, tile)}"
     :frozen(original) => "repeats frame {original}"

@@ -2,7 +2,8 @@
 import ./clips
 import ./faults { Doubt, Fault }
 import ./footage { Frame, Thresholds }
-import ./listing { Render, Shot }
+import ./listing { Mark, Render, Shot }
+import ./marks { is_approved, is_marked, is_rejected_at }
 import ./spans { FrameNumber, Span, are_apart, times_covered }
 
 pub data Verdict { render: Render, fault: Fault? }
@@ -73,7 +74,7 @@ spec fn has_other_version(render: Render, shot: Shot) -> Bool {
   }
 }
 
-// Whether nothing but its picture could be wrong with a render.
+// Whether a render is the one on disk, and is neither stale nor clashing.
 spec fn is_current(render: Render, shot: Shot) -> Bool {
   is_last(render, shot.renders)
     and not has_rival(render, shot.renders)
@@ -81,16 +82,22 @@ spec fn is_current(render: Render, shot: Shot) -> Bool {
     and not has_other_version(render, shot)
 }
 
+// Whether nothing but its picture could be wrong with a render.
+spec fn is_usable(render: Render, shot: Shot) -> Bool {
+  is_current(render, shot)
+    and (is_approved(render, shot.marks) or not is_marked(render, shot.marks))
+}
+
 spec fn shows(frame: Frame, render: Render) -> Bool {
   frame.number == render.number and frame.grid == render.grid
 }
 
-spec fn are_current_frames(frames: [Frame], shot: Shot) -> Bool {
+spec fn are_usable_frames(frames: [Frame], shot: Shot) -> Bool {
   every frame in frames {
-    any render in shot.renders { is_current(render, shot) and shows(frame, render) }
+    any render in shot.renders { is_usable(render, shot) and shows(frame, render) }
   }
     and every render in shot.renders {
-      if is_current(render, shot) {
+      if is_usable(render, shot) {
         any frame in frames { shows(frame, render) }
       }
     }
@@ -115,7 +122,7 @@ pub fn review(take shot: Shot, thresholds: Thresholds = Thresholds {}) -> Review
   claim result.name == old shot.name and result.span == old shot.span
   claim are_on_last_renders(result.verdicts, old shot.renders)
 
-  // A missing, stale or clashing frame is never judged good.
+  // A missing, stale or clashing frame is never judged good, whatever is approved.
   claim every n: Int {
     if result.is_good(n) {
       any render in old shot.renders { render.number == n and is_current(render, old shot) }
@@ -142,18 +149,30 @@ pub fn review(take shot: Shot, thresholds: Thresholds = Thresholds {}) -> Review
     }
   }
 
-  // The picture checks get the shot's own cuts and holds, and just its current frames.
+  // The crew has the last word on any other frame that they've marked.
+  claim every verdict in result.verdicts {
+    if is_current(verdict.render, old shot) and is_marked(verdict.render, old shot.marks) {
+      if is_approved(verdict.render, old shot.marks) {
+        verdict.fault is none
+      } else {
+        verdict.fault is some(:rejected(time))
+          and is_rejected_at(verdict.render, old shot.marks, time)
+      }
+    }
+  }
+
+  // The picture checks get the shot's own cuts and holds, and just its usable frames.
   claim before clips.inspect_shot(frames, cuts, holds, limits) {
     cuts == old shot.cuts
       and holds == old shot.holds
       and limits == thresholds
-      and are_current_frames(frames, old shot)
+      and are_usable_frames(frames, old shot)
   }
 
-  // A current frame is good unless they find a fault in it.
+  // A usable frame that has no mark is good unless they find a fault in it.
   claim any clips.inspect_shot(_, _, _, _) returned findings {
     every verdict in result.verdicts {
-      if is_current(verdict.render, old shot) {
+      if is_usable(verdict.render, old shot) and not is_marked(verdict.render, old shot.marks) {
         verdict.fault == findings.faults.get(verdict.render.number)
       }
     }
@@ -164,26 +183,31 @@ pub fn review(take shot: Shot, thresholds: Thresholds = Thresholds {}) -> Review
   for edit verdict in verdicts {
     if verdict.fault is none {
       verdict.fault = staleness(verdict.render, shot.version else highest, shot.since)
+        else objection(verdict.render, shot.marks)
     }
   }
 
   prove are_on_last_renders(verdicts, old shot.renders)
   prove every verdict in verdicts {
-    (verdict.fault is none) == is_current(verdict.render, old shot)
+    (verdict.fault is none) == is_usable(verdict.render, old shot)
   }
 
   spec judged = verdicts
 
-  // A stale picture says nothing about the current scene, so it's nobody's neighbor.
-  current = verdicts.filter_map(verdict => verdict.frame_if_good())
-  findings = clips.inspect_shot(current, shot.cuts, shot.holds, thresholds)
+  // A stale or rejected picture says nothing about the scene, so it's nobody's neighbor. An
+  // approved one is compared like any other, so that it does to its neighbors just what it did
+  // before.
+  usable = verdicts.filter_map(verdict => verdict.frame_if_good())
+  findings = clips.inspect_shot(usable, shot.cuts, shot.holds, thresholds)
   for edit verdict in verdicts {
-    if verdict.fault is none { verdict.fault = findings.faults.get(verdict.render.number) }
+    if verdict.fault is none and not has_approval(verdict.render, shot.marks) {
+      verdict.fault = findings.faults.get(verdict.render.number)
+    }
   }
 
   prove every at, verdict in verdicts {
     verdict.render == judged[at].render
-      and if judged[at].fault is none {
+      and if judged[at].fault is none and not is_approved(verdict.render, old shot.marks) {
         verdict.fault == findings.faults.get(verdict.render.number)
       }
   }
@@ -195,6 +219,15 @@ pub fn review(take shot: Shot, thresholds: Thresholds = Thresholds {}) -> Review
   }
 
   Review { name: shot.name, span: shot.span, verdicts, doubts: findings.doubts }
+}
+
+fn objection(render: Render, given: [Mark]) -> Fault? {
+  mark = try marks.deciding(render, given)
+  if mark.ruling == :reject { :rejected(mark.time) } else { none }
+}
+
+fn has_approval(render: Render, given: [Mark]) -> Bool {
+  marks.deciding(render, given)?.ruling == :approve
 }
 
 // Whether no render of the same frame and time has a higher version.

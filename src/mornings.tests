@@ -1,0 +1,91 @@
+// The crew's own cases of marks and of bad chunks, run through the real main.
+import server/scenarios { CommandResult, run_command }
+import ./main as tool
+
+// A still scene with a little noise, and the same a quarter too dark.
+fn lit(n: Int) -> Text { "{120 + n % 2},{160 + n % 3}/100,{80 + n / 2 % 2}" }
+fn dark(n: Int) -> Text { "{90 + n % 2},{120 + n % 3}/75,{60 + n / 2 % 2}" }
+
+// Frame n finishes n minutes after one o'clock.
+fn chunk(
+  shot: Str,
+  first: Int,
+  last: Int,
+  machine: Str,
+  look: fn(Int) -> Text,
+  version: Int = 7,
+) -> Text {
+  var text = ""
+  for n in first..=last {
+    finished = "2027-01-08T0{1 + n / 60}:{(n % 60).zero_pad(2)}:00Z"
+    text.add("frame {shot} {n} {machine} {version} {finished} {look(n)}\n")
+  }
+
+  text
+}
+
+fn expect_answer(options: Str, input: Str, exit_code: u8, stdout: Str) {
+  scenarios.run(tool.main, autostart: false, () => {
+    expect run_command(options, input: input) == CommandResult { exit_code, stdout }
+  })
+}
+
+test "an approval passes lightning, but no missing or stale frame, and no later render"
+    with scenarios {
+  lines = """
+    shot storm 1-14 version 7
+    approve storm 4 2027-01-08T09:00:00Z
+    approve storm 7-12 2027-01-08T09:00:00Z
+    frame storm 11 ash 7 2027-01-08T09:01:00Z 0,0/0,0
+
+    """
+  input = lines
+    + chunk("storm", 1, 6, "ash", n => if n == 4 { "190,231/170,150" } else { lit(n) })
+    + chunk("storm", 8, 8, "ash", lit, version: 6)
+    + chunk("storm", 9, 14, "ash", lit)
+  expect_answer("", input, 1, """
+    Redo 3 of 14 frames:
+      storm  7-8  1 missing, 1 stale
+      storm  11   black
+
+    """)
+}
+
+test "rejected frames are nobody's neighbor, and count against their machine" with scenarios {
+  input = "shot dock 1-12\nreject dock 1-8 2027-01-08T10:00:00+01:00\n"
+    + chunk("dock", 1, 8, "elm", dark)
+    + chunk("dock", 9, 12, "ash", lit)
+    + "frame dock 8 ash 7 2027-01-08T10:00:00Z 120,162/100,80\n"
+  expect_answer("--explain", input, 1, """
+    Redo 7 of 12 frames:
+      dock  1-7  rejected
+
+    Faulty frames:
+      dock  1  elm  2027-01-08T01:01:00Z  rejected at 2027-01-08T09:00:00Z
+      dock  2  elm  2027-01-08T01:02:00Z  rejected at 2027-01-08T09:00:00Z
+      dock  3  elm  2027-01-08T01:03:00Z  rejected at 2027-01-08T09:00:00Z
+      dock  4  elm  2027-01-08T01:04:00Z  rejected at 2027-01-08T09:00:00Z
+      dock  5  elm  2027-01-08T01:05:00Z  rejected at 2027-01-08T09:00:00Z
+      dock  6  elm  2027-01-08T01:06:00Z  rejected at 2027-01-08T09:00:00Z
+      dock  7  elm  2027-01-08T01:07:00Z  rejected at 2027-01-08T09:00:00Z
+
+    Suspect machines:
+      elm  7 of 7 faulty, against 0 of 5 by the others on 1 shared shot
+             dock: 7 of 7 faulty, against 0 of 5 by the others
+
+    """)
+}
+
+test "the latest mark decides, and a rejection wins a tie" with scenarios {
+  lines = """
+    shot dock 1-12
+    approve dock 3-4 2027-01-08T09:10:00Z
+    reject dock 2-5 2027-01-08T09:00:00Z
+    reject dock 4 2027-01-08T09:20:00Z
+    reject dock 7 2027-01-08T09:00:00Z
+    approve dock 7 2027-01-08T09:00:00Z
+    reject dock 10-12 2027-01-08T01:11:00Z
+
+    """
+  expect_answer("--ranges", lines + chunk("dock", 1, 12, "ash", lit), 1, "dock 2,4-5,7,10-11\n")
+}
