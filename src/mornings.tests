@@ -89,3 +89,53 @@ test "the latest mark decides, and a rejection wins a tie" with scenarios {
     """
   expect_answer("--ranges", lines + chunk("dock", 1, 12, "ash", lit), 1, "dock 2,4-5,7,10-11\n")
 }
+
+test "a lasting change is no longer worth a look once both its frames are approved" with scenarios {
+  var input = "shot dock 1-12\ncut dock 7\n"
+    + chunk("dock", 1, 3, "ash", lit)
+    + chunk("dock", 4, 6, "oak", lit)
+    + chunk("dock", 7, 12, "elm", dark)
+  for shot in ["lamp", "dawn"] {
+    input.add("shot {shot} 1-54\n")
+    input.add(chunk(shot, 1, 27, "ash", dark) + chunk(shot, 28, 54, "oak", lit))
+  }
+
+  input.add("approve dawn 27-28 2027-01-08T09:00:00Z\n")
+  input.add(
+    each(
+      "",
+      "approve lamp 1-27 2027-01-08T09:00:00Z",
+      "approve lamp 28-54 2027-01-08T09:00:00Z",
+      "approve lamp 27-28 2027-01-08T01:27:00Z",
+    )
+  )
+  expect_answer("", input, 0, """
+    Checked 120 frames. Nothing to redo.
+
+    Worth a look:
+      lamp  a lasting change between frames 27 and 28: is it a cut?
+
+    """)
+}
+
+test "nor is a still picture, once each frame that shows it is approved" with scenarios {
+  input = """
+    shot a 1-8
+    approve a 1-2 2027-01-08T09:00:00Z
+    reject a 5 2027-01-08T09:00:00Z
+    approve a 8 2027-01-08T09:00:00Z
+
+    """
+    + chunk("a", 1, 5, "ash", n => if n == 3 { "0" } else { "90" })
+    + chunk("a", 7, 8, "ash", _ => "90")
+  redo = "Redo 3 of 8 frames:\n  a  3    black\n  a  5-6  1 missing, 1 rejected\n"
+  doubt = "\nWorth a look:\n  a  one picture from frame 1 to 8: is it a hold?\n"
+  (has_4, has_7) = (each(false, true), each(false, true))
+  marks = [(4, has_4), (7, has_7)].map(((number, has)) => if has {
+    "approve a {number} 2027-01-08T09:00:00Z\n"
+  } else {
+    ""
+  })
+
+  expect_answer("", input + marks.join(""), 1, if has_4 and has_7 { redo } else { redo + doubt })
+}

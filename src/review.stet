@@ -1,5 +1,5 @@
 // Decides which of a shot's frames are good, and which have to be made again.
-import ./clips
+import ./clips { Findings }
 import ./faults { Doubt, Fault }
 import ./footage { Frame, Thresholds }
 import ./listing { Mark, Render, Shot }
@@ -218,7 +218,32 @@ pub fn review(take shot: Shot, thresholds: Thresholds = Thresholds {}) -> Review
     }
   }
 
-  Review { name: shot.name, span: shot.span, verdicts, doubts: findings.doubts }
+  var reviewed = Review { name: shot.name, span: shot.span, verdicts }
+  reviewed.doubts = findings.doubts.filter(
+    doubt => not reviewed.renders_in(doubt, findings).all(it => has_approval(it, shot.marks))
+  )
+  reviewed
+}
+
+// The renders that the crew is asked to look at. A still picture may be broken up by frames that
+// don't show it.
+fn Review.renders_in(self, doubt: Doubt, findings: Findings) -> List<Render> {
+  match doubt {
+    :jump(before, after) =>
+      [before, after].map(number => @verdicts_in(Span { first: number, last: number })[0].render)
+    :still(span) => {
+      verdicts = @verdicts_in(span)
+      verdicts.filter_map(verdict => {
+        is_shown = if findings.faults.has(verdict.render.number) {
+          verdict.render.grid == verdicts[0].render.grid
+        } else {
+          verdict.fault is none
+        }
+
+        if is_shown { verdict.render } else { none }
+      })
+    }
+  }
 }
 
 fn objection(render: Render, given: [Mark]) -> Fault? {
