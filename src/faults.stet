@@ -6,6 +6,7 @@ pub type Fault =
   | leftover  // It finished before the shot's `since` time.
   | stale(wanted: u64)  // It was made from another version of the scene.
   | rejected(time: Moment)  // The crew said so, in a mark with this time.
+  | distrusted  // Its machine wasn't trusted when it finished.
   | black_frame
   | black_tile(tile: Int)
   | frozen(original: Int)  // It repeats the frame with this number.

@@ -22,19 +22,27 @@ pub data Shot {
   renders: List<Render> = [],
 }
 
-pub type Listing { pub readonly shots: Map<Text, Shot> }
+// Both ends are included.
+pub data Period { start: Moment, end: Moment } where start <= end
+
+// When each machine isn't trusted, by its name.
+pub type Distrust = Map<Text, List<Period>>
+
+pub type Listing { pub readonly shots: Map<Text, Shot>, pub readonly distrust: Distrust }
 
 pub table Problem | message: Str {
   not_text        | "the line isn't plain UTF-8 text"
   lone_return     | "a line must end with LF or CR LF, and not with CR alone"
-  unknown_line    | "a line must begin with shot, cut, hold, frame, approve or reject"
+  unknown_line    | "a line must begin with shot, cut, hold, frame, approve, reject or distrust"
   bad_shot        | "expected: shot NAME FIRST-LAST [version N] [since TIME]"
   bad_cut         | "expected: cut SHOT FRAME"
   bad_hold        | "expected: hold SHOT FIRST-LAST"
   bad_frame       | "expected: frame SHOT FRAME MACHINE VERSION TIME GRID"
   bad_mark        | "expected: approve or reject, and then SHOT FIRST-LAST TIME"
+  bad_distrust    | "expected: distrust MACHINE FROM TO"
   bad_number      | "a frame number must be from 0 to 2147483647"
   backward_span   | "the range ends before it begins"
+  backward_period | "the period ends before it begins"
   bad_version     | "a version must be a whole number, such as 7 or v007"
   bad_time        | "a time must be written like 2027-01-08T03:15:00Z or 2027-01-08T04:15:00+01:00"
   bad_grid        | "a grid must be equal rows of numbers from 0 to 255, such as 10,20/30,40"
@@ -44,12 +52,13 @@ pub table Problem | message: Str {
   other_shape     | "the grid has a different shape from the shot's earlier ones"
 }
 
-pub fn Listing.new() -> Listing { Listing { shots: Map() } }
+pub fn Listing.new() -> Listing { Listing { shots: Map(), distrust: Map() } }
 
-// How many shots, cuts, holds, marks and renders the listing has.
+// How many shots, cuts, holds, marks, renders and periods of distrust the listing has.
 spec fn Listing.entries(self) -> Int {
   @shots.values()
-    .sum(shot => 1 + shot.cuts.size + shot.holds.size + shot.marks.size + shot.renders.size)
+      .sum(shot => 1 + shot.cuts.size + shot.holds.size + shot.marks.size + shot.renders.size)
+    + @distrust.values().sum(periods => periods.size)
 }
 
 spec fn is_blank_or_comment(line: [u8]) -> Bool {
@@ -82,6 +91,7 @@ pub fn Listing.add_line(edit self, line: [u8]) {
     "frame" => @add_render(words[1..])
     "approve" => @add_mark(:approve, words[1..])
     "reject" => @add_mark(:reject, words[1..])
+    "distrust" => @add_distrust(words[1..])
     else => fail Problem.unknown_line
   }
 }
@@ -126,6 +136,15 @@ fn Listing.add_mark(edit self, ruling: Ruling, words: [Str]) {
   [name, frames, looked] = words else fail Problem.bad_mark
   edit shot = @shots.get(name) else fail Problem.unknown_shot
   shot.marks.push(Mark { ruling, span: parse_span_in(shot.span, frames), time: parse_time(looked) })
+}
+
+fn Listing.add_distrust(edit self, words: [Str]) {
+  claim if succeeds { @entries() == (old self).entries() + 1 }
+
+  [machine, from, to] = words else fail Problem.bad_distrust
+  (start, end) = (parse_time(from), parse_time(to))
+  if start > end { fail Problem.backward_period }
+  @distrust.get_or_insert(machine, []).push(Period { start, end })
 }
 
 fn Listing.add_render(edit self, words: [Str]) {

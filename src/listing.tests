@@ -80,3 +80,13 @@ test "a wrong mark is refused" {
   expect read(mark + " a 3-2 2027-01-08T09:00:00Z") fails :backward_span
   expect read(mark + " a 2 09:00") fails :bad_time
 }
+
+test "distrust may stand anywhere, and be given again" {
+  line = "distrust elm 1970-01-01T01:00:05+01:00 1970-01-01T00:00:05Z\n"
+  period = Period { start: Moment.from_seconds(5), end: Moment.from_seconds(5) }
+  expect read(line + start + line).distrust["elm"] == [period, period]
+}
+
+expect read("distrust elm 2027-01-08T01:00:00Z") fails :bad_distrust
+expect read("distrust elm 2027-01-08T01:00:00Z now") fails :bad_time
+expect read("distrust elm 2027-01-08T01:00:01Z 2027-01-08T01:00:00Z") fails :backward_period

@@ -16,11 +16,15 @@ pub data Comparison { shot: Text, own: Tally, others: Tally } where others.frame
 
 pub data Suspect { machine: Text, comparisons: List<Comparison> }
 
-// A leftover isn't the night's work, and a clash is the fault of whatever handed out the frame.
+// A leftover isn't the night's work, and a clash is the fault of whatever handed out the frame. A
+// distrusted frame would only say what the crew knows already.
 fn is_counted(verdict: Verdict) -> Bool {
-  claim result == (verdict.fault != Fault.leftover and verdict.fault != Fault.clash)
+  claim result
+    == (verdict.fault != Fault.leftover
+      and verdict.fault != Fault.clash
+      and verdict.fault != Fault.distrusted)
 
-  verdict.fault is not some(:leftover | :clash)
+  verdict.fault is not some(:leftover | :clash | :distrusted)
 }
 
 spec fn is_tally_of(tally: Tally, verdicts: [Verdict], machine: Text, is_own: Bool) -> Bool {

@@ -48,9 +48,9 @@ test "a few faults, a small excess or plain bad luck aren't enough" {
   expect suspects_in("AAAaaaaaaabbbbbbbbbB") == ""
 }
 
-test "an old scene counts against a machine, but a leftover or a clash doesn't" {
+test "an old scene counts against a machine, but a leftover, a clash or distrust doesn't" {
   expect suspects_in("abC".repeat(6), :stale(2)) == "c"
-  expect suspects_in("abC".repeat(6), each(Fault.leftover, Fault.clash)) == ""
+  expect suspects_in("abC".repeat(6), each(Fault.leftover, Fault.clash, Fault.distrusted)) == ""
 }
 
 type Letter = a | b | c | faulty_a | faulty_b
@@ -69,7 +69,7 @@ test "a shot that one machine had to itself changes no suspicion" (
 }
 
 // A night for the plain model. Each shot says what each machine made of it, by the machine's place
-// in `names`. Leftovers and clashes are `uncounted`.
+// in `names`. Leftovers, clashes and distrusted frames are `uncounted`.
 const names = ["oak", "elm", "ash", "yew"]
 data Work { good: Size, faulty: Size, uncounted: Size }
 type Night = List<List<Work>>
@@ -82,6 +82,8 @@ const counted: List<Fault> = [
   :frozen(0),
   :flicker(0),
 ]
+
+const uncounted: List<Fault> = [:leftover, :clash, :distrusted]
 
 // Each machine has a rate of faults of its own, and the shots are dealt out unevenly.
 fn draw_night(edit rng: random.Rng) -> Night {
@@ -106,7 +108,7 @@ fn reviews_of(night: Night, edit rng: random.Rng) -> List<Review> {
     for machine, work in night[shot] {
       frames.grow_by(work.good, (machine, none))
       frames.grow_by(work.faulty, (machine, counted[rng.below(counted.size)]))
-      frames.grow_by(work.uncounted, (machine, [Fault.leftover, Fault.clash][rng.below(2)]))
+      frames.grow_by(work.uncounted, (machine, uncounted[rng.below(uncounted.size)]))
     }
 
     rng.shuffle(edit frames)

@@ -71,11 +71,13 @@ fn output_for(reviews: [Review], options: Options) -> Text {
 }
 
 fn review_night(night: Listing, options: Options) -> List<Review> {
-  claim result == night.shots.values().map(shot => review.review(shot, Thresholds {
-    tolerance: options.tolerance,
-    black: options.black,
-    speed: options.speed,
-  }))
+  claim result == night.shots.values().map(
+    shot => review.review(
+      shot,
+      Thresholds { tolerance: options.tolerance, black: options.black, speed: options.speed },
+      night.distrust,
+    )
+  )
 
   thresholds = Thresholds {
     tolerance: options.tolerance,
@@ -83,7 +85,7 @@ fn review_night(night: Listing, options: Options) -> List<Review> {
     speed: options.speed,
   }
 
-  night.shots.map((_, shot) => review.review(shot, thresholds))
+  night.shots.map((_, shot) => review.review(shot, thresholds, night.distrust))
 }
 
 // Nothing compares pictures except by way of the cuts.

@@ -1,5 +1,6 @@
 // Finds the crew's last word on a render.
-import ./listing { Mark, Render }
+import ./faults { Fault }
+import ./listing { Distrust, Mark, Render }
 
 spec fn covers(mark: Mark, render: Render) -> Bool {
   mark.span.first <= render.number <= mark.span.last and render.finished <= mark.time
@@ -28,7 +29,7 @@ pub spec fn is_marked(render: Render, marks: [Mark]) -> Bool {
   any mark in marks { covers(mark, render) }
 }
 
-pub fn deciding(render: Render, marks: [Mark]) -> Mark? {
+fn deciding(render: Render, marks: [Mark]) -> Mark? {
   // A mark never decides a render that finished after it.
   claim if result is some(mark) { marks.has(mark) and render.finished <= mark.time }
 
@@ -41,4 +42,39 @@ pub fn deciding(render: Render, marks: [Mark]) -> Mark? {
   marks
     .filter(mark => mark.span.has(render.number) and render.finished <= mark.time)
     .max_by(mark => (mark.time, mark.ruling == :reject))
+}
+
+pub spec fn is_distrusted(render: Render, distrust: Distrust) -> Bool {
+  distrust.get(render.machine) is some(periods)
+    and any period in periods { period.start <= render.finished <= period.end }
+}
+
+// Why a render has to be redone, whatever it shows. A mark outranks distrust.
+pub fn objection(render: Render, marks: [Mark], distrust: Distrust) -> Fault? {
+  claim if is_approved(render, marks) {
+    result is none
+  } else if is_marked(render, marks) {
+    result is some(:rejected(time)) and is_rejected_at(render, marks, time)
+  } else if is_distrusted(render, distrust) {
+    result == Fault.distrusted
+  } else {
+    result is none
+  }
+
+  if deciding(render, marks) is some(mark) {
+    return if mark.ruling == :reject { :rejected(mark.time) } else { none }
+  }
+
+  periods = try distrust.get(render.machine)
+  if periods.any(period => period.start <= render.finished <= period.end) {
+    :distrusted
+  } else {
+    none
+  }
+}
+
+pub fn has_approval(render: Render, marks: [Mark]) -> Bool {
+  claim result == is_approved(render, marks)
+
+  deciding(render, marks)?.ruling == :approve
 }

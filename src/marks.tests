@@ -1,8 +1,7 @@
 // Draws shots with faults of every kind, and marks them at random.
 import random
-import ./faults { Fault }
 import ./grids { Grid }
-import ./listing { Ruling, Shot }
+import ./listing { Period, Ruling, Shot }
 import ./review { Review }
 import ./spans { Span }
 
@@ -44,6 +43,17 @@ fn draw_shot(edit rng: random.Rng) -> Shot {
   shot
 }
 
+fn draw_distrust(edit rng: random.Rng) -> Distrust {
+  var distrust = Map<Text, List<Period>>()
+  for _ in 0..rng.below(4) {
+    (one, other) = (draw_time(edit rng), draw_time(edit rng))
+    period = Period { start: min(one, other), end: max(one, other) }
+    distrust.get_or_insert("m{rng.below(5)}", []).push(period)
+  }
+
+  distrust
+}
+
 fn faults_of(review: Review) -> List<Fault?> { review.verdicts.map(verdict => verdict.fault) }
 
 // The crew's words in the order that they were spoken, with rejections last in a tie.
@@ -62,43 +72,65 @@ fn model_mark(render: Render, marks: [Mark]) -> Mark? {
   last
 }
 
-// The model has no marks. It makes the rejected renders stale, and passes the approved ones last.
-fn model_faults(shot: Shot) -> List<Fault?> {
+fn model_objection(render: Render, marks: [Mark], distrust: Distrust) -> Fault? {
+  if model_mark(render, marks) is some(mark) {
+    return if mark.ruling == :reject { :rejected(mark.time) } else { none }
+  }
+
+  for machine, periods in distrust {
+    for period in periods {
+      for time in period.start.seconds()..=period.end.seconds() {
+        if render.machine == machine and render.finished.seconds() == time { return :distrusted }
+      }
+    }
+  }
+
+  none
+}
+
+// The model's reviews have no marks and no distrust. It makes the rejected and distrusted renders
+// stale, and passes the approved ones last.
+fn model_faults(shot: Shot, distrust: Distrust) -> List<Fault?> {
   unmarked = review.review(Shot { ..shot, marks: [] }).verdicts
   var plain = Shot { ..shot, marks: [], version: unmarked.map(it => it.render.version).max() }
   for edit render in plain.renders {
-    if model_mark(render, shot.marks)?.ruling == :reject { render.version = 0 }
+    if model_objection(render, shot.marks, distrust) is not none { render.version = 0 }
   }
 
   var faults = faults_of(review.review(plain))
   for at, verdict in unmarked {
+    objected = model_objection(verdict.render, shot.marks, distrust)
     if verdict.fault is some(:clash | :leftover | :stale(_)) {
       faults[at] = verdict.fault
-    } else if model_mark(verdict.render, shot.marks) is some(mark) {
-      faults[at] = if mark.ruling == :reject { :rejected(mark.time) } else { none }
+    } else if objected is not none or model_mark(verdict.render, shot.marks) is not none {
+      faults[at] = objected
     }
   }
 
   faults
 }
 
-test "the verdicts match a plain model, in whatever order the marks come" (seed: u64) {
-  var rng = random.new(seed), shot = draw_shot(edit rng)
-  found = review.review(shot)
-  expect faults_of(found) == model_faults(shot)
+test "the verdicts match a plain model, in whatever order the lines come" (seed: u64) {
+  var rng = random.new(seed), shot = draw_shot(edit rng), distrust = draw_distrust(edit rng)
+  found = review.review(shot, distrust: distrust)
+  expect faults_of(found) == model_faults(shot, distrust)
   rng.shuffle(edit shot.marks)
-  expect review.review(shot) == found
+  for _, edit periods in distrust { rng.shuffle(edit periods) }
+  expect review.review(shot, distrust: distrust) == found
 }
 
-test "what a rejected frame shows changes no verdict" (seed: u64, shade: u8) {
+test "what a rejected or distrusted frame shows changes no verdict" (seed: u64, shade: u8) {
   var rng = random.new(seed), shot = draw_shot(edit rng)
-  before = review.review(shot)
+  distrust = draw_distrust(edit rng)
+  before = review.review(shot, distrust: distrust)
   for edit render in shot.renders {
-    if before.verdicts.any(it => it.render == render and it.fault is some(:rejected(_))) {
+    if before.verdicts.any(
+      it => it.render == render and it.fault is some(:rejected(_) | :distrusted)
+    ) {
       render.grid.tiles = List.filled(4, shade)
     }
   }
 
-  after = review.review(shot)
+  after = review.review(shot, distrust: distrust)
   expect (faults_of(after), after.doubts) == (faults_of(before), before.doubts)
 }

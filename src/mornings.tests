@@ -139,3 +139,51 @@ test "nor is a still picture, once each frame that shows it is approved" with sc
 
   expect_answer("", input + marks.join(""), 1, if has_4 and has_7 { redo } else { redo + doubt })
 }
+
+test "distrust covers a machine's hours in every shot, unless a frame is marked or stale"
+    with scenarios {
+  lines = """
+    distrust elm 2027-01-08T01:03:00Z 2027-01-08T01:07:00Z
+    distrust fir 2027-01-08T00:00:00Z 2027-01-08T10:00:00Z
+    shot dock 1-14 version 7
+    approve dock 5 2027-01-08T09:00:00Z
+    shot pier 1-6 version 7
+
+    """
+  input = lines
+    + chunk("dock", 1, 8, "elm", lit)
+    + chunk("dock", 9, 14, "ash", lit)
+    + chunk("pier", 1, 3, "ash", lit)
+    + chunk("pier", 4, 4, "elm", lit, version: 6)
+    + chunk("pier", 5, 5, "elm", lit)
+    + chunk("pier", 6, 6, "ash", lit)
+  expect_answer("--explain", input, 1, """
+    Redo 6 of 20 frames:
+      dock  3-4  distrusted
+      dock  6-7  distrusted
+      pier  4-5  1 stale, 1 distrusted
+
+    Faulty frames:
+      dock  3  elm  2027-01-08T01:03:00Z  made by a distrusted machine
+      dock  4  elm  2027-01-08T01:04:00Z  made by a distrusted machine
+      dock  6  elm  2027-01-08T01:06:00Z  made by a distrusted machine
+      dock  7  elm  2027-01-08T01:07:00Z  made by a distrusted machine
+      pier  4  elm  2027-01-08T01:04:00Z  made from version 6, not 7
+      pier  5  elm  2027-01-08T01:05:00Z  made by a distrusted machine
+
+    """)
+}
+
+test "distrust that ends before it begins is refused" with scenarios {
+  lines = """
+    shot dock 1-2
+    approve dock 1-2 2027-01-08T09:00:00Z
+    distrust elm 2027-01-08T02:00:00Z 2027-01-08T01:00:00Z
+
+    """
+  stderr = "badframes: line 3: the period ends before it begins\n"
+  scenarios.run(tool.main, autostart: false, () => {
+    expect run_command("", input: lines + chunk("dock", 1, 2, "ash", lit))
+      == CommandResult { exit_code: 2, stderr }
+  })
+}

@@ -3,10 +3,11 @@ import time
 import server/scenarios { CommandResult, run_command }
 import ./main as tool
 
-// It would still be a good night without its cuts, its holds, its marks, its overwritten render or
-// its last shot, so a bad line that was skipped would show as an exit code of 0.
+// It would still be a good night without its cuts, holds, marks or distrust, its overwritten render
+// or its last shot, so a bad line that was skipped would show as an exit code of 0.
 const good_night = """
   # All is well.
+  distrust elm 2027-01-08T00:00:00Z 2027-01-08T00:30:00Z
   shot a 1-3 version 2 since 2027-01-07T20:00:00Z
   cut a 3
   hold a 1-2
@@ -76,6 +77,8 @@ fn Model.accepts(edit self, line: [u8]) -> Bool {
     ["cut", shot, frame] => @has(shot, frame) and not frame.has('-')
     ["hold", shot, frames] => @has(shot, frames)
     ["approve" | "reject", shot, frames, looked] => @has(shot, frames) and is_time(looked)
+    ["distrust", _, from, to] =>
+      time.parse(from) is some(start) and time.parse(to) is some(end) and start <= end
     ["frame", shot, frame, _, version, finished, grid] => {
       shape = shape_of(grid) else return false
       is_alike = @shapes.get_or_insert(shot, shape) == shape
@@ -146,6 +149,7 @@ const other_words = [
   "cut",
   "hold",
   "approve",
+  "distrust",
   "0",
   "4",
   "1-2",
@@ -159,6 +163,7 @@ const other_words = [
   "since",
   "2027-01-08T01:00:00",
   "2027-02-30T01:00:00Z",
+  "2027-01-08T01:00:00Z",
   "1,2,3,4",
   "1,2/3",
   "\u{1b}",

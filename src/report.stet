@@ -13,6 +13,7 @@ fn name_of(fault: Fault) -> Str {
     :clash => "clashing"
     :leftover | :stale(_) => "stale"
     :rejected(_) => "rejected"
+    :distrusted => "distrusted"
     :black_frame | :black_tile(_) => "black"
     :frozen(_) => "frozen"
     :flicker(_) => "flicker"
@@ -109,6 +110,7 @@ fn explain(render: Render, fault: Fault) -> Text {
     :leftover => "finished before the shot's since time"
     :stale(wanted) => "made from version {render.version}, not {wanted}"
     :rejected(looked) => "rejected at {time.Timestamp.of(looked)}"
+    :distrusted => "made by a distrusted machine"
     :black_frame => "black all over"
     :black_tile(tile) => "black at {place_of(render.grid, tile)}"
     :frozen(original) => "repeats frame {original}"

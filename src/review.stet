@@ -2,8 +2,8 @@
 import ./clips { Findings }
 import ./faults { Doubt, Fault }
 import ./footage { Frame, Thresholds }
-import ./listing { Mark, Render, Shot }
-import ./marks { is_approved, is_marked, is_rejected_at }
+import ./listing { Distrust, Render, Shot }
+import ./marks { has_approval, is_approved, is_distrusted, is_marked, is_rejected_at }
 import ./spans { FrameNumber, Span, are_apart, times_covered }
 
 pub data Verdict { render: Render, fault: Fault? }
@@ -83,21 +83,25 @@ spec fn is_current(render: Render, shot: Shot) -> Bool {
 }
 
 // Whether nothing but its picture could be wrong with a render.
-spec fn is_usable(render: Render, shot: Shot) -> Bool {
+spec fn is_usable(render: Render, shot: Shot, distrust: Distrust) -> Bool {
   is_current(render, shot)
-    and (is_approved(render, shot.marks) or not is_marked(render, shot.marks))
+    and if is_marked(render, shot.marks) {
+      is_approved(render, shot.marks)
+    } else {
+      not is_distrusted(render, distrust)
+    }
 }
 
 spec fn shows(frame: Frame, render: Render) -> Bool {
   frame.number == render.number and frame.grid == render.grid
 }
 
-spec fn are_usable_frames(frames: [Frame], shot: Shot) -> Bool {
+spec fn are_usable_frames(frames: [Frame], shot: Shot, distrust: Distrust) -> Bool {
   every frame in frames {
-    any render in shot.renders { is_usable(render, shot) and shows(frame, render) }
+    any render in shot.renders { is_usable(render, shot, distrust) and shows(frame, render) }
   }
     and every render in shot.renders {
-      if is_usable(render, shot) {
+      if is_usable(render, shot, distrust) {
         any frame in frames { shows(frame, render) }
       }
     }
@@ -118,7 +122,11 @@ spec fn are_on_last_renders(verdicts: [Verdict], renders: [Render]) -> Bool {
     }
 }
 
-pub fn review(take shot: Shot, thresholds: Thresholds = Thresholds {}) -> Review {
+pub fn review(
+  take shot: Shot,
+  thresholds: Thresholds = Thresholds {},
+  distrust: Distrust = Map(),
+) -> Review {
   claim result.name == old shot.name and result.span == old shot.span
   claim are_on_last_renders(result.verdicts, old shot.renders)
 
@@ -161,18 +169,28 @@ pub fn review(take shot: Shot, thresholds: Thresholds = Thresholds {}) -> Review
     }
   }
 
+  // Without a mark, it's redone if its machine wasn't trusted at the time.
+  claim every verdict in result.verdicts {
+    if is_current(verdict.render, old shot)
+        and not is_marked(verdict.render, old shot.marks)
+        and is_distrusted(verdict.render, distrust) {
+      verdict.fault == Fault.distrusted
+    }
+  }
+
   // The picture checks get the shot's own cuts and holds, and just its usable frames.
   claim before clips.inspect_shot(frames, cuts, holds, limits) {
     cuts == old shot.cuts
       and holds == old shot.holds
       and limits == thresholds
-      and are_usable_frames(frames, old shot)
+      and are_usable_frames(frames, old shot, distrust)
   }
 
   // A usable frame that has no mark is good unless they find a fault in it.
   claim any clips.inspect_shot(_, _, _, _) returned findings {
     every verdict in result.verdicts {
-      if is_usable(verdict.render, old shot) and not is_marked(verdict.render, old shot.marks) {
+      if is_usable(verdict.render, old shot, distrust)
+          and not is_marked(verdict.render, old shot.marks) {
         verdict.fault == findings.faults.get(verdict.render.number)
       }
     }
@@ -183,20 +201,19 @@ pub fn review(take shot: Shot, thresholds: Thresholds = Thresholds {}) -> Review
   for edit verdict in verdicts {
     if verdict.fault is none {
       verdict.fault = staleness(verdict.render, shot.version else highest, shot.since)
-        else objection(verdict.render, shot.marks)
+        else marks.objection(verdict.render, shot.marks, distrust)
     }
   }
 
   prove are_on_last_renders(verdicts, old shot.renders)
   prove every verdict in verdicts {
-    (verdict.fault is none) == is_usable(verdict.render, old shot)
+    (verdict.fault is none) == is_usable(verdict.render, old shot, distrust)
   }
 
   spec judged = verdicts
 
-  // A stale or rejected picture says nothing about the scene, so it's nobody's neighbor. An
-  // approved one is compared like any other, so that it does to its neighbors just what it did
-  // before.
+  // A stale, rejected or distrusted picture says nothing about the scene, so it's nobody's
+  // neighbor. An approved one is compared like any other, and only passed afterward.
   usable = verdicts.filter_map(verdict => verdict.frame_if_good())
   findings = clips.inspect_shot(usable, shot.cuts, shot.holds, thresholds)
   for edit verdict in verdicts {
@@ -244,15 +261,6 @@ fn Review.renders_in(self, doubt: Doubt, findings: Findings) -> List<Render> {
       })
     }
   }
-}
-
-fn objection(render: Render, given: [Mark]) -> Fault? {
-  mark = try marks.deciding(render, given)
-  if mark.ruling == :reject { :rejected(mark.time) } else { none }
-}
-
-fn has_approval(render: Render, given: [Mark]) -> Bool {
-  marks.deciding(render, given)?.ruling == :approve
 }
 
 // Whether no render of the same frame and time has a higher version.
