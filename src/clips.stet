@@ -6,6 +6,7 @@ import ./flicker
 import ./footage { Footage, Frame, Picture, Spot, Thresholds }
 import ./frozen
 import ./holes
+import ./odd
 import ./patches
 import ./ramps
 import ./spans { FrameNumber, Span }
@@ -84,7 +85,13 @@ fn Findings.include(edit self, clip: [Frame], take found: Findings) {
 }
 
 fn inspect_clip(clip: [Frame], holds: [Span], thresholds: Thresholds) -> Findings {
-  footage = Footage(clip, thresholds)
+  whole = inspect_pictures(clip, holds, thresholds)
+  odd.judge(clip, holds, thresholds, whole) else whole
+}
+
+// Judges some of a clip's frames, whichever machines made them.
+pub fn inspect_pictures(frames: [Frame], holds: [Span], thresholds: Thresholds) -> Findings {
+  footage = Footage(frames, thresholds)
   breaks = ramps.find_breaks(footage)
   if breaks.is_empty() { return inspect(footage, holds) }
 
@@ -273,7 +280,7 @@ fn Findings.passed(self, footage: Footage) -> Footage {
   Footage(frames, footage.thresholds)
 }
 
-fn Findings.is_empty(self) -> Bool { @faults.is_empty() and @doubts.is_empty() }
+pub fn Findings.is_empty(self) -> Bool { @faults.is_empty() and @doubts.is_empty() }
 
 fn Findings.keep_common(edit self, other: Findings) {
   @faults.retain((number, _) => other.faults.has(number))

@@ -96,7 +96,7 @@ fn outshines(footage: Footage, index: Int, other: Int) -> Bool {
   2 * brighter > lit or (3 * brighter >= lit and 0 < lit < black and lit_up == black)
 }
 
-fn sudden_tile(footage: Footage, from: Int, to: Int) -> Int? {
+pub fn sudden_tile(footage: Footage, from: Int, to: Int) -> Int? {
   for tile in 0..footage.pictures[from].grid.tiles.size {
     if footage.is_sudden(from, to, tile) { return tile }
   }

@@ -24,7 +24,8 @@ pub data Thresholds {
   speed: Speed = 1,    // Things cross at most this many tiles in a frame.
 }
 
-pub data Frame { number: FrameNumber, grid: Grid }
+// Footage doesn't keep the machine, so a frame that's taken back out of it has none.
+pub data Frame { number: FrameNumber, grid: Grid, machine: Text = "" }
 
 // Neighboring frames that are identical. `place` is how many of the footage's frames come earlier.
 pub data Picture {

@@ -187,3 +187,18 @@ test "distrust that ends before it begins is refused" with scenarios {
       == CommandResult { exit_code: 2, stderr }
   })
 }
+
+test "a machine's dark chunk is redone at a shot's end, however long it is" with scenarios {
+  input = "shot dock 1-60\n"
+    + chunk("dock", 1, 15, "ash", lit)
+    + chunk("dock", 16, 32, "oak", lit)
+    + chunk("dock", 33, 60, "elm", dark)
+  expect_answer("", input, 1, """
+    Redo 28 of 60 frames:
+      dock  33-60  flicker
+
+    Suspect machines:
+      elm  28 of 28 faulty, against 0 of 32 by the others on 1 shared shot
+
+    """)
+}

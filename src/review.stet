@@ -9,7 +9,11 @@ import ./spans { FrameNumber, Span, are_apart, times_covered }
 pub data Verdict { render: Render, fault: Fault? }
 
 fn Verdict.frame_if_good(self) -> Frame? {
-  if @fault is none { Frame { number: @render.number, grid: @render.grid } } else { none }
+  if @fault is none {
+    Frame { number: @render.number, grid: @render.grid, machine: @render.machine }
+  } else {
+    none
+  }
 }
 
 // There's one verdict for each frame that's listed, in order.
@@ -93,7 +97,7 @@ spec fn is_usable(render: Render, shot: Shot, distrust: Distrust) -> Bool {
 }
 
 spec fn shows(frame: Frame, render: Render) -> Bool {
-  frame.number == render.number and frame.grid == render.grid
+  frame.number == render.number and frame.grid == render.grid and frame.machine == render.machine
 }
 
 spec fn are_usable_frames(frames: [Frame], shot: Shot, distrust: Distrust) -> Bool {

@@ -1,0 +1,98 @@
+// Deals clips out in chunks, and spoils one machine's.
+import random
+import ./grids { Grid }
+
+// A still scene with a little noise, at this percentage of its light.
+fn wall(number: Int, light: Int) -> Grid {
+  tiles = [120 + number % 2, 160 + number % 3, 100, 80 + number / 2 % 2]
+  Grid { width: 2, tiles: tiles.map(value => u8(min(value * light / 100, 255))) }
+}
+
+table light_of(sign: u8) -> Int {
+  '-'  => 75
+  '+'  => 150
+  '0'  => 0
+  else => 100
+}
+
+// Each word is a machine's letter, a sign for its light, and a count, so "e-30" is thirty dark
+// frames by e. The frames are numbered from 1, and those by `_` are missing.
+fn dealt(deal: Str) -> List<Frame> {
+  var frames = List<Frame>(), number = 0
+  for word in deal.words() {
+    for _ in 0..(word[2..].to_int() else panic("a bad deal")) {
+      number += 1
+      if word.starts_with("_") { continue }
+      frames.push(Frame { number, grid: wall(number, light_of(word[1])), machine: word[..1] })
+    }
+  }
+
+  frames
+}
+
+fn inspect(frames: [Frame]) -> Findings { clips.inspect_shot(frames, [], [], Thresholds {}) }
+
+// The ranges to redo, and then a question mark for each line that's worth a look.
+fn answer(deal: Str) -> Text {
+  frames = dealt(deal)
+  findings = inspect(frames)
+  runs = frames
+    .chunks_by(frame => findings.faults.has(frame.number))
+    .filter(run => findings.faults.has(run[0].number))
+    .map(run => Span { first: run[0].number, last: run[run.size - 1].number }.label())
+  runs.join(",") + "?".repeat(findings.doubts.size)
+}
+
+fn is_judged_as_before(deal: Str) -> Bool {
+  inspect(dealt(deal)) == clips.inspect_pictures(dealt(deal), [], Thresholds {})
+}
+
+test answer {
+  "a=35 b=35 e-30"                  => "71-100"
+  "e-30 a=35 b=35"                  => "1-30"
+  "a=10 e-80 b=10"                  => "11-90"
+  "a=10 b=10 e+80"                  => "21-100"
+  "a=4 e-9 b=4 e-9 a=4 e-9"         => "5-13,18-26,31-39"
+  "a=1 e-1 b=1 e-1 a=1 e-1 b=1 e-1" => "2,4,6,8"
+  "a=10 b=10 _=3 e-30"              => "24-53"
+  "a=1 e-2 b=1"                     => "2-3"
+}
+
+test "another lasting change is still worth a look, but not one across the odd chunk" {
+  expect answer("e-60 a=30 a+10 b+20") == "1-60?"
+  expect answer("a=30 b=30 e-50 e+50") == "61-160?"
+  expect answer("a=10 e-30 b+20") == "11-40"
+}
+
+test "a clip is judged as before with two machines, two bad ones or a change inside a chunk" {
+  expect is_judged_as_before(
+    each(
+      "a=10 e-80 a=10",
+      "a=30 e-30",
+      "a=30 b=30 e-30 f-30",
+      "a=30 f+30 b=30 e-30",
+      "a=30 b=30 e=1 e-30",
+      "a=30 b=29 b-1 e-30",
+      "a=30 b=30 e-30 a=30 e=30",
+    )
+  )
+}
+
+type Chunk = Int where 4 <= it <= 60
+
+test "however a still clip is dealt, just the odd machine's frames are redone" (
+  seed: u64,
+  longest: Chunk,
+) {
+  var rng = random.new(seed), crew: List<Str> = ["a=", "b=", ["e-", "e+"][rng.below(2)]]
+  for _ in 0..rng.below(6) { crew.push(["a=", "b=", "c=", crew[2]][rng.below(4)]) }
+  rng.shuffle(edit crew)
+  frames = dealt(crew.map(machine => "{machine}{rng.between(2, longest)}").join(" "))
+  findings = inspect(frames)
+  expect findings.doubts == []
+  for frame in frames {
+    expect (findings.faults.get(frame.number) is some(:flicker(_))) == (frame.machine == "e")
+  }
+
+  expect findings.faults.size == frames.count(frame => frame.machine == "e")
+}
