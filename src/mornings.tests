@@ -202,3 +202,21 @@ test "a machine's dark chunk is redone at a shot's end, however long it is" with
 
     """)
 }
+
+test "a machine that made most of a shot is the odd one, though there's a black frame elsewhere"
+    with scenarios {
+  input = "shot dock 1-32\n"
+    + chunk("dock", 1, 4, "ash", lit)
+    + chunk("dock", 5, 24, "elm", dark)
+    + chunk("dock", 25, 28, "oak", lit)
+    + chunk("dock", 29, 32, "yew", n => if n == 29 { "0,0/0,0" } else { lit(n) })
+  expect_answer("", input, 1, """
+    Redo 21 of 32 frames:
+      dock  5-24  flicker
+      dock  29    black
+
+    Suspect machines:
+      elm  20 of 20 faulty, against 1 of 12 by the others on 1 shared shot
+
+    """)
+}

@@ -96,3 +96,72 @@ test "however a still clip is dealt, just the odd machine's frames are redone" (
 
   expect findings.faults.size == frames.count(frame => frame.machine == "e")
 }
+
+test "a brief fault doesn't hide an odd machine" {
+  expect answer("a=10 b+1 b=9 e-40") == "11,21-60"
+  expect answer("a=10 b=9 b+1 e-40") == "20-60"
+  expect answer("a=10 b=10 e+1 e-39") == "21-60"
+  expect answer("a=8 a+2 b+1 b=9 e-40") == "9-11,21-60"
+  expect answer("a=10 b08 b=9 e-40") == "11-18,28-67"
+  expect answer("a=2 a-1 a=2 b=5 e-40") == "3,11-50"
+  expect answer("a=30 b=30 e-5 e=1 e-5") == "61-71"
+  expect answer("a=10 b=8 b+2 e+1 e-39") == "19-60"
+  expect answer("a=10 f+1 b=9 g01 e-40") == "11,21-61"
+}
+
+test "a brief fault doesn't make a good machine odd" {
+  expect answer("a=9 a+1 b=10 c=10") == "10"
+  expect answer("a=10 b+3 b=7 c=10") == "11-13"
+  expect answer("a=10 b=9 b01 c=10") == "20"
+  expect answer("a=10 b+1 b=8 b+1 c=10") == "11,20"
+  expect answer("a=10 b=5 b-8 c=10") == "16-23"
+  expect answer("a=1 a+3 b=10 c=5 c+1 c=5") == "2-4,20"
+  expect answer("a=10 b+1 a=10 c+2 a=10 a-1 a=1") == "11,22-23,34"
+}
+
+test "the odd machine's other faults keep their names" {
+  faults = inspect(dealt("a=10 b=10 e-20 e01 e-20")).faults
+  expect (faults[40], faults[41]) == (:flicker(0), :black_frame)
+}
+
+type Sign = bright | black | dim | patchy
+
+fn spoiled(take grid: Grid, sign: Sign) -> Grid {
+  for tile, edit value in grid.tiles {
+    match sign {
+      :bright => value += 70
+      :black => value = 0
+      :dim => value /= 3
+      :patchy => if tile == 1 { value = 0 }
+    }
+  }
+
+  grid
+}
+
+test "wherever two brief faults fall, they're redone, and change no other verdict" (
+  seed: u64,
+  longest: Chunk,
+  signs: [Sign; 2],
+  has_odd: Bool,
+) {
+  var rng = random.new(seed), crew: List<Str> = ["a=", "b=", if has_odd { "e-" } else { "e=" }]
+  for _ in 0..rng.below(4) { crew.push(["a=", "b=", "c=", crew[2]][rng.below(4)]) }
+  rng.shuffle(edit crew)
+  var frames = dealt(crew.map(machine => "{machine}{rng.between(10, 10 + longest)}").join(" "))
+  var faulty = Set.of(frames.filter(it => has_odd and it.machine == "e").map(it => Int(it.number)))
+
+  // They're at or near a handover, or an end of the clip.
+  starts = frames.chunks_by(it => it.machine[..]).map(chunk => chunk[0].number - 1) + [frames.size]
+  clean = frames
+  for sign in signs {
+    first = (starts[rng.below(starts.size)] + rng.between(-3, 2)).clamp(0, frames.size - 1)
+    for at in first..min(first + 1, frames.size) {
+      frames[at].grid = spoiled(clean[at].grid, sign)
+      faulty.add(at + 1)
+    }
+  }
+
+  findings = inspect(frames)
+  expect (findings.faults.keys().sorted(), findings.doubts) == (faulty.keys().sorted(), [])
+}
