@@ -2,44 +2,85 @@
 // wrong setup gives itself away there: the picture changes at all of its own, and at no others.
 import ./flicker
 import ./footage { Footage, Frame, Thresholds }
+import ./glare
 
-pub const longest_flash = 3  // A look that lasts for more frames is no flash.
+pub const fewest_machines = 3  // Of two that disagree, either could be right.
+pub const longest_flash = 3    // A look that lasts for more frames is no flash.
 
 pub data Handover {
   from: Str,
   to: Str,
   tile: Int?,       // One that changes suddenly, if any does.
   is_steady: Bool,  // The same look runs across it, and lasts longer than a flash.
+  is_clear: Bool,   // Nothing changes suddenly inside a chunk, within a flash's length of it.
 }
 
-pub fn Handover.involves(self, machine: Str) -> Bool { @from == machine or @to == machine }
+fn Handover.involves(self, machine: Str) -> Bool { @from == machine or @to == machine }
+
+// A step is named by the index of the frame that it leads into.
+fn steps_in(frames: [Frame]) -> List<Int> {
+  List.filled_by(frames.size, step => step).filter(step => is_handover(frames, step))
+}
+
+fn is_handover(frames: [Frame], step: Int) -> Bool {
+  step > 0 and frames[step - 1].machine != frames[step].machine
+}
+
+pub fn any_shifts_light(frames: [Frame], thresholds: Thresholds) -> Bool {
+  steps_in(frames).any(step => glare.shifted_tile(frames, step, thresholds) is not none)
+}
 
 pub fn find(frames: [Frame], thresholds: Thresholds) -> List<Handover> {
   from frames
 
-  // The tile that changes suddenly on the way into each frame, and where each look begins and ends.
-  footage = Footage(frames, thresholds)
-  var tiles: List<Int?> = List.filled(frames.size, none), bounds: List<Int> = [0]
-  for index in 1..footage.pictures.size {
-    place = footage.pictures[index].place
-    tiles[place] = flicker.sudden_tile(footage, index - 1, index)
-    if tiles[place] is not none { bounds.push(place) }
-  }
-
-  bounds.push(frames.size)
+  // The bounds are where one look ends and the next begins.
+  tiles = sudden_tiles(frames, thresholds)
+  bounds = List
+    .filled_by(frames.size + 1, step => step)
+    .filter(step => step == 0 or step == frames.size or tiles[step] is not none)
+  steps = steps_in(frames)
   var found = List<Handover>()
-  for at in 1..frames.size {
-    if frames[at - 1].machine == frames[at].machine { continue }
-    next = bounds.partition_point(bound => bound <= at)
+  for place, step in steps {
+    near = List
+      .filled_by(2 * longest_flash + 1, at => step - longest_flash + at)
+      .filter(it => 0 < it < frames.size and not is_handover(frames, it))
+
+    // Motion or a gap can hide the change at one end of a chunk, and a flash can shift it a little.
+    // So it's enough that the sudden change at the far end is undone here, or close by.
+    var tile = tiles[step]
+    places = near + [step]
+    for far_end in [place - 1, place + 1].filter_map(other => steps.get(other)) {
+      if tile is none
+          and tiles[far_end] is not none
+          and places.any(it => glare.undoes(frames, it, far_end, thresholds)) {
+        tile = tiles[far_end]
+      }
+    }
+
+    next = bounds.partition_point(bound => bound <= step)
     found.push(Handover {
-      from: frames[at - 1].machine,
-      to: frames[at].machine,
-      tile: tiles[at],
-      is_steady: tiles[at] is none and bounds[next] - bounds[next - 1] > longest_flash,
+      from: frames[step - 1].machine,
+      to: frames[step].machine,
+      tile,
+      is_steady: tile is none and bounds[next] - bounds[next - 1] > longest_flash,
+      is_clear: near.all(it => tiles[it] is none),
     })
   }
 
   found
+}
+
+// For each step, a tile that changes suddenly, if any does.
+fn sudden_tiles(frames: [Frame], thresholds: Thresholds) -> List<Int?> {
+  footage = Footage(frames, thresholds)
+  var tiles: List<Int?> = List.filled(frames.size, none)
+  for index in 1..footage.pictures.size {
+    step = footage.pictures[index].place
+    tiles[step] = flicker.sudden_tile(footage, index - 1, index)
+      else glare.shifted_tile(frames, step, thresholds)
+  }
+
+  tiles
 }
 
 // The machines that could be odd once the flashes are left out. Those with the most sudden
@@ -59,25 +100,14 @@ pub fn likeliest(handovers: [Handover]) -> List<Text> {
 // If there are three machines or more, and just this one's handovers are sudden, this returns a
 // tile that shows it.
 pub fn single_out(handovers: [Handover], machine: Str) -> Int? {
-  if Set.of(handovers.flat_map(it => [it.from, it.to])).size < 3
-      or handovers.any(it => it.involves(machine) == (it.tile is none)) {
+  machines = Set.of(handovers.flat_map(it => [it.from, it.to]))
+  own = handovers.filter(it => it.involves(machine))
+  others = handovers.filter(it => not it.involves(machine))
+  if machines.size < fewest_machines
+      or own.any(it => it.tile is none or not it.is_clear)
+      or others.any(it => it.tile is not none) {
     return none
   }
 
-  handovers.filter_map(it => it.tile).first()
-}
-
-// Whether the step into one frame about takes back the clear changes in the step into another.
-pub fn undoes(frames: [Frame], one: Int, other: Int, thresholds: Thresholds) -> Bool {
-  if not [one, other].all(at => 0 < at < frames.size) { return false }
-  var made = 0, undone = 0
-  back = frames[one - 1].grid.changes_to(frames[one].grid)
-  for tile, change in frames[other - 1].grid.changes_to(frames[other].grid) {
-    if change.abs() > thresholds.tolerance {
-      made += change.abs()
-      undone -= change.sign() * back[tile]
-    }
-  }
-
-  2 * (made - undone).abs() < made
+  own.first()?.tile
 }

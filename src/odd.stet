@@ -1,37 +1,69 @@
 // Finds a clip's odd machine out, and judges the clip again without holding its frames against the
 // others.
+//
+// A brief fault at a handover looks just like a wrong setup, and may hide one. But it stands out
+// among the frames on its own side. So each likely machine is tried in turn: its frames and the
+// others' are checked apart, and the handovers are compared without the faults that this finds.
 import ./clips { Findings }
 import ./faults { Doubt, Fault }
 import ./footage { Frame, Thresholds }
-import ./handovers { longest_flash }
+import ./glare
+import ./handovers { fewest_machines, longest_flash }
 import ./spans { Span }
 
-const most_tried = 4  // A cloud farm may have a machine for each frame, and each try takes a while.
+const longest_lapse = 24  // A fault that comes and goes within a good chunk is brief up to this.
+const most_tried = 4  // A cloud farm may have a machine for each frame, and a try takes a while.
 
-// `whole` is what the picture checks found in the clip, with no regard to the machines.
-data Clip { frames: [Frame], holds: [Span], thresholds: Thresholds, whole: read Findings }
+data Clip {
+  frames: [Frame],
+  holds: [Span],
+  thresholds: Thresholds,
+  whole: read Findings,  // What the picture checks found, with no regard to the machines.
+  made: Map<Text, List<Int>> = Map(),  // The numbers of each machine's frames.
+}
 
 // Returns none if the clip has no odd machine.
 pub fn judge(frames: [Frame], holds: [Span], thresholds: Thresholds, whole: Findings) -> Findings? {
-  if whole.is_empty() { return none }
+  var clip = Clip { frames, holds, thresholds, whole }
+  if clip.is_plain() { return none }
 
-  // A short run that's been blamed may be a chunk, and a good one at that, so it stays for now.
-  clip = Clip { frames, holds, thresholds, whole }
-  rest = clip.without_lapses(frames, whole, longest: 0)
-  if rest.count(frame => whole.faults.has(frame.number)) <= longest_flash
-      and not whole.doubts.any(doubt => doubt is :jump(_, _)) {
-    return none
+  for frame in frames {
+    clip.made.get_or_insert(frame.machine, []).push(frame.number)
   }
 
-  for machine in handovers.likeliest(handovers.find(rest, thresholds)).first_items(most_tried) {
+  if clip.made.size < fewest_machines { return none }
+
+  // A short run that's been blamed may be a chunk, and a good one at that, so it stays for now.
+  rest = clip.without_lapses(frames, whole, longest: 0)
+  likeliest = handovers.likeliest(handovers.find(rest, thresholds))
+  for machine in likeliest.filter(it => not clip.is_mere_flash(it)).first_items(most_tried) {
     if clip.judge_as_odd(machine, rest) is some(findings) { return findings }
   }
 
   none
 }
 
+// Whether there's nothing to explain, beyond a flash's worth of faults.
+fn Clip.is_plain(self) -> Bool {
+  if @whole.faults.size > longest_flash or @whole.doubts.any(doubt => doubt is :jump(_, _)) {
+    return false
+  }
+
+  if @whole.faults.is_empty() { return not handovers.any_shifts_light(@frames, @thresholds) }
+  passed = @frames.filter(frame => not @whole.faults.has(frame.number))
+  not handovers.any_shifts_light(passed, @thresholds)
+}
+
+// Whether all of a machine's frames have already been outvoted as a flash would.
+fn Clip.is_mere_flash(self, machine: Str) -> Bool {
+  numbers = @made[machine]
+  numbers.size <= longest_flash
+    and 2 * numbers.size < @frames.size
+    and numbers.all(number => @whole.faults.has(number))
+}
+
 // Leaves out the faulty frames that say nothing about their machine's setup. Those are black or
-// frozen, or in a run of at most `longest`, or in one that comes and goes within a good chunk.
+// frozen, or a brief part of a good chunk, or in any other run of at most `longest`.
 fn Clip.without_lapses(self, frames: [Frame], findings: Findings, longest: Int) -> List<Frame> {
   rest = frames.filter(it => findings.faults.get(it.number) is not some(:black_frame | :frozen(_)))
   var good_in_chunk = List<Int>()
@@ -43,12 +75,16 @@ fn Clip.without_lapses(self, frames: [Frame], findings: Findings, longest: Int) 
   for run in rest.chunks_by(frame => findings.faults.has(frame.number)) {
     start = end
     end += run.size
-    is_lapse = findings.faults.has(run[0].number)
-      and (run.size <= longest
-        or (good_in_chunk[start] > longest_flash
-          and run.all(frame => frame.machine == run[0].machine)
-          and handovers.undoes(rest, end, start, @thresholds)))
-    if not is_lapse { kept.extend(run) }
+    is_in_good_chunk =
+      good_in_chunk[start] > longest_flash and run.all(frame => frame.machine == run[0].machine)
+    is_brief = if is_in_good_chunk {
+      run.size <= longest_flash
+        or (run.size <= longest_lapse and glare.undoes(rest, end, start, @thresholds))
+    } else {
+      run.size <= longest
+    }
+
+    if not (is_brief and findings.faults.has(run[0].number)) { kept.extend(run) }
   }
 
   kept
@@ -58,21 +94,22 @@ fn Clip.inspect(self, frames: [Frame]) -> Findings {
   clips.inspect_pictures(frames, @holds, @thresholds)
 }
 
-// Whatever this machine's look is, a flash stands out among the frames on its own side. The
-// handovers are compared among `rest`, without those flashes.
+// `rest` is the clip without the brief faults that are known already.
 fn Clip.judge_as_odd(self, machine: Str, rest: [Frame]) -> Findings? {
   own = @frames.filter(frame => frame.machine == machine)
   (within, without) = (@inspect(own), @inspect(@frames.filter(frame => frame.machine != machine)))
-  sound = rest.chunks_by(frame => frame.machine == machine).flat_map(stretch => {
-    @without_lapses(
-      stretch,
-      if stretch[0].machine == machine { within } else { without },
-      longest_flash,
-    )
+  var sound = rest.chunks_by(frame => frame.machine == machine).flat_map(stretch => {
+    found = if stretch[0].machine == machine { within } else { without }
+    @without_lapses(stretch, found, longest_flash)
   })
 
-  // A few frames may be flashes themselves, though they agree. So they never outvote more of the
-  // machine's, and they don't speak for the rest of its frames.
+  // A few frames may be flashes themselves, though they agree. So they don't speak for a machine
+  // that made many more, or condemn the rest of this one's, or outvote more of its frames.
+  var counts = Map<Text, Int>()
+  for frame in sound { counts.increment(frame.machine) }
+  sound.retain(
+    it => counts[it.machine] > longest_flash or 2 * counts[it.machine] >= @made[it.machine].size
+  )
   own_count = sound.count(frame => frame.machine == machine)
   if sound.size - own_count < min(own_count, longest_flash + 1)
       or own_count < min(own.size, longest_flash + 1) {
@@ -80,33 +117,49 @@ fn Clip.judge_as_odd(self, machine: Str, rest: [Frame]) -> Findings? {
   }
 
   tile = try handovers.single_out(handovers.find(sound, @thresholds), machine)
+  @blame(machine, tile, within, without)
+}
+
+// `within` is what's found in the odd machine's frames alone, and `without` with them left out.
+fn Clip.blame(self, machine: Str, tile: Int, within: Findings, without: Findings) -> Findings {
+  // However many frames it made, they're all redone.
+  claim every frame in @frames {
+    if frame.machine == machine { result.faults.has(frame.number) }
+  }
+
+  doubts = @whole.doubts + without.doubts
   var findings = Findings { doubts: @whole.doubts.filter(doubt => doubt is :still(_)) }
   for stretch in @frames.chunks_by(frame => frame.machine == machine) {
-    findings.doubts.append(jumps_in(stretch, @whole))
     if stretch[0].machine == machine {
-      for frame in stretch {
-        findings.faults[frame.number] = @whole.faults.get(frame.number) else :flicker(tile)
-      }
-    } else {
-      @add_other_faults(edit findings, stretch, without)
-      for jump in jumps_in(stretch, without) { findings.doubts.push_unique(jump) }
+      findings.doubts.append(jumps_in(stretch, @whole.doubts, within))
+      continue
+    }
+
+    @add_other_faults(edit findings, stretch, without)
+    for jump in jumps_in(stretch, doubts, findings) { findings.doubts.push_unique(jump) }
+  }
+
+  for frame in @frames {
+    if frame.machine == machine {
+      findings.faults[frame.number] = @whole.faults.get(frame.number) else :flicker(tile)
     }
   }
 
   findings
 }
 
-fn jumps_in(stretch: [Frame], findings: Findings) -> List<Doubt> {
-  findings.doubts.filter(
+// The lasting changes inside a stretch, apart from those that a faulty frame accounts for.
+fn jumps_in(stretch: [Frame], doubts: [Doubt], known: Findings) -> List<Doubt> {
+  doubts.filter(
     doubt => doubt is :jump(before, after)
       and stretch[0].number <= before
       and after <= stretch[stretch.size - 1].number
+      and not (known.faults.has(before) or known.faults.has(after))
   )
 }
 
 // The odd machine's frames make those beside them look wrong, and so may the gap that they leave,
-// if the scene changes meanwhile. So a frame between them has to look wrong in two ways. `without`
-// is what's found with the odd machine's frames left out.
+// if the scene changes meanwhile. So a frame between them has to look wrong in two ways.
 fn Clip.add_other_faults(self, edit findings: Findings, stretch: [Frame], without: Findings) {
   alone = @inspect(stretch)
   is_outvoted =

@@ -156,12 +156,56 @@ test "wherever two brief faults fall, they're redone, and change no other verdic
   clean = frames
   for sign in signs {
     first = (starts[rng.below(starts.size)] + rng.between(-3, 2)).clamp(0, frames.size - 1)
-    for at in first..min(first + 1, frames.size) {
-      frames[at].grid = spoiled(clean[at].grid, sign)
-      faulty.add(at + 1)
-    }
+    frames[first].grid = spoiled(clean[first].grid, sign)
+    faulty.add(first + 1)
   }
 
   findings = inspect(frames)
   expect (findings.faults.keys().sorted(), findings.doubts) == (faulty.keys().sorted(), [])
+}
+
+test "a chunk's far end gives it away, if a gap or a flash hides the change at the other" {
+  expect answer("a=30 e-60 _=30 b=30") == "31-90"
+  expect answer("a=30 e-60 b-1 b=29") == "31-91"
+  expect answer("a=30 e=1 e-59 b=30") == "31-90"
+}
+
+test "a flash that fills half a chunk doesn't get the rest of it redone" {
+  expect answer("a=7 b+2 b=2 c=7") == "8-9"
+  expect answer("a=2 a+2 b=5 c=7") == "3-4"
+}
+
+test "a lasting change elsewhere doesn't hide an odd machine, even one with the earlier look" {
+  expect answer("a-15 b-15 b=30 e-30") == "61-90?"
+  expect answer("a-27 a=13 b=20 e-30") == "61-90?"
+}
+
+test "up to three good frames can't outvote a machine, but four can" {
+  expect is_judged_as_before("a=1 e-30 b=2")
+  expect answer("a=2 e-30 b=2") == "3-32"
+}
+
+test "in any jumble, a clip that's judged anew has three machines, and all of one's frames are redone" (
+  seed: u64,
+) {
+  var rng = random.new(seed)
+  for _ in 0..20 {
+    words = List.filled_by(rng.between(1, 9), _ => {
+      machine = ["a=", "b=", "c=", "e-", "_="][rng.below(5)]
+      word = if rng.below(4) == 0 {
+        machine[..1] + ["0", "+", "-", "="][rng.below(4)]
+      } else {
+        "{machine}"
+      }
+
+      "{word}{rng.between(1, 6)}"
+    })
+
+    frames = dealt("a=1 " + words.join(" "))
+    thresholds = Thresholds { tolerance: u8([0, 12, 12, 255][rng.below(4)]) }
+    whole = clips.inspect_pictures(frames, [], thresholds)
+    findings = judge(frames, [], thresholds, whole) else continue
+    made = frames.group_by(frame => frame.machine)
+    expect made.size >= 3 and made.any((_, own) => own.all(it => findings.faults.has(it.number)))
+  }
 }
