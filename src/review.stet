@@ -205,7 +205,16 @@ pub fn review(
   for edit verdict in verdicts {
     if verdict.fault is none {
       verdict.fault = staleness(verdict.render, shot.version else highest, shot.since)
-        else marks.objection(verdict.render, shot.marks, distrust)
+    }
+  }
+
+  prove every verdict in verdicts {
+    (verdict.fault is none) == is_current(verdict.render, old shot)
+  }
+
+  for edit verdict in verdicts {
+    if verdict.fault is none {
+      verdict.fault = marks.objection(verdict.render, shot.marks, distrust)
     }
   }
 
