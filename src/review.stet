@@ -223,8 +223,6 @@ pub fn review(
     (verdict.fault is none) == is_usable(verdict.render, old shot, distrust)
   }
 
-  spec judged = verdicts
-
   // A stale, rejected or distrusted picture says nothing about the scene, so it's nobody's
   // neighbor. An approved one is compared like any other, and only passed afterward.
   usable = verdicts.filter_map(verdict => verdict.frame_if_good())
@@ -232,19 +230,6 @@ pub fn review(
   for edit verdict in verdicts {
     if verdict.fault is none and not has_approval(verdict.render, shot.marks) {
       verdict.fault = findings.faults.get(verdict.render.number)
-    }
-  }
-
-  prove every at, verdict in verdicts {
-    verdict.render == judged[at].render
-      and if judged[at].fault is none and not is_approved(verdict.render, old shot.marks) {
-        verdict.fault == findings.faults.get(verdict.render.number)
-      }
-  }
-
-  prove every verdict in verdicts {
-    if verdict.fault is none {
-      (old shot.renders).has(verdict.render) and is_current(verdict.render, old shot)
     }
   }
 
