@@ -5,6 +5,9 @@
   only `distrust` is said to stand anywhere. The order of the marks among themselves never matters.
 - **Does a stale frame count against a machine that was distrusted when it made it?** Here it does,
   since it stays stale whatever the new lines say.
+- **How long is a brief fault?** Here it's up to 3 frames, or 24 if it comes and goes within a good
+  machine's chunk. So a machine that goes bad for its last 20 frames has just those redone, by
+  rule 4. After 25 or more, a good machine that takes over for the rest of the clip is the odd one.
 
 ## Rules that must always hold
 1. Every missing or faulty frame is in the printed ranges, exactly once. A rejected or distrusted
@@ -43,6 +46,7 @@
 ## Other rules
 - A listing is refused, with the line's number, for any line that's wrong, such as a frame outside
   its shot's range. One with no shots is refused too.
+- Times are compared to the microsecond. Finer digits are dropped.
 - Frame numbers run from 0 to 2,147,483,647. Negative ones are refused.
 - A version that's newer than the shot's declared one is stale too.
 - Stale, clashing, rejected and distrusted frames aren't used as neighbors. Frames are compared

@@ -46,10 +46,27 @@ its reader went away.
 | `--black N` | A tile is black up to this brightness (4). |
 | `--speed N` | Things cross at most this many tiles in a frame (1). |
 
+## A morning's round
+
+1. **Run** `out/badframes night.txt`, as above.
+2. **Look** at what it lists, and at whatever else you doubt. Say that frame 114 is a flash of
+   lightning, that 107 has a wrong texture, and that elm had the wrong setup all night.
+3. **Mark** what you saw, by adding lines to night.txt with the time that you looked:
+
+       approve dock 114 2027-01-08T09:00:00Z
+       reject dock 107 2027-01-08T09:00:00Z
+       distrust elm 2027-01-08T00:00:00Z 2027-01-08T08:00:00Z
+
+4. **Render again** what `out/badframes --ranges night.txt` now prints, which is
+   `dock 102,105,107-110`. Add the new `frame` lines to the listing.
+5. **Run** it again. The three lines can stay, since they don't cover renders that finished later.
+   The new frames are checked like any others.
+
 ## The listing
 
 Lines end with LF or CR LF, and a word that begins with `#` starts a comment. A shot's own line
-comes before its other lines, which may be in any order.
+comes before its other lines, marks included, which may be in any order. `distrust` may stand
+anywhere.
 
 | Line | |
 |-|-|
@@ -57,19 +74,33 @@ comes before its other lines, which may be in any order.
 | `cut SHOT FRAME` | This frame is the first after a cut. Use it for any sudden change that's meant. |
 | `hold SHOT FIRST-LAST` | These frames are meant to stand still, or are animated on twos. |
 | `frame SHOT FRAME MACHINE VERSION TIME GRID` | A finished frame. If it's listed again, the one that finished last counts. |
+| `approve SHOT FIRST-LAST TIME` | A mark: we looked at these frames at TIME, and they're good, whatever their pictures. |
+| `reject SHOT FIRST-LAST TIME` | A mark: we looked at these frames at TIME, and they have to be redone. |
+| `distrust MACHINE FROM TO` | Redo what this machine finished in any shot from FROM to TO, both included. |
 
 A version is written `7` or `v007`, and a time as in RFC 3339. A grid is rows of tiles from 0 to
 255, with `,` between tiles and `/` between rows, and has one shape throughout a shot.
+
+A mark covers only renders that finished at or before its time. Of those that cover a render, the
+latest decides, and `reject` wins a tie. Any of them outranks `distrust`. Missing, stale and
+clashing frames stay so whatever these lines say, and a shot's default version stays the same.
+
+An approved frame affects its neighbors just as it would unmarked, and a rejected or distrusted one
+is nobody's neighbor. For suspects, an approved frame is good, a rejected one is a fault, and a
+distrusted one isn't counted. A line under "Worth a look" goes once both frames of its change are
+approved, or all the frames of its still picture.
 
 ## What it finds
 
 - **Missing:** the frame isn't listed.
 - **Stale:** it has another version than its shot's, or finished before `since`.
 - **Clashing:** two different renders of it finished last, at the same time.
+- **Rejected** or **distrusted:** the crew has said so.
 - **Black:** the picture or a tile drops to black, with no fade, dark object or uncovered ground to
   explain it.
 - **Frozen:** it repeats the frame before exactly, while the scene is moving, and it isn't a turn.
 - **Flicker:** it changes suddenly in any tile, and is in the minority among the frames around it.
+  Or else its clip's odd machine made it.
 
 A *hole* is a tile that's black in one frame, and at 50 or more in the frames just before and after
 it in the same clip. Its frame is redone as black, whatever is behind the object, and the frames
@@ -92,7 +123,7 @@ picture's edge, and its tiles are all at 50 or more in at least four frames of t
 as black however long it lasts, unless a fade or motion explains it. The lit frames aren't redone on
 its account. Any other black that most of a clip has may be sky, and is trusted. So if a fault like
 that reaches the edge, or under four frames are free of it, it passes, and those few are redone as
-flicker.
+flicker, unless an odd machine made it.
 
 One all-black frame is redone alone if an entrance, an exit or a fade runs across it. That's so if
 the light grows from one side of it to the other, was already growing before, and doesn't fall back
@@ -110,6 +141,17 @@ A change counts as steady motion if a similar one carries on nearby, for three f
 sudden change that lasts, or a picture that may be meant to stand still, is listed under "Worth a
 look", and isn't redone.
 
+A *handover* is a step between neighboring frames of a clip that different machines made. If three
+machines or more made a clip, and the picture changes suddenly at every handover to or from one of
+them and at no other, that's the *odd machine*. All its frames in the clip are redone, as flicker
+unless they have another fault. The others are judged without them, and those changes aren't worth
+a look. A handover also counts as sudden if most of the picture's light shifts there, outside a
+fade, or if the sudden change at a chunk's far end is undone within three frames of it.
+
+*Brief faults* are redone, and are left out when handovers are compared. They're black and frozen
+frames, any other fault of up to three frames, and one of up to 24 that comes and goes within a good
+machine's chunk.
+
 A machine is a suspect if, on the shots that it shared, it has at least 3 faults and twice as many
 as the others' rate would give it, and luck is unlikely to explain that, given the farm's size.
 
@@ -118,6 +160,24 @@ goes unseen, which is most flicker in a fast pan, unless it lights up all of the
 at five times, part of a run of it can pass, with the good frames next to it redone instead. A run
 of garbled frames at a clip's end can pass for motion. A fast object that's smaller than a tile, or
 in view for only a frame or two, can pass for a fault.
+
+These limits remain for odd machines:
+- Where the grids can't tell a setup from a flash, three frames or fewer are taken for a flash. So
+  if the other machines have only that many good frames between them, one that made more isn't odd,
+  and those few are redone. A machine that made only brief faults doesn't count toward the three.
+- A flash right at a handover that happens to look like the other side hides that handover, unless
+  the chunk's far end shows the change.
+- Two bad machines in a clip hide each other, and a change that's meant makes a machine odd if it
+  falls just on its only handover. Declare that as a cut, or approve the frames.
+- A machine that goes bad for the last 25 frames or more of its chunk has the grids of a lasting
+  change with an odd machine after it. If a good one takes over for the rest of the clip, that one
+  is redone, and the change is worth a look. The same holds the other way around.
+- A change can go unseen at a handover if it's faint beside the motion, or more than six frames are
+  left out there. If it's only seen at one end of a chunk, the good machine there can be taken for
+  the odd one.
+- The frames next to an odd chunk are judged as if it were missing, so a good one can be redone, and
+  a fault that fills the whole stretch between two odd chunks can pass until those are made again.
+- Only the four likeliest machines in a clip are tried.
 
 These limits remain for holes:
 - At an object's leading or trailing edge, where the tile is black or under 50 just before or after
@@ -195,19 +255,23 @@ These remain for frozen frames and turns:
 ### Proved, for every run that ends without a panic
 
 **The listing.** Each line that's read, unless it's blank or a comment, either adds one shot, cut,
-hold or render, or is refused. If a line is refused, the input can't be read or it has no shots, the
-tool prints no report and exits with 2. Which lines are refused, and what's read from the others, is
-only tested. So is splitting the input into lines.
+hold, mark, render or period of distrust, or is refused. If a line is refused, the input can't be
+read or it has no shots, the tool prints no report and exits with 2. Which lines are refused, and
+what's read from the others, is only tested. So is splitting the input into lines.
 
 **The verdicts.** Each listed frame has one verdict, on the render that finished last. A missing,
-stale or clashing frame is never judged good. Any other is good unless the picture checks find a
-fault in it. Whether they're right about that is only tested. A shot that declares no version wants
-the highest among those last renders that didn't finish before `since`.
+stale or clashing frame is never judged good, whatever is approved. A shot that declares no version
+wants the highest among those last renders that didn't finish before `since`.
 
-**The cuts.** The picture checks get every frame that isn't stale or clashing, and no other, with
-its shot's own cuts and holds and the options' thresholds. A frame's fault is what they find in its
-whole clip, which is all those frames that no declared cut parts from it. No group of frames that
-they're given has a cut inside it.
+**The crew's word.** Any other frame is decided by the latest mark that covers its render, with
+`reject` winning a tie, and never by one from before it finished. Without such a mark, it's redone
+if its machine was distrusted when it finished. Otherwise it's good unless the picture checks find a
+fault in it. Whether they're right about that is only tested, and so is finding an odd machine.
+
+**The cuts.** The picture checks get every frame that isn't stale, clashing, rejected or distrusted,
+and no other, with its machine, its shot's own cuts and holds and the options' thresholds. A frame's
+fault is what they find in its whole clip, which is all those frames that no declared cut parts from
+it. No group of frames that they're given has a cut inside it.
 
 **The ranges.** A shot's ranges contain each of its frames that wasn't judged good, missing ones
 included, exactly once, and no other frame. They rise, and never touch. `--ranges` prints exactly
@@ -216,11 +280,11 @@ that counts their frames. The rows' reasons, and laying the table out, are only 
 output was lost, the tool then exits with 0 if there are no ranges, and with 1 if there are.
 
 **The suspects.** A suspect has one comparison for each shot that it shared and no other, with the
-right counts of frames and faults on both sides. Clashes and frames from before `since` aren't
-counted. On those shots it has at least 3 faults, and twice as many as the others' rates would give
-it, and it did worse than they did on at least one. A machine that meets those two limits is named
-just if the odds on those comparisons rule out luck. Working out the odds, and printing the
-suspects, are only tested.
+right counts of frames and faults on both sides. Clashes, distrusted frames and frames from before
+`since` aren't counted. On those shots it has at least 3 faults, and twice as many as the others'
+rates would give it, and it did worse than they did on at least one. A machine that meets those two
+limits is named just if the odds on those comparisons rule out luck. Working out the odds, and
+printing the suspects, are only tested.
 
 ### Checked at run time
 
@@ -238,8 +302,12 @@ with exit code 101 if they go wrong.
   on boxes that cross several grounds, drawn walks, drives, swings, fades and eased moves, walls
   with lasting patches, pans over black, and a few shots from the crew.
 - That changing the version of a render from before `since` changes no other frame's verdict.
-- A night of 150,000 frames with 16 by 9 tiles, which takes about a second, and short shots with
-  long gaps and 64 by 36 tiles.
+- That the order of marks and distrust changes nothing, and nor does what a rejected or distrusted
+  frame shows, on drawn shots. Which lines approvals take off "Worth a look" has only examples.
+- Finding the odd machine and sparing the others, on still and moving scenes that are dealt at
+  random, with brief faults at the handovers.
+- A night of 150,000 frames with 16 by 9 tiles, which takes about a second, with or without odd
+  chunks and marks, and short shots with long gaps and 64 by 36 tiles.
 
 The picture checks don't always keep the rule that just the faulty frames are redone. Tests pin how
 often they fail on fixed sets of drawn clips, so that a change for the worse shows. With every kind
@@ -275,3 +343,15 @@ In 100 pans of 16 frames over a set that's 40% black, at three quarters of a til
 | Slanting | None | | 57 |
 | Slanting | A hole | 6 | 52 |
 | Slanting | A flash | 35 | 80 |
+
+In 300 pans and swings with one machine a quarter too dark, dealt in chunks of 8 to 40 frames, and
+300 more in turns of 1 to 3 (src/farms.tests). At least as many frozen frames are missed if no
+machine is dark:
+
+| Next to a handover | Clips with a fault missed, in chunks and in turns | Clips with a good frame redone |
+|-|-|-|
+| Nothing | 0 and 4 | 0 and 15 |
+| A flash | 0 and 6 | 0 and 13 |
+| A black frame | 0 and 6 | 0 and 13 |
+| A frozen frame | 15 and 17 | 0 and 15 |
+| Three missing frames | 0 and 5 | 1 and 13 |
