@@ -1,18 +1,14 @@
 # Notes
 
 ## Open questions about the spec
-- **May a mark stand before its shot's own line?** Here it's refused, as a cut or a hold is, since
-  only `distrust` is said to stand anywhere. The order of the marks among themselves never matters.
-- **Does a stale frame count against a machine that was distrusted when it made it?** Here it does,
-  since it stays stale whatever the new lines say.
-- **How long is a brief fault?** Here it's up to 3 frames, or 24 if it comes and goes within a good
-  machine's chunk. So a machine that goes bad for its last 20 frames has just those redone, by
-  rule 4. After 25 or more, a good machine that takes over for the rest of the clip is the odd one.
+- **May a range run across skipped frames?** Here it may not, since the queue would render them, and
+  the reports keep their forms. So with `step 2`, three bad frames in a row are `3,5,7`, and have a
+  row each in the main report. A long shot that was never rendered gets a long report.
 
 ## Rules that must always hold
 1. Every missing or faulty frame is in the printed ranges, exactly once. A rejected or distrusted
    frame is faulty, and an approved one is good, whatever the rules below say of its picture.
-2. No other frame is in them.
+2. No other frame is in them, and so no frame that its shot's step skips.
 3. Frames are never compared across a declared cut, or between shots.
 4. Steady motion isn't a fault, and a good frame isn't blamed for its bad neighbor.
 5. A machine is suspected only by comparison with other machines on the same shots.
@@ -42,10 +38,16 @@
 19. All the frames of a clip's odd machine are redone, unless they're approved, and no others on
     their account. A brief fault neither hides an odd machine nor makes a good one odd. README.md
     gives the cases that the grids can't settle.
+20. A wanted frame that isn't listed is always redone.
+21. A skipped frame's render never changes another frame's verdict.
+22. The wanted frames' pictures are judged as if the frames between them were missing. So the rules
+    above on pictures hold with a step only as far as they do across such gaps.
 
 ## Other rules
 - A listing is refused, with the line's number, for any line that's wrong, such as a frame outside
   its shot's range. One with no shots is refused too.
+- A mark that stands before its shot's own line is refused, as a cut or a hold is.
+- A skipped frame's line is checked like any other, so its grid has to have the shot's one shape.
 - Times are compared to the microsecond. Finer digits are dropped.
 - Frame numbers run from 0 to 2,147,483,647. Negative ones are refused.
 - A version that's newer than the shot's declared one is stale too.
@@ -104,8 +106,8 @@
 - If a clip has no odd machine, and removing the flicker would leave under 55% of it, there's no
   telling which frames are right, so they're all redone.
 - Missing frames, clashes, overwritten renders, distrusted frames and frames from before `since`
-  count neither for nor against a machine. Other stale frames count against it, and so do rejected
-  ones. An approved frame counts as good.
+  count neither for nor against a machine. Other stale frames count against it, even if it was
+  distrusted when it made them, and so do rejected ones. An approved frame counts as good.
 - Luck alone brings up a suspect on at most one night in ten, if faults fall on frames at random.
   Odds that are exactly at that limit make a suspect.
 - The faults that the others' rate would give a machine are rounded down to a thousandth per shot.
