@@ -1,7 +1,7 @@
 // Reads the night's listing. README.md describes its format.
 import time
 import ./grids { Grid }
-import ./spans { FrameNumber, Span }
+import ./spans { FrameNumber, Span, Step }
 
 // One frame, as one machine made it. A frame that was made twice has two of these.
 pub data Render { number: FrameNumber, machine: Text, version: u64, finished: Moment, grid: Grid }
@@ -14,6 +14,7 @@ pub data Mark { ruling: Ruling, span: Span, time: Moment }
 pub data Shot {
   name: Text,
   span: Span,
+  step: Step = 1,
   version: u64? = none,
   since: Moment? = none,
   cuts: List<FrameNumber> = [],  // Each is the first frame after a cut.
@@ -34,7 +35,7 @@ pub table Problem | message: Str {
   not_text        | "the line isn't plain UTF-8 text"
   lone_return     | "a line must end with LF or CR LF, and not with CR alone"
   unknown_line    | "a line must begin with shot, cut, hold, frame, approve, reject or distrust"
-  bad_shot        | "expected: shot NAME FIRST-LAST [version N] [since TIME]"
+  bad_shot        | "expected: shot NAME FIRST-LAST [version N] [since TIME] [step N]"
   bad_cut         | "expected: cut SHOT FRAME"
   bad_hold        | "expected: hold SHOT FIRST-LAST"
   bad_frame       | "expected: frame SHOT FRAME MACHINE VERSION TIME GRID"
@@ -44,6 +45,7 @@ pub table Problem | message: Str {
   backward_span   | "the range ends before it begins"
   backward_period | "the period ends before it begins"
   bad_version     | "a version must be a whole number, such as 7 or v007"
+  bad_step        | "a step must be a whole number from 1 to 2147483647"
   bad_time        | "a time must be written like 2027-01-08T03:15:00Z or 2027-01-08T04:15:00+01:00"
   bad_grid        | "a grid must be equal rows of numbers from 0 to 255, such as 10,20/30,40"
   repeated_shot   | "this shot was already declared"
@@ -102,11 +104,15 @@ fn Listing.add_shot(edit self, words: [Str]) {
   [name, frames, ..] = words else fail Problem.bad_shot
   if @shots.has(name) { fail Problem.repeated_shot }
 
-  var shot = Shot { name, span: parse_span(frames) }
+  var shot = Shot { name, span: parse_span(frames) }, has_step = false
   for setting in words[2..].chunks(2) {
     match setting {
       ["version", version] if shot.version is none => shot.version = parse_version(version)
       ["since", since] if shot.since is none => shot.since = parse_time(since)
+      ["step", step] if not has_step => {
+        shot.step = parse_step(step)
+        has_step = true
+      }
       else => fail Problem.bad_shot
     }
   }
@@ -189,6 +195,11 @@ fn parse_span_in(whole: Span, text: Str) -> Span {
   span = parse_span(text)
   if not (whole.has(span.first) and whole.has(span.last)) { fail Problem.outside_shot }
   span
+}
+
+fn parse_step(text: Str) -> Step {
+  number = text.parse_digits(10) else fail Problem.bad_step
+  Step.of(number) else fail Problem.bad_step
 }
 
 fn parse_version(text: Str) -> u64 { text.trim_prefix("v").to_u64() else fail Problem.bad_version }

@@ -9,7 +9,7 @@ fn read(text: Str) -> Listing {
 test "reads every kind of line" {
   listing = read("""
     # The night of the 7th.
-    shot dock 0101-0110 since 1970-01-01T00:00:05Z version v007
+    shot dock 0101-0110 since 1970-01-01T00:00:05Z step 3 version v007
 
     cut\tdock  105  # The reverse angle.
     hold dock 102-104
@@ -23,6 +23,7 @@ test "reads every kind of line" {
   dock = Shot {
     name: "dock",
     span: Span { first: 101, last: 110 },
+    step: 3,
     version: 7,
     since: Moment.from_seconds(5),
     cuts: [105],
@@ -47,6 +48,16 @@ expect read(start + "fram a 2") fails :unknown_line
 expect read(
   start + each("shot b", "shot b 1-2 version", "shot b 1-2 version 1 version 2")
 ) fails :bad_shot
+
+expect read(
+  start + "shot b 1-2 " + each("step", "step 1 step 1", "step 2 version 1 step 3")
+) fails :bad_shot
+
+expect read(
+  start + "shot b 1-2 step " + each("0", "-1", "+2", "1.5", "v2", "2147483648")
+) fails :bad_step
+
+expect read("shot b 1-2 step 2147483647").shots["b"].step == 2_147_483_647
 
 expect read(start + each("cut a", "cut a 2 3")) fails :bad_cut
 expect read(start + "hold a") fails :bad_hold

@@ -17,7 +17,7 @@ const good_night = """
   frame a 2 ash 2 2027-01-08T02:00:00+01:00 51,60/70,80
   frame a 3 oak 2 2027-01-08T01:00:00Z 52,60/70,80  # Again.
 
-  shot b 7
+  shot b 7-9 step 3 version 1
   frame b 7 ash 1 2027-01-08T01:00:00Z 90
   hold b 7
   approve b 7 2027-01-08T09:00:00Z
@@ -39,15 +39,17 @@ fn is_version(word: Str) -> Bool { is_number(word.trim_prefix("v"), Int.max_valu
 
 fn is_time(word: Str) -> Bool { time.parse(word) is not none }
 
-fn are_settings(words: [Str]) -> Bool {
+fn is_setting(words: [Str]) -> Bool {
   match words {
-    [] => true
     ["version", version] => is_version(version)
     ["since", since] => is_time(since)
-    ["version", version, "since", since] => is_version(version) and is_time(since)
-    ["since", since, "version", version] => is_version(version) and is_time(since)
+    ["step", step] => is_number(step, 2_147_483_647) and step.to_int() != 0
     else => false
   }
+}
+
+fn are_settings(words: [Str]) -> Bool {
+  words.chunks(2).all(setting => is_setting(setting) and words.count(it => it == setting[0]) == 1)
 }
 
 // The length of each row.
@@ -161,6 +163,7 @@ const other_words = [
   "2147483648",
   "version",
   "since",
+  "step",
   "2027-01-08T01:00:00",
   "2027-02-30T01:00:00Z",
   "2027-01-08T01:00:00Z",

@@ -46,7 +46,7 @@ spec fn first_cells(rows: [List<Text>]) -> [[[u8]]] {
 pub fn summary(reviews: [Review]) -> Text {
   spec listed = reviews.flat_map(review => cells_of(review.name, review.redo()))
   spec count = reviews.sum(review => frames_in(review.redo()))
-  spec all = frames_in(reviews.map(review => review.span))
+  spec all = reviews.sum(review => review.span.size_by(review.step))
   spec checked = decimal_with_commas(all) + if all == 1 { " frame" } else { " frames" }
   claim if listed.is_empty() { result == "Checked " + checked + ". Nothing to redo.\n" }
 
@@ -76,7 +76,7 @@ pub fn summary(reviews: [Review]) -> Text {
     }
   }
 
-  total = reviews.sum(review => review.span.size()).with_noun("frame")
+  total = reviews.sum(review => review.span.size_by(review.step)).with_noun("frame")
   if rows.is_empty() { return "Checked {total}. Nothing to redo.\n" }
   "Redo {redo_count.with_commas()} of {total}:\n" + unicode.format_table(rows, [])
 }

@@ -4,7 +4,7 @@ import ./faults { Doubt, Fault }
 import ./footage { Frame, Thresholds }
 import ./listing { Distrust, Render, Shot }
 import ./marks { has_approval, is_approved, is_distrusted, is_marked, is_rejected_at }
-import ./spans { FrameNumber, Span, are_apart, times_covered }
+import ./spans { FrameNumber, Span, Step, are_apart, times_covered }
 
 pub data Verdict { render: Render, fault: Fault? }
 
@@ -17,16 +17,22 @@ fn Verdict.frame_if_good(self) -> Frame? {
 }
 
 // There's one verdict for each frame that's listed, in order.
-pub data Review { name: Text, span: Span, verdicts: List<Verdict>, doubts: List<Doubt> = [] }
+pub data Review {
+  name: Text,
+  span: Span,
+  step: Step = 1,
+  verdicts: List<Verdict>,
+  doubts: List<Doubt> = [],
+}
 
 pub spec fn Review.is_good(self, number: Int) -> Bool {
   any verdict in @verdicts { verdict.render.number == number and verdict.fault is none }
 }
 
-// A frame is made again unless it's known to be good, so a missing one needs no verdict.
+// A wanted frame is made again unless it's known to be good, so a missing one needs no verdict.
 pub fn Review.redo(self) -> List<Span> {
   claim every n: Int {
-    times_covered(result, n) == if @span.has(n) and not @is_good(n) { 1 } else { 0 }
+    times_covered(result, n) == if @span.has_by(@step, n) and not @is_good(n) { 1 } else { 0 }
   }
 
   claim are_apart(result)
@@ -41,7 +47,7 @@ pub fn Review.redo(self) -> List<Span> {
     if verdict.fault is none { good.push(verdict.render.number) }
   }
 
-  spans.all_except(@span, good)
+  spans.steps_except(@span, @step, good)
 }
 
 pub fn Review.verdicts_in(self, span: Span) -> [Verdict] {
@@ -131,7 +137,9 @@ pub fn review(
   thresholds: Thresholds = Thresholds {},
   distrust: Distrust = Map(),
 ) -> Review {
-  claim result.name == old shot.name and result.span == old shot.span
+  claim result.name == old shot.name
+    and result.span == old shot.span
+    and result.step == old shot.step
   claim are_on_last_renders(result.verdicts, old shot.renders)
 
   // A missing, stale or clashing frame is never judged good, whatever is approved.
@@ -233,7 +241,7 @@ pub fn review(
     }
   }
 
-  var reviewed = Review { name: shot.name, span: shot.span, verdicts }
+  var reviewed = Review { name: shot.name, span: shot.span, step: shot.step, verdicts }
   reviewed.doubts = findings.doubts.filter(
     doubt => not reviewed.renders_in(doubt, findings).all(it => has_approval(it, shot.marks))
   )

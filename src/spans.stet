@@ -3,6 +3,9 @@
 // Renderers keep a frame's number in a signed 32-bit integer.
 pub type FrameNumber = Int where 0 <= it <= 2_147_483_647
 
+// How far apart the frames are that a shot wants.
+pub type Step = Int where 1 <= it <= 2_147_483_647
+
 // Both ends are included.
 pub data Span { first: FrameNumber, last: FrameNumber } where first <= last
 
@@ -13,6 +16,14 @@ pub fn Span.has(self, number: Int) -> Bool {
 }
 
 pub fn Span.size(self) -> Int { @last - @first + 1 }
+
+// Whether a number is one of first, first + step and so on, as far as last.
+pub fn Span.has_by(self, step: Step, number: Int) -> Bool {
+  @has(number) and (number - @first) % step == 0
+}
+
+// How many of those there are.
+pub fn Span.size_by(self, step: Step) -> Int { (@last - @first) / step + 1 }
 
 pub spec fn Span.spelling(self) -> [u8] {
   signed_decimal(@first) + if @first < @last { "-" + signed_decimal(@last) } else { "" }
@@ -62,5 +73,26 @@ pub fn all_except(whole: Span, numbers: [FrameNumber]) -> List<Span> {
   }
 
   if next <= whole.last { spans.push(Span { first: next, last: whole.last }) }
+  spans
+}
+
+// Returns what's left of the numbers that `whole` has by `step`, without `numbers`. A span never
+// runs across a skipped number, so with any step but 1, each has just one.
+pub fn steps_except(whole: Span, step: Step, numbers: [FrameNumber]) -> List<Span> {
+  claim every n: Int {
+    times_covered(result, n)
+      == if whole.has_by(step, n) and not numbers.any(it => it == n) { 1 } else { 0 }
+  }
+
+  claim are_apart(result)
+
+  if step == 1 { return all_except(whole, numbers) }
+
+  left_out = Set.of(numbers)
+  var spans = List<Span>()
+  for number in whole.first..=whole.last by step {
+    if not left_out.has(number) { spans.push(Span { first: number, last: number }) }
+  }
+
   spans
 }
