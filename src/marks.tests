@@ -134,3 +134,16 @@ test "what a rejected or distrusted frame shows changes no verdict" (seed: u64, 
   after = review.review(shot, distrust: distrust)
   expect (faults_of(after), after.doubts) == (faults_of(before), before.doubts)
 }
+
+test "a shot with a step is judged as if its skipped frames were missing" (seed: u64) {
+  var rng = random.new(seed)
+  (shot, distrust, step) = (draw_shot(edit rng), draw_distrust(edit rng), rng.between(2, 5))
+  var thinned = Shot { ..shot, renders: [] }
+  for number in 0..length by step {
+    thinned.renders.extend(shot.renders.filter(render => render.number == number))
+  }
+
+  found = review.review(Shot { ..shot, step }, distrust: distrust)
+  expected = review.review(thinned, distrust: distrust)
+  expect (found.verdicts, found.doubts) == (expected.verdicts, expected.doubts)
+}

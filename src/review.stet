@@ -16,7 +16,7 @@ fn Verdict.frame_if_good(self) -> Frame? {
   }
 }
 
-// There's one verdict for each frame that's listed, in order.
+// There's one verdict for each wanted frame that's listed, in order.
 pub data Review {
   name: Text,
   span: Span,
@@ -137,6 +137,19 @@ pub fn review(
   thresholds: Thresholds = Thresholds {},
   distrust: Distrust = Map(),
 ) -> Review {
+  claim result == judge(without_skipped(old shot), thresholds, distrust)
+
+  judge(without_skipped(shot), thresholds, distrust)
+}
+
+// A skipped frame's render may be left from a full run, and says nothing about this one.
+fn without_skipped(take shot: Shot) -> Shot {
+  shot.renders.retain(render => shot.span.has_by(shot.step, render.number))
+  shot
+}
+
+// Judges every frame that the shot has a render of.
+fn judge(take shot: Shot, thresholds: Thresholds, distrust: Distrust) -> Review {
   claim result.name == old shot.name
     and result.span == old shot.span
     and result.step == old shot.step

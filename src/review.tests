@@ -23,10 +23,11 @@ fn last_of(entries: [Entry], number: Int) -> List<Entry> {
   )
 }
 
-fn review_of(entries: [Entry], version: Small?, since: Small?) -> Review {
+fn review_of(entries: [Entry], version: Small?, since: Small?, step: Step = 1) -> Review {
   review(Shot {
     name: "a",
     span: Span { first: 0, last: 3 },
+    step,
     version: version.map(number => u64(number)),
     since: since.map(hour => at_hour(hour)),
     renders: entries.map(entry => entry.render()),
@@ -38,8 +39,10 @@ test "missing, stale and clashing frames match a simple model" (
   version: Small?,
   since: Small?,
 ) {
-  redo = review_of(entries, version, since).redo()
-  on_disk = entries.filter(entry => last_of(entries, entry.number).has(entry))
+  (step, numbers) = each((1, [0, 1, 2, 3][..]), (2, [0, 2][..]), (3, [0, 3][..]), (4, [0][..]))
+  redo = review_of(entries, version, since, step).redo()
+  on_disk =
+    entries.filter(entry => numbers.has(entry.number) and last_of(entries, entry.number).has(entry))
   tonight = on_disk.filter(entry => entry.hour >= (since else 0))
   wanted = version else tonight.map(entry => entry.version).max()
   for number in 0..=3 {
@@ -48,7 +51,8 @@ test "missing, stale and clashing frames match a simple model" (
       and last.all(
         entry => entry == last[0] and entry.version == wanted and entry.hour >= (since else 0)
       )
-    expect redo.count(span => span.has(number)) == if is_good { 0 } else { 1 }
+    expect redo.count(span => span.has(number))
+      == if is_good or not numbers.has(number) { 0 } else { 1 }
   }
 }
 

@@ -87,3 +87,43 @@ test "a wrong step is refused, with its line's number" with scenarios {
   expect answer("", "shot pier 1-1\nshot dock 1-9 step 0\n" + frames("pier", [1], lit))
     == CommandResult { exit_code: 2, stderr }
 }
+
+test "a skipped frame's render is no neighbor, and sets no version and makes no suspect"
+    with scenarios {
+  input = "shot dock 1-11 step 2\n"
+    + frames("dock", [1, 3, 5, 7, 9, 11], lit)
+    + frames("dock", [2], _ => "0,0/0,0", "elm")
+    + frames("dock", [4], _ => "0,0/0,0", "elm", version: 9)
+    + frames("dock", [6, 8, 10], _ => "250,250/250,250", "elm")
+  expect answer(each("", "--explain"), input)
+    == CommandResult { stdout: "Checked 6 frames. Nothing to redo.\n" }
+}
+
+test "nor is it redone if it clashes, or is rejected or distrusted" with scenarios {
+  lines = """
+    shot dock 1-6 step 2
+    reject dock 4 2027-01-08T09:00:00Z
+    distrust elm 2027-01-08T00:00:00Z 2027-01-08T09:00:00Z
+
+    """
+  input = lines + frames("dock", [1, 2, 3, 4, 5], lit) + frames("dock", [2, 6], lit, "elm")
+  expect answer("--explain", input)
+    == CommandResult { stdout: "Checked 3 frames. Nothing to redo.\n" }
+}
+
+test "but its line is refused for the usual mistakes" with scenarios {
+  (line, problem) = each(
+    (
+      frames("dock", [2], _ => "120,300/100,80"),
+      "a grid must be equal rows of numbers from 0 to 255, such as 10,20/30,40",
+    ),
+    (
+      frames("dock", [2], _ => "120"),
+      "the grid has a different shape from the shot's earlier ones",
+    ),
+    (frames("dock", [4], lit), "the frame is outside its shot's range"),
+  )
+  input = "shot dock 1-3 step 2\n" + frames("dock", [1], lit) + line + frames("dock", [3], lit)
+  expect answer("", input)
+    == CommandResult { exit_code: 2, stderr: "badframes: line 3: {problem}\n" }
+}
