@@ -91,18 +91,28 @@ pub fn Grid.any_near(self, tile: Int, reach: Int, test: fn(Int) -> Bool) -> Bool
 pub fn Grid.highest_near(self, values: [Int], reach: Int) -> List<Int> {
   var highest = copy values
   for (stride, count) in [(1, @width), (@width, @height())] {
-    highest = List.filled_by(values.size, tile => {
-      place = tile / stride % count
-      var best = highest[tile]
-      for other in max(place - reach, 0)..min(place + reach + 1, count) {
-        best = max(best, highest[tile + (other - place) * stride])
+    // Each pass doubles how far the values have spread: along the rows, and then from row to row.
+    var covered = 0
+    while covered < min(reach, count - 1) {
+      further = min(covered + 1, min(reach, count - 1) - covered)
+      for start in 0..values.size by stride * count {
+        spread(edit highest[start..start + stride * count], further * stride)
       }
 
-      best
-    })
+      covered += further
+    }
   }
 
   highest
+}
+
+// Raises each value to those that are `distance` before and after it.
+fn spread(edit values: [Int], distance: Size) {
+  for at in distance..values.size {
+    values[at - distance] = max(values[at - distance], values[at])
+  }
+
+  for at in reverse distance..values.size { values[at] = max(values[at], values[at - distance]) }
 }
 
 // The largest difference in any one tile.
@@ -139,3 +149,14 @@ pub fn Grid.changes_to(self, other: Grid) -> List<Int> {
 expect parse("0,1,2/3,4,255") == Grid { width: 3, tiles: [0, 1, 2, 3, 4, 255] }
 expect parse("7") == Grid { width: 1, tiles: [7] }
 expect parse(each("", "1,", "1/", "1,2/3", "1/2,3", "256", "-1", "0.5")) is none
+
+test "the highest near a tile is the highest of those within its reach" (drawn: [i8; 60]) {
+  (width, height) = (each(1, 2, 5, 12), each(1, 3, 5))
+  grid = Grid { width, tiles: List.filled(width * height, 0) }
+  values = drawn[..width * height].map(value => Int(value))
+  for reach in [0, 1, 2, 3, 4, 5, 7, 8, 10, 11, 255 * 2_147_483_647] {
+    for tile, highest in grid.highest_near(values, reach) {
+      expect highest == grid.within(tile, reach).map(near => values[near]).max()
+    }
+  }
+}
