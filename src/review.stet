@@ -137,13 +137,51 @@ pub fn review(
   thresholds: Thresholds = Thresholds {},
   distrust: Distrust = Map(),
 ) -> Review {
-  claim result == judge(without_skipped(old shot), thresholds, distrust)
+  claim identical(result, judge(without_skipped(old shot), thresholds, distrust))
+
+  // A wanted frame that isn't listed is always redone.
+  claim every n: Int {
+    if old shot.span.has_by(old shot.step, n) and not (old shot.renders).any(it => it.number == n) {
+      times_covered(result.redo(), n) == 1
+    }
+  }
+
+  // A skipped frame is never redone. It has no verdict, so it can't count toward a suspect.
+  claim every n: Int {
+    if not old shot.span.has_by(old shot.step, n) {
+      times_covered(result.redo(), n) == 0 and not result.verdicts.any(it => it.render.number == n)
+    }
+  }
 
   judge(without_skipped(shot), thresholds, distrust)
 }
 
+spec fn wanted_of(renders: [Render], shot: Shot) -> [Render] {
+  renders.filter(render => shot.span.has_by(shot.step, render.number))
+}
+
+// No verdict changes if the renders of skipped frames are added, removed or changed.
+pub proof fn skipped_renders_change_nothing(
+  shot: Shot,
+  renders: List<Render>,
+  thresholds: Thresholds,
+  distrust: Distrust,
+) {
+  require identical(wanted_of(renders, shot), wanted_of(shot.renders, shot))
+
+  claim if review(shot, thresholds, distrust) returns one
+      and review(Shot { ..shot, renders }, thresholds, distrust) returns other {
+    one == other
+  }
+
+  prove identical(without_skipped(Shot { ..shot, renders }), without_skipped(shot))
+}
+
 // A skipped frame's render may be left from a full run, and says nothing about this one.
 fn without_skipped(take shot: Shot) -> Shot {
+  claim identical(result.renders, wanted_of(old shot.renders, old shot))
+  claim identical(result, Shot { ..old shot, renders: result.renders })
+
   shot.renders.retain(render => shot.span.has_by(shot.step, render.number))
   shot
 }

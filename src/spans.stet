@@ -19,11 +19,19 @@ pub fn Span.size(self) -> Int { @last - @first + 1 }
 
 // Whether a number is one of first, first + step and so on, as far as last.
 pub fn Span.has_by(self, step: Step, number: Int) -> Bool {
+  claim result == any steps: Int {
+    steps >= 0 and number == @first + steps * step and number <= @last
+  }
+
   @has(number) and (number - @first) % step == 0
 }
 
 // How many of those there are.
-pub fn Span.size_by(self, step: Step) -> Int { (@last - @first) / step + 1 }
+pub fn Span.size_by(self, step: Step) -> Int {
+  claim result >= 1 and every steps: Int { (steps < result) == (@first + steps * step <= @last) }
+
+  (@last - @first) / step + 1
+}
 
 pub spec fn Span.spelling(self) -> [u8] {
   signed_decimal(@first) + if @first < @last { "-" + signed_decimal(@last) } else { "" }
@@ -90,7 +98,14 @@ pub fn steps_except(whole: Span, step: Step, numbers: [FrameNumber]) -> List<Spa
 
   left_out = Set.of(numbers)
   var spans = List<Span>()
-  for number in whole.first..=whole.last by step {
+  for number in whole.first..whole.last + 1 by step {
+    invariant (number - whole.first) % step == 0
+    invariant every span in spans { span.last + 1 < number }
+    invariant every n: Int {
+      times_covered(spans, n)
+        == if n < number and whole.has_by(step, n) and not left_out.has(n) { 1 } else { 0 }
+    }
+
     if not left_out.has(number) { spans.push(Span { first: number, last: number }) }
   }
 
