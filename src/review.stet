@@ -173,8 +173,6 @@ pub proof fn skipped_renders_change_nothing(
       and review(Shot { ..shot, renders }, thresholds, distrust) returns other {
     one == other
   }
-
-  prove identical(without_skipped(Shot { ..shot, renders }), without_skipped(shot))
 }
 
 // A skipped frame's render may be left from a full run, and says nothing about this one.
