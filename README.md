@@ -70,7 +70,7 @@ anywhere.
 
 | Line | |
 |-|-|
-| `shot NAME FIRST-LAST [version N] [since TIME]` | The frames that should exist. `since` is when the job was sent. The version defaults to the highest among the shot's frames that didn't finish before then. |
+| `shot NAME FIRST-LAST [version N] [since TIME] [step N]` | The frames that should exist. The settings may come in any order. `since` is when the job was sent. The version defaults to the highest among the shot's wanted frames that didn't finish before then. |
 | `cut SHOT FRAME` | This frame is the first after a cut. Use it for any sudden change that's meant. |
 | `hold SHOT FIRST-LAST` | These frames are meant to stand still, or are animated on twos. |
 | `frame SHOT FRAME MACHINE VERSION TIME GRID` | A finished frame. If it's listed again, the one that finished last counts. |
@@ -90,9 +90,31 @@ is nobody's neighbor. For suspects, an approved frame is good, a rejected one is
 distrusted one isn't counted. A line under "Worth a look" goes once both frames of its change are
 approved, or all the frames of its still picture.
 
+## Every Nth frame
+
+`shot dock 1-10 step 4` *wants* frames 1, 5 and 9, and *skips* the rest. A step is from 1 to
+2147483647, and is 1 if there's none. Only wanted frames can be missing or redone, and only they
+count in the totals. A skipped frame's `frame` line is refused for the usual mistakes, and otherwise
+ignored. Cuts, holds and marks keep the shot's own frame numbers, and may name any in its range.
+
+A range never runs across a skipped frame, so if all three are missing they're printed as
+`dock 1,5,9`, or as three rows. The report is built in memory, at about 170 bytes a row, so a shot
+with hundreds of millions of missing frames and a step above 1 can run out of it.
+
+**A larger step hides more faults, so check the full run too.** The wanted frames' pictures are
+judged as if the frames between them were missing, and more change is allowed across a longer gap:
+- With any step above 1, the rule for holes doesn't apply, and a black tile in something that moves
+  can pass.
+- A tile may change by 1 more than `--tolerance` for each frame that's skipped. In a still scene, a
+  flash of 30 passes from about `step 19`, and with a step in the hundreds, so can a black frame.
+- From `step 8`, a shift in the whole picture's light no longer shows up an odd machine by itself.
+
+Good frames can be redone too, if those that are left are too few to show that a motion is steady or
+that a change lasts.
+
 ## What it finds
 
-- **Missing:** the frame isn't listed.
+- **Missing:** the frame is wanted, and isn't listed.
 - **Stale:** it has another version than its shot's, or finished before `since`.
 - **Clashing:** two different renders of it finished last, at the same time.
 - **Rejected** or **distrusted:** the crew has said so.
@@ -259,6 +281,11 @@ hold, mark, render or period of distrust, or is refused. If a line is refused, t
 read or it has no shots, the tool prints no report and exits with 2. Which lines are refused, and
 what's read from the others, is only tested. So is splitting the input into lines.
 
+**The step.** A shot wants its first frame and every Nth after it, as far as its last. A wanted
+frame that isn't listed is always redone. A skipped frame is never redone and has no verdict, and
+adding, changing or removing its renders changes no verdict and nothing that's worth a look. Below,
+a frame means a wanted one.
+
 **The verdicts.** Each listed frame has one verdict, on the render that finished last. A missing,
 stale or clashing frame is never judged good, whatever is approved. A shot that declares no version
 wants the highest among those last renders that didn't finish before `since`.
@@ -276,8 +303,9 @@ it. No group of frames that they're given has a cut inside it.
 **The ranges.** A shot's ranges contain each of its frames that wasn't judged good, missing ones
 included, exactly once, and no other frame. They rise, and never touch. `--ranges` prints exactly
 those, for every shot. The main report begins with a table that has a row for each, and a heading
-that counts their frames. The rows' reasons, and laying the table out, are only tested. Unless its
-output was lost, the tool then exits with 0 if there are no ranges, and with 1 if there are.
+that counts their frames, out of all that are wanted. The rows' reasons, and laying the table out,
+are only tested. Unless its output was lost, the tool then exits with 0 if there are no ranges, and
+with 1 if there are.
 
 **The suspects.** A suspect has one comparison for each shot that it shared and no other, with the
 right counts of frames and faults on both sides. Clashes, distrusted frames and frames from before
@@ -308,10 +336,13 @@ with exit code 101 if they go wrong.
   random, with brief faults at the handovers.
 - A night of 150,000 frames with 16 by 9 tiles, which takes about a second, with or without odd
   chunks and marks, and short shots with long gaps and 64 by 36 tiles.
+- Such a night with steps of 2 and 10, and a report of half a million rows. Gaps take longer to
+  judge: with a step of 4 or more, 150,000 wanted frames take about 8 seconds.
 
 The picture checks don't always keep the rule that just the faulty frames are redone. Tests pin how
-often they fail on fixed sets of drawn clips, so that a change for the worse shows. With every kind
-of fault planted in 12,000 frames, of which about 2,500 are faulty (src/nights.tests):
+often they fail on fixed sets of drawn clips with no step, so that a change for the worse shows.
+With every kind of fault planted in 12,000 frames, of which about 2,500 are faulty
+(src/nights.tests):
 
 | Scene, with or without a letterbox | Faulty frames missed | Good frames redone |
 |-|-|-|
