@@ -276,43 +276,44 @@ These remain for frozen frames and turns:
 
 ### Proved, for every run that ends without a panic
 
-**The listing.** Each line that's read, unless it's blank or a comment, either adds one shot, cut,
-hold, mark, render or period of distrust, or is refused. If a line is refused, the input can't be
-read or it has no shots, the tool prints no report and exits with 2. Which lines are refused, and
-what's read from the others, is only tested. So is splitting the input into lines.
+The proofs start from what was read from the listing, and take the picture checks' word. So two jobs
+are only tested: reading each line rightly, or refusing it, and finding the black, frozen and
+flickering frames and the odd machine. REVIEWS.md has cases that the picture checks get wrong.
+
+**The listing.** Each line, unless it's blank or a comment, either adds one shot, cut, hold, mark,
+render or period of distrust, or is refused. If a line is refused, the input can't be read or it has
+no shots, the tool prints no report and exits with 2.
 
 **The step.** A shot wants its first frame and every Nth after it, as far as its last. A wanted
-frame that isn't listed is always redone. A skipped frame is never redone and has no verdict, and
-adding, changing or removing its renders changes no verdict and nothing that's worth a look. Below,
-a frame means a wanted one.
+frame that isn't listed is always redone. A skipped frame is never redone, and its renders have no
+effect on how other frames are judged, or on what's worth a look. Below, a frame means a wanted one.
 
-**The verdicts.** Each listed frame has one verdict, on the render that finished last. A missing,
-stale or clashing frame is never judged good, whatever is approved. A shot that declares no version
-wants the highest among those last renders that didn't finish before `since`.
+**Which render counts.** Each listed frame is judged by its render that finished last. A missing,
+stale or clashing frame is always redone, whatever is approved. A shot that declares no version
+wants the highest among those last renders, leaving out any from before `since`.
 
-**The crew's word.** Any other frame is decided by the latest mark that covers its render, with
-`reject` winning a tie, and never by one from before it finished. Without such a mark, it's redone
-if its machine was distrusted when it finished. Otherwise it's good unless the picture checks find a
-fault in it. Whether they're right about that is only tested, and so is finding an odd machine.
+**The crew's word.** Any other frame is decided by the latest mark that covers it, and `reject` wins
+a tie. A mark never decides a render that finished after it. With no mark, a frame is redone if its
+machine was distrusted when it finished. Otherwise it's redone just if the picture checks find a
+fault in it.
 
-**The cuts.** The picture checks get every frame that isn't stale, clashing, rejected or distrusted,
-and no other, with its machine, its shot's own cuts and holds and the options' thresholds. A frame's
-fault is what they find in its whole clip, which is all those frames that no declared cut parts from
-it. No group of frames that they're given has a cut inside it.
+**The cuts.** The picture checks get every listed frame that isn't stale, clashing, rejected or
+distrusted, and no other. They get its machine, its shot's cuts and holds, and the options' values.
+A frame's picture is judged with all those frames in its clip, and with none across a declared cut.
 
-**The ranges.** A shot's ranges contain each of its frames that wasn't judged good, missing ones
-included, exactly once, and no other frame. They rise, and never touch. `--ranges` prints exactly
-those, for every shot. The main report begins with a table that has a row for each, and a heading
-that counts their frames, out of all that are wanted. The rows' reasons, and laying the table out,
-are only tested. Unless its output was lost, the tool then exits with 0 if there are no ranges, and
-with 1 if there are.
+**The ranges.** A shot's ranges contain each frame that these rules say to redo, exactly once, and
+no other. They're in order, and never touch. `--ranges` prints exactly those, for every shot. The
+main report has a row for each range, under a heading with the right counts. The rows' reasons, and
+laying the table out, are only tested. Unless its output was lost, the tool exits with 0 if there
+are no ranges, and with 1 if there are.
 
-**The suspects.** A suspect has one comparison for each shot that it shared and no other, with the
-right counts of frames and faults on both sides. Clashes, distrusted frames and frames from before
-`since` aren't counted. On those shots it has at least 3 faults, and twice as many as the others'
-rates would give it, and it did worse than they did on at least one. A machine that meets those two
-limits is named just if the odds on those comparisons rule out luck. Working out the odds, and
-printing the suspects, are only tested.
+**The suspects.** A machine is compared with the others on each shot that it shared, and on no
+other, with the right counts of frames and faults on both sides. Clashing frames, frames from before
+`since` and frames that are reported as distrusted aren't counted. Any other stale frame counts
+against its machine, even one that was distrusted. On those shots, a suspect has at least 3 faults,
+and twice as many as the others' rates would give it, and it did worse than they did on at least
+one. A machine with that many faults is a suspect unless luck could explain them. Deciding whether
+luck could, and printing the suspects, are only tested.
 
 ### Checked at run time
 
