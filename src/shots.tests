@@ -333,3 +333,47 @@ pub const city = """
   85,160,165,160,105,90,0,0/150,50,180,115,110,155,150,45
     /0,0,0,0,0,0,40,120/90,20,60,25,120,175,120,35
   """
+
+// Twenty frames of random values, from the middle of a slow pan.
+pub const noise = """
+  109,74,59,235,156,182,150,110/192,156,204,176,218,123,56,55
+    /190,59,174,166,34,205,27,224/218,70,191,192,49,178,49,235
+  170,25,84,72,193,179,230,40/119,27,71,139,26,66,173,148
+    /72,159,211,21,210,184,100,56/245,99,41,42,220,162,210,192
+  29,184,53,129,178,207,126,137/24,122,107,221,149,198,122,61
+    /220,213,108,42,140,137,202,160/139,155,108,31,34,242,218,89
+  116,147,223,61,73,26,47,22/56,141,253,183,109,115,183,96
+    /37,218,165,46,36,42,246,45/167,248,28,111,132,236,64,80
+  84,135,39,99,37,22,86,47/93,195,28,167,51,207,193,69
+    /220,189,37,116,185,237,60,79/202,247,42,41,197,94,111,226
+  229,114,158,222,73,141,157,243/27,36,95,214,218,51,237,144
+    /248,240,41,249,132,56,129,37/196,148,45,73,139,203,84,45
+  103,121,127,101,140,112,29,118/25,44,82,247,133,149,236,232
+    /153,74,143,104,246,27,108,182/161,151,199,76,218,235,28,98
+  149,51,187,91,241,65,199,59/247,226,45,173,71,140,220,56
+    /71,37,34,137,58,50,184,88/100,99,218,84,172,240,154,86
+  35,117,46,197,140,31,30,193/56,193,168,139,221,162,155,114
+    /78,52,119,108,202,83,114,243/166,176,182,234,68,201,35,80
+  137,82,170,77,131,248,40,94/179,40,56,214,251,95,64,249
+    /97,162,163,169,236,247,183,214/207,171,121,73,82,239,185,44
+  77,138,58,213,74,150,238,113/248,192,149,168,158,105,255,115
+    /252,221,26,80,132,212,61,165/106,205,238,199,65,199,123,217
+  250,32,191,134,242,116,236,57/254,117,63,101,168,28,111,22
+    /36,60,74,84,203,118,222,232/231,243,155,178,228,148,53,142
+  165,230,127,187,241,142,193,191/222,28,59,255,196,81,195,59
+    /105,124,74,52,139,172,95,175/251,33,85,41,179,117,123,78
+  235,52,151,133,246,109,125,156/110,235,227,190,33,253,149,161
+    /147,141,239,84,53,255,81,85/123,231,108,22,82,74,24,230
+  41,244,55,194,218,196,91,102/190,247,176,147,111,115,189,121
+    /146,168,169,29,74,186,154,217/32,74,138,196,66,200,116,92
+  247,152,131,143,201,253,119,74/108,35,171,254,68,199,69,239
+    /151,110,27,56,232,64,165,151/124,188,49,178,34,70,179,64
+  30,159,24,141,250,88,249,170/228,24,193,141,162,109,250,174
+    /191,181,148,211,165,153,52,151/56,158,120,199,159,106,142,71
+  157,68,171,243,29,126,103,87/226,248,209,118,225,44,135,130
+    /37,150,108,106,43,177,51,28/224,93,164,191,199,235,57,125
+  72,240,243,25,219,188,180,22/215,109,210,146,199,191,99,178
+    /248,230,234,43,171,219,92,30/196,152,247,79,40,156,219,172
+  92,156,82,210,130,98,231,207/222,177,63,112,76,207,22,206
+    /59,92,168,179,140,151,158,161/45,91,24,153,89,77,84,242
+  """

@@ -1,0 +1,79 @@
+// Nights that the crew has complained about, run through the real main.
+import server/scenarios { CommandResult, run_command }
+import ./main as tool
+import ./shots
+
+// The frames are numbered from 1, and `made` gives each one's machine and grid.
+fn shot(name: Str, count: Int, made: fn(Int) -> (Text, Text), step: Int = 1) -> Text {
+  var text = "shot {name} 1-{count} step {step}\n"
+  for n in 1..=count by step {
+    (machine, grid) = made(n)
+    text.add("frame {name} {n} {machine} 1 2027-01-08T01:00:00Z {grid}\n")
+  }
+
+  text
+}
+
+fn answer(options: Str, input: Str) -> CommandResult {
+  var result = CommandResult {}
+  scenarios.run(tool.main, autostart: false, () => { result = run_command(options, input: input) })
+  result
+}
+
+fn redoing(stdout: Str) -> CommandResult { CommandResult { exit_code: 1, stdout } }
+
+// Who makes frame `n`, if elm's chunk is between ash's and oak's.
+fn maker(n: Int, first: Int, last: Int) -> Text {
+  if n < first { "ash" } else if n <= last { "elm" } else { "oak" }
+}
+
+fn plain(value: Int) -> Text { "{value},{value}/{value},{value}" }
+
+fn grid_of(tiles: [Int], width: Int) -> Text {
+  tiles.chunks(width).map(row => row.map(value => "{value}").join(",")).join("/")
+}
+
+// The camera pans a quarter of a tile in each frame.
+fn pan(n: Int, extra_light: Int = 0) -> Text {
+  tiles = List.filled_by(32, tile => {
+    wave = (0.7 * (F64(tile % 8) + F64(n) / 4.0) + F64(tile / 8)).sin()
+    (110.5 + 35.0 * wave).to_int_clamped(0, 255) + extra_light
+  })
+
+  grid_of(tiles, 8)
+}
+
+test "three unevenly bright frames are redone, and not the good ones after them" with scenarios {
+  input = shot("hall", 63, n => {
+    value = [140, 180, 220].get(n - 31) else if n < 31 { 101 - n % 2 } else { 100 + n % 2 }
+    (maker(n, 31, 33), plain(value))
+  })
+
+  expect answer("", input) == redoing("""
+    Redo 3 of 63 frames:
+      hall  31-33  flicker
+
+    Suspect machines:
+      elm  3 of 3 faulty, against 0 of 60 by the others on 1 shared shot
+
+    """)
+}
+
+test "twelve unevenly bright frames in a slow pan are redone" with scenarios {
+  extra_light = [45, 62, 88, 97, 71, 52, 40, 58, 79, 95, 66, 48]
+  input = shot("yard", 60, n => ("ash", pan(n, extra_light.get(n - 25) else 0)))
+  expect answer("--ranges", input) == redoing("yard 25-36\n")
+}
+
+test "a chunk of noise in a slow pan is redone, and its machine is named" with scenarios {
+  noise = shots.grids_of(shots.noise)
+  input = shot("field", 100, n => (maker(n, 41, 60), noise.get(n - 41) else pan(n)))
+  expect answer("", input) == redoing("""
+    Redo 20 of 100 frames:
+      field  41-60  flicker
+
+    Suspect machines:
+      elm  20 of 20 faulty, against 0 of 80 by the others on 1 shared shot
+
+    """)
+}
