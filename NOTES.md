@@ -42,6 +42,9 @@
 21. A skipped frame's render never changes another frame's verdict.
 22. The wanted frames' pictures are judged as if the frames between them were missing. So the rules
     above on pictures hold with a step only as far as they do across such gaps.
+23. A run of bad frames never passes just because they differ from each other. The accepted
+    exception is noise that runs to a clip's start or end. README.md gives the others that the grids
+    can't tell from motion.
 
 ## Other rules
 - A listing is refused, with the line's number, for any line that's wrong, such as a frame outside
@@ -101,6 +104,12 @@
   One other frame there may be faulty, if it plainly stands out.
 - A pan is measured over 12 frames at a time, and has to change the picture across three quarters of
   its width, or of its height if it moves up or down. A tile is compared with 5 frames each way.
+- A leap changes over half of the lit tiles, and a quarter of all, by more than `--tolerance`. They
+  have to go mostly one way, or else over twice as far as the motion just before took them.
+- A burst needs 4 calm frames on one side, or 8 if it lasts 50 frames or more. Fewer will do if the
+  very same picture is back within a few frames.
+- A light is smooth if each of its leaps has a step beside it that goes at least half as far the
+  same way, and a third that doesn't turn sharply back.
 - Unless it's an odd machine's, flicker lasts at most 24 frames at a clip's end, and 49 inside it. A
   longer change is worth a look.
 - If a clip has no odd machine, and removing the flicker would leave under 55% of it, there's no

@@ -163,6 +163,10 @@ A change counts as steady motion if a similar one carries on nearby, for three f
 sudden change that lasts, or a picture that may be meant to stand still, is listed under "Worth a
 look", and isn't redone.
 
+If most of the picture leaps off its course and then leaps back, the frames between are a *burst*.
+It gets the answer that an even flash over those frames would, however they differ from each other,
+and even if they're noise. A light that rises and falls smoothly passes.
+
 A *handover* is a step between neighboring frames of a clip that different machines made. If three
 machines or more made a clip, and the picture changes suddenly at every handover to or from one of
 them and at no other, that's the *odd machine*. All its frames in the clip are redone, as flicker
@@ -178,10 +182,20 @@ A machine is a suspect if, on the shots that it shared, it has at least 3 faults
 as the others' rate would give it, and luck is unlikely to explain that, given the farm's size.
 
 The picture checks are estimates. Flicker that's less than about three times the motion around it
-goes unseen, which is most flicker in a fast pan, unless it lights up all of the set's black. Even
-at five times, part of a run of it can pass, with the good frames next to it redone instead. A run
-of garbled frames at a clip's end can pass for motion. A fast object that's smaller than a tile, or
-in view for only a frame or two, can pass for a fault.
+can go unseen, which is much of the flicker in a fast pan, unless it lights up all of the set's
+black. A fast object that's smaller than a tile, or in view for only a frame or two, can pass for a
+fault.
+
+These limits remain for runs of bad frames:
+- Noise or uneven flicker that runs to a clip's start or end can pass for motion. So can noise in a
+  fast pan, or in a grid of only a few tiles.
+- If a run changes under half of the picture, it's no burst. Part of it can pass, with the good
+  frames next to it redone instead.
+- About 1 in 100 uneven runs happens to rise and fall smoothly, and passes. The other way around, a
+  quick swell of light can be redone if it has a flash in it, or ends with a sudden drop.
+- Like an even flash, a burst of 50 frames or more is only worth a look. If one is most of its clip,
+  the good frames can be redone in its place. So they can, as black, if a burst that long lights up
+  a letterbox.
 
 These limits remain for odd machines:
 - Where the grids can't tell a setup from a flash, three frames or fewer are taken for a flash. So
@@ -330,6 +344,8 @@ with exit code 101 if they go wrong.
 - Finding holes and black, frozen and flickering frames, and telling ground and turns from faults:
   on boxes that cross several grounds, drawn walks, drives, swings, fades and eased moves, walls
   with lasting patches, pans over black, and a few shots from the crew.
+- That uneven runs and noise get an even flash's answer, on drawn still scenes, fades and slow pans,
+  and that smooth swells of light pass.
 - That changing the version of a render from before `since` changes no other frame's verdict.
 - That the order of marks and distrust changes nothing, and nor does what a rejected or distrusted
   frame shows, on drawn shots. Which lines approvals take off "Worth a look" has only examples.
@@ -371,10 +387,10 @@ In 100 pans of 16 frames over a set that's 40% black, at three quarters of a til
 |-|-|-|-|
 | Level | None | | 0 |
 | Level | A hole | 1 | 1 |
-| Level | A flash | 4 | 1 |
+| Level | A flash | 2 | 1 |
 | Slanting | None | | 57 |
 | Slanting | A hole | 6 | 52 |
-| Slanting | A flash | 35 | 80 |
+| Slanting | A flash | 19 | 80 |
 
 In 300 pans and swings with one machine a quarter too dark, dealt in chunks of 8 to 40 frames, and
 300 more in turns of 1 to 3 (src/farms.tests). At least as many frozen frames are missed if no
@@ -385,5 +401,5 @@ machine is dark:
 | Nothing | 0 and 4 | 0 and 15 |
 | A flash | 0 and 6 | 0 and 13 |
 | A black frame | 0 and 6 | 0 and 13 |
-| A frozen frame | 15 and 17 | 0 and 15 |
+| A frozen frame | 15 and 16 | 0 and 14 |
 | Three missing frames | 0 and 5 | 1 and 13 |

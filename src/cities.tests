@@ -109,8 +109,8 @@ fn score(heading: Heading, damage: Damage) -> (Int, Int) {
 test score {
   :east, :nothing       => (0, 0)
   :east, :hole          => (1, 1)
-  :east, :flash         => (4, 1)
+  :east, :flash         => (2, 1)
   :south_east, :nothing => (0, 57)
   :south_east, :hole    => (6, 52)
-  :south_east, :flash   => (35, 80)
+  :south_east, :flash   => (19, 80)
 }

@@ -111,7 +111,7 @@ test score {
   :pan, :turns, :nothing               => (0, 0)
   :pan, :turns, :flash                 => (0, 0)
   :pan, :turns, :black                 => (0, 0)
-  :pan, :turns, :freeze                => (4, 2)
+  :pan, :turns, :freeze                => (3, 1)
   :pan, :turns, :gap                   => (0, 0)
   :swing, :chunks, :nothing            => (0, 0)
   :swing, :chunks, :flash              => (0, 0)

@@ -4,6 +4,7 @@
 // frames whose removal leaves steady footage. That spares a good frame between two bad ones, and
 // catches a run of bad frames that agree with each other. A change that would take too many frames
 // to remove is left in, and reported as a jump.
+import ./bursts { Burst }
 import ./footage { Footage }
 
 // Leaving a jump in costs as much as removing this many frames. So a run can be flicker if it's
@@ -19,10 +20,20 @@ pub data Flicker {
 data Route { cost: Int, previous: Int?, is_jump: Bool = false }
 
 pub fn find(footage: Footage) -> Flicker {
+  flicker = find_with(footage, footage.bursts)
+
+  // A calm burst that isn't flicker is a look that lasts, and may have flicker of its own.
+  rest = footage.bursts.filter(burst => burst.is_wild or flicker.tiles.has(burst.from + 1))
+  if rest.size < footage.bursts.size { find_with(footage, rest) } else { flicker }
+}
+
+// Each of the bursts in `whole` is removed or kept as a whole.
+fn find_with(footage: Footage, whole: [Burst]) -> Flicker {
   count = footage.pictures.size
   if count < 2 { return Flicker {} }
-  sudden = List.filled_by(count - 1, step => sudden_tile(footage, step, step + 1))
-  seams = find_seams(footage, sudden)
+  sudden = sudden_steps(footage, whole, step => sudden_tile(footage, step, step + 1))
+  var seams = find_seams(footage, sudden)
+  clear_inside(edit seams, whole)
   var tile = seams.filter_map(seam => seam).first() else return Flicker {}
 
   routes = cheapest_routes(footage, sudden, seams)
@@ -96,6 +107,33 @@ fn outshines(footage: Footage, index: Int, other: Int) -> Bool {
   2 * brighter > lit or (3 * brighter >= lit and 0 < lit < black and lit_up == black)
 }
 
+// For the step out of each picture, a tile that changes suddenly, if any does. One always does at a
+// burst's edge, and none does inside the bursts in `whole`. `find_tile` decides the rest.
+pub fn sudden_steps(footage: Footage, whole: [Burst], find_tile: fn(Int) -> Int?) -> List<Int?> {
+  var sudden = List.filled_by(footage.pictures.size - 1, find_tile)
+  clear_inside(edit sudden, whole)
+  for step in footage.bursts.flat_map(burst => [burst.from, burst.to - 1]) {
+    changes = footage.pictures[step].grid.changes_to(footage.pictures[step + 1].grid)
+    sudden[step] = sudden[step] else changes.find_max_by(change => change.abs())
+  }
+
+  sudden
+}
+
+fn clear_inside(edit steps: [Int?], whole: [Burst]) {
+  for burst in whole {
+    for edit tile in steps[burst.from + 1..burst.to - 1] { tile = none }
+  }
+}
+
+// Across the gap that removing some frames leaves, motion could excuse even a burst's edge.
+fn jumps_across(footage: Footage, from: Int, to: Int) -> Bool {
+  (before, after) = (footage.pictures[from].grid, footage.pictures[to].grid)
+  crosses_edge = (footage.burst_at(from) is none) != (footage.burst_at(to) is none)
+  (crosses_edge and before.typical_distance(after) > footage.thresholds.tolerance)
+    or sudden_tile(footage, from, to) is not none
+}
+
 pub fn sudden_tile(footage: Footage, from: Int, to: Int) -> Int? {
   for tile in 0..footage.pictures[from].grid.tiles.size {
     if footage.is_sudden(from, to, tile) { return tile }
@@ -148,7 +186,7 @@ fn cheapest_routes(footage: Footage, sudden: [Int?], seams: [Int?]) -> List<Rout
         if removed >= 2 * jump { break }
         var cost = routes[from].cost + removed
         if seams[from] is none or cost >= best.cost { continue }
-        still_jumps = sudden_tile(footage, from, to) is not none
+        still_jumps = jumps_across(footage, from, to)
         if still_jumps { cost += jump }
         if cost < best.cost { best = Route { cost, previous: from, is_jump: still_jumps } }
       }

@@ -3,6 +3,7 @@
 // Motion carries on: a fade keeps changing the same tile, and a moving object hands its change to
 // the next tile. A fault doesn't, since it appears and then is undone. So a change is taken for
 // motion if a similar one runs through three steps in a row, close by in space and time.
+import ./bursts { Burst }
 import ./grids { Grid }
 import ./spans { FrameNumber }
 import ./swings
@@ -12,7 +13,6 @@ const steady_steps = 3   // One wrong frame disturbs two steps, so it can't pass
 const nearby_frames = 3  // Motion also excuses changes this long before and after it's seen.
 const speed_up = 2       // A change may be this many times as fast as the motion that explains it.
 
-const longest_burst = 49
 const short_step = 3       // Over up to this many frames, it's quick to follow motion tile by tile.
 const longest_retrace = 6  // The two sides of a turn are matched for this many steps.
 
@@ -77,7 +77,8 @@ pub type Footage {
   pub readonly pictures: List<Picture>,
   pub readonly totals: List<Int>,  // Each picture's tiles, added up.
   pub readonly thresholds: Thresholds,
-  steps: List<Step> = [],  // Motion is measured on these. They pass over blips and bursts.
+  pub readonly bursts: List<Burst>,
+  steps: List<Step> = [],                     // Motion is measured on these. They pass over strays.
   far_rates: Map<Course, List<Int>> = Map(),  // `rates_along` the courses next to a long step.
 }
 
@@ -92,19 +93,33 @@ pub fn Footage.new(frames: [Frame], thresholds: Thresholds) -> Footage {
     }
   }
 
-  var steps = List<Step>(), from = 0
-  while from + 1 < pictures.size {
-    var to = end_of_burst(pictures, from, thresholds) else from + 1
-    while to + 1 < pictures.size and is_blip(pictures, to) { to += 1 }
+  totals = pictures.map(picture => picture.grid.tiles.sum(value => Int(value)))
+  found = bursts.find(pictures, thresholds)
+  var footage = Footage { pictures, totals, thresholds, bursts: found }
+  var from = 0
+  while footage.has(from + 1) {
+    var to = from + 1
+    while footage.has(to + 1) and footage.is_stray(to) { to += 1 }
 
-    steps.push(Step(pictures, from, to))
+    footage.steps.push(Step(footage.pictures, from, to))
     from = to
   }
 
-  totals = pictures.map(picture => picture.grid.tiles.sum(value => Int(value)))
-  var footage = Footage { pictures, totals, thresholds, steps }
   footage.chart_far_courses()
   footage
+}
+
+// Whether a picture is plainly faulty, so that the steps to and from it say nothing about motion.
+fn Footage.is_stray(self, index: Int) -> Bool {
+  @burst_at(index)?.is_wild == true
+    or is_blip(@pictures, index)
+    or is_flash(@pictures, index, @thresholds)
+}
+
+// The burst that a picture is in.
+pub fn Footage.burst_at(self, index: Int) -> Burst? {
+  burst = try @bursts.get(@bursts.partition_point(it => it.to <= index))
+  if burst.from < index { burst } else { none }
 }
 
 // After a gap or a rest, things could be anywhere, and there are too many paths to try one by one.
@@ -167,26 +182,14 @@ fn is_blip(pictures: [Picture], index: Int) -> Bool {
     )
 }
 
-// A burst is a run of garbled pictures, which would otherwise pass for fast motion. Most of a calm
-// picture changes at once, keeps changing without getting much further away, and then comes back at
-// once. Returns the picture that comes back, if a burst begins right after `from`.
-fn end_of_burst(pictures: [Picture], from: Int, thresholds: Thresholds) -> Int? {
-  start = pictures[from].grid
-  onset = start.typical_distance(pictures[from + 1].grid)
-  if onset <= thresholds.tolerance { return none }
-  if not is_calm(pictures, from, -1, thresholds) { return none }
-
-  for to in from + 2..min(from + longest_burst + 2, pictures.size) {
-    grid = pictures[to].grid
-    distance = start.typical_distance(grid)
-    step = grid.typical_distance(pictures[to - 1].grid)
-    if distance >= 2 * onset or step <= thresholds.tolerance { return none }
-    if 2 * distance < min(onset, step) {
-      return if is_calm(pictures, to, 1, thresholds) { to } else { none }
-    }
-  }
-
-  none
+// The same for most of a calm picture, though something in it may move far meanwhile.
+fn is_flash(pictures: [Picture], index: Int, thresholds: Thresholds) -> Bool {
+  (before, grid, after) = (pictures[index - 1].grid, pictures[index].grid, pictures[index + 1].grid)
+  onset = before.typical_distance(grid)
+  if onset <= thresholds.tolerance { return false }
+  least = min(onset, grid.typical_distance(after))
+  least > max(Int(thresholds.tolerance), 2 * before.typical_distance(after))
+    and [-1, 1].all(way => is_calm(pictures, index + way, way, thresholds))
 }
 
 // Whether most tiles change little next to this picture: after it if `way` is 1, or else before.
@@ -196,7 +199,7 @@ fn is_calm(pictures: [Picture], index: Int, way: Int, thresholds: Thresholds) ->
     or pictures[index].grid.typical_distance(next.grid) <= thresholds.tolerance
 }
 
-// The nearest pictures before and after this one that aren't in a blip or a burst.
+// The nearest pictures before and after this one that aren't strays.
 pub fn Footage.neighbors(self, index: Int) -> (Int?, Int?) {
   before = @steps.get(@steps.partition_point(step => step.from < index) - 1)
   after = @steps.get(@steps.partition_point(step => step.to <= index))

@@ -121,6 +121,8 @@ fn is_by_one_edge(footage: Footage, index: Int, frames: Int) -> Bool {
 // Motion in a few tiles at the edge is set apart, since the scene may well be still before
 // something comes in there, or after it leaves.
 fn activity(footage: Footage, from: Int, to: Int) -> Activity {
+  if interrupts_still(footage, from, to) { return :still }
+
   grid = footage.pictures[from].grid
   var changing = 0, brightening = 0, is_inside = false
   for tile in 0..grid.tiles.size {
@@ -136,6 +138,13 @@ fn activity(footage: Footage, from: Int, to: Int) -> Activity {
   if changing == 0 { return :still }
   if not is_inside and 2 * changing < grid.tiles.size { return :at_edge }
   if 0 < brightening < changing { :moving } else { :fading }
+}
+
+// Whether a step leads into a burst or out of one, and the very same picture is on both its sides.
+fn interrupts_still(footage: Footage, from: Int, to: Int) -> Bool {
+  burst = footage.burst_at(from) else footage.burst_at(to) else return false
+  (burst.from == from or burst.to == to)
+    and footage.pictures[burst.from].grid == footage.pictures[burst.to].grid
 }
 
 // Whether a change on the way into a picture goes on nearby on the way out. That's so of motion
