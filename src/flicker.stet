@@ -61,12 +61,14 @@ fn find_with(footage: Footage, whole: [Burst]) -> Flicker {
 }
 
 // A flash is a flickering picture that's brighter all over than the steady ones around it. This
-// takes that extra light away, or returns none if no picture outshines the next one either way.
+// takes that extra light away, and leaves out the flicker in which there's no scene to dim. It
+// returns none if there's no burst, and no picture outshines the next one either way.
 pub fn with_flashes_dimmed(footage: Footage) -> Footage? {
   indexes = List.filled_by(footage.pictures.size, index => index)
-  if not indexes.any(
-    index => footage.beside(index).any(other => outshines(footage, index, other))
-  ) {
+  if footage.bursts.is_empty()
+      and not indexes.any(
+        index => footage.beside(index).any(other => outshines(footage, index, other))
+      ) {
     return none
   }
 
@@ -85,7 +87,15 @@ pub fn with_flashes_dimmed(footage: Footage) -> Footage? {
     for edit value in grid.tiles { value = u8(max(Int(value) - min(glare, darkest), 0)) }
   }
 
-  Footage(pictures.flat_map(picture => picture.frames()), footage.thresholds)
+  shown = indexes.filter(index => not (unsteady.has(index) and hides_scene(footage, index)))
+  Footage(shown.flat_map(index => pictures[index].frames()), footage.thresholds)
+}
+
+// Whether a picture is in a burst of over three frames that may be noise, or stuck at white.
+fn hides_scene(footage: Footage, index: Int) -> Bool {
+  burst = footage.burst_at(index) else return false
+  footage.frame_count(burst.from + 1, burst.to) > 3
+    and (burst.is_wild or burst.to == burst.from + 2)
 }
 
 // Whether most of what's lit in the other picture is brighter in this one. Black doesn't count,
