@@ -122,6 +122,11 @@ pub fn Footage.burst_at(self, index: Int) -> Burst? {
   if burst.from < index { burst } else { none }
 }
 
+// The places of a burst's first frame, and of the one after its last.
+pub fn Footage.places_of(self, burst: Burst) -> (Int, Int) {
+  (@pictures[burst.from + 1].place, @pictures[burst.to].place)
+}
+
 // After a gap or a rest, things could be anywhere, and there are too many paths to try one by one.
 fn Footage.chart_far_courses(edit self) {
   for later in 1..@steps.size {

@@ -74,11 +74,22 @@ pub fn find(frames: [Frame], thresholds: Thresholds) -> List<Handover> {
 fn sudden_tiles(frames: [Frame], thresholds: Thresholds) -> List<Int?> {
   footage = Footage(frames, thresholds)
   var tiles: List<Int?> = List.filled(frames.size, none)
-  for index in 1..footage.pictures.size {
-    step = footage.pictures[index].place
-    tiles[step] = flicker.sudden_tile(footage, index - 1, index)
-      else glare.shifted_tile(frames, step, thresholds)
-  }
+  if frames.is_empty() { return tiles }
+
+  // One machine's uneven frames are one look, however they differ from each other.
+  whole = footage.bursts.filter(burst => {
+    (start, end) = footage.places_of(burst)
+    burst.is_wild and frames[start..end].all(frame => frame.machine == frames[start].machine)
+  })
+
+  steps = footage.pictures[1..].map(picture => picture.place)
+  sudden = flicker.sudden_steps(
+    footage,
+    whole,
+    from => flicker.sudden_tile(footage, from, from + 1)
+      else glare.shifted_tile(frames, steps[from], thresholds),
+  )
+  for from, step in steps { tiles[step] = sudden[from] }
 
   tiles
 }

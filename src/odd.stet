@@ -6,7 +6,7 @@
 // others' are checked apart, and the handovers are compared without the faults that this finds.
 import ./clips { Findings }
 import ./faults { Doubt, Fault }
-import ./footage { Frame, Thresholds }
+import ./footage { Footage, Frame, Thresholds }
 import ./glare
 import ./handovers { fewest_machines, longest_flash }
 import ./spans { Span }
@@ -20,6 +20,7 @@ data Clip {
   thresholds: Thresholds,
   whole: read Findings,  // What the picture checks found, with no regard to the machines.
   made: Map<Text, List<Int>> = Map(),  // The numbers of each machine's frames.
+  bursts: Map<Int, Span> = Map(),  // The wild burst that a frame is in, by the frame's number.
 }
 
 // Returns none if the clip has no odd machine.
@@ -33,6 +34,8 @@ pub fn judge(frames: [Frame], holds: [Span], thresholds: Thresholds, whole: Find
 
   if clip.made.size < fewest_machines { return none }
 
+  clip.chart_bursts()
+
   // A short run that's been blamed may be a chunk, and a good one at that, so it stays for now.
   rest = clip.without_lapses(frames, whole, longest: 0)
   likeliest = handovers.likeliest(handovers.find(rest, thresholds))
@@ -41,6 +44,24 @@ pub fn judge(frames: [Frame], holds: [Span], thresholds: Thresholds, whole: Find
   }
 
   none
+}
+
+fn Clip.chart_bursts(edit self) {
+  frames = with_own_pictures(@frames, @whole)
+  footage = Footage(frames, @thresholds)
+  for burst in footage.bursts.filter(it => it.is_wild) {
+    (start, end) = footage.places_of(burst)
+    for frame in frames[start..end] { @bursts[frame.number] = span_of(frames[start..end]) }
+  }
+}
+
+fn span_of(run: [Frame]) -> Span {
+  Span { first: run[0].number, last: run[run.size - 1].number }
+}
+
+// Leaves out the frames that are black or frozen.
+fn with_own_pictures(frames: [Frame], findings: Findings) -> List<Frame> {
+  frames.filter(it => findings.faults.get(it.number) is not some(:black_frame | :frozen(_)))
 }
 
 // Whether there's nothing to explain, beyond a flash's worth of faults.
@@ -65,7 +86,7 @@ fn Clip.is_mere_flash(self, machine: Str) -> Bool {
 // Leaves out the faulty frames that say nothing about their machine's setup. Those are black or
 // frozen, or a brief part of a good chunk, or in any other run of at most `longest`.
 fn Clip.without_lapses(self, frames: [Frame], findings: Findings, longest: Int) -> List<Frame> {
-  rest = frames.filter(it => findings.faults.get(it.number) is not some(:black_frame | :frozen(_)))
+  rest = with_own_pictures(frames, findings)
   var good_in_chunk = List<Int>()
   for chunk in rest.chunks_by(frame => frame.machine[..]) {
     good_in_chunk.grow_by(chunk.size, chunk.count(frame => not findings.faults.has(frame.number)))
@@ -77,9 +98,16 @@ fn Clip.without_lapses(self, frames: [Frame], findings: Findings, longest: Int) 
     end += run.size
     is_in_good_chunk =
       good_in_chunk[start] > longest_flash and run.all(frame => frame.machine == run[0].machine)
-    is_brief = if is_in_good_chunk {
+    burst = @bursts.get(run[0].number)
+    is_whole_burst = burst == span_of(run)
+    is_brief = if burst is some(span)
+        and not is_whole_burst
+        and span.last - span.first >= 2 * longest_flash {
+      false  // What stands out within a long burst is no fault of its own.
+    } else if is_in_good_chunk {
       run.size <= longest_flash
-        or (run.size <= longest_lapse and glare.undoes(rest, end, start, @thresholds))
+        or (run.size <= longest_lapse
+          and (is_whole_burst or glare.undoes(rest, end, start, @thresholds)))
     } else {
       run.size <= longest
     }
