@@ -77,3 +77,23 @@ test "a chunk of noise in a slow pan is redone, and its machine is named" with s
 
     """)
 }
+
+test "a machine that's dark for part of its chunk is named, and not the one next to that"
+    with scenarios {
+  input = [("dock", 51), ("pier", 41)]
+    .map(((name, first)) => shot(name, 120, n => {
+      light = if first <= n < first + 30 { 90 } else { 120 }
+      (maker(n, 41, 80), plain(light + n % 2))
+    }))
+    .join("")
+
+  expect answer("", input) == redoing("""
+    Redo 60 of 240 frames:
+      dock  51-80  flicker
+      pier  41-70  flicker
+
+    Suspect machines:
+      elm  60 of 80 faulty, against 0 of 160 by the others on 2 shared shots
+
+    """)
+}
