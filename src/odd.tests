@@ -209,3 +209,71 @@ test "in any jumble, a clip that's judged anew has three machines, and all of on
     expect made.size >= 3 and made.any((_, own) => own.all(it => findings.faults.has(it.number)))
   }
 }
+
+type Lead = Int where 4 <= it <= 30
+type Lapse = Int where 1 <= it <= 60
+type Slip = darker | brighter | in_one_tile | in_two_steps | unevenly
+
+table light_at(slip: Slip, at: Int, length: Int) -> Int {
+  :darker       | _ | _ => 75
+  :brighter     | _ | _ => 150
+  :in_one_tile  | _ | _ => 100
+  :in_two_steps | _ | _ => if 2 * at < length { 75 } else { 50 }
+  :unevenly     | _ | _ => 40 + at * 37 % 5 * 8
+}
+
+// The slip runs to the end of e's chunk, or on through the next machine's if it `spreads`.
+test "a machine is never odd for putting the picture back as it was" (
+  lead: Lead,
+  lapse: Lapse,
+  slip: Slip,
+  spreads: Bool,
+  is_backward: Bool,
+) {
+  (start, end) = (40 + lead, 40 + lead + lapse)
+  shared = if spreads { lapse / 2 } else { 0 }
+  var frames = dealt("a=40 e={lead + lapse - shared} f={shared} b=40")
+  for at, edit frame in frames[start..end] {
+    frame.grid = wall(frame.number, light_at(slip, at, lapse))
+    if slip == :in_one_tile { frame.grid.tiles[2] += 70 }
+  }
+
+  if is_backward {
+    frames.reverse()
+    for at, edit frame in frames { frame.number = at + 1 }
+  }
+
+  findings = inspect(frames)
+  expect frames.all(frame => frame.machine != "b" or not findings.faults.has(frame.number))
+
+  // If the second step falls on f's handover, f has a look of its own, and may rightly be odd.
+  if not (spreads and slip == :in_two_steps) {
+    expect findings == clips.inspect_pictures(frames, [], Thresholds {})
+  }
+}
+
+test "the stretch is redone if it's short enough for flicker, and is otherwise worth a look" {
+  expect answer("a=40 e=10 e-49 b=40") == "51-99"
+  expect answer("a=40 e=10 e-50 b=40") == "??"
+  expect answer("a=40 e-49 e=10 b=40") == "41-89"
+  expect answer("a=40 e-50 e=10 b=40") == "??"
+  expect answer("e=30 e-30 a=20 b=20") == "31-60"
+}
+
+test "nor is it odd if the chunk before it has gone dark slowly" {
+  var frames = dealt("a=40 e=40 b=40")
+  for at, edit frame in frames[40..80] { frame.grid = wall(frame.number, 100 - at) }
+  expect inspect(frames) == Findings { doubts: [:jump(80, 81)] }
+}
+
+test "it's still odd if it does more than put the picture back" {
+  expect answer("a=40 e=10 e-60 b+40") == "111-150?"
+
+  var frames = dealt("a=40 e=10 e-60 b=40")
+  for edit frame in frames[110..] { frame.grid.tiles[3] += 70 }
+  expect inspect(frames).faults.keys().sorted() == List.filled_by(40, at => 111 + at)
+}
+
+test "a machine that's dark for a whole chunk is still odd if it recovers in another" {
+  expect answer("a=30 e-60 b=30 e-30 e=30") == "31-90,121-180?"
+}
