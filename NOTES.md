@@ -45,6 +45,8 @@
 23. A run of bad frames never passes just because they differ from each other. The accepted
     exception is noise that runs to a clip's start or end. README.md gives the others that the grids
     can't tell from motion.
+24. A machine is never odd for putting the picture back as it was. README.md gives the case where
+    motion hides the first change.
 
 ## Other rules
 - A listing is refused, with the line's number, for any line that's wrong, such as a frame outside
@@ -112,6 +114,11 @@
   same way, and a third that doesn't turn sharply back.
 - Unless it's an odd machine's, flicker lasts at most 24 frames at a clip's end, and 49 inside it. A
   longer change is worth a look.
+- A handover puts the picture back if it undoes any sudden changes since the last sudden handover,
+  in whichever chunk they are. In otherwise steady light, it may also undo a slow change that's all
+  in the chunk next to it. One that does more than that can still make its machine odd.
+- A machine isn't odd for a fault that begins at its handover and ends inside its own chunk, or the
+  other way around, unless it has a whole chunk like that too.
 - If a clip has no odd machine, and removing the flicker would leave under 55% of it, there's no
   telling which frames are right, so they're all redone.
 - Missing frames, clashes, overwritten renders, distrusted frames and frames from before `since`

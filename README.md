@@ -174,6 +174,11 @@ unless they have another fault. The others are judged without them, and those ch
 a look. A handover also counts as sudden if most of the picture's light shifts there, outside a
 fade, or if the sudden change at a chunk's far end is undone within three frames of it.
 
+A machine isn't odd if its handover only puts the picture back as it was before a sudden change
+inside an earlier chunk. Nor is it if the change at its handover is undone inside a later chunk. The
+stretch between is judged as if one machine had made the clip: it's redone if it's short enough for
+flicker, and is otherwise worth a look.
+
 *Brief faults* are redone, and are left out when handovers are compared. They're black and frozen
 frames, any other fault of up to three frames, and one of up to 24 that comes and goes within a good
 machine's chunk.
@@ -205,9 +210,8 @@ These limits remain for odd machines:
   the chunk's far end shows the change.
 - Two bad machines in a clip hide each other, and a change that's meant makes a machine odd if it
   falls just on its only handover. Declare that as a cut, or approve the frames.
-- A machine that goes bad for the last 25 frames or more of its chunk has the grids of a lasting
-  change with an odd machine after it. If a good one takes over for the rest of the clip, that one
-  is redone, and the change is worth a look. The same holds the other way around.
+- If motion hides the change inside a chunk, as a pan can for one tile, the machine that undoes it
+  can still be taken for odd.
 - A change can go unseen at a handover if it's faint beside the motion, or more than six frames are
   left out there. If it's only seen at one end of a chunk, the good machine there can be taken for
   the odd one.
@@ -350,7 +354,7 @@ with exit code 101 if they go wrong.
 - That the order of marks and distrust changes nothing, and nor does what a rejected or distrusted
   frame shows, on drawn shots. Which lines approvals take off "Worth a look" has only examples.
 - Finding the odd machine and sparing the others, on still and moving scenes that are dealt at
-  random, with brief faults at the handovers.
+  random, with brief faults at the handovers. So is sparing one that puts a still picture back.
 - A night of 150,000 frames with 16 by 9 tiles, which takes about a second, with or without odd
   chunks and marks, and short shots with long gaps and 64 by 36 tiles.
 - Such a night with steps of 2 and 10, and a report of half a million rows. Gaps take longer to

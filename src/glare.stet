@@ -34,9 +34,9 @@ pub fn shifted_tile(frames: [Frame], step: Int, thresholds: Thresholds) -> Int? 
   shifted[0]
 }
 
-fn gain(frames: [Frame], step: Int) -> Int { light(frames[step]) - light(frames[step - 1]) }
+pub fn gain(frames: [Frame], step: Int) -> Int { light(frames[step]) - light(frames[step - 1]) }
 
-fn light(frame: Frame) -> Int { frame.grid.tiles.sum(value => Int(value)) }
+pub fn light(frame: Frame) -> Int { frame.grid.tiles.sum(value => Int(value)) }
 
 fn gap_at(frames: [Frame], step: Int) -> Int { frames[step].number - frames[step - 1].number }
 

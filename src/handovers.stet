@@ -3,6 +3,7 @@
 import ./flicker
 import ./footage { Footage, Frame, Thresholds }
 import ./glare
+import ./returns
 
 pub const fewest_machines = 3  // Of two that disagree, either could be right.
 pub const longest_flash = 3    // A look that lasts for more frames is no flash.
@@ -10,9 +11,11 @@ pub const longest_flash = 3    // A look that lasts for more frames is no flash.
 pub data Handover {
   from: Str,
   to: Str,
-  tile: Int?,       // One that changes suddenly, if any does.
-  is_steady: Bool,  // The same look runs across it, and lasts longer than a flash.
-  is_clear: Bool,   // Nothing changes suddenly inside a chunk, within a flash's length of it.
+  tile: Int?,             // One that changes suddenly, if any does.
+  is_steady: Bool,        // The same look runs across it, and lasts longer than a flash.
+  is_clear: Bool,         // Nothing changes suddenly inside a chunk, within a flash's length of it.
+  undoes_earlier: Bool,   // It only puts the picture back as it was before some chunk went wrong.
+  is_undone_later: Bool,  // The same, with the clip run backward.
 }
 
 fn Handover.involves(self, machine: Str) -> Bool { @from == machine or @to == machine }
@@ -22,7 +25,7 @@ fn steps_in(frames: [Frame]) -> List<Int> {
   List.filled_by(frames.size, step => step).filter(step => is_handover(frames, step))
 }
 
-fn is_handover(frames: [Frame], step: Int) -> Bool {
+pub fn is_handover(frames: [Frame], step: Int) -> Bool {
   step > 0 and frames[step - 1].machine != frames[step].machine
 }
 
@@ -34,7 +37,8 @@ pub fn find(frames: [Frame], thresholds: Thresholds) -> List<Handover> {
   from frames
 
   // The bounds are where one look ends and the next begins.
-  tiles = sudden_tiles(frames, thresholds)
+  footage = Footage(frames, thresholds)
+  tiles = sudden_tiles(frames, footage)
   bounds = List
     .filled_by(frames.size + 1, step => step)
     .filter(step => step == 0 or step == frames.size or tiles[step] is not none)
@@ -64,6 +68,8 @@ pub fn find(frames: [Frame], thresholds: Thresholds) -> List<Handover> {
       tile,
       is_steady: tile is none and bounds[next] - bounds[next - 1] > longest_flash,
       is_clear: near.all(it => tiles[it] is none),
+      undoes_earlier: returns.is_undone(frames, footage, tiles, step, -1),
+      is_undone_later: returns.is_undone(frames, footage, tiles, step, 1),
     })
   }
 
@@ -71,8 +77,7 @@ pub fn find(frames: [Frame], thresholds: Thresholds) -> List<Handover> {
 }
 
 // For each step, a tile that changes suddenly, if any does.
-fn sudden_tiles(frames: [Frame], thresholds: Thresholds) -> List<Int?> {
-  footage = Footage(frames, thresholds)
+fn sudden_tiles(frames: [Frame], footage: Footage) -> List<Int?> {
   var tiles: List<Int?> = List.filled(frames.size, none)
   if frames.is_empty() { return tiles }
 
@@ -87,7 +92,7 @@ fn sudden_tiles(frames: [Frame], thresholds: Thresholds) -> List<Int?> {
     footage,
     whole,
     from => flicker.sudden_tile(footage, from, from + 1)
-      else glare.shifted_tile(frames, steps[from], thresholds),
+      else glare.shifted_tile(frames, steps[from], footage.thresholds),
   )
   for from, step in steps { tiles[step] = sudden[from] }
 
@@ -117,6 +122,13 @@ pub fn single_out(handovers: [Handover], machine: Str) -> Int? {
   if machines.size < fewest_machines
       or own.any(it => it.tile is none or not it.is_clear)
       or others.any(it => it.tile is not none) {
+    return none
+  }
+
+  // It isn't odd for ending another machine's fault, or for a fault that comes and goes within its
+  // own chunk.
+  if own.any(it => if it.to == machine { it.undoes_earlier } else { it.is_undone_later })
+      or own.all(it => it.undoes_earlier or it.is_undone_later) {
     return none
   }
 

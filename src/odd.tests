@@ -175,9 +175,14 @@ test "a flash that fills half a chunk doesn't get the rest of it redone" {
   expect answer("a=2 a+2 b=5 c=7") == "3-4"
 }
 
-test "a lasting change elsewhere doesn't hide an odd machine, even one with the earlier look" {
-  expect answer("a-15 b-15 b=30 e-30") == "61-90?"
-  expect answer("a-27 a=13 b=20 e-30") == "61-90?"
+test "a lasting change elsewhere doesn't hide an odd machine" {
+  expect answer("a+15 b+15 b=30 e-30") == "61-90?"
+  expect answer("a+27 a=13 b=20 e-30") == "61-90?"
+}
+
+test "but one that brings the earlier look back isn't odd" {
+  expect answer("a-15 b-15 b=30 e-30") == "31-60"
+  expect answer("a-27 a=13 b=20 e-30") == "28-60"
 }
 
 test "up to three good frames can't outvote a machine, but four can" {
