@@ -97,3 +97,19 @@ test "a machine that's dark for part of its chunk is named, and not the one next
 
     """)
 }
+
+test "an all-black frame in a dim, letterboxed shot is redone on a step of 10" with scenarios {
+  input = shot("cellar", 81, step: 10, made: n => {
+    (odd, third) = (n / 10 % 2, n / 10 % 3)
+    lit = "0,0,0,0/{20 + odd},{25 + third},30,20/20,25,{30 + odd},20/0,0,0,0"
+    ("ash", if n == 41 { "0,0,0,0/0,0,0,0/0,0,0,0/0,0,0,0" } else { lit })
+  })
+
+  expect answer("", input) == redoing("Redo 1 of 9 frames:\n  cellar  41  black\n")
+}
+
+test "but not if a fade leads to it" with scenarios {
+  values = [120, 121, 120, 90, 60, 30, 0, 30, 60, 90, 120, 121, 120]
+  input = shot("dusk", 121, n => ("ash", plain(values[n / 10])), step: 10)
+  expect answer("", input) == CommandResult { stdout: "Checked 13 frames. Nothing to redo.\n" }
+}
