@@ -85,3 +85,40 @@ pub fn expect_each_redone_alone(clean: [Frame]) {
 test "one black frame is redone alone, wherever a car is on its way in or out" (drive: Drive) {
   expect_each_redone_alone(drive.frames(ground: 0))
 }
+
+type Stride = Int where 1 <= it <= 1000
+type Brightness = Int where 17 <= it <= 250
+
+test "one black frame in a steady scene is redone, however far off the lit ones are" (
+  seed: u64,
+  strides: [Stride; 8],
+  start: Percent,
+  brightness: Brightness,
+  is_letterboxed: Bool,
+) {
+  var rng = random.new(seed), number = 0
+  var frames = List.filled_by(strides.size, at => {
+    number += strides[at]
+    tiles = List.filled_by(20, tile => {
+      u8(if is_letterboxed and not (5 <= tile < 15) { 0 } else { brightness + rng.below(4) })
+    })
+
+    Frame { number, grid: Grid { width: 5, tiles } }
+  })
+
+  at = 1 + start % (frames.size - 2)
+  black_out(edit frames[at].grid)
+  expect faults_in(frames) == Map.of_pairs([(Int(frames[at].number), Fault.black_frame)])
+}
+
+test "so is one among things that move over black, on any step" (
+  subject: Subject,
+  start: Percent,
+  step: Stride,
+) {
+  var frames = subject.frames()
+  for edit frame in frames { frame.number *= step }
+  at = 1 + start % (frames.size - 2)
+  black_out(edit frames[at].grid)
+  expect faults_in(frames).get(frames[at].number) == :black_frame
+}
