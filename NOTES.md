@@ -47,6 +47,8 @@
     can't tell from motion.
 24. A machine is never odd for putting the picture back as it was. README.md gives the case where
     motion hides the first change.
+25. A single all-black frame between two lit ones of its clip is redone, across any gap, unless the
+    listed frames show a fade or an exit leading to it.
 
 ## Other rules
 - A listing is refused, with the line's number, for any line that's wrong, such as a frame outside
@@ -64,6 +66,8 @@
 - A lit picture of up to 3 frames among all-black ones is flicker, if the black is meant without it.
 - A fade may end with a step that's about three times the one before, if the light itself, which is
   the square of the brightness, falls evenly.
+- A fade leads to a single black frame if the light, falling half again as fast, would be gone by
+  then. An exit does if all that's lit draws toward an edge, and would be past it by then.
 - A black tile with 3 or more frames missing on one side is judged by its other side.
 - A tile that's black in over three quarters of a clip, or half if it borders other black, is taken
   to be meant so, unless it's a hole, is in a patch as in rule 13, or takes its light out of the

@@ -106,11 +106,13 @@ judged as if the frames between them were missing, and more change is allowed ac
 - With any step above 1, the rule for holes doesn't apply, and a black tile in something that moves
   can pass.
 - A tile may change by 1 more than `--tolerance` for each frame that's skipped. In a still scene, a
-  flash of 30 passes from about `step 19`, and with a step in the hundreds, so can a black frame.
+  flash of 30 passes from about `step 19`.
+- A half-finished frame may pass on a large step. One that's black all over doesn't, if it's between
+  two lit ones and no fade or exit leads to it.
 - From `step 8`, a shift in the whole picture's light no longer shows up an odd machine by itself.
 
 Good frames can be redone too, if those that are left are too few to show that a motion is steady or
-that a change lasts.
+that a change lasts. So can a quick dip to black, if they don't show the fade that leads to it.
 
 ## What it finds
 
@@ -146,6 +148,10 @@ as black however long it lasts, unless a fade or motion explains it. The lit fra
 its account. Any other black that most of a clip has may be sky, and is trusted. So if a fault like
 that reaches the edge, or under four frames are free of it, it passes, and those few are redone as
 flicker, unless an odd machine made it.
+
+A frame is *lit* if some tile is brighter than `--black` plus `--tolerance`. A single all-black
+frame between two lit ones of its clip is redone as black, however many frames are skipped or
+missing around it, unless the listed frames show a fade or an exit leading to it.
 
 One all-black frame is redone alone if an entrance, an exit or a fade runs across it. That's so if
 the light grows from one side of it to the other, was already growing before, and doesn't fall back
@@ -268,8 +274,9 @@ These remain for frames that are black all over:
   fade with a black frame in it. The black frame is redone, and the flash passes.
 - One black frame can still get others redone if there are only a few lit ones at the clip's end, or
   if a gamma curve's last step is so large that the fade only just passes anyway.
-- If missing frames hide a fade or an exit, the black after it can be redone. If enough are missing
-  on every side of some black frames, those pass until the missing ones are there.
+- If missing or skipped frames hide a fade or an exit, the black after it can be redone. If enough
+  are missing on every side of two black frames or more, those pass until the missing ones are
+  there.
 
 These remain for frozen frames and turns:
 - A real freeze that happens to look like a turn may pass.
@@ -350,6 +357,7 @@ with exit code 101 if they go wrong.
   with lasting patches, pans over black, and a few shots from the crew.
 - That uneven runs and noise get an even flash's answer, on drawn still scenes, fades and slow pans,
   and that smooth swells of light pass.
+- That one black frame between lit ones is redone, across drawn gaps of up to 1,000 frames.
 - That changing the version of a render from before `since` changes no other frame's verdict.
 - That the order of marks and distrust changes nothing, and nor does what a rejected or distrusted
   frame shows, on drawn shots. Which lines approvals take off "Worth a look" has only examples.
