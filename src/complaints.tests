@@ -113,3 +113,25 @@ test "but not if a fade leads to it" with scenarios {
   input = shot("dusk", 121, n => ("ash", plain(values[n / 10])), step: 10)
   expect answer("", input) == CommandResult { stdout: "Checked 13 frames. Nothing to redo.\n" }
 }
+
+// A car that's three tiles long passes a dark post. One tile of the wall may flash meanwhile.
+fn road(flashes: Bool) -> Text {
+  shot("road", 36, n => {
+    tiles = List.filled_by(30, tile => {
+      if flashes and n == 18 and tile == 28 { return 240 }
+      if tile / 10 == 1 and 0 <= n - 13 - tile % 10 < 3 { return 200 }
+      if tile % 10 == 4 { 60 } else { 150 }
+    })
+
+    (["ash", "elm", "oak"][(n - 1) / 4 % 3], grid_of(tiles, 10))
+  })
+}
+
+test "a car that passes a dark post is no fault" with scenarios {
+  expect answer("", road(flashes: false))
+    == CommandResult { stdout: "Checked 36 frames. Nothing to redo.\n" }
+}
+
+test "a flash as it passes is redone alone" with scenarios {
+  expect answer("", road(flashes: true)) == redoing("Redo 1 of 36 frames:\n  road  18  flicker\n")
+}
