@@ -108,6 +108,9 @@
 - A change within six steps of a turn isn't sudden if it's made in reverse on the turn's other side.
 - A turn near a clip's end is looked for within 6 frames of it, in the tiles within 8 of the change.
   One other frame there may be faulty, if it plainly stands out.
+- Something that passes in front of a varied ground is followed for 5 tiles each way, across gaps of
+  up to 6 frames, if it crosses a tile in 8 frames or fewer. It doesn't excuse a step in which most
+  of the picture's light shifts.
 - A pan is measured over 12 frames at a time, and has to change the picture across three quarters of
   its width, or of its height if it moves up or down. A tile is compared with 5 frames each way.
 - A leap changes over half of the lit tiles, and a quarter of all, by more than `--tolerance`. They

@@ -165,9 +165,10 @@ picture takes on its way back, and it gathers speed as it goes. A flash is off t
 Black that travels with the whole picture, steadily and within `--speed`, is no fault, as long as
 the frames around agree with all of that frame. A hole or a flash that they show up is redone.
 
-A change counts as steady motion if a similar one carries on nearby, for three frames in a row. A
-sudden change that lasts, or a picture that may be meant to stand still, is listed under "Worth a
-look", and isn't redone.
+A change counts as steady motion if a similar one carries on nearby, for three frames in a row. It
+also does if the same brightness covers tile after tile in a line, steadily and within `--speed`,
+whatever was there before. So a car may pass a dark post. A sudden change that lasts, or a picture
+that may be meant to stand still, is listed under "Worth a look", and isn't redone.
 
 If most of the picture leaps off its course and then leaps back, the frames between are a *burst*.
 It gets the answer that an even flash over those frames would, however they differ from each other,
@@ -207,6 +208,13 @@ These limits remain for runs of bad frames:
 - Like an even flash, a burst of 50 frames or more is only worth a look. If one is most of its clip,
   the good frames can be redone in its place. So they can, as black, if a burst that long lights up
   a letterbox.
+
+These remain for things that pass in front of a ground with strong contrast:
+- The thing has to be seen to cover two other tiles in a line. So good frames can still be redone if
+  it's about as bright as most of the ground, is only one tile long, or has another close behind it.
+  So they can if the ground pans too, or next to a clip's end, a long flash or an odd chunk.
+- A flash in one tile can pass for the thing's own edge, if it's on its path or beside it.
+- Where the thing is just as bright as the ground, two equal frames can get one called frozen.
 
 These limits remain for odd machines:
 - Where the grids can't tell a setup from a flash, three frames or fewer are taken for a flash. So
@@ -358,6 +366,7 @@ with exit code 101 if they go wrong.
 - That uneven runs and noise get an even flash's answer, on drawn still scenes, fades and slow pans,
   and that smooth swells of light pass.
 - That one black frame between lit ones is redone, across drawn gaps of up to 1,000 frames.
+- That a car is no fault in front of any post, and how drives past walls of random tiles are judged.
 - That changing the version of a render from before `since` changes no other frame's verdict.
 - That the order of marks and distrust changes nothing, and nor does what a rejected or distrusted
   frame shows, on drawn shots. Which lines approvals take off "Worth a look" has only examples.
@@ -376,7 +385,7 @@ With every kind of fault planted in 12,000 frames, of which about 2,500 are faul
 | Scene, with or without a letterbox | Faulty frames missed | Good frames redone |
 |-|-|-|
 | A moving light, or a slow pan | 0 | 0 |
-| A black box that crosses a lit set | 0 | 6 |
+| A black box that crosses a lit set | 0 | 1 |
 | A fast pan | 10 or 11 | 4 or 5 |
 
 In 400 clips of walks, drives and swings, mostly over black (src/trials.tests):
@@ -415,3 +424,11 @@ machine is dark:
 | A black frame | 0 and 6 | 0 and 13 |
 | A frozen frame | 15 and 16 | 0 and 14 |
 | Three missing frames | 0 and 5 | 1 and 13 |
+
+In 400 drives past walls of random tiles, from 70 to 150 or from 40 to 200 (src/streets.tests):
+
+| Damage to each clip | Clips with the fault missed | Clips with a good frame redone |
+|-|-|-|
+| None | | 0 |
+| A flash | 0 | 0 |
+| A flash in one tile of the road | 36 | 2 |

@@ -6,6 +6,7 @@
 // to remove is left in, and reported as a jump.
 import ./bursts { Burst }
 import ./footage { Footage }
+import ./passing
 
 // Leaving a jump in costs as much as removing this many frames. So a run can be flicker if it's
 // shorter than this at an end of the footage, or shorter than twice this in the middle.
@@ -146,7 +147,9 @@ fn jumps_across(footage: Footage, from: Int, to: Int) -> Bool {
 
 pub fn sudden_tile(footage: Footage, from: Int, to: Int) -> Int? {
   for tile in 0..footage.pictures[from].grid.tiles.size {
-    if footage.is_sudden(from, to, tile) { return tile }
+    if footage.is_sudden(from, to, tile) and not passing.explains(footage, from, to, tile) {
+      return tile
+    }
   }
 
   none

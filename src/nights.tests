@@ -239,8 +239,8 @@ fn errors_in(scene: Scene, is_letterboxed: Bool) -> Errors {
 test errors_in {
   :light, false       => Errors { missed: 0, blamed: 0 }
   :light, true        => Errors { missed: 0, blamed: 0 }
-  :dark_object, false => Errors { missed: 0, blamed: 6 }
-  :dark_object, true  => Errors { missed: 0, blamed: 6 }
+  :dark_object, false => Errors { missed: 0, blamed: 1 }
+  :dark_object, true  => Errors { missed: 0, blamed: 1 }
   :slow_pan, false    => Errors { missed: 0, blamed: 0 }
   :slow_pan, true     => Errors { missed: 0, blamed: 0 }
   :fast_pan, false    => Errors { missed: 10, blamed: 5 }
