@@ -1,16 +1,18 @@
 # Notes
 
 ## Open questions about the spec
-- **May a range run across skipped frames?** Here it may not, since the queue would render them, and
-  the reports keep their forms. So with `step 2`, three bad frames in a row are `3,5,7`, and have a
-  row each in the main report. A long shot that was never rendered gets a long report.
+- **Should a long run of noise be redone?** It gets an even flash's answer, as the owner asked. So
+  from 50 frames up it's only worth a look, unless an odd machine made it. If it's most of its clip,
+  the good frames can be redone in its place, though noise is never the look that's meant.
 
 ## Rules that must always hold
 1. Every missing or faulty frame is in the printed ranges, exactly once. A rejected or distrusted
    frame is faulty, and an approved one is good, whatever the rules below say of its picture.
-2. No other frame is in them, and so no frame that its shot's step skips.
+2. No other frame is in them, and so no frame that its shot's step skips. A range never runs across
+   one.
 3. Frames are never compared across a declared cut, or between shots.
-4. Steady motion isn't a fault, and a good frame isn't blamed for its bad neighbor.
+4. Steady motion isn't a fault, whatever it passes in front of, and a good frame isn't blamed for
+   its bad neighbor.
 5. A machine is suspected only by comparison with other machines on the same shots.
 6. A listing that can't be understood is refused, and never reported as a good night.
 7. A one-frame black hole in a lit object is redone, whatever is behind the object.

@@ -305,13 +305,23 @@ These remain for frozen frames and turns:
   no more than about twice `--tolerance`. So can a flash at the dark end of an eased fade, if it
   looks like the end of a fade the other way.
 
+These bugs from REVIEWS.md remain, under their numbers there:
+- **1.** If something enters just at one handover, and an odd machine changes one tile at the next,
+  the good machine between can be blamed, and the odd one's frames pass.
+- **2.** A flash of four frames in part of the picture can pass as a turn, if its middle two frames
+  are equal.
+- **3.** A steady pan on twos can have good frames redone.
+- **4.** On twos, a freeze passes, and can get the good frames after it redone.
+- **7.** Two half-finished frames in a row can pass, and get the good ones before them redone.
+- **9.** A run of all-white frames that begins a clip is only worth a look.
+
 ## What's proved, and what's tested
 
 ### Proved, for every run that ends without a panic
 
 The proofs start from what was read from the listing, and take the picture checks' word. So two jobs
 are only tested: reading each line rightly, or refusing it, and finding the black, frozen and
-flickering frames and the odd machine. REVIEWS.md has cases that the picture checks get wrong.
+flickering frames and the odd machine. The limits above say what the picture checks get wrong.
 
 **The listing.** Each line, unless it's blank or a comment, either adds one shot, cut, hold, mark,
 render or period of distrust, or is refused. If a line is refused, the input can't be read or it has
