@@ -1,67 +1,54 @@
 # Notes
 
 ## Open questions about the spec
-- **Should a long run of noise be redone?** It gets an even flash's answer, as the owner asked. So
-  from 50 frames up it's only worth a look, unless an odd machine made it. If it's most of its clip,
-  the good frames can be redone in its place, though noise is never the look that's meant.
+There are none.
 
 ## Rules that must always hold
-1. Every missing or faulty frame is in the printed ranges, exactly once. A rejected or distrusted
-   frame is faulty, and an approved one is good, whatever the rules below say of its picture.
-2. No other frame is in them, and so no frame that its shot's step skips. A range never runs across
-   one.
-3. Frames are never compared across a declared cut, or between shots.
-4. Steady motion isn't a fault, whatever it passes in front of, and a good frame isn't blamed for
-   its bad neighbor.
-5. A machine is suspected only by comparison with other machines on the same shots.
-6. A listing that can't be understood is refused, and never reported as a good night.
-7. A one-frame black hole in a lit object is redone, whatever is behind the object.
-8. A good frame isn't blamed for its neighbor's black hole.
-9. Black ground that steady motion uncovers for two frames or more is never a fault. The accepted
-   exception is black that follows a fade or an exit which missing frames hide. The other way
-   around, a tile that stays black in a moving thing may pass for ground if the total light wavers
-   anyway.
-10. A frozen frame gets no other frame redone. Where this clashes with rule 7, rule 7 holds. There
-    are two accepted exceptions. If a freeze runs on from a rest or a turn, all the repeats but the
-    first may be redone. If a clip is black until something is suddenly in full view, the whole run
-    of black is redone.
-11. Something that slows, turns and goes back the way it came isn't frozen. The accepted exception
-    is a turn that a freeze runs on from. Something that stops dead is frozen, unless there's a
-    hold.
-12. The version of a render from before `since` never changes another frame's verdict.
-13. A black patch inside a lit picture, whose tiles four frames show lit, never passes just because
+README.md's limits give the cases in which the picture checks fall short of these.
+
+1. The printed ranges hold every missing or faulty frame exactly once, and no other. A wanted frame
+   that isn't listed is missing. A frame that its shot's step skips is never in a range, and no
+   range runs across one. A rejected or distrusted frame is faulty, and an approved one is good,
+   whatever the rules below say of its picture.
+2. A listing that can't be understood is refused, and never reported as a good night.
+3. A mark never decides a render that finished after it, and no approval ships a missing, stale or
+   clashing frame. The order of the `approve`, `reject` and `distrust` lines never matters.
+4. Another frame's verdict is never changed by a skipped frame's render, by what a rejected or
+   distrusted frame shows, or by the version of a render from before `since`.
+5. Frames are never compared across a declared cut, or between shots.
+6. The wanted frames' pictures are judged as if the frames between them were missing. So with a
+   step, the rules below on pictures hold only as far as they do across such gaps.
+7. A good frame isn't blamed for a neighbor that has a hole, is frozen or is bad in any other way.
+   Where sparing a frozen frame's neighbor would ship a hole, rule 10 holds. There are two accepted
+   exceptions. If a freeze runs on from a rest or a turn, all the repeats but the first may be
+   redone. If a clip is black until something is suddenly in full view, the whole run of black is
+   redone.
+8. Steady motion isn't a fault, whatever it passes in front of, and nor is black ground that it
+   uncovers for two frames or more. The accepted exception is black that follows a fade or an exit
+   which missing frames hide. The other way around, a tile that stays black in a moving thing may
+   pass for ground if the total light wavers anyway.
+9. Something that slows, turns and goes back the way it came isn't frozen. The accepted exception is
+   a turn that a freeze runs on from. Something that stops dead is frozen, unless there's a hold.
+10. A one-frame black hole in a lit object is redone, whatever is behind the object. Sparing a swing
+    or a pan ships neither a hole nor a flash.
+11. A black patch inside a lit picture, whose tiles four frames show lit, never passes just because
     most frames have it.
-14. Sparing a swing or a pan doesn't ship a hole or a flash. README.md gives the few that the grids
-    can't tell from the motion.
-15. A mark never decides a render that finished after it.
-16. No approval ships a missing, stale or clashing frame.
-17. What a rejected or distrusted frame shows never changes another frame's verdict.
-18. The order of the `approve`, `reject` and `distrust` lines never matters.
-19. All the frames of a clip's odd machine are redone, unless they're approved, and no others on
-    their account. A brief fault neither hides an odd machine nor makes a good one odd. README.md
-    gives the cases that the grids can't settle.
-20. A wanted frame that isn't listed is always redone.
-21. A skipped frame's render never changes another frame's verdict.
-22. The wanted frames' pictures are judged as if the frames between them were missing. So the rules
-    above on pictures hold with a step only as far as they do across such gaps.
-23. A run of bad frames never passes just because they differ from each other. The accepted
-    exception is noise that runs to a clip's start or end. README.md gives the others that the grids
-    can't tell from motion.
-24. A machine is never odd for putting the picture back as it was. README.md gives the case where
-    motion hides the first change.
-25. A single all-black frame between two lit ones of its clip is redone, across any gap, unless the
+12. A single all-black frame between two lit ones of its clip is redone, across any gap, unless the
     listed frames show a fade or an exit leading to it.
+13. A run of bad frames never passes just because they differ from each other. The accepted
+    exception is noise that runs to a clip's start or end.
+14. All the frames of a clip's odd machine are redone, unless they're approved, and no others on
+    their account. A brief fault neither hides an odd machine nor makes a good one odd, and a
+    machine is never odd for putting the picture back as it was.
+15. A machine is suspected only by comparison with other machines on the same shots.
 
 ## Other rules
 - A listing is refused, with the line's number, for any line that's wrong, such as a frame outside
-  its shot's range. One with no shots is refused too.
-- A mark that stands before its shot's own line is refused, as a cut or a hold is.
-- A skipped frame's line is checked like any other, so its grid has to have the shot's one shape.
+  its shot's range.
 - Times are compared to the microsecond. Finer digits are dropped.
 - Frame numbers run from 0 to 2,147,483,647. Negative ones are refused.
-- A version that's newer than the shot's declared one is stale too.
-- Stale, clashing, rejected and distrusted frames aren't used as neighbors. Frames are compared
-  across the gaps that they and missing frames leave, with more change allowed for a longer gap.
+- Frames are compared across the gaps that missing, stale, clashing, rejected and distrusted frames
+  leave, with more change allowed for a longer gap.
 - A frame inside a still picture's range needs no approval to take that line off "Worth a look" if
   it's stale, clashing, rejected or distrusted, or is a fault that shows another picture.
 - A clip, which is the frames between two cuts, is faulty if it's all black, unless it's all held.
@@ -72,11 +59,10 @@
   then. An exit does if all that's lit draws toward an edge, and would be past it by then.
 - A black tile with 3 or more frames missing on one side is judged by its other side.
 - A tile that's black in over three quarters of a clip, or half if it borders other black, is taken
-  to be meant so, unless it's a hole, is in a patch as in rule 13, or takes its light out of the
+  to be meant so, unless it's a hole, is in a patch as in rule 11, or takes its light out of the
   picture.
 - A patch's tiles have to be lit together, in the same four frames. Each frame's patch is judged by
-  itself, and a grid that's under three tiles wide or high has none that's inside it. Flashes of the
-  whole picture don't count toward the four.
+  itself, and a grid that's under three tiles wide or high has none that's inside it.
 - Where most of the picture stands still, a lasting patch is taken for a window if an edge is seen
   to cover it, and for a lamp if its light fades evenly.
 - In a clip with a lasting patch, or a black frame in an entrance, an exit or a fade, another frame
@@ -122,7 +108,8 @@
 - A light is smooth if each of its leaps has a step beside it that goes at least half as far the
   same way, and a third that doesn't turn sharply back.
 - Unless it's an odd machine's, flicker lasts at most 24 frames at a clip's end, and 49 inside it. A
-  longer change is worth a look.
+  longer change is worth a look, even if it's noise. Noise is never the look that's meant, but it
+  gets an even flash's answer.
 - A handover puts the picture back if it undoes any sudden changes since the last sudden handover,
   in whichever chunk they are. In otherwise steady light, it may also undo a slow change that's all
   in the chunk next to it. One that does more than that can still make its machine odd.
@@ -130,9 +117,7 @@
   other way around, unless it has a whole chunk like that too.
 - If a clip has no odd machine, and removing the flicker would leave under 55% of it, there's no
   telling which frames are right, so they're all redone.
-- Missing frames, clashes, overwritten renders, distrusted frames and frames from before `since`
-  count neither for nor against a machine. Other stale frames count against it, even if it was
-  distrusted when it made them, and so do rejected ones. An approved frame counts as good.
+- Missing frames and overwritten renders count neither for nor against a machine.
 - Luck alone brings up a suspect on at most one night in ten, if faults fall on frames at random.
   Odds that are exactly at that limit make a suspect.
 - The faults that the others' rate would give a machine are rounded down to a thousandth per shot.
