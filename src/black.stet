@@ -2,7 +2,7 @@
 // at each whole run of black, however long, and asks how the picture got into it and out of it.
 import ./camera { Camera }
 import ./darkness
-import ./dusk
+import ./black_across_gaps
 import ./footage { Footage, Spot }
 import ./meters { Area, Meter }
 import ./patches
@@ -52,7 +52,7 @@ type Blackout = meant | unclear | faulty
 // One abrupt edge is enough if it's seen. Missing frames could hide a fade, so one next to them
 // isn't. Footage that's black from end to end has no fade or exit to explain it.
 fn judge(footage: Footage, run: Run) -> Blackout {
-  if dusk.is_dropout(footage, run.start) { return :faulty }
+  if black_across_gaps.is_dropout(footage, run.start) { return :faulty }
 
   sides = run.sides(footage.pictures.size)
   abrupt = sides.filter(side => picture_drops_out(footage, side))

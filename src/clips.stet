@@ -8,7 +8,7 @@ import ./frozen
 import ./holes
 import ./odd
 import ./patches
-import ./ramps
+import ./black_in_ramps
 import ./spans { FrameNumber, Span }
 import ./splitting { are_in_order, has_no_cut, is_same_clip }
 
@@ -92,7 +92,7 @@ fn inspect_clip(clip: [Frame], holds: [Span], thresholds: Thresholds) -> Finding
 // Judges some of a clip's frames, whichever machines made them.
 pub fn inspect_pictures(frames: [Frame], holds: [Span], thresholds: Thresholds) -> Findings {
   footage = Footage(frames, thresholds)
-  breaks = ramps.find_breaks(footage)
+  breaks = black_in_ramps.find_breaks(footage)
   if breaks.is_empty() { return inspect(footage, holds) }
 
   var findings = Findings {}
@@ -101,7 +101,7 @@ pub fn inspect_pictures(frames: [Frame], holds: [Span], thresholds: Thresholds) 
   // The gap that a break leaves may hide a quick fade, so the others have to look wrong both ways.
   var others = inspect(findings.passed(footage), holds)
   if not others.is_empty() {
-    others.keep_common(inspect(ramps.filled(footage, breaks), holds))
+    others.keep_common(inspect(black_in_ramps.filled(footage, breaks), holds))
   }
 
   for number, fault in findings.faults { others.faults[number] = fault }

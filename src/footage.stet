@@ -6,8 +6,8 @@
 import ./bursts { Burst }
 import ./grids { Grid }
 import ./spans { FrameNumber }
-import ./swings
-import ./turns
+import ./turns_near_ends
+import ./turn_pairs
 
 const steady_steps = 3   // One wrong frame disturbs two steps, so it can't pass for motion.
 const nearby_frames = 3  // Motion also excuses changes this long before and after it's seen.
@@ -180,7 +180,7 @@ fn is_blip(pictures: [Picture], index: Int) -> Bool {
   before = pictures[index - 1].grid
   after = pictures[index + 1].grid
   2 * before.distance(after) < min(grid.distance(before), grid.distance(after))
-    and not turns.is_turn(pictures, index - 1, index, index + 1)
+    and not turn_pairs.is_turn(pictures, index - 1, index, index + 1)
     and not [-1, 1].all(
       way => pictures.get(index + 2 * way) is some(outer)
         and 2 * grid.distance(outer.grid) > 3 * grid.distance(pictures[index + way].grid)
@@ -284,7 +284,7 @@ pub fn Footage.leeway(self, one: Int, other: Int) -> Int {
 // Whether a tile changes between two pictures by more than steady motion explains.
 pub fn Footage.is_sudden(self, one: Int, other: Int, tile: Int) -> Bool {
   @outruns_motion(one, other, tile)
-    and not swings.is_in_turn(self, min(one, other), max(one, other), tile)
+    and not turns_near_ends.is_in_turn(self, min(one, other), max(one, other), tile)
 }
 
 // The same, but with no allowance for a turn near an end of the footage.
@@ -308,7 +308,7 @@ fn Footage.is_retraced(self, from: Int, to: Int, tile: Int, trend: Trend) -> Boo
     if not (from < turn < to)
         and @has(start)
         and @has(end)
-        and turns.is_turn(@pictures, turn - 1, turn, turn + 1)
+        and turn_pairs.is_turn(@pictures, turn - 1, turn, turn + 1)
         and @change(start, end, tile) * trend.sign >= trend.rate {
       return true
     }

@@ -1,7 +1,7 @@
 // Finds pictures that repeat while the scene should be moving. A picture that repeats in a still
 // scene, after its motion has eased to a stop, or as it turns back, is no fault.
 import ./footage { Footage, Trend }
-import ./turns
+import ./turn_pairs
 
 const clear_change = 3   // Less than this could be rounding, or the end of an easing.
 const faint_change = 20  // The step before one that rounds to nothing is at most this large.
@@ -69,11 +69,11 @@ fn pace(footage: Footage, index: Int, way: Int) -> Int? {
 // If frames are lost on one side of a turn, the picture that's as far off on the other side is the
 // one that matches.
 fn turns_back(footage: Footage, index: Int) -> Bool {
-  if turns.is_turn_at_end(footage.pictures, index) { return true }
+  if turn_pairs.is_turn_at_end(footage.pictures, index) { return true }
   (some(before), some(after)) = footage.neighbors(index) else return false
   lag = footage.gap(before, index) - footage.gap(index, after)
-  turns.is_turn(footage.pictures, before, index, after)
-    or turns.is_turn(footage.pictures, before + min(lag, 0), index, after + max(lag, 0))
+  turn_pairs.is_turn(footage.pictures, before, index, after)
+    or turn_pairs.is_turn(footage.pictures, before + min(lag, 0), index, after + max(lag, 0))
 }
 
 // How many of a picture's repeats may hide motion. Even a natural picture may end in a few frozen

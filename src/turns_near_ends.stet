@@ -1,5 +1,6 @@
-// Tells when a change near an end of the footage is part of a smooth turn. There's no room to see
-// that it's steady, but the frames on the turn's far side show what it should be.
+// Tells when a change near an end of the footage is part of a smooth turn, so that it isn't
+// flicker. There's no room to see that it's steady, but the frames on the turn's far side show what
+// it should be.
 //
 // Near a turn, things are as far from it as the square of the time. So in that measure, the frames
 // on both sides lie along one even path. A flash doesn't.

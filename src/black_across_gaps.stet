@@ -1,5 +1,6 @@
 // Judges one all-black frame between two lit ones. Across a long enough gap, any drop would pass
 // for motion. So this only asks whether the frames before it are seen to be on their way to black.
+// One that interrupts a fade or an exit is the job of black_in_ramps.stet.
 import ./footage { Footage }
 
 // Whether a black picture is shown once, between two lit ones, and no fade or exit leads to it.

@@ -1,4 +1,5 @@
-// Tells when two frames are equal because something turns back between them.
+// Tells when two frames are equal because something turns back between them, so that they aren't
+// frozen. A turn that needn't have such a pair is the job of turns_near_ends.stet.
 //
 // Pictures are compared by all their tiles together, since the largest change in any one halves
 // whenever an edge crosses from tile to tile.
