@@ -1,5 +1,7 @@
 // These tests run the real main on a simulated machine.
-import server/scenarios { CommandResult, run_command, start_command }
+import server/scenarios { run_command, start_command }
+import ./kit/listings { chunk, frame_lines, full_shot, grid_text, listing_of }
+import ./kit/tool { answer, passing, passing_with, redoing, refusal, with_tool }
 import ./shots { grids_of }
 
 const night = """
@@ -12,14 +14,6 @@ const night = """
   shot title 100-120
   """
 
-fn with_tool(scene: fn()) {
-  scenarios.run(main, autostart: false, files: [("night", night)], scene)
-}
-
-fn refusal(message: Str) -> CommandResult {
-  CommandResult { exit_code: 2, stderr: "badframes: {message}\n" }
-}
-
 test "prints the ranges to redo, from a file or standard input" with scenarios {
   stdout = """
     Redo 26 of 29 frames:
@@ -29,19 +23,18 @@ test "prints the ranges to redo, from a file or standard input" with scenarios {
       title  100-120  missing
 
     """
-  with_tool(() => {
-    expect run_command("night") == CommandResult { exit_code: 1, stdout }
-    expect run_command("", input: night) == CommandResult { exit_code: 1, stdout }
-    expect run_command("-", input: night) == CommandResult { exit_code: 1, stdout }
+  with_tool(files: [("night", night)], () => {
+    expect run_command("night") == redoing(stdout)
+    expect run_command("", input: night) == redoing(stdout)
+    expect run_command("-", input: night) == redoing(stdout)
   })
 }
 
 test "names the machine that the faults follow" with scenarios {
-  var input = "shot a 1-9\n"
-  for number in 1..=9 {
-    (machine, tile) = if number % 3 == 2 { ("elm", 0) } else { ("ash", 70) }
-    input.add("frame a {number} {machine} 1 2027-01-08T01:00:00Z {50 + number},{tile}\n")
-  }
+  input = full_shot("a", 9, n => {
+    (machine, tile) = if n % 3 == 2 { ("elm", 0) } else { ("ash", 70) }
+    (machine, "{50 + n},{tile}")
+  })
 
   stdout = """
     Redo 3 of 9 frames:
@@ -53,17 +46,11 @@ test "names the machine that the faults follow" with scenarios {
       elm  3 of 3 faulty, against 0 of 6 by the others on 1 shared shot
 
     """
-  with_tool(() => {
-    expect run_command("", input: input) == CommandResult { exit_code: 1, stdout }
-  })
+  expect answer("", input) == redoing(stdout)
 }
 
 test "asks about a jump or a still clip, until it's declared" with scenarios {
-  var input = "shot a 1-7\ncut a 5\n"
-  for index, tile in [50, 51, 90, 91, 30, 30, 30] {
-    input.add("frame a {index + 1} ash 1 2027-01-08T01:00:00Z {tile}\n")
-  }
-
+  input = listing_of(grids_of("50 51 90 91 30 30 30")) + "cut a 5\n"
   stdout = """
     Checked 7 frames. Nothing to redo.
 
@@ -72,29 +59,14 @@ test "asks about a jump or a still clip, until it's declared" with scenarios {
       a  one picture from frame 5 to 7: is it a hold?
 
     """
-  with_tool(() => {
-    expect run_command("", input: input) == CommandResult { stdout }
-    expect run_command("", input: input + "cut a 3\nhold a 5-7\n")
-      == CommandResult { stdout: "Checked 7 frames. Nothing to redo.\n" }
-  })
-}
-
-// A shot named a, with a frame for each grid.
-fn listing_of(grids: Str) -> Text {
-  words = grids.words().list()
-  var text = "shot a 1-{words.size}\n"
-  for index, grid in words {
-    text.add("frame a {index + 1} ash 1 2027-01-08T01:00:00Z {grid}\n")
-  }
-
-  text
+  expect answer("", input) == passing_with(stdout)
+  expect answer("", input + "cut a 3\nhold a 5-7\n") == passing(7)
 }
 
 test "--ranges prints a line for each shot that has any" with scenarios {
-  with_tool(() => {
-    expect run_command("--ranges night")
-      == CommandResult { exit_code: 1, stdout: "dock 2-4,6,8\ntitle 100-120\n" }
-    expect run_command("--ranges", input: listing_of("50 51")) == CommandResult {}
+  with_tool(files: [("night", night)], () => {
+    expect run_command("--ranges night") == redoing("dock 2-4,6,8\ntitle 100-120\n")
+    expect run_command("--ranges", input: listing_of(grids_of("50 51"))) == passing_with("")
     expect run_command("--ranges --explain night").exit_code == 2
   })
 }
@@ -137,65 +109,43 @@ test "--explain says what's wrong with each frame" with scenarios {
              a: 5 of 5 faulty, against 0 of 5 by the others
 
     """
-  with_tool(() => {
-    expect run_command("--explain", input: input) == CommandResult { exit_code: 1, stdout }
-  })
+  expect answer("--explain", input) == redoing(stdout)
 }
 
 test "each threshold can be set" with scenarios {
-  faint = listing_of("50 58 50")
-  gray = listing_of("16 16")
-  fast = listing_of("99,9,9,9,9,9,9 9,9,99,9,9,9,9 9,9,9,9,99,9,9 9,9,9,9,9,9,99")
-  with_tool(() => {
-    expect run_command("--ranges", input: faint).stdout == ""
-    expect run_command("--ranges --tolerance 7", input: faint).stdout == "a 2\n"
-    expect run_command("--ranges", input: gray).stdout == ""
-    expect run_command("--ranges --black 16", input: gray).stdout == "a 1-2\n"
-    expect run_command("--ranges", input: fast).stdout == "a 1-4\n"
-    expect run_command("--ranges --speed 2", input: fast).stdout == ""
-    expect run_command("--speed 0", input: fast).exit_code == 2
+  faint = listing_of(grids_of("50 58 50"))
+  gray = listing_of(grids_of("16 16"))
+  fast = listing_of(grids_of("99,9,9,9,9,9,9 9,9,99,9,9,9,9 9,9,9,9,99,9,9 9,9,9,9,9,9,99"))
+  expect answer("--ranges", faint).stdout == ""
+  expect answer("--ranges --tolerance 7", faint).stdout == "a 2\n"
+  expect answer("--ranges", gray).stdout == ""
+  expect answer("--ranges --black 16", gray).stdout == "a 1-2\n"
+  expect answer("--ranges", fast).stdout == "a 1-4\n"
+  expect answer("--ranges --speed 2", fast).stdout == ""
+  expect answer("--speed 0", fast).exit_code == 2
+}
+
+// A shot named car, rendered by ash, elm and oak in turn. Each of `rows` gives a frame `height`
+// rows alike, between two rows of any ground. The holes are by frame, column and row, from 1.
+fn car_shot(rows: [List<Int>], height: Int, ground: Int?, holes: [(Int, Int, Int)] = []) -> Text {
+  width = rows[0].size
+  margin = if ground is some(value) { List.filled(width, value) } else { List<Int>() }
+  full_shot("car", rows.size, n => {
+    var tiles = margin + List.filled(height, rows[n - 1]).flat_map(row => row) + margin
+    for (frame, column, row) in holes {
+      if frame == n { tiles[(row - 1) * width + column - 1] = 0 }
+    }
+
+    (["ash", "elm", "oak"][(n - 1) % 3], grid_text(tiles, width))
   })
 }
 
-// A shot named car, rendered by ash, elm and oak in turn. Each line of `rows` gives a frame
-// `height` rows alike, between two rows of any ground. The holes are by frame, column and row,
-// from 1.
-fn car_shot(rows: Str, height: Int, ground: Int?, holes: [(Int, Int, Int)] = []) -> Text {
-  lines = rows.lines()
-  var text = "shot car 1-{lines.size}\n"
-  for index, line in lines {
-    tiles = line.words().map(word => "{word}")
-    var grid = List.filled(height, tiles)
-    if ground is some(value) {
-      grid.insert(0, List.filled(tiles.size, "{value}"))
-      grid.push(grid[0])
-    }
-
-    for (frame, column, row) in holes {
-      if frame == index + 1 { grid[row - 1][column - 1] = "0" }
-    }
-
-    machine = ["ash", "elm", "oak"][index % 3]
-    picture = grid.map(row => row.join(",")).join("/")
-    text.add("frame car {index + 1} {machine} 1 2027-01-08T01:00:00Z {picture}\n")
-  }
-
-  text
-}
-
 // A row for each frame, in which `shape` moves right by this many half tiles a frame.
-fn sliding(shape: [Int], halves: Int, ground: Int, width: Int, frames: Int) -> Text {
-  List
-    .filled_by(frames, frame => {
-      List
-          .filled_by(width, column => {
-            start = 2 * column - halves * frame
-            "{[start, start + 1].sum(half => shape.get(half.floor_div(2)) else ground) / 2}"
-          })
-          .join(" ")
-        + "\n"
-    })
-    .join("")
+fn sliding(shape: [Int], halves: Int, ground: Int, width: Int, frames: Int) -> List<List<Int>> {
+  List.filled_by(frames, frame => List.filled_by(width, column => {
+    start = 2 * column - halves * frame
+    [start, start + 1].sum(half => shape.get(half.floor_div(2)) else ground) / 2
+  }))
 }
 
 test "a black tile in a moving object is redone, and its neighbors aren't" with scenarios {
@@ -210,7 +160,7 @@ test "a black tile in a moving object is redone, and its neighbors aren't" with 
       car  4  black
 
     Faulty frames:
-      car  4  ash  2027-01-08T01:00:00Z  black at column 6, row 2
+      car  4  ash  2027-01-08T01:04:00Z  black at column 6, row 2
 
     """
   naming_elm = """
@@ -223,24 +173,16 @@ test "a black tile in a moving object is redone, and its neighbors aren't" with 
       elm  3 of 4 faulty, against 0 of 8 by the others on 1 shared shot
 
     """
-  with_tool(() => {
-    expect run_command("", input: thin)
-      == CommandResult { exit_code: 1, stdout: "Redo 1 of 8 frames:\n  car  4  black\n" }
-    expect run_command("--explain", input: tall)
-      == CommandResult { exit_code: 1, stdout: explained }
-    expect run_command("", input: elms) == CommandResult { exit_code: 1, stdout: naming_elm }
-    expect run_command("--ranges", input: on_gray)
-      == CommandResult { exit_code: 1, stdout: "car 4\n" }
-  })
+  expect answer("", thin) == redoing("Redo 1 of 8 frames:\n  car  4  black\n")
+  expect answer("--explain", tall) == redoing(explained)
+  expect answer("", elms) == redoing(naming_elm)
+  expect answer("--ranges", on_gray) == redoing("car 4\n")
 }
 
 test "a black tile at an object's leading edge doesn't get the frames before it redone"
     with scenarios {
   input = car_shot(sliding([0, 200, 200, 200, 200], 2, 0, width: 14, frames: 8), 3, 0, [(3, 7, 3)])
-  with_tool(() => {
-    expect run_command("--ranges", input: input)
-      == CommandResult { exit_code: 1, stdout: "car 3\n" }
-  })
+  expect answer("--ranges", input) == redoing("car 3\n")
 }
 
 test "a whole object, a gap between two and a passing bar are no faults" with scenarios {
@@ -249,78 +191,53 @@ test "a whole object, a gap between two and a passing bar are no faults" with sc
   gap = car_shot(sliding([200, 200, 0, 200, 200], 2, 0, width: 14, frames: 8), 1, 0)
   bar = car_shot(sliding([200, 0], 2, 200, width: 10, frames: 8), 3, none)
   restarted = sliding(box, 1, 0, width: 8, frames: 5) + sliding(box, 1, 0, width: 8, frames: 4)
-  with_tool(() => {
-    for input in [whole, gap, bar] {
-      expect run_command("", input: input)
-        == CommandResult { stdout: "Checked 8 frames. Nothing to redo.\n" }
-    }
+  for input in [whole, gap, bar] { expect answer("", input) == passing(8) }
 
-    expect run_command("", input: car_shot(restarted, 1, 0) + "cut car 6\n")
-      == CommandResult { stdout: "Checked 9 frames. Nothing to redo.\n" }
-  })
-}
-
-fn run_on(grids: [Text]) -> CommandResult { run_command("", input: listing_of(grids.join(" "))) }
-
-fn passing(count: Int) -> CommandResult {
-  CommandResult { stdout: "Checked {count} frames. Nothing to redo.\n" }
-}
-
-fn redoing(count: Int, total: Int, range: Str) -> CommandResult {
-  CommandResult { exit_code: 1, stdout: "Redo {count} of {total} frames:\n  a  {range}\n" }
+  expect answer("", car_shot(restarted, 1, 0) + "cut car 6\n") == passing(9)
 }
 
 test "a walk over black passes, even from mid-stride" with scenarios {
-  with_tool(() => {
-    expect run_on(grids_of(shots.walk)) == passing(26)
-    expect run_on(grids_of(shots.mid_stride)) == passing(20)
-  })
+  expect answer("", listing_of(grids_of(shots.walk))) == passing(26)
+  expect answer("", listing_of(grids_of(shots.mid_stride))) == passing(20)
 }
 
 test "a dropped tile is found in a walking figure, and in a dim set" with scenarios {
   var holed = grids_of(shots.walk)
   holed[14] = holed[14].replace("85,203,51,0,0,0,0/0,0,0,0,0,83", "85,0,51,0,0,0,0/0,0,0,0,0,83")
-  with_tool(() => {
-    expect run_on(holed) == redoing(1, 26, "15  black")
-    expect run_on(grids_of(shots.dim_set)) == redoing(4, 20, "8-11  black")
-  })
+  expect answer("", listing_of(holed)) == redoing("Redo 1 of 26 frames:\n  a  15  black\n")
+  expect answer("", listing_of(grids_of(shots.dim_set)))
+    == redoing("Redo 4 of 20 frames:\n  a  8-11  black\n")
 }
 
 test "the frozen frames of a car's entrance are redone alone" with scenarios {
   once = grids_of(shots.entrance)
   var thrice = copy once
   for index in 11..13 { thrice[index] = once[10] }
-  with_tool(() => {
-    expect run_on(once) == redoing(1, 24, "11  frozen")
-    expect run_on(thrice) == redoing(3, 24, "11-13  frozen")
-  })
+  expect answer("", listing_of(once)) == redoing("Redo 1 of 24 frames:\n  a  11  frozen\n")
+  expect answer("", listing_of(thrice)) == redoing("Redo 3 of 24 frames:\n  a  11-13  frozen\n")
 }
 
 test "two equal frames pass at a swing's turn, but not if they're frozen or too bright"
     with scenarios {
-  with_tool(() => {
-    expect run_on(grids_of(shots.swing)) == passing(12)
-    expect run_on(grids_of(shots.frozen_swing)) == redoing(1, 12, "7  frozen")
-    expect run_on(grids_of(shots.bright_pair)) == redoing(2, 12, "6-7  flicker")
-  })
+  expect answer("", listing_of(grids_of(shots.swing))) == passing(12)
+  expect answer("", listing_of(grids_of(shots.frozen_swing)))
+    == redoing("Redo 1 of 12 frames:\n  a  7  frozen\n")
+  expect answer("", listing_of(grids_of(shots.bright_pair)))
+    == redoing("Redo 2 of 12 frames:\n  a  6-7  flicker\n")
 }
 
 test "a swing passes if its shot begins or ends soon after the turn" with scenarios {
   swing = grids_of(shots.swing)
-  with_tool(() => {
-    expect run_on(swing[2..]) == passing(10)
-    expect run_on(swing[4..]) == passing(8)
-    expect run_on(swing[..9]) == passing(9)
-  })
+  expect answer("", listing_of(swing[2..])) == passing(10)
+  expect answer("", listing_of(swing[4..])) == passing(8)
+  expect answer("", listing_of(swing[..9])) == passing(9)
 }
 
 test "a black patch in a lit wall is redone, though most frames have it" with scenarios {
-  var input = "shot wall 1-20 version 7\n"
-  for number in 1..=20 {
-    (machine, patch) = if number <= 4 { ("ash", "90,90") } else { ("elm", "0,0") }
-    grid = "{100 + number % 2},90,90,90/90,{patch},90/90,90,90,{90 + number % 3}"
-    input.add("frame wall {number} {machine} 7 2027-01-08T01:00:00Z {grid}\n")
-  }
+  input = full_shot("wall", 20, n => {
+    (machine, patch) = if n <= 4 { ("ash", "90,90") } else { ("elm", "0,0") }
+    (machine, "{100 + n % 2},90,90,90/90,{patch},90/90,90,90,{90 + n % 3}")
+  })
 
   stdout = """
     Redo 16 of 20 frames:
@@ -330,9 +247,7 @@ test "a black patch in a lit wall is redone, though most frames have it" with sc
       elm  16 of 16 faulty, against 0 of 4 by the others on 1 shared shot
 
     """
-  with_tool(() => {
-    expect run_command("", input: input) == CommandResult { exit_code: 1, stdout }
-  })
+  expect answer("", input) == redoing(stdout)
 }
 
 test "a black sky is trusted over four flashes in it" with scenarios {
@@ -341,24 +256,14 @@ test "a black sky is trusted over four flashes in it" with scenarios {
     "0,0,0,0/0,{flash},0,0/0,0,0,0/{101 - index % 2},90,90,{90 + (index + 1) % 3}"
   })
 
-  with_tool(() => {
-    expect run_command("--ranges", input: listing_of(grids.join(" ")))
-      == CommandResult { exit_code: 1, stdout: "a 3,8,13,18\n" }
-  })
+  expect answer("--ranges", listing_of(grids)) == redoing("a 3,8,13,18\n")
 }
 
 test "after a rollback, a leftover of the newer version is redone alone" with scenarios {
-  var input = "shot back 1-12 since 2027-01-08T01:00:00Z\n"
-  for number in 1..=11 {
-    grid = "{100 + number % 2},90/90,{90 + number % 3}"
-    input.add("frame back {number} elm 7 2027-01-08T01:{(number - 1).zero_pad(2)}:00Z {grid}\n")
-  }
-
-  input.add("frame back 12 ash 8 2027-01-08T00:05:00Z 100,90/90,90\n")
-  with_tool(() => {
-    expect run_command("", input: input)
-      == CommandResult { exit_code: 1, stdout: "Redo 1 of 12 frames:\n  back  12  stale\n" }
-  })
+  input = "shot back 1-12 since 2027-01-08T01:01:00Z\n"
+    + frame_lines("back", chunk(1, 11), n => "{100 + n % 2},90/90,{90 + n % 3}", "elm")
+    + "frame back 12 ash 8 2027-01-08T00:05:00Z 100,90/90,90\n"
+  expect answer("", input) == redoing("Redo 1 of 12 frames:\n  back  12  stale\n")
 }
 
 test "a black frame in an entrance is redone, and the frame before it isn't" with scenarios {
@@ -368,7 +273,7 @@ test "a black frame in an entrance is redone, and the frame before it isn't" wit
     """
   bare = "0,0,0,0,0,0,0,0"
   grids = rows.words().map(row => "{bare}/{row},0,0,0,0,0/{row},0,0,0,0,0/{bare}")
-  with_tool(() => { expect run_on(grids) == redoing(1, 16, "6  black") })
+  expect answer("", listing_of(grids)) == redoing("Redo 1 of 16 frames:\n  a  6  black\n")
 }
 
 test "a black frame in a fade is redone, and the black after the fade isn't" with scenarios {
@@ -377,9 +282,8 @@ test "a black frame in a fade is redone, and the black after the fade isn't" wit
     120,160,200/80,160,121 106,140,175/70,140,107 90,120,150/60,120,90 76,100,125/50,100,76
     60,80,100/40,80,61 45,60,75/30,60,45 0,0,0/0,0,0 15,20,25/10,20,15
     """
-  with_tool(() => {
-    expect run_on(grids_of(fade + " 0,0,0/0,0,0".repeat(8))) == redoing(1, 20, "11  black")
-  })
+  expect answer("", listing_of(grids_of(fade + " 0,0,0/0,0,0".repeat(8))))
+    == redoing("Redo 1 of 20 frames:\n  a  11  black\n")
 }
 
 test "a swing that turns just after its shot begins passes, but a flash there doesn't"
@@ -396,31 +300,25 @@ test "a swing that turns just after its shot begins passes, but a flash there do
   swing = rows.words().map(row => "{ground}/{row}/{row}/{ground}")
   var flashed = copy swing
   flashed[0] = swing[0].replace("30", "80").replace("175,200,200,55", "225,250,250,105")
-  with_tool(() => {
-    expect run_on(swing) == passing(16)
-    expect run_on(flashed) == redoing(1, 16, "1  flicker")
-  })
+  expect answer("", listing_of(swing)) == passing(16)
+  expect answer("", listing_of(flashed)) == redoing("Redo 1 of 16 frames:\n  a  1  flicker\n")
 }
 
 test "a pan over a night city passes, but a hole in it is redone" with scenarios {
   city = grids_of(shots.city)
   var holed = copy city
   holed[10] = city[10].replace("/160,180,180,200", "/160,180,0,200")
-  with_tool(() => {
-    expect run_on(city) == passing(16)
-    expect run_on(holed) == redoing(1, 16, "11  black")
-  })
+  expect answer("", listing_of(city)) == passing(16)
+  expect answer("", listing_of(holed)) == redoing("Redo 1 of 16 frames:\n  a  11  black\n")
 }
 
 test "a good night exits with 0" with scenarios {
-  with_tool(() => {
-    expect run_command("", input: "shot a 1\r\nframe a 1 m 1 2027-01-08T01:00:00Z 90\r\n")
-      == CommandResult { stdout: "Checked 1 frame. Nothing to redo.\n" }
-  })
+  expect answer("", "shot a 1\r\nframe a 1 m 1 2027-01-08T01:00:00Z 90\r\n")
+    == passing_with("Checked 1 frame. Nothing to redo.\n")
 }
 
 test "a listing that can't be understood is refused" with scenarios {
-  with_tool(() => {
+  with_tool(files: [("night", night)], () => {
     expect run_command("x") == refusal("\"x\": no such file or folder")
     expect run_command("", input: "# nothing\n") == refusal("the listing declares no shots")
     expect run_command("", input: "shot a 1-2\n\ncut a 3")
@@ -429,10 +327,8 @@ test "a listing that can't be understood is refused" with scenarios {
 }
 
 test "a comment that ends in a lone CR doesn't hide the shot after it" with scenarios {
-  with_tool(() => {
-    result = run_command("", input: listing_of("50 51") + "# Next.\rshot b 1-100\r")
-    expect (result.exit_code, result.stdout) == (2, "")
-  })
+  result = answer("", listing_of(grids_of("50 51")) + "# Next.\rshot b 1-100\r")
+  expect (result.exit_code, result.stdout) == (2, "")
 }
 
 // Changes one byte of a valid listing, or truncates it there.
@@ -440,14 +336,12 @@ test "a damaged listing gets a report or a refusal" (position: u16, new_byte: u8
   var input = copy night.bytes
   index = Int(position) % input.size
   if new_byte is some(byte) { input[index] = byte } else { input.truncate(index) }
-  with_tool(() => {
-    result = run_command("", input: input)
-    expect result.exit_code == if result.stdout.is_empty() { 2 } else { 1 }
-  })
+  result = answer("", input)
+  expect result.exit_code == if result.stdout.is_empty() { 2 } else { 1 }
 }
 
 test "a reader that goes away ends the tool with 141" with scenarios {
-  with_tool(() => {
+  with_tool(files: [("night", night)], () => {
     process = start_command("night")
     process.close_output()
     expect process.wait_for_exit(1m) == 141

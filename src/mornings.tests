@@ -1,34 +1,7 @@
 // The crew's own cases of marks and of bad chunks, run through the real main.
-import server/scenarios { CommandResult, run_command }
-import ./main as tool
-
-// A still scene with a little noise, and the same a quarter too dark.
-fn lit(n: Int) -> Text { "{120 + n % 2},{160 + n % 3}/100,{80 + n / 2 % 2}" }
-fn dark(n: Int) -> Text { "{90 + n % 2},{120 + n % 3}/75,{60 + n / 2 % 2}" }
-
-// Frame n finishes n minutes after one o'clock.
-fn chunk(
-  shot: Str,
-  first: Int,
-  last: Int,
-  machine: Str,
-  look: fn(Int) -> Text,
-  version: Int = 7,
-) -> Text {
-  var text = ""
-  for n in first..=last {
-    finished = "2027-01-08T0{1 + n / 60}:{(n % 60).zero_pad(2)}:00Z"
-    text.add("frame {shot} {n} {machine} {version} {finished} {look(n)}\n")
-  }
-
-  text
-}
-
-fn expect_answer(options: Str, input: Str, exit_code: u8, stdout: Str) {
-  scenarios.run(tool.main, autostart: false, () => {
-    expect run_command(options, input: input) == CommandResult { exit_code, stdout }
-  })
-}
+import server/scenarios
+import ./kit/listings { chunk, frame_lines, still, too_dark }
+import ./kit/tool { answer, passing_with, redoing, refusal }
 
 test "an approval passes lightning, but no missing or stale frame, and no later render"
     with scenarios {
@@ -40,10 +13,10 @@ test "an approval passes lightning, but no missing or stale frame, and no later 
 
     """
   input = lines
-    + chunk("storm", 1, 6, "ash", n => if n == 4 { "190,231/170,150" } else { lit(n) })
-    + chunk("storm", 8, 8, "ash", lit, version: 6)
-    + chunk("storm", 9, 14, "ash", lit)
-  expect_answer("", input, 1, """
+    + frame_lines("storm", chunk(1, 6), n => if n == 4 { "190,231/170,150" } else { still(n) })
+    + frame_lines("storm", [8], still, version: 6)
+    + frame_lines("storm", chunk(9, 14), still)
+  expect answer("", input) == redoing("""
     Redo 3 of 14 frames:
       storm  7-8  1 missing, 1 stale
       storm  11   black
@@ -53,10 +26,10 @@ test "an approval passes lightning, but no missing or stale frame, and no later 
 
 test "rejected frames are nobody's neighbor, and count against their machine" with scenarios {
   input = "shot dock 1-12\nreject dock 1-8 2027-01-08T10:00:00+01:00\n"
-    + chunk("dock", 1, 8, "elm", dark)
-    + chunk("dock", 9, 12, "ash", lit)
+    + frame_lines("dock", chunk(1, 8), too_dark, "elm")
+    + frame_lines("dock", chunk(9, 12), still)
     + "frame dock 8 ash 7 2027-01-08T10:00:00Z 120,162/100,80\n"
-  expect_answer("--explain", input, 1, """
+  expect answer("--explain", input) == redoing("""
     Redo 7 of 12 frames:
       dock  1-7  rejected
 
@@ -87,17 +60,20 @@ test "the latest mark decides, and a rejection wins a tie" with scenarios {
     reject dock 10-12 2027-01-08T01:11:00Z
 
     """
-  expect_answer("--ranges", lines + chunk("dock", 1, 12, "ash", lit), 1, "dock 2,4-5,7,10-11\n")
+  expect answer("--ranges", lines + frame_lines("dock", chunk(1, 12), still))
+    == redoing("dock 2,4-5,7,10-11\n")
 }
 
 test "a lasting change is no longer worth a look once both its frames are approved" with scenarios {
   var input = "shot dock 1-12\ncut dock 7\n"
-    + chunk("dock", 1, 3, "ash", lit)
-    + chunk("dock", 4, 6, "oak", lit)
-    + chunk("dock", 7, 12, "elm", dark)
+    + frame_lines("dock", chunk(1, 3), still)
+    + frame_lines("dock", chunk(4, 6), still, "oak")
+    + frame_lines("dock", chunk(7, 12), too_dark, "elm")
   for shot in ["lamp", "dawn"] {
     input.add("shot {shot} 1-54\n")
-    input.add(chunk(shot, 1, 27, "ash", dark) + chunk(shot, 28, 54, "oak", lit))
+    input.add(
+      frame_lines(shot, chunk(1, 27), too_dark) + frame_lines(shot, chunk(28, 54), still, "oak")
+    )
   }
 
   input.add("approve dawn 27-28 2027-01-08T09:00:00Z\n")
@@ -109,7 +85,7 @@ test "a lasting change is no longer worth a look once both its frames are approv
       "approve lamp 27-28 2027-01-08T01:27:00Z",
     )
   )
-  expect_answer("", input, 0, """
+  expect answer("", input) == passing_with("""
     Checked 120 frames. Nothing to redo.
 
     Worth a look:
@@ -126,8 +102,8 @@ test "nor is a still picture, once each frame that shows it is approved" with sc
     approve a 8 2027-01-08T09:00:00Z
 
     """
-    + chunk("a", 1, 5, "ash", n => if n == 3 { "0" } else { "90" })
-    + chunk("a", 7, 8, "ash", _ => "90")
+    + frame_lines("a", chunk(1, 5), n => if n == 3 { "0" } else { "90" })
+    + frame_lines("a", chunk(7, 8), _ => "90")
   redo = "Redo 3 of 8 frames:\n  a  3    black\n  a  5-6  1 missing, 1 rejected\n"
   doubt = "\nWorth a look:\n  a  one picture from frame 1 to 8: is it a hold?\n"
   (has_4, has_7) = (each(false, true), each(false, true))
@@ -137,7 +113,8 @@ test "nor is a still picture, once each frame that shows it is approved" with sc
     ""
   })
 
-  expect_answer("", input + marks.join(""), 1, if has_4 and has_7 { redo } else { redo + doubt })
+  expect answer("", input + marks.join(""))
+    == redoing(if has_4 and has_7 { redo } else { redo + doubt })
 }
 
 test "distrust covers a machine's hours in every shot, unless a frame is marked or stale"
@@ -151,13 +128,13 @@ test "distrust covers a machine's hours in every shot, unless a frame is marked 
 
     """
   input = lines
-    + chunk("dock", 1, 8, "elm", lit)
-    + chunk("dock", 9, 14, "ash", lit)
-    + chunk("pier", 1, 3, "ash", lit)
-    + chunk("pier", 4, 4, "elm", lit, version: 6)
-    + chunk("pier", 5, 5, "elm", lit)
-    + chunk("pier", 6, 6, "ash", lit)
-  expect_answer("--explain", input, 1, """
+    + frame_lines("dock", chunk(1, 8), still, "elm")
+    + frame_lines("dock", chunk(9, 14), still)
+    + frame_lines("pier", chunk(1, 3), still)
+    + frame_lines("pier", [4], still, "elm", version: 6)
+    + frame_lines("pier", [5], still, "elm")
+    + frame_lines("pier", [6], still)
+  expect answer("--explain", input) == redoing("""
     Redo 6 of 20 frames:
       dock  3-4  distrusted
       dock  6-7  distrusted
@@ -181,19 +158,16 @@ test "distrust that ends before it begins is refused" with scenarios {
     distrust elm 2027-01-08T02:00:00Z 2027-01-08T01:00:00Z
 
     """
-  stderr = "badframes: line 3: the period ends before it begins\n"
-  scenarios.run(tool.main, autostart: false, () => {
-    expect run_command("", input: lines + chunk("dock", 1, 2, "ash", lit))
-      == CommandResult { exit_code: 2, stderr }
-  })
+  expect answer("", lines + frame_lines("dock", [1, 2], still))
+    == refusal("line 3: the period ends before it begins")
 }
 
 test "a machine's dark chunk is redone at a shot's end, however long it is" with scenarios {
   input = "shot dock 1-60\n"
-    + chunk("dock", 1, 15, "ash", lit)
-    + chunk("dock", 16, 32, "oak", lit)
-    + chunk("dock", 33, 60, "elm", dark)
-  expect_answer("", input, 1, """
+    + frame_lines("dock", chunk(1, 15), still)
+    + frame_lines("dock", chunk(16, 32), still, "oak")
+    + frame_lines("dock", chunk(33, 60), too_dark, "elm")
+  expect answer("", input) == redoing("""
     Redo 28 of 60 frames:
       dock  33-60  flicker
 
@@ -206,11 +180,11 @@ test "a machine's dark chunk is redone at a shot's end, however long it is" with
 test "a machine that made most of a shot is the odd one, though there's a black frame elsewhere"
     with scenarios {
   input = "shot dock 1-32\n"
-    + chunk("dock", 1, 4, "ash", lit)
-    + chunk("dock", 5, 24, "elm", dark)
-    + chunk("dock", 25, 28, "oak", lit)
-    + chunk("dock", 29, 32, "yew", n => if n == 29 { "0,0/0,0" } else { lit(n) })
-  expect_answer("", input, 1, """
+    + frame_lines("dock", chunk(1, 4), still)
+    + frame_lines("dock", chunk(5, 24), too_dark, "elm")
+    + frame_lines("dock", chunk(25, 28), still, "oak")
+    + frame_lines("dock", chunk(29, 32), n => if n == 29 { "0,0/0,0" } else { still(n) }, "yew")
+  expect answer("", input) == redoing("""
     Redo 21 of 32 frames:
       dock  5-24  flicker
       dock  29    black

@@ -1,8 +1,9 @@
 // Plants faults in made-up nights, and expects the reports to hold just those frames.
 import random
-import server/scenarios { CommandResult, run_command }
+import server/scenarios
+import ./kit/listings { grid_text }
+import ./kit/tool { answer, redoing }
 import ./listing { Listing }
-import ./main as tool
 import ./review
 
 const height = 7
@@ -82,7 +83,7 @@ fn Take.spoiled(self, frame: Int, fault: Planted?, previous: [Int], tile: Int) -
 }
 
 fn Take.grid_of(self, tiles: [Int]) -> Text {
-  grid = tiles.chunks(@width).map(row => row.map(value => "{value}").join(",")).join("/")
+  grid = grid_text(tiles, @width)
   bar = "0" + ",0".repeat(@width - 1)
   if @is_letterboxed { "{bar}/{grid}/{bar}" } else { grid }
 }
@@ -135,7 +136,7 @@ fn shoot(
 }
 
 // After the shots' own lines, the rest are in any order.
-fn listing_of(shots: [Shot], edit rng: random.Rng) -> Text {
+fn shuffled_listing(shots: [Shot], edit rng: random.Rng) -> Text {
   var lines = List<Text>()
   for shot in shots {
     for index, made in shot.frames {
@@ -202,12 +203,9 @@ test "both reports hold each planted fault once, and no other frame" (seed: u64)
     shoot("solo", :light, clips: 1, is_letterboxed: false, ["yew"], edit rng),
   ]
 
-  input = listing_of(shots, edit rng)
-  scenarios.run(tool.main, autostart: false, () => {
-    stdout = shots.map(shot => shot.ranges()).join("")
-    expect run_command("--ranges", input: input) == CommandResult { exit_code: 1, stdout }
-    expect without_padding(run_command("", input: input).stdout) == report_on(shots, shared: 3)
-  })
+  input = shuffled_listing(shots, edit rng)
+  expect answer("--ranges", input) == redoing(shots.map(shot => shot.ranges()).join(""))
+  expect without_padding(answer("", input).stdout) == report_on(shots, shared: 3)
 }
 
 // The picture checks are estimates, and they misjudge a few frames in the harder scenes.
@@ -215,7 +213,7 @@ data Errors { missed: Int = 0, blamed: Int = 0 }
 
 fn Errors.count(edit self, shot: Shot, edit rng: random.Rng) {
   var night = Listing.new()
-  for line in listing_of([shot], edit rng).lines() { night.add_line(line) }
+  for line in shuffled_listing([shot], edit rng).lines() { night.add_line(line) }
   redo = review.review(night.shots[shot.name]).redo()
   for index, made in shot.frames {
     is_redone = redo.any(span => span.has(first_frame + index))

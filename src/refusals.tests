@@ -1,7 +1,7 @@
 // Damages the listing of a good night, and asks a plain model which line is the first that's wrong.
 import time
-import server/scenarios { CommandResult, run_command }
-import ./main as tool
+import server/scenarios { run_command }
+import ./kit/tool { answer, passing, redoing, with_tool }
 
 // It would still be a good night without its cuts, holds, marks or distrust, its overwritten render
 // or its last shot, so a bad line that was skipped would show as an exit code of 0.
@@ -115,14 +115,9 @@ fn expect_model_answer(input: [u8]) {
   }
 }
 
-fn with_tool(scene: fn()) { scenarios.run(tool.main, autostart: false, scene) }
-
 test "the night is good until it's damaged" with scenarios {
   expect refusal_of(good_night) is none
-  with_tool(() => {
-    expect run_command("", input: good_night)
-      == CommandResult { stdout: "Checked 4 frames. Nothing to redo.\n" }
-  })
+  expect answer("", good_night) == passing(4)
 }
 
 type Damage = replace(u8) | insert(u8) | remove | truncate
@@ -191,13 +186,10 @@ test "whatever ends each line, a listing is refused or else read in full" (choic
   lines = ["shot a 1-2  # One.", "# Two.", "shot b 1-3", "", "shot c 4 # Three.", "shot d 5"]
   ends = choices.map(choice => ["\n", "\r\n", "\r", "\n\r", "\r\r\n"][Int(choice) % 5])
   input = List.filled_by(lines.size, at => lines[at] + ends[at]).join("")
-  stdout = "a 1-2\nb 1-3\nc 4\nd 5\n"
-  with_tool(() => {
-    result = run_command("--ranges", input: input)
-    if result.exit_code == 2 {
-      expect result.stdout == "" and ends.has("\r")
-    } else {
-      expect result == CommandResult { exit_code: 1, stdout }
-    }
-  })
+  result = answer("--ranges", input)
+  if result.exit_code == 2 {
+    expect result.stdout == "" and ends.has("\r")
+  } else {
+    expect result == redoing("a 1-2\nb 1-3\nc 4\nd 5\n")
+  }
 }
