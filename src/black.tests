@@ -1,4 +1,4 @@
-import ./sketches { footage_of, numbers_of }
+import ./kit/sketches { footage_of, numbers_of }
 
 fn black_frames(sketch: Str) -> List<Int> {
   footage = footage_of(sketch)

@@ -1,4 +1,4 @@
-import ./sketches { footage_of }
+import ./kit/sketches { footage_of }
 
 // Whether the one black picture is a dropout, with this many frames skipped in each step.
 fn drops_out(sketch: Str, skipped: Int = 9) -> Bool {

@@ -3,7 +3,9 @@ import random
 import ./faults { Fault }
 import ./footage { Frame }
 import ./grids { Grid }
-import ./scenes { Drive, Percent, Swing, Walk, faults_in }
+import ./kit/checks { expect_each_redone_alone, faults_in }
+import ./kit/damage { black_out }
+import ./kit/scenes { Drive, Percent, Swing, Walk }
 
 type Subject = walk(Walk) | swing(Swing) | dim_set(seed: u64)
 
@@ -39,8 +41,6 @@ fn Outage.spoil(self, take frames: List<Frame>, spoil: fn(edit Grid)) -> (List<F
   (frames, numbers)
 }
 
-fn black_out(edit grid: Grid) { grid.tiles = grid.tiles.map(_ => u8(0)) }
-
 // The spoiled frames are redone, and the others are judged just as if those were missing.
 fn expect_redone(frames: [Frame], spoiled: [Int]) {
   others = faults_in(frames.filter(frame => not spoiled.has(frame.number))).keys()
@@ -66,20 +66,6 @@ test "a dropped tile in a dim set is redone, however many frames are missing nex
   (frames, spoiled) =
     outage.spoil(Subject.dim_set(seed).frames(), (edit grid) => grid.tiles[tile % 20] = 0)
   expect_redone(frames, spoiled)
-}
-
-// Blacks out each frame in turn that has lit ones on both sides, and expects it to be redone alone.
-// It may pass if it loses no more than the tolerance.
-pub fn expect_each_redone_alone(clean: [Frame]) {
-  brightest = clean.map(frame => frame.grid.tiles.max() else panic("a grid has tiles"))
-  for number in 1..clean.size - 1 {
-    if brightest[number - 1] <= 4 or brightest[number + 1] <= 4 { continue }
-    var frames = copy clean
-    black_out(edit frames[number].grid)
-    faults = faults_in(frames)
-    expect faults == Map.of_pairs([(number, Fault.black_frame)])
-      or (faults.is_empty() and brightest[number] <= 12)
-  }
 }
 
 test "one black frame is redone alone, wherever a car is on its way in or out" (drive: Drive) {

@@ -1,5 +1,5 @@
 import ./footage { Thresholds }
-import ./sketches { footage_of }
+import ./kit/sketches { footage_of }
 
 const calm = "100 101 100 101 100 101 100 101"
 

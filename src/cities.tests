@@ -2,7 +2,9 @@
 import random
 import ./footage { Frame }
 import ./grids { Grid }
-import ./scenes { Percent, faults_in }
+import ./kit/checks { black_in, faults_in }
+import ./kit/damage { bright_tiles }
+import ./kit/scenes { Percent }
 
 const width = 10
 const height = 6
@@ -43,30 +45,24 @@ fn mix(one: Int, next: Int, place: Int) -> Int {
   (parts - place % parts) * one + place % parts * next
 }
 
-fn black_in(frames: [Frame]) -> List<Int> {
-  faults_in(frames).filter((_, fault) => fault is :black_tile(_)).keys().sorted()
-}
-
 // In a slanting pan, black can pass without ever lining up with a tile again, and then it can't be
 // told from a hole. The table below counts how often.
 test "black that travels with the whole picture is no fault" (pan: Pan) {
   if pan.heading != :south_east { expect black_in(pan.frames()) == [] }
 }
 
-// The tiles that are well lit in this frame and the two beside it.
-fn lit_tiles(frames: [Frame], number: Int) -> List<Int> {
-  List
-    .filled_by(width * height, tile => tile)
-    .filter(tile => frames[number - 1..=number + 1].all(frame => frame.grid.tiles[tile] >= 80))
+// The tiles that are at 80 or more in this frame and the two beside it.
+fn places_for_hole(frames: [Frame], number: Int) -> List<Int> {
+  bright_tiles(frames[number - 1..=number + 1], least: 80)
 }
 
 // At the picture's edge, there may be no other frame that shows the same part of the set.
 test "a hole inside such a pan is redone alone" (pan: Pan, start: Percent, choice: Percent) {
   var frames = pan.frames()
   number = 1 + start % (count - 2)
-  lit = lit_tiles(frames, number).filter(tile => frames[0].grid.is_surrounded(tile))
-  if lit.is_empty() or pan.heading == :south_east { return }
-  frames[number].grid.tiles[lit[choice % lit.size]] = 0
+  places = places_for_hole(frames, number).filter(tile => frames[0].grid.is_surrounded(tile))
+  if places.is_empty() or pan.heading == :south_east { return }
+  frames[number].grid.tiles[places[choice % places.size]] = 0
   expect black_in(frames) == [number]
 }
 
@@ -90,8 +86,8 @@ fn score(heading: Heading, damage: Damage) -> (Int, Int) {
     match damage {
       :nothing => {}
       :hole => {
-        lit = lit_tiles(frames, number)
-        frames[number].grid.tiles[lit[rng.below(100) % lit.size]] = 0
+        places = places_for_hole(frames, number)
+        frames[number].grid.tiles[places[rng.below(100) % places.size]] = 0
       }
       :flash => for edit value in frames[number].grid.tiles { value += 50 }
     }

@@ -2,7 +2,7 @@
 import server/scenarios
 import ./kit/listings { full_shot, grid_text, maker, plain }
 import ./kit/tool { answer, passing, redoing }
-import ./shots
+import ./kit/shots
 
 // The camera pans a quarter of a tile in each frame.
 fn pan(n: Int, extra_light: Int = 0) -> Text {

@@ -1,13 +1,14 @@
 // Draws things that cross a picture, with and without holes, and expects just the holes to be
 // found.
-import ./clips
 import ./faults { Fault }
-import ./footage { Frame, Thresholds }
+import ./footage { Frame }
 import ./grids { Grid }
+import ./kit/checks { faults_in }
+import ./kit/damage { bright_tiles }
 
 const frame_count = 8
 
-type Lit = Int where 50 <= it <= 255
+type Paint = Int where 50 <= it <= 255
 type Length = Int where 2 <= it <= 5
 type Breadth = Int where 1 <= it <= 3
 type Quarters = Int where 1 <= it <= 4
@@ -53,29 +54,18 @@ fn Crossing.frames(self, shape: [Int?], count: Int = frame_count) -> List<Frame>
 
 fn box(length: Int, paint: Int?) -> List<Int?> { List.filled(length, paint) }
 
-fn faults_in(frames: [Frame]) -> Map<Int, Fault> {
-  clips.inspect_shot(frames, [], [], Thresholds {}).faults
-}
-
-// The tiles that are at 50 or more in all these frames.
-fn lit_tiles(frames: [Frame]) -> List<Int> {
-  List
-    .filled_by(frames[0].grid.tiles.size, tile => tile)
-    .filter(tile => frames.all(frame => frame.grid.tiles[tile] >= 50))
-}
-
 // Holes in frames that touch could line up as something dark that travels, so these are apart.
 test "each one-frame hole in a lit object is redone as black, and no other frame is" (
   crossing: Crossing,
   length: Length,
-  paint: Lit,
+  paint: Paint,
   is_late: Bool,
   choices: [u16?; 3],
 ) {
   var frames = crossing.frames(box(length, paint)), expected = Map<Int, Fault>()
   for turn, choice in choices {
     number = 2 * turn + if is_late { 2 } else { 1 }
-    tiles = lit_tiles(frames[number - 1..number + 2])
+    tiles = bright_tiles(frames[number - 1..number + 2])
     if choice is some(chosen) and not tiles.is_empty() {
       tile = tiles[Int(chosen) % tiles.size]
       frames[number].grid.tiles[tile] = 0
@@ -91,7 +81,7 @@ fn Crossing.two_boxes(self, length: Int, paint: Int) -> List<Frame> {
 }
 
 // A black bar, one tile thick, on a ground of this brightness.
-fn Crossing.bar(self, paint: Lit) -> List<Frame> {
+fn Crossing.bar(self, paint: Paint) -> List<Frame> {
   var frames = Crossing { ..self, ground: :black }.frames(box(1, paint))
   for edit frame in frames {
     for edit value in frame.grid.tiles { value = u8(paint) - value }
@@ -103,7 +93,7 @@ fn Crossing.bar(self, paint: Lit) -> List<Frame> {
 test "a black bar, or the gap between two lit things, is no fault" (
   crossing: Crossing,
   length: Length,
-  paint: Lit,
+  paint: Paint,
 ) {
   expect faults_in(crossing.bar(paint)) == Map()
   expect faults_in(crossing.two_boxes(length, paint)) == Map()
@@ -122,11 +112,11 @@ test "a missing frame doesn't make a hole of a bar or a gap" {
 
 // At an object's edge or a clip's end, the frame with the hole may pass.
 test "wherever a hole is in an object, no other frame is blamed" {
-  whole =
+  clean =
     rightward(each(Ground.black, Ground.gray), each(1, 3), each(1, 2, 3, 4)).frames(box(3, 200))
-  for number, frame in whole {
-    for tile in lit_tiles([frame]) {
-      var frames = copy whole
+  for number, frame in clean {
+    for tile in bright_tiles([frame]) {
+      var frames = copy clean
       frames[number].grid.tiles[tile] = 0
       expect faults_in(frames).keys().filter(faulty => faulty != number) == []
     }
@@ -141,14 +131,14 @@ test "a tile of a moving object that stays black is redone, as if its frames wer
   crossing: Crossing,
   is_gray: Bool,
   length: Length,
-  paint: Lit,
+  paint: Paint,
   dropout: Dropout,
   choices: (u8, u16),
 ) {
   ground = if is_gray { Ground.gray } else { Ground.black }
   var frames = Crossing { ..crossing, ground }.frames(box(length, paint), count: 14)
   first = 1 + Int(choices.0) % (frames.size - 1 - dropout)
-  tiles = lit_tiles(frames[first - 1..=first + dropout])
+  tiles = bright_tiles(frames[first - 1..=first + dropout])
   if tiles.is_empty() { return }
   for edit frame in frames[first..first + dropout] {
     frame.grid.tiles[tiles[Int(choices.1) % tiles.size]] = 0

@@ -1,7 +1,9 @@
 // Draws swings that turn within five frames of a clip's end, with and without a fault there.
 import ./footage { Frame }
 import ./grids { Grid }
-import ./scenes { Percent, Stage, Swing, faults_in }
+import ./kit/checks { faults_in }
+import ./kit/damage { brighten }
+import ./kit/scenes { Percent, Stage, Swing }
 
 type Period = Int where 20 <= it <= 40  // A quicker swing would outrun the usual speed.
 type Count = Int where 12 <= it <= 24
@@ -33,8 +35,6 @@ fn is_faint(frames: [Frame], number: Int) -> Bool {
 
 type Depth = Int where 0 <= it <= 6
 type Glare = Int where 60 <= it <= 200  // A fainter flash can pass for motion, turn or no turn.
-
-fn brighten(edit value: u8, glare: Int) { value = u8(min(Int(value) + glare, 255)) }
 
 test "a flash near such a turn is redone" (turn: Turn, depth: Depth, glare: Glare, is_whole: Bool) {
   var frames = turn.frames()

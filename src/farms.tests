@@ -1,9 +1,10 @@
 // Deals moving scenes out to a farm, and counts the clips that are misjudged for it.
 import random
-import ./clips
-import ./footage { Frame, Thresholds }
+import ./footage { Frame }
 import ./grids { Grid }
-import ./scenes { Stage, Swing, faults_in, frozen }
+import ./kit/checks { faults_in, findings_in, findings_without_machines }
+import ./kit/damage { black_out, brighten, with_freeze }
+import ./kit/scenes { Stage, Swing }
 
 const clip_count = 100
 
@@ -79,9 +80,9 @@ fn draw(
   at = max(sizes[..rng.between(1, sizes.size - 1)].sum() - rng.below(2), 1)
   match mishap {
     :nothing => {}
-    :flash => for edit value in frames[at].grid.tiles { value = u8(min(Int(value) + 90, 255)) }
-    :black => for edit value in frames[at].grid.tiles { value = 0 }
-    :freeze => frames = frozen(frames, at, 1)
+    :flash => for edit value in frames[at].grid.tiles { brighten(edit value, 90) }
+    :black => black_out(edit frames[at].grid)
+    :freeze => frames = with_freeze(frames, at, 1)
     :gap => frames.remove_range(at, min(at + 3, frames.size))
   }
 
@@ -140,7 +141,6 @@ test "if no machine is dark, who made each frame changes nothing" {
   (subject, deal, mishap) = (each(Subject.all), each(Deal.all), each(Mishap.all))
   for _ in 0..clip_count / 4 {
     (frames, _) = draw(subject, deal, mishap, is_elm_dark: false, edit rng)
-    expect clips.inspect_shot(frames, [], [], Thresholds {})
-      == clips.inspect_pictures(frames, [], Thresholds {})
+    expect findings_in(frames) == findings_without_machines(frames)
   }
 }

@@ -1,6 +1,6 @@
 import random
 import ./grids { Grid }
-import ./sketches { footage_of, frames_of }
+import ./kit/sketches { footage_of, frames_of }
 
 // The frames that differ suddenly from the one before.
 fn jumps_in(footage: Footage) -> List<Int> {

@@ -1,4 +1,10 @@
-import ./sketches { footage_of, numbers_of }
+import ./faults { Fault }
+import ./footage { Frame }
+import ./kit/checks { faults_in, is_one_frame_gap }
+import ./kit/damage { with_freeze }
+import ./kit/scenes { Drive, Lane, Moves, Percent, Stage, Walk, columns }
+import ./kit/shots
+import ./kit/sketches { footage_of, frames_of, numbers_of }
 
 // The frames that show a repeated picture of this kind, with its first.
 fn repeats(sketch: Str, kind: Repeat) -> List<Int> {
@@ -69,4 +75,102 @@ test "a long rest after a fade is only doubtful, unless the fade was to go on" {
   expect frozen("10 20 30 40 40 40 40 40") == [4, 5, 6, 7, 8]
   expect frozen("10 20 30 30 30 30 30 30 90 100") == [3, 4, 5, 6, 7, 8]
   expect frozen("10,90 20,80 30,70" + " 40,60".repeat(6)) == [4, 5, 6, 7, 8, 9]
+}
+
+type Freeze = Int where 1 <= it <= 8  // A longer one could hide a fast car's whole visit.
+
+fn has_whole_car(frame: Frame, drive: Drive) -> Bool {
+  row = frame.grid.tiles[columns..2 * columns]
+  row.max() == u8(drive.stage.paint)
+    and [row[0], row[columns - 1]].all(value => value < drive.stage.paint)
+}
+
+fn is_all_black(frame: Frame) -> Bool { frame.grid.tiles.all(value => value <= 4) }
+
+// If a freeze runs on from a rest, there's no telling which of the repeats are good. One that keeps
+// the picture black until the whole car is in view can't be told from black frames.
+test "wherever a car freezes, on any ground, only repeats of that picture are redone" (
+  drive: Drive,
+  is_gray: Bool,
+  start: Percent,
+  length: Freeze,
+) {
+  clean = drive.frames(ground: if is_gray { 30 } else { 0 })
+  first = 1 + start % (clean.size - length)
+  frames = with_freeze(clean, first, length)
+  hides_entrance = length > 1
+    and is_all_black(frames[first])
+    and clean[..min(first + length + 2, clean.size)].any(frame => has_whole_car(frame, drive))
+  for number, fault in faults_in(frames) {
+    if hides_entrance and fault == :black_frame and is_all_black(frames[number]) { continue }
+    expect fault is :frozen(_) and frames[number].grid == frames[first].grid
+  }
+}
+
+// A leg that turns back next to the freeze can still pass for flicker. trials.tests counts how
+// often.
+test "a frozen frame of a walk is redone, with at most three others close to it as flicker" (
+  walk: Walk,
+  start: Percent,
+) {
+  clean = walk.frames()
+  first = 1 + start % (clean.size - 1)
+  frames = with_freeze(clean, first, 1)
+  faults = faults_in(frames)
+  expect faults.has(first)
+  for number, fault in faults {
+    expect number == first or fault is :flicker(_) or is_one_frame_gap(frames, number, fault)
+  }
+
+  anyway = faults_in(clean)
+  others = faults.keys()
+    .filter(number => number != first and not anyway.has(number) and faults[number] is :flicker(_))
+  expect others.size <= 3 and others.all(number => (number - first).abs() <= 4)
+}
+
+// A search of 575,000 frozen walks found none worse than this.
+test "a freeze at the start of a walk, as a leg turns back, costs no more than three good frames" {
+  stage = Stage { paint: 98, is_mirrored: false }
+  walk = Walk { stage, speed: 0, stride: 82, phase: 39, leg: 0 }
+  expect faults_in(with_freeze(walk.frames(), 1, 1)).keys() == [1, 2, 3, 4]
+}
+
+test "whichever frame of the crew's walks is frozen, it's redone alone" {
+  var grids = shots.grids_of(each(shots.walk, shots.mid_stride))
+  if each(false, true) { grids.reverse() }
+  clean = frames_of(grids.join(" "))
+  for index in 1..clean.size {
+    expect faults_in(with_freeze(clean, index, 1))
+      == Map.of_pairs([(index + 1, Fault.frozen(index))])
+  }
+}
+
+test "the rests between moves that ease in and out are no fault" (moves: Moves) {
+  expect faults_in(moves.frames()) == Map()
+}
+
+type Hitch = Int where 1 <= it <= 7
+
+test "a freeze is redone alone, in whichever row something moves" (
+  drive: Drive,
+  lane: Lane,
+  is_gray: Bool,
+  start: Percent,
+  length: Hitch,
+) {
+  clean = drive.in_lane(lane, ground: if is_gray { 30 } else { 0 })
+  first = 2 + start % (clean.size - 2 - length)
+  expect faults_in(with_freeze(clean, first, length))
+    == Map.of_pairs(List.filled_by(length, at => (first + at, Fault.frozen(first - 1))))
+}
+
+test "the still scene between an exit and an entrance is no fault" (
+  leaving: Drive,
+  entering: Drive,
+  is_gray: Bool,
+) {
+  ground = if is_gray { 30 } else { 0 }
+  var frames = leaving.frames(ground) + entering.frames(ground)[each(0, 3)..]
+  for number, edit frame in frames { frame.number = number }
+  expect faults_in(frames) == Map()
 }

@@ -1,4 +1,4 @@
-import ./sketches { frames_of }
+import ./kit/sketches { frames_of }
 
 // The frames that a shift of the light leads into.
 fn shifts_in(sketch: Str) -> List<Int> {

@@ -1,5 +1,5 @@
 import ./footage { Thresholds }
-import ./sketches { frames_of, numbers_of }
+import ./kit/sketches { frames_of, numbers_of }
 
 fn holed(sketch: Str, thresholds: Thresholds = Thresholds {}) -> List<Int> {
   footage = Footage(frames_of(sketch), thresholds)

@@ -1,5 +1,5 @@
 import ./footage { Thresholds }
-import ./sketches { footage_of }
+import ./kit/sketches { footage_of }
 
 // How many frames each stretch has.
 fn lengths(sketch: Str) -> List<Int> {

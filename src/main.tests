@@ -2,7 +2,7 @@
 import server/scenarios { run_command, start_command }
 import ./kit/listings { chunk, frame_lines, full_shot, grid_text, listing_of }
 import ./kit/tool { answer, passing, passing_with, redoing, refusal, with_tool }
-import ./shots { grids_of }
+import ./kit/shots { grids_of }
 
 const night = """
   shot dock 1-8 version 2 since 2027-01-07T20:00:00Z

@@ -1,6 +1,7 @@
 // Deals clips out in chunks, and spoils one machine's.
 import random
 import ./grids { Grid }
+import ./kit/checks { findings_in, findings_without_machines }
 
 // A still scene with a little noise, at this percentage of its light.
 fn wall(number: Int, light: Int) -> Grid {
@@ -30,12 +31,10 @@ fn dealt(deal: Str) -> List<Frame> {
   frames
 }
 
-fn inspect(frames: [Frame]) -> Findings { clips.inspect_shot(frames, [], [], Thresholds {}) }
-
 // The ranges to redo, and then a question mark for each line that's worth a look.
-fn answer(deal: Str) -> Text {
+fn judged(deal: Str) -> Text {
   frames = dealt(deal)
-  findings = inspect(frames)
+  findings = findings_in(frames)
   runs = frames
     .chunks_by(frame => findings.faults.has(frame.number))
     .filter(run => findings.faults.has(run[0].number))
@@ -43,11 +42,11 @@ fn answer(deal: Str) -> Text {
   runs.join(",") + "?".repeat(findings.doubts.size)
 }
 
-fn is_judged_as_before(deal: Str) -> Bool {
-  inspect(dealt(deal)) == clips.inspect_pictures(dealt(deal), [], Thresholds {})
+fn has_no_odd_machine(deal: Str) -> Bool {
+  findings_in(dealt(deal)) == findings_without_machines(dealt(deal))
 }
 
-test answer {
+test judged {
   "a=35 b=35 e-30"                  => "71-100"
   "e-30 a=35 b=35"                  => "1-30"
   "a=10 e-80 b=10"                  => "11-90"
@@ -59,13 +58,13 @@ test answer {
 }
 
 test "another lasting change is still worth a look, but not one across the odd chunk" {
-  expect answer("e-60 a=30 a+10 b+20") == "1-60?"
-  expect answer("a=30 b=30 e-50 e+50") == "61-160?"
-  expect answer("a=10 e-30 b+20") == "11-40"
+  expect judged("e-60 a=30 a+10 b+20") == "1-60?"
+  expect judged("a=30 b=30 e-50 e+50") == "61-160?"
+  expect judged("a=10 e-30 b+20") == "11-40"
 }
 
-test "a clip is judged as before with two machines, two bad ones or a change inside a chunk" {
-  expect is_judged_as_before(
+test "no machine is odd with two machines, two bad ones or a change inside a chunk" {
+  expect has_no_odd_machine(
     each(
       "a=10 e-80 a=10",
       "a=30 e-30",
@@ -88,7 +87,7 @@ test "however a still clip is dealt, just the odd machine's frames are redone" (
   for _ in 0..rng.below(6) { crew.push(["a=", "b=", "c=", crew[2]][rng.below(4)]) }
   rng.shuffle(edit crew)
   frames = dealt(crew.map(machine => "{machine}{rng.between(2, longest)}").join(" "))
-  findings = inspect(frames)
+  findings = findings_in(frames)
   expect findings.doubts == []
   for frame in frames {
     expect (findings.faults.get(frame.number) is some(:flicker(_))) == (frame.machine == "e")
@@ -98,29 +97,29 @@ test "however a still clip is dealt, just the odd machine's frames are redone" (
 }
 
 test "a brief fault doesn't hide an odd machine" {
-  expect answer("a=10 b+1 b=9 e-40") == "11,21-60"
-  expect answer("a=10 b=9 b+1 e-40") == "20-60"
-  expect answer("a=10 b=10 e+1 e-39") == "21-60"
-  expect answer("a=8 a+2 b+1 b=9 e-40") == "9-11,21-60"
-  expect answer("a=10 b08 b=9 e-40") == "11-18,28-67"
-  expect answer("a=2 a-1 a=2 b=5 e-40") == "3,11-50"
-  expect answer("a=30 b=30 e-5 e=1 e-5") == "61-71"
-  expect answer("a=10 b=8 b+2 e+1 e-39") == "19-60"
-  expect answer("a=10 f+1 b=9 g01 e-40") == "11,21-61"
+  expect judged("a=10 b+1 b=9 e-40") == "11,21-60"
+  expect judged("a=10 b=9 b+1 e-40") == "20-60"
+  expect judged("a=10 b=10 e+1 e-39") == "21-60"
+  expect judged("a=8 a+2 b+1 b=9 e-40") == "9-11,21-60"
+  expect judged("a=10 b08 b=9 e-40") == "11-18,28-67"
+  expect judged("a=2 a-1 a=2 b=5 e-40") == "3,11-50"
+  expect judged("a=30 b=30 e-5 e=1 e-5") == "61-71"
+  expect judged("a=10 b=8 b+2 e+1 e-39") == "19-60"
+  expect judged("a=10 f+1 b=9 g01 e-40") == "11,21-61"
 }
 
 test "a brief fault doesn't make a good machine odd" {
-  expect answer("a=9 a+1 b=10 c=10") == "10"
-  expect answer("a=10 b+3 b=7 c=10") == "11-13"
-  expect answer("a=10 b=9 b01 c=10") == "20"
-  expect answer("a=10 b+1 b=8 b+1 c=10") == "11,20"
-  expect answer("a=10 b=5 b-8 c=10") == "16-23"
-  expect answer("a=1 a+3 b=10 c=5 c+1 c=5") == "2-4,20"
-  expect answer("a=10 b+1 a=10 c+2 a=10 a-1 a=1") == "11,22-23,34"
+  expect judged("a=9 a+1 b=10 c=10") == "10"
+  expect judged("a=10 b+3 b=7 c=10") == "11-13"
+  expect judged("a=10 b=9 b01 c=10") == "20"
+  expect judged("a=10 b+1 b=8 b+1 c=10") == "11,20"
+  expect judged("a=10 b=5 b-8 c=10") == "16-23"
+  expect judged("a=1 a+3 b=10 c=5 c+1 c=5") == "2-4,20"
+  expect judged("a=10 b+1 a=10 c+2 a=10 a-1 a=1") == "11,22-23,34"
 }
 
 test "the odd machine's other faults keep their names" {
-  faults = inspect(dealt("a=10 b=10 e-20 e01 e-20")).faults
+  faults = findings_in(dealt("a=10 b=10 e-20 e01 e-20")).faults
   expect (faults[40], faults[41]) == (:flicker(0), :black_frame)
 }
 
@@ -160,34 +159,34 @@ test "wherever two brief faults fall, they're redone, and change no other verdic
     faulty.add(first + 1)
   }
 
-  findings = inspect(frames)
+  findings = findings_in(frames)
   expect (findings.faults.keys().sorted(), findings.doubts) == (faulty.keys().sorted(), [])
 }
 
 test "a chunk's far end gives it away, if a gap or a flash hides the change at the other" {
-  expect answer("a=30 e-60 _=30 b=30") == "31-90"
-  expect answer("a=30 e-60 b-1 b=29") == "31-91"
-  expect answer("a=30 e=1 e-59 b=30") == "31-90"
+  expect judged("a=30 e-60 _=30 b=30") == "31-90"
+  expect judged("a=30 e-60 b-1 b=29") == "31-91"
+  expect judged("a=30 e=1 e-59 b=30") == "31-90"
 }
 
 test "a flash that fills half a chunk doesn't get the rest of it redone" {
-  expect answer("a=7 b+2 b=2 c=7") == "8-9"
-  expect answer("a=2 a+2 b=5 c=7") == "3-4"
+  expect judged("a=7 b+2 b=2 c=7") == "8-9"
+  expect judged("a=2 a+2 b=5 c=7") == "3-4"
 }
 
 test "a lasting change elsewhere doesn't hide an odd machine" {
-  expect answer("a+15 b+15 b=30 e-30") == "61-90?"
-  expect answer("a+27 a=13 b=20 e-30") == "61-90?"
+  expect judged("a+15 b+15 b=30 e-30") == "61-90?"
+  expect judged("a+27 a=13 b=20 e-30") == "61-90?"
 }
 
 test "but one that brings the earlier look back isn't odd" {
-  expect answer("a-15 b-15 b=30 e-30") == "31-60"
-  expect answer("a-27 a=13 b=20 e-30") == "28-60"
+  expect judged("a-15 b-15 b=30 e-30") == "31-60"
+  expect judged("a-27 a=13 b=20 e-30") == "28-60"
 }
 
 test "up to three good frames can't outvote a machine, but four can" {
-  expect is_judged_as_before("a=1 e-30 b=2")
-  expect answer("a=2 e-30 b=2") == "3-32"
+  expect has_no_odd_machine("a=1 e-30 b=2")
+  expect judged("a=2 e-30 b=2") == "3-32"
 }
 
 test "in any jumble, a clip that's judged anew has three machines, and all of one's frames are redone" (
@@ -248,37 +247,37 @@ test "a machine is never odd for putting the picture back as it was" (
     for at, edit frame in frames { frame.number = at + 1 }
   }
 
-  findings = inspect(frames)
+  findings = findings_in(frames)
   expect frames.all(frame => frame.machine != "b" or not findings.faults.has(frame.number))
 
   // If the second step falls on f's handover, f has a look of its own, and may rightly be odd.
   if not (spreads and slip == :in_two_steps) {
-    expect findings == clips.inspect_pictures(frames, [], Thresholds {})
+    expect findings == findings_without_machines(frames)
   }
 }
 
 test "the stretch is redone if it's short enough for flicker, and is otherwise worth a look" {
-  expect answer("a=40 e=10 e-49 b=40") == "51-99"
-  expect answer("a=40 e=10 e-50 b=40") == "??"
-  expect answer("a=40 e-49 e=10 b=40") == "41-89"
-  expect answer("a=40 e-50 e=10 b=40") == "??"
-  expect answer("e=30 e-30 a=20 b=20") == "31-60"
+  expect judged("a=40 e=10 e-49 b=40") == "51-99"
+  expect judged("a=40 e=10 e-50 b=40") == "??"
+  expect judged("a=40 e-49 e=10 b=40") == "41-89"
+  expect judged("a=40 e-50 e=10 b=40") == "??"
+  expect judged("e=30 e-30 a=20 b=20") == "31-60"
 }
 
 test "nor is it odd if the chunk before it has gone dark slowly" {
   var frames = dealt("a=40 e=40 b=40")
   for at, edit frame in frames[40..80] { frame.grid = wall(frame.number, 100 - at) }
-  expect inspect(frames) == Findings { doubts: [:jump(80, 81)] }
+  expect findings_in(frames) == Findings { doubts: [:jump(80, 81)] }
 }
 
 test "it's still odd if it does more than put the picture back" {
-  expect answer("a=40 e=10 e-60 b+40") == "111-150?"
+  expect judged("a=40 e=10 e-60 b+40") == "111-150?"
 
   var frames = dealt("a=40 e=10 e-60 b=40")
   for edit frame in frames[110..] { frame.grid.tiles[3] += 70 }
-  expect inspect(frames).faults.keys().sorted() == List.filled_by(40, at => 111 + at)
+  expect findings_in(frames).faults.keys().sorted() == List.filled_by(40, at => 111 + at)
 }
 
 test "a machine that's dark for a whole chunk is still odd if it recovers in another" {
-  expect answer("a=30 e-60 b=30 e-30 e=30") == "31-90,121-180?"
+  expect judged("a=30 e-60 b=30 e-30 e=30") == "31-90,121-180?"
 }

@@ -1,6 +1,6 @@
 import ./footage { Thresholds }
 import ./leaps { Reel }
-import ./sketches { footage_of }
+import ./kit/sketches { footage_of }
 
 fn goes_smoothly(sketch: Str) -> Bool {
   footage = footage_of(sketch)

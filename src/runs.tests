@@ -2,14 +2,15 @@
 import math { pi }
 import random
 import ./clips { Findings }
-import ./footage { Frame, Thresholds }
+import ./footage { Frame }
 import ./grids { Grid }
+import ./kit/checks { findings_in }
 
 const width = 8
 
-pub type Scene = still | letterboxed | fading | slow_pan
+type Scene = still | letterboxed | fading | slow_pan
 
-pub fn film(scene: Scene, count: Int, edit rng: random.Rng) -> List<Frame> {
+fn film(scene: Scene, count: Int, edit rng: random.Rng) -> List<Frame> {
   length = width + count
   set = List.filled_by(4 * length, _ => rng.between(80, 130))
   List.filled_by(count, number => {
@@ -26,17 +27,15 @@ pub fn film(scene: Scene, count: Int, edit rng: random.Rng) -> List<Frame> {
 }
 
 // Changes the tiles that aren't black.
-pub fn relight(edit frame: Frame, change: fn(Int) -> Int) {
+fn relight(edit frame: Frame, change: fn(Int) -> Int) {
   for edit value in frame.grid.tiles {
     if value > 0 { value = u8(min(change(value), 255)) }
   }
 }
 
-pub fn inspect(frames: [Frame]) -> Findings { clips.inspect_shot(frames, [], [], Thresholds {}) }
+type Spoil = brighter | darker | either | rising | noise
 
-pub type Spoil = brighter | darker | either | rising | noise
-
-pub fn spoil(edit run: [Frame], how: Spoil, edit rng: random.Rng) {
+fn spoil(edit run: [Frame], how: Spoil, edit rng: random.Rng) {
   count = run.size
   for at, edit frame in run {
     (extra, percent) = (rng.between(30, 100), rng.between(30, 65))
@@ -83,7 +82,7 @@ fn misjudged(scene: Scene, how: Spoil) -> Int {
         even[number].machine = uneven[number].machine
       }
 
-      (got, wanted) = (inspect(uneven), inspect(even))
+      (got, wanted) = (findings_in(uneven), findings_in(even))
       if got.faults.keys().sorted() != wanted.faults.keys().sorted()
           or got.doubts != wanted.doubts {
         count += 1
@@ -135,7 +134,7 @@ test "the good frames between two runs are spared" (
     faulty.append(List.filled_by(length, at => first + at))
   }
 
-  expect inspect(frames).faults.keys().sorted() == faulty
+  expect findings_in(frames).faults.keys().sorted() == faulty
 }
 
 type Curve = straight | arched | eased
@@ -161,5 +160,5 @@ test "a light that rises and falls smoothly passes, or one that dips" (
     relight(edit frames[15 + step], value => value + extra)
   }
 
-  expect inspect(frames) == Findings {}
+  expect findings_in(frames) == Findings {}
 }

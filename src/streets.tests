@@ -2,7 +2,9 @@
 import random
 import ./footage { Frame }
 import ./grids { Grid }
-import ./scenes { Percent, faults_in }
+import ./kit/checks { faults_in }
+import ./kit/damage { brighten }
+import ./kit/scenes { Percent }
 
 const length = 10  // The road is this many tiles long, and takes the middle one of three lanes.
 const parts = 8    // Distances are in these parts of a tile.
@@ -66,7 +68,7 @@ fn score(darkest: Int, brightest: Int, paint: Int, damage: Damage) -> (Int, Int)
     var frames = copy clean
     for tile, edit value in frames[number].grid.tiles {
       if damage == :flash or (damage == :flash_in_one_tile and tile == chosen) {
-        value = u8(min(Int(value) + 80, 255))
+        brighten(edit value, 80)
       }
     }
 

@@ -2,7 +2,9 @@
 // what the allowances for ground, freezes and turns let through, and what they fail to spare.
 import random
 import ./footage { Frame }
-import ./scenes { Drive, Stage, Swing, Walk, faults_in, frozen }
+import ./kit/checks { faults_in }
+import ./kit/damage { bright_tiles, brighten, with_freeze }
+import ./kit/scenes { Drive, Stage, Swing, Walk }
 
 const clip_count = 100
 
@@ -33,13 +35,9 @@ type Damage =
   | hole_after_freeze
   | dropout_after_freeze
 
-// Blackens a tile that's lit throughout these frames and the two beside them, if there's one.
+// Blackens a tile that's bright throughout these frames and the two beside them, if there's one.
 fn drop_tile(edit frames: List<Frame>, first: Int, length: Int, edit rng: random.Rng) {
-  around = frames[first - 1..=first + length]
-  lit = List
-    .filled_by(frames[0].grid.tiles.size, tile => tile)
-    .filter(tile => around.all(frame => frame.grid.tiles[tile] >= 50))
-  tile = rng.choice(lit) else return
+  tile = rng.choice(bright_tiles(frames[first - 1..=first + length])) else return
   for edit frame in frames[first..first + length] { frame.grid.tiles[tile] = 0 }
 }
 
@@ -51,11 +49,14 @@ fn damaged(take frames: List<Frame>, damage: Damage, edit rng: random.Rng) -> Li
   }
 
   first = rng.between(2, frames.size - 1 - length)
-  if damage is :hole_after_freeze | :dropout_after_freeze { frames = frozen(frames, first - 1, 1) }
+  if damage is :hole_after_freeze | :dropout_after_freeze {
+    frames = with_freeze(frames, first - 1, 1)
+  }
+
   match damage {
     :nothing => {}
-    :freeze | :long_freeze => frames = frozen(frames, first, length)
-    :flash => for edit value in frames[first].grid.tiles { value = u8(min(Int(value) + 60, 255)) }
+    :freeze | :long_freeze => frames = with_freeze(frames, first, length)
+    :flash => for edit value in frames[first].grid.tiles { brighten(edit value, 60) }
     :hole | :dropout | :hole_after_freeze | :dropout_after_freeze =>
       drop_tile(edit frames, first, length, edit rng)
   }

@@ -2,7 +2,8 @@
 import random
 import ./footage { Frame }
 import ./grids { Grid }
-import ./scenes { Percent, faults_in }
+import ./kit/checks { black_in, faults_in }
+import ./kit/scenes { Percent }
 
 const width = 9
 const height = 6
@@ -18,10 +19,6 @@ fn film(seed: u64, count: Int, paint: fn(Int, (Int, Int), Int) -> Int) -> List<F
     )
     Frame { number, grid: Grid { width, tiles } }
   })
-}
-
-fn black_in(frames: [Frame]) -> List<Int> {
-  faults_in(frames).filter((_, fault) => fault is :black_tile(_)).keys().sorted()
 }
 
 // Some tiles that are all away from the picture's edge.

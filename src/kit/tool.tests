@@ -1,6 +1,6 @@
 // Runs the real main on a simulated machine. A test that uses this needs `with scenarios`.
 import server/scenarios { CommandResult, run_command }
-import /src/main as program
+import ../main as program
 
 // For a test that gives the tool files, or runs it very many times.
 pub fn with_tool(files: [(Str, [u8])] = [], scene: fn()) {
