@@ -21,9 +21,9 @@ table Heading | right: Int | down: Int {
   south_east  | 1          | 1
 }
 
-data Pan { seed: u64, pace: Pace, phase: Phase, heading: Heading }
+data City { seed: u64, pace: Pace, phase: Phase, heading: Heading }
 
-fn Pan.frames(self) -> List<Frame> {
+fn City.frames(self) -> List<Frame> {
   var rng = random.new(@seed)
   side = width + 2 * count + 2
   set = List.filled_by(side * side, _ => if rng.below(10) < 4 { 0 } else { rng.between(60, 200) })
@@ -47,8 +47,8 @@ fn mix(one: Int, next: Int, place: Int) -> Int {
 
 // In a slanting pan, black can pass without ever lining up with a tile again, and then it can't be
 // told from a hole. The table below counts how often.
-test "black that travels with the whole picture is no fault" (pan: Pan) {
-  if pan.heading != :south_east { expect black_in(pan.frames()) == [] }
+test "black that travels with the whole picture is no fault" (city: City) {
+  if city.heading != :south_east { expect black_in(city.frames()) == [] }
 }
 
 // The tiles that are at 80 or more in this frame and the two beside it.
@@ -57,17 +57,17 @@ fn places_for_hole(frames: [Frame], number: Int) -> List<Int> {
 }
 
 // At the picture's edge, there may be no other frame that shows the same part of the set.
-test "a hole inside such a pan is redone alone" (pan: Pan, start: Percent, choice: Percent) {
-  var frames = pan.frames()
+test "a hole inside such a pan is redone alone" (city: City, start: Percent, choice: Percent) {
+  var frames = city.frames()
   number = 1 + start % (count - 2)
   places = places_for_hole(frames, number).filter(tile => frames[0].grid.is_surrounded(tile))
-  if places.is_empty() or pan.heading == :south_east { return }
+  if places.is_empty() or city.heading == :south_east { return }
   frames[number].grid.tiles[places[choice % places.size]] = 0
   expect black_in(frames) == [number]
 }
 
 test "a frame that has a flash in one tile isn't spared for the black that passes in it" {
-  var frames = Pan { seed: 1, pace: 15, phase: 0, heading: :east }.frames()
+  var frames = City { seed: 1, pace: 15, phase: 0, heading: :east }.frames()
   expect faults_in(frames) == Map()
   tile = frames[8].grid.tiles[20..].find(0) else panic("the set has black")
   frames[8].grid.tiles[20 + tile] = 90
@@ -80,8 +80,8 @@ type Damage = nothing | hole | flash
 fn score(heading: Heading, damage: Damage) -> (Int, Int) {
   var rng = random.new(1), missed = 0, blamed = 0
   for seed in 0..100 {
-    pan = Pan { seed: u64(seed), pace: 15, phase: rng.below(2) * rng.below(parts), heading }
-    (clean, number) = (pan.frames(), rng.between(1, count - 2))
+    city = City { seed: u64(seed), pace: 15, phase: rng.below(2) * rng.below(parts), heading }
+    (clean, number) = (city.frames(), rng.between(1, count - 2))
     var frames = copy clean
     match damage {
       :nothing => {}

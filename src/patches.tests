@@ -51,14 +51,14 @@ test "a patch inside a wall that four frames show lit is redone, in all the othe
   more: Percent?,
   is_in_a_row: Bool,
 ) {
-  lit = pick(4 + (more else 0) % (count - 4), count, is_in_a_row, seed)
-  frames = film(seed, count, (number, place, value) => if block.has(place) and not lit.has(number) {
-    0
-  } else {
-    value
-  })
+  spared = pick(4 + (more else 0) % (count - 4), count, is_in_a_row, seed)
+  frames = film(
+    seed,
+    count,
+    (number, place, value) => if block.has(place) and not spared.has(number) { 0 } else { value },
+  )
 
-  patched = frames.map(frame => Int(frame.number)).filter(number => not lit.has(number))
+  patched = frames.map(frame => Int(frame.number)).filter(number => not spared.has(number))
   expect black_in(frames) == patched
   expect faults_in(frames).size == patched.size
 }
@@ -68,18 +68,18 @@ test "black in the majority is trusted if it reaches the edge, or few frames sho
   is_in_a_row: Bool,
 ) {
   // The black at (1, 1) touches the picture's corner by its own, or else it's on its own.
-  (is_open, lit_frames, light) = each((true, 4, 90), (false, 3, 90), (false, 4, 49))
+  (is_open, spared_count, light) = each((true, 4, 90), (false, 3, 90), (false, 4, 49))
 
   // One black frame between two lit ones would be a hole, which is redone wherever it is.
   spacing = if is_in_a_row { 1 } else { 3 }
-  lit = pick(lit_frames, 40 / spacing, is_in_a_row, seed).map(place => spacing * place)
+  spared = pick(spared_count, 40 / spacing, is_in_a_row, seed).map(place => spacing * place)
   frames = film(seed, 40, (number, place, value) => match place {
     (0, 0) if is_open => 0
-    (1, 1) => if lit.has(number) { light } else { 0 }
+    (1, 1) => if spared.has(number) { light } else { 0 }
     else => value
   })
 
-  expect faults_in(frames).keys().sorted() == lit.sorted()
+  expect faults_in(frames).keys().sorted() == spared.sorted()
 }
 
 test "a window isn't redone for flashes that light the whole picture" (seed: u64, block: Block) {

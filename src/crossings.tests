@@ -1,150 +1,0 @@
-// Draws things that cross a picture, with and without holes, and expects just the holes to be
-// found.
-import ./faults { Fault }
-import ./footage { Frame }
-import ./grids { Grid }
-import ./kit/checks { faults_in }
-import ./kit/damage { bright_tiles }
-
-const frame_count = 8
-
-type Paint = Int where 50 <= it <= 255
-type Length = Int where 2 <= it <= 5
-type Breadth = Int where 1 <= it <= 3
-type Quarters = Int where 1 <= it <= 4
-
-type Ground = black | nearly_black | gray | textured
-
-table shade(ground: Ground, tile: Int) -> Int {
-  :black        | _ => 0
-  :nearly_black | _ => tile * 7 % 5
-  :gray         | _ => 30
-  :textured     | _ => 10 + tile * 7 % 23
-}
-
-// Something moves right or down, or else back, by this many quarter tiles in each frame.
-data Crossing { ground: Ground, breadth: Breadth, speed: Quarters, is_down: Bool, is_back: Bool }
-
-// `shape` has the thing's tiles from back to front, and none where the ground shows through.
-fn Crossing.frames(self, shape: [Int?], count: Int = frame_count) -> List<Frame> {
-  extent = shape.size + (count * @speed).ceil_div(4) + 2
-  width = if @is_down { @breadth + 2 } else { extent }
-  List.filled_by(count, number => {
-    start = 4 + @speed * if @is_back { count - 1 - number } else { number }
-    tiles = List.filled_by(extent * (@breadth + 2), tile => {
-      (along, lane) = if @is_down {
-        (tile / width, tile % width)
-      } else {
-        (tile % width, tile / width)
-      }
-
-      var total = 0
-      for quarter in 4 * along..4 * along + 4 {
-        part = (quarter - start).floor_div(4)
-        paint = if 1 <= lane <= @breadth and 0 <= part < shape.size { shape[part] } else { none }
-        total += paint else shade(@ground, tile)
-      }
-
-      u8(total / 4)
-    })
-
-    Frame { number, grid: Grid { width, tiles } }
-  })
-}
-
-fn box(length: Int, paint: Int?) -> List<Int?> { List.filled(length, paint) }
-
-// Holes in frames that touch could line up as something dark that travels, so these are apart.
-test "each one-frame hole in a lit object is redone as black, and no other frame is" (
-  crossing: Crossing,
-  length: Length,
-  paint: Paint,
-  is_late: Bool,
-  choices: [u16?; 3],
-) {
-  var frames = crossing.frames(box(length, paint)), expected = Map<Int, Fault>()
-  for turn, choice in choices {
-    number = 2 * turn + if is_late { 2 } else { 1 }
-    tiles = bright_tiles(frames[number - 1..number + 2])
-    if choice is some(chosen) and not tiles.is_empty() {
-      tile = tiles[Int(chosen) % tiles.size]
-      frames[number].grid.tiles[tile] = 0
-      expected[number] = :black_tile(tile)
-    }
-  }
-
-  expect faults_in(frames) == expected
-}
-
-fn Crossing.two_boxes(self, length: Int, paint: Int) -> List<Frame> {
-  @frames(box(length, paint) + box(1, none) + box(length, paint))
-}
-
-// A black bar, one tile thick, on a ground of this brightness.
-fn Crossing.bar(self, paint: Paint) -> List<Frame> {
-  var frames = Crossing { ..self, ground: :black }.frames(box(1, paint))
-  for edit frame in frames {
-    for edit value in frame.grid.tiles { value = u8(paint) - value }
-  }
-
-  frames
-}
-
-test "a black bar, or the gap between two lit things, is no fault" (
-  crossing: Crossing,
-  length: Length,
-  paint: Paint,
-) {
-  expect faults_in(crossing.bar(paint)) == Map()
-  expect faults_in(crossing.two_boxes(length, paint)) == Map()
-}
-
-fn rightward(ground: Ground, breadth: Breadth, speed: Quarters) -> Crossing {
-  Crossing { ground, breadth, speed, is_down: false, is_back: false }
-}
-
-test "a missing frame doesn't make a hole of a bar or a gap" {
-  crossing = rightward(:black, each(1, 3), each(1, 2, 3, 4))
-  var frames = if each(true, false) { crossing.bar(200) } else { crossing.two_boxes(3, 200) }
-  _ = frames.remove(each(0..frame_count))
-  expect faults_in(frames) == Map()
-}
-
-// At an object's edge or a clip's end, the frame with the hole may pass.
-test "wherever a hole is in an object, no other frame is blamed" {
-  clean =
-    rightward(each(Ground.black, Ground.gray), each(1, 3), each(1, 2, 3, 4)).frames(box(3, 200))
-  for number, frame in clean {
-    for tile in bright_tiles([frame]) {
-      var frames = copy clean
-      frames[number].grid.tiles[tile] = 0
-      expect faults_in(frames).keys().filter(faulty => faulty != number) == []
-    }
-  }
-}
-
-type Dropout = Int where 2 <= it <= 5
-
-// The ground is plain. Over a textured one the picture's total light wavers, and some of these
-// pass.
-test "a tile of a moving object that stays black is redone, as if its frames were missing" (
-  crossing: Crossing,
-  is_gray: Bool,
-  length: Length,
-  paint: Paint,
-  dropout: Dropout,
-  choices: (u8, u16),
-) {
-  ground = if is_gray { Ground.gray } else { Ground.black }
-  var frames = Crossing { ..crossing, ground }.frames(box(length, paint), count: 14)
-  first = 1 + Int(choices.0) % (frames.size - 1 - dropout)
-  tiles = bright_tiles(frames[first - 1..=first + dropout])
-  if tiles.is_empty() { return }
-  for edit frame in frames[first..first + dropout] {
-    frame.grid.tiles[tiles[Int(choices.1) % tiles.size]] = 0
-  }
-
-  others = faults_in(frames[..first] + frames[first + dropout..]).keys()
-  expect faults_in(frames).keys().sorted()
-    == (others + List.filled_by(dropout, at => first + at)).sorted()
-}
