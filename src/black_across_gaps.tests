@@ -1,4 +1,7 @@
+import server/scenarios
+import ./kit/listings { full_shot, plain }
 import ./kit/sketches { footage_of }
+import ./kit/tool { answer, passing, redoing }
 
 // Whether the one black picture is a dropout, with this many frames skipped in each step.
 fn drops_out(sketch: Str, skipped: Int = 9) -> Bool {
@@ -27,4 +30,20 @@ test "so does an exit" {
   back = "0,0,0,0,0,0,0,0 99,0,0,0,0,0,0,0"
   expect not drops_out("99,99,0,0,0,0,0,0 0,0,0,99,99,0,0,0 0,0,0,0,0,0,99,99 {back}")
   expect drops_out("99,99,0,0,0,0,0,0 0,99,99,0,0,0,0,0 0,0,99,99,0,0,0,0 {back}")
+}
+
+test "an all-black frame in a dim, letterboxed shot is redone on a step of 10" with scenarios {
+  input = full_shot("cellar", 81, step: 10, made: n => {
+    (odd, third) = (n / 10 % 2, n / 10 % 3)
+    lit = "0,0,0,0/{20 + odd},{25 + third},30,20/20,25,{30 + odd},20/0,0,0,0"
+    ("ash", if n == 41 { "0,0,0,0/0,0,0,0/0,0,0,0/0,0,0,0" } else { lit })
+  })
+
+  expect answer("", input) == redoing("Redo 1 of 9 frames:\n  cellar  41  black\n")
+}
+
+test "but not if a fade leads to it" with scenarios {
+  values = [120, 121, 120, 90, 60, 30, 0, 30, 60, 90, 120, 121, 120]
+  input = full_shot("dusk", 121, n => ("ash", plain(values[n / 10])), step: 10)
+  expect answer("", input) == passing(13)
 }

@@ -1,10 +1,14 @@
 import math { pi }
 import random
+import server/scenarios
 import ./clips { Findings }
 import ./footage { Frame, Thresholds }
 import ./grids { Grid }
 import ./kit/checks { findings_in }
+import ./kit/listings { full_shot, grid_text, maker, plain }
+import ./kit/shots
 import ./kit/sketches { footage_of }
+import ./kit/tool { answer, redoing }
 
 const calm = "100 101 100 101 100 101 100 101"
 
@@ -194,4 +198,49 @@ test "a light that rises and falls smoothly passes, or one that dips" (
   }
 
   expect findings_in(frames) == Findings {}
+}
+
+// The camera pans a quarter of a tile in each frame.
+fn pan(n: Int, extra_light: Int = 0) -> Text {
+  tiles = List.filled_by(32, tile => {
+    wave = (0.7 * (F64(tile % 8) + F64(n) / 4.0) + F64(tile / 8)).sin()
+    (110.5 + 35.0 * wave).to_int_clamped(0, 255) + extra_light
+  })
+
+  grid_text(tiles, 8)
+}
+
+test "three unevenly bright frames are redone, and not the good ones after them" with scenarios {
+  input = full_shot("hall", 63, n => {
+    value = [140, 180, 220].get(n - 31) else if n < 31 { 101 - n % 2 } else { 100 + n % 2 }
+    (maker(n, 31, 33), plain(value))
+  })
+
+  expect answer("", input) == redoing("""
+    Redo 3 of 63 frames:
+      hall  31-33  flicker
+
+    Suspect machines:
+      elm  3 of 3 faulty, against 0 of 60 by the others on 1 shared shot
+
+    """)
+}
+
+test "twelve unevenly bright frames in a slow pan are redone" with scenarios {
+  extra_light = [45, 62, 88, 97, 71, 52, 40, 58, 79, 95, 66, 48]
+  input = full_shot("yard", 60, n => ("ash", pan(n, extra_light.get(n - 25) else 0)))
+  expect answer("--ranges", input) == redoing("yard 25-36\n")
+}
+
+test "a chunk of noise in a slow pan is redone, and its machine is named" with scenarios {
+  noise = shots.grids_of(shots.noise)
+  input = full_shot("field", 100, n => (maker(n, 41, 60), noise.get(n - 41) else pan(n)))
+  expect answer("", input) == redoing("""
+    Redo 20 of 100 frames:
+      field  41-60  flicker
+
+    Suspect machines:
+      elm  20 of 20 faulty, against 0 of 80 by the others on 1 shared shot
+
+    """)
 }

@@ -317,20 +317,6 @@ test "a good night exits with 0" with scenarios {
     == passing_with("Checked 1 frame. Nothing to redo.\n")
 }
 
-test "a listing that can't be understood is refused" with scenarios {
-  with_tool(files: [("night", night)], () => {
-    expect run_command("x") == refusal("\"x\": no such file or folder")
-    expect run_command("", input: "# nothing\n") == refusal("the listing declares no shots")
-    expect run_command("", input: "shot a 1-2\n\ncut a 3")
-      == refusal("line 3: the frame is outside its shot's range")
-  })
-}
-
-test "a comment that ends in a lone CR doesn't hide the shot after it" with scenarios {
-  result = answer("", listing_of(grids_of("50 51")) + "# Next.\rshot b 1-100\r")
-  expect (result.exit_code, result.stdout) == (2, "")
-}
-
 // Changes one byte of a valid listing, or truncates it there.
 test "a damaged listing gets a report or a refusal" (position: u16, new_byte: u8?) with scenarios {
   var input = copy night.bytes

@@ -1,7 +1,10 @@
 // Deals clips out in chunks, and spoils one machine's.
 import random
+import server/scenarios
 import ./grids { Grid }
 import ./kit/checks { findings_in, findings_without_machines }
+import ./kit/listings { chunk, frame_lines, full_shot, maker, plain, still, too_dark }
+import ./kit/tool { answer, redoing }
 
 // A still scene with a little noise, at this percentage of its light.
 fn wall(number: Int, light: Int) -> Grid {
@@ -280,4 +283,57 @@ test "it's still odd if it does more than put the picture back" {
 
 test "a machine that's dark for a whole chunk is still odd if it recovers in another" {
   expect judged("a=30 e-60 b=30 e-30 e=30") == "31-90,121-180?"
+}
+
+test "a machine's dark chunk is redone at a shot's end, however long it is" with scenarios {
+  input = "shot dock 1-60\n"
+    + frame_lines("dock", chunk(1, 15), still)
+    + frame_lines("dock", chunk(16, 32), still, "oak")
+    + frame_lines("dock", chunk(33, 60), too_dark, "elm")
+  expect answer("", input) == redoing("""
+    Redo 28 of 60 frames:
+      dock  33-60  flicker
+
+    Suspect machines:
+      elm  28 of 28 faulty, against 0 of 32 by the others on 1 shared shot
+
+    """)
+}
+
+test "a machine that made most of a shot is the odd one, though there's a black frame elsewhere"
+    with scenarios {
+  input = "shot dock 1-32\n"
+    + frame_lines("dock", chunk(1, 4), still)
+    + frame_lines("dock", chunk(5, 24), too_dark, "elm")
+    + frame_lines("dock", chunk(25, 28), still, "oak")
+    + frame_lines("dock", chunk(29, 32), n => if n == 29 { "0,0/0,0" } else { still(n) }, "yew")
+  expect answer("", input) == redoing("""
+    Redo 21 of 32 frames:
+      dock  5-24  flicker
+      dock  29    black
+
+    Suspect machines:
+      elm  20 of 20 faulty, against 1 of 12 by the others on 1 shared shot
+
+    """)
+}
+
+test "a machine that's dark for part of its chunk is named, and not the one next to that"
+    with scenarios {
+  input = [("dock", 51), ("pier", 41)]
+    .map(((name, first)) => full_shot(name, 120, n => {
+      light = if first <= n < first + 30 { 90 } else { 120 }
+      (maker(n, 41, 80), plain(light + n % 2))
+    }))
+    .join("")
+
+  expect answer("", input) == redoing("""
+    Redo 60 of 240 frames:
+      dock  51-80  flicker
+      pier  41-70  flicker
+
+    Suspect machines:
+      elm  60 of 80 faulty, against 0 of 160 by the others on 2 shared shots
+
+    """)
 }

@@ -1,10 +1,13 @@
 // Drives a car past walls with strong contrast, with and without a flash.
 import random
+import server/scenarios
 import ./footage { Frame }
 import ./grids { Grid }
 import ./kit/checks { faults_in }
 import ./kit/damage { brighten }
+import ./kit/listings { full_shot, grid_text }
 import ./kit/scenes { Percent }
+import ./kit/tool { answer, passing, redoing }
 
 const length = 10  // The road is this many tiles long, and takes the middle one of three lanes.
 const parts = 8    // Distances are in these parts of a tile.
@@ -95,4 +98,25 @@ test score {
   40, 200, 200, :nothing           => (0, 0)
   40, 200, 200, :flash             => (0, 0)
   40, 200, 200, :flash_in_one_tile => (12, 0)
+}
+
+// A car that's three tiles long passes a dark post. One tile of the wall may flash meanwhile.
+fn road(flashes: Bool) -> Text {
+  full_shot("road", 36, n => {
+    tiles = List.filled_by(30, tile => {
+      if flashes and n == 18 and tile == 28 { return 240 }
+      if tile / 10 == 1 and 0 <= n - 13 - tile % 10 < 3 { return 200 }
+      if tile % 10 == 4 { 60 } else { 150 }
+    })
+
+    (["ash", "elm", "oak"][(n - 1) / 4 % 3], grid_text(tiles, 10))
+  })
+}
+
+test "a car that passes a dark post is no fault" with scenarios {
+  expect answer("", road(flashes: false)) == passing(36)
+}
+
+test "a flash as it passes is redone alone" with scenarios {
+  expect answer("", road(flashes: true)) == redoing("Redo 1 of 36 frames:\n  road  18  flicker\n")
 }

@@ -1,7 +1,9 @@
 // Damages the listing of a good night, and asks a plain model which line is the first that's wrong.
 import time
 import server/scenarios { run_command }
-import ./kit/tool { answer, passing, redoing, with_tool }
+import ./kit/listings { frame_lines, listing_of, still }
+import ./kit/shots { grids_of }
+import ./kit/tool { answer, passing, redoing, refusal, with_tool }
 
 // It would still be a good night without its cuts, holds, marks or distrust, its overwritten render
 // or its last shot, so a bad line that was skipped would show as an exit code of 0.
@@ -192,4 +194,29 @@ test "whatever ends each line, a listing is refused or else read in full" (choic
   } else {
     expect result == redoing("a 1-2\nb 1-3\nc 4\nd 5\n")
   }
+}
+
+test "a listing that can't be understood is refused" with scenarios {
+  with_tool(() => {
+    expect run_command("x") == refusal("\"x\": no such file or folder")
+    expect run_command("", input: "# nothing\n") == refusal("the listing declares no shots")
+    expect run_command("", input: "shot a 1-2\n\ncut a 3")
+      == refusal("line 3: the frame is outside its shot's range")
+  })
+}
+
+test "a comment that ends in a lone CR doesn't hide the shot after it" with scenarios {
+  result = answer("", listing_of(grids_of("50 51")) + "# Next.\rshot b 1-100\r")
+  expect (result.exit_code, result.stdout) == (2, "")
+}
+
+test "distrust that ends before it begins is refused" with scenarios {
+  lines = """
+    shot dock 1-2
+    approve dock 1-2 2027-01-08T09:00:00Z
+    distrust elm 2027-01-08T02:00:00Z 2027-01-08T01:00:00Z
+
+    """
+  expect answer("", lines + frame_lines("dock", [1, 2], still))
+    == refusal("line 3: the period ends before it begins")
 }
