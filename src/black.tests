@@ -1,4 +1,8 @@
+import server/scenarios
+import ./kit/listings { listing_of }
+import ./kit/shots { grids_of }
 import ./kit/sketches { footage_of, numbers_of }
+import ./kit/tool { answer, redoing }
 
 fn black_frames(sketch: Str) -> List<Int> {
   footage = footage_of(sketch)
@@ -81,4 +85,12 @@ test "a flash doesn't make a black sky a fault" {
   expect black_tiles("80,0 80,200 80,0 80,0 80,0") == []
   expect black_tiles("0,0,80 0,0,80 0,90,80 ".repeat(3)) == []
   expect black_tiles("0 0 0 0 200 0 0 0 0 10 20 30 40 50 60") == []
+}
+
+test "a dropped tile is found in a walking figure, and in a dim set" with scenarios {
+  var holed = grids_of(shots.walk)
+  holed[14] = holed[14].replace("85,203,51,0,0,0,0/0,0,0,0,0,83", "85,0,51,0,0,0,0/0,0,0,0,0,83")
+  expect answer("", listing_of(holed)) == redoing("Redo 1 of 26 frames:\n  a  15  black\n")
+  expect answer("", listing_of(grids_of(shots.dim_set)))
+    == redoing("Redo 4 of 20 frames:\n  a  8-11  black\n")
 }

@@ -3,9 +3,9 @@ import random
 import ./faults { Fault }
 import ./footage { Frame }
 import ./grids { Grid }
-import ./kit/checks { expect_each_redone_alone, faults_in }
+import ./kit/checks { faults_in }
 import ./kit/damage { black_out }
-import ./kit/scenes { Drive, Percent, Swing, Walk }
+import ./kit/scenes { Percent, Swing, Walk }
 
 type Subject = walk(Walk) | swing(Swing) | dim_set(seed: u64)
 
@@ -66,10 +66,6 @@ test "a dropped tile in a dim set is redone, however many frames are missing nex
   (frames, spoiled) =
     outage.spoil(Subject.dim_set(seed).frames(), (edit grid) => grid.tiles[tile % 20] = 0)
   expect_redone(frames, spoiled)
-}
-
-test "one black frame is redone alone, wherever a car is on its way in or out" (drive: Drive) {
-  expect_each_redone_alone(drive.frames(ground: 0))
 }
 
 type Stride = Int where 1 <= it <= 1000

@@ -1,10 +1,14 @@
 // Draws steady pans over a set that's 40% black, with and without a fault.
 import random
+import server/scenarios
 import ./footage { Frame }
 import ./grids { Grid }
 import ./kit/checks { black_in, faults_in }
 import ./kit/damage { bright_tiles }
+import ./kit/listings { listing_of }
 import ./kit/scenes { Percent }
+import ./kit/shots { grids_of }
+import ./kit/tool { answer, passing, redoing }
 
 const width = 10
 const height = 6
@@ -109,4 +113,12 @@ test score {
   :south_east, :nothing => (0, 57)
   :south_east, :hole    => (6, 52)
   :south_east, :flash   => (19, 80)
+}
+
+test "a pan over a night city passes, but a hole in it is redone" with scenarios {
+  city = grids_of(shots.city)
+  var holed = copy city
+  holed[10] = city[10].replace("/160,180,180,200", "/160,180,0,200")
+  expect answer("", listing_of(city)) == passing(16)
+  expect answer("", listing_of(holed)) == redoing("Redo 1 of 16 frames:\n  a  11  black\n")
 }

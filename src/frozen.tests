@@ -1,10 +1,13 @@
+import server/scenarios
 import ./faults { Fault }
 import ./footage { Frame }
 import ./kit/checks { faults_in, is_one_frame_gap }
 import ./kit/damage { with_freeze }
+import ./kit/listings { listing_of }
 import ./kit/scenes { Drive, Lane, Moves, Percent, Stage, Walk, columns }
-import ./kit/shots
+import ./kit/shots { grids_of }
 import ./kit/sketches { footage_of, frames_of, numbers_of }
+import ./kit/tool { answer, redoing }
 
 // The frames that show a repeated picture of this kind, with its first.
 fn repeats(sketch: Str, kind: Repeat) -> List<Int> {
@@ -173,4 +176,12 @@ test "the still scene between an exit and an entrance is no fault" (
   var frames = leaving.frames(ground) + entering.frames(ground)[each(0, 3)..]
   for number, edit frame in frames { frame.number = number }
   expect faults_in(frames) == Map()
+}
+
+test "the frozen frames of a car's entrance are redone alone" with scenarios {
+  once = grids_of(shots.entrance)
+  var thrice = copy once
+  for index in 11..13 { thrice[index] = once[10] }
+  expect answer("", listing_of(once)) == redoing("Redo 1 of 24 frames:\n  a  11  frozen\n")
+  expect answer("", listing_of(thrice)) == redoing("Redo 3 of 24 frames:\n  a  11-13  frozen\n")
 }

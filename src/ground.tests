@@ -1,7 +1,11 @@
 // Moves lit things over black, and expects the ground that they uncover to pass.
+import server/scenarios
 import ./footage { Frame }
 import ./kit/checks { faults_in, is_one_frame_gap }
+import ./kit/listings { listing_of }
 import ./kit/scenes { Drive, Opening, Percent, Walk, columns }
+import ./kit/shots { grids_of }
+import ./kit/tool { answer, passing }
 
 // The same pictures, with nothing black in them.
 fn lifted(take frames: List<Frame>) -> List<Frame> {
@@ -44,4 +48,9 @@ test "a hole in a walker's chest is still redone as black" (walk: Walk, start: P
   if min(before.tiles[tile], after.tiles[tile]) < 50 { return }
   frames[number].grid.tiles[tile] = 0
   expect faults_in(frames).get(number) is some(:black_tile(_))
+}
+
+test "a walk over black passes, even from mid-stride" with scenarios {
+  expect answer("", listing_of(grids_of(shots.walk))) == passing(26)
+  expect answer("", listing_of(grids_of(shots.mid_stride))) == passing(20)
 }

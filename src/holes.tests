@@ -1,9 +1,12 @@
+import server/scenarios
 import ./faults { Fault }
 import ./footage { Frame, Thresholds }
 import ./grids { Grid }
 import ./kit/checks { faults_in }
 import ./kit/damage { bright_tiles }
+import ./kit/listings { full_shot, grid_text }
 import ./kit/sketches { frames_of, numbers_of }
+import ./kit/tool { answer, passing, redoing }
 
 fn holed(sketch: Str, thresholds: Thresholds = Thresholds {}) -> List<Int> {
   footage = Footage(frames_of(sketch), thresholds)
@@ -205,4 +208,75 @@ test "a tile of a moving object that stays black is redone, as if its frames wer
   others = faults_in(frames[..first] + frames[first + dropout..]).keys()
   expect faults_in(frames).keys().sorted()
     == (others + List.filled_by(dropout, at => first + at)).sorted()
+}
+
+// A shot named car, rendered by ash, elm and oak in turn. Each of `rows` gives a frame `height`
+// rows alike, between two rows of any ground. The holes are by frame, column and row, from 1.
+fn car_shot(rows: [List<Int>], height: Int, ground: Int?, holes: [(Int, Int, Int)] = []) -> Text {
+  width = rows[0].size
+  margin = if ground is some(value) { List.filled(width, value) } else { List<Int>() }
+  full_shot("car", rows.size, n => {
+    var tiles = margin + List.filled(height, rows[n - 1]).flat_map(row => row) + margin
+    for (frame, column, row) in holes {
+      if frame == n { tiles[(row - 1) * width + column - 1] = 0 }
+    }
+
+    (["ash", "elm", "oak"][(n - 1) % 3], grid_text(tiles, width))
+  })
+}
+
+// A row for each frame, in which `shape` moves right by this many half tiles a frame.
+fn sliding(shape: [Int], halves: Int, ground: Int, width: Int, frames: Int) -> List<List<Int>> {
+  List.filled_by(frames, frame => List.filled_by(width, column => {
+    start = 2 * column - halves * frame
+    [start, start + 1].sum(half => shape.get(half.floor_div(2)) else ground) / 2
+  }))
+}
+
+test "a black tile in a moving object is redone, and its neighbors aren't" with scenarios {
+  shape = [0, 200, 200, 200, 200]
+  thin = car_shot(sliding([200, 200, 200], 1, 0, width: 8, frames: 8), 1, 0, [(4, 4, 2)])
+  tall = car_shot(sliding(shape, 1, 0, width: 10, frames: 10), 3, 0, [(4, 6, 2)])
+  elms =
+    car_shot(sliding(shape, 1, 0, width: 12, frames: 12), 3, 0, [(2, 4, 2), (5, 6, 4), (8, 7, 2)])
+  on_gray = car_shot(sliding([30, 200, 200, 200], 2, 30, width: 12, frames: 8), 3, 30, [(4, 6, 3)])
+  explained = """
+    Redo 1 of 10 frames:
+      car  4  black
+
+    Faulty frames:
+      car  4  ash  2027-01-08T01:04:00Z  black at column 6, row 2
+
+    """
+  naming_elm = """
+    Redo 3 of 12 frames:
+      car  2  black
+      car  5  black
+      car  8  black
+
+    Suspect machines:
+      elm  3 of 4 faulty, against 0 of 8 by the others on 1 shared shot
+
+    """
+  expect answer("", thin) == redoing("Redo 1 of 8 frames:\n  car  4  black\n")
+  expect answer("--explain", tall) == redoing(explained)
+  expect answer("", elms) == redoing(naming_elm)
+  expect answer("--ranges", on_gray) == redoing("car 4\n")
+}
+
+test "a black tile at an object's leading edge doesn't get the frames before it redone"
+    with scenarios {
+  input = car_shot(sliding([0, 200, 200, 200, 200], 2, 0, width: 14, frames: 8), 3, 0, [(3, 7, 3)])
+  expect answer("--ranges", input) == redoing("car 3\n")
+}
+
+test "a whole object, a gap between two and a passing bar are no faults" with scenarios {
+  shape = [200, 200, 200]
+  clean = car_shot(sliding(shape, 1, 0, width: 8, frames: 8), 1, 0)
+  gap = car_shot(sliding([200, 200, 0, 200, 200], 2, 0, width: 14, frames: 8), 1, 0)
+  bar = car_shot(sliding([200, 0], 2, 200, width: 10, frames: 8), 3, none)
+  restarted = sliding(shape, 1, 0, width: 8, frames: 5) + sliding(shape, 1, 0, width: 8, frames: 4)
+  for input in [clean, gap, bar] { expect answer("", input) == passing(8) }
+
+  expect answer("", car_shot(restarted, 1, 0) + "cut car 6\n") == passing(9)
 }

@@ -1,5 +1,8 @@
 import random
+import server/scenarios
 import ./grids { Grid }
+import ./kit/listings { full_shot }
+import ./kit/tool { answer, redoing }
 import ./listing { Render }
 import ./spans { Span }
 
@@ -260,4 +263,23 @@ test "every small shot that two machines share matches the model" {
       }
     }
   }
+}
+
+test "names the machine that the faults follow" with scenarios {
+  input = full_shot("a", 9, n => {
+    (machine, tile) = if n % 3 == 2 { ("elm", 0) } else { ("ash", 70) }
+    (machine, "{50 + n},{tile}")
+  })
+
+  stdout = """
+    Redo 3 of 9 frames:
+      a  2  black
+      a  5  black
+      a  8  black
+
+    Suspect machines:
+      elm  3 of 3 faulty, against 0 of 6 by the others on 1 shared shot
+
+    """
+  expect answer("", input) == redoing(stdout)
 }

@@ -1,9 +1,12 @@
 // Draws a lit wall with black in it, which may be a fault, or a window or a sky that's meant.
 import random
+import server/scenarios
 import ./footage { Frame }
 import ./grids { Grid }
 import ./kit/checks { black_in, faults_in }
+import ./kit/listings { full_shot, listing_of }
 import ./kit/scenes { Percent }
+import ./kit/tool { answer, redoing }
 
 const width = 9
 const height = 6
@@ -134,4 +137,30 @@ test "something black may come in, and stop in front of a wall" (seed: u64, spee
   })
 
   expect black_in(frames) == []
+}
+
+test "a black patch in a lit wall is redone, though most frames have it" with scenarios {
+  input = full_shot("wall", 20, n => {
+    (machine, patch) = if n <= 4 { ("ash", "90,90") } else { ("elm", "0,0") }
+    (machine, "{100 + n % 2},90,90,90/90,{patch},90/90,90,90,{90 + n % 3}")
+  })
+
+  stdout = """
+    Redo 16 of 20 frames:
+      wall  5-20  black
+
+    Suspect machines:
+      elm  16 of 16 faulty, against 0 of 4 by the others on 1 shared shot
+
+    """
+  expect answer("", input) == redoing(stdout)
+}
+
+test "a black sky is trusted over four flashes in it" with scenarios {
+  grids = List.filled_by(20, index => {
+    flash = if index % 5 == 2 { 90 } else { 0 }
+    "0,0,0,0/0,{flash},0,0/0,0,0,0/{101 - index % 2},90,90,{90 + (index + 1) % 3}"
+  })
+
+  expect answer("--ranges", listing_of(grids)) == redoing("a 3,8,13,18\n")
 }

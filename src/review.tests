@@ -1,4 +1,7 @@
+import server/scenarios
 import ./grids { Grid }
+import ./kit/listings { chunk, frame_lines }
+import ./kit/tool { answer, redoing }
 
 // Few values, so that renders often share a frame or a time.
 type Small = Int where 0 <= it <= 2
@@ -71,4 +74,11 @@ test "the version of a render from before `since` never changes another frame's 
       expect verdict.render.number == entry.number or verdict == before[place]
     }
   }
+}
+
+test "after a rollback, a leftover of the newer version is redone alone" with scenarios {
+  input = "shot back 1-12 since 2027-01-08T01:01:00Z\n"
+    + frame_lines("back", chunk(1, 11), n => "{100 + n % 2},90/90,{90 + n % 3}", "elm")
+    + "frame back 12 ash 8 2027-01-08T00:05:00Z 100,90/90,90\n"
+  expect answer("", input) == redoing("Redo 1 of 12 frames:\n  back  12  stale\n")
 }

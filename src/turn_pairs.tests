@@ -1,10 +1,14 @@
 // Draws swings that turn between two frames, and freezes that mustn't pass for such a turn.
 import random
+import server/scenarios
 import ./footage { Frame }
 import ./grids { Grid }
 import ./kit/checks { faults_in }
 import ./kit/damage { with_freeze }
+import ./kit/listings { listing_of }
 import ./kit/scenes { Stage, Swing }
+import ./kit/shots { grids_of }
+import ./kit/tool { answer, passing, redoing }
 
 type Margin = Int where 1 <= it <= 10
 
@@ -57,4 +61,13 @@ test "a freeze in a fast pan doesn't pass for a turn" (seed: u64, is_on_twos: Bo
   for number in repeats { frames = with_freeze(frames, number, 1) }
   faults = faults_in(frames)
   for number in repeats { expect faults.get(number) == :frozen(number - 1) }
+}
+
+test "two equal frames pass at a swing's turn, but not if they're frozen or too bright"
+    with scenarios {
+  expect answer("", listing_of(grids_of(shots.swing))) == passing(12)
+  expect answer("", listing_of(grids_of(shots.frozen_swing)))
+    == redoing("Redo 1 of 12 frames:\n  a  7  frozen\n")
+  expect answer("", listing_of(grids_of(shots.bright_pair)))
+    == redoing("Redo 2 of 12 frames:\n  a  6-7  flicker\n")
 }

@@ -1,9 +1,13 @@
 // Draws swings that turn within five frames of a clip's end, with and without a fault there.
+import server/scenarios
 import ./footage { Frame }
 import ./grids { Grid }
 import ./kit/checks { faults_in }
 import ./kit/damage { brighten }
+import ./kit/listings { listing_of }
 import ./kit/scenes { Percent, Stage, Swing }
+import ./kit/shots { grids_of }
+import ./kit/tool { answer, passing, redoing }
 
 type Period = Int where 20 <= it <= 40  // A quicker swing would outrun the usual speed.
 type Count = Int where 12 <= it <= 24
@@ -126,4 +130,29 @@ test "a flash at the dark end of a steady fade is no turn" (
   })
 
   expect faults_in(frames).has(if is_up { 0 } else { 9 })
+}
+
+test "a swing passes if its shot begins or ends soon after the turn" with scenarios {
+  swing = grids_of(shots.swing)
+  expect answer("", listing_of(swing[2..])) == passing(10)
+  expect answer("", listing_of(swing[4..])) == passing(8)
+  expect answer("", listing_of(swing[..9])) == passing(9)
+}
+
+test "a swing that turns just after its shot begins passes, but a flash there doesn't"
+    with scenarios {
+  rows = """
+    30,30,30,30,175,200,200,55 30,30,30,30,135,200,200,95 30,30,30,30,116,200,200,114
+    30,30,30,30,121,200,200,109 30,30,30,30,148,200,200,82 30,30,30,30,196,200,200,34
+    30,30,30,92,200,200,138,30 30,30,30,172,200,200,58,30 30,30,88,200,200,142,30,30
+    30,30,177,200,200,53,30,30 30,91,200,200,139,30,30,30 30,166,200,200,64,30,30,30
+    55,200,200,175,30,30,30,30 95,200,200,135,30,30,30,30 114,200,200,116,30,30,30,30
+    109,200,200,121,30,30,30,30
+    """
+  ground = "30,30,30,30,30,30,30,30"
+  swing = rows.words().map(row => "{ground}/{row}/{row}/{ground}")
+  var flashed = copy swing
+  flashed[0] = swing[0].replace("30", "80").replace("175,200,200,55", "225,250,250,105")
+  expect answer("", listing_of(swing)) == passing(16)
+  expect answer("", listing_of(flashed)) == redoing("Redo 1 of 16 frames:\n  a  1  flicker\n")
 }
