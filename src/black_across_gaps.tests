@@ -47,3 +47,14 @@ test "but not if a fade leads to it" with scenarios {
   input = full_shot("dusk", 121, n => ("ash", plain(values[n / 10])), step: 10)
   expect answer("", input) == passing(13)
 }
+
+test "one tile at 17 is enough to get a black frame redone on a step, and one at 16 isn't"
+    with scenarios {
+  input = [16, 17]
+    .map(corner => full_shot("at{corner}", 61, step: 10, made: n => {
+      ("ash", if n == 31 { plain(0) } else { "{corner},{12 + n / 10 % 2}/12,12" })
+    }))
+    .join("")
+
+  expect answer("--ranges", input) == redoing("at17 31\n")
+}

@@ -1,4 +1,7 @@
+import server/scenarios
+import ./kit/listings { full_shot, plain }
 import ./kit/sketches { footage_of, numbers_of }
+import ./kit/tool { answer, redoing }
 
 fn flickering(sketch: Str) -> List<Int> {
   footage = footage_of(sketch)
@@ -56,4 +59,14 @@ test "a change that lasts is a jump" {
 
   beside = dark + "200 " + "90 ".repeat(60)
   expect (flickering(beside), jumps(beside)) == ([61], [(60, 62)])
+}
+
+test "flicker lasts at most 49 frames inside a clip, and 24 at its end" with scenarios {
+  input = [("mid49", 49, 40), ("mid50", 50, 40), ("end24", 24, 0), ("end25", 25, 0)]
+    .map(((name, length, after)) => full_shot(name, 40 + length + after, n => {
+      ("ash", plain(n % 2 + if 40 < n <= 40 + length { 150 } else { 100 }))
+    }))
+    .join("")
+
+  expect answer("--ranges", input) == redoing("mid49 41-89\nend24 41-64\n")
 }

@@ -3,7 +3,7 @@ import ./faults { Fault }
 import ./footage { Frame }
 import ./kit/checks { faults_in, is_one_frame_gap }
 import ./kit/damage { with_freeze }
-import ./kit/listings { listing_of }
+import ./kit/listings { listing_of, plain }
 import ./kit/scenes { Drive, Lane, Moves, Percent, Stage, Walk, columns }
 import ./kit/shots { grids_of }
 import ./kit/sketches { footage_of, frames_of, numbers_of }
@@ -184,4 +184,23 @@ test "the frozen frames of a car's entrance are redone alone" with scenarios {
   for index in 11..13 { thrice[index] = once[10] }
   expect answer("", listing_of(once)) == redoing("Redo 1 of 24 frames:\n  a  11  frozen\n")
   expect answer("", listing_of(thrice)) == redoing("Redo 3 of 24 frames:\n  a  11-13  frozen\n")
+}
+
+test "a clip of one picture is worth a look, or is redone if it's black, unless it's held"
+    with scenarios {
+  (card, void) = (List.filled(8, plain(90)), List.filled(5, plain(0)))
+  input = listing_of(card, "card")
+    + listing_of(card, "logo")
+    + "hold logo 1-8\n"
+    + listing_of(void, "void")
+    + listing_of(void, "slug")
+    + "hold slug 1-5\n"
+  expect answer("", input) == redoing("""
+    Redo 5 of 26 frames:
+      void  1-5  black
+
+    Worth a look:
+      card  one picture from frame 1 to 8: is it a hold?
+
+    """)
 }

@@ -1,7 +1,7 @@
 import random
 import server/scenarios
 import ./grids { Grid }
-import ./kit/listings { full_shot }
+import ./kit/listings { chunk, frame_lines, full_shot, plain }
 import ./kit/tool { answer, redoing }
 import ./listing { Render }
 import ./spans { Span }
@@ -282,4 +282,11 @@ test "names the machine that the faults follow" with scenarios {
 
     """
   expect answer("", input) == redoing(stdout)
+}
+
+test "stale frames make no suspect on a shot that their machine had to itself" with scenarios {
+  input = "shot smoke 1-6 version 2\n"
+    + frame_lines("smoke", chunk(1, 6), n => plain(100 + n % 2), "elm", version: 1)
+    + full_shot("dock", 12, n => (["ash", "elm", "oak"][n % 3], plain(100 + n % 2)))
+  expect answer("", input) == redoing("Redo 6 of 18 frames:\n  smoke  1-6  stale\n")
 }

@@ -1,8 +1,8 @@
 // Tries the command itself: its input, its options, its reports and its exit codes.
 import server/scenarios { run_command, start_command }
-import ./kit/listings { listing_of }
-import ./kit/tool { answer, passing, passing_with, redoing, with_tool }
+import ./kit/listings { full_shot, grid_text, listing_of, plain }
 import ./kit/shots { grids_of }
+import ./kit/tool { answer, passing, passing_with, redoing, with_tool }
 
 const night = """
   shot dock 1-8 version 2 since 2027-01-07T20:00:00Z
@@ -126,4 +126,35 @@ test "a reader that goes away ends the tool with 141" with scenarios {
     process.close_output()
     expect process.wait_for_exit(1m) == 141
   })
+}
+
+// Seven still frames, but for the middle tile of the fourth.
+fn gray_speck() -> Text {
+  full_shot("gray", 7, n => {
+    ("ash", "{100 + n % 2},100,100/100,{if n == 4 { 16 } else { 100 }},100/100,100,100")
+  })
+}
+
+test "a change has to be over the tolerance, and a tile is black right up to --black"
+    with scenarios {
+  input = [("faint", 59), ("edge", 57)]
+    .map(((name, peak)) => listing_of([50, 51, 50, peak, 50, 51, 50].map(it => plain(it)), name))
+    .join("")
+  expect answer("--tolerance 7 --black 16", input + gray_speck())
+    == redoing("Redo 2 of 21 frames:\n  faint  4  flicker\n  gray   4  black\n")
+}
+
+// README.md gives this as a limit.
+test "with the usual thresholds, one tile's flicker passes in so short and small a clip"
+    with scenarios {
+  expect answer("", gray_speck()) == passing(7)
+}
+
+test "a bird may cross two tiles in a frame, if --speed says so" with scenarios {
+  input = full_shot("bird", 10, n => {
+    row = List.filled_by(20, column => if -3 <= column - 2 * n <= 0 { 200 } else { 60 })
+    ("ash", grid_text(row + row, 20))
+  })
+
+  expect answer("--speed 2", input) == passing(10)
 }

@@ -220,3 +220,7 @@ test "distrust that ends before it begins is refused" with scenarios {
   expect answer("", lines + frame_lines("dock", [1, 2], still))
     == refusal("line 3: the period ends before it begins")
 }
+
+test "a listing that breaks off before its first shot is no good night" with scenarios {
+  expect answer("", "# The farm's script died here.\n") == refusal("the listing declares no shots")
+}

@@ -1,7 +1,7 @@
-import server/scenarios
+import server/scenarios { run_command }
 import ./grids { Grid }
 import ./kit/listings { chunk, frame_lines }
-import ./kit/tool { answer, redoing }
+import ./kit/tool { answer, redoing, with_tool }
 
 // Few values, so that renders often share a frame or a time.
 type Small = Int where 0 <= it <= 2
@@ -81,4 +81,26 @@ test "after a rollback, a leftover of the newer version is redone alone" with sc
     + frame_lines("back", chunk(1, 11), n => "{100 + n % 2},90/90,{90 + n % 3}", "elm")
     + "frame back 12 ash 8 2027-01-08T00:05:00Z 100,90/90,90\n"
   expect answer("", input) == redoing("Redo 1 of 12 frames:\n  back  12  stale\n")
+}
+
+test "the render that finished last counts, in any time zone, and a repeated line is no clash"
+    with scenarios {
+  lines = """
+    # Last night
+    shot dock 1-6 version v007  # the harbor
+    frame dock 1 ash 7 2027-01-08T01:00:00Z 100,100/100,100
+    frame dock 2 elm 7 2027-01-08T03:00:00+02:00 0,0/0,0
+    frame dock 2 ash 7 2027-01-08T01:30:00Z 101,101/101,101
+    frame dock 3 ash 7 2027-01-08T01:00:00Z 100,100/100,100
+    frame dock 3 ash 7 2027-01-08T01:00:00Z 100,100/100,100
+    frame dock 4 ash 7 2027-01-08T01:00:00Z 101,101/101,101
+    frame dock 4 elm 7 2027-01-08T02:00:00+01:00 101,101/101,101
+    frame dock 5 ash 8 2027-01-08T01:00:00Z 102,102/102,102
+    frame dock 6 ash v7 2027-01-08T01:00:00Z 101,101/101,101
+
+    """
+  with_tool(files: [("night.txt", lines.replace("\n", "\r\n"))], () => {
+    expect run_command("night.txt")
+      == redoing("Redo 2 of 6 frames:\n  dock  4-5  1 clashing, 1 stale\n")
+  })
 }
