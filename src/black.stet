@@ -1,11 +1,12 @@
 // Finds black frames and black tiles. A machine often renders many frames in a row, so this looks
 // at each whole run of black, however long, and asks how the picture got into it and out of it.
+import ./black_across_gaps
 import ./camera { Camera }
 import ./darkness
-import ./black_across_gaps
-import ./footage { Footage, Spot }
+import ./footage { Footage }
 import ./meters { Area, Meter }
 import ./patches
+import ./pictures { Spot }
 
 const limb_width = 3  // A gap that opens between two limbs is within this many tiles of the ground.
 

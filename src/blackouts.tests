@@ -1,11 +1,11 @@
 // Blacks out whole frames of things that move over black, and of a dim set.
 import random
 import ./faults { Fault }
-import ./footage { Frame }
 import ./grids { Grid }
 import ./kit/checks { faults_in }
 import ./kit/damage { black_out }
 import ./kit/scenes { Percent, Swing, Walk }
+import ./pictures { Frame }
 
 type Subject = walk(Walk) | swing(Swing) | dim_set(seed: u64)
 

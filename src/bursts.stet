@@ -2,9 +2,10 @@
 //
 // The changes inside one would pass for motion, and excuse each other. So a burst is found by the
 // calm footage on both sides of it, and can then be judged as a whole, as an even flash would be.
-import ./footage { Picture, Thresholds }
 import ./leaps { Reel, Stretch, speed_up }
+import ./pictures { Picture }
 import ./pulses
+import ./thresholds { Thresholds }
 
 const shortest_course = 4   // Fewer frames than this may be alike by chance.
 const shortest_look = 8     // Uneven flicker is seldom calm for this many.

@@ -2,13 +2,14 @@ import math { pi }
 import random
 import server/scenarios
 import ./clips { Findings }
-import ./footage { Frame, Thresholds }
 import ./grids { Grid }
 import ./kit/checks { findings_in }
 import ./kit/listings { full_shot, grid_text, maker, plain }
 import ./kit/shots
 import ./kit/sketches { footage_of }
 import ./kit/tool { answer, redoing }
+import ./pictures { Frame }
+import ./thresholds { Thresholds }
 
 const calm = "100 101 100 101 100 101 100 101"
 

@@ -1,8 +1,9 @@
 // Judges black tiles and flashes by what a pan shows of the same part of the set in other frames.
 import ./darkness { lit }
-import ./footage { Footage, Spot }
+import ./footage { Footage }
 import ./matches { Match, disputes }
 import ./pans { Pan, horizon }
+import ./pictures { Spot }
 
 const stretch = 8  // One measurement of the pan serves this many pictures.
 const overlap = 2  // It also takes in this many more on each side.

@@ -1,7 +1,6 @@
 // Draws steady pans over a set that's 40% black, with and without a fault.
 import random
 import server/scenarios
-import ./footage { Frame }
 import ./grids { Grid }
 import ./kit/checks { black_in, faults_in }
 import ./kit/damage { bright_tiles }
@@ -9,6 +8,7 @@ import ./kit/listings { listing_of }
 import ./kit/scenes { Percent }
 import ./kit/shots { grids_of }
 import ./kit/tool { answer, passing, redoing }
+import ./pictures { Frame }
 
 const width = 10
 const height = 6

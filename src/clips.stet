@@ -1,16 +1,18 @@
 // Compares the frames within each of a shot's clips.
 import ./black
+import ./black_in_ramps
 import ./camera { Camera }
 import ./faults { Doubt, Fault }
 import ./flicker
-import ./footage { Footage, Frame, Picture, Spot, Thresholds }
+import ./footage { Footage }
 import ./frozen
 import ./holes
 import ./odd
 import ./patches
-import ./black_in_ramps
+import ./pictures { Frame, Picture, Spot }
 import ./spans { FrameNumber, Span }
 import ./splitting { are_in_order, has_no_cut, is_same_clip }
+import ./thresholds { Thresholds }
 
 // The faults are by frame number.
 pub data Findings { faults: Map<Int, Fault> = Map(), doubts: List<Doubt> = [] }

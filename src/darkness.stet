@@ -2,8 +2,9 @@
 //
 // Throughout, `way` is 1 to look at later pictures, or -1 to look at earlier ones. The comments are
 // worded for later ones, and the same holds with the footage run backward.
-import ./footage { Footage, Spot }
+import ./footage { Footage }
 import ./grids { headings }
+import ./pictures { Spot }
 
 pub const lit = 50  // A tile is lit from this brightness up.
 

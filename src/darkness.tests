@@ -1,5 +1,5 @@
-import ./footage { Thresholds }
 import ./kit/sketches { footage_of, frames_of }
+import ./thresholds { Thresholds }
 
 fn travels(sketch: Str, index: Int, tile: Int) -> Bool {
   travels_through(footage_of(sketch), Spot { index, tile })

@@ -1,9 +1,9 @@
 // Draws a set that fades to black, or up from it.
 import random
-import ./footage { Frame }
 import ./grids { Grid }
 import ./kit/checks { expect_each_redone_alone, faults_in }
 import ./kit/scenes { Percent }
+import ./pictures { Frame }
 
 // A renderer that fades the scene's light evenly gives the `gamma` curve.
 type Curve = even | eased | squared | gamma

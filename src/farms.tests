@@ -1,10 +1,10 @@
 // Deals moving scenes out to a farm, and counts the clips that are misjudged for it.
 import random
-import ./footage { Frame }
 import ./grids { Grid }
 import ./kit/checks { faults_in, findings_in, findings_without_machines }
 import ./kit/damage { black_out, brighten, with_freeze }
 import ./kit/scenes { Stage, Swing }
+import ./pictures { Frame }
 
 const clip_count = 100
 

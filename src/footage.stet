@@ -4,10 +4,10 @@
 // the next tile. A fault doesn't, since it appears and then is undone. So a change is taken for
 // motion if a similar one runs through three steps in a row, close by in space and time.
 import ./bursts { Burst }
-import ./grids { Grid }
-import ./spans { FrameNumber }
-import ./turns_near_ends
+import ./pictures { Frame, Picture }
+import ./thresholds { Thresholds }
 import ./turn_pairs
+import ./turns_near_ends
 
 const steady_steps = 3   // One wrong frame disturbs two steps, so it can't pass for motion.
 const nearby_frames = 3  // Motion also excuses changes this long before and after it's seen.
@@ -15,34 +15,6 @@ const speed_up = 2       // A change may be this many times as fast as the motio
 
 const short_step = 3       // Over up to this many frames, it's quick to follow motion tile by tile.
 const longest_retrace = 6  // The two sides of a turn are matched for this many steps.
-
-pub type Speed = Int where 1 <= it <= 255
-
-pub data Thresholds {
-  tolerance: u8 = 12,  // A change up to this size is never sudden.
-  black: u8 = 4,       // A tile is black up to this brightness.
-  speed: Speed = 1,    // Things cross at most this many tiles in a frame.
-}
-
-// Footage doesn't keep the machine, so a frame that's taken back out of it has none.
-pub data Frame { number: FrameNumber, grid: Grid, machine: Text = "" }
-
-// Neighboring frames that are identical. `place` is how many of the footage's frames come earlier.
-pub data Picture {
-  grid: Grid,
-  numbers: List<FrameNumber>,
-  place: Int,
-  hidden: Int = 0,  // Things move on unseen during this many of its repeats.
-} where numbers.size > 0
-
-pub fn Picture.first(self) -> Int { @numbers[0] }
-
-pub fn Picture.last(self) -> Int { @numbers[@numbers.size - 1] }
-
-pub fn Picture.frames(self) -> List<Frame> { @numbers.map(number => Frame { number, grid: @grid }) }
-
-// One tile of the picture with this index.
-pub data Spot { index: Int, tile: Int }
 
 // From one picture to another, by their indexes.
 data Step {

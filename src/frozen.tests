@@ -1,6 +1,5 @@
 import server/scenarios
 import ./faults { Fault }
-import ./footage { Frame }
 import ./kit/checks { faults_in, is_one_frame_gap }
 import ./kit/damage { with_freeze }
 import ./kit/listings { listing_of, plain }
@@ -8,6 +7,7 @@ import ./kit/scenes { Drive, Lane, Moves, Percent, Stage, Walk, columns }
 import ./kit/shots { grids_of }
 import ./kit/sketches { footage_of, frames_of, numbers_of }
 import ./kit/tool { answer, redoing }
+import ./pictures { Frame }
 
 // The frames that show a repeated picture of this kind, with its first.
 fn repeats(sketch: Str, kind: Repeat) -> List<Int> {

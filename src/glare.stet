@@ -2,7 +2,8 @@
 // doesn't, so this shows such a change where motion or a gap would excuse it in each tile.
 //
 // A step is named by the index of the frame that it leads into.
-import ./footage { Frame, Thresholds }
+import ./pictures { Frame }
+import ./thresholds { Thresholds }
 
 const longest_gap = 7   // The light may really change while more frames than this go by.
 const speed_up = 4      // A fade's last step can be about three times the one before.

@@ -1,11 +1,11 @@
 // Moves lit things over black, and expects the ground that they uncover to pass.
 import server/scenarios
-import ./footage { Frame }
 import ./kit/checks { faults_in, is_one_frame_gap }
 import ./kit/listings { listing_of }
 import ./kit/scenes { Drive, Opening, Percent, Walk, columns }
 import ./kit/shots { grids_of }
 import ./kit/tool { answer, passing }
+import ./pictures { Frame }
 
 // The same pictures, with nothing black in them.
 fn lifted(take frames: List<Frame>) -> List<Frame> {

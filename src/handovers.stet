@@ -1,9 +1,11 @@
 // A handover is a step between neighboring frames that different machines made. A machine with a
 // wrong setup gives itself away there: the picture changes at all of its own, and at no others.
 import ./flicker
-import ./footage { Footage, Frame, Thresholds }
+import ./footage { Footage }
 import ./glare
+import ./pictures { Frame }
 import ./returns
+import ./thresholds { Thresholds }
 
 pub const fewest_machines = 3  // Of two that disagree, either could be right.
 pub const longest_flash = 3    // A look that lasts for more frames is no flash.

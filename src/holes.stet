@@ -4,7 +4,8 @@
 // it has lost a tile.
 import ./camera { Camera }
 import ./darkness { lit }
-import ./footage { Footage, Spot }
+import ./footage { Footage }
+import ./pictures { Spot }
 
 const nearby = [-3, -2, -1, 1, 2, 3]  // A picture's total light is compared with these others'.
 

@@ -1,12 +1,13 @@
 import server/scenarios
 import ./faults { Fault }
-import ./footage { Frame, Thresholds }
 import ./grids { Grid }
 import ./kit/checks { faults_in }
 import ./kit/damage { bright_tiles }
 import ./kit/listings { full_shot, grid_text }
 import ./kit/sketches { frames_of, numbers_of }
 import ./kit/tool { answer, passing, redoing }
+import ./pictures { Frame }
+import ./thresholds { Thresholds }
 
 fn holed(sketch: Str, thresholds: Thresholds = Thresholds {}) -> List<Int> {
   footage = Footage(frames_of(sketch), thresholds)

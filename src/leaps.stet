@@ -2,7 +2,8 @@
 //
 // Pictures are named by their indexes, and changes are averaged over the tiles. Those that stay
 // black, as a letterbox does, are left out.
-import ./footage { Picture, Thresholds }
+import ./pictures { Picture }
+import ./thresholds { Thresholds }
 
 pub const speed_up = 2.0  // A leap is more than this many times as fast as the motion before it.
 pub const fade_end = 3.0  // A fade's last step can be about this many times the one before.

@@ -1,5 +1,5 @@
-import ./footage { Thresholds }
 import ./kit/sketches { footage_of }
+import ./thresholds { Thresholds }
 
 // How many frames each stretch has.
 fn lengths(sketch: Str) -> List<Int> {

@@ -4,12 +4,13 @@
 import cli
 import io
 import system
-import ./footage { Speed, Thresholds }
+import ./clips
+import ./footage
 import ./listing { Listing }
 import ./machines
 import ./report
 import ./review { Review }
-import ./clips
+import ./thresholds { Speed, Thresholds }
 
 const usual = Thresholds {}
 

@@ -3,9 +3,10 @@
 // A narrow gap fills a tile in some frames, and straddles two in others, so tiles that match
 // needn't be equal. But however light is spread within a tile, no part of it has more than the
 // whole.
-import ./footage { Footage, Spot }
+import ./footage { Footage }
 import ./grids { Grid }
 import ./pans { Pan, horizon, parts }
+import ./pictures { Spot }
 
 // A pan isn't measured exactly, which may put a tile off by this much in each frame.
 const slip = 2

@@ -6,10 +6,12 @@
 // others' are checked apart, and the handovers are compared without the faults that this finds.
 import ./clips { Findings }
 import ./faults { Doubt, Fault }
-import ./footage { Footage, Frame, Thresholds }
+import ./footage { Footage }
 import ./glare
 import ./handovers { fewest_machines, longest_flash }
+import ./pictures { Frame }
 import ./spans { Span }
+import ./thresholds { Thresholds }
 
 const longest_lapse = 24  // A fault that comes and goes within a good chunk is brief up to this.
 const most_tried = 4  // A cloud farm may have a machine for each frame, and a try takes a while.

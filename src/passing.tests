@@ -1,13 +1,13 @@
 // Drives a car past walls with strong contrast, with and without a flash.
 import random
 import server/scenarios
-import ./footage { Frame }
 import ./grids { Grid }
 import ./kit/checks { faults_in }
 import ./kit/damage { brighten }
 import ./kit/listings { full_shot, grid_text }
 import ./kit/scenes { Percent }
 import ./kit/tool { answer, passing, redoing }
+import ./pictures { Frame }
 
 const length = 10  // The road is this many tiles long, and takes the middle one of three lanes.
 const parts = 8    // Distances are in these parts of a tile.

@@ -1,7 +1,8 @@
 // A patch is a picture's black tiles that touch, by sides or corners. One that reaches the
 // picture's edge may be sky.
 import ./darkness { lit }
-import ./footage { Footage, Spot }
+import ./footage { Footage }
+import ./pictures { Spot }
 
 const fewest_lit = 4  // Fewer lit frames than this may be flashes in black that's meant.
 

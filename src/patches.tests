@@ -1,12 +1,12 @@
 // Draws a lit wall with black in it, which may be a fault, or a window or a sky that's meant.
 import random
 import server/scenarios
-import ./footage { Frame }
 import ./grids { Grid }
 import ./kit/checks { black_in, faults_in }
 import ./kit/listings { full_shot, listing_of }
 import ./kit/scenes { Percent }
 import ./kit/tool { answer, redoing }
+import ./pictures { Frame }
 
 const width = 9
 const height = 6

@@ -1,6 +1,6 @@
-import ./footage { Thresholds }
-import ./leaps { Reel }
 import ./kit/sketches { footage_of }
+import ./leaps { Reel }
+import ./thresholds { Thresholds }
 
 fn goes_smoothly(sketch: Str) -> Bool {
   footage = footage_of(sketch)

@@ -3,9 +3,11 @@
 // A step is named by the index of the frame that it leads into. The comments are worded for a
 // change that comes before the handover, which is when `way` is -1. The same holds for a later one,
 // with the clip run backward.
-import ./footage { Footage, Frame, Thresholds }
+import ./footage { Footage }
 import ./glare
 import ./handovers { is_handover }
+import ./pictures { Frame }
+import ./thresholds { Thresholds }
 
 const most_changes = 50  // This many sudden changes are followed back from a handover.
 

@@ -1,10 +1,11 @@
 // Decides which of a shot's frames are good, and which have to be made again.
 import ./clips { Findings }
 import ./faults { Doubt, Fault }
-import ./footage { Frame, Thresholds }
 import ./listing { Distrust, Render, Shot }
 import ./marks { has_approval, is_approved, is_distrusted, is_marked, is_rejected_at }
+import ./pictures { Frame }
 import ./spans { FrameNumber, Span, Step, are_apart, times_covered }
+import ./thresholds { Thresholds }
 
 pub data Verdict { render: Render, fault: Fault? }
 

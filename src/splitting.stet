@@ -1,5 +1,5 @@
 // Splits a shot at its cuts. A cut's number is that of the first frame after it.
-import ./footage { Frame }
+import ./pictures { Frame }
 import ./spans { FrameNumber }
 
 pub spec fn has_no_cut(frames: [Frame], cuts: [FrameNumber]) -> Bool {

@@ -1,10 +1,10 @@
 // Damages drawn walks, drives and swings, and counts the frames that are misjudged. That bounds
 // what the allowances for ground, freezes and turns let through, and what they fail to spare.
 import random
-import ./footage { Frame }
 import ./kit/checks { faults_in }
 import ./kit/damage { bright_tiles, brighten, with_freeze }
 import ./kit/scenes { Drive, Stage, Swing, Walk }
+import ./pictures { Frame }
 
 const clip_count = 100
 

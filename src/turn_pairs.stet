@@ -3,7 +3,7 @@
 //
 // Pictures are compared by all their tiles together, since the largest change in any one halves
 // whenever an edge crosses from tile to tile.
-import ./footage { Picture }
+import ./pictures { Picture }
 
 // Whether a picture is shown exactly twice, the footage slows into it, and the pictures `before`
 // and `after` are more like each other than either is like it.

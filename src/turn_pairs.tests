@@ -1,7 +1,6 @@
 // Draws swings that turn between two frames, and freezes that mustn't pass for such a turn.
 import random
 import server/scenarios
-import ./footage { Frame }
 import ./grids { Grid }
 import ./kit/checks { faults_in }
 import ./kit/damage { with_freeze }
@@ -9,6 +8,7 @@ import ./kit/listings { listing_of }
 import ./kit/scenes { Stage, Swing }
 import ./kit/shots { grids_of }
 import ./kit/tool { answer, passing, redoing }
+import ./pictures { Frame }
 
 type Margin = Int where 1 <= it <= 10
 

@@ -1,6 +1,5 @@
 // Draws swings that turn within five frames of a clip's end, with and without a fault there.
 import server/scenarios
-import ./footage { Frame }
 import ./grids { Grid }
 import ./kit/checks { faults_in }
 import ./kit/damage { brighten }
@@ -8,6 +7,7 @@ import ./kit/listings { listing_of }
 import ./kit/scenes { Percent, Stage, Swing }
 import ./kit/shots { grids_of }
 import ./kit/tool { answer, passing, redoing }
+import ./pictures { Frame }
 
 type Period = Int where 20 <= it <= 40  // A quicker swing would outrun the usual speed.
 type Count = Int where 12 <= it <= 24

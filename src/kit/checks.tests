@@ -1,7 +1,8 @@
 // Runs the picture checks on a shot that has no cuts or holds, with the usual thresholds.
 import ../clips { Findings }
 import ../faults { Fault }
-import ../footage { Frame, Thresholds }
+import ../pictures { Frame }
+import ../thresholds { Thresholds }
 import ./damage { black_out }
 
 pub fn findings_in(frames: [Frame]) -> Findings {

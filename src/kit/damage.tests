@@ -1,6 +1,6 @@
 // Plants faults in drawn frames.
-import ../footage { Frame }
 import ../grids { Grid }
+import ../pictures { Frame }
 
 pub fn black_out(edit grid: Grid) { grid.tiles = grid.tiles.map(_ => u8(0)) }
 

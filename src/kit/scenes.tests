@@ -1,7 +1,7 @@
 // Draws lit things that move over a plain ground.
 import math { tau }
-import ../footage { Frame }
 import ../grids { Grid }
+import ../pictures { Frame }
 
 pub const columns = 12
 const slices = 2  // Each row of tiles is drawn as this many slices.

@@ -1,7 +1,9 @@
 // Writes footage for tests as a line of grids, such as "10,20 _ 10,24". The frames are numbered
 // from 1, and `_` is one that's missing.
-import ../footage { Footage, Frame, Thresholds }
+import ../footage { Footage }
 import ../grids
+import ../pictures { Frame }
+import ../thresholds { Thresholds }
 
 pub fn frames_of(sketch: Str) -> List<Frame> {
   var frames = List<Frame>()

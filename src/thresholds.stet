@@ -1,0 +1,9 @@
+// The numbers that several of the picture checks go by.
+
+pub type Speed = Int where 1 <= it <= 255
+
+pub data Thresholds {
+  tolerance: u8 = 12,  // A change up to this size is never sudden.
+  black: u8 = 4,       // A tile is black up to this brightness.
+  speed: Speed = 1,    // Things cross at most this many tiles in a frame.
+}
