@@ -6,7 +6,7 @@ import ./darkness
 import ./footage { Footage }
 import ./meters { Area, Meter }
 import ./patches
-import ./pictures { Spot }
+import ./pictures { Spot, missing_between }
 
 const limb_width = 3  // A gap that opens between two limbs is within this many tiles of the ground.
 
@@ -21,9 +21,9 @@ data Run { start: Int, end: Int, is_black: Bool }
 // One side of a black run: its outermost picture, and the lit one next to that.
 data Side { black: Int, lit: Int }
 
-// How many frames are missing between the two.
-fn Side.missing(self, footage: Footage) -> Int {
-  footage.pictures[max(@black, @lit)].first() - footage.pictures[min(@black, @lit)].last() - 1
+// Whether no frame is missing between the two.
+fn Side.is_seen(self, footage: Footage) -> Bool {
+  missing_between(footage.pictures, @black, @lit) == 0
 }
 
 fn runs_of(count: Int, is_black: fn(Int) -> Bool) -> List<Run> {
@@ -57,8 +57,8 @@ fn judge(footage: Footage, run: Run) -> Blackout {
 
   sides = run.sides(footage.pictures.size)
   abrupt = sides.filter(side => picture_drops_out(footage, side))
-  if abrupt.size == sides.size or abrupt.any(side => side.missing(footage) == 0) { return :faulty }
-  if sides.any(side => side.missing(footage) == 0) { :meant } else { :unclear }
+  if abrupt.size == sides.size or abrupt.any(side => side.is_seen(footage)) { return :faulty }
+  if sides.any(side => side.is_seen(footage)) { :meant } else { :unclear }
 }
 
 // The indexes of the pictures that are black all over, in runs of this kind.
@@ -226,7 +226,7 @@ fn loses_light(footage: Footage, streak: Streak) -> Bool {
 // A side that's across a long gap doesn't show how the black began or ended, so the other decides.
 fn telling_sides(footage: Footage, run: Run) -> List<Side> {
   sides = run.sides(footage.pictures.size)
-  seen = sides.filter(side => side.missing(footage) < long_gap)
+  seen = sides.filter(side => missing_between(footage.pictures, side.black, side.lit) < long_gap)
   if seen.is_empty() { sides } else { seen }
 }
 

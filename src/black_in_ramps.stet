@@ -38,8 +38,8 @@ fn is_lone_black(footage: Footage, index: Int) -> Bool {
 
 fn runs_across(footage: Footage, index: Int, way: Int) -> Bool {
   (dim, bright) = (index - way, index + way)
-  gain = light(footage, bright) - light(footage, dim)
-  fits = if 8 * gain < light(footage, bright) {
+  gain = net_light(footage, bright) - net_light(footage, dim)
+  fits = if 8 * gain < net_light(footage, bright) {
     is_all_in(footage, index, way)
   } else {
     was_rising(footage, index, way)
@@ -54,19 +54,19 @@ fn runs_across(footage: Footage, index: Int, way: Int) -> Bool {
 
 // If the light was falling before, the black picture is the bottom of a dip, or follows an exit.
 fn was_rising(footage: Footage, index: Int, way: Int) -> Bool {
-  (low, high) = (light(footage, index - way), light(footage, index + way))
+  (low, high) = (net_light(footage, index - way), net_light(footage, index + way))
   not footage.has(index - 2 * way)
-    or 4 * (low - light(footage, index - 2 * way)) >= min(high - low, low)
+    or 4 * (low - net_light(footage, index - 2 * way)) >= min(high - low, low)
 }
 
 // Whether something small is already wholly in view over black, so that the light stays level.
 fn is_all_in(footage: Footage, index: Int, way: Int) -> Bool {
   next = onward(footage, index + way, way) else return false
-  level = light(footage, index + way)
+  level = net_light(footage, index + way)
   tiles = footage.pictures[next].grid.tiles
   2 * tiles.count(value => value <= footage.thresholds.black) > tiles.size
-    and [index - way, next].all(other => 8 * (light(footage, other) - level).abs() < level)
-    and not (footage.has(index - 2 * way) and 8 * light(footage, index - 2 * way) > 9 * level)
+    and [index - way, next].all(other => 8 * (net_light(footage, other) - level).abs() < level)
+    and not (footage.has(index - 2 * way) and 8 * net_light(footage, index - 2 * way) > 9 * level)
 }
 
 // Whether the light in one picture is still there in the other, or close by.
@@ -98,10 +98,10 @@ fn brightest(footage: Footage, index: Int) -> Int {
 fn began_earlier(footage: Footage, index: Int, way: Int) -> Bool {
   (dim, bright) = (index - way, index + way)
   next = onward(footage, bright, way) else return true
-  gain = light(footage, bright) - light(footage, dim)
+  gain = net_light(footage, bright) - net_light(footage, dim)
 
   // A flash falls back again.
-  if 8 * (light(footage, bright) - light(footage, next)) > gain { return false }
+  if 8 * (net_light(footage, bright) - net_light(footage, next)) > gain { return false }
 
   // A ramp that gathers pace was slower still before.
   first = pace(footage, bright, next)
@@ -122,12 +122,13 @@ fn onward(footage: Footage, index: Int, way: Int) -> Int? {
 
 // How much light is gained in each frame.
 fn pace(footage: Footage, from: Int, to: Int) -> Int {
-  (light(footage, to) - light(footage, from))
+  (net_light(footage, to) - net_light(footage, from))
     / (footage.pictures[to].first() - footage.pictures[from].first()).abs()
 }
 
-// What's black is left out, since its noise could outweigh the first of an entrance.
-fn light(footage: Footage, index: Int) -> Int {
+// Unlike the total light, this leaves out what's black, since its noise could outweigh the first of
+// an entrance.
+fn net_light(footage: Footage, index: Int) -> Int {
   footage.pictures[index].grid.tiles.sum(
     value => max(Int(value) - Int(footage.thresholds.black), 0)
   )

@@ -3,7 +3,7 @@
 // The changes inside one would pass for motion, and excuse each other. So a burst is found by the
 // calm footage on both sides of it, and can then be judged as a whole, as an even flash would be.
 import ./leaps { Reel, Stretch, speed_up }
-import ./pictures { Picture }
+import ./pictures { Picture, duration }
 import ./pulses
 import ./thresholds { Thresholds }
 
@@ -108,7 +108,7 @@ fn fit_of(reel: Reel, before: Stretch, after: Stretch) -> Fit? {
   (from, to) = (before.last, after.first)
   is_shown_before = before.frames >= min(after.frames, shortest_look)
   (course, end) = if is_shown_before { (before, from) } else { (after, to) }
-  (frames, tolerance) = (reel.duration(from, to), reel.tolerance())
+  (frames, tolerance) = (F64(duration(reel.pictures, from, to)), reel.tolerance())
   moved = reel.pace_at(course, end) * frames
   if reel.distance(from, to) > tolerance + speed_up * moved { return none }
 
@@ -151,14 +151,14 @@ fn bursts_under(reel: Reel, stretches: [Stretch]) -> List<Burst> {
 // Whether a stretch is on the course that runs between two pictures, at about this pace.
 fn is_on_course(reel: Reel, from: Int, stretch: Stretch, to: Int, pace: F64) -> Bool {
   index = stretch.first
-  (frames, distance) = (reel.duration(from, index), reel.distance(from, index))
+  (frames, distance) = (F64(duration(reel.pictures, from, index)), reel.distance(from, index))
 
   // A lone picture may be garbled, and have the right light by chance.
   is_intact = stretch.last > index
     or is_same(reel, from, index)
     or 2.0 * distance < reel.distance(index - 1, index)
     or (reel.shifts_light(index - 1, index) and reel.shifts_light(index, index + 1))
-  expected = reel.gain(from, to) * frames / reel.duration(from, to)
+  expected = reel.gain(from, to) * frames / F64(duration(reel.pictures, from, to))
   is_intact
     and (reel.gain(from, index) - expected).abs() <= reel.tolerance()
     and distance <= reel.tolerance() + speed_up * pace * frames

@@ -4,7 +4,7 @@
 // the next tile. A fault doesn't, since it appears and then is undone. So a change is taken for
 // motion if a similar one runs through three steps in a row, close by in space and time.
 import ./bursts { Burst }
-import ./pictures { Frame, Picture }
+import ./pictures { Frame, Picture, duration, picture_gap }
 import ./thresholds { Thresholds }
 import ./turn_pairs
 import ./turns_near_ends
@@ -47,7 +47,7 @@ pub data Trend { sign: Int, rate: Int }
 
 pub type Footage {
   pub readonly pictures: List<Picture>,
-  pub readonly totals: List<Int>,  // Each picture's tiles, added up.
+  pub readonly totals: List<Int>,  // Each picture's total light.
   pub readonly thresholds: Thresholds,
   pub readonly bursts: List<Burst>,
   steps: List<Step> = [],                     // Motion is measured on these. They pass over strays.
@@ -65,7 +65,7 @@ pub fn Footage.new(frames: [Frame], thresholds: Thresholds) -> Footage {
     }
   }
 
-  totals = pictures.map(picture => picture.grid.tiles.sum(value => Int(value)))
+  totals = pictures.map(picture => picture.grid.total_light())
   found = bursts.find(pictures, thresholds)
   var footage = Footage { pictures, totals, thresholds, bursts: found }
   var from = 0
@@ -236,22 +236,14 @@ pub fn Footage.is_dimmer_all_over(self, index: Int, other: Int, times: Int) -> B
   true
 }
 
-// The frames from the end of the earlier picture to the start of the later, which is 1 if none
-// is left out between them. Repeats that hide motion count as left out.
-pub fn Footage.gap(self, one: Int, other: Int) -> Int {
-  earlier = @pictures[min(one, other)]
-  @pictures[max(one, other)].first() - earlier.last() + earlier.hidden
-}
+pub fn Footage.gap(self, one: Int, other: Int) -> Int { picture_gap(@pictures, one, other) }
 
 pub fn Footage.hide(edit self, index: Int, frames: Int) { @pictures[index].hidden = frames }
 
-// How many tiles something could cross between two pictures.
-pub fn Footage.reach(self, one: Int, other: Int) -> Int { @thresholds.speed * @gap(one, other) }
+// The thresholds' reach and leeway, for the gap between two pictures.
+pub fn Footage.reach(self, one: Int, other: Int) -> Int { @thresholds.reach(@gap(one, other)) }
 
-// The change that needs no explanation. A drift that's too slow to be seen adds up over a gap.
-pub fn Footage.leeway(self, one: Int, other: Int) -> Int {
-  Int(@thresholds.tolerance) + @gap(one, other) - 1
-}
+pub fn Footage.leeway(self, one: Int, other: Int) -> Int { @thresholds.leeway(@gap(one, other)) }
 
 // Whether a tile changes between two pictures by more than steady motion explains.
 pub fn Footage.is_sudden(self, one: Int, other: Int, tile: Int) -> Bool {
@@ -357,16 +349,14 @@ fn Footage.carries_on(self, step: Int, tile: Int, trend: Trend, way: Int, count:
 
 // How many tiles something could cross from one step to the next.
 fn Footage.reach_between(self, step: Int, other: Int) -> Int {
-  @thresholds.speed * max(@duration(@steps[step]), @duration(@steps[other]))
+  (one, next) = (@steps[step], @steps[other])
+  @thresholds.reach(
+    max(duration(@pictures, one.from, one.to), duration(@pictures, next.from, next.to))
+  )
 }
 
 fn Footage.is_far(self, step: Int, other: Int) -> Bool {
   @reach_between(step, other) > short_step * @thresholds.speed
-}
-
-// This counts the earlier picture's repeats, since things move on unseen while a picture is frozen.
-fn Footage.duration(self, step: Step) -> Int {
-  @pictures[step.to].first() - @pictures[step.from].first()
 }
 
 fn Footage.follows(self, index: Int, tile: Int, trend: Trend) -> Bool {

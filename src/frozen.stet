@@ -1,6 +1,7 @@
 // Finds pictures that repeat while the scene should be moving. A picture that repeats in a still
 // scene, after its motion has eased to a stop, or as it turns back, is no fault.
 import ./footage { Footage, Trend }
+import ./pictures { duration }
 import ./turn_pairs
 
 const clear_change = 3   // Less than this could be rounding, or the end of an easing.
@@ -112,7 +113,7 @@ fn is_by_one_edge(footage: Footage, index: Int, frames: Int) -> Bool {
   lit = List
     .filled_by(grid.tiles.size, tile => tile)
     .filter(tile => not footage.is_black_at(index, tile))
-  reach = footage.thresholds.speed * frames
+  reach = footage.thresholds.reach(frames)
   [(-reach, 0), (reach, 0), (0, -reach), (0, reach)].any(
     offset => lit.all(tile => grid.moved(tile, offset) is none)
   )
@@ -158,8 +159,7 @@ fn goes_on(footage: Footage, index: Int) -> Bool {
     return false
   }
 
-  reach =
-    footage.thresholds.speed * min(footage.pictures[next].first() - picture.first(), shortest_rest)
+  reach = footage.thresholds.reach(min(duration(footage.pictures, index, next), shortest_rest))
   for tile in 0..picture.grid.tiles.size {
     before = footage.change(previous, index, tile)
     if before.abs() >= clear_change
@@ -188,8 +188,8 @@ fn keeps_its_light(footage: Footage, index: Int) -> Bool {
 fn catches_up(footage: Footage, index: Int) -> Bool {
   (some(previous), some(next)) = footage.neighbors(index) else return false
   picture = footage.pictures[index]
-  frames_before = picture.first() - footage.pictures[previous].first()
-  frames_after = footage.pictures[next].first() - picture.first()
+  frames_before = duration(footage.pictures, previous, index)
+  frames_after = duration(footage.pictures, index, next)
   for tile in 0..picture.grid.tiles.size {
     before = footage.change(previous, index, tile)
     expected = before.abs() / frames_before * frames_after

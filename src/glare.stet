@@ -2,7 +2,7 @@
 // doesn't, so this shows such a change where motion or a gap would excuse it in each tile.
 //
 // A step is named by the index of the frame that it leads into.
-import ./pictures { Frame }
+import ./pictures { Frame, frame_gap }
 import ./thresholds { Thresholds }
 
 const longest_gap = 7   // The light may really change while more frames than this go by.
@@ -13,8 +13,8 @@ const longest_pose = 3  // A fade may be animated on twos or threes.
 // fade, this returns the first such tile.
 pub fn shifted_tile(frames: [Frame], step: Int, thresholds: Thresholds) -> Int? {
   (before, after) = (frames[step - 1].grid, frames[step].grid)
-  (gained, gap) = (gain(frames, step), gap_at(frames, step))
-  leeway = Int(thresholds.tolerance) + gap - 1
+  (gained, gap) = (gain(frames, step), frame_gap(frames[step - 1].number, frames[step].number))
+  leeway = thresholds.leeway(gap)
   if gap > longest_gap or gained.abs() <= leeway { return none }
 
   var lit = 0, shifted = List<Int>()
@@ -27,7 +27,8 @@ pub fn shifted_tile(frames: [Frame], step: Int, thresholds: Thresholds) -> Int? 
   if 2 * shifted.size <= lit or gained.abs() <= leeway * lit { return none }
   for way in [-1, 1] {
     next = next_change(frames, step, way) else continue
-    if speed_up * gap * gain(frames, next) * gained.sign() >= gained.abs() * gap_at(frames, next) {
+    next_gap = frame_gap(frames[next - 1].number, frames[next].number)
+    if speed_up * gap * gain(frames, next) * gained.sign() >= gained.abs() * next_gap {
       return none
     }
   }
@@ -35,11 +36,9 @@ pub fn shifted_tile(frames: [Frame], step: Int, thresholds: Thresholds) -> Int? 
   shifted[0]
 }
 
-pub fn gain(frames: [Frame], step: Int) -> Int { light(frames[step]) - light(frames[step - 1]) }
-
-pub fn light(frame: Frame) -> Int { frame.grid.tiles.sum(value => Int(value)) }
-
-fn gap_at(frames: [Frame], step: Int) -> Int { frames[step].number - frames[step - 1].number }
+pub fn gain(frames: [Frame], step: Int) -> Int {
+  frames[step].grid.total_light() - frames[step - 1].grid.total_light()
+}
 
 fn next_change(frames: [Frame], step: Int, way: Int) -> Int? {
   for distance in 1..=longest_pose {

@@ -7,6 +7,9 @@ pub fn Grid.height(self) -> Int { @tiles.size / @width }
 
 pub fn Grid.shape(self) -> (Int, Int) { (@width, @height()) }
 
+// The brightness of all the tiles, added up.
+pub fn Grid.total_light(self) -> Int { @tiles.sum(value => Int(value)) }
+
 // Reads rows such as "10,20/30,40". They must all be as long as the first.
 pub fn parse(text: Str) -> Grid? {
   var tiles = List<u8>(), width = 0

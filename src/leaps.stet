@@ -2,7 +2,7 @@
 //
 // Pictures are named by their indexes, and changes are averaged over the tiles. Those that stay
 // black, as a letterbox does, are left out.
-import ./pictures { Picture }
+import ./pictures { Picture, duration, picture_gap }
 import ./thresholds { Thresholds }
 
 pub const speed_up = 2.0  // A leap is more than this many times as fast as the motion before it.
@@ -29,7 +29,7 @@ pub fn Reel.stretches(self) -> List<Stretch> {
     usual = calm.last_items(pace_steps).max() else panic("it isn't empty")
 
     // Most steps are plainly too small, which is quick to see.
-    is_large = 2.0 * pace * F64(@gap(from, from + 1)) > @tolerance()
+    is_large = 2.0 * pace * F64(picture_gap(@pictures, from, from + 1)) > @tolerance()
     if is_large and @is_leap(from, from + 1, usual) {
       stretches.push(@stretch(first, from))
       first = from + 1
@@ -67,17 +67,9 @@ pub fn Reel.distance(self, from: Int, to: Int) -> F64 {
 
 pub fn Reel.gain(self, from: Int, to: Int) -> F64 { @mean(from, to, (_, change) => change) }
 
-// This counts the earlier picture's repeats, since things move on unseen while a picture is frozen.
-pub fn Reel.duration(self, from: Int, to: Int) -> F64 {
-  F64(@pictures[to].first() - @pictures[from].first())
+fn Reel.pace(self, from: Int) -> F64 {
+  @distance(from, from + 1) / F64(picture_gap(@pictures, from, from + 1))
 }
-
-// This doesn't count them, and takes the pictures in either order.
-fn Reel.gap(self, one: Int, other: Int) -> Int {
-  @pictures[max(one, other)].first() - @pictures[min(one, other)].last()
-}
-
-fn Reel.pace(self, from: Int) -> F64 { @distance(from, from + 1) / F64(@gap(from, from + 1)) }
 
 // How fast things move near one of a stretch's ends.
 pub fn Reel.pace_at(self, stretch: Stretch, end: Int) -> F64 {
@@ -92,11 +84,12 @@ pub fn Reel.pace_at(self, stretch: Stretch, end: Int) -> F64 {
 // How much the light grows in each frame there.
 pub fn Reel.drift_at(self, stretch: Stretch, end: Int) -> F64 {
   (from, to) = (max(stretch.first, end - drift_steps), min(stretch.last, end + drift_steps))
-  if from == to { 0.0 } else { @gain(from, to) / @duration(from, to) }
+  if from == to { 0.0 } else { @gain(from, to) / F64(duration(@pictures, from, to)) }
 }
 
 pub fn Reel.is_leap(self, from: Int, to: Int, pace: F64) -> Bool {
-  @shifts_light(from, to) or @mostly_changes(from, to, speed_up * pace * F64(@gap(from, to)))
+  @shifts_light(from, to)
+    or @mostly_changes(from, to, speed_up * pace * F64(picture_gap(@pictures, from, to)))
 }
 
 // Motion brightens some tiles and darkens others, so however fast it is, it doesn't do this.
@@ -107,7 +100,7 @@ pub fn Reel.shifts_light(self, from: Int, to: Int) -> Bool {
 // Whether most tiles change by more than this, and by more than needs no explanation. Something
 // small over black isn't most of the picture.
 fn Reel.mostly_changes(self, from: Int, to: Int, least: F64) -> Bool {
-  limit = max(least, @tolerance() + F64(@gap(from, to) - 1))
+  limit = max(least, F64(@thresholds.leeway(picture_gap(@pictures, from, to))))
   changes = @pictures[from].grid.changes_to(@pictures[to].grid)
   4 * changes.count(change => F64(change.abs()) > limit) > changes.size
     and @mean(from, to, (_, change) => if F64(change.abs()) > limit { 1 } else { 0 }) > 0.5
@@ -121,7 +114,7 @@ pub fn Reel.leaps_off(self, stretch: Stretch, way: Int, is_undone: Bool) -> Bool
   (from, to) = (min(end, next), max(end, next))
   if @pictures.get(end - way) is some(outer)
       and @pictures[end].numbers.size <= min(outer.numbers.size, longest_pose) {
-    lead_up = @progress(end - way, end, like: (end, next)) * F64(@gap(from, to))
+    lead_up = @progress(end - way, end, like: (end, next)) * F64(picture_gap(@pictures, from, to))
     if @distance(from, to) <= @tolerance() + fade_end * lead_up { return false }
   }
 
@@ -132,7 +125,7 @@ pub fn Reel.leaps_off(self, stretch: Stretch, way: Int, is_undone: Bool) -> Bool
 // Whether a fifth of the tiles are brighter or darker than any that could have moved there.
 fn Reel.has_new_light(self, from: Int, to: Int) -> Bool {
   (grid, after) = (@pictures[from].grid, @pictures[to].grid)
-  reach = @thresholds.speed * @gap(from, to)
+  reach = @thresholds.reach(picture_gap(@pictures, from, to))
   share = [-1, 1].sum(sign => {
     highest = grid.highest_near(grid.tiles.map(value => sign * Int(value)), reach)
     @mean(from, to, (tile, _) => {
@@ -151,5 +144,5 @@ pub fn Reel.progress(self, from: Int, to: Int, like: (Int, Int)) -> F64 {
   light = if gain > 0.0 { 1 } else { -1 }
   changes = @pictures[from].grid.changes_to(@pictures[to].grid)
   @mean(like.0, like.1, (tile, way) => changes[tile] * if is_light { light } else { way.sign() })
-    / F64(@gap(from, to))
+    / F64(picture_gap(@pictures, from, to))
 }

@@ -21,3 +21,23 @@ pub fn Picture.frames(self) -> List<Frame> { @numbers.map(number => Frame { numb
 
 // One tile of the picture with this index.
 pub data Spot { index: Int, tile: Int }
+
+// The gap between two frames, by their numbers. It's 1 if no frame is left out between them.
+pub fn frame_gap(earlier: Int, later: Int) -> Int { later - earlier }
+
+// The gap from the end of one picture to the start of the other, which may be the earlier. Repeats
+// that hide motion count as left out.
+pub fn picture_gap(pictures: [Picture], one: Int, other: Int) -> Int {
+  1 + missing_between(pictures, one, other) + pictures[min(one, other)].hidden
+}
+
+// How many frames are really left out there. Unlike the gap, this never counts a repeat.
+pub fn missing_between(pictures: [Picture], one: Int, other: Int) -> Int {
+  frame_gap(pictures[min(one, other)].last(), pictures[max(one, other)].first()) - 1
+}
+
+// The frames from the start of one picture to the start of a later one. Unlike the gap, this counts
+// all the repeats, since things move on unseen while a picture is frozen.
+pub fn duration(pictures: [Picture], from: Int, to: Int) -> Int {
+  frame_gap(pictures[from].first(), pictures[to].first())
+}

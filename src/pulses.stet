@@ -55,11 +55,8 @@ fn jolts_in(reel: Reel, path: [Int], pace: F64) -> List<Int> {
 
 // Whether one of two pictures is so much darker that the step between them may end a fade.
 fn meets_dark(reel: Reel, one: Int, other: Int) -> Bool {
-  [low, high] = [one, other]
-      .map(index => reel.pictures[index].grid.tiles.sum(value => Int(value)))
-      .sorted()
-    else panic("there are two")
-  3 * low < high
+  (first, second) = (reel.pictures[one].grid.total_light(), reel.pictures[other].grid.total_light())
+  3 * min(first, second) < max(first, second)
 }
 
 // Whether a step next to this one goes at least this share as far, and a third doesn't turn sharply

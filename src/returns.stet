@@ -101,8 +101,8 @@ fn restores_light(frames: [Frame], handover: Int, way: Int, earlier: [Int]) -> B
   var end = start
   while frames.get(end - way)?.machine == frames[start].machine { end -= way }
 
-  light = glare.light(frames[start])
+  light = frames[start].grid.total_light()
   (earlier + [end]).all(
-    at => 4 * (glare.light(frames[at]) - light).abs() < glare.gain(frames, handover).abs()
+    at => 4 * (frames[at].grid.total_light() - light).abs() < glare.gain(frames, handover).abs()
   )
 }

@@ -7,3 +7,10 @@ pub data Thresholds {
   black: u8 = 4,       // A tile is black up to this brightness.
   speed: Speed = 1,    // Things cross at most this many tiles in a frame.
 }
+
+// The change that needs no explanation across a gap of this many frames. A drift that's too slow to
+// be seen adds up meanwhile.
+pub fn Thresholds.leeway(self, gap: Int) -> Int { Int(@tolerance) + gap - 1 }
+
+// How many tiles something could cross in this many frames.
+pub fn Thresholds.reach(self, frames: Int) -> Int { @speed * frames }
