@@ -157,7 +157,7 @@ fn is_on_course(reel: Reel, from: Int, stretch: Stretch, to: Int, pace: F64) -> 
   is_intact = stretch.last > index
     or is_same(reel, from, index)
     or 2.0 * distance < reel.distance(index - 1, index)
-    or (reel.shifts_light(index - 1, index) and reel.shifts_light(index, index + 1))
+    or (reel.leaps_one_way(index - 1, index) and reel.leaps_one_way(index, index + 1))
   expected = reel.gain(from, to) * frames / F64(duration(reel.pictures, from, to))
   is_intact
     and (reel.gain(from, index) - expected).abs() <= reel.tolerance()

@@ -33,7 +33,8 @@ pub fn Camera.carries(edit self, footage: Footage, black: Spot) -> Bool {
   }
 
   // Light in this very place is only discounted if its whole picture flashes.
-  disputes(footage, pan, black).all(other => outshines(footage, other.spot.index, black.index))
+  disputes(footage, pan, black)
+      .all(other => is_brighter_on_average(footage, other.spot.index, black.index))
     and @is_sound(footage, pan, black.index)
 }
 
@@ -59,7 +60,9 @@ pub fn Camera.shows_flash(edit self, footage: Footage, index: Int) -> Bool {
   beside = footage.beside(index)
   if beside.is_empty()
       or has_black(footage, index)
-      or not beside.all(other => outshines(footage, index, other) and has_black(footage, other)) {
+      or not beside.all(
+        other => is_brighter_on_average(footage, index, other) and has_black(footage, other)
+      ) {
     return false
   }
 
@@ -67,7 +70,9 @@ pub fn Camera.shows_flash(edit self, footage: Footage, index: Int) -> Bool {
   @dispute(footage, pan, index).has_odd_tile and beside.all(other => @is_sound(footage, pan, other))
 }
 
-fn outshines(footage: Footage, index: Int, other: Int) -> Bool {
+// In a pan, a tile shows another part of the set in each picture. So this goes by the total light,
+// where flicker.stet compares tile with tile.
+fn is_brighter_on_average(footage: Footage, index: Int, other: Int) -> Bool {
   footage.totals[index] - footage.totals[other]
     > footage.pictures[index].grid.tiles.size * Int(footage.thresholds.tolerance)
 }

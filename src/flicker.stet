@@ -63,12 +63,13 @@ fn find_with(footage: Footage, whole: [Burst]) -> Flicker {
 
 // A flash is a flickering picture that's brighter all over than the steady ones around it. This
 // takes that extra light away, and leaves out the flicker in which there's no scene to dim. It
-// returns none if there's no burst, and no picture outshines the next one either way.
+// returns none if there's no burst, and no picture is brighter than the next one either way.
 pub fn with_flashes_dimmed(footage: Footage) -> Footage? {
   indexes = List.filled_by(footage.pictures.size, index => index)
   if footage.bursts.is_empty()
       and not indexes.any(
-        index => footage.beside(index).any(other => outshines(footage, index, other))
+        index => footage.beside(index)
+          .any(other => is_brighter_in_most_tiles(footage, index, other))
       ) {
     return none
   }
@@ -79,7 +80,7 @@ pub fn with_flashes_dimmed(footage: Footage) -> Footage? {
   for index, _ in unsteady {
     next = steady.partition_point(other => other < index)
     around = [next - 1, next].filter_map(at => steady.get(at))
-    if not around.all(other => outshines(footage, index, other)) { continue }
+    if not around.all(other => is_brighter_in_most_tiles(footage, index, other)) { continue }
 
     edit grid = pictures[index].grid
     glare =
@@ -102,7 +103,7 @@ fn hides_scene(footage: Footage, index: Int) -> Bool {
 // Whether most of what's lit in the other picture is brighter in this one. Black doesn't count,
 // or a good picture would outshine one that has lost most of its tiles. Something small may leave
 // most of its tiles in one step, so a third will do if the black is all lit up too.
-fn outshines(footage: Footage, index: Int, other: Int) -> Bool {
+fn is_brighter_in_most_tiles(footage: Footage, index: Int, other: Int) -> Bool {
   var lit = 0, brighter = 0, black = 0, lit_up = 0
   for tile in 0..footage.pictures[other].grid.tiles.size {
     is_brighter = footage.change(other, index, tile) > footage.thresholds.tolerance

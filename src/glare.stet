@@ -3,28 +3,22 @@
 //
 // A step is named by the index of the frame that it leads into.
 import ./pictures { Frame, frame_gap }
+import ./shifts
 import ./thresholds { Thresholds }
 
 const longest_gap = 7   // The light may really change while more frames than this go by.
 const speed_up = 4      // A fade's last step can be about three times the one before.
 const longest_pose = 3  // A fade may be animated on twos or threes.
 
-// If most of what's lit gets clearly brighter in one step, or clearly darker, and it's no part of a
-// fade, this returns the first such tile.
-pub fn shifted_tile(frames: [Frame], step: Int, thresholds: Thresholds) -> Int? {
-  (before, after) = (frames[step - 1].grid, frames[step].grid)
-  (gained, gap) = (gain(frames, step), frame_gap(frames[step - 1].number, frames[step].number))
+// The first tile of a shift that the total light bears out, unless it's part of a fade.
+pub fn sudden_shift(frames: [Frame], step: Int, thresholds: Thresholds) -> Int? {
+  (before, after) = (frames[step - 1], frames[step])
+  (gained, gap) = (gain(frames, step), frame_gap(before.number, after.number))
   leeway = thresholds.leeway(gap)
   if gap > longest_gap or gained.abs() <= leeway { return none }
 
-  var lit = 0, shifted = List<Int>()
-  for tile, change in before.changes_to(after) {
-    if min(before.tiles[tile], after.tiles[tile]) <= thresholds.black { continue }
-    lit += 1
-    if change * gained.sign() > leeway { shifted.push(tile) }
-  }
-
-  if 2 * shifted.size <= lit or gained.abs() <= leeway * lit { return none }
+  shift = try shifts.find(before.grid, after.grid, gap, thresholds)
+  if gained * shift.sign <= leeway * shift.lit { return none }
   for way in [-1, 1] {
     next = next_change(frames, step, way) else continue
     next_gap = frame_gap(frames[next - 1].number, frames[next].number)
@@ -33,7 +27,7 @@ pub fn shifted_tile(frames: [Frame], step: Int, thresholds: Thresholds) -> Int? 
     }
   }
 
-  shifted[0]
+  shift.tile
 }
 
 pub fn gain(frames: [Frame], step: Int) -> Int {

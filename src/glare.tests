@@ -5,7 +5,7 @@ fn shifts_in(sketch: Str) -> List<Int> {
   frames = frames_of(sketch)
   List
     .filled_by(frames.size, step => step)
-    .filter(step => step > 0 and shifted_tile(frames, step, Thresholds {}) is not none)
+    .filter(step => step > 0 and sudden_shift(frames, step, Thresholds {}) is not none)
     .map(step => Int(frames[step].number))
 }
 

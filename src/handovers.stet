@@ -32,7 +32,7 @@ pub fn is_handover(frames: [Frame], step: Int) -> Bool {
 }
 
 pub fn any_shifts_light(frames: [Frame], thresholds: Thresholds) -> Bool {
-  steps_in(frames).any(step => glare.shifted_tile(frames, step, thresholds) is not none)
+  steps_in(frames).any(step => glare.sudden_shift(frames, step, thresholds) is not none)
 }
 
 pub fn find(frames: [Frame], thresholds: Thresholds) -> List<Handover> {
@@ -94,7 +94,7 @@ fn sudden_tiles(frames: [Frame], footage: Footage) -> List<Int?> {
     footage,
     whole,
     from => flicker.sudden_tile(footage, from, from + 1)
-      else glare.shifted_tile(frames, steps[from], footage.thresholds),
+      else glare.sudden_shift(frames, steps[from], footage.thresholds),
   )
   for from, step in steps { tiles[step] = sudden[from] }
 

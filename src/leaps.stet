@@ -88,12 +88,14 @@ pub fn Reel.drift_at(self, stretch: Stretch, end: Int) -> F64 {
 }
 
 pub fn Reel.is_leap(self, from: Int, to: Int, pace: F64) -> Bool {
-  @shifts_light(from, to)
+  @leaps_one_way(from, to)
     or @mostly_changes(from, to, speed_up * pace * F64(picture_gap(@pictures, from, to)))
 }
 
-// Motion brightens some tiles and darkens others, so however fast it is, it doesn't do this.
-pub fn Reel.shifts_light(self, from: Int, to: Int) -> Bool {
+// Motion brightens some tiles and darkens others, so however fast it is, it doesn't do this. Unlike
+// a shift (shifts.stet), it counts the tiles that go black or light up, needs a quarter of the
+// whole picture, and finds the way by how far the tiles go, and not by how many do.
+pub fn Reel.leaps_one_way(self, from: Int, to: Int) -> Bool {
   @mostly_changes(from, to, 0.0) and @gain(from, to).abs() >= 0.75 * @distance(from, to)
 }
 
@@ -119,7 +121,7 @@ pub fn Reel.leaps_off(self, stretch: Stretch, way: Int, is_undone: Bool) -> Bool
   }
 
   @is_leap(from, to, @pace_at(stretch, end))
-    and (is_undone or @shifts_light(from, to) or @has_new_light(end, next))
+    and (is_undone or @leaps_one_way(from, to) or @has_new_light(end, next))
 }
 
 // Whether a fifth of the tiles are brighter or darker than any that could have moved there.

@@ -7,6 +7,7 @@
 // the footage run backward, which is when `way` is -1.
 import ./footage { Footage }
 import ./grids { headings }
+import ./shifts
 
 const longest_gap = 6     // Across more frames than this, the usual allowance for motion is enough.
 const longest_trail = 5   // The paint is followed for this many strides each way.
@@ -22,19 +23,11 @@ data Stride { tiles: Int, frames: F64 }
 data Cover { tile: Int, time: F64, paint: Int, stride: Stride, way: Int, backdrop: Int? }
 
 pub fn explains(footage: Footage, from: Int, to: Int, tile: Int) -> Bool {
-  footage.gap(from, to) <= longest_gap
-    and not shifts_all_over(footage, from, to)
+  (before, after) = (footage.pictures[from].grid, footage.pictures[to].grid)
+  gap = footage.gap(from, to)
+  gap <= longest_gap
+    and shifts.find(before, after, gap, footage.thresholds) is none
     and (is_covered(footage, from, to, tile) or is_covered(footage, to, from, tile))
-}
-
-// Whether most of what's lit gets brighter, or most of it darker.
-fn shifts_all_over(footage: Footage, from: Int, to: Int) -> Bool {
-  changes = List
-    .filled_by(footage.pictures[from].grid.tiles.size, tile => tile)
-    .filter(tile => not (footage.is_black_at(from, tile) or footage.is_black_at(to, tile)))
-    .map(tile => footage.change(from, to, tile))
-  leeway = footage.leeway(from, to)
-  [-1, 1].any(sign => 2 * changes.count(change => sign * change > leeway) > changes.size)
 }
 
 // A slow edge takes a few more steps to cover all of the tile.

@@ -42,7 +42,7 @@ pub fn is_undone(
   // A change that's too slow to be sudden is a fade, unless it's all in the one chunk before.
   first = calm_handovers.first() else return false
   second = calm_handovers.get(1) else step
-  glare.shifted_tile(frames, handover, thresholds) is not none
+  glare.sudden_shift(frames, handover, thresholds) is not none
     and restores_light(frames, handover, way, [first, if way == 1 { second - 1 } else { second }])
 }
 
@@ -56,7 +56,7 @@ fn cancels(
   thresholds: Thresholds,
 ) -> Bool {
   all = [handover] + steps
-  is_light = all.any(step => glare.shifted_tile(frames, step, thresholds) is not none)
+  is_light = all.any(step => glare.sudden_shift(frames, step, thresholds) is not none)
   changes = all.map(step => if is_light {
     glare.gain(frames, step)
   } else {
