@@ -3,10 +3,12 @@
 import ./black_across_gaps
 import ./camera { Camera }
 import ./darkness
+import ./fades { is_fading }
 import ./footage { Footage }
 import ./meters { Area, Meter }
 import ./patches
 import ./pictures { Spot, missing_between }
+import ./sudden { is_sudden }
 
 const limb_width = 3  // A gap that opens between two limbs is within this many tiles of the ground.
 
@@ -325,6 +327,6 @@ fn drops_out(footage: Footage, side: Side, tile: Int, dark_can_move_in: Bool) ->
   drop = footage.change(side.black, side.lit, tile)
   if drop <= footage.leeway(side.lit, side.black) { return false }
 
-  not (dark_can_move_in or footage.is_fading(side.black, side.lit, tile))
-    or footage.is_sudden(side.lit, side.black, tile)
+  not (dark_can_move_in or is_fading(footage, side.black, side.lit, tile))
+    or is_sudden(footage, side.lit, side.black, tile)
 }

@@ -2,6 +2,7 @@
 //
 // Throughout, `way` is 1 to look at later pictures, or -1 to look at earlier ones. The comments are
 // worded for later ones, and the same holds with the footage run backward.
+import ./fades { is_fading }
 import ./footage { Footage }
 import ./grids { headings }
 import ./pictures { Spot }
@@ -13,7 +14,7 @@ const longest_rise = 5   // A tile that's lit after one step is about white afte
 
 // Whether a tile that's black here, and not in the next picture, lights up for a reason that shows.
 pub fn lifts(footage: Footage, black: Spot, way: Int) -> Bool {
-  footage.is_fading(black.index, black.index + way, black.tile)
+  is_fading(footage, black.index, black.index + way, black.tile)
     or draws_back(footage, black, way)
     or wanders_off(footage, black, way, steps: 2)
 }

@@ -7,6 +7,7 @@
 import ./bursts { Burst }
 import ./footage { Footage }
 import ./passing
+import ./sudden { is_sudden }
 
 // Leaving a jump in costs as much as removing this many frames. So a run can be flicker if it's
 // shorter than this at an end of the footage, or shorter than twice this in the middle.
@@ -148,7 +149,7 @@ fn jumps_across(footage: Footage, from: Int, to: Int) -> Bool {
 
 pub fn sudden_tile(footage: Footage, from: Int, to: Int) -> Int? {
   for tile in 0..footage.pictures[from].grid.tiles.size {
-    if footage.is_sudden(from, to, tile) and not passing.explains(footage, from, to, tile) {
+    if is_sudden(footage, from, to, tile) and not passing.explains(footage, from, to, tile) {
       return tile
     }
   }

@@ -7,14 +7,11 @@ import ./bursts { Burst }
 import ./pictures { Frame, Picture, duration, picture_gap }
 import ./thresholds { Thresholds }
 import ./turn_pairs
-import ./turns_near_ends
 
 const steady_steps = 3   // One wrong frame disturbs two steps, so it can't pass for motion.
 const nearby_frames = 3  // Motion also excuses changes this long before and after it's seen.
-const speed_up = 2       // A change may be this many times as fast as the motion that explains it.
 
-const short_step = 3       // Over up to this many frames, it's quick to follow motion tile by tile.
-const longest_retrace = 6  // The two sides of a turn are matched for this many steps.
+const short_step = 3  // Over up to this many frames, it's quick to follow motion tile by tile.
 
 // From one picture to another, by their indexes.
 data Step {
@@ -196,46 +193,6 @@ pub fn Footage.change(self, from: Int, to: Int, tile: Int) -> Int {
   @value(to, tile) - @value(from, tile)
 }
 
-// Whether a tile keeps getting brighter on the way out from a picture where it's black, by the lit
-// one next to that. One step could be chance, so this looks at two if the footage has them.
-pub fn Footage.is_fading(self, black: Int, lit: Int, tile: Int) -> Bool {
-  if @ends_fade(black, lit) { return true }
-
-  next = lit + (lit - black)
-  beyond = next + (lit - black)
-  rate = @change(black, lit, tile) / @gap(lit, black)
-  @has(next)
-    and 2 * @change(lit, next, tile) >= rate
-    and (not @has(beyond) or 4 * @change(next, beyond, tile) >= rate)
-}
-
-// Whether the step to a much darker picture, from the one next to it, ends an even fade of the
-// scene's light. Brightness goes with about the light's square root, so that step is the largest.
-fn Footage.ends_fade(self, dark: Int, lit: Int) -> Bool {
-  next = lit + (lit - dark)
-  beyond = next + (lit - dark)
-  if not @has(beyond) or 2 * @totals[dark] >= @totals[lit] { return false }
-
-  rate = @light_rate(lit, next)
-  @light_rate(dark, lit) <= 1.25 * rate
-    and @light_rate(next, beyond) >= 0.5 * rate
-    and @is_dimmer_all_over(dark, lit, times: 2)
-    and @is_dimmer_all_over(lit, next, times: 1)
-}
-
-fn Footage.light_rate(self, from: Int, to: Int) -> F64 {
-  (F64(@totals[to]).powi(2) - F64(@totals[from]).powi(2)) / F64(@gap(from, to))
-}
-
-// This allows for as much noise as black does.
-pub fn Footage.is_dimmer_all_over(self, index: Int, other: Int, times: Int) -> Bool {
-  for tile, value in @pictures[index].grid.tiles {
-    if times * (Int(value) - Int(@thresholds.black)) > @value(other, tile) { return false }
-  }
-
-  true
-}
-
 pub fn Footage.gap(self, one: Int, other: Int) -> Int { picture_gap(@pictures, one, other) }
 
 pub fn Footage.hide(edit self, index: Int, frames: Int) { @pictures[index].hidden = frames }
@@ -244,42 +201,6 @@ pub fn Footage.hide(edit self, index: Int, frames: Int) { @pictures[index].hidde
 pub fn Footage.reach(self, one: Int, other: Int) -> Int { @thresholds.reach(@gap(one, other)) }
 
 pub fn Footage.leeway(self, one: Int, other: Int) -> Int { @thresholds.leeway(@gap(one, other)) }
-
-// Whether a tile changes between two pictures by more than steady motion explains.
-pub fn Footage.is_sudden(self, one: Int, other: Int, tile: Int) -> Bool {
-  @outruns_motion(one, other, tile)
-    and not turns_near_ends.is_in_turn(self, min(one, other), max(one, other), tile)
-}
-
-// The same, but with no allowance for a turn near an end of the footage.
-pub fn Footage.outruns_motion(self, one: Int, other: Int, tile: Int) -> Bool {
-  from = min(one, other)
-  to = max(one, other)
-  change = @change(from, to, tile)
-  excess = change.abs() - @leeway(from, to)
-  if excess <= 0 { return false }
-  trend = Trend { sign: change.sign(), rate: excess.ceil_div(speed_up * @gap(from, to)) }
-  not (@has_motion(from, to, tile, trend)
-    or @is_retraced(from, to, tile, trend)
-    or (to == from + 1 and (@ends_fade(from, to) or @ends_fade(to, from))))
-}
-
-// Next to a turn, there may be too few steps to show steady motion. It's enough that the change is
-// made in reverse on the turn's other side.
-fn Footage.is_retraced(self, from: Int, to: Int, tile: Int, trend: Trend) -> Bool {
-  for turn in to - longest_retrace..=from + longest_retrace {
-    (start, end) = (2 * turn - from, 2 * turn - to)
-    if not (from < turn < to)
-        and @has(start)
-        and @has(end)
-        and turn_pairs.is_turn(@pictures, turn - 1, turn, turn + 1)
-        and @change(start, end, tile) * trend.sign >= trend.rate {
-      return true
-    }
-  }
-
-  false
-}
 
 // Whether there's steady motion with this trend near a tile, around the time of two pictures.
 pub fn Footage.has_motion(self, from: Int, to: Int, tile: Int, trend: Trend) -> Bool {

@@ -1,5 +1,6 @@
 // Finds pictures that repeat while the scene should be moving. A picture that repeats in a still
 // scene, after its motion has eased to a stop, or as it turns back, is no fault.
+import ./fades { is_dimmer_all_over }
 import ./footage { Footage, Trend }
 import ./pictures { duration }
 import ./turn_pairs
@@ -104,7 +105,7 @@ pub fn hidden_frames(footage: Footage, index: Int, repeats: Int) -> Int {
 fn is_gaining(footage: Footage, index: Int, way: Int) -> Bool {
   brighter = footage.totals.get(index + way) else return false
   2 * shortest_rest * (brighter - footage.totals[index]) >= footage.totals[index]
-    and footage.is_dimmer_all_over(index, index + way, times: 1)
+    and is_dimmer_all_over(footage, index, index + way, times: 1)
 }
 
 // Whether all that's lit could cross the same edge in this many frames.

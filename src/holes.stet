@@ -4,6 +4,7 @@
 // it has lost a tile.
 import ./camera { Camera }
 import ./darkness { lit }
+import ./fades { is_fading }
 import ./footage { Footage }
 import ./pictures { Spot }
 
@@ -156,7 +157,7 @@ fn is_in_fade(footage: Footage, black: Spot) -> Bool {
     tile => footage.is_black_at(index, tile)
       and [-1, 1].all(
         way => drops(footage, Spot { index, tile }, way)
-          and footage.is_fading(index, index + way, tile)
+          and is_fading(footage, index, index + way, tile)
       ),
   )
 }

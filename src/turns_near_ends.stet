@@ -26,14 +26,27 @@ data View {
   earliest: Int,  // The turn can't come before this time.
 }
 
-// The step may pass over one picture.
-pub fn is_in_turn(footage: Footage, from: Int, to: Int, tile: Int) -> Bool {
+// The step may pass over one picture. `is_plainly_faulty` is asked about a picture's index.
+pub fn is_in_turn(
+  footage: Footage,
+  from: Int,
+  to: Int,
+  tile: Int,
+  is_plainly_faulty: fn(Int) -> Bool,
+) -> Bool {
   to - from <= 2
-    and ((from <= deepest and turns_after(footage, from, to, tile))
-      or (not footage.has(to + deepest + 1) and turns_after(footage, to, from, tile)))
+    and ((from <= deepest and turns_after(footage, from, to, tile, is_plainly_faulty))
+      or (not footage.has(to + deepest + 1)
+        and turns_after(footage, to, from, tile, is_plainly_faulty)))
 }
 
-fn turns_after(footage: Footage, outer: Int, inner: Int, tile: Int) -> Bool {
+fn turns_after(
+  footage: Footage,
+  outer: Int,
+  inner: Int,
+  tile: Int,
+  is_plainly_faulty: fn(Int) -> Bool,
+) -> Bool {
   samples = samples_from(footage, way: (inner - outer).sign())
   start = samples.last_where(sample => sample.index == outer) else return false
   next = samples.find_where(sample => sample.index == inner) else return false
@@ -57,7 +70,7 @@ fn turns_after(footage: Footage, outer: Int, inner: Int, tile: Int) -> Bool {
     if sample.index != outer
         and sample.index != inner
         and view.shows_turn(samples[..faulty] + samples[faulty + 1..])
-        and stands_out(footage, sample.index) {
+        and is_plainly_faulty(sample.index) {
       return true
     }
   }
@@ -92,15 +105,6 @@ fn samples_from(footage: Footage, way: Int) -> List<Sample> {
 fn comes_back(start: Sample, onward: [Sample], tile: Int) -> Bool {
   step = start.value(tile) - onward[0].value(tile)
   onward.any(later => 3 * (later.value(tile) - onward[0].value(tile)) * step.sign() >= step.abs())
-}
-
-fn stands_out(footage: Footage, index: Int) -> Bool {
-  beside = footage.beside(index)
-  for tile in 0..footage.pictures[index].grid.tiles.size {
-    if beside.all(other => footage.outruns_motion(index, other, tile)) { return true }
-  }
-
-  false
 }
 
 fn Sample.value(self, tile: Int) -> Int { @grid.tiles[tile] }
