@@ -47,6 +47,12 @@ pub fn find(pictures: [Picture], thresholds: Thresholds) -> List<Burst> {
   found.sorted_by(burst => burst.from)
 }
 
+// The burst that a picture is in, of those that `find` returned.
+pub fn burst_around(bursts: [Burst], index: Int) -> Burst? {
+  burst = try bursts.get(bursts.partition_point(it => it.to <= index))
+  if burst.from < index { burst } else { none }
+}
+
 // Pairs each stretch that may show the course with the later ones that may take it up again.
 fn long_bridges(reel: Reel, stretches: [Stretch]) -> List<Bridge> {
   piers = List

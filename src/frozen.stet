@@ -1,7 +1,8 @@
 // Finds pictures that repeat while the scene should be moving. A picture that repeats in a still
 // scene, after its motion has eased to a stop, or as it turns back, is no fault.
 import ./fades { is_dimmer_all_over }
-import ./footage { Footage, Trend }
+import ./footage { Footage }
+import ./motion { Trend }
 import ./pictures { duration }
 import ./turn_pairs
 

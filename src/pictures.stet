@@ -13,6 +13,20 @@ pub data Picture {
   hidden: Int = 0,  // Things move on unseen during this many of its repeats.
 } where numbers.size > 0
 
+// The frames must be in order.
+pub fn pictures_of(frames: [Frame]) -> List<Picture> {
+  var pictures = List<Picture>()
+  for place, frame in frames {
+    if edit pictures.last() is some(last) and last.grid == frame.grid {
+      last.numbers.push(frame.number)
+    } else {
+      pictures.push(Picture { grid: frame.grid, numbers: [frame.number], place })
+    }
+  }
+
+  pictures
+}
+
 pub fn Picture.first(self) -> Int { @numbers[0] }
 
 pub fn Picture.last(self) -> Int { @numbers[@numbers.size - 1] }

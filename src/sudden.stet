@@ -1,6 +1,7 @@
 // Tells when a tile changes by more than steady motion, a turn or the end of a fade explains.
 import ./fades { ends_fade }
-import ./footage { Footage, Trend }
+import ./footage { Footage }
+import ./motion { Trend }
 import ./turn_pairs
 import ./turns_near_ends
 
