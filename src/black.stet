@@ -91,7 +91,7 @@ pub fn find_flashes(footage: Footage) -> Map<Int, Int> {
     for edit value in pictures[index].grid.tiles { value = 0 }
   }
 
-  dark = Footage(pictures.flat_map(picture => picture.frames()), footage.thresholds)
+  dark = footage.rebuilt_from(pictures)
   meant = Set.of(blackouts(dark, :meant).flat_map(index => dark.pictures[index].numbers))
   blamed = Set.of(find_frames(footage))
   for index in flashes {

@@ -27,7 +27,7 @@ pub fn filled(footage: Footage, breaks: [Int]) -> Footage {
     }
   }
 
-  Footage(pictures.flat_map(picture => picture.frames()), footage.thresholds)
+  footage.rebuilt_from(pictures)
 }
 
 fn is_lone_black(footage: Footage, index: Int) -> Bool {

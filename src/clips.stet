@@ -277,9 +277,7 @@ fn Findings.add(edit self, footage: Footage, index: Int, fault: Fault) {
 }
 
 fn Findings.passed(self, footage: Footage) -> Footage {
-  var frames = footage.pictures.flat_map(picture => picture.frames())
-  frames.retain(frame => not @faults.has(frame.number))
-  Footage(frames, footage.thresholds)
+  footage.without(number => @faults.has(number))
 }
 
 pub fn Findings.is_empty(self) -> Bool { @faults.is_empty() and @doubts.is_empty() }

@@ -91,7 +91,7 @@ pub fn with_flashes_dimmed(footage: Footage) -> Footage? {
   }
 
   shown = indexes.filter(index => not (unsteady.has(index) and hides_scene(footage, index)))
-  Footage(shown.flat_map(index => pictures[index].frames()), footage.thresholds)
+  footage.rebuilt_from(shown.map(index => pictures[index]))
 }
 
 // Whether a picture is in a burst of over three frames that may be noise, or stuck at white.

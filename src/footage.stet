@@ -2,7 +2,7 @@
 // them. A picture is named by its index, and a step goes from one picture to another.
 import ./bursts { Burst, burst_around }
 import ./motion { Motion, Trend }
-import ./pictures { Frame, Picture, picture_gap, pictures_of }
+import ./pictures { Frame, Picture, frames_showing, picture_gap, pictures_of }
 import ./strays { is_stray }
 import ./thresholds { Thresholds }
 
@@ -21,6 +21,19 @@ pub fn Footage.new(frames: [Frame], thresholds: Thresholds) -> Footage {
   found = bursts.find(pictures, thresholds)
   motion = Motion(pictures, thresholds, index => is_stray(pictures, index, found, thresholds))
   Footage { pictures, totals, thresholds, bursts: found, motion }
+}
+
+// Measures the footage again from a copy of its pictures, in which some may have been repainted or
+// left out. Those that have become equal are merged, and no repeat is hidden any more.
+pub fn Footage.rebuilt_from(self, pictures: [Picture]) -> Footage {
+  Footage(frames_showing(pictures), @thresholds)
+}
+
+// The same, without some of its frames. `is_left_out` is asked about their numbers.
+pub fn Footage.without(self, is_left_out: fn(Int) -> Bool) -> Footage {
+  var frames = frames_showing(@pictures)
+  frames.retain(frame => not is_left_out(frame.number))
+  Footage(frames, @thresholds)
 }
 
 // Takes this many of a picture's repeats to hide motion, which widens the gap after it.

@@ -112,7 +112,7 @@ pub fn filled(footage: Footage, holes: [Spot]) -> Footage {
       u8(if low <= footage.thresholds.black { (low + high) / 2 } else { high })
   }
 
-  Footage(pictures.flat_map(picture => picture.frames()), footage.thresholds)
+  footage.rebuilt_from(pictures)
 }
 
 // The black tiles of a picture that pass a test. If it's repeated, none is black for just one

@@ -44,7 +44,7 @@ pub fn filled(footage: Footage, spots: [Spot]) -> Footage {
     }
   }
 
-  Footage(pictures.flat_map(picture => picture.frames()), footage.thresholds)
+  footage.rebuilt_from(pictures)
 }
 
 fn patches_in(footage: Footage, index: Int) -> List<List<Int>> {

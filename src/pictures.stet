@@ -27,11 +27,13 @@ pub fn pictures_of(frames: [Frame]) -> List<Picture> {
   pictures
 }
 
+pub fn frames_showing(pictures: [Picture]) -> List<Frame> {
+  pictures.flat_map(picture => picture.numbers.map(number => Frame { number, grid: picture.grid }))
+}
+
 pub fn Picture.first(self) -> Int { @numbers[0] }
 
 pub fn Picture.last(self) -> Int { @numbers[@numbers.size - 1] }
-
-pub fn Picture.frames(self) -> List<Frame> { @numbers.map(number => Frame { number, grid: @grid }) }
 
 // One tile of the picture with this index.
 pub data Spot { index: Int, tile: Int }
