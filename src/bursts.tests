@@ -1,7 +1,7 @@
 import math { pi }
 import random
 import server/scenarios
-import ./clips { Findings }
+import ./findings { Findings }
 import ./grids { Grid }
 import ./kit/checks { findings_in }
 import ./kit/listings { full_shot, grid_text, maker, plain }

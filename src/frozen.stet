@@ -3,7 +3,8 @@
 import ./fades { is_dimmer_all_over }
 import ./footage { Footage }
 import ./motion { Trend }
-import ./pictures { duration }
+import ./pictures { Picture, duration }
+import ./spans { FrameNumber, Span }
 import ./turn_pairs
 
 const clear_change = 3   // Less than this could be rounding, or the end of an easing.
@@ -205,3 +206,20 @@ fn catches_up(footage: Footage, index: Int) -> Bool {
 
   false
 }
+
+// A picture jumps after a freeze, as it does after missing frames, and that's no other frame's
+// fault.
+pub fn allowing_for_freezes(take footage: Footage, holds: [Span]) -> Footage {
+  for index in 0..footage.pictures.size {
+    repeats = unheld_repeats(footage.pictures[index], holds).size
+    if repeats > 0 { footage.hide(index, hidden_frames(footage, index, repeats)) }
+  }
+
+  footage
+}
+
+pub fn unheld_repeats(picture: Picture, holds: [Span]) -> List<FrameNumber> {
+  picture.numbers[1..].filter(number => not is_held(holds, number))
+}
+
+pub fn is_held(holds: [Span], number: Int) -> Bool { holds.any(hold => hold.has(number)) }

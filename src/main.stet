@@ -90,7 +90,7 @@ fn review_night(night: Listing, options: Options) -> List<Review> {
 }
 
 // Nothing compares pictures except by way of the cuts.
-claim never uses footage.Footage.new except [clips.inspect_shot]
+claim never uses footage.Footage.new except [clips.check_between_cuts]
 
 fn run(options: Options) -> u8 {
   claim before read_listing(file) { file == options.file }

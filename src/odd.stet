@@ -4,13 +4,14 @@
 // A brief fault at a handover looks just like a wrong setup, and may hide one. But it stands out
 // among the frames on its own side. So each likely machine is tried in turn: its frames and the
 // others' are checked apart, and the handovers are compared without the faults that this finds.
-import ./clips { Findings }
 import ./faults { Doubt, Fault }
+import ./findings { Findings }
 import ./footage { Footage }
 import ./glare
 import ./handovers { fewest_machines, longest_flash }
 import ./pictures { Frame }
 import ./spans { Span }
+import ./stages
 import ./thresholds { Thresholds }
 
 const longest_lapse = 24  // A fault that comes and goes within a good chunk is brief up to this.
@@ -121,7 +122,7 @@ fn Clip.without_lapses(self, frames: [Frame], findings: Findings, longest: Int) 
 }
 
 fn Clip.inspect(self, frames: [Frame]) -> Findings {
-  clips.inspect_pictures(frames, @holds, @thresholds)
+  stages.check_pictures(frames, @holds, @thresholds)
 }
 
 // `rest` is the clip without the brief faults that are known already.

@@ -1,6 +1,7 @@
 // Decides which of a shot's frames are good, and which have to be made again.
-import ./clips { Findings }
+import ./clips
 import ./faults { Doubt, Fault }
+import ./findings { Findings }
 import ./listing { Distrust, Render, Shot }
 import ./marks { has_approval, is_approved, is_distrusted, is_marked, is_rejected_at }
 import ./pictures { Frame }
@@ -241,7 +242,7 @@ fn judge(take shot: Shot, thresholds: Thresholds, distrust: Distrust) -> Review 
   }
 
   // The picture checks get the shot's own cuts and holds, and just its usable frames.
-  claim before clips.inspect_shot(frames, cuts, holds, limits) {
+  claim before clips.check_between_cuts(frames, cuts, holds, limits) {
     cuts == old shot.cuts
       and holds == old shot.holds
       and limits == thresholds
@@ -249,7 +250,7 @@ fn judge(take shot: Shot, thresholds: Thresholds, distrust: Distrust) -> Review 
   }
 
   // A usable frame that has no mark is good unless they find a fault in it.
-  claim any clips.inspect_shot(_, _, _, _) returned findings {
+  claim any clips.check_between_cuts(_, _, _, _) returned findings {
     every verdict in result.verdicts {
       if is_usable(verdict.render, old shot, distrust)
           and not is_marked(verdict.render, old shot.marks) {
@@ -284,7 +285,7 @@ fn judge(take shot: Shot, thresholds: Thresholds, distrust: Distrust) -> Review 
   // A stale, rejected or distrusted picture says nothing about the scene, so it's nobody's
   // neighbor. An approved one is compared like any other, and only passed afterward.
   usable = verdicts.filter_map(verdict => verdict.frame_if_good())
-  findings = clips.inspect_shot(usable, shot.cuts, shot.holds, thresholds)
+  findings = clips.check_between_cuts(usable, shot.cuts, shot.holds, thresholds)
   for edit verdict in verdicts {
     if verdict.fault is none and not has_approval(verdict.render, shot.marks) {
       verdict.fault = findings.faults.get(verdict.render.number)

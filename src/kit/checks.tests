@@ -1,17 +1,21 @@
 // Runs the picture checks on a shot that has no cuts or holds, with the usual thresholds.
-import ../clips { Findings }
+import ../clips
 import ../faults { Fault }
+import ../findings { Findings }
 import ../pictures { Frame }
+import ../spans { FrameNumber, Span }
+import ../stages
 import ../thresholds { Thresholds }
 import ./damage { black_out }
+import ./sketches { frames_of }
 
 pub fn findings_in(frames: [Frame]) -> Findings {
-  clips.inspect_shot(frames, [], [], Thresholds {})
+  clips.check_between_cuts(frames, [], [], Thresholds {})
 }
 
 // The same, but as if one machine had made all the frames.
 pub fn findings_without_machines(frames: [Frame]) -> Findings {
-  clips.inspect_pictures(frames, [], Thresholds {})
+  stages.check_pictures(frames, [], Thresholds {})
 }
 
 pub fn faults_in(frames: [Frame]) -> Map<Int, Fault> { findings_in(frames).faults }
@@ -41,4 +45,14 @@ pub fn expect_each_redone_alone(clean: [Frame]) {
     expect faults == Map.of_pairs([(number, Fault.black_frame)])
       or (faults.is_empty() and brightest[number] <= 12)
   }
+}
+
+// The faults in order. This one takes cuts and holds.
+pub fn faults_in_sketch(
+  sketch: Str,
+  cuts: [FrameNumber] = [],
+  holds: [Span] = [],
+) -> List<(Int, Fault)> {
+  findings = clips.check_between_cuts(frames_of(sketch), cuts, holds, Thresholds {})
+  findings.faults.map((number, fault) => (number, fault)).sorted_by(pair => pair.0)
 }
