@@ -9,11 +9,9 @@ import ./meters { Area, Meter }
 import ./patches
 import ./pictures { Spot, missing_between }
 import ./sudden { is_sudden }
+import ./thresholds { longest_flash }
 
 const limb_width = 3  // A gap that opens between two limbs is within this many tiles of the ground.
-
-// A lit picture that stands for more frames is trusted over the black beside it.
-const longest_flash = 3
 
 const long_gap = 3  // Across this many missing frames, even noise can pass for a fade to black.
 
@@ -104,7 +102,8 @@ pub fn find_flashes(footage: Footage) -> Map<Int, Int> {
   found
 }
 
-// Whether a picture is brief, and stands out from a black one and any other that's next to it.
+// Whether a picture is brief, and stands out from a black one and any other that's next to it. One
+// that stands for longer is trusted over the black.
 fn stands_out(footage: Footage, index: Int) -> Bool {
   picture = footage.pictures[index]
   if footage.is_black(index) or picture.numbers.size > longest_flash { return false }

@@ -8,6 +8,7 @@ import ./bursts { Burst }
 import ./footage { Footage }
 import ./passing
 import ./sudden { is_sudden }
+import ./thresholds { longest_flash }
 
 // Leaving a jump in costs as much as removing this many frames. So a run can be flicker if it's
 // shorter than this at an end of the footage, or shorter than twice this in the middle.
@@ -94,10 +95,10 @@ pub fn with_flashes_dimmed(footage: Footage) -> Footage? {
   footage.rebuilt_from(shown.map(index => pictures[index]))
 }
 
-// Whether a picture is in a burst of over three frames that may be noise, or stuck at white.
+// Whether a picture is in a burst that outlasts a flash, and may be noise, or stuck at white.
 fn hides_scene(footage: Footage, index: Int) -> Bool {
   burst = footage.burst_at(index) else return false
-  footage.frame_count(burst.from + 1, burst.to) > 3
+  footage.frame_count(burst.from + 1, burst.to) > longest_flash
     and (burst.is_wild or burst.to == burst.from + 2)
 }
 

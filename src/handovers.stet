@@ -5,10 +5,9 @@ import ./footage { Footage }
 import ./glare
 import ./pictures { Frame }
 import ./returns
-import ./thresholds { Thresholds }
+import ./thresholds { Thresholds, longest_flash }
 
 pub const fewest_machines = 3  // Of two that disagree, either could be right.
-pub const longest_flash = 3    // A look that lasts for more frames is no flash.
 
 pub data Handover {
   from: Str,

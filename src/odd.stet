@@ -4,43 +4,42 @@
 // A brief fault at a handover looks just like a wrong setup, and may hide one. But it stands out
 // among the frames on its own side. So each likely machine is tried in turn: its frames and the
 // others' are checked apart, and the handovers are compared without the faults that this finds.
+import ./brief_faults { BriefFaults }
 import ./faults { Doubt, Fault }
 import ./findings { Findings }
-import ./footage { Footage }
-import ./glare
-import ./handovers { fewest_machines, longest_flash }
+import ./handovers { fewest_machines }
 import ./pictures { Frame }
 import ./spans { Span }
 import ./stages
-import ./thresholds { Thresholds }
+import ./thresholds { Thresholds, longest_flash }
 
-const longest_lapse = 24  // A fault that comes and goes within a good chunk is brief up to this.
 const most_tried = 4  // A cloud farm may have a machine for each frame, and a try takes a while.
 
 data Clip {
   frames: [Frame],
   holds: [Span],
   thresholds: Thresholds,
-  whole: read Findings,  // What the picture checks found, with no regard to the machines.
-  made: Map<Text, List<Int>> = Map(),  // The numbers of each machine's frames.
-  bursts: Map<Int, Span> = Map(),  // The wild burst that a frame is in, by the frame's number.
+  first_look: read Findings,   // What the picture checks found, with no regard to the machines.
+  made: Map<Text, List<Int>>,  // The numbers of each machine's frames.
+  brief: BriefFaults,
 }
 
 // Returns none if the clip has no odd machine.
-pub fn judge(frames: [Frame], holds: [Span], thresholds: Thresholds, whole: Findings) -> Findings? {
-  var clip = Clip { frames, holds, thresholds, whole }
-  if clip.is_plain() { return none }
+pub fn judge(
+  frames: [Frame],
+  holds: [Span],
+  thresholds: Thresholds,
+  first_look: Findings,
+) -> Findings? {
+  if is_plain(frames, first_look, thresholds) { return none }
 
-  for frame in frames {
-    clip.made.get_or_insert(frame.machine, []).push(frame.number)
-  }
+  var made = Map<Text, List<Int>>()
+  for frame in frames { made.get_or_insert(frame.machine, []).push(frame.number) }
+  if made.size < fewest_machines { return none }
 
-  if clip.made.size < fewest_machines { return none }
-
-  clip.chart_bursts()
-
-  // A short run that's been blamed may be a chunk, and a good one at that, so it stays for now.
-  rest = clip.without_lapses(frames, whole, longest: 0)
+  brief = BriefFaults(frames, first_look, thresholds)
+  rest = brief.without_all_but_flashes(frames, first_look)
+  clip = Clip { frames, holds, thresholds, first_look, made, brief }
   likeliest = handovers.likeliest(handovers.find(rest, thresholds))
   for machine in likeliest.filter(it => not clip.is_mere_flash(it)).first_items(most_tried) {
     if clip.judge_as_odd(machine, rest) is some(findings) { return findings }
@@ -49,33 +48,15 @@ pub fn judge(frames: [Frame], holds: [Span], thresholds: Thresholds, whole: Find
   none
 }
 
-fn Clip.chart_bursts(edit self) {
-  frames = with_own_pictures(@frames, @whole)
-  footage = Footage(frames, @thresholds)
-  for burst in footage.bursts.filter(it => it.is_wild) {
-    (start, end) = footage.places_of(burst)
-    for frame in frames[start..end] { @bursts[frame.number] = span_of(frames[start..end]) }
-  }
-}
-
-fn span_of(run: [Frame]) -> Span {
-  Span { first: run[0].number, last: run[run.size - 1].number }
-}
-
-// Leaves out the frames that are black or frozen.
-fn with_own_pictures(frames: [Frame], findings: Findings) -> List<Frame> {
-  frames.filter(it => findings.faults.get(it.number) is not some(:black_frame | :frozen(_)))
-}
-
 // Whether there's nothing to explain, beyond a flash's worth of faults.
-fn Clip.is_plain(self) -> Bool {
-  if @whole.faults.size > longest_flash or @whole.doubts.any(doubt => doubt is :jump(_, _)) {
+fn is_plain(frames: [Frame], found: Findings, thresholds: Thresholds) -> Bool {
+  if found.faults.size > longest_flash or found.doubts.any(doubt => doubt is :jump(_, _)) {
     return false
   }
 
-  if @whole.faults.is_empty() { return not handovers.any_shifts_light(@frames, @thresholds) }
-  passed = @frames.filter(frame => not @whole.faults.has(frame.number))
-  not handovers.any_shifts_light(passed, @thresholds)
+  if found.faults.is_empty() { return not handovers.any_shifts_light(frames, thresholds) }
+  passed = frames.filter(frame => not found.faults.has(frame.number))
+  not handovers.any_shifts_light(passed, thresholds)
 }
 
 // Whether all of a machine's frames have already been outvoted as a flash would.
@@ -83,42 +64,7 @@ fn Clip.is_mere_flash(self, machine: Str) -> Bool {
   numbers = @made[machine]
   numbers.size <= longest_flash
     and 2 * numbers.size < @frames.size
-    and numbers.all(number => @whole.faults.has(number))
-}
-
-// Leaves out the faulty frames that say nothing about their machine's setup. Those are black or
-// frozen, or a brief part of a good chunk, or in any other run of at most `longest`.
-fn Clip.without_lapses(self, frames: [Frame], findings: Findings, longest: Int) -> List<Frame> {
-  rest = with_own_pictures(frames, findings)
-  var good_in_chunk = List<Int>()
-  for chunk in rest.chunks_by(frame => frame.machine[..]) {
-    good_in_chunk.grow_by(chunk.size, chunk.count(frame => not findings.faults.has(frame.number)))
-  }
-
-  var kept = List<Frame>(), end = 0
-  for run in rest.chunks_by(frame => findings.faults.has(frame.number)) {
-    start = end
-    end += run.size
-    is_in_good_chunk =
-      good_in_chunk[start] > longest_flash and run.all(frame => frame.machine == run[0].machine)
-    burst = @bursts.get(run[0].number)
-    is_whole_burst = burst == span_of(run)
-    is_brief = if burst is some(span)
-        and not is_whole_burst
-        and span.last - span.first >= 2 * longest_flash {
-      false  // What stands out within a long burst is no fault of its own.
-    } else if is_in_good_chunk {
-      run.size <= longest_flash
-        or (run.size <= longest_lapse
-          and (is_whole_burst or glare.undoes(rest, end, start, @thresholds)))
-    } else {
-      run.size <= longest
-    }
-
-    if not (is_brief and findings.faults.has(run[0].number)) { kept.extend(run) }
-  }
-
-  kept
+    and numbers.all(number => @first_look.faults.has(number))
 }
 
 fn Clip.inspect(self, frames: [Frame]) -> Findings {
@@ -131,7 +77,7 @@ fn Clip.judge_as_odd(self, machine: Str, rest: [Frame]) -> Findings? {
   (within, without) = (@inspect(own), @inspect(@frames.filter(frame => frame.machine != machine)))
   var sound = rest.chunks_by(frame => frame.machine == machine).flat_map(stretch => {
     found = if stretch[0].machine == machine { within } else { without }
-    @without_lapses(stretch, found, longest_flash)
+    @brief.without_any(stretch, found)
   })
 
   // A few frames may be flashes themselves, though they agree. So they don't speak for a machine
@@ -158,11 +104,11 @@ fn Clip.blame(self, machine: Str, tile: Int, within: Findings, without: Findings
     if frame.machine == machine { result.faults.has(frame.number) }
   }
 
-  doubts = @whole.doubts + without.doubts
-  var findings = Findings { doubts: @whole.doubts.filter(doubt => doubt is :still(_)) }
+  doubts = @first_look.doubts + without.doubts
+  var findings = Findings { doubts: @first_look.doubts.filter(doubt => doubt is :still(_)) }
   for stretch in @frames.chunks_by(frame => frame.machine == machine) {
     if stretch[0].machine == machine {
-      findings.doubts.append(jumps_in(stretch, @whole.doubts, within))
+      findings.doubts.append(jumps_in(stretch, @first_look.doubts, within))
       continue
     }
 
@@ -172,7 +118,7 @@ fn Clip.blame(self, machine: Str, tile: Int, within: Findings, without: Findings
 
   for frame in @frames {
     if frame.machine == machine {
-      findings.faults[frame.number] = @whole.faults.get(frame.number) else :flicker(tile)
+      findings.faults[frame.number] = @first_look.faults.get(frame.number) else :flicker(tile)
     }
   }
 
@@ -197,16 +143,17 @@ fn Clip.add_other_faults(self, edit findings: Findings, stretch: [Frame], withou
     stretch.size > longest_flash and stretch.all(frame => without.faults.has(frame.number))
   for frame in stretch {
     fault = without.faults.get(frame.number) else continue
-    if alone.faults.has(frame.number) or (@whole.faults.has(frame.number) and not is_outvoted) {
+    if alone.faults.has(frame.number)
+        or (@first_look.faults.has(frame.number) and not is_outvoted) {
       findings.faults[frame.number] = fault
     }
   }
 
   // It may take the odd machine's frame to show that the one beside it is frozen or has a hole.
-  for run in stretch.chunks_by(frame => is_black_or_frozen(@whole.faults.get(frame.number))) {
+  for run in stretch.chunks_by(frame => is_black_or_frozen(@first_look.faults.get(frame.number))) {
     is_brief = run.size <= longest_flash and run.size < stretch.size
     for frame in run {
-      some(fault) = @whole.faults.get(frame.number) else continue
+      some(fault) = @first_look.faults.get(frame.number) else continue
       if is_black_or_frozen(fault)
           and (is_brief or fault is :frozen(_) or without.faults.has(frame.number)) {
         findings.faults[frame.number] = fault

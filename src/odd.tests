@@ -210,8 +210,8 @@ test "in any jumble, a clip that's judged anew has three machines, and all of on
 
     frames = dealt("a=1 " + words.join(" "))
     thresholds = Thresholds { tolerance: u8([0, 12, 12, 255][rng.below(4)]) }
-    whole = stages.check_pictures(frames, [], thresholds)
-    findings = judge(frames, [], thresholds, whole) else continue
+    first_look = stages.check_pictures(frames, [], thresholds)
+    findings = judge(frames, [], thresholds, first_look) else continue
     made = frames.group_by(frame => frame.machine)
     expect made.size >= 3 and made.any((_, own) => own.all(it => findings.faults.has(it.number)))
   }

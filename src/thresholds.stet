@@ -1,5 +1,8 @@
 // The numbers that several of the picture checks go by.
 
+// A flash lasts at most this many frames. Whatever lasts longer may be a look that's meant.
+pub const longest_flash = 3
+
 pub type Speed = Int where 1 <= it <= 255
 
 pub data Thresholds {
