@@ -3,7 +3,7 @@
 import ./flicker
 import ./footage { Footage }
 import ./glare
-import ./pictures { Frame }
+import ./pictures { Frame, is_handover }
 import ./returns
 import ./thresholds { Thresholds, longest_flash }
 
@@ -24,10 +24,6 @@ fn Handover.involves(self, machine: Str) -> Bool { @from == machine or @to == ma
 // A step is named by the index of the frame that it leads into.
 fn steps_in(frames: [Frame]) -> List<Int> {
   List.filled_by(frames.size, step => step).filter(step => is_handover(frames, step))
-}
-
-pub fn is_handover(frames: [Frame], step: Int) -> Bool {
-  step > 0 and frames[step - 1].machine != frames[step].machine
 }
 
 pub fn any_shifts_light(frames: [Frame], thresholds: Thresholds) -> Bool {

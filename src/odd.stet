@@ -67,34 +67,45 @@ fn Clip.is_mere_flash(self, machine: Str) -> Bool {
     and numbers.all(number => @first_look.faults.has(number))
 }
 
-fn Clip.inspect(self, frames: [Frame]) -> Findings {
+fn Clip.check(self, frames: [Frame]) -> Findings {
   stages.check_pictures(frames, @holds, @thresholds)
 }
 
 // `rest` is the clip without the brief faults that are known already.
 fn Clip.judge_as_odd(self, machine: Str, rest: [Frame]) -> Findings? {
-  own = @frames.filter(frame => frame.machine == machine)
-  (within, without) = (@inspect(own), @inspect(@frames.filter(frame => frame.machine != machine)))
-  var sound = rest.chunks_by(frame => frame.machine == machine).flat_map(stretch => {
-    found = if stretch[0].machine == machine { within } else { without }
-    @brief.without_any(stretch, found)
+  within = @check(@frames.filter(frame => frame.machine == machine))
+  without = @check(@frames.filter(frame => frame.machine != machine))
+  sound = rest.chunks_by(frame => frame.machine == machine).flat_map(stretch => {
+    @brief.without_any(stretch, if stretch[0].machine == machine { within } else { without })
   })
 
-  // A few frames may be flashes themselves, though they agree. So they don't speak for a machine
-  // that made many more, or condemn the rest of this one's, or outvote more of its frames.
+  voters = @speaking_for_their_machines(sound)
+  if not (@shows_own_look(machine, voters) and can_outvote(machine, voters)) { return none }
+  tile = try handovers.single_out(handovers.find(voters, @thresholds), machine)
+  @blame(machine, tile, within, without)
+}
+
+// A few frames may be flashes themselves, though they agree. The next three rules follow from that.
+// First, they don't speak for a machine that made over twice as many.
+fn Clip.speaking_for_their_machines(self, take frames: List<Frame>) -> List<Frame> {
   var counts = Map<Text, Int>()
-  for frame in sound { counts.increment(frame.machine) }
-  sound.retain(
+  for frame in frames { counts.increment(frame.machine) }
+  frames.retain(
     it => counts[it.machine] > longest_flash or 2 * counts[it.machine] >= @made[it.machine].size
   )
-  own_count = sound.count(frame => frame.machine == machine)
-  if sound.size - own_count < min(own_count, longest_flash + 1)
-      or own_count < min(own.size, longest_flash + 1) {
-    return none
-  }
+  frames
+}
 
-  tile = try handovers.single_out(handovers.find(sound, @thresholds), machine)
-  @blame(machine, tile, within, without)
+// Nor do they get the rest of their machine's frames redone.
+fn Clip.shows_own_look(self, machine: Str, voters: [Frame]) -> Bool {
+  own = voters.count(frame => frame.machine == machine)
+  own > longest_flash or own == @made[machine].size
+}
+
+// Nor do a few of the other machines' frames outvote more of this one's.
+fn can_outvote(machine: Str, voters: [Frame]) -> Bool {
+  others = voters.count(frame => frame.machine != machine)
+  others > longest_flash or 2 * others >= voters.size
 }
 
 // `within` is what's found in the odd machine's frames alone, and `without` with them left out.
@@ -112,7 +123,9 @@ fn Clip.blame(self, machine: Str, tile: Int, within: Findings, without: Findings
       continue
     }
 
-    @add_other_faults(edit findings, stretch, without)
+    findings = findings
+      .then(@black_or_frozen_in(stretch, without))
+      .then(@wrong_in_two_ways(stretch, without))
     for jump in jumps_in(stretch, doubts, findings) { findings.doubts.push_unique(jump) }
   }
 
@@ -135,31 +148,49 @@ fn jumps_in(stretch: [Frame], doubts: [Doubt], known: Findings) -> List<Doubt> {
   )
 }
 
-// The odd machine's frames make those beside them look wrong, and so may the gap that they leave,
-// if the scene changes meanwhile. So a frame between them has to look wrong in two ways.
-fn Clip.add_other_faults(self, edit findings: Findings, stretch: [Frame], without: Findings) {
-  alone = @inspect(stretch)
-  is_outvoted =
-    stretch.size > longest_flash and stretch.all(frame => without.faults.has(frame.number))
-  for frame in stretch {
-    fault = without.faults.get(frame.number) else continue
-    if alone.faults.has(frame.number)
-        or (@first_look.faults.has(frame.number) and not is_outvoted) {
-      findings.faults[frame.number] = fault
-    }
-  }
-
-  // It may take the odd machine's frame to show that the one beside it is frozen or has a hole.
+// The next two rules judge a stretch of the other machines' frames, between the odd one's chunks.
+//
+// It may take the odd machine's frame to show that the one beside it is frozen or has a hole. So
+// the first look's word is taken for a freeze, and for black that's brief or is still found
+// `without` that machine.
+fn Clip.black_or_frozen_in(self, stretch: [Frame], without: Findings) -> Findings {
+  var found = Findings {}
   for run in stretch.chunks_by(frame => is_black_or_frozen(@first_look.faults.get(frame.number))) {
     is_brief = run.size <= longest_flash and run.size < stretch.size
     for frame in run {
       some(fault) = @first_look.faults.get(frame.number) else continue
       if is_black_or_frozen(fault)
-          and (is_brief or fault is :frozen(_) or without.faults.has(frame.number)) {
-        findings.faults[frame.number] = fault
+          and (fault is :frozen(_) or is_brief or without.faults.has(frame.number)) {
+        found.faults[frame.number] = fault
       }
     }
   }
+
+  found
+}
+
+// The odd machine's frames make those beside them look wrong, and so may the gap that they leave,
+// if the scene changes meanwhile. So any other fault has to be found `without` them, and also in
+// the stretch alone or at the first look.
+fn Clip.wrong_in_two_ways(self, stretch: [Frame], without: Findings) -> Findings {
+  alone = @check(stretch)
+  trusts_first_look = not is_outvoted(stretch, without)
+  var found = Findings {}
+  for frame in stretch {
+    fault = without.faults.get(frame.number) else continue
+    if alone.faults.has(frame.number)
+        or (trusts_first_look and @first_look.faults.has(frame.number)) {
+      found.faults[frame.number] = fault
+    }
+  }
+
+  found
+}
+
+// If all of a stretch is blamed, and it's no flash, it may just be in the minority. It would have
+// been at the first look too, so that's no second opinion.
+fn is_outvoted(stretch: [Frame], found: Findings) -> Bool {
+  stretch.size > longest_flash and stretch.all(frame => found.faults.has(frame.number))
 }
 
 fn is_black_or_frozen(fault: Fault?) -> Bool {

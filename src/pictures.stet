@@ -57,3 +57,8 @@ pub fn missing_between(pictures: [Picture], one: Int, other: Int) -> Int {
 pub fn duration(pictures: [Picture], from: Int, to: Int) -> Int {
   frame_gap(pictures[from].first(), pictures[to].first())
 }
+
+// Whether another machine made the frame before the one with this index.
+pub fn is_handover(frames: [Frame], index: Int) -> Bool {
+  index > 0 and frames[index - 1].machine != frames[index].machine
+}

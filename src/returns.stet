@@ -5,8 +5,7 @@
 // with the clip run backward.
 import ./footage { Footage }
 import ./glare
-import ./handovers { is_handover }
-import ./pictures { Frame }
+import ./pictures { Frame, is_handover }
 import ./thresholds { Thresholds }
 
 const most_changes = 50  // This many sudden changes are followed back from a handover.
