@@ -2,15 +2,14 @@
 //
 // The changes inside one would pass for motion, and excuse each other. So a burst is found by the
 // calm footage on both sides of it, and can then be judged as a whole, as an even flash would be.
-import ./leaps { Reel, Stretch, speed_up }
+import ./leaps { Reel, Stretch, leap_ratio }
 import ./pictures { Picture, duration }
 import ./pulses
-import ./thresholds { Thresholds }
+import ./thresholds { Thresholds, longest_flicker }
 
-const shortest_course = 4   // Fewer frames than this may be alike by chance.
-const shortest_look = 8     // Uneven flicker is seldom calm for this many.
-const longest_flicker = 49  // Looks that last for more frames than this are left alone.
-const most_tried = 50       // This many later stretches are tried for the way back.
+const shortest_course = 4  // Fewer frames than this may be alike by chance.
+const shortest_look = 8    // Uneven flicker is seldom calm for this many.
+const most_stretches = 50  // This many later stretches are tried for the way back.
 
 // `from` and `to` are the indexes of the pictures on both sides. A burst is wild if its pictures
 // keep differing from each other. Otherwise it's an even flash, or a look that's meant.
@@ -61,7 +60,7 @@ fn long_bridges(reel: Reel, stretches: [Stretch]) -> List<Bridge> {
   var found = List<Bridge>()
   for place, start in piers {
     var calm = 0
-    for end in piers[place + 1..].first_items(most_tried) {
+    for end in piers[place + 1..].first_items(most_stretches) {
       (before, after) = (stretches[start], stretches[end])
       if fit_of(reel, before, after) is some(fit) {
         if end > start + 1 and can_bear(reel, before, after) {
@@ -116,7 +115,7 @@ fn fit_of(reel: Reel, before: Stretch, after: Stretch) -> Fit? {
   (course, end) = if is_shown_before { (before, from) } else { (after, to) }
   (frames, tolerance) = (F64(duration(reel.pictures, from, to)), reel.tolerance())
   moved = reel.pace_at(course, end) * frames
-  if reel.distance(from, to) > tolerance + speed_up * moved { return none }
+  if reel.distance(from, to) > tolerance + leap_ratio * moved { return none }
 
   (gain, drift) = (reel.gain(from, to), reel.drift_at(course, end) * frames)
   if (gain - drift).abs() <= tolerance { return :close }
@@ -167,7 +166,7 @@ fn is_on_course(reel: Reel, from: Int, stretch: Stretch, to: Int, pace: F64) -> 
   expected = reel.gain(from, to) * frames / F64(duration(reel.pictures, from, to))
   is_intact
     and (reel.gain(from, index) - expected).abs() <= reel.tolerance()
-    and distance <= reel.tolerance() + speed_up * pace * frames
+    and distance <= reel.tolerance() + leap_ratio * pace * frames
 }
 
 // It isn't if these stretches mostly last, or are one look with a flash or two in it.

@@ -8,11 +8,11 @@ import ./bursts { Burst }
 import ./footage { Footage }
 import ./passing
 import ./sudden { is_sudden }
-import ./thresholds { longest_flash }
+import ./thresholds { longest_flash, longest_flicker, longest_flicker_at_end }
 
-// Leaving a jump in costs as much as removing this many frames. So a run can be flicker if it's
-// shorter than this at an end of the footage, or shorter than twice this in the middle.
-const jump_cost = 25
+// Leaving a jump in costs as much as removing this many frames, so a run is removed if it's shorter
+// than this for each jump that it makes. That gives `longest_flicker` too.
+const jump_cost = longest_flicker_at_end + 1
 
 pub data Flicker {
   tiles: Map<Int, Int> = Map(),  // A tile that changed suddenly, by the faulty picture's index.
@@ -30,13 +30,13 @@ pub fn find(footage: Footage) -> Flicker {
   if rest.size < footage.bursts.size { find_with(footage, rest) } else { flicker }
 }
 
-// Each of the bursts in `whole` is removed or kept as a whole.
-fn find_with(footage: Footage, whole: [Burst]) -> Flicker {
+// Each of the bursts in `unbroken` is removed or kept as a whole.
+fn find_with(footage: Footage, unbroken: [Burst]) -> Flicker {
   count = footage.pictures.size
   if count < 2 { return Flicker {} }
-  sudden = sudden_steps(footage, whole, step => sudden_tile(footage, step, step + 1))
+  sudden = sudden_steps(footage, unbroken, step => sudden_tile(footage, step, step + 1))
   var seams = find_seams(footage, sudden)
-  clear_inside(edit seams, whole)
+  clear_inside(edit seams, unbroken)
   var tile = seams.filter_map(seam => seam).first() else return Flicker {}
 
   routes = cheapest_routes(footage, sudden, seams)
@@ -122,10 +122,10 @@ fn is_brighter_in_most_tiles(footage: Footage, index: Int, other: Int) -> Bool {
 }
 
 // For the step out of each picture, a tile that changes suddenly, if any does. One always does at a
-// burst's edge, and none does inside the bursts in `whole`. `find_tile` decides the rest.
-pub fn sudden_steps(footage: Footage, whole: [Burst], find_tile: fn(Int) -> Int?) -> List<Int?> {
+// burst's edge, and none does inside the bursts in `unbroken`. `find_tile` decides the rest.
+pub fn sudden_steps(footage: Footage, unbroken: [Burst], find_tile: fn(Int) -> Int?) -> List<Int?> {
   var sudden = List.filled_by(footage.pictures.size - 1, find_tile)
-  clear_inside(edit sudden, whole)
+  clear_inside(edit sudden, unbroken)
   for step in footage.bursts.flat_map(burst => [burst.from, burst.to - 1]) {
     changes = footage.pictures[step].grid.changes_to(footage.pictures[step + 1].grid)
     sudden[step] = sudden[step] else changes.find_max_by(change => change.abs())
@@ -134,8 +134,8 @@ pub fn sudden_steps(footage: Footage, whole: [Burst], find_tile: fn(Int) -> Int?
   sudden
 }
 
-fn clear_inside(edit steps: [Int?], whole: [Burst]) {
-  for burst in whole {
+fn clear_inside(edit steps: [Int?], unbroken: [Burst]) {
+  for burst in unbroken {
     for edit tile in steps[burst.from + 1..burst.to - 1] { tile = none }
   }
 }
@@ -167,7 +167,7 @@ fn find_seams(footage: Footage, sudden: [Int?]) -> List<Int?> {
     some(tile) = found else continue
     change = footage.change(step, step + 1, tile)
     for way in [-1, 1] {
-      for distance in 1..2 * jump_cost {
+      for distance in 1..=longest_flicker {
         other = step + way * distance
         if not (0 <= other < seams.size) { break }
         undone = -change.sign() * footage.change(other, other + 1, tile)

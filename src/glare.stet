@@ -6,8 +6,8 @@ import ./pictures { Frame, frame_gap }
 import ./shifts
 import ./thresholds { Thresholds }
 
-const longest_gap = 7   // The light may really change while more frames than this go by.
-const speed_up = 4      // A fade's last step can be about three times the one before.
+const longest_shift_gap = 7  // The light may really change while more frames than this go by.
+const fade_margin = 4  // This leaves room for a fade's last step, which can be three times another.
 const longest_pose = 3  // A fade may be animated on twos or threes.
 
 // The first tile of a shift that the total light bears out, unless it's part of a fade.
@@ -15,14 +15,14 @@ pub fn sudden_shift(frames: [Frame], step: Int, thresholds: Thresholds) -> Int? 
   (before, after) = (frames[step - 1], frames[step])
   (gained, gap) = (gain(frames, step), frame_gap(before.number, after.number))
   leeway = thresholds.leeway(gap)
-  if gap > longest_gap or gained.abs() <= leeway { return none }
+  if gap > longest_shift_gap or gained.abs() <= leeway { return none }
 
   shift = try shifts.find(before.grid, after.grid, gap, thresholds)
   if gained * shift.sign <= leeway * shift.lit { return none }
   for way in [-1, 1] {
     next = next_change(frames, step, way) else continue
     next_gap = frame_gap(frames[next - 1].number, frames[next].number)
-    if speed_up * gap * gain(frames, next) * gained.sign() >= gained.abs() * next_gap {
+    if fade_margin * gap * gain(frames, next) * gained.sign() >= gained.abs() * next_gap {
       return none
     }
   }

@@ -79,7 +79,7 @@ fn sudden_tiles(frames: [Frame], footage: Footage) -> List<Int?> {
   if frames.is_empty() { return tiles }
 
   // One machine's uneven frames are one look, however they differ from each other.
-  whole = footage.bursts.filter(burst => {
+  unbroken = footage.bursts.filter(burst => {
     (start, end) = footage.places_of(burst)
     burst.is_wild and frames[start..end].all(frame => frame.machine == frames[start].machine)
   })
@@ -87,7 +87,7 @@ fn sudden_tiles(frames: [Frame], footage: Footage) -> List<Int?> {
   steps = footage.pictures[1..].map(picture => picture.place)
   sudden = flicker.sudden_steps(
     footage,
-    whole,
+    unbroken,
     from => flicker.sudden_tile(footage, from, from + 1)
       else glare.sudden_shift(frames, steps[from], footage.thresholds),
   )

@@ -5,12 +5,12 @@
 import ./pictures { Picture, duration, picture_gap }
 import ./thresholds { Thresholds }
 
-pub const speed_up = 2.0  // A leap is more than this many times as fast as the motion before it.
-pub const fade_end = 3.0  // A fade's last step can be about this many times the one before.
+pub const leap_ratio = 2.0  // A leap is more than this many times as fast as the motion before it.
+pub const fade_end = 3.0    // A fade's last step can be about this many times the one before.
 
-const pace_steps = 3    // The motion's pace is the fastest of this many steps.
-const drift_steps = 12  // The light's drift is measured over this many.
-const longest_pose = 4  // A picture that stands for more frames is at rest.
+const pace_steps = 3          // The motion's pace is the fastest of this many steps.
+const drift_steps = 12        // The light's drift is measured over this many.
+const longest_standstill = 4  // A picture that stands for more frames is at rest.
 
 pub data Reel { pictures: [Picture], thresholds: Thresholds }
 
@@ -35,7 +35,7 @@ pub fn Reel.stretches(self) -> List<Stretch> {
       first = from + 1
     } else {
       // Two garbled pictures may be half alike by chance, which mustn't excuse the next ones.
-      calm.push(min(pace, max(speed_up * usual, @tolerance())))
+      calm.push(min(pace, max(leap_ratio * usual, @tolerance())))
     }
   }
 
@@ -89,7 +89,7 @@ pub fn Reel.drift_at(self, stretch: Stretch, end: Int) -> F64 {
 
 pub fn Reel.is_leap(self, from: Int, to: Int, pace: F64) -> Bool {
   @leaps_one_way(from, to)
-    or @mostly_changes(from, to, speed_up * pace * F64(picture_gap(@pictures, from, to)))
+    or @mostly_changes(from, to, leap_ratio * pace * F64(picture_gap(@pictures, from, to)))
 }
 
 // Motion brightens some tiles and darkens others, so however fast it is, it doesn't do this. Unlike
@@ -115,7 +115,7 @@ pub fn Reel.leaps_off(self, stretch: Stretch, way: Int, is_undone: Bool) -> Bool
   next = end + way
   (from, to) = (min(end, next), max(end, next))
   if @pictures.get(end - way) is some(outer)
-      and @pictures[end].numbers.size <= min(outer.numbers.size, longest_pose) {
+      and @pictures[end].numbers.size <= min(outer.numbers.size, longest_standstill) {
     lead_up = @progress(end - way, end, like: (end, next)) * F64(picture_gap(@pictures, from, to))
     if @distance(from, to) <= @tolerance() + fade_end * lead_up { return false }
   }

@@ -13,7 +13,7 @@ import ./spans { Span }
 import ./stages
 import ./thresholds { Thresholds, longest_flash }
 
-const most_tried = 4  // A cloud farm may have a machine for each frame, and a try takes a while.
+const most_machines = 4  // A cloud farm may have a machine for each frame, and a try takes a while.
 
 data Clip {
   frames: [Frame],
@@ -41,7 +41,7 @@ pub fn judge(
   rest = brief.without_all_but_flashes(frames, first_look)
   clip = Clip { frames, holds, thresholds, first_look, made, brief }
   likeliest = handovers.likeliest(handovers.find(rest, thresholds))
-  for machine in likeliest.filter(it => not clip.is_mere_flash(it)).first_items(most_tried) {
+  for machine in likeliest.filter(it => not clip.is_mere_flash(it)).first_items(most_machines) {
     if clip.judge_as_odd(machine, rest) is some(findings) { return findings }
   }
 

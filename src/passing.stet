@@ -9,12 +9,13 @@ import ./footage { Footage }
 import ./grids { headings }
 import ./shifts
 
-const longest_gap = 6     // Across more frames than this, the usual allowance for motion is enough.
-const longest_trail = 5   // The paint is followed for this many strides each way.
-const fewest_covered = 2  // It has to be seen to cover this many other tiles.
-const slowest = 8         // It takes at most this many frames to cross a tile.
-const finest = 1.12       // Each speed that's tried is this many times the next.
-const shortest_rest = 8   // What a tile shows for this many frames is taken for its ground.
+// Across more frames than this, the usual allowance for motion is enough.
+const longest_passing_gap = 6
+const most_strides = 5     // The paint is followed for this many strides each way.
+const fewest_covered = 2   // It has to be seen to cover this many other tiles.
+const slowest = 8          // It takes at most this many frames to cross a tile.
+const finest = 1.12        // Each speed that's tried is this many times the next.
+const shortest_ground = 8  // What a tile shows for this many frames is taken for its ground.
 
 // How many tiles something goes at a time, and how many frames that takes.
 data Stride { tiles: Int, frames: F64 }
@@ -25,7 +26,7 @@ data Cover { tile: Int, time: F64, paint: Int, stride: Stride, way: Int, backdro
 pub fn explains(footage: Footage, from: Int, to: Int, tile: Int) -> Bool {
   (before, after) = (footage.pictures[from].grid, footage.pictures[to].grid)
   gap = footage.gap(from, to)
-  gap <= longest_gap
+  gap <= longest_passing_gap
     and shifts.find(before, after, gap, footage.thresholds) is none
     and (is_covered(footage, from, to, tile) or is_covered(footage, to, from, tile))
 }
@@ -105,7 +106,7 @@ fn Cover.moved(self, footage: Footage, heading: (Int, Int), count: Int) -> Cover
 fn Cover.travels(self, footage: Footage, heading: (Int, Int), ground: Int) -> Bool {
   var covered = 0, is_varied = false
   for side in [-1, 1] {
-    for count in 1..=longest_trail {
+    for count in 1..=most_strides {
       next = @moved(footage, heading, side * count) else break
       if next.painted_picture(footage) is none { break }
       under = next.ground(footage) else continue
@@ -147,8 +148,10 @@ fn Cover.is_seen(self, footage: Footage) -> Bool {
 // lasted, or be there at an end of the footage. What stands out from a backdrop has to be at both.
 fn Cover.ground(self, footage: Footage) -> Int? {
   tolerance = Int(footage.thresholds.tolerance)
-  shown =
-    List.filled_by(shortest_rest, back => footage.value(@earlier_picture(footage, back + 1), @tile))
+  shown = List.filled_by(
+    shortest_ground,
+    back => footage.value(@earlier_picture(footage, back + 1), @tile),
+  )
   ends = [0, footage.pictures.size - 1].count(
     index => (footage.value(index, @tile) - shown[0]).abs() <= tolerance
   )

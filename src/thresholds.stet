@@ -3,6 +3,11 @@
 // A flash lasts at most this many frames. Whatever lasts longer may be a look that's meant.
 pub const longest_flash = 3
 
+// Flicker lasts at most this many frames at a clip's end, where it makes one sudden change. Inside
+// a clip it makes two, and may last about twice as long. A longer change is only worth a look.
+pub const longest_flicker_at_end = 24
+pub const longest_flicker = 2 * longest_flicker_at_end + 1
+
 pub type Speed = Int where 1 <= it <= 255
 
 pub data Thresholds {
