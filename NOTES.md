@@ -4,7 +4,8 @@
 There are none.
 
 ## Rules that must always hold
-README.md's limits give the cases in which the picture checks fall short of these.
+README.md defines the words, such as a *bright* tile and a *visible* frame. Its limits give the
+cases in which the picture checks fall short of these rules.
 
 1. The printed ranges hold every missing or faulty frame exactly once, and no other. A wanted frame
    that isn't listed is missing. A frame that its shot's step skips is never in a range, and no
@@ -31,10 +32,10 @@ README.md's limits give the cases in which the picture checks fall short of thes
    a turn that a freeze runs on from. Something that stops dead is frozen, unless there's a hold.
 10. A one-frame black hole in a lit object is redone, whatever is behind the object. Sparing a swing
     or a pan ships neither a hole nor a flash.
-11. A black patch inside a lit picture, whose tiles four frames show lit, never passes just because
-    most frames have it.
-12. A single all-black frame between two lit ones of its clip is redone, across any gap, unless the
-    listed frames show a fade or an exit leading to it.
+11. A black patch inside a lit picture, whose tiles are bright in four frames, never passes just
+    because most frames have it.
+12. A single all-black frame between two visible ones of its clip is redone, across any gap, unless
+    the listed frames show a fade or an exit leading to it.
 13. A run of bad frames never passes just because they differ from each other. The accepted
     exception is noise that runs to a clip's start or end.
 14. All the frames of a clip's odd machine are redone, unless they're approved, and no others on
@@ -61,8 +62,8 @@ README.md's limits give the cases in which the picture checks fall short of thes
 - A tile that's black in over three quarters of a clip, or half if it borders other black, is taken
   to be meant so, unless it's a hole, is in a patch as in rule 11, or takes its light out of the
   picture.
-- A patch's tiles have to be lit together, in the same four frames. Each frame's patch is judged by
-  itself, and a grid that's under three tiles wide or high has none that's inside it.
+- A patch's tiles have to be bright together, in the same four frames. Each frame's patch is judged
+  by itself, and a grid that's under three tiles wide or high has none that's inside it.
 - Where most of the picture stands still, a lasting patch is taken for a window if an edge is seen
   to cover it, and for a lamp if its light fades evenly.
 - In a clip with a lasting patch, or a black frame in an entrance, an exit or a fade, another frame

@@ -108,7 +108,7 @@ judged as if the frames between them were missing, and more change is allowed ac
 - A tile may change by 1 more than `--tolerance` for each frame that's skipped. In a still scene, a
   flash of 30 passes from about `step 19`.
 - A half-finished frame may pass on a large step. One that's black all over doesn't, if it's between
-  two lit ones and no fade or exit leads to it.
+  two visible ones and no fade or exit leads to it.
 - From `step 8`, a shift in the whole picture's light no longer shows up an odd machine by itself.
 
 Good frames can be redone too, if those that are left are too few to show that a motion is steady or
@@ -126,7 +126,7 @@ that a change lasts. So can a quick dip to black, if they don't show the fade th
 - **Flicker:** it changes suddenly in any tile, and is in the minority among the frames around it.
   Or else its clip's odd machine made it.
 
-A *hole* is a tile that's black in one frame, and at 50 or more in the frames just before and after
+A *hole* is a tile that's black in one frame, and *bright* (50 or more) in the frames just before and after
 it in the same clip. Its frame is redone as black, whatever is behind the object, and the frames
 beside it aren't redone on its account. It's no hole if something dark is seen to travel through the
 tile, such as a passing bar or the gap between two lit things. Nor is it if the tile fades through
@@ -149,8 +149,8 @@ its account. Any other black that most of a clip has may be sky, and is trusted.
 that reaches the edge, or under four frames are free of it, it passes, and those few are redone as
 flicker, unless an odd machine made it.
 
-A frame is *lit* if some tile is brighter than `--black` plus `--tolerance`. A single all-black
-frame between two lit ones of its clip is redone as black, however many frames are skipped or
+A frame is *visible* if some tile is brighter than `--black` plus `--tolerance`. A single all-black
+frame between two visible ones of its clip is redone as black, however many frames are skipped or
 missing around it, unless the listed frames show a fade or an exit leading to it.
 
 One all-black frame is redone alone if an entrance, an exit or a fade runs across it. That's so if

@@ -9,7 +9,7 @@ import ./meters { Area, Meter }
 import ./patches
 import ./pictures { Spot, missing_between }
 import ./sudden { is_sudden }
-import ./thresholds { longest_flash }
+import ./thresholds { bright, longest_flash }
 
 const limb_width = 3  // A gap that opens between two limbs is within this many tiles of the ground.
 
@@ -151,7 +151,7 @@ pub fn find_lasting_patches(footage: Footage) -> List<Spot> {
       )
   })
 
-  patches.seen_lit(footage, spots)
+  patches.seen_bright(footage, spots)
 }
 
 // The first of these tiles in each picture that has one, by the picture's index.
@@ -201,14 +201,14 @@ fn is_abrupt(footage: Footage, streak: Streak) -> Bool {
     and not is_slow_bar(footage, run, tile)
 }
 
-// The run has to last two frames or more, between two where the tile is lit.
+// The run has to last two frames or more, between two where the tile is bright.
 fn loses_light(footage: Footage, streak: Streak) -> Bool {
   Streak { tile, runs, at, is_rare } = streak
   run = runs[at]
   (before, after) = (run.start - 1, run.end)
   if not (footage.has(before) and footage.has(after)) or length(footage, run) < 2 { return false }
   light = min(footage.value(before, tile), footage.value(after, tile))
-  if light < darkness.lit { return false }
+  if light < bright { return false }
 
   far_ends = [(runs[at - 1].start, -1), (runs[at + 1].end - 1, 1)]
   Area.all.any(area => {

@@ -1,18 +1,17 @@
-// Judges one all-black frame between two lit ones. Across a long enough gap, any drop would pass
-// for motion. So this only asks whether the frames before it are seen to be on their way to black.
-// One that interrupts a fade or an exit is the job of black_in_ramps.stet.
+// Judges one all-black frame between two visible ones. Across a long enough gap, any drop would
+// pass for motion. So this only asks whether the frames before it are seen to be on their way to
+// black. One that interrupts a fade or an exit is the job of black_in_ramps.stet.
 import ./footage { Footage }
 
-// Whether a black picture is shown once, between two lit ones, and no fade or exit leads to it.
+// Whether a black picture is shown once, between two visible ones, and no fade or exit leads to it.
 pub fn is_dropout(footage: Footage, black: Int) -> Bool {
   footage.pictures[black].numbers.size == 1
-    and [black - 1, black + 1].all(index => footage.has(index) and is_lit(footage, index))
+    and [black - 1, black + 1].all(index => footage.has(index) and is_visible(footage, index))
     and not leads_to_black(footage, black - 1)
 }
 
-fn is_lit(footage: Footage, index: Int) -> Bool {
-  least = Int(footage.thresholds.black) + Int(footage.thresholds.tolerance)
-  footage.pictures[index].grid.tiles.any(value => value > least)
+fn is_visible(footage: Footage, index: Int) -> Bool {
+  footage.pictures[index].grid.tiles.any(value => value > footage.thresholds.visible_above())
 }
 
 // A slow fade or exit shows little in one step, so it's followed back for as long as the gap that

@@ -37,19 +37,19 @@ fn is_lone_black(footage: Footage, index: Int) -> Bool {
 }
 
 fn runs_across(footage: Footage, index: Int, way: Int) -> Bool {
-  (dim, bright) = (index - way, index + way)
-  gain = net_light(footage, bright) - net_light(footage, dim)
-  fits = if 8 * gain < net_light(footage, bright) {
+  (dimmer, brighter) = (index - way, index + way)
+  gain = net_light(footage, brighter) - net_light(footage, dimmer)
+  fits = if 8 * gain < net_light(footage, brighter) {
     is_all_in(footage, index, way)
   } else {
     was_rising(footage, index, way)
       and began_earlier(footage, index, way)
-      and not is_spark(footage, dim, bright)
+      and not is_spark(footage, dimmer, brighter)
   }
 
   fits
-    and brightest(footage, bright) > footage.thresholds.tolerance
-    and grows_into(footage, dim, bright)
+    and brightest(footage, brighter) > footage.thresholds.tolerance
+    and grows_into(footage, dimmer, brighter)
 }
 
 // If the light was falling before, the black picture is the bottom of a dip, or follows an exit.
@@ -70,10 +70,10 @@ fn is_all_in(footage: Footage, index: Int, way: Int) -> Bool {
 }
 
 // Whether the light in one picture is still there in the other, or close by.
-fn grows_into(footage: Footage, dim: Int, bright: Int) -> Bool {
-  grid = footage.pictures[bright].grid
-  highest = grid.highest_near(grid.tiles.map(value => Int(value)), footage.reach(dim, bright))
-  for tile, value in footage.pictures[dim].grid.tiles {
+fn grows_into(footage: Footage, dimmer: Int, brighter: Int) -> Bool {
+  grid = footage.pictures[brighter].grid
+  highest = grid.highest_near(grid.tiles.map(value => Int(value)), footage.reach(dimmer, brighter))
+  for tile, value in footage.pictures[dimmer].grid.tiles {
     if value > 2 * highest[tile] + footage.thresholds.tolerance { return false }
   }
 
@@ -81,11 +81,11 @@ fn grows_into(footage: Footage, dim: Int, bright: Int) -> Bool {
 }
 
 // Whether the dim picture has only a few tiles lit, though a fade would leave most of them so.
-fn is_spark(footage: Footage, dim: Int, bright: Int) -> Bool {
-  tiles = footage.pictures[bright].grid.tiles
-  (low, high) = (brightest(footage, dim), brightest(footage, bright))
+fn is_spark(footage: Footage, dimmer: Int, brighter: Int) -> Bool {
+  tiles = footage.pictures[brighter].grid.tiles
+  (low, high) = (brightest(footage, dimmer), brightest(footage, brighter))
   expected = tiles.count(value => low * value > high * footage.thresholds.tolerance)
-  lit = footage.pictures[dim].grid.tiles.count(value => value > footage.thresholds.black)
+  lit = footage.pictures[dimmer].grid.tiles.count(value => value > footage.thresholds.black)
   2 * expected > tiles.size and 4 * lit < expected
 }
 
@@ -93,23 +93,24 @@ fn brightest(footage: Footage, index: Int) -> Int {
   footage.pictures[index].grid.tiles.max() else panic("a grid has tiles")
 }
 
-// Whether the ramp, followed back from its bright side, is still above the dim picture when it gets
-// to the black one. If not, it may begin from that black, and the dim picture is the odd one out.
+// Whether the ramp, followed back from its brighter side, is still above the dim picture when it
+// gets to the black one. If not, it may begin from that black, and the dim picture is the odd one
+// out.
 fn began_earlier(footage: Footage, index: Int, way: Int) -> Bool {
-  (dim, bright) = (index - way, index + way)
-  next = onward(footage, bright, way) else return true
-  gain = net_light(footage, bright) - net_light(footage, dim)
+  (dimmer, brighter) = (index - way, index + way)
+  next = onward(footage, brighter, way) else return true
+  gain = net_light(footage, brighter) - net_light(footage, dimmer)
 
   // A flash falls back again.
-  if 8 * (net_light(footage, bright) - net_light(footage, next)) > gain { return false }
+  if 8 * (net_light(footage, brighter) - net_light(footage, next)) > gain { return false }
 
   // A ramp that gathers pace was slower still before.
-  first = pace(footage, bright, next)
+  first = pace(footage, brighter, next)
   second = onward(footage, next, way).map(last => pace(footage, next, last)) else first
-  lost = min(first, 2 * first - second) * footage.gap(index, bright)
+  lost = min(first, 2 * first - second) * footage.gap(index, brighter)
 
   // A picture that's too faint to be a flash gets the benefit of the doubt.
-  is_faint = brightest(footage, dim) <= footage.thresholds.tolerance
+  is_faint = brightest(footage, dimmer) <= footage.thresholds.tolerance
   gain > if is_faint { 3 * lost / 4 } else { lost }
 }
 

@@ -71,7 +71,7 @@ test "a dropped tile in a dim set is redone, however many frames are missing nex
 type Stride = Int where 1 <= it <= 1000
 type Brightness = Int where 17 <= it <= 250
 
-test "one black frame in a steady scene is redone, however far off the lit ones are" (
+test "one black frame in a steady scene is redone, however far off the others are" (
   seed: u64,
   strides: [Stride; 8],
   start: Percent,

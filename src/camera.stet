@@ -1,9 +1,9 @@
 // Judges black tiles and flashes by what a pan shows of the same part of the set in other frames.
-import ./darkness { lit }
 import ./footage { Footage }
 import ./matches { Match, disputes }
 import ./pans { Pan, horizon }
 import ./pictures { Spot }
+import ./thresholds { bright }
 
 const stretch = 8  // One measurement of the pan serves this many pictures.
 const overlap = 2  // It also takes in this many more on each side.
@@ -25,7 +25,7 @@ pub fn Camera.carries(edit self, footage: Footage, black: Spot) -> Bool {
   // At the picture's edge, no other frame may show it well. Then it has to be like the rest of the
   // set, and unlike a hole.
   may_be_hole = [black.index - 1, black.index + 1].all(
-    index => footage.has(index) and footage.value(index, black.tile) >= lit
+    index => footage.has(index) and footage.value(index, black.tile) >= bright
   )
   if not matches.find(footage, pan, black).any(other => other.is_telling(footage, black))
       and (may_be_hole or not has_passing_black(footage, black.index)) {

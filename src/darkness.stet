@@ -6,11 +6,10 @@ import ./fades { is_fading }
 import ./footage { Footage }
 import ./grids { headings }
 import ./pictures { Spot }
-
-pub const lit = 50  // A tile is lit from this brightness up.
+import ./thresholds { bright }
 
 const longest_trail = 3  // Something dark is followed for this many tiles each way.
-const longest_rise = 5   // A tile that's lit after one step is about white after this many.
+const longest_rise = 5   // A tile that's bright after one step is about white after this many.
 
 // Whether a tile that's black here, and not in the next picture, lights up for a reason that shows.
 pub fn lifts(footage: Footage, black: Spot, way: Int) -> Bool {
@@ -168,7 +167,7 @@ fn show_travel(before: Trail, after: Trail) -> Bool {
   if tiles >= 1 and trails.all(trail => trail.ending == :out_of_view) { return true }
 
   // A dim stripe on a lit object travels too, but it never turns a tile black.
-  if trails.all(trail => trail.darkest >= lit) { return false }
+  if trails.all(trail => trail.darkest >= bright) { return false }
   tiles >= 3 or (tiles == 2 and trails.all(trail => trail.tiles == 0 or trail.ending != :in_view))
 }
 

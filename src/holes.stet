@@ -3,14 +3,15 @@
 // Motion nearby doesn't excuse a hole, since a moving object has that at its edges whether or not
 // it has lost a tile.
 import ./camera { Camera }
-import ./darkness { lit }
+import ./darkness
 import ./fades { is_fading }
 import ./footage { Footage }
 import ./pictures { Spot }
+import ./thresholds { bright }
 
 const nearby = [-3, -2, -1, 1, 2, 3]  // A picture's total light is compared with these others'.
 
-// Returns the holes that last for one frame, between two where the tile is lit. `is_faulty` says
+// Returns the holes that last for one frame, between two where the tile is bright. `is_faulty` says
 // which pictures the other checks have blamed.
 pub fn find(footage: Footage, is_faulty: [Bool]) -> List<Spot> {
   var blinks = List<Spot>(), camera = Camera()
@@ -84,7 +85,7 @@ pub fn find_possible(footage: Footage) -> List<Spot> {
 
     // If every edge could have moved as it did, the hole may be at any of them.
     edges = black_spots(footage, index, black => [-1, 1].any(way => drops(footage, black, way)))
-    if not edges.any(black => is_beside_light(footage, black)) { continue }
+    if not edges.any(black => is_beside_bright(footage, black)) { continue }
     abrupt = edges.filter(
       black => [-1, 1].any(
         way => drops(footage, black, way) and not darkness.lifts(footage, black, way)
@@ -97,8 +98,8 @@ pub fn find_possible(footage: Footage) -> List<Spot> {
 }
 
 // In a dim set, noise alone can make one frame of a run of black tiles much darker than the next.
-fn is_beside_light(footage: Footage, black: Spot) -> Bool {
-  footage.beside(black.index).any(index => footage.value(index, black.tile) >= lit)
+fn is_beside_bright(footage: Footage, black: Spot) -> Bool {
+  footage.beside(black.index).any(index => footage.value(index, black.tile) >= bright)
 }
 
 // Fills each hole from the pictures next to it. Inside an object that's the brighter of the two,
@@ -138,9 +139,9 @@ fn drops(footage: Footage, black: Spot, way: Int) -> Bool {
     and footage.change(black.index, beside, black.tile) > footage.leeway(black.index, beside)
 }
 
-// Whether a black tile is lit in the pictures on both sides.
+// Whether a black tile is bright in the pictures on both sides.
 fn is_blink(footage: Footage, black: Spot) -> Bool {
-  drops(footage, black, -1) and drops(footage, black, 1) and light_beside(footage, black) >= lit
+  drops(footage, black, -1) and drops(footage, black, 1) and light_beside(footage, black) >= bright
 }
 
 fn light_beside(footage: Footage, black: Spot) -> Int {

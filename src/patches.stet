@@ -1,19 +1,22 @@
 // A patch is a picture's black tiles that touch, by sides or corners. One that reaches the
 // picture's edge may be sky.
-import ./darkness { lit }
 import ./footage { Footage }
 import ./pictures { Spot }
+import ./thresholds { bright }
 
-const fewest_lit = 4  // Fewer lit frames than this may be flashes in black that's meant.
+const fewest_bright = 4  // Fewer frames than this may be flashes in black that's meant.
 
-// Keeps the black tiles whose patch is inside its picture, and is seen lit in enough other frames.
-pub fn seen_lit(footage: Footage, spots: [Spot]) -> List<Spot> {
+// Keeps the black tiles whose patch is inside its picture, and is bright in enough other frames.
+pub fn seen_bright(footage: Footage, spots: [Spot]) -> List<Spot> {
   var kept = List<Spot>(), verdicts = Map<List<Int>, Bool>()
   for index, blacks in spots.group_by(spot => spot.index) {
     var inside = Set<Int>()
     for patch in patches_in(footage, index) {
       if is_inside(footage, patch)
-          and verdicts.get_or_insert_by(patch, () => lit_frames(footage, patch) >= fewest_lit) {
+          and verdicts.get_or_insert_by(
+            patch,
+            () => bright_frames(footage, patch) >= fewest_bright,
+          ) {
         inside.extend(patch)
       }
     }
@@ -72,8 +75,8 @@ fn is_inside(footage: Footage, patch: [Int]) -> Bool {
   patch.all(tile => footage.pictures[0].grid.is_surrounded(tile))
 }
 
-fn lit_frames(footage: Footage, patch: [Int]) -> Int {
-  footage.pictures.sum(picture => if patch.all(tile => picture.grid.tiles[tile] >= lit) {
+fn bright_frames(footage: Footage, patch: [Int]) -> Int {
+  footage.pictures.sum(picture => if patch.all(tile => picture.grid.tiles[tile] >= bright) {
     picture.numbers.size
   } else {
     0

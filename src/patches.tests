@@ -47,7 +47,7 @@ fn pick(frames: Int, count: Int, is_in_a_row: Bool, seed: u64) -> List<Int> {
   copy numbers[start.clamp(0, last)..][..frames]
 }
 
-test "a patch inside a wall that four frames show lit is redone, in all the others and no more" (
+test "a patch inside a wall that four frames show bright is redone, in all the others and no more" (
   seed: u64,
   block: Block,
   count: Count,
@@ -66,14 +66,14 @@ test "a patch inside a wall that four frames show lit is redone, in all the othe
   expect faults_in(frames).size == patched.size
 }
 
-test "black in the majority is trusted if it reaches the edge, or few frames show it lit" (
+test "black in the majority is trusted if it reaches the edge, or few frames show it bright" (
   seed: u64,
   is_in_a_row: Bool,
 ) {
   // The black at (1, 1) touches the picture's corner by its own, or else it's on its own.
   (is_open, spared_count, light) = each((true, 4, 90), (false, 3, 90), (false, 4, 49))
 
-  // One black frame between two lit ones would be a hole, which is redone wherever it is.
+  // One black frame between two bright ones would be a hole, which is redone wherever it is.
   spacing = if is_in_a_row { 1 } else { 3 }
   spared = pick(spared_count, 40 / spacing, is_in_a_row, seed).map(place => spacing * place)
   frames = film(seed, 40, (number, place, value) => match place {

@@ -116,7 +116,7 @@ fn passed(take footage: Footage, found: Findings) -> Footage {
   }
 }
 
-// Flashes don't show that a patch should be lit, so it has to be found with them dimmed too.
+// Flashes don't show that a patch should be bright, so it has to be found with them dimmed too.
 fn lasting_patches(footage: Footage, holds: [Span]) -> List<Spot> {
   allowed = allowing_for_freezes(footage, holds)
   spots = black.find_lasting_patches(allowed)
