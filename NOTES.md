@@ -4,8 +4,8 @@
 There are none.
 
 ## Rules that must always hold
-README.md defines the words, such as a *bright* tile and a *visible* frame. Its limits give the
-cases in which the picture checks fall short of these rules.
+README.md and DETAILS.md define the words, such as a *bright* tile and a *visible* frame. The limits
+in README.md give the cases in which the picture checks fall short of these rules.
 
 1. The printed ranges hold every missing or faulty frame exactly once, and no other. A wanted frame
    that isn't listed is missing. A frame that its shot's step skips is never in a range, and no
@@ -44,8 +44,8 @@ cases in which the picture checks fall short of these rules.
 15. A machine is suspected only by comparison with other machines on the same shots.
 
 ## Other rules
-- A listing is refused, with the line's number, for any line that's wrong, such as a frame outside
-  its shot's range.
+These are the ones that SPEC.md, README.md and its page DETAILS.md don't give.
+
 - Times are compared to the microsecond. Finer digits are dropped.
 - Frame numbers run from 0 to 2,147,483,647. Negative ones are refused.
 - Frames are compared across the gaps that missing, stale, clashing, rejected and distrusted frames
@@ -108,9 +108,6 @@ cases in which the picture checks fall short of these rules.
   very same picture is back within a few frames.
 - A light is smooth if each of its leaps has a step beside it that goes at least half as far the
   same way, and a third that doesn't turn sharply back.
-- Unless it's an odd machine's, flicker lasts at most 24 frames at a clip's end, and 49 inside it. A
-  longer change is worth a look, even if it's noise. Noise is never the look that's meant, but it
-  gets an even flash's answer.
 - A handover puts the picture back if it undoes any sudden changes since the last sudden handover,
   in whichever chunk they are. In otherwise steady light, it may also undo a slow change that's all
   in the chunk next to it. One that does more than that can still make its machine odd.

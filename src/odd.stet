@@ -4,6 +4,8 @@
 // A brief fault at a handover looks just like a wrong setup, and may hide one. But it stands out
 // among the frames on its own side. So each likely machine is tried in turn: its frames and the
 // others' are checked apart, and the handovers are compared without the faults that this finds.
+//
+// README.md gives these rules under "Odd machines".
 import ./brief_faults { BriefFaults }
 import ./faults { Doubt, Fault }
 import ./findings { Findings }
