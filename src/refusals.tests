@@ -1,6 +1,6 @@
 // Damages the listing of a good night, and asks a plain model which line is the first that's wrong.
-import server/scenarios { run_command }
 import time
+import server/scenarios { run_command }
 import ./kit/listings { frame_lines, listing_of, still }
 import ./kit/shots { grids_of }
 import ./kit/tool { answer, passing, redoing, refusal, with_tool }
